@@ -1,0 +1,15 @@
+# Notes
+
+## Open questions about the spec
+- **What is a subset request?** Here it's a snapshot of the fit that uses only some of the fields, such as temperature without traffic, over the same readings. It isn't a subset of the readings, which fixed memory couldn't give.
+- **Which prediction error?** A reading is predicted from the readings before it, so a sudden change can't hide by pulling the fit toward itself.
+- **Which coefficients are flagged when fields depend on each other?** All that take part. Many tools flag only the last, and report numbers for the others that the data doesn't support.
+- **Should old readings fade, or a fit outlive its program?** The spec asks for neither, so every reading counts equally, and nothing is saved.
+
+## Rules that must always hold
+1. A snapshot has every reading that I submitted before it and none that I submitted after, in every row of the matrix.
+2. I get the same bits as the sequential calculation, whatever the batch size, the number of stages or the timing of the threads.
+3. A reading with a missing field changes nothing.
+4. I'm never given a number for a coefficient that my data can't determine, and the numbers that I am given are the least-squares ones.
+5. Every accepted reading and every request is answered once, in the order that I submitted them, or else the run fails.
+6. Memory doesn't grow with the number of readings, even if I read the results slowly.
