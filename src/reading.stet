@@ -1,0 +1,70 @@
+// What a reading has to be, and what the fit says about one.
+
+// The largest size of a number in a reading. The fit adds up squares, so one number near the top of
+// F64's range would leave it infinite for good.
+pub const max_magnitude = 1e100
+
+// A field is taken to depend on others if it differs from a combination of them by less than this
+// fraction of their sizes.
+pub const tolerance = 1e-9
+
+// Why a reading was left out of the fit.
+pub type Refusal = missing_field | extra_field | too_large
+
+Refusal is Shown {
+  fn text(self) -> Text {
+    match self {
+      :missing_field => "the reading has a missing field"
+      :extra_field => "the reading has more fields than the fit"
+      :too_large => "the reading has a number beyond 1e100"
+    }
+  }
+}
+
+// `raw` is the measurement minus what the earlier readings predicted for it. `scaled` is that,
+// reduced to allow for how unsure the prediction was. While nothing changes, scaled errors have the
+// same spread as the measurement's noise, so they're the ones to compare with a threshold.
+pub data PredictionError { raw: F64, scaled: F64 }
+
+// Whether a reading has exactly `field_count` fields, and a usable number in every place.
+pub spec fn is_complete(field_count: Int, fields: [F64], measured: F64) -> Bool {
+  fields.size == field_count
+    and measured.abs() <= 1e100
+    and every field in fields { field.abs() <= 1e100 }
+}
+
+// Returns the reason to leave a reading out, if there is one. NaN stands for a missing number.
+pub fn refusal(field_count: Int, fields: [F64], measured: F64) -> Refusal? {
+  claim (result is none) == is_complete(field_count, fields, measured)
+  claim if fields.size < field_count or measured.is_nan() or fields.any(field => field.is_nan()) {
+    result == :missing_field
+  }
+
+  if fields.size == field_count and is_usable(measured) and fields.all(is_usable) { return none }
+
+  if fields.size < field_count or measured.is_nan() or fields.any(field => field.is_nan()) {
+    :missing_field
+  } else if fields.size > field_count {
+    :extra_field
+  } else {
+    :too_large
+  }
+}
+
+fn is_usable(number: F64) -> Bool { number.abs() <= max_magnitude }
+
+// Works out a reading's error from what's left of its measurement after all of its rotations, and
+// the product of their cosines. That product is 0 if the reading is the first of its kind, such as
+// the first with any traffic, and then the earlier ones predict nothing.
+pub fn prediction_error(remainder: F64, cosines: F64) -> PredictionError? {
+  if cosines <= tolerance { return none }
+  PredictionError { raw: remainder / cosines, scaled: remainder }
+}
+
+// Whether what's left of a field, once the earlier fields are rotated out, is too small to tell
+// from rounding. `field_squares` is the sum of that field's squares so far. If such a remainder
+// started a row of the matrix, the fit would go on to use rounding errors as if they were one more
+// field. The second limit keeps the remainder's square from underflowing.
+pub fn is_rounding(remainder: F64, field_squares: F64) -> Bool {
+  remainder.abs() <= max(1e-13 * field_squares.sqrt(), 1e-120)
+}

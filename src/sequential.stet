@@ -1,0 +1,69 @@
+// The sequential calculation, which takes one reading at a time on the caller's thread. It defines
+// the bits that the conveyor has to give, so it's kept plain, and has its own copy of the
+// rotations.
+
+import ./reading { PredictionError, Refusal }
+
+// One row of the triangular matrix. The pivot is its entry on the diagonal, and `entries` are those
+// to the right of that, ending with the measurement's.
+type Row {
+  entries: List<F64>,
+  pivot: F64 = 0.0,  // This is 0 until a reading starts the row.
+  squares: F64 = 0.0,  // The pivot is the root of `squares + lost`.
+  lost: F64 = 0.0,  // What rounding took from `squares`, which adds up if a field is constant.
+  field_squares: F64 = 0.0,  // This is only kept up until the row starts.
+}
+
+// A least-squares fit of a measurement to a fixed number of fields.
+pub type Fit { rows: List<Row>, readings: Int = 0, residual_squares: F64 = 0.0 }
+
+pub fn Fit.new(field_count: Size) -> Fit {
+  Fit { rows: List.filled_by(field_count, i => Row { entries: List.filled(field_count - i, 0.0) }) }
+}
+
+// Folds a reading into the fit. Returns its error, or none if the earlier readings can't predict
+// it.
+pub fn Fit.add(edit self, fields: [F64], measured: F64) -> PredictionError? fails Refusal {
+  claim succeeds == reading.is_complete(old @rows.size, fields, measured)
+  claim if fails { identical(self, old self) } else { @readings == old @readings + 1 }
+
+  if reading.refusal(@rows.size, fields, measured) is some(why) { fail why }
+
+  var rest = copy fields, cosines = 1.0
+  rest.push(measured)
+  for i, edit row in @rows {
+    if row.pivot == 0.0 {
+      row.field_squares += fields[i] * fields[i]
+      if reading.is_rounding(rest[i], row.field_squares) { continue }
+    }
+
+    lead = rest[i]
+    cosines *= row.rotate(lead, edit rest[i + 1..])
+  }
+
+  remainder = rest[fields.size]
+  @residual_squares += remainder * remainder
+  @readings += 1
+  reading.prediction_error(remainder, cosines)
+}
+
+// Applies the Givens rotation that folds `lead` into the pivot, and returns its cosine.
+fn Row.rotate(edit self, lead: F64, edit rest: [F64]) -> F64 {
+  square = lead * lead
+  sum = @squares + square
+  @lost += square - (sum - @squares)
+  @squares = sum
+
+  pivot = (@squares + @lost).sqrt()
+  inverse = 1.0 / pivot
+  cosine = @pivot * inverse
+  sine = lead * inverse
+  @pivot = pivot
+
+  for k, edit entry in @entries {
+    (entry, rest[k]) =
+      (cosine.mul_add(entry, sine * rest[k]), (-sine).mul_add(entry, cosine * rest[k]))
+  }
+
+  cosine
+}
