@@ -3,6 +3,8 @@
 // rotations.
 
 import ./reading { PredictionError, Refusal }
+import ./solve { Snapshot }
+import ./token { BadSubset, Token }
 
 // One row of the triangular matrix. The pivot is its entry on the diagonal, and `entries` are those
 // to the right of that, ending with the measurement's.
@@ -45,6 +47,20 @@ pub fn Fit.add(edit self, fields: [F64], measured: F64) -> PredictionError? fail
   @residual_squares += remainder * remainder
   @readings += 1
   reading.prediction_error(remainder, cosines)
+}
+
+// The fit to all the fields.
+pub fn Fit.snapshot(self) -> Snapshot { @answer(Token.for_all(@rows.size, @readings)) }
+
+// The fit that the same readings would give if they had only these fields.
+pub fn Fit.subset(self, fields: [Int]) -> Snapshot fails BadSubset {
+  @answer(Token.new(@rows.size, fields, @readings))
+}
+
+fn Fit.answer(self, take request: Token) -> Snapshot {
+  for i, row in @rows { request.collect_row(i, row.pivot, row.entries) }
+  request.collect_residual(@residual_squares)
+  solve.solve(request)
 }
 
 // Applies the Givens rotation that folds `lead` into the pivot, and returns its cosine.

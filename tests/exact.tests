@@ -48,6 +48,12 @@ fn cramer(samples: [Sample], kept: [Int], field: Int) -> F64 {
   F64(determinant(samples, kept, swapped)) / F64(determinant(samples, kept, kept))
 }
 
+// A coefficient is determined if the other fields can't stand in for its field.
+pub fn coefficient(samples: [Sample], fields: [Int], field: Int) -> F64? {
+  if rank(samples, fields.filter(other => other != field)) == rank(samples, fields) { return none }
+  cramer(samples, basis(samples, fields), field)
+}
+
 pub fn residual_squares(samples: [Sample], fields: [Int]) -> F64 {
   kept = basis(samples, fields)
   all = kept + [measurement]
