@@ -1,0 +1,59 @@
+// The shape of a conveyor, and which stage owns which rows.
+
+pub type Count = Size where it >= 1
+
+// Stet runs at most 256 threads, and one of those is the caller's.
+pub type StageCount = Int where 1 <= it <= 255
+
+// Only `field_count` affects the results. The rest are about speed and memory.
+pub data Plan {
+  field_count: Count,
+  max_stages: StageCount,   // There are fewer if there aren't this many fields.
+  batch_size: Count = 256,  // How many readings are handed from thread to thread at once.
+}
+
+pub fn Plan.stage_count(self) -> StageCount { min(@max_stages, @field_count) }
+
+// Two for each stage and for the caller, so that each can work on one while its next is on the way.
+pub fn Plan.batch_count(self) -> Count { 2 * (@stage_count() + 1) }
+
+// Returns the first row of each stage, and then the number of rows. The chain is only as fast as
+// its slowest stage, so the early stages, whose rows are longer, get fewer.
+pub fn Plan.row_bounds(self) -> List<Size> {
+  // Every row has one owner, and every stage has a row.
+  claim result.size == @stage_count() + 1
+  claim result[0] == 0 and result[@stage_count()] == @field_count
+  claim every stage in 0..@stage_count() { result[stage] < result[stage + 1] }
+
+  var bounds: List<Size> = [0], rows_left: Size = @field_count
+  for stages_left in reverse 2..@stage_count() + 1 {
+    rows_left -= fair_share(rows_left, stages_left)
+    bounds.push(@field_count - rows_left)
+  }
+
+  bounds.push(@field_count)
+  bounds
+}
+
+// How many of the last `rows` rows the first of the last `stages` stages should take.
+fn fair_share(rows: Size, stages: Count) -> Size {
+  require stages <= rows
+
+  claim 1 <= result <= rows - (stages - 1)
+
+  target = cost_of_last(rows) / F64(stages)
+  var taken = 1
+  while taken < rows - (stages - 1) {
+    // One more row is taken if that comes closer to the target.
+    halfway = (cost_of_last(rows - taken) + cost_of_last(rows - taken - 1)) / 2.0
+    if cost_of_last(rows) - halfway >= target { break }
+    taken += 1
+  }
+
+  taken
+}
+
+// Finding a row's rotation takes about as long as applying it to this many entries.
+const rotation_cost = 20.0
+
+fn cost_of_last(rows: Size) -> F64 { F64(rows) * (rotation_cost + (F64(rows) + 1.0) / 2.0) }
