@@ -1,14 +1,102 @@
-// Updates a least-squares fit with every reading, by Givens rotations.
+// Updates a least-squares fit with every reading, on a chain of threads. Each thread owns a few
+// rows of a triangular matrix, and folds the readings into them by Givens rotations.
+//
+//     with conveyor.Conveyor = conveyor.new(conveyor.Plan { field_count: 3, max_stages: 2 }) {
+//       conveyor.run(threads => cores.each(threads, conveyor.work), feed, collect)
+//     }
+//
+// The caller starts the threads, since a package that used `cores` itself would have to be trusted
+// with all of its program's rights. This one only needs `may use tasks`.
 
 pub module
 
+part belts, ends
+
+import queue
+import tasks
+import ./src/batch { Batch }
+import ./src/plan as planning
 import ./src/reading
 import ./src/sequential
 import ./src/solve
+import ./src/stage { Stage }
 import ./src/token
 
 pub type BadSubset = token.BadSubset
+pub type Count = planning.Count
 pub type Fit = sequential.Fit
+pub type Plan = planning.Plan
 pub type PredictionError = reading.PredictionError
 pub type Refusal = reading.Refusal
 pub type Snapshot = solve.Snapshot
+pub type StageCount = planning.StageCount
+
+// Runs the chain until `feed` has returned and all of its results are out, and returns what `feed`
+// and `collect` return. Those two take turns as tasks on the caller's thread.
+//
+// `start` is given a number of threads, and has to call `work` with each number below that, all at
+// once. `cores.each` does so on real threads, and `tasks.each_index` on the caller's alone.
+//
+// If `feed` or `collect` fails, the rest is canceled, and results that were on their way are lost.
+pub fn run<A: Owned, B: Owned, E>(
+  start: fn(Int) fails Stopped,
+  feed: concurrent fn(edit Intake) -> A fails E,
+  collect: concurrent fn(edit Results) -> B fails E,
+) -> (A, B) fails E | Stopped uses tasks, Conveyor {
+  if not Conveyor.begin() {
+    panic("a conveyor runs once, so make a new one for each run")
+  }
+
+  plan = Conveyor.get_plan()
+  for _ in 0..plan.tray_count() {
+    Belt.to_intake.send(Tray { readings: Batch.new(plan.field_count, plan.batch_size) })
+  }
+
+  (_, fed, collected) = tasks.all(
+    () => {
+      start(plan.stage_count() + 1)
+
+      // Without this, the two ends would wait forever for a stage that had given up.
+      if not Conveyor.has_finished() { fail Stopped {} }
+    },
+    () => {
+      var intake = Intake {}
+      answer = feed(edit intake)
+      intake.flush()
+      Belt.to_stage(0).close()
+      answer
+    },
+    () => {
+      var results = Results {}
+      answer = collect(edit results)
+
+      // This keeps the trays circling if `collect` returned early, and fails if any were lost.
+      while results.next() is not none {}
+      answer
+    },
+  )
+
+  (fed, collected)
+}
+
+// Does one thread's part of a run, which is to be one stage of the chain.
+pub fn work(thread: Int) fails Stopped uses tasks, Conveyor {
+  plan = Conveyor.get_plan()
+  if not (0 <= thread <= plan.stage_count()) { panic("start only the threads that `run` asks for") }
+  if thread == 0 { return }  // That's the caller's, which is left free for the two ends.
+
+  index = thread - 1
+  if not Conveyor.assign(index) { panic("start each thread only once") }
+
+  bounds = plan.row_bounds()
+  var stage = Stage.new(plan.field_count, bounds[index], bounds[index + 1])
+  onward: Belt = if thread == plan.stage_count() { :to_results } else { :to_stage(index + 1) }
+  loop {
+    var tray = Belt.to_stage(index).receive() else break
+    stage.fold(edit tray.readings)
+    onward.send(tray)
+  }
+
+  onward.close()
+  Conveyor.count_finished_stage()
+}

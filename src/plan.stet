@@ -14,8 +14,8 @@ pub data Plan {
 
 pub fn Plan.stage_count(self) -> StageCount { min(@max_stages, @field_count) }
 
-// Two for each stage and for the caller, so that each can work on one while its next is on the way.
-pub fn Plan.batch_count(self) -> Count { 2 * (@stage_count() + 1) }
+// How many batches there are in all. Each thread can work on one while its next is on the way.
+pub fn Plan.tray_count(self) -> Count { 2 * (@stage_count() + 1) }
 
 // Returns the first row of each stage, and then the number of rows. The chain is only as fast as
 // its slowest stage, so the early stages, whose rows are longer, get fewer.

@@ -1,0 +1,62 @@
+// The two ends of the chain, which both run on the caller's thread.
+
+part of conveyor
+
+// The head of the chain, where readings are submitted.
+pub unique type Intake { filling: Tray? = none }
+
+pub type Admission = accepted | refused(Refusal)
+
+// Submits a reading, whose error will come back with the same `id`. NaN stands for a missing
+// number. It waits while every batch is in use, and if it fails, the reading wasn't submitted.
+pub fn Intake.add(edit self, id: Int, fields: [F64], measured: F64) -> Admission fails Stopped
+    uses tasks, Conveyor {
+  @wait_for_tray()
+  edit tray = @filling else panic("it has waited for a tray")
+  if tray.readings.add(id, fields, measured) is some(why) { return :refused(why) }
+  if tray.readings.is_full() { @flush() }
+  :accepted
+}
+
+// Sends on the readings so far without waiting for their batch to fill. Call it before a pause, if
+// their errors are wanted promptly.
+pub fn Intake.flush(edit self) uses tasks, Conveyor {
+  tray = @filling.take() else return
+  Belt.to_stage(0).send(tray)
+  _ = tasks.yield_now()  // The results are read on this thread too.
+}
+
+fn Intake.wait_for_tray(edit self) fails Stopped uses tasks, Conveyor {
+  if @filling is not none { return }
+  @filling = Belt.to_intake.receive() else panic("the belt back to the intake is never closed")
+}
+
+// What comes out of the chain. Each case begins with the id that was submitted.
+pub type Event =
+  | predicted(Int, PredictionError)
+  | unpredicted(Int)  // The reading is in the fit, but the earlier ones couldn't predict it.
+
+// The tail of the chain.
+pub unique type Results { emptying: Tray? = none, delivered: Size = 0 }
+
+// Waits for the next event. Returns none once `feed` has returned and all of its events are out.
+pub fn Results.next(edit self) -> Event? fails Stopped uses tasks, Conveyor {
+  loop {
+    if @emptying is some(tray) and @delivered < tray.readings.size {
+      id = tray.readings.ids[@delivered]
+      error = tray.readings.error(@delivered)
+      @delivered += 1
+      return if error is some(found) { :predicted(id, found) } else { :unpredicted(id) }
+    }
+
+    @return_tray()
+    @emptying = try Belt.to_results.receive()
+  }
+}
+
+fn Results.return_tray(edit self) uses tasks, Conveyor {
+  var tray = @emptying.take() else return
+  tray.readings.clear()
+  Belt.to_intake.send(tray)
+  @delivered = 0
+}

@@ -1,0 +1,228 @@
+import conveyor { Conveyor, Event, Fit, Intake, Plan, Results, Stopped }
+import cores
+import tasks
+import ./awkward { Reading }
+
+type Step = add | add_missing | add_short | flush | pause
+type Steps = List<Step> where it.size <= 60
+type Few = Int where 1 <= it <= 6
+
+fn threads(count: Int) { cores.each(count, conveyor.work) }
+
+fn with_gap(fields: [F64], at: Int) -> List<F64> {
+  var gapped = copy fields
+  gapped[at % fields.size] = F64.nan()
+  gapped
+}
+
+// Each step uses the reading at its own position, and has that as its id.
+fn submit(edit intake: Intake, steps: [Step], readings: [Reading]) {
+  for id, step in steps {
+    Reading { fields, measured } = readings[id]
+    match step {
+      :add => expect intake.add(id, fields, measured) == :accepted
+      :add_missing =>
+        expect intake.add(id, with_gap(fields, id), measured) == :refused(:missing_field)
+      :add_short => expect intake.add(id, fields[1..], measured) == :refused(:missing_field)
+      :flush => intake.flush()
+      :pause => _ = tasks.sleep(1s)
+    }
+  }
+}
+
+fn transcript(edit results: Results) -> List<Text> {
+  var lines = List<Text>()
+  while results.next() is some(event) {
+    line = match event {
+      :predicted(id, error) => "{id}: {awkward.error_bits(error)}"
+      :unpredicted(id) => "{id}: {awkward.error_bits(none)}"
+    }
+
+    lines.push(line)
+  }
+
+  lines
+}
+
+// The sequential calculation is never shown the readings that have missing fields.
+fn sequential_transcript(field_count: Size, steps: [Step], readings: [Reading]) -> List<Text> {
+  var fit = Fit.new(field_count), lines = List<Text>()
+  for id, step in steps {
+    Reading { fields, measured } = readings[id]
+    match step {
+      :add => lines.push("{id}: {awkward.error_bits(fit.add(fields, measured))}")
+      :add_missing | :add_short | :flush | :pause => {}
+    }
+  }
+
+  lines
+}
+
+fn expect_sequential(plan: Plan, steps: [Step], seed: u32) {
+  readings = awkward.readings(seed, plan.field_count, steps.size)
+  (_, lines) = with Conveyor = conveyor.new(plan) {
+    conveyor.run(threads, (edit intake) => submit(edit intake, steps, readings), transcript)
+  }
+
+  expect lines == sequential_transcript(plan.field_count, steps, readings)
+}
+
+fn add_ones(edit intake: Intake, count: Int) {
+  for id in 0..count {
+    admission = intake.add(id, [1.0, 1.0], 1.0)
+    expect admission == :accepted
+  }
+}
+
+const small = Plan { field_count: 2, max_stages: 2, batch_size: 4 }
+
+test "every plan gives the sequential bits" (
+  steps: Steps,
+  seed: u32,
+  field_count: Few,
+  max_stages: Few,
+  batch_size: Few,
+) {
+  expect_sequential(Plan { field_count, max_stages, batch_size }, steps, seed)
+}
+
+test "a long run gives the sequential bits at any batch size" {
+  steps = List<Step>.filled_by(700, i => if i % 50 == 7 { :add_missing } else { :add })
+  expect_sequential(
+    Plan { field_count: 21, max_stages: each(1, 4), batch_size: each(1, 7, 256, 1000) },
+    steps,
+    5,
+  )
+}
+
+test "the order in which the threads run makes no difference" {
+  steps = List<Step>.filled_by(24, i => if i % 5 == 4 { :add_missing } else { :add })
+  simulate(
+    only: [],
+    () => expect_sequential(Plan { field_count: 4, max_stages: 3, batch_size: 2 }, steps, 9),
+  )
+}
+
+test "the chain can run as tasks on one thread" {
+  (_, lines) = with Conveyor = conveyor.new(small) {
+    conveyor.run(
+      count => tasks.each_index(count, conveyor.work),
+      (edit intake) => add_ones(edit intake, 99),
+      transcript,
+    )
+  }
+
+  expect lines.size == 99
+}
+
+shared port Submitted = Counter { add, total }
+
+type Counter { count: Int = 0 }
+
+fn Counter.add(edit self) { @count += 1 }
+fn Counter.total(self) -> Int { @count }
+
+test "a slow collector holds the intake back" {
+  _ = with Conveyor = conveyor.new(small), Submitted = Counter {} {
+    conveyor.run(
+      threads,
+      (edit intake) => for _ in 0..100 {
+        add_ones(edit intake, 1)
+        Submitted.add()
+      },
+      (edit results) => {
+        _ = tasks.sleep(1h)
+        expect Submitted.total() == 24  // That's six batches of four.
+        expect transcript(edit results).size == 100
+      },
+    )
+  }
+}
+
+test "flushed readings come out while the intake is idle" {
+  (resumed, arrived) = with Conveyor = conveyor.new(small) {
+    conveyor.run(
+      threads,
+      (edit intake) => {
+        add_ones(edit intake, 1)
+        intake.flush()
+        _ = tasks.sleep(1h)
+        Clock.now()
+      },
+      (edit results) => {
+        expect results.next() == Event.unpredicted(0)
+        Clock.now()
+      },
+    )
+  }
+
+  expect resumed - arrived > 59m
+}
+
+test "a collector that returns early doesn't block the intake" {
+  with Conveyor = conveyor.new(small) {
+    expect conveyor.run(threads, (edit intake) => add_ones(edit intake, 99), (edit _) => 7).1 == 7
+  }
+}
+
+data Broken {}
+
+fn break_if(should: Bool) {
+  if should { fail Broken {} }
+}
+
+test "a failure at either end stops the threads, and is passed on" {
+  in_feed = each(true, false)
+  with Conveyor = conveyor.new(small) {
+    expect conveyor.run(
+      threads,
+      (edit intake) => {
+        add_ones(edit intake, 99)
+        break_if(in_feed)
+      },
+      (edit results) => while results.next() is not none { break_if(not in_feed) },
+    ) fails Broken {}
+  }
+}
+
+test "a run that's cut short fails, even if both ends ignore that" {
+  with Conveyor = conveyor.new(small) {
+    expect tasks.limit_waits(
+      1s,
+      () => conveyor.run(
+        threads,
+        (edit intake) => {
+          add_ones(edit intake, 1)
+          _ = tasks.sleep(1h)
+          add_ones(edit intake, 99) catch Stopped(_) {}
+        },
+        (edit results) => {
+          _ = transcript(edit results) catch Stopped(_) { [] }
+        },
+      ),
+    ) fails Stopped {}
+  }
+}
+
+test "a run fails if its stages are never started" {
+  with Conveyor = conveyor.new(small) {
+    expect conveyor.run(
+      _ => {},
+      (edit intake) => add_ones(edit intake, 99),
+      transcript,
+    ) fails Stopped {}
+  }
+}
+
+test "a run fails if its stages give up" {
+  with Conveyor = conveyor.new(small) {
+    expect conveyor.run(
+      count => tasks.limit_waits(1s, () => threads(count)) catch Stopped(_) {},
+      (edit intake) => {
+        _ = tasks.sleep(1h)
+        add_ones(edit intake, 99)
+      },
+      transcript,
+    ) fails Stopped {}
+  }
+}
