@@ -14,8 +14,11 @@ Stopped is Shown {
   fn text(self) -> Text { "the conveyor was stopped before its work was done" }
 }
 
-// What one thread hands to the next. Only this module can make one or look inside it.
-pub type Tray { readings: Batch }
+// What one thread hands to the next: some readings, and perhaps a request that came right after
+// them. Only this module can make one or look inside it.
+pub type Tray { readings: Batch, request: Request? = none }
+
+type Request { id: Int, token: Token }
 
 internal type Belt = to_stage(Size) | to_results | to_intake
 

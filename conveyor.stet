@@ -20,7 +20,7 @@ import ./src/reading
 import ./src/sequential
 import ./src/solve
 import ./src/stage { Stage }
-import ./src/token
+import ./src/token { Token }
 
 pub type BadSubset = token.BadSubset
 pub type Count = planning.Count
@@ -60,7 +60,7 @@ pub fn run<A: Owned, B: Owned, E>(
       if not Conveyor.has_finished() { fail Stopped {} }
     },
     () => {
-      var intake = Intake {}
+      var intake = Intake { field_count: plan.field_count }
       answer = feed(edit intake)
       intake.flush()
       Belt.to_stage(0).close()
@@ -94,6 +94,7 @@ pub fn work(thread: Int) fails Stopped uses tasks, Conveyor {
   loop {
     var tray = Belt.to_stage(index).receive() else break
     stage.fold(edit tray.readings)
+    if edit tray.request is some(request) { stage.show(edit request.token) }
     onward.send(tray)
   }
 

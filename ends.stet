@@ -2,8 +2,8 @@
 
 part of conveyor
 
-// The head of the chain, where readings are submitted.
-pub unique type Intake { filling: Tray? = none }
+// The head of the chain, where readings and requests are submitted.
+pub unique type Intake { field_count: Size, accepted: Int = 0, filling: Tray? = none }
 
 pub type Admission = accepted | refused(Refusal)
 
@@ -14,8 +14,29 @@ pub fn Intake.add(edit self, id: Int, fields: [F64], measured: F64) -> Admission
   @wait_for_tray()
   edit tray = @filling else panic("it has waited for a tray")
   if tray.readings.add(id, fields, measured) is some(why) { return :refused(why) }
+  @accepted += 1
   if tray.readings.is_full() { @flush() }
   :accepted
+}
+
+// Asks for the fit to exactly the readings accepted so far. The answer comes out after their
+// errors, with the same `id`. This doesn't wait for it, so later readings follow right behind.
+pub fn Intake.snapshot(edit self, id: Int) fails Stopped uses tasks, Conveyor {
+  @send_request(Request { id, token: Token.for_all(@field_count, @accepted) })
+}
+
+// The same, for the fit that those readings would give if they had only these fields.
+pub fn Intake.subset(edit self, id: Int, fields: [Int]) fails BadSubset | Stopped
+    uses tasks, Conveyor {
+  @send_request(Request { id, token: Token.new(@field_count, fields, @accepted) })
+}
+
+// The tray leaves at once, so that no later reading can get ahead of the request.
+fn Intake.send_request(edit self, take request: Request) fails Stopped uses tasks, Conveyor {
+  @wait_for_tray()
+  edit tray = @filling else panic("it has waited for a tray")
+  tray.request = request
+  @flush()
 }
 
 // Sends on the readings so far without waiting for their batch to fill. Call it before a pause, if
@@ -34,7 +55,8 @@ fn Intake.wait_for_tray(edit self) fails Stopped uses tasks, Conveyor {
 // What comes out of the chain. Each case begins with the id that was submitted.
 pub type Event =
   | predicted(Int, PredictionError)
-  | unpredicted(Int)  // The reading is in the fit, but the earlier ones couldn't predict it.
+  | unpredicted(Int)         // The reading is in the fit, but the earlier ones couldn't predict it.
+  | snapshot(Int, Snapshot)  // This answers either kind of request.
 
 // The tail of the chain.
 pub unique type Results { emptying: Tray? = none, delivered: Size = 0 }
@@ -49,14 +71,17 @@ pub fn Results.next(edit self) -> Event? fails Stopped uses tasks, Conveyor {
       return if error is some(found) { :predicted(id, found) } else { :unpredicted(id) }
     }
 
-    @return_tray()
+    if @return_tray() is some(request) { return :snapshot(request.id, solve.solve(request.token)) }
     @emptying = try Belt.to_results.receive()
   }
 }
 
-fn Results.return_tray(edit self) uses tasks, Conveyor {
-  var tray = @emptying.take() else return
+// Sends the tray that's been emptied back to the intake, and returns the request that was on it.
+fn Results.return_tray(edit self) -> Request? uses tasks, Conveyor {
+  var tray = try @emptying.take()
+  request = tray.request.take()
   tray.readings.clear()
   Belt.to_intake.send(tray)
   @delivered = 0
+  request
 }

@@ -1,9 +1,9 @@
-import conveyor { Conveyor, Event, Fit, Intake, Plan, Results, Stopped }
+import conveyor { BadSubset, Conveyor, Event, Fit, Intake, Plan, Results, Stopped }
 import cores
 import tasks
 import ./awkward { Reading }
 
-type Step = add | add_missing | add_short | flush | pause
+type Step = add | add_missing | add_short | snapshot | subset | flush | pause
 type Steps = List<Step> where it.size <= 60
 type Few = Int where 1 <= it <= 6
 
@@ -15,6 +15,14 @@ fn with_gap(fields: [F64], at: Int) -> List<F64> {
   gapped
 }
 
+// Picks about half of the fields, last first.
+fn some_fields(field_count: Size, id: Int) -> List<Int> {
+  List
+    .filled_by(field_count, field => field)
+    .filter(field => ((id >> (field % 5)) & 1) == 1)
+    .reversed()
+}
+
 // Each step uses the reading at its own position, and has that as its id.
 fn submit(edit intake: Intake, steps: [Step], readings: [Reading]) {
   for id, step in steps {
@@ -24,6 +32,8 @@ fn submit(edit intake: Intake, steps: [Step], readings: [Reading]) {
       :add_missing =>
         expect intake.add(id, with_gap(fields, id), measured) == :refused(:missing_field)
       :add_short => expect intake.add(id, fields[1..], measured) == :refused(:missing_field)
+      :snapshot => intake.snapshot(id)
+      :subset => intake.subset(id, some_fields(fields.size, id))
       :flush => intake.flush()
       :pause => _ = tasks.sleep(1s)
     }
@@ -36,6 +46,7 @@ fn transcript(edit results: Results) -> List<Text> {
     line = match event {
       :predicted(id, error) => "{id}: {awkward.error_bits(error)}"
       :unpredicted(id) => "{id}: {awkward.error_bits(none)}"
+      :snapshot(id, snapshot) => "{id}: {awkward.snapshot_bits(snapshot)}"
     }
 
     lines.push(line)
@@ -51,6 +62,11 @@ fn sequential_transcript(field_count: Size, steps: [Step], readings: [Reading]) 
     Reading { fields, measured } = readings[id]
     match step {
       :add => lines.push("{id}: {awkward.error_bits(fit.add(fields, measured))}")
+      :snapshot => lines.push("{id}: {awkward.snapshot_bits(fit.snapshot())}")
+      :subset => {
+        snapshot = fit.subset(some_fields(field_count, id))
+        lines.push("{id}: {awkward.snapshot_bits(snapshot)}")
+      }
       :add_missing | :add_short | :flush | :pause => {}
     }
   }
@@ -65,6 +81,16 @@ fn expect_sequential(plan: Plan, steps: [Step], seed: u32) {
   }
 
   expect lines == sequential_transcript(plan.field_count, steps, readings)
+}
+
+// Mostly readings, with one of each other kind of step in every `period`.
+fn routine(size: Size, period: Int) -> List<Step> {
+  List<Step>.filled_by(size, i => match i % period {
+    3 => :add_missing
+    5 => :snapshot
+    6 => :subset
+    else => :add
+  })
 }
 
 fn add_ones(edit intake: Intake, count: Int) {
@@ -87,7 +113,7 @@ test "every plan gives the sequential bits" (
 }
 
 test "a long run gives the sequential bits at any batch size" {
-  steps = List<Step>.filled_by(700, i => if i % 50 == 7 { :add_missing } else { :add })
+  steps = routine(700, 300)
   expect_sequential(
     Plan { field_count: 21, max_stages: each(1, 4), batch_size: each(1, 7, 256, 1000) },
     steps,
@@ -96,7 +122,7 @@ test "a long run gives the sequential bits at any batch size" {
 }
 
 test "the order in which the threads run makes no difference" {
-  steps = List<Step>.filled_by(24, i => if i % 5 == 4 { :add_missing } else { :add })
+  steps = routine(32, 8)
   simulate(
     only: [],
     () => expect_sequential(Plan { field_count: 4, max_stages: 3, batch_size: 2 }, steps, 9),
@@ -157,6 +183,42 @@ test "flushed readings come out while the intake is idle" {
   }
 
   expect resumed - arrived > 59m
+}
+
+test "a snapshot has just the readings before it, though later ones are already on their way" {
+  _ = with Conveyor = conveyor.new(Plan { field_count: 2, max_stages: 2 }), Submitted = Counter {} {
+    conveyor.run(
+      threads,
+      (edit intake) => {
+        _ = intake.add(1, [1.0, 0.0], 5.0)
+        intake.snapshot(2)
+        _ = intake.add(3, [0.0, 2.0], 8.0)
+        intake.snapshot(4)
+        Submitted.add()
+      },
+      (edit results) => {
+        _ = tasks.sleep(1h)
+        expect Submitted.total() == 1  // The intake didn't wait for an answer.
+        expect results.next() == Event.unpredicted(1)
+        expect results.next() is some(:snapshot(2, first)) and first.coefficients == [5.0, none]
+        expect results.next() == Event.unpredicted(3)
+        expect results.next() is some(:snapshot(4, second)) and second.coefficients == [5.0, 4.0]
+        expect results.next() is none
+      },
+    )
+  }
+}
+
+test "a bad subset is refused at the intake, and the run goes on" {
+  (_, lines) = with Conveyor = conveyor.new(small) {
+    conveyor.run(threads, (edit intake) => {
+      expect intake.subset(0, [2]) fails BadSubset.unknown_field(2)
+      expect intake.subset(0, [1, 1]) fails BadSubset.repeated_field(1)
+      add_ones(edit intake, 1)
+    }, transcript)
+  }
+
+  expect lines == ["0: unpredicted"]
 }
 
 test "a collector that returns early doesn't block the intake" {
