@@ -13,3 +13,13 @@
 4. I'm never given a number for a coefficient that my data can't determine, and the numbers that I am given are the least-squares ones.
 5. Every accepted reading and every request is answered once, in the order that I submitted them, or else the run fails.
 6. Memory doesn't grow with the number of readings, even if I read the results slowly.
+
+## Other rules
+- A list of fields that's too short counts as a missing field, and so does a missing measurement. One that's too long is refused as `extra_field`, and infinity as `too_large`. A refused reading gets no event.
+- A field counts as depending on others if it's within one part in 10^9 of a combination of them, measured against the sizes of all the terms. Units make no difference, except that a field whose values together stay under 1e-100 counts as zero.
+- A reading is `unpredicted` if the earlier ones leave its prediction open, or so unsure that its error would spread 10^9 times as wide as the noise. It still goes into the fit.
+- If a field is exactly the small difference of two far larger ones, snapshots flag all three, but prediction errors treat its rounding as one more field of noise.
+- A subset's coefficients come in the order that its fields were listed. An empty subset fits nothing, so its residual is the sum of the squared measurements. Prediction errors always use all the fields.
+- A request sends its batch at once, so frequent requests make for small batches.
+- If `collect` returns early, `feed` still runs to its end, and the remaining results are dropped. If either fails, the results that were on their way are lost.
+- Running a conveyor twice, or starting a thread twice or one that `run` didn't ask for, is a panic.
