@@ -88,6 +88,16 @@ test "a slow drift is found from Unix times, which barely differ" {
   expect ((fit.snapshot().coefficients[1] else 0.0) / 1e-4 - 1.0).abs() < 1e-7
 }
 
+test "fields that barely differ aren't flagged because of an unrelated repeat" (seed: u32) {
+  var rng = random.new(seed), fit = Fit.new(4)
+  for second in 0..200 {
+    celsius = rng.normal()
+    _ = fit.add([1.0, 1.8e9 + F64(second), celsius, 1.8 * celsius], rng.normal())
+  }
+
+  expect flagged(fit.snapshot()) == [false, false, true, true]
+}
+
 type Extreme = Int where 0 <= it < 10
 const extremes = [0.0, -0.0, 1.0, -3.0, 5e-324, 1e-160, 2e-120, -1e-100, 1e100, -1e100]
 
