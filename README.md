@@ -74,7 +74,7 @@ These are times for one reading, from bench/main.stet on four shared cores with 
 | 64 | 1,600 ns | 1,200 ns | 600 ns | 400 ns |
 | 256 | 16,000 ns | 10,000 ns | 7,500 ns | 5,100 ns |
 
-More stages only help from about 16 fields. Leave one core for your own thread, which runs `feed` and `collect`, and solves each snapshot in time that grows with the cube of its fields.
+With only a few fields, one stage is enough. Leave one core for your own thread, which runs `feed` and `collect`, and solves each snapshot in time that grows with the cube of its fields.
 
 Memory is the matrix, and `2 * (stages + 1)` batches, each of which takes about `16 * field_count * batch_size` bytes and may carry one request's copy of the matrix. With five fields, a program peaked at 1.9 MB for a million readings, and the same for a billion.
 
@@ -82,7 +82,8 @@ Memory is the matrix, and `2 * (stages + 1)` batches, each of which takes about 
 - A batch, or a `Fit`, accepts a reading exactly when it has the right number of fields, and none of its numbers is missing or beyond ±1e100. Any other reading leaves the batch or the `Fit` exactly as it was.
 - The plan gives every row of the matrix to exactly one stage, and every stage at least one row.
 - The check on a subset passes exactly when its fields exist and none is repeated.
-- A stage allocates no memory as it folds in a batch.
+
+The compiler also checks, in this package's own build, that a stage allocates no memory as it folds in a batch. Total memory was only measured.
 
 ## What's checked as it runs
 Each stage checks that it has folded in exactly as many readings as were accepted before a request, and panics otherwise.
