@@ -40,6 +40,10 @@ test "stages give the sequential bits at every width of strip" {
   expect_same_bits(u32(field_count), field_count, field_count / 2, 70, 80)
 }
 
-test "stages give the sequential bits when readings are too long for a full block" {
+test "stages give the sequential bits when readings have many strips" {
   expect_same_bits(1, each(70, 400), 33, 50, 100)
+}
+
+test "stages give the sequential bits when a batch has several blocks" (seed: u32) {
+  expect_same_bits(seed, 11, 4, 2 * max_block + 21, 3 * max_block)
 }

@@ -1,0 +1,261 @@
+// The vector code that finds one row's rotations for a block of readings, and applies them.
+//
+// Each number goes through the same operations, in the same order, as in the sequential
+// calculation. The bits depend on that, so don't regroup any of them.
+
+import cpu/simd512
+import ./columns { Lane, Lanes, lanes, load, store }
+
+// The most readings that are taken through one row before the next. They stay in the first cache.
+pub const max_block = 256
+
+// The most rows whose entries stay in registers while a block goes through them.
+pub const max_rows = 4
+
+pub type Block = Int where 0 <= it <= max_block
+
+// A row's diagonal entry. The fields mean what they do in the sequential calculation's Row.
+pub data Pivot { value: F64 = 0.0, squares: F64 = 0.0, lost: F64 = 0.0, field_squares: F64 = 0.0 }
+
+// One row's rotation for each reading of a block. The spare vector keeps different rows' numbers
+// from competing for the same places in the cache.
+pub type Rotations {
+  cosines: [F64; max_block + lanes] = [0.0; max_block + lanes],
+  sines: [F64; max_block + lanes] = [0.0; max_block + lanes],
+}
+
+pub fn Rotations.new() -> Rotations { Rotations {} }
+
+// Folds a block of readings into a row's pivot, and into its entries in the strip that's next to
+// the diagonal, and keeps the rotations for the other strips. It leaves that strip's `lane` in
+// `leads` for the next row. The readings before `start` are passed over, as the row hadn't started.
+pub simd fn Rotations.find(
+  edit self,
+  edit pivot: Pivot,
+  edit entries: Lanes,
+  lane: Lane,
+  start: Block,
+  edit leads: [F64],
+  edit products: [F64],
+  edit strip: [Lanes],
+) {
+  require start <= strip.size <= max_block, leads.size == strip.size, products.size == strip.size
+
+  simd512.enable()
+  var done = start
+  if start == 0 and strip.size >= lanes {
+    done = strip.size / lanes * lanes
+    @find_in_groups(edit pivot, edit entries, lane, edit leads, edit products, edit strip)
+  }
+
+  // While a row's entries are all +0, this rotation changes no bit of them or of the reading.
+  for t in 0..start {
+    (@cosines[t], @sines[t], leads[t]) = (1.0, 0.0, strip[t][lane])
+  }
+
+  var row = entries
+  for t in done..strip.size {
+    (@cosines[t], @sines[t]) = pivot.rotate(leads[t])
+    products[t] *= @cosines[t]
+    strip[t] = rotate(@cosines[t], @sines[t], edit row, strip[t])
+  }
+
+  entries = row
+  for t in done..strip.size { leads[t] = strip[t][lane] }
+}
+
+// Returns the cosine and sine that fold one number into the pivot.
+inline fn Pivot.rotate(edit self, lead: F64) -> (F64, F64) {
+  square = lead * lead
+  sum = @squares + square
+  @lost += square - (sum - @squares)
+  @squares = sum
+
+  before = replace(edit @value, (@squares + @lost).sqrt())
+  inverse = 1.0 / @value
+  (before * inverse, lead * inverse)
+}
+
+// Does `find`'s work for the whole groups of eight readings, with one reading in each lane.
+//
+// A group's steps would each wait for the one before, for some 200 cycles in all. So each pass of
+// the loop does every step, but for a different group, and the divider never stands idle. Until a
+// group's sines are known, their places hold the terms of its running sums.
+inline fn Rotations.find_in_groups(
+  edit self,
+  edit pivot: Pivot,
+  edit entries: Lanes,
+  lane: Lane,
+  edit leads: [F64],
+  edit products: [F64],
+  edit strip: [Lanes],
+) {
+  require strip.size <= max_block, leads.size == strip.size, products.size == strip.size
+
+  groups = strip.size / lanes
+  var squares = [pivot.squares; lanes], lost = [pivot.lost; lanes], totals = [0.0; lanes]
+  var values = [pivot.value; lanes], earlier = values, row = entries
+  for pass in 0..groups + 6 {
+    if 4 <= pass < groups + 4 {
+      at = (pass - 4) * lanes
+      var inverses = [0.0; lanes]
+      for k in 0..lanes { inverses[k] = 1.0 / values[k] }
+      cosines = times(earlier, inverses)
+      store(edit @cosines, at, cosines)
+      store(edit @sines, at, times(load(leads, at), inverses))
+      store(edit products, at, times(load(products, at), cosines))
+    }
+
+    if 3 <= pass < groups + 3 {
+      var roots = [0.0; lanes]
+      for k in 0..lanes { roots[k] = totals[k].sqrt() }
+      (earlier, values) = (predecessors(values, roots), roots)
+    }
+
+    if 2 <= pass < groups + 2 {
+      lost = running_sums(lost, @sines, (pass - 2) * lanes)
+      for k in 0..lanes { totals[k] = squares[k] + lost[k] }
+    }
+
+    if 1 <= pass < groups + 1 {
+      at = (pass - 1) * lanes
+      sums = running_sums(squares, @sines, at)
+      before = predecessors(squares, sums)
+      var errors = load(@sines, at)
+      for k in 0..lanes { errors[k] -= sums[k] - before[k] }
+      store(edit @sines, at, errors)
+      squares = sums
+    }
+
+    if pass < groups {
+      group = load(leads, pass * lanes)
+      store(edit @sines, pass * lanes, times(group, group))
+    }
+
+    if 6 <= pass {
+      at = (pass - 6) * lanes
+      for t in 0..lanes { leads[at + t] = strip[at + t][lane] }
+    }
+
+    if 5 <= pass < groups + 5 {
+      at = (pass - 5) * lanes
+      for t in 0..lanes {
+        strip[at + t] = rotate(@cosines[at + t], @sines[at + t], edit row, strip[at + t])
+      }
+    }
+  }
+
+  entries = row
+  (pivot.value, pivot.squares, pivot.lost) =
+    (values[lanes - 1], squares[lanes - 1], lost[lanes - 1])
+}
+
+// Carries on from the last lane of `sums`, so that lane k has had the terms up to `at + k` added.
+inline fn running_sums(sums: Lanes, terms: [F64], at: Size) -> Lanes {
+  require at + lanes <= terms.size
+
+  var next = [0.0; lanes]
+  for k in 0..lanes { next[k] = sums[lanes - 1] }
+  for j in 0..lanes {
+    term = [terms[at + j]; lanes]
+    for k in 0..lanes {
+      next[k] = if k >= j { next[k] + term[k] } else { next[k] }
+    }
+  }
+
+  next
+}
+
+// For each lane of `group`, the number that came just before it.
+inline fn predecessors(previous: Lanes, group: Lanes) -> Lanes {
+  var before = [0.0; lanes]
+  for k in 0..lanes {
+    before[k] = if k == 0 { previous[lanes - 1] } else { group[(k + lanes - 1) % lanes] }
+  }
+
+  before
+}
+
+inline fn times(a: Lanes, b: Lanes) -> Lanes {
+  var product = [0.0; lanes]
+  for k in 0..lanes { product[k] = a[k] * b[k] }
+  product
+}
+
+// Rotates some of a reading's numbers into a row's entries, and returns what's left of them.
+inline fn rotate(cosine: F64, sine: F64, edit entries: Lanes, numbers: Lanes) -> Lanes {
+  // As vectors, these let the minus sign become part of an instruction.
+  cosines = [cosine; lanes]
+  sines = [sine; lanes]
+  var left = [0.0; lanes]
+  for k in 0..lanes {
+    left[k] = (-sines[k]).mul_add(entries[k], cosines[k] * numbers[k])
+    entries[k] = cosines[k].mul_add(entries[k], sines[k] * numbers[k])
+  }
+
+  left
+}
+
+// Applies some rows' rotations to their `entries` in each further strip, and to the first `count`
+// readings of those strips, which are `stride` apart in `rest`.
+pub simd fn apply(
+  rotations: [Rotations],
+  count: Block,
+  edit entries: [[Lanes; max_rows]],
+  edit rest: [Lanes],
+  stride: Size,
+) {
+  simd512.enable()
+  match rotations.size {
+    0 => {}
+    1 => apply_rows<1>(rotations, count, edit entries, edit rest, stride)
+    2 => apply_rows<2>(rotations, count, edit entries, edit rest, stride)
+    3 => apply_rows<3>(rotations, count, edit entries, edit rest, stride)
+    else => apply_rows<4>(rotations, count, edit entries, edit rest, stride)
+  }
+}
+
+inline fn apply_rows<rows>(
+  rotations: [Rotations],
+  count: Block,
+  edit entries: [[Lanes; max_rows]],
+  edit rest: [Lanes],
+  stride: Size,
+) {
+  require rotations.size == rows
+
+  var strip = 0
+  while strip + 2 <= entries.size {
+    var near = entries[strip], far = entries[strip + 1]
+    rest[strip * stride..].edit_split(stride, (edit first, edit second) => {
+      edit nears = first[..count]
+      edit fars = second[..count]
+      for t in 0..count {
+        var a = nears[t], b = fars[t]
+        for row in 0..rows {
+          a = rotate(rotations[row].cosines[t], rotations[row].sines[t], edit near[row], a)
+          b = rotate(rotations[row].cosines[t], rotations[row].sines[t], edit far[row], b)
+        }
+
+        (nears[t], fars[t]) = (a, b)
+      }
+    })
+
+    (entries[strip], entries[strip + 1]) = (near, far)
+    strip += 2
+  }
+
+  if strip < entries.size {
+    var last = entries[strip]
+    for t, edit numbers in rest[strip * stride..][..count] {
+      var left = numbers
+      for row in 0..rows {
+        left = rotate(rotations[row].cosines[t], rotations[row].sines[t], edit last[row], left)
+      }
+
+      numbers = left
+    }
+
+    entries[strip] = last
+  }
+}
