@@ -18,6 +18,8 @@ Stopped is Shown {
 // them. Only this module can make one or look inside it.
 pub type Tray { readings: Batch, request: Request? = none }
 
+fn Tray.placeholder() -> Tray { Tray { readings: Batch.placeholder() } }
+
 type Request { id: Int, token: Token }
 
 internal type Belt = to_stage(Size) | to_results | to_intake

@@ -3,53 +3,61 @@
 part of conveyor
 
 // The head of the chain, where readings and requests are submitted.
-pub unique type Intake { field_count: Size, accepted: Int = 0, filling: Tray? = none }
+pub unique type Intake {
+  field_count: Size,
+  sent: Int = 0,  // How many readings have gone down the chain.
+  filling: Batch = Batch.placeholder(),
+}
 
 pub type Admission = accepted | refused(Refusal)
 
 // Submits a reading, whose error will come back with the same `id`. NaN stands for a missing
 // number. It waits while every batch is in use, and if it fails, the reading wasn't submitted.
-pub fn Intake.add(edit self, id: Int, fields: [F64], measured: F64) -> Admission fails Stopped
-    uses tasks, Conveyor {
-  @wait_for_tray()
-  edit tray = @filling else panic("it has waited for a tray")
-  if tray.readings.add(id, fields, measured) is some(why) { return :refused(why) }
-  @accepted += 1
-  if tray.readings.is_full() { @flush() }
+pub inline fn Intake.add(edit self, id: Int, fields: [F64], measured: F64) -> Admission
+    fails Stopped uses tasks, Conveyor {
+  // A call of a function that may wait costs as much as a narrow reading does. So this one is
+  // inlined, and only makes such calls between batches. The same goes for `Results.next`.
+  if @filling.is_full() { @wait_for_batch() }
+  if @filling.add(id, fields, measured) is some(why) { return :refused(why) }
+  if @filling.is_full() { @flush() }
   :accepted
 }
+
+fn Intake.accepted(self) -> Int { @sent + @filling.size }
 
 // Asks for the fit to exactly the readings accepted so far. The answer comes out after their
 // errors, with the same `id`. This doesn't wait for it, so later readings follow right behind.
 pub fn Intake.snapshot(edit self, id: Int) fails Stopped uses tasks, Conveyor {
-  @send_request(Request { id, token: Token.for_all(@field_count, @accepted) })
+  @send_request(Request { id, token: Token.for_all(@field_count, @accepted()) })
 }
 
 // The same, for the fit that those readings would give if they had only these fields.
 pub fn Intake.subset(edit self, id: Int, fields: [Int]) fails BadSubset | Stopped
     uses tasks, Conveyor {
-  @send_request(Request { id, token: Token.new(@field_count, fields, @accepted) })
+  @send_request(Request { id, token: Token.new(@field_count, fields, @accepted()) })
 }
 
 // The tray leaves at once, so that no later reading can get ahead of the request.
 fn Intake.send_request(edit self, take request: Request) fails Stopped uses tasks, Conveyor {
-  @wait_for_tray()
-  edit tray = @filling else panic("it has waited for a tray")
-  tray.request = request
-  @flush()
+  if @filling.is_full() { @wait_for_batch() }
+  @send(request)
 }
 
 // Sends on the readings so far without waiting for their batch to fill. Call it before a pause, if
 // their errors are wanted promptly.
 pub fn Intake.flush(edit self) uses tasks, Conveyor {
-  tray = @filling.take() else return
-  Belt.to_stage(0).send(tray)
+  if @filling.size > 0 { @send(none) }
+}
+
+fn Intake.send(edit self, take request: Request?) uses tasks, Conveyor {
+  @sent = @accepted()
+  Belt.to_stage(0).send(Tray { readings: replace(edit @filling, Batch.placeholder()), request })
   _ = tasks.yield_now()  // The results are read on this thread too.
 }
 
-fn Intake.wait_for_tray(edit self) fails Stopped uses tasks, Conveyor {
-  if @filling is not none { return }
-  @filling = Belt.to_intake.receive() else panic("the belt back to the intake is never closed")
+fn Intake.wait_for_batch(edit self) fails Stopped uses tasks, Conveyor {
+  var tray = Belt.to_intake.receive() else panic("the belt back to the intake is never closed")
+  @filling = take tray.readings
 }
 
 // What comes out of the chain. Each case begins with the id that was submitted.
@@ -59,26 +67,34 @@ pub type Event =
   | snapshot(Int, Snapshot)  // This answers either kind of request.
 
 // The tail of the chain.
-pub unique type Results { emptying: Tray? = none, delivered: Size = 0 }
+pub unique type Results { emptying: Tray = Tray.placeholder(), delivered: Size = 0 }
 
 // Waits for the next event. Returns none once `feed` has returned and all of its events are out.
-pub fn Results.next(edit self) -> Event? fails Stopped uses tasks, Conveyor {
-  loop {
-    if @emptying is some(tray) and @delivered < tray.readings.size {
-      id = tray.readings.ids[@delivered]
-      error = tray.readings.error(@delivered)
-      @delivered += 1
-      return if error is some(found) { :predicted(id, found) } else { :unpredicted(id) }
-    }
+pub inline fn Results.next(edit self) -> Event? fails Stopped uses tasks, Conveyor {
+  if @delivered >= @emptying.readings.size { return @next_after_readings() }
+  @next_reading()
+}
 
+inline fn Results.next_reading(edit self) -> Event {
+  id = @emptying.readings.ids[@delivered]
+  error = @emptying.readings.error(@delivered)
+  @delivered += 1
+  if error is some(found) { :predicted(id, found) } else { :unpredicted(id) }
+}
+
+fn Results.next_after_readings(edit self) -> Event? fails Stopped uses tasks, Conveyor {
+  loop {
     if @return_tray() is some(request) { return :snapshot(request.id, solve.solve(request.token)) }
     @emptying = try Belt.to_results.receive()
+    if @emptying.readings.size > 0 { return @next_reading() }
   }
 }
 
 // Sends the tray that's been emptied back to the intake, and returns the request that was on it.
 fn Results.return_tray(edit self) -> Request? uses tasks, Conveyor {
-  var tray = try @emptying.take()
+  if @emptying.readings.is_placeholder() { return none }
+
+  var tray = replace(edit @emptying, Tray.placeholder())
   request = tray.request.take()
   tray.readings.clear()
   Belt.to_intake.send(tray)

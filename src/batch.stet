@@ -29,6 +29,11 @@ pub fn Batch.new(field_count: Size, capacity: Size) -> Batch {
   }
 }
 
+// Stands in for a batch at an end of the chain that has none. It's both empty and full.
+pub fn Batch.placeholder() -> Batch { Batch.new(1, 0) }
+
+pub fn Batch.is_placeholder(self) -> Bool { @ids.is_empty() }
+
 pub fn Batch.is_full(self) -> Bool { @size >= @ids.size }
 
 // How far apart the strips are in `rest`.
