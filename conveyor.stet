@@ -49,7 +49,7 @@ pub fn run<A: Owned, B: Owned, E>(
 
   plan = Conveyor.get_plan()
   for _ in 0..plan.tray_count() {
-    Belt.to_intake.send(Tray { readings: Batch.new(plan.field_count, plan.batch_size) })
+    Belt.to_intake.send(Tray { readings: Batch.new(plan.field_count) })
   }
 
   (_, fed, collected) = tasks.all(
@@ -60,7 +60,7 @@ pub fn run<A: Owned, B: Owned, E>(
       if not Conveyor.has_finished() { fail Stopped {} }
     },
     () => {
-      var intake = Intake { field_count: plan.field_count }
+      var intake = Intake { plan }
       answer = feed(edit intake)
       intake.flush()
       Belt.to_stage(0).close()

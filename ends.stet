@@ -4,7 +4,7 @@ part of conveyor
 
 // The head of the chain, where readings and requests are submitted.
 pub unique type Intake {
-  field_count: Size,
+  plan: Plan,
   sent: Int = 0,  // How many readings have gone down the chain.
   filling: Batch = Batch.placeholder(),
 }
@@ -28,13 +28,13 @@ fn Intake.accepted(self) -> Int { @sent + @filling.size }
 // Asks for the fit to exactly the readings accepted so far. The answer comes out after their
 // errors, with the same `id`. This doesn't wait for it, so later readings follow right behind.
 pub fn Intake.snapshot(edit self, id: Int) fails Stopped uses tasks, Conveyor {
-  @send_request(Request { id, token: Token.for_all(@field_count, @accepted()) })
+  @send_request(Request { id, token: Token.for_all(@plan.field_count, @accepted()) })
 }
 
 // The same, for the fit that those readings would give if they had only these fields.
 pub fn Intake.subset(edit self, id: Int, fields: [Int]) fails BadSubset | Stopped
     uses tasks, Conveyor {
-  @send_request(Request { id, token: Token.new(@field_count, fields, @accepted()) })
+  @send_request(Request { id, token: Token.new(@plan.field_count, fields, @accepted()) })
 }
 
 // The tray leaves at once, so that no later reading can get ahead of the request.
@@ -58,6 +58,7 @@ fn Intake.send(edit self, take request: Request?) uses tasks, Conveyor {
 fn Intake.wait_for_batch(edit self) fails Stopped uses tasks, Conveyor {
   var tray = Belt.to_intake.receive() else panic("the belt back to the intake is never closed")
   @filling = take tray.readings
+  @filling.reset(@plan.batch_size)
 }
 
 // What comes out of the chain. Each case begins with the id that was submitted.
@@ -96,7 +97,6 @@ fn Results.return_tray(edit self) -> Request? uses tasks, Conveyor {
 
   var tray = replace(edit @emptying, Tray.placeholder())
   request = tray.request.take()
-  tray.readings.clear()
   Belt.to_intake.send(tray)
   @delivered = 0
   request

@@ -16,7 +16,7 @@ type Band {
   first_row: Size,
   strip: Size,
   first_lane: Lane,  // Where the first row's entries begin.
-  pivots: List<Pivot>,
+  rows: Size = 0,
 
   // For each strip from `strip` on, each row's vector. In the first, the lanes on and before the
   // diagonal are rotated too, here and in the readings, and nothing reads those afterward.
@@ -26,7 +26,7 @@ type Band {
 pub type Stage {
   layout: Layout,
   first_row: Size,
-  end_row: Size,
+  pivots: List<Pivot>,
   bands: List<Band>,
   rotations: List<Rotations>,  // For each row of the band that's being worked on.
   readings: Int = 0,
@@ -41,18 +41,24 @@ pub fn Stage.new(field_count: Size, first_row: Size, end_row: Size) -> Stage {
   var bands = List<Band>()
   for row in first_row..end_row {
     (strip, first_lane) = layout.place(row + 1)
-    if bands.last() is not some(band) or band.strip != strip or band.pivots.size == max_rows {
+    if bands.last() is not some(band) or band.strip != strip or band.rows == max_rows {
       entries = List.filled(layout.strips - strip, [[0.0; lanes]; max_rows])
-      bands.push(Band { first_row: row, strip, first_lane, pivots: [], entries })
+      bands.push(Band { first_row: row, strip, first_lane, entries })
     }
 
-    bands[bands.size - 1].pivots.push(Pivot {})
+    bands[bands.size - 1].rows += 1
   }
 
-  Stage { layout, first_row, end_row, bands, rotations: List.filled(max_rows, Rotations.new()) }
+  Stage {
+    layout,
+    first_row,
+    pivots: List.filled(end_row - first_row, Pivot {}),
+    bands,
+    rotations: List.filled(max_rows, Rotations.new()),
+  }
 }
 
-fn Stage.is_last(self) -> Bool { @end_row == @layout.field_count }
+fn Stage.is_last(self) -> Bool { @first_row + @pivots.size == @layout.field_count }
 
 // Folds a batch into this stage's rows, and leaves in it what the next stage needs.
 pub fn Stage.fold(edit self, edit readings: Batch) {
@@ -60,22 +66,45 @@ pub fn Stage.fold(edit self, edit readings: Batch) {
 
   for start in 0..readings.size by max_block {
     end = min(start + max_block, readings.size)
-    if @first_row == 0 { readings.cosines[start..end].fill(1.0) }
-    for edit band in @bands { band.fold(edit readings, start, end, edit @rotations) }
+    if @first_row == 0 { readings.begin(start, end) }
+    for edit band in @bands {
+      edit pivots = @pivots[band.first_row - @first_row..][..band.rows]
+      band.fold(edit pivots, edit readings, start, end, edit @rotations)
+    }
+
     if @is_last() {
-      for remainder in readings.leads[start..end] { @residual_squares += remainder * remainder }
+      @residual_squares = add_squares(@residual_squares, readings.leads[start..end])
+    }
+  }
+
+  for edit one in readings.watched {
+    if @pivots.get(one.field - @first_row) is some(pivot) and pivot.value != 0.0 {
+      one.has_started = true
     }
   }
 
   @readings += readings.size
 }
 
+fn add_squares(start: F64, numbers: [F64]) -> F64 {
+  var sum = start
+  for number in numbers { sum += number * number }
+  sum
+}
+
 // Folds in the readings from `start` up to `end`.
-fn Band.fold(edit self, edit readings: Batch, start: Size, end: Size, edit found: [Rotations]) {
+fn Band.fold(
+  edit self,
+  edit pivots: [Pivot],
+  edit readings: Batch,
+  start: Size,
+  end: Size,
+  edit found: [Rotations],
+) {
   stride = readings.stride()
   at = @strip * stride + start
   var has_rotated = false
-  for i, edit pivot in @pivots {
+  for i, edit pivot in pivots {
     skipped = skip_rounding(edit pivot, readings, @first_row + i, start, end)
     if skipped < end - start { has_rotated = true }
     found[i].find(
@@ -91,7 +120,7 @@ fn Band.fold(edit self, edit readings: Batch, start: Size, end: Size, edit found
 
   if has_rotated and @entries.size > 1 {
     edit further = readings.rest[at + stride..]
-    rotations.apply(found[..@pivots.size], end - start, edit @entries[1..], edit further, stride)
+    rotations.apply(found[..@rows], end - start, edit @entries[1..], edit further, stride)
   }
 }
 
@@ -99,13 +128,19 @@ fn Band.fold(edit self, edit readings: Batch, start: Size, end: Size, edit found
 fn skip_rounding(edit pivot: Pivot, readings: Batch, row: Size, start: Size, end: Size) -> Size {
   if pivot.value != 0.0 { return 0 }
 
-  for t, lead in readings.leads[start..end] {
-    field = readings.fields[(start + t) * readings.layout.field_count + row]
-    pivot.field_squares += field * field
-    if not reading.is_rounding(lead, pivot.field_squares) { return t }
+  leads = readings.leads[start..end]
+  fields = readings.submitted(row)[start..end]
+  var squares = pivot.field_squares, skipped: Size = 0
+  while skipped < leads.size {
+    squares += fields[skipped] * fields[skipped]
+
+    // The first test saves a dead sensor a square root.
+    if leads[skipped] != 0.0 and not reading.is_rounding(leads[skipped], squares) { break }
+    skipped += 1
   }
 
-  end - start
+  pivot.field_squares = squares
+  skipped
 }
 
 // Shows this stage's rows to a token.
@@ -114,14 +149,14 @@ pub fn Stage.show(self, edit request: Token) {
   require request.readings == @readings
 
   for band in @bands {
-    for i, pivot in band.pivots {
+    for i in 0..band.rows {
       row = band.first_row + i
       entries = List.filled_by(@layout.field_count - row, k => {
         (strip, lane) = @layout.place(row + 1 + k)
         band.entries[strip - band.strip][i][lane]
       })
 
-      request.collect_row(row, pivot.value, entries)
+      request.collect_row(row, @pivots[row - @first_row].value, entries)
     }
   }
 

@@ -5,10 +5,10 @@ import ./solve
 // Takes readings through two stages that meet at `split`, and through the sequential calculation.
 fn expect_same_bits(seed: u32, field_count: Size, split: Size, batch_size: Size, count: Size) {
   var stages = [Stage.new(field_count, 0, split), Stage.new(field_count, split, field_count)]
-  var fit = Fit.new(field_count), readings = Batch.new(field_count, batch_size)
+  var fit = Fit.new(field_count), readings = Batch.new(field_count)
   all = awkward.readings(seed, field_count, count)
   for group in all.chunks(batch_size) {
-    readings.clear()
+    readings.reset(batch_size)
     for one in group { expect readings.add(0, one.fields, one.measured) is none }
     for edit stage in stages { stage.fold(edit readings) }
 
