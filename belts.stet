@@ -22,68 +22,75 @@ fn Tray.placeholder() -> Tray { Tray { readings: Batch.placeholder() } }
 
 type Request { id: Int, token: Token }
 
-internal type Belt = to_stage(Size) | to_results | to_intake
+// Each belt has a lock of its own, so that a handoff only disturbs the two threads that make it.
+pub locked port Conveyor = Belt
 
-pub locked port Conveyor = Belts
+pub type Belts = List<Belt>
 
-pub port type Belts {
+// The first argument of each operation picks a belt. The one back to the intake comes first, and
+// also keeps track of the run as a whole.
+const to_intake = 0
+
+fn to_stage(stage: Size) -> Int { stage + 1 }
+
+fn to_results(plan: Plan) -> Int { plan.stage_count() + 1 }
+
+pub port type Belt {
+  trays: Deque<Tray> = Deque(),
+  is_awaited: Bool = false,  // Waking is costly, so it's only done for a receiver that's waiting.
+  is_closed: Bool = false,
+  arrival: tasks.Notify,
+  is_claimed: Bool = false,
+  finished_stages: Size = 0,
   plan: Plan,
-  forward: List<queue.Queue<Tray>>,  // One into each stage, and one out of the last.
-  back: queue.Queue<Tray>,
-  has_begun: Bool = false,
-  assigned: Set<Size> = Set(),
-  finished: Size = 0,
 }
 
 // Makes the provider of `Conveyor` for one run.
 pub fn new(plan: Plan) -> Belts uses tasks {
-  Belts {
-    plan,
-    forward: List.filled_by(plan.stage_count() + 1, _ => queue.Queue<Tray>.new(plan.tray_count())),
-    back: queue.Queue<Tray>.new(plan.tray_count()),
-  }
+  List.filled_by(to_results(plan) + 1, _ => Belt { arrival: tasks.Notify.new(), plan })
 }
 
-internal fn Belts.get_plan(self) -> Plan { @plan }
+internal fn Belt.get_plan(self, _belt: Int) -> Plan { @plan }
 
-// Returns true only the first time.
-internal fn Belts.begin(edit self) -> Bool { not replace(edit @has_begun, true) }
+// Makes the caller the belt's one receiver. Returns false if it already has one.
+internal fn Belt.reserve(edit self, _belt: Int) -> Bool { not replace(edit @is_claimed, true) }
 
-// Returns true only the first time for each stage.
-internal fn Belts.assign(edit self, stage: Size) -> Bool { @assigned.add(stage) }
+internal fn Belt.count_finished_stage(edit self, _belt: Int) { @finished_stages += 1 }
 
-internal fn Belts.count_finished_stage(edit self) { @finished += 1 }
+internal fn Belt.has_finished(self, _belt: Int) -> Bool { @finished_stages == @plan.stage_count() }
 
-internal fn Belts.has_finished(self) -> Bool { @finished == @plan.stage_count() }
-
-internal fn Belts.step(
-  edit self,
-  belt: Belt,
-  take request: queue.Request<Tray>,
-) -> queue.Response<Tray> uses tasks {
-  match belt {
-    :to_stage(stage) => @forward[stage].handle(request)
-    :to_results => @forward[@plan.stage_count()].handle(request)
-    :to_intake => @back.handle(request)
-  }
-}
-
-fn Belt.send(self, take tray: Tray) uses tasks, Conveyor {
-  if not queue.try_put<Tray>((take request) => Conveyor.step(self, request), tray) {
-    panic("an open belt has room for every tray")
-  }
-}
-
-// Waits for the next tray. Returns none once the belt is closed and empty.
-fn Belt.receive(self) -> Tray? fails Stopped uses tasks, Conveyor {
-  match take queue.pop<Tray>((take request) => Conveyor.step(self, request)) {
-    :ok(tray) => tray
-    :done => none
-    :not_yet => fail Stopped {}
-  }
+internal fn Belt.send(edit self, _belt: Int, take tray: Tray) uses tasks {
+  @trays.push_back(tray)
+  @wake_receiver()
 }
 
 // Says that everything has been sent. A thread that's stopped early mustn't call this.
-fn Belt.close(self) uses tasks, Conveyor {
-  queue.close<Tray>((take request) => Conveyor.step(self, request))
+internal fn Belt.close(edit self, _belt: Int) uses tasks {
+  @is_closed = true
+  @wake_receiver()
+}
+
+fn Belt.wake_receiver(edit self) uses tasks {
+  if replace(edit @is_awaited, false) { @arrival.wake_all() }
+}
+
+internal type Delivery = tray(Tray) | closed | wait(tasks.Notify)
+
+internal fn Belt.deliver(edit self, _belt: Int) -> Delivery {
+  if @trays.pop_front() is some(tray) { return :tray(tray) }
+  if @is_closed { return :closed }
+  @is_awaited = true
+  :wait(@arrival)
+}
+
+// Waits for the next tray. Returns none once the belt is closed and empty.
+fn receive(belt: Int) -> Tray? fails Stopped uses tasks, Conveyor {
+  if not tasks.may_wait() { fail Stopped {} }
+  loop {
+    match take Conveyor.deliver(belt) {
+      :tray(tray) => return tray
+      :closed => return none
+      :wait(arrival) => if arrival.wait() is not :woke { fail Stopped {} }
+    }
+  }
 }

@@ -12,7 +12,6 @@ pub module
 
 part belts, ends
 
-import queue
 import tasks
 import ./src/batch { Batch }
 import ./src/plan as planning
@@ -43,13 +42,13 @@ pub fn run<A: Owned, B: Owned, E>(
   feed: concurrent fn(edit Intake) -> A fails E,
   collect: concurrent fn(edit Results) -> B fails E,
 ) -> (A, B) fails E | Stopped uses tasks, Conveyor {
-  if not Conveyor.begin() {
+  if not Conveyor.reserve(to_intake) {
     panic("a conveyor runs once, so make a new one for each run")
   }
 
-  plan = Conveyor.get_plan()
+  plan = Conveyor.get_plan(to_intake)
   for _ in 0..plan.tray_count() {
-    Belt.to_intake.send(Tray { readings: Batch.new(plan.field_count) })
+    Conveyor.send(to_intake, Tray { readings: Batch.new(plan.field_count) })
   }
 
   (_, fed, collected) = tasks.all(
@@ -57,17 +56,17 @@ pub fn run<A: Owned, B: Owned, E>(
       start(plan.stage_count() + 1)
 
       // Without this, the two ends would wait forever for a stage that had given up.
-      if not Conveyor.has_finished() { fail Stopped {} }
+      if not Conveyor.has_finished(to_intake) { fail Stopped {} }
     },
     () => {
       var intake = Intake { plan }
       answer = feed(edit intake)
       intake.flush()
-      Belt.to_stage(0).close()
+      Conveyor.close(to_stage(0))
       answer
     },
     () => {
-      var results = Results {}
+      var results = Results { belt: to_results(plan) }
       answer = collect(edit results)
 
       // This keeps the trays circling if `collect` returned early, and fails if any were lost.
@@ -81,23 +80,23 @@ pub fn run<A: Owned, B: Owned, E>(
 
 // Does one thread's part of a run, which is to be one stage of the chain.
 pub fn work(thread: Int) fails Stopped uses tasks, Conveyor {
-  plan = Conveyor.get_plan()
+  plan = Conveyor.get_plan(to_intake)
   if not (0 <= thread <= plan.stage_count()) { panic("start only the threads that `run` asks for") }
   if thread == 0 { return }  // That's the caller's, which is left free for the two ends.
 
   index = thread - 1
-  if not Conveyor.assign(index) { panic("start each thread only once") }
+  if not Conveyor.reserve(to_stage(index)) { panic("start each thread only once") }
 
   bounds = plan.row_bounds()
   var stage = Stage.new(plan.field_count, bounds[index], bounds[index + 1])
-  onward: Belt = if thread == plan.stage_count() { :to_results } else { :to_stage(index + 1) }
+  onward = if thread == plan.stage_count() { to_results(plan) } else { to_stage(index + 1) }
   loop {
-    var tray = Belt.to_stage(index).receive() else break
+    var tray = receive(to_stage(index)) else break
     stage.fold(edit tray.readings)
     if edit tray.request is some(request) { stage.show(edit request.token) }
-    onward.send(tray)
+    Conveyor.send(onward, tray)
   }
 
-  onward.close()
-  Conveyor.count_finished_stage()
+  Conveyor.close(onward)
+  Conveyor.count_finished_stage(to_intake)
 }

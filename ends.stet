@@ -51,12 +51,16 @@ pub fn Intake.flush(edit self) uses tasks, Conveyor {
 
 fn Intake.send(edit self, take request: Request?) uses tasks, Conveyor {
   @sent = @accepted()
-  Belt.to_stage(0).send(Tray { readings: replace(edit @filling, Batch.placeholder()), request })
+  Conveyor.send(to_stage(0), Tray {
+    readings: replace(edit @filling, Batch.placeholder()),
+    request,
+  })
+
   _ = tasks.yield_now()  // The results are read on this thread too.
 }
 
 fn Intake.wait_for_batch(edit self) fails Stopped uses tasks, Conveyor {
-  var tray = Belt.to_intake.receive() else panic("the belt back to the intake is never closed")
+  var tray = receive(to_intake) else panic("the belt back to the intake is never closed")
   @filling = take tray.readings
   @filling.reset(@plan.batch_size)
 }
@@ -68,7 +72,7 @@ pub type Event =
   | snapshot(Int, Snapshot)  // This answers either kind of request.
 
 // The tail of the chain.
-pub unique type Results { emptying: Tray = Tray.placeholder(), delivered: Size = 0 }
+pub unique type Results { belt: Int, emptying: Tray = Tray.placeholder(), delivered: Size = 0 }
 
 // Waits for the next event. Returns none once `feed` has returned and all of its events are out.
 pub inline fn Results.next(edit self) -> Event? fails Stopped uses tasks, Conveyor {
@@ -86,7 +90,7 @@ inline fn Results.next_reading(edit self) -> Event {
 fn Results.next_after_readings(edit self) -> Event? fails Stopped uses tasks, Conveyor {
   loop {
     if @return_tray() is some(request) { return :snapshot(request.id, solve.solve(request.token)) }
-    @emptying = try Belt.to_results.receive()
+    @emptying = try receive(@belt)
     if @emptying.readings.size > 0 { return @next_reading() }
   }
 }
@@ -97,7 +101,7 @@ fn Results.return_tray(edit self) -> Request? uses tasks, Conveyor {
 
   var tray = replace(edit @emptying, Tray.placeholder())
   request = tray.request.take()
-  Belt.to_intake.send(tray)
+  Conveyor.send(to_intake, tray)
   @delivered = 0
   request
 }
