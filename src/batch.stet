@@ -1,6 +1,7 @@
 // Readings that travel down the chain together, so that one handoff serves many.
 
-import ./columns { Lanes, Layout, lanes }
+import cpu/simd512
+import ./columns { Lanes, Layout, lanes, load }
 import ./reading { PredictionError, Refusal }
 
 // A field whose row may not have started. Until it does, its stage needs the field's values as they
@@ -55,20 +56,83 @@ pub fn Batch.is_full(self) -> Bool { @size >= @ids.size }
 pub fn Batch.stride(self) -> Size { @ids.size }
 
 // Adds a reading, or returns the reason to leave it out.
-pub simd fn Batch.add(edit self, id: Int, fields: [F64], measured: F64) -> Refusal? {
+pub inline fn Batch.add(edit self, id: Int, fields: [F64], measured: F64) -> Refusal? {
   require not @is_full()
 
   tested claim (result is none) == reading.is_complete(@layout.field_count, fields, measured)
   tested claim if result is none { @size == old @size + 1 } else { identical(self, old self) }
 
-  if reading.refusal(@layout.field_count, fields, measured) is some(why) { return why }
+  is_added = fields.size == @layout.field_count
+    and if fields.size >= lanes {
+      @add_wide(fields, measured)
+    } else {
+      @add_narrow(fields, measured)
+    }
 
-  stride = @stride()
-  @layout.spread(fields, measured, edit @rest[@size..], stride)
+  if not is_added {
+    return reading.refusal(@layout.field_count, fields, measured)
+  }
+
   @leads[@size] = fields[0]
   @ids[@size] = id
   @size += 1
   none
+}
+
+// These two write a reading's strips, unless one of its numbers is unusable.
+simd fn Batch.add_wide(edit self, fields: [F64], measured: F64) -> Bool {
+  require fields.size >= lanes
+
+  simd512.enable()
+  last_fields = load(fields, fields.size - lanes)
+  if not (reading.is_usable(measured) and are_usable(last_fields)) { return false }
+
+  var at = @size
+  if fields.size > lanes {
+    var first: Size = 0
+    while first < fields.size - lanes {
+      if not are_usable(load(fields, first)) { return false }
+      first += lanes
+    }
+
+    // The first strip's spare lanes get the columns that follow, which nothing reads from there.
+    var column: Size = 1, width = @layout.first_width
+    while column <= fields.size - lanes {
+      @rest[at] = load(fields, column)
+      (at, column, width) = (at + @stride(), column + width, lanes)
+    }
+  }
+
+  var last = [0.0; lanes]
+  for k in 0..lanes {
+    last[k] = if k == lanes - 1 { measured } else { last_fields[(k + 1) % lanes] }
+  }
+
+  @rest[at] = last
+  true
+}
+
+fn Batch.add_narrow(edit self, fields: [F64], measured: F64) -> Bool {
+  require 1 <= fields.size < lanes
+
+  if not reading.is_usable(measured) { return false }
+  for field in fields {
+    if not reading.is_usable(field) { return false }
+  }
+
+  edit strip = @rest[@size]
+  for k in 1..fields.size { strip[k - 1] = fields[k] }
+  strip[fields.size - 1] = measured
+  true
+}
+
+inline fn are_usable(numbers: Lanes) -> Bool {
+  var usable: u8 = 0
+  for k in 0..lanes {
+    usable |= if reading.is_usable(numbers[k]) { u8(1) << k } else { 0 }
+  }
+
+  usable == 0xff
 }
 
 // Readies the readings from `start` up to `end` for the first row. The first stage does this and

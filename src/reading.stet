@@ -51,7 +51,7 @@ pub fn refusal(field_count: Int, fields: [F64], measured: F64) -> Refusal? {
   }
 }
 
-fn is_usable(number: F64) -> Bool { number.abs() <= max_magnitude }
+pub fn is_usable(number: F64) -> Bool { number.abs() <= max_magnitude }
 
 // Works out a reading's error from what's left of its measurement after all of its rotations, and
 // the product of their cosines. That product is 0 if the reading is the first of its kind, such as
