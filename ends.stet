@@ -62,7 +62,7 @@ fn Intake.send(edit self, take request: Request?) uses tasks, Conveyor {
 fn Intake.wait_for_batch(edit self) fails Stopped uses tasks, Conveyor {
   var tray = receive(to_intake) else panic("the belt back to the intake is never closed")
   @filling = take tray.readings
-  @filling.reset(@plan.batch_size)
+  @filling.reset(@plan.batch_capacity(@sent))
 }
 
 // What comes out of the chain. Each case begins with the id that was submitted.

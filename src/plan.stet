@@ -8,14 +8,29 @@ pub type StageCount = Int where 1 <= it <= 255
 // Only `field_count` affects the results. The rest are about speed and memory.
 pub data Plan {
   field_count: Count,
-  max_stages: StageCount,   // There are fewer if there aren't this many fields.
-  batch_size: Count = 256,  // How many readings are handed from thread to thread at once.
+  max_stages: StageCount,    // There are fewer if there aren't this many fields.
+  batch_size: Count = 2048,  // The most readings that are handed from thread to thread at once.
 }
 
 pub fn Plan.stage_count(self) -> StageCount { min(@max_stages, @field_count) }
 
 // How many batches there are in all. Each thread can work on one while its next is on the way.
 pub fn Plan.tray_count(self) -> Count { 2 * (@stage_count() + 1) }
+
+// A batch of about this many numbers pays for its handoffs, and a larger one only costs memory.
+const batch_numbers = 28_000
+const small_batch = 64
+
+// How many readings to put in the next batch, once `sent` have gone down the chain.
+pub fn Plan.batch_capacity(self, sent: Int) -> Count {
+  // A batch has to carry its readings twice until it has seen the rows start. So the first few
+  // trips are small, which also saves a short run from setting up memory that it won't use.
+  if sent / 2 < @field_count + @tray_count() * small_batch { return min(@batch_size, small_batch) }
+
+  // A reading also has an id, a measurement and a product of cosines.
+  fitting = batch_numbers / (@field_count + 3) / small_batch * small_batch
+  min(@batch_size, max(fitting, small_batch))
+}
 
 // Returns the first row of each stage, and then the number of rows. The chain is only as fast as
 // its slowest stage, so the early stages, whose rows are longer, get fewer.

@@ -10,3 +10,12 @@ test "one stage owns every row" {
 test "there are never more stages than rows" {
   expect Plan { field_count: 3, max_stages: 255 }.row_bounds() == [0, 1, 2, 3]
 }
+
+test "batches start small, and wide readings get shorter ones" {
+  narrow = Plan { field_count: 8, max_stages: 3 }
+  expect narrow.batch_capacity(0) == 64
+  expect narrow.batch_capacity(10_000) == 2048
+  expect Plan { ..narrow, field_count: 200 }.batch_capacity(10_000) == 128
+  expect Plan { ..narrow, field_count: 5000 }.batch_capacity(1_000_000) == 64
+  expect Plan { ..narrow, batch_size: 5 }.batch_capacity(each(0, 10_000)) == 5
+}
