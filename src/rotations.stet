@@ -224,38 +224,56 @@ inline fn apply_rows<rows>(
 ) {
   require rotations.size == rows
 
-  var strip = 0
-  while strip + 2 <= entries.size {
-    var near = entries[strip], far = entries[strip + 1]
-    rest[strip * stride..].edit_split(stride, (edit first, edit second) => {
-      edit nears = first[..count]
-      edit fars = second[..count]
-      for t in 0..count {
-        var a = nears[t], b = fars[t]
-        for row in 0..rows {
-          a = rotate(rotations[row].cosines[t], rotations[row].sines[t], edit near[row], a)
-          b = rotate(rotations[row].cosines[t], rotations[row].sines[t], edit far[row], b)
-        }
+  for strip in 0..entries.size by 4 {
+    edit some_entries = entries[strip..]
+    edit some_rest = rest[strip * stride..]
+    match some_entries.size {
+      1 => apply_tile<rows, 1>(rotations, count, edit some_entries, edit some_rest, stride)
+      2 => apply_tile<rows, 2>(rotations, count, edit some_entries, edit some_rest, stride)
+      3 => apply_tile<rows, 3>(rotations, count, edit some_entries, edit some_rest, stride)
+      else => apply_tile<rows, 4>(rotations, count, edit some_entries, edit some_rest, stride)
+    }
+  }
+}
 
-        (nears[t], fars[t]) = (a, b)
-      }
-    })
+// Does that for the first `width` strips, whose entries stay in registers.
+inline fn apply_tile<rows, width>(
+  rotations: [Rotations],
+  count: Block,
+  edit entries: [[Lanes; max_rows]],
+  edit rest: [Lanes],
+  stride: Size,
+) {
+  require rotations.size == rows, width <= entries.size, (width - 1) * stride + count <= rest.size
 
-    (entries[strip], entries[strip + 1]) = (near, far)
-    strip += 2
+  var tile = [[[0.0; lanes]; width]; rows]
+  for row in 0..rows {
+    for s in 0..width {
+      for k in 0..lanes { tile[row][s][k] = entries[s][row][k] }
+    }
   }
 
-  if strip < entries.size {
-    var last = entries[strip]
-    for t, edit numbers in rest[strip * stride..][..count] {
-      var left = numbers
-      for row in 0..rows {
-        left = rotate(rotations[row].cosines[t], rotations[row].sines[t], edit last[row], left)
-      }
-
-      numbers = left
+  for t in 0..count {
+    var left = [[0.0; lanes]; width]
+    for s in 0..width {
+      for k in 0..lanes { left[s][k] = rest[s * stride + t][k] }
     }
 
-    entries[strip] = last
+    for row in 0..rows {
+      for s in 0..width {
+        left[s] =
+          rotate(rotations[row].cosines[t], rotations[row].sines[t], edit tile[row][s], left[s])
+      }
+    }
+
+    for s in 0..width {
+      for k in 0..lanes { rest[s * stride + t][k] = left[s][k] }
+    }
+  }
+
+  for row in 0..rows {
+    for s in 0..width {
+      for k in 0..lanes { entries[s][row][k] = tile[row][s][k] }
+    }
   }
 }
