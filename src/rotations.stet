@@ -29,6 +29,8 @@ pub fn Rotations.new() -> Rotations { Rotations {} }
 // Folds a block of readings into a row's pivot, and into its entries in the strip that's next to
 // the diagonal, and keeps the rotations for the other strips. It leaves that strip's `lane` in
 // `leads` for the next row. The readings before `start` are passed over, as the row hadn't started.
+//
+// The block's strip is at the start of `rest`. Half a block of vectors is fetched from `ahead` on.
 pub simd fn Rotations.find(
   edit self,
   edit pivot: Pivot,
@@ -37,16 +39,19 @@ pub simd fn Rotations.find(
   start: Block,
   edit leads: [F64],
   edit products: [F64],
-  edit strip: [Lanes],
+  edit rest: [Lanes],
+  ahead: Int,
 ) {
-  require start <= strip.size <= max_block, leads.size == strip.size, products.size == strip.size
+  require start <= leads.size <= max_block, leads.size <= rest.size, products.size == leads.size
 
   simd512.enable()
   var done = start
-  if start == 0 and strip.size >= lanes {
-    done = strip.size / lanes * lanes
-    @find_in_groups(edit pivot, edit entries, lane, edit leads, edit products, edit strip)
+  if start == 0 and leads.size >= lanes {
+    done = leads.size / lanes * lanes
+    @find_in_groups(edit pivot, edit entries, lane, edit leads, edit products, edit rest, ahead)
   }
+
+  edit strip = rest[..leads.size]
 
   // While a row's entries are all +0, this rotation changes no bit of them or of the reading.
   for t in 0..start {
@@ -88,11 +93,12 @@ inline fn Rotations.find_in_groups(
   lane: Lane,
   edit leads: [F64],
   edit products: [F64],
-  edit strip: [Lanes],
+  edit rest: [Lanes],
+  ahead: Int,
 ) {
-  require strip.size <= max_block, leads.size == strip.size, products.size == strip.size
+  require leads.size <= max_block, leads.size <= rest.size, products.size == leads.size
 
-  groups = strip.size / lanes
+  groups = leads.size / lanes
   var squares = [pivot.squares; lanes], lost = [pivot.lost; lanes], totals = [0.0; lanes]
   var values = [pivot.value; lanes], earlier = values, row = entries
   for pass in 0..groups + 6 {
@@ -130,17 +136,22 @@ inline fn Rotations.find_in_groups(
     if pass < groups {
       group = load(leads, pass * lanes)
       store(edit @sines, pass * lanes, times(group, group))
+      if 0 < ahead < rest.size {
+        for k in 0..lanes / 2 { rest.prefetch(ahead + pass * lanes / 2 + k) }
+        leads.prefetch(max_block + pass * lanes)
+        products.prefetch(max_block + pass * lanes)
+      }
     }
 
     if 6 <= pass {
       at = (pass - 6) * lanes
-      for t in 0..lanes { leads[at + t] = strip[at + t][lane] }
+      for t in 0..lanes { leads[at + t] = rest[at + t][lane] }
     }
 
     if 5 <= pass < groups + 5 {
       at = (pass - 5) * lanes
       for t in 0..lanes {
-        strip[at + t] = rotate(@cosines[at + t], @sines[at + t], edit row, strip[at + t])
+        rest[at + t] = rotate(@cosines[at + t], @sines[at + t], edit row, rest[at + t])
       }
     }
   }

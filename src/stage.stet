@@ -17,6 +17,7 @@ type Band {
   strip: Size,
   first_lane: Lane,  // Where the first row's entries begin.
   rows: Size = 0,
+  first_turn: Int,  // See `ahead`.
 
   // For each strip from `strip` on, each row's vector. In the first, the lanes on and before the
   // diagonal are rotated too, here and in the readings, and nothing reads those afterward.
@@ -43,7 +44,8 @@ pub fn Stage.new(field_count: Size, first_row: Size, end_row: Size) -> Stage {
     (strip, first_lane) = layout.place(row + 1)
     if bands.last() is not some(band) or band.strip != strip or band.rows == max_rows {
       entries = List.filled(layout.strips - strip, [[0.0; lanes]; max_rows])
-      bands.push(Band { first_row: row, strip, first_lane, entries })
+      first_turn = row - first_row - 2 * (strip - (bands.first()?.strip else strip))
+      bands.push(Band { first_row: row, strip, first_lane, first_turn, entries })
     }
 
     bands[bands.size - 1].rows += 1
@@ -114,7 +116,8 @@ fn Band.fold(
       skipped,
       edit readings.leads[start..end],
       edit readings.cosines[start..end],
-      edit readings.rest[at..at + end - start],
+      edit readings.rest[at..],
+      if end < readings.size { @ahead(i, stride) } else { 0 },
     )
   }
 
@@ -122,6 +125,14 @@ fn Band.fold(
     edit further = readings.rest[at + stride..]
     rotations.apply(found[..@rows], end - start, edit @entries[1..], edit further, stride)
   }
+}
+
+// The next block is still in another core's cache, and takes about as long to fetch as to fold in.
+// So the stage's rows take turns to fetch half a strip of it each. This returns where a row's half
+// begins, counting from the band's strip of this block.
+fn Band.ahead(self, i: Size, stride: Size) -> Int {
+  turn = @first_turn + i
+  turn.floor_div(2) * stride + max_block + turn.floor_mod(2) * max_block / 2
 }
 
 // Returns how many of the readings from `start` up to `end` come before the row has started.
