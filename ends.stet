@@ -89,7 +89,11 @@ inline fn Results.next_reading(edit self) -> Event {
 
 fn Results.next_after_readings(edit self) -> Event? fails Stopped uses tasks, Conveyor {
   loop {
-    if @return_tray() is some(request) { return :snapshot(request.id, solve.solve(request.token)) }
+    if @return_tray() is some(request) {
+      Request { id, token } = take request
+      return :snapshot(id, solve.solve(token))
+    }
+
     @emptying = try receive(@belt)
     if @emptying.readings.size > 0 { return @next_reading() }
   }

@@ -58,7 +58,11 @@ pub fn Fit.subset(self, fields: [Int]) -> Snapshot fails BadSubset {
 }
 
 fn Fit.answer(self, take request: Token) -> Snapshot {
-  for i, row in @rows { request.collect_row(i, row.pivot, row.entries) }
+  for i, row in @rows {
+    measurement = row.entries[row.entries.size - 1]
+    request.collect_row(i, row.pivot, measurement, column => row.entries[column - i - 1])
+  }
+
   request.collect_residual(@residual_squares)
   solve.solve(request)
 }

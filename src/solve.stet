@@ -25,97 +25,129 @@ pub fn Snapshot.noise(self) -> F64? {
 
 // A column that's independent of the ones before it, scaled to a length of 1.
 type Independent {
-  position: Int,       // Its place among the token's fields.
-  length: F64,         // Its length before it was scaled.
-  entries: List<F64>,  // Down to the diagonal of the new triangle.
-  inflation: F64,      // One over the square of its distance from the other independent columns.
+  position: Int,  // Its place among the token's fields.
+  start: Size,    // Where its entries are in the token. They end on the new triangle's diagonal.
+  length: F64,    // Its length before it was scaled.
+  distance: F64,  // From the earlier ones.
+
+  // The most that an entry of 1 in this column's row can add to the sizes of a column's weights.
+  reach: F64,
+
+  // One over the square of its distance from the other independent columns, or 0 until
+  // `inflate` has worked that out.
+  inflation: F64 = 0.0,
   is_determined: Bool = true,
 }
 
-// Builds a new triangle from the token's columns, leaving out each that depends on earlier ones.
-pub fn solve(token: Token) -> Snapshot {
-  var columns = token.columns + [token.measurements], kept = List<Independent>()
+// Builds a new triangle in the token's columns, leaving out each that depends on earlier ones.
+pub simd fn solve(take token: Token) -> Snapshot {
+  var kept = List<Independent>()
+  kept.reserve(token.fields.size)
   for position in 0..token.fields.size {
-    var column = replace(edit columns[position], [])
-    length = sum_of_squares(column).sqrt()
+    (start, end) = (token.starts[position], token.starts[position + 1])
+    length = sum_of_squares(token.entries[start..end]).sqrt()
     if length < min_length { continue }
-    for edit entry in column { entry /= length }
+    for edit entry in token.entries[start..end] { entry /= length }
 
-    // The column is a combination of the kept ones, plus a part that's `distance` long. Rounding
-    // grows with the combination's terms, as when a field is the difference of two large ones.
+    // The column is a combination of the kept ones, plus a part that's `distance` long. Finding the
+    // combination's weights would be most of a snapshot's work, and a bound on them usually shows
+    // that they can't matter. The 2 is far more than rounding could take from that bound.
     rank = kept.size
-    weights = back_substitute(kept, column[..rank])
-    distance = sum_of_squares(column[rank..]).sqrt()
-    var margin = tolerance
-    for weight in weights { margin += tolerance * weight.abs() }
+    distance = sum_of_squares(token.entries[start + rank..end]).sqrt()
+    var bound = 1.0
+    for j, other in kept { bound += other.reach * token.entries[start + j].abs() }
+    is_clear = distance > 2.0 * tolerance * bound
+    if not is_clear and flag_if_dependent(edit kept, token.entries, start, distance) { continue }
 
-    if distance <= margin {
-      flag_involved(edit kept, weights, margin)
-      continue
-    }
-
-    column[rank] = reflect(column, rank, distance, edit columns[position + 1..])
-    column.truncate(rank + 1)
-    for j, edit other in kept { other.inflation += (weights[j] / distance).powi(2) }
-    kept.push(Independent { position, length, entries: column, inflation: distance.powi(-2) })
+    reflect(edit token.entries, token.starts[position..], rank, distance)
+    kept.push(Independent { position, start, length, distance, reach: bound / distance })
   }
 
-  measurements = columns[token.fields.size]
+  measurements = token.entries[token.starts[token.fields.size]..]
   var coefficients = List<F64?>.filled(token.fields.size, none)
-  for j, weight in back_substitute(kept, measurements[..kept.size]) {
+  for j, weight in back_substitute(kept, token.entries, measurements[..kept.size]) {
     if kept[j].is_determined { coefficients[kept[j].position] = weight / kept[j].length }
   }
 
+  residual_squares = token.residual_squares + sum_of_squares(measurements[kept.size..])
   Snapshot {
     fields: token.fields,
     coefficients,
     readings: token.readings,
     rank: kept.size,
-    residual_squares: token.residual_squares + sum_of_squares(measurements[kept.size..]),
+    residual_squares,
   }
 }
 
-// A dependent column could take over some of the coefficient of each column that it's made from, so
-// those aren't determined either. `share` is how much of it only that one column can supply. The
-// limit is well under the margin, since it's safer to flag one too many.
-fn flag_involved(edit kept: [Independent], weights: [F64], margin: F64) {
+// Returns whether the column at `start` depends on the kept ones. If so, it could take over some of
+// the coefficient of each that it's made from, so those aren't determined either.
+fn flag_if_dependent(edit kept: [Independent], entries: [F64], start: Size, distance: F64) -> Bool {
+  // Rounding grows with the combination's terms, as when a field is the difference of two large
+  // ones.
+  weights = back_substitute(kept, entries, entries[start..start + kept.size])
+  var margin = tolerance
+  for weight in weights { margin += tolerance * weight.abs() }
+  if not (distance <= margin) { return false }
+
+  // `share` is how much of the column only that one can supply. The limit is well under the margin,
+  // since it's safer to flag one too many.
+  inflate(edit kept, entries)
   for j, edit other in kept {
     share = weights[j].abs() / other.inflation.sqrt()
     if share > margin / 100.0 { other.is_determined = false }
   }
+
+  true
+}
+
+// Brings the inflations up to date with the columns that have been kept since the last call.
+fn inflate(edit kept: [Independent], entries: [F64]) {
+  for rank in 0..kept.size {
+    Independent { start, distance, inflation, .. } = kept[rank]
+    if inflation != 0.0 { continue }
+
+    weights = back_substitute(kept[..rank], entries, entries[start..start + rank])
+    for j, weight in weights { kept[j].inflation += (weight / distance).powi(2) }
+    kept[rank].inflation = distance.powi(-2)
+  }
 }
 
 // Returns the weights that make `target` from the triangle's columns.
-fn back_substitute(kept: [Independent], target: [F64]) -> List<F64> {
+simd fn back_substitute(kept: [Independent], entries: [F64], target: [F64]) -> List<F64> {
   var weights = copy target
   for j, column in reverse kept {
-    weight = weights[j] / column.entries[j]
+    weight = weights[j] / entries[column.start + j]
     weights[j] = weight
-    subtract(edit weights[..j], weight, column.entries[..j])
+    subtract(edit weights[..j], weight, entries[column.start..column.start + j])
   }
 
   weights
 }
 
-// Applies to the later columns the Householder reflection that gathers `column[row..]`, whose
-// length is given, into its first entry. Returns that entry.
-fn reflect(column: [F64], row: Size, length: F64, edit later: [List<F64>]) -> F64 {
-  last = column.find_last_where(entry => entry != 0.0) else panic("the column has a length")
-  if last == row { return column[row] }
+// Applies the Householder reflection that gathers the first column's entries from `row` on, whose
+// length is given, into that row. The later columns get it too.
+inline fn reflect(edit entries: [F64], starts: [Size], row: Size, length: F64) {
+  (top, end) = (starts[0] + row, starts[1])
+  last = entries[top..end].find_last_where(entry => entry != 0.0) else panic("it has a length")
+  if last == 0 { return }
 
-  gathered = -length.copysign(column[row])
-  var normal = copy column[row..last + 1]
-  normal[0] -= gathered
-  for edit other in later {
-    var overlap = 0.0
-    for i, entry in normal { overlap += entry * other[row + i] }
-    subtract(edit other[row..last + 1], overlap / (length * normal[0].abs()), normal)
-  }
+  gathered = -length.copysign(entries[top])
+  entries[top] -= gathered
+  entries.edit_split(end, (edit earlier, edit later) => {
+    normal = earlier[top..top + last + 1]
+    scale = length * normal[0].abs()
+    for start in starts[1..] {
+      edit other = later[start - end + row..][..normal.size]
+      var overlap = 0.0
+      for i, entry in normal { overlap += entry * other[i] }
+      subtract(edit other, overlap / scale, normal)
+    }
+  })
 
-  gathered
+  entries[top] = gathered
 }
 
-fn subtract(edit from: [F64], times: F64, entries: [F64]) {
+inline fn subtract(edit from: [F64], times: F64, entries: [F64]) {
   require from.size == entries.size
 
   for i, edit entry in from { entry -= times * entries[i] }

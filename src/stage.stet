@@ -162,14 +162,16 @@ pub fn Stage.show(self, edit request: Token) {
   for band in @bands {
     for i in 0..band.rows {
       row = band.first_row + i
-      entries = List.filled_by(@layout.field_count - row, k => {
-        (strip, lane) = @layout.place(row + 1 + k)
-        band.entries[strip - band.strip][i][lane]
-      })
-
-      request.collect_row(row, @pivots[row - @first_row].value, entries)
+      pivot = @pivots[row - @first_row].value
+      measurement = band.entry(@layout, i, @layout.field_count)
+      request.collect_row(row, pivot, measurement, column => band.entry(@layout, i, column))
     }
   }
 
   if @is_last() { request.collect_residual(@residual_squares) }
+}
+
+inline fn Band.entry(self, layout: Layout, i: Size, column: Size) -> F64 {
+  (strip, lane) = layout.place(column)
+  @entries[strip - @strip][i][lane]
 }

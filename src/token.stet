@@ -16,9 +16,12 @@ BadSubset is Shown {
 
 pub type Token {
   pub readonly fields: List<Int>,
-  pub readonly readings: Int,             // How many were accepted before the request.
-  pub readonly columns: List<List<F64>>,  // One for each of `fields`.
-  pub readonly measurements: List<F64>,
+  pub readonly readings: Int,  // How many were accepted before the request.
+
+  // A column for each of `fields`, and then the measurements. A column leaves out its zeros below
+  // the diagonal, but is as long as those before it, since solving may fill in that much.
+  pub entries: List<F64>,
+  pub readonly starts: List<Size>,
   pub readonly residual_squares: F64 = 0.0,  // Those of the fit to all the fields.
 }
 
@@ -40,21 +43,30 @@ pub fn Token.for_all(field_count: Size, readings: Int) -> Token {
 }
 
 fn Token.empty(field_count: Size, take fields: List<Int>, readings: Int) -> Token {
-  zeros = List.filled(field_count, 0.0)
-  Token { columns: List.filled(fields.size, zeros), fields, readings, measurements: zeros }
+  var starts = List<Size>.filled(fields.size + 1, 0), height: Size = 0
+  for k, field in fields {
+    height = max(height, field + 1)
+    starts[k + 1] = starts[k] + height
+  }
+
+  Token { entries: List.filled(starts[fields.size] + field_count, 0.0), fields, readings, starts }
 }
 
-// `entries` are those to the right of the pivot, ending with the measurement's.
-pub fn Token.collect_row(edit self, row: Size, pivot: F64, entries: [F64]) {
-  require entries.size == @measurements.size - row
-
+// `entry` gives the row's entry in a column to the right of the pivot.
+pub inline fn Token.collect_row(
+  edit self,
+  row: Size,
+  pivot: F64,
+  measurement: F64,
+  entry: fn(Size) -> F64,
+) {
   for k, field in @fields {
     if field >= row {
-      @columns[k][row] = if field == row { pivot } else { entries[field - row - 1] }
+      @entries[@starts[k] + row] = if field == row { pivot } else { entry(field) }
     }
   }
 
-  @measurements[row] = entries[entries.size - 1]
+  @entries[@starts[@fields.size] + row] = measurement
 }
 
 pub fn Token.collect_residual(edit self, squares: F64) { @residual_squares = squares }
