@@ -40,6 +40,7 @@ pub port type Belt {
   is_awaited: Bool = false,  // Waking is costly, so it's only done for a receiver that's waiting.
   is_closed: Bool = false,
   arrival: tasks.Notify,
+  parked: Tray? = none,
   is_claimed: Bool = false,
   finished_stages: Size = 0,
   plan: Plan,
@@ -74,9 +75,28 @@ fn Belt.wake_receiver(edit self) uses tasks {
   if replace(edit @is_awaited, false) { @arrival.wake_all() }
 }
 
+// A flushed tray would only queue behind the others if the chain is busy. So then it's parked on
+// the belt to the intake, which takes it back to go on filling it. The first of the others to be
+// emptied sends it on, if it's still there. Returns the tray if it has to be sent now instead.
+internal fn Belt.park(edit self, _belt: Int, take tray: Tray) -> Tray? {
+  out = @plan.tray_count() - @trays.size - 1
+  if out < @plan.stage_count() { return tray }
+  @parked = tray
+  none
+}
+
+internal fn Belt.unpark(edit self, _belt: Int) -> Tray? { @parked.take() }
+
+// Both ends call this, and nothing here waits, so no later tray can get ahead.
+fn send_parked() uses tasks, Conveyor {
+  tray = Conveyor.unpark(to_intake) else return
+  Conveyor.send(to_stage(0), tray)
+}
+
 internal type Delivery = tray(Tray) | closed | wait(tasks.Notify)
 
 internal fn Belt.deliver(edit self, _belt: Int) -> Delivery {
+  if @parked.take() is some(tray) { return :tray(tray) }
   if @trays.pop_front() is some(tray) { return :tray(tray) }
   if @is_closed { return :closed }
   @is_awaited = true

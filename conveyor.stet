@@ -62,6 +62,7 @@ pub fn run<A: Owned, B: Owned, E>(
       var intake = Intake { plan }
       answer = feed(edit intake)
       intake.flush()
+      send_parked()
       Conveyor.close(to_stage(0))
       answer
     },

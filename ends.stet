@@ -5,7 +5,7 @@ part of conveyor
 // The head of the chain, where readings and requests are submitted.
 pub unique type Intake {
   plan: Plan,
-  sent: Int = 0,  // How many readings have gone down the chain.
+  earlier: Int = 0,  // How many readings were accepted before those in `filling`.
   filling: Batch = Batch.placeholder(),
 }
 
@@ -19,11 +19,11 @@ pub inline fn Intake.add(edit self, id: Int, fields: [F64], measured: F64) -> Ad
   // inlined, and only makes such calls between batches. The same goes for `Results.next`.
   if @filling.is_full() { @wait_for_batch() }
   if @filling.add(id, fields, measured) is some(why) { return :refused(why) }
-  if @filling.is_full() { @flush() }
+  if @filling.is_full() { @send(none) }
   :accepted
 }
 
-fn Intake.accepted(self) -> Int { @sent + @filling.size }
+fn Intake.accepted(self) -> Int { @earlier + @filling.size }
 
 // Asks for the fit to exactly the readings accepted so far. The answer comes out after their
 // errors, with the same `id`. This doesn't wait for it, so later readings follow right behind.
@@ -46,23 +46,29 @@ fn Intake.send_request(edit self, take request: Request) fails Stopped uses task
 // Sends on the readings so far without waiting for their batch to fill. Call it before a pause, if
 // their errors are wanted promptly.
 pub fn Intake.flush(edit self) uses tasks, Conveyor {
-  if @filling.size > 0 { @send(none) }
+  if @filling.size == 0 { return }
+  if Conveyor.park(to_intake, @take_tray(none)) is some(tray) { Conveyor.send(to_stage(0), tray) }
+  let_results_be_read()
 }
 
 fn Intake.send(edit self, take request: Request?) uses tasks, Conveyor {
-  @sent = @accepted()
-  Conveyor.send(to_stage(0), Tray {
-    readings: replace(edit @filling, Batch.placeholder()),
-    request,
-  })
+  Conveyor.send(to_stage(0), @take_tray(request))
+  let_results_be_read()
+}
 
-  _ = tasks.yield_now()  // The results are read on this thread too.
+// They're read on this thread too.
+fn let_results_be_read() uses tasks { _ = tasks.yield_now() }
+
+fn Intake.take_tray(edit self, take request: Request?) -> Tray {
+  @earlier = @accepted()
+  Tray { readings: replace(edit @filling, Batch.placeholder()), request }
 }
 
 fn Intake.wait_for_batch(edit self) fails Stopped uses tasks, Conveyor {
   var tray = receive(to_intake) else panic("the belt back to the intake is never closed")
   @filling = take tray.readings
-  @filling.reset(@plan.batch_capacity(@sent))
+  @earlier -= @filling.size  // A tray that was parked still has its readings.
+  if @filling.size == 0 { @filling.reset(@plan.batch_capacity(@earlier)) }
 }
 
 // What comes out of the chain. Each case begins with the id that was submitted.
@@ -105,7 +111,9 @@ fn Results.return_tray(edit self) -> Request? uses tasks, Conveyor {
 
   var tray = replace(edit @emptying, Tray.placeholder())
   request = tray.request.take()
+  tray.readings.clear()
   Conveyor.send(to_intake, tray)
+  send_parked()
   @delivered = 0
   request
 }

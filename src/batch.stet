@@ -32,9 +32,11 @@ pub fn Batch.new(field_count: Size) -> Batch {
   }
 }
 
+pub fn Batch.clear(edit self) { @size = 0 }
+
 // Empties the batch for its next trip, and gives it room for `capacity` readings.
 pub fn Batch.reset(edit self, capacity: Size) {
-  @size = 0
+  @clear()
   @watched.retain(one => not one.has_started)
   if capacity == @ids.size { return }
 

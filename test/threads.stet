@@ -52,6 +52,7 @@ fn chained(plan: Plan, count: Int) -> List<u64> {
         for id in 0..count {
           measured = draw(edit rng, edit fields)
           _ = intake.add(id, fields, measured)
+          if id % 4000 >= 3000 and id % 5 == 0 { intake.flush() }
           if (id + 1) % snapshot_period == 0 {
             intake.snapshot(id)
             intake.subset(id, [plan.field_count - 1, 0])

@@ -129,6 +129,19 @@ test "the order in which the threads run makes no difference" {
   )
 }
 
+test "the order of the threads makes no difference to flushed readings either" {
+  steps = List<Step>.filled_by(40, i => match i % 13 {
+    7 => :snapshot
+    11 => :pause
+    else => if i % 2 == 0 { :add } else { :flush }
+  })
+
+  simulate(
+    only: [],
+    () => expect_sequential(Plan { field_count: 3, max_stages: 2, batch_size: 3 }, steps, 9),
+  )
+}
+
 test "the chain can run as tasks on one thread" {
   (_, lines) = with Conveyor = conveyor.new(small) {
     conveyor.run(
@@ -177,6 +190,30 @@ test "flushed readings come out while the intake is idle" {
       },
       (edit results) => {
         expect results.next() == Event.unpredicted(0)
+        Clock.now()
+      },
+    )
+  }
+
+  expect resumed - arrived > 59m
+}
+
+test "readings that are flushed into a busy chain also come out while the intake is idle" {
+  count = each(2..=12)
+  (resumed, arrived) = with Conveyor = conveyor.new(small) {
+    conveyor.run(
+      threads,
+      (edit intake) => {
+        for _ in 0..count {
+          add_ones(edit intake, 1)
+          intake.flush()
+        }
+
+        _ = tasks.sleep(1h)
+        Clock.now()
+      },
+      (edit results) => {
+        for _ in 0..count { expect results.next() is not none }
         Clock.now()
       },
     )
