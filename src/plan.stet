@@ -14,22 +14,26 @@ pub data Plan {
 
 pub fn Plan.stage_count(self) -> StageCount { min(@max_stages, @field_count) }
 
-// How many batches there are in all. Each thread can work on one while its next is on the way.
-pub fn Plan.tray_count(self) -> Count { 2 * (@stage_count() + 1) }
+// How many batches there are in all. Each stage and each end has one to work on, and two more are
+// on their way.
+pub fn Plan.tray_count(self) -> Count { @stage_count() + 4 }
 
 // A batch of about this many numbers pays for its handoffs, and a larger one only costs memory.
 const batch_numbers = 28_000
-const small_batch = 64
+const first_batches = 16
+const batch_step = 64
 
 // How many readings to put in the next batch, once `sent` have gone down the chain.
 pub fn Plan.batch_capacity(self, sent: Int) -> Count {
   // A batch has to carry its readings twice until it has seen the rows start. So the first few
   // trips are small, which also saves a short run from setting up memory that it won't use.
-  if sent / 2 < @field_count + @tray_count() * small_batch { return min(@batch_size, small_batch) }
+  if sent / 2 < @field_count + @tray_count() * first_batches {
+    return min(@batch_size, first_batches)
+  }
 
   // A reading also has an id, a measurement and a product of cosines.
-  fitting = batch_numbers / (@field_count + 3) / small_batch * small_batch
-  min(@batch_size, max(fitting, small_batch))
+  fitting = batch_numbers / (@field_count + 3) / batch_step * batch_step
+  min(@batch_size, max(fitting, batch_step))
 }
 
 // Returns the first row of each stage, and then the number of rows. The chain is only as fast as

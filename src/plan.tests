@@ -13,7 +13,7 @@ test "there are never more stages than rows" {
 
 test "batches start small, and wide readings get shorter ones" {
   narrow = Plan { field_count: 8, max_stages: 3 }
-  expect narrow.batch_capacity(0) == 64
+  expect narrow.batch_capacity(0) == 16
   expect narrow.batch_capacity(10_000) == 2048
   expect Plan { ..narrow, field_count: 200 }.batch_capacity(10_000) == 128
   expect Plan { ..narrow, field_count: 5000 }.batch_capacity(1_000_000) == 64
