@@ -61,8 +61,8 @@ pub fn Batch.stride(self) -> Size { @ids.size }
 pub inline fn Batch.add(edit self, id: Int, fields: [F64], measured: F64) -> Refusal? {
   require not @is_full()
 
-  tested claim (result is none) == reading.is_complete(@layout.field_count, fields, measured)
-  tested claim if result is none { @size == old @size + 1 } else { identical(self, old self) }
+  claim (result is none) == reading.is_complete(@layout.field_count, fields, measured)
+  claim if result is none { @size == old @size + 1 } else { identical(self, old self) }
 
   is_added = fields.size == @layout.field_count
     and if fields.size >= lanes {
@@ -85,6 +85,9 @@ pub inline fn Batch.add(edit self, id: Int, fields: [F64], measured: F64) -> Ref
 simd fn Batch.add_wide(edit self, fields: [F64], measured: F64) -> Bool {
   require fields.size >= lanes
 
+  claim result == reading.is_complete(fields.size, fields, measured)
+  claim if result { @size == old @size } else { identical(self, old self) }
+
   simd512.enable()
   last_fields = load(fields, fields.size - lanes)
   if not (reading.is_usable(measured) and are_usable(last_fields)) { return false }
@@ -93,6 +96,8 @@ simd fn Batch.add_wide(edit self, fields: [F64], measured: F64) -> Bool {
   if fields.size > lanes {
     var first: Size = 0
     while first < fields.size - lanes {
+      invariant every i in 0..first { reading.is_usable(fields[i]) }
+
       if not are_usable(load(fields, first)) { return false }
       first += lanes
     }
@@ -117,6 +122,9 @@ simd fn Batch.add_wide(edit self, fields: [F64], measured: F64) -> Bool {
 fn Batch.add_narrow(edit self, fields: [F64], measured: F64) -> Bool {
   require 1 <= fields.size < lanes
 
+  claim result == reading.is_complete(fields.size, fields, measured)
+  claim if result { @size == old @size } else { identical(self, old self) }
+
   if not reading.is_usable(measured) { return false }
   for field in fields {
     if not reading.is_usable(field) { return false }
@@ -129,6 +137,8 @@ fn Batch.add_narrow(edit self, fields: [F64], measured: F64) -> Bool {
 }
 
 inline fn are_usable(numbers: Lanes) -> Bool {
+  claim result == every k in 0..lanes { reading.is_usable(numbers[k]) }
+
   var usable: u8 = 0
   for k in 0..lanes {
     usable |= if reading.is_usable(numbers[k]) { u8(1) << k } else { 0 }
