@@ -40,8 +40,8 @@ pub port type Belt {
   is_awaited: Bool = false,  // Waking is costly, so it's only done for a receiver that's waiting.
   is_closed: Bool = false,
   arrival: tasks.Notify,
-  parked: Tray? = none,
-  is_claimed: Bool = false,
+  parked: Tray? = none,  // Only the belt to the intake ever has one. See `park`.
+  is_reserved: Bool = false,
   finished_stages: Size = 0,
   plan: Plan,
 }
@@ -54,7 +54,7 @@ pub fn new(plan: Plan) -> Belts uses tasks {
 internal fn Belt.get_plan(self, _belt: Int) -> Plan { @plan }
 
 // Makes the caller the belt's one receiver. Returns false if it already has one.
-internal fn Belt.reserve(edit self, _belt: Int) -> Bool { not replace(edit @is_claimed, true) }
+internal fn Belt.reserve(edit self, _belt: Int) -> Bool { not replace(edit @is_reserved, true) }
 
 internal fn Belt.count_finished_stage(edit self, _belt: Int) { @finished_stages += 1 }
 

@@ -121,6 +121,11 @@ test "a long run gives the sequential bits at any batch size" {
   )
 }
 
+test "rows that start late give the sequential bits, after the batches have grown" (seed: u32) {
+  steps = routine(600, 150)
+  expect_sequential(Plan { field_count: 10, max_stages: 3 }, steps, seed)
+}
+
 test "the order in which the threads run makes no difference" {
   steps = routine(32, 8)
   simulate(
