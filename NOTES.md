@@ -21,5 +21,7 @@
 - If a field is exactly the small difference of two far larger ones, snapshots flag all three, but prediction errors treat its rounding as one more field of noise.
 - A subset's coefficients come in the order that its fields were listed. An empty subset fits nothing, so its residual is the sum of the squared measurements. Prediction errors always use all the fields.
 - A request sends its batch at once, so frequent requests make for small batches.
+- `batch_size` is an upper limit. A run's first few batches hold at most 16 readings, and wide readings get shorter batches, down to 64.
+- If the chain is busy, a flushed batch goes on filling until an earlier batch's results have been read. Its own results still come out with no further call from `feed`.
 - If `collect` returns early, `feed` still runs to its end, and the remaining results are dropped. If either fails, the results that were on their way are lost.
 - Running a conveyor twice, or starting a thread twice or one that `run` didn't ask for, is a panic.

@@ -49,12 +49,12 @@ That logs that reading 2 has a missing field, and prints:
 
 | Call | What it does |
 |-|-|
-| `conveyor.new(plan)` | Makes a conveyor for one run. A `Plan` has `field_count`, `max_stages` (up to 255) and `batch_size` (256 by default). |
+| `conveyor.new(plan)` | Makes a conveyor for one run. A `Plan` has `field_count`, `max_stages` (up to 255) and `batch_size`, the most readings in a batch (2,048 by default). |
 | `conveyor.run(start, feed, collect)` | Runs until `feed` has returned and all its results are out, and returns what `feed` and `collect` return. It fails if either does, or with `Stopped` if it's cut short. |
 | `intake.add(id, fields, measured)` | Submits a reading, or refuses it. It waits while every batch is in use. |
 | `intake.snapshot(id)` | Asks for the fit to the readings so far. |
 | `intake.subset(id, fields)` | Asks for the fit that they'd give with only the fields at those indexes. |
-| `intake.flush()` | Sends a batch that isn't full. With a live sensor, call it before you wait for the next reading. |
+| `intake.flush()` | Lets a batch leave before it's full. With a live sensor, call it before you wait for the next reading. |
 | `results.next()` | Waits for the next answer. They come in the order submitted, each with your id. |
 | `Fit.new(field_count)` | The sequential calculation, with no threads. Its `add`, `snapshot` and `subset` answer at once. |
 
@@ -65,18 +65,27 @@ That logs that reading 2 has a missing field, and prints:
 demo/main.stet watches a viaduct for a year, and notices the day that a pier settles. Build it with `stet build demo/main.stet -o tmp/demo`.
 
 ## Speed and memory
-These are times for one reading, from bench/main.stet on four shared cores with AVX2. They're each the middle of five runs, which differed by up to a factor of two.
+These are times for one reading, from bench/main.stet on four shared cores with AVX-512. They're each the middle of five runs, which differed by up to a factor of two. Without AVX-512, wide readings take about half as long again.
 
 | Fields | `Fit` | 1 stage | 2 stages | 3 stages |
 |-:|-:|-:|-:|-:|
-| 4 | 120 ns | 44 ns | 43 ns | 41 ns |
-| 16 | 440 ns | 160 ns | 83 ns | 60 ns |
-| 64 | 1,600 ns | 1,200 ns | 600 ns | 400 ns |
-| 256 | 16,000 ns | 10,000 ns | 7,500 ns | 5,100 ns |
+| 4 | 86 ns | 14 ns | 14 ns | 13 ns |
+| 16 | 330 ns | 58 ns | 33 ns | 24 ns |
+| 64 | 1,300 ns | 300 ns | 220 ns | 150 ns |
+| 256 | 11,000 ns | 4,500 ns | 2,400 ns | 1,700 ns |
 
-With only a few fields, one stage is enough. Leave one core for your own thread, which runs `feed` and `collect`, and solves each snapshot in time that grows with the cube of its fields.
+bench/viaduct.stet replays a viaduct's log through three stages, with requests along the way, and reads every result.
 
-Memory is the matrix, and `2 * (stages + 1)` batches, each of which takes about `16 * field_count * batch_size` bytes and may carry one request's copy of the matrix. With five fields, a program peaked at 1.9 MB for a million readings, and the same for a billion.
+| Load | Time |
+|-|-:|
+| 100 million readings of 8 fields | 1.4 s |
+| 30 million of 24 fields | 1.0 s |
+| 1 million of 200 fields | 0.96 s |
+| 2 million of 24 fields, flushed after every 20 | 0.09 s |
+
+With only a few fields, one stage is enough, since your own thread is then the slowest. Leave one core for that thread. It runs `feed` and `collect`, and solves each snapshot in time that grows with the square of its fields, or the cube for a subset or when fields depend on each other.
+
+Memory is the matrix and `stages + 4` batches, each of which may carry one request's copy of the matrix. A batch takes about 220 KB at most, or 64 readings if that's more, and up to twice that if many fields have always been zero or repeat others. With five fields, the benchmark peaked at 3.2 MB for a million readings, and 3.3 MB for a billion.
 
 ## What's proved
 - A batch, or a `Fit`, accepts a reading exactly when it has the right number of fields, and none of its numbers is missing or beyond ±1e100. Any other reading leaves the batch or the `Fit` exactly as it was.
@@ -90,5 +99,6 @@ Each stage checks that it has folded in exactly as many readings as were accepte
 
 ## What's only tested
 - The chain gives the same bits as `Fit`, in the same order, and refused readings make no difference to them. That's tried with generated plans and readings, simulated orders of threads, and real threads.
+- The solver that they share gives the same bits as a plain one that takes no shortcuts, and the benchmark's answers are those from before the package was tuned.
 - `Fit`'s coefficients, flags and prediction errors agree with exact whole-number arithmetic on small problems. Other tests cover mixed units, extreme values and rounding over 30 million readings.
-- A slow `collect` holds `feed` back, and a run that's cut short fails.
+- A slow `collect` holds `feed` back, flushed readings come out while `feed` is idle, and a run that's cut short fails.
