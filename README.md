@@ -85,7 +85,7 @@ bench/viaduct.stet replays a viaduct's log through three stages, with requests a
 
 With only a few fields, one stage is enough, since your own thread is then the slowest. Leave one core for that thread. It runs `feed` and `collect`, and solves each snapshot in time that grows with the square of its fields, or the cube for a subset or when fields depend on each other.
 
-Memory is the matrix and `stages + 4` batches, each of which may carry one request's copy of the matrix. A batch takes about 220 KB at most, or 64 readings if that's more, and up to twice that if many fields have always been zero or repeat others. With five fields, the benchmark peaked at 3.2 MB for a million readings, and 3.3 MB for a billion.
+Memory is the matrix and `stages + 4` batches, each of which may carry one request's copy of the matrix. By default a batch takes up to about 300 KB, or 64 readings if that's more, and up to twice that if many fields have always been zero or repeat others. With five fields, the benchmark peaked at 3.2 MB for a million readings, and 3.3 MB for a billion.
 
 ## What's proved
 - A batch, or a `Fit`, accepts a reading exactly when it has the right number of fields, and none of its numbers is missing or beyond ±1e100. Any other reading leaves the batch or the `Fit` exactly as it was.
