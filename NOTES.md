@@ -1,10 +1,7 @@
 # Notes
 
 ## Open questions about the spec
-- **What is a subset request?** Here it's a snapshot of the fit that uses only some of the fields, such as temperature without traffic, over the same readings. It isn't a subset of the readings, which fixed memory couldn't give.
-- **Which prediction error?** A reading is predicted from the readings before it, so a sudden change can't hide by pulling the fit toward itself.
-- **Which coefficients are flagged when fields depend on each other?** All that take part. Many tools flag only the last, and report numbers for the others that the data doesn't support.
-- **Should old readings fade, or a fit outlive its program?** The spec asks for neither, so every reading counts equally, and nothing is saved.
+None.
 
 ## Rules that must always hold
 1. A snapshot has every reading that I submitted before it and none that I submitted after, in every row of the matrix.
@@ -15,6 +12,10 @@
 6. Memory doesn't grow with the number of readings, even if I read the results slowly.
 
 ## Other rules
+- A subset is of fields. It's a snapshot of the fit that uses only some of them, such as temperature without traffic, over the same readings.
+- A reading is predicted from earlier readings only, so a sudden change can't hide by pulling the fit toward itself.
+- When fields depend on each other, every one that takes part is flagged.
+- Every reading counts equally, and nothing is saved.
 - A list of fields that's too short counts as a missing field, and so does a missing measurement. One that's too long is refused as `extra_field`, and infinity as `too_large`. A refused reading gets no event.
 - A field counts as depending on others if it's within one part in 10^9 of a combination of them, measured against the sizes of all the terms. Units make no difference, except that a field whose values together stay under 1e-100 counts as zero.
 - A reading is `unpredicted` if the earlier ones leave its prediction open, or so unsure that its error would spread 10^9 times as wide as the noise. It still goes into the fit.
