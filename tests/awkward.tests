@@ -1,6 +1,6 @@
 // Awkward readings, and a way to compare answers bit for bit.
 
-import conveyor { PredictionError, Snapshot }
+import conveyor { Event, PredictionError, Snapshot }
 import random
 
 pub data Reading { fields: List<F64>, measured: F64 }
@@ -41,4 +41,12 @@ pub fn snapshot_bits(snapshot: Snapshot) -> Text {
   coefficients = snapshot.coefficients.map(found => found.map(c => "{c.bits()}") else "flagged")
   "{snapshot.fields} {coefficients} {snapshot.readings} {snapshot.rank} "
     + "{snapshot.residual_squares.bits()}"
+}
+
+pub fn event_bits(event: Event) -> Text {
+  match event {
+    :predicted(id, error) => "{id}: {error_bits(error)}"
+    :unpredicted(id) => "{id}: {error_bits(none)}"
+    :snapshot(id, snapshot) => "{id}: {snapshot_bits(snapshot)}"
+  }
 }

@@ -42,16 +42,7 @@ fn submit(edit intake: Intake, steps: [Step], readings: [Reading]) {
 
 fn transcript(edit results: Results) -> List<Text> {
   var lines = List<Text>()
-  while results.next() is some(event) {
-    line = match event {
-      :predicted(id, error) => "{id}: {awkward.error_bits(error)}"
-      :unpredicted(id) => "{id}: {awkward.error_bits(none)}"
-      :snapshot(id, snapshot) => "{id}: {awkward.snapshot_bits(snapshot)}"
-    }
-
-    lines.push(line)
-  }
-
+  while results.next() is some(event) { lines.push(awkward.event_bits(event)) }
   lines
 }
 

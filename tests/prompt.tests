@@ -1,0 +1,144 @@
+// When the answers come out. Those from before a flush or a request mustn't wait for the feed.
+
+import conveyor { Conveyor, Event, Fit, Intake, Plan, Results }
+import cores
+import tasks
+import ./awkward
+
+// The submissions are numbered from 1, and that's their id.
+type Step = add | add_missing | add_long | snapshot | flush | pause
+
+fn Step.is_submission(self) -> Bool { self is not (:flush | :pause) }
+
+fn fields(id: Int) -> List<F64> { [1.0, F64(id), F64(id * id)] }
+
+const measured = 2.0
+
+// The events that `collect` has read so far.
+shared port Heard = Events { add, count, all }
+
+type Events { events: List<Event> = [] }
+
+fn Events.add(edit self, take event: Event) { @events.push(event) }
+fn Events.count(self) -> Int { @events.size }
+fn Events.all(self) -> List<Event> { @events }
+
+fn threads(count: Int) { cores.each(count, conveyor.work) }
+
+fn listen(edit results: Results) {
+  while results.next() is some(event) { Heard.add(event) }
+}
+
+// Returns how many events had been read by the end of each pause.
+fn submit(edit intake: Intake, steps: [Step]) -> List<Int> {
+  var id = 0, heard = List<Int>()
+  for step in steps {
+    if step.is_submission() { id += 1 }
+    match step {
+      :add => expect intake.add(id, fields(id), measured) == :accepted
+      :add_missing =>
+        expect intake.add(id, [1.0, F64.nan(), F64(id * id)], measured) == :refused(:missing_field)
+      :add_long => expect intake.add(id, fields(id) + [1.0], measured) == :refused(:extra_field)
+      :snapshot => intake.snapshot(id)
+      :flush => intake.flush()
+      :pause => {
+        _ = tasks.sleep(1h)
+        heard.push(Heard.count())
+      }
+    }
+  }
+
+  heard
+}
+
+fn sequential(steps: [Step]) -> List<Text> {
+  var id = 0, fit = Fit.new(3), lines = List<Text>()
+  for step in steps {
+    if step.is_submission() { id += 1 }
+    match step {
+      :add => lines.push("{id}: {awkward.error_bits(fit.add(fields(id), measured))}")
+      :snapshot => lines.push("{id}: {awkward.snapshot_bits(fit.snapshot())}")
+      :add_missing | :add_long | :flush | :pause => {}
+    }
+  }
+
+  lines
+}
+
+data Outcome { heard_in_pauses: List<Int>, events: List<Event> }
+
+// Also checks that the answers are the sequential ones, each once and in order.
+fn play(plan: Plan, steps: [Step]) -> Outcome {
+  outcome = with Conveyor = conveyor.new(plan), Heard = Events {} {
+    (heard_in_pauses, _) = simulate(
+      only: [],
+      () => conveyor.run(threads, (edit intake) => submit(edit intake, steps), listen),
+    )
+
+    Outcome { heard_in_pauses, events: Heard.all() }
+  }
+
+  expect outcome.events.map(awkward.event_bits) == sequential(steps)
+  outcome
+}
+
+fn flushed_readings(count: Size) -> List<Step> {
+  List<Step>.filled_by(2 * count, i => if i % 2 == 0 { :add } else { :flush })
+}
+
+const one_stage = Plan { field_count: 3, max_stages: 1 }
+
+test "a refused reading doesn't hold back the flushed ones before it" {
+  outcome = play(one_stage, flushed_readings(2) + [each(Step.add_missing, :add_long), :pause])
+  expect outcome.heard_in_pauses == [2]
+  expect outcome.events == [Event.unpredicted(1), :unpredicted(2)]
+}
+
+test "an accepted reading doesn't hold back the flushed ones before it" {
+  outcome = play(one_stage, flushed_readings(2) + [Step.add, :pause])
+  expect outcome.heard_in_pauses[0] >= 2
+  expect outcome.events == [Event.unpredicted(1), :unpredicted(2), :unpredicted(3)]
+}
+
+test "five flushed readings come out of three stages after a refusal" {
+  steps = flushed_readings(5) + [Step.add_missing, :pause]
+  expect play(Plan { field_count: 3, max_stages: 3 }, steps).heard_in_pauses == [5]
+}
+
+test "a reading that's flushed behind a snapshot comes out after a refusal" {
+  outcome = play(one_stage, [:snapshot, :add, :flush, :add_missing, :pause])
+  expect outcome.heard_in_pauses == [2]
+  expect outcome.events is [:snapshot(1, fit), :unpredicted(2)]
+    and fit.readings == 0
+    and fit.coefficients == [none, none, none]
+}
+
+test "flushed readings don't wait for a trickle of unflushed ones" {
+  steps = flushed_readings(5) + [Step.add, :pause, :add, :pause, :add, :pause]
+  outcome = play(one_stage, steps)
+  expect outcome.heard_in_pauses[0] >= 5
+  expect outcome.events.size == 8
+  for i, event in outcome.events { expect (event is :unpredicted(_)) == (i < 3) }
+}
+
+test "the feed can wait for a flushed reading's result after submitting another" {
+  with Conveyor = conveyor.new(one_stage), Heard = Events {} {
+    _ = simulate(
+      only: [],
+      () => conveyor.run(threads, (edit intake) => {
+        _ = submit(edit intake, flushed_readings(2) + [Step.add])
+        deadline = Clock.monotonic() + 1h
+        while Heard.count() < 2 {
+          expect Clock.monotonic() < deadline
+          _ = tasks.sleep(1m)
+        }
+
+        intake.snapshot(4)
+      }, listen),
+    )
+
+    expect Heard.all() is [:unpredicted(1), :unpredicted(2), :unpredicted(3), :snapshot(4, fit)]
+      and fit.readings == 3
+      and fit.rank == 3
+  }
+}
