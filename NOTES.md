@@ -6,10 +6,11 @@ None.
 ## Rules that must always hold
 1. A snapshot has every reading that I submitted before it and none that I submitted after, in every row of the matrix.
 2. I get the same bits as the sequential calculation, whatever the batch size, the number of stages or the timing of the threads.
-3. A reading with a missing field changes nothing.
+3. A refused reading, such as one with a missing field, changes nothing, and holds back no earlier result.
 4. I'm never given a number for a coefficient that my data can't determine, and the numbers that I am given are the least-squares ones.
 5. Every accepted reading and every request is answered once, in the order that I submitted them, or else the run fails.
 6. Memory doesn't grow with the number of readings, even if I read the results slowly.
+7. So long as I keep reading results, all that I submitted before a flush or a request is answered, whatever I submit or don't submit afterward.
 
 ## Other rules
 - A subset is of fields. It's a snapshot of the fit that uses only some of them, such as temperature without traffic, over the same readings.
@@ -23,6 +24,7 @@ None.
 - A subset's coefficients come in the order that its fields were listed. An empty subset fits nothing, so its residual is the sum of the squared measurements. Prediction errors always use all the fields.
 - A request sends its batch at once, so frequent requests make for small batches.
 - `batch_size` is an upper limit. A run's first few batches hold at most 16 readings, and wide readings get shorter batches, down to 64.
-- If the chain is busy, a flushed batch goes on filling until an earlier batch's results have been read. Its own results still come out with no further call from `feed`.
+- While the chain is busy, flushed readings are gathered into one batch, which leaves once enough of the earlier results have been read.
+- A reading that's submitted after the last flush or request may wait for its batch to fill.
 - If `collect` returns early, `feed` still runs to its end, and the remaining results are dropped. If either fails, the results that were on their way are lost.
 - Running a conveyor twice, or starting a thread twice or one that `run` didn't ask for, is a panic.

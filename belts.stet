@@ -75,13 +75,32 @@ fn Belt.wake_receiver(edit self) uses tasks {
   if replace(edit @is_awaited, false) { @arrival.wake_all() }
 }
 
-// A flushed tray would only queue behind the others if the chain is busy. So then it's parked on
-// the belt to the intake, which takes it back to go on filling it. The first of the others to be
-// emptied sends it on, if it's still there. Returns the tray if it has to be sent now instead.
-internal fn Belt.park(edit self, _belt: Int, take tray: Tray) -> Tray? {
-  out = @plan.tray_count() - @trays.size - 1
-  if out < @plan.stage_count() { return tray }
-  @parked = tray
+// Whether the chain has a tray for each stage. Of those that aren't on the belt to the intake, one
+// may be parked and one at the intake. The others are sure to come back as results are read.
+internal fn Belt.is_busy(self, _belt: Int) -> Bool {
+  @plan.tray_count() - @trays.size - 2 >= @plan.stage_count()
+}
+
+// A flushed tray would only queue behind the others while the chain is busy. So until that ends
+// it's parked on the belt to the intake, and later ones are emptied into it. The intake never gets
+// it back, since `feed` could then pause with flushed readings that nobody else can send.
+//
+// Leaves `tray` empty, or a placeholder. Returns a tray that has to be sent now.
+internal fn Belt.park(edit self, belt: Int, edit tray: Tray) -> Tray? {
+  if edit @parked is some(parked) {
+    if not parked.readings.has_room_for(tray.readings) {
+      return replace(edit parked, replace(edit tray, Tray.placeholder()))
+    }
+
+    parked.readings.append(tray.readings)
+    parked.request = tray.request.take()
+    tray.readings.clear()
+    return none
+  }
+
+  whole = replace(edit tray, Tray.placeholder())
+  if not @is_busy(belt) { return whole }
+  @parked = whole
   none
 }
 
@@ -96,7 +115,6 @@ fn send_parked() uses tasks, Conveyor {
 internal type Delivery = tray(Tray) | closed | wait(tasks.Notify)
 
 internal fn Belt.deliver(edit self, _belt: Int) -> Delivery {
-  if @parked.take() is some(tray) { return :tray(tray) }
   if @trays.pop_front() is some(tray) { return :tray(tray) }
   if @is_closed { return :closed }
   @is_awaited = true

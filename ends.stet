@@ -5,8 +5,8 @@ part of conveyor
 // The head of the chain, where readings and requests are submitted.
 pub unique type Intake {
   plan: Plan,
-  earlier: Int = 0,  // How many readings were accepted before those in `filling`.
-  filling: Batch = Batch.placeholder(),
+  earlier: Int = 0,                    // How many readings were accepted before those in `filling`.
+  filling: Tray = Tray.placeholder(),  // Nothing in it has been flushed.
 }
 
 pub type Admission = accepted | refused(Refusal)
@@ -17,13 +17,13 @@ pub inline fn Intake.add(edit self, id: Int, fields: [F64], measured: F64) -> Ad
     fails Stopped uses tasks, Conveyor {
   // A call of a function that may wait costs as much as a narrow reading does. So this one is
   // inlined, and only makes such calls between batches. The same goes for `Results.next`.
-  if @filling.is_full() { @wait_for_batch() }
-  if @filling.add(id, fields, measured) is some(why) { return :refused(why) }
-  if @filling.is_full() { @send(none) }
+  if @filling.readings.is_full() { @wait_for_tray() }
+  if @filling.readings.add(id, fields, measured) is some(why) { return :refused(why) }
+  if @filling.readings.is_full() { @send() }
   :accepted
 }
 
-fn Intake.accepted(self) -> Int { @earlier + @filling.size }
+fn Intake.accepted(self) -> Int { @earlier + @filling.readings.size }
 
 // Asks for the fit to exactly the readings accepted so far. The answer comes out after their
 // errors, with the same `id`. This doesn't wait for it, so later readings follow right behind.
@@ -39,36 +39,38 @@ pub fn Intake.subset(edit self, id: Int, fields: [Int]) fails BadSubset | Stoppe
 
 // The tray leaves at once, so that no later reading can get ahead of the request.
 fn Intake.send_request(edit self, take request: Request) fails Stopped uses tasks, Conveyor {
-  if @filling.is_full() { @wait_for_batch() }
-  @send(request)
+  if @filling.readings.is_full() { @wait_for_tray() }
+  @filling.request = request
+  @send()
 }
 
-// Sends on the readings so far without waiting for their batch to fill. Call it before a pause, if
-// their errors are wanted promptly.
+// Has the readings so far answered, with no further call and whatever is submitted next. Call it
+// before a pause, if their errors are wanted promptly.
 pub fn Intake.flush(edit self) uses tasks, Conveyor {
-  if @filling.size == 0 { return }
-  if Conveyor.park(to_intake, @take_tray(none)) is some(tray) { Conveyor.send(to_stage(0), tray) }
-  let_results_be_read()
+  if @filling.readings.size == 0 { return }
+  @hand_over()
+
+  // A canceled feed is stopped when it needs a tray, so it mustn't go on reusing the same one.
+  if not let_results_be_read() { send_parked() }
 }
 
-fn Intake.send(edit self, take request: Request?) uses tasks, Conveyor {
-  Conveyor.send(to_stage(0), @take_tray(request))
-  let_results_be_read()
+fn Intake.send(edit self) uses tasks, Conveyor {
+  @hand_over()
+  send_parked()
+  _ = let_results_be_read()
 }
 
-// They're read on this thread too.
-fn let_results_be_read() uses tasks { _ = tasks.yield_now() }
-
-fn Intake.take_tray(edit self, take request: Request?) -> Tray {
+fn Intake.hand_over(edit self) uses tasks, Conveyor {
   @earlier = @accepted()
-  Tray { readings: replace(edit @filling, Batch.placeholder()), request }
+  if Conveyor.park(to_intake, edit @filling) is some(tray) { Conveyor.send(to_stage(0), tray) }
 }
 
-fn Intake.wait_for_batch(edit self) fails Stopped uses tasks, Conveyor {
-  var tray = receive(to_intake) else panic("the belt back to the intake is never closed")
-  @filling = take tray.readings
-  @earlier -= @filling.size  // A tray that was parked still has its readings.
-  if @filling.size == 0 { @filling.reset(@plan.batch_capacity(@earlier)) }
+// They're read on this thread too. Returns false if the feed has been canceled.
+fn let_results_be_read() -> Bool uses tasks { tasks.yield_now() }
+
+fn Intake.wait_for_tray(edit self) fails Stopped uses tasks, Conveyor {
+  @filling = receive(to_intake) else panic("the belt back to the intake is never closed")
+  @filling.readings.reset(@plan.batch_capacity(@earlier))
 }
 
 // What comes out of the chain. Each case begins with the id that was submitted.
@@ -111,9 +113,8 @@ fn Results.return_tray(edit self) -> Request? uses tasks, Conveyor {
 
   var tray = replace(edit @emptying, Tray.placeholder())
   request = tray.request.take()
-  tray.readings.clear()
   Conveyor.send(to_intake, tray)
-  send_parked()
+  if not Conveyor.is_busy(to_intake) { send_parked() }
   @delivered = 0
   request
 }

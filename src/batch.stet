@@ -147,6 +147,23 @@ inline fn are_usable(numbers: Lanes) -> Bool {
   usable == 0xff
 }
 
+pub fn Batch.has_room_for(self, other: Batch) -> Bool { @size + other.size <= @ids.size }
+
+// Adds the readings of a later batch. Neither may have been to a stage since it was filled.
+pub fn Batch.append(edit self, later: Batch) {
+  require @has_room_for(later)
+
+  count = later.size
+  @ids[@size..][..count].copy_from(later.ids[..count])
+  @leads[@size..][..count].copy_from(later.leads[..count])
+  for strip in 0..@layout.strips {
+    at = strip * @stride() + @size
+    @rest[at..][..count].copy_from(later.rest[strip * later.stride()..][..count])
+  }
+
+  @size += count
+}
+
 // Readies the readings from `start` up to `end` for the first row. The first stage does this and
 // not `add`, since the caller's thread is the busiest.
 pub fn Batch.begin(edit self, start: Size, end: Size) {

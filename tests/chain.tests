@@ -1,5 +1,6 @@
 import conveyor { BadSubset, Conveyor, Event, Fit, Intake, Plan, Results, Stopped }
 import cores
+import random
 import tasks
 import ./awkward { Reading }
 
@@ -43,6 +44,17 @@ fn submit(edit intake: Intake, steps: [Step], readings: [Reading]) {
 fn transcript(edit results: Results) -> List<Text> {
   var lines = List<Text>()
   while results.next() is some(event) { lines.push(awkward.event_bits(event)) }
+  lines
+}
+
+// This keeps the chain busy.
+fn slow_transcript(edit results: Results) -> List<Text> {
+  var lines = List<Text>()
+  while results.next() is some(event) {
+    lines.push(awkward.event_bits(event))
+    _ = tasks.sleep(1s)
+  }
+
   lines
 }
 
@@ -115,6 +127,18 @@ test "a long run gives the sequential bits at any batch size" {
 test "rows that start late give the sequential bits, after the batches have grown" (seed: u32) {
   steps = routine(600, 150)
   expect_sequential(Plan { field_count: 10, max_stages: 3 }, steps, seed)
+}
+
+test "bursts that are flushed into a busy chain give the sequential bits" (seed: u32) {
+  var rng = random.new(seed)
+  steps = routine(500, 170).map(step => if rng.chance(0.2) { Step.flush } else { step })
+  plan = Plan { field_count: each(7, 18), max_stages: 2, batch_size: 40 }
+  readings = awkward.readings(seed, plan.field_count, steps.size)
+  (_, lines) = with Conveyor = conveyor.new(plan) {
+    conveyor.run(threads, (edit intake) => submit(edit intake, steps, readings), slow_transcript)
+  }
+
+  expect lines == sequential_transcript(plan.field_count, steps, readings)
 }
 
 test "the order in which the threads run makes no difference" {
@@ -277,6 +301,25 @@ test "a failure at either end stops the threads, and is passed on" {
       },
       (edit results) => while results.next() is not none { break_if(not in_feed) },
     ) fails Broken {}
+  }
+}
+
+test "a feed that flushes into a busy chain is stopped soon after the collector fails" {
+  with Conveyor = conveyor.new(Plan { field_count: 2, max_stages: 1 }), Submitted = Counter {} {
+    expect conveyor.run(
+      threads,
+      (edit intake) => for _ in 0..1000 {
+        add_ones(edit intake, 1)
+        if tasks.is_canceled() { Submitted.add() }
+        intake.flush()
+        _ = tasks.sleep(1s)
+      },
+      (edit _) => {
+        _ = tasks.sleep(5.5s)
+        break_if(true)
+      },
+    ) fails Broken {}
+    expect Submitted.total() <= 2
   }
 }
 

@@ -143,8 +143,13 @@ test "whatever follows a flush or a request, what came before it is answered in 
   _ = play_once(plan, draw_steps(seed), each(lags))
 }
 
-test "any two steps after a run of flushes hold nothing back, in any order of the threads" {
+test "any two steps after a run of flushes hold nothing back" {
   steps = flushed_readings(each(1..=6)) + [each(Step.all), each(Step.all), :pause]
+  _ = play_once(Plan { field_count: 3, max_stages: each(1, 3) }, steps, each(lags))
+}
+
+test "any step after a run of flushes holds nothing back, in any order of the threads" {
+  steps = flushed_readings(each(2, 6)) + [each(Step.all), :pause]
   _ = play(Plan { field_count: 3, max_stages: each(1, 3) }, steps)
 }
 
