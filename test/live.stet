@@ -46,6 +46,22 @@ fn watch(max_stages: Int) {
   }
 }
 
+// A broken sensor's readings come as fast as they're refused.
+fn refuse_all() {
+  _ = with Conveyor = conveyor.new(Plan { field_count: 3, max_stages: 1 }), Heard = Counter {} {
+    conveyor.run(
+      threads => cores.each(threads, conveyor.work),
+      (edit intake) => {
+        _ = intake.add(1, [1.0, 1.0, 1.0], 2.0)
+        intake.flush()
+        wait_for(1, () => _ = intake.add(2, [1.0, F64.nan(), 4.0], 2.0))
+      },
+      (edit results) => while results.next() is not none { Heard.add() },
+    )
+  }
+}
+
 fn main() {
   for max_stages in 1..=3 { watch(max_stages) }
+  refuse_all()
 }
