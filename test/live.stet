@@ -1,6 +1,6 @@
-// On real threads, a feed that waits for its flushed results gets them, whatever it submitted last.
+// On real threads, a feed that waits for its flushed results gets them, whatever else it submits.
 
-import conveyor { Conveyor, Plan }
+import conveyor { BadSubset, Conveyor, Intake, Plan }
 import cores
 import tasks
 
@@ -46,15 +46,34 @@ fn watch(max_stages: Int) {
   }
 }
 
-// A broken sensor's readings come as fast as they're refused.
-fn refuse_all() {
+type Submission = whole | missing | short | long | too_large | snapshot | subset | bad_subset
+
+fn submit(edit intake: Intake, submission: Submission) {
+  match submission {
+    :whole => _ = intake.add(0, [1.0, 2.0, 4.0], 2.0)
+    :missing => _ = intake.add(0, [1.0, F64.nan(), 4.0], 2.0)
+    :short => _ = intake.add(0, [1.0, 2.0], 2.0)
+    :long => _ = intake.add(0, [1.0, 2.0, 4.0, 8.0], 2.0)
+    :too_large => _ = intake.add(0, [1.0, 2.0, 4.0], F64.infinity())
+    :snapshot => intake.snapshot(0)
+    :subset => intake.subset(0, [1])
+    :bad_subset => intake.subset(0, [3]) catch BadSubset(_) {}
+  }
+}
+
+// The feed repeats one submission with no pause, as a broken sensor might. A simulation wouldn't
+// show whether `collect` gets its turns, since those go by the real time that the feed has run for.
+fn flood(submission: Submission, flushed: Int) {
   _ = with Conveyor = conveyor.new(Plan { field_count: 3, max_stages: 1 }), Heard = Counter {} {
     conveyor.run(
       threads => cores.each(threads, conveyor.work),
       (edit intake) => {
-        _ = intake.add(1, [1.0, 1.0, 1.0], 2.0)
-        intake.flush()
-        wait_for(1, () => _ = intake.add(2, [1.0, F64.nan(), 4.0], 2.0))
+        for _ in 0..flushed {
+          submit(edit intake, :whole)
+          intake.flush()
+        }
+
+        wait_for(flushed, () => submit(edit intake, submission))
       },
       (edit results) => while results.next() is not none { Heard.add() },
     )
@@ -63,5 +82,7 @@ fn refuse_all() {
 
 fn main() {
   for max_stages in 1..=3 { watch(max_stages) }
-  refuse_all()
+  for submission in Submission.all {
+    for flushed in 1..=6 { flood(submission, flushed) }
+  }
 }
