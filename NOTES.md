@@ -26,5 +26,6 @@ None.
 - `batch_size` is an upper limit. A run's first few batches hold at most 16 readings, and wide readings get shorter batches, down to 64.
 - While the chain is busy, flushed readings are gathered into one batch, which leaves once enough of the earlier results have been read.
 - A reading that's submitted after the last flush or request may wait for its batch to fill.
+- `feed` and `collect` share a thread, so results are only read while `feed` waits as a task or goes on submitting. Once a run is canceled, a submission that would be refused may fail with `Stopped` instead.
 - If `collect` returns early, `feed` still runs to its end, and the remaining results are dropped. If either fails, the results that were on their way are lost.
 - Running a conveyor twice, or starting a thread twice or one that `run` didn't ask for, is a panic.

@@ -7,6 +7,7 @@ pub unique type Intake {
   plan: Plan,
   earlier: Int = 0,                    // How many readings were accepted before those in `filling`.
   filling: Tray = Tray.placeholder(),  // Nothing in it has been flushed.
+  refusals: Int = 0,
 }
 
 pub type Admission = accepted | refused(Refusal)
@@ -16,11 +17,30 @@ pub type Admission = accepted | refused(Refusal)
 pub inline fn Intake.add(edit self, id: Int, fields: [F64], measured: F64) -> Admission
     fails Stopped uses tasks, Conveyor {
   // A call of a function that may wait costs as much as a narrow reading does. So this one is
-  // inlined, and only makes such calls between batches. The same goes for `Results.next`.
+  // inlined, and its usual path makes no such call. The same goes for `Results.next`.
   if @filling.readings.is_full() { @wait_for_tray() }
-  if @filling.readings.add(id, fields, measured) is some(why) { return :refused(why) }
-  if @filling.readings.is_full() { @send() }
+  refusal = @filling.readings.add(id, fields, measured)
+  if refusal is none and not @filling.readings.is_full() { return :accepted }
+  @finish_add(refusal)
+}
+
+fn Intake.finish_add(edit self, refusal: Refusal?) -> Admission fails Stopped uses tasks, Conveyor {
+  if refusal is some(why) {
+    @count_refusal()
+    return :refused(why)
+  }
+
+  @send()
   :accepted
+}
+
+// Offering a turn at every refusal would slow down a narrow replay.
+const refusals_per_turn = 64
+
+// A refusal uses no tray, so without this a run of them would keep the thread from `collect`.
+fn Intake.count_refusal(edit self) fails Stopped uses tasks {
+  @refusals += 1
+  if @refusals % refusals_per_turn == 0 and not let_results_be_read() { fail Stopped {} }
 }
 
 fn Intake.accepted(self) -> Int { @earlier + @filling.readings.size }
@@ -34,7 +54,12 @@ pub fn Intake.snapshot(edit self, id: Int) fails Stopped uses tasks, Conveyor {
 // The same, for the fit that those readings would give if they had only these fields.
 pub fn Intake.subset(edit self, id: Int, fields: [Int]) fails BadSubset | Stopped
     uses tasks, Conveyor {
-  @send_request(Request { id, token: Token.new(@plan.field_count, fields, @accepted()) })
+  token = Token.new(@plan.field_count, fields, @accepted()) catch why {
+    @count_refusal()
+    fail why
+  }
+
+  @send_request(Request { id, token })
 }
 
 // The tray leaves at once, so that no later reading can get ahead of the request.

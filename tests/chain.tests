@@ -323,6 +323,27 @@ test "a feed that flushes into a busy chain is stopped soon after the collector 
   }
 }
 
+test "a feed whose readings are all refused is stopped too when the collector fails" {
+  with Conveyor = conveyor.new(small), Submitted = Counter {} {
+    expect conveyor.run(
+      threads,
+      (edit intake) => {
+        add_ones(edit intake, 1)
+        _ = tasks.sleep(1h)
+        for id in 0..500 {
+          _ = intake.add(id, [], 1.0)
+          Submitted.add()
+        }
+      },
+      (edit _) => {
+        _ = tasks.sleep(1s)
+        break_if(true)
+      },
+    ) fails Broken {}
+    expect Submitted.total() < 64
+  }
+}
+
 test "a run that's cut short fails, even if both ends ignore that" {
   with Conveyor = conveyor.new(small) {
     expect tasks.limit_waits(
