@@ -75,10 +75,12 @@ fn Belt.wake_receiver(edit self) uses tasks {
   if replace(edit @is_awaited, false) { @arrival.wake_all() }
 }
 
-// Whether the chain has a tray for each stage. Of those that aren't on the belt to the intake, one
-// may be parked and one at the intake. The others are sure to come back as results are read.
+// Whether the chain has about a tray for each stage. A parked tray is sent when another comes back,
+// so this mustn't be true unless one is sure to.
 internal fn Belt.is_busy(self, _belt: Int) -> Bool {
-  @plan.tray_count() - @trays.size - 2 >= @plan.stage_count()
+  // Of those that aren't on the belt to the intake, one may be parked and one at the intake.
+  surely_out = @plan.tray_count() - @trays.size - 2
+  surely_out >= max(1, @plan.stage_count() - 1)
 }
 
 // A flushed tray would only queue behind the others while the chain is busy. So until that ends
