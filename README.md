@@ -54,12 +54,13 @@ That logs that reading 2 has a missing field, and prints:
 | `intake.add(id, fields, measured)` | Submits a reading, or refuses it. It waits while every batch is in use. |
 | `intake.snapshot(id)` | Asks for the fit to the readings so far. |
 | `intake.subset(id, fields)` | Asks for the fit that they'd give with only the fields at those indexes. |
-| `intake.flush()` | Lets a batch leave before it's full. With a live sensor, call it before you wait for the next reading. |
+| `intake.flush()` | Has everything submitted so far answered with no further call, whatever you submit next. A request does that too. With a live sensor, call it before you wait for the next reading. |
 | `results.next()` | Waits for the next answer. They come in the order submitted, each with your id. |
 | `Fit.new(field_count)` | The sequential calculation, with no threads. Its `add`, `snapshot` and `subset` answer at once. |
 
 - **A prediction error** has `raw`, which is the measurement minus the prediction, and `scaled`, which allows for how unsure the prediction was. Compare `scaled` with a snapshot's `noise()`.
 - **A snapshot** has `fields`, `coefficients`, `readings`, `rank` and `residual_squares`. A coefficient is none if the data can't determine it, as when its field has always been zero or repeats others. Ask for a subset without the repeat to get the rest.
+- **`feed` and `collect` take turns on your thread.** So wait for a sensor in a way that lets other tasks run, as `tasks.sleep` does.
 - **You start the threads,** so that the package needn't be trusted with your program's rights. `cores.each` only works in main's own task. Anywhere else, pass `threads => tasks.each_index(threads, conveyor.work)`, which gives the same results on one thread.
 
 demo/main.stet watches a viaduct for a year, and notices the day that a pier settles. Build it with `stet build demo/main.stet -o tmp/demo`.
@@ -101,4 +102,5 @@ Each stage checks that it has folded in exactly as many readings as were accepte
 - The chain gives the same bits as `Fit`, in the same order, and refused readings make no difference to them. That's tried with generated plans and readings, simulated orders of threads, and real threads.
 - The solver that they share gives the same bits as a plain one that takes no shortcuts, and the benchmark's answers are those from before the package was tuned.
 - `Fit`'s coefficients, flags and prediction errors agree with exact whole-number arithmetic on small problems. Other tests cover mixed units, extreme values and rounding over 30 million readings.
-- A slow `collect` holds `feed` back, flushed readings come out while `feed` is idle, and a run that's cut short fails.
+- All that came before a flush or a request is answered, whether `feed` then pauses, submits more or has something refused. That's tried with generated steps, simulated orders of threads, and real threads.
+- A slow `collect` holds `feed` back, and a run that's cut short fails.
