@@ -38,6 +38,10 @@ pub fn refusal(field_count: Int, fields: [F64], measured: F64) -> Refusal? {
   claim (result is none) == is_complete(field_count, fields, measured)
   claim if fields.size < field_count or measured.is_nan() or fields.any(field => field.is_nan()) {
     result == :missing_field
+  } else if fields.size > field_count {
+    result == :extra_field
+  } else {
+    result is none or result == :too_large
   }
 
   if fields.size == field_count and is_usable(measured) and fields.all(is_usable) { return none }
@@ -57,6 +61,9 @@ pub fn is_usable(number: F64) -> Bool { number.abs() <= max_magnitude }
 // the product of their cosines. That product is 0 if the reading is the first of its kind, such as
 // the first with any traffic, and then the earlier ones predict nothing.
 pub fn prediction_error(remainder: F64, cosines: F64) -> PredictionError? {
+  // The error spreads `1 / cosines` times as wide as the noise, and the limit on that is 10^9.
+  claim (result is none) == (cosines <= 1e-9)
+
   if cosines <= tolerance { return none }
   PredictionError { raw: remainder / cosines, scaled: remainder }
 }
