@@ -1,5 +1,7 @@
 // Readings that travel down the chain together, so that one handoff serves many.
 
+must only panic explicitly
+
 import cpu/simd512
 import ./columns { Lanes, Layout, lanes, load }
 import ./reading { PredictionError, Refusal }
@@ -21,11 +23,58 @@ pub type Batch {
   pub cosines: List<F64> = [],  // The product of each reading's cosines so far.
 
   // In order of their fields. A batch learns which rows have started as it passes them.
-  pub watched: List<Watched> = [],
+  pub readonly watched: List<Watched> = [],
+}
+  where size <= ids.size,
+    leads.size == ids.size,
+    cosines.size == ids.size,
+    rest.size == layout.strips * ids.size
+  claim every one in @watched {
+    one.field < @layout.field_count and one.values.size == @ids.size
+  }
+
+// One of a reading's numbers. The columns are its fields, and then its measurement.
+pub spec fn Batch.number(self, index: Int, column: Int) -> F64 {
+  require 0 <= index < @ids.size, 0 <= column <= @layout.field_count
+
+  if column == 0 { return @leads[index] }
+  (strip, lane) = @layout.place(column)
+  @vector(strip, index)[lane]
+}
+
+pub spec fn Batch.vector(self, strip: Int, index: Int) -> Lanes {
+  require 0 <= strip < @layout.strips, 0 <= index < @ids.size
+
+  @rest[strip * @ids.size + index]
+}
+
+// Whether the last reading is this one, bit for bit.
+pub spec fn Batch.ends_with(self, id: Int, fields: [F64], measured: F64) -> Bool {
+  @size > 0
+    and fields.size == @layout.field_count
+    and @ids[@size - 1] == id
+    and identical(@number(@size - 1, fields.size), measured)
+    and every column in 0..fields.size { identical(@number(@size - 1, column), fields[column]) }
+}
+
+// Whether all of another batch's readings are here from `start` on, in order and bit for bit.
+pub spec fn Batch.has_at(self, start: Int, other: Batch) -> Bool {
+  other.layout == @layout and 0 <= start <= @size - other.size and every index in 0..other.size {
+    @ids[start + index] == other.ids[index] and every column in 0..=@layout.field_count {
+      identical(@number(start + index, column), other.number(index, column))
+    }
+  }
+}
+
+// Whether two batches differ only in their readings.
+pub spec fn Batch.is_like(self, other: Batch) -> Bool {
+  @layout == other.layout and @ids.size == other.ids.size and identical(@watched, other.watched)
 }
 
 // Makes a batch that has no room until it's `reset`.
 pub fn Batch.new(field_count: Size) -> Batch {
+  require field_count >= 1
+
   Batch {
     layout: Layout.new(field_count),
     watched: List.filled_by(field_count, field => Watched { field }),
@@ -40,9 +89,10 @@ pub fn Batch.reset(edit self, capacity: Size) {
   @watched.retain(one => not one.has_started)
   if capacity == @ids.size { return }
 
+  vectors = Size.of(i128(@layout.strips) * capacity) else panic("a batch can't be that large")
   @ids = List.filled(capacity, 0)
   @leads = List.filled(capacity, 0.0)
-  @rest = List.filled(capacity * @layout.strips, [0.0; lanes])
+  @rest = List.filled(vectors, [0.0; lanes])
   @cosines = List.filled(capacity, 0.0)
   for edit one in @watched { one.values = List.filled(capacity, 0.0) }
 }
@@ -62,7 +112,14 @@ pub inline fn Batch.add(edit self, id: Int, fields: [F64], measured: F64) -> Ref
   require not @is_full()
 
   claim (result is none) == reading.is_complete(@layout.field_count, fields, measured)
-  claim if result is none { @size == old @size + 1 } else { identical(self, old self) }
+  claim if result is not none { identical(self, old self) }
+
+  // An accepted reading is stored as it was submitted, right after the earlier ones.
+  claim if result is none {
+    @size == old @size + 1 and @has_at(0, old self) and @ends_with(id, fields, measured)
+  }
+
+  claim @is_like(old self)
 
   is_added = fields.size == @layout.field_count
     and if fields.size >= lanes {
@@ -81,12 +138,22 @@ pub inline fn Batch.add(edit self, id: Int, fields: [F64], measured: F64) -> Ref
   none
 }
 
+// Whether this is `before` with the strips of one more reading written.
+spec fn Batch.has_in_strips(self, before: Batch, fields: [F64], measured: F64) -> Bool {
+  @is_like(before)
+    and @size == before.size < @ids.size
+    and fields.size == @layout.field_count
+    and @has_at(0, before)
+    and identical(@number(@size, fields.size), measured)
+    and every column in 1..fields.size { identical(@number(@size, column), fields[column]) }
+}
+
 // These two write a reading's strips, unless one of its numbers is unusable.
 simd fn Batch.add_wide(edit self, fields: [F64], measured: F64) -> Bool {
-  require fields.size >= lanes
+  require not @is_full(), fields.size == @layout.field_count, fields.size >= lanes
 
   claim result == reading.is_complete(fields.size, fields, measured)
-  claim if result { @size == old @size } else { identical(self, old self) }
+  claim if result { @has_in_strips(old self, fields, measured) } else { identical(self, old self) }
 
   simd512.enable()
   last_fields = load(fields, fields.size - lanes)
@@ -104,9 +171,17 @@ simd fn Batch.add_wide(edit self, fields: [F64], measured: F64) -> Bool {
 
     // The first strip's spare lanes get the columns that follow, which nothing reads from there.
     var column: Size = 1, width = @layout.first_width
+    spec var strip = 0
     while column <= fields.size - lanes {
+      invariant 0 <= strip < @layout.strips and at == strip * @ids.size + @size
+      invariant column == @layout.column(strip, 0)
+      invariant width == if strip == 0 { @layout.first_width } else { lanes }
+      invariant @has_at(0, old self)
+      invariant every done in 1..column { identical(@number(@size, done), fields[done]) }
+
       @rest[at] = load(fields, column)
       (at, column, width) = (at + @stride(), column + width, lanes)
+      spec strip += 1
     }
   }
 
@@ -120,10 +195,10 @@ simd fn Batch.add_wide(edit self, fields: [F64], measured: F64) -> Bool {
 }
 
 fn Batch.add_narrow(edit self, fields: [F64], measured: F64) -> Bool {
-  require 1 <= fields.size < lanes
+  require not @is_full(), fields.size == @layout.field_count, fields.size < lanes
 
   claim result == reading.is_complete(fields.size, fields, measured)
-  claim if result { @size == old @size } else { identical(self, old self) }
+  claim if result { @has_in_strips(old self, fields, measured) } else { identical(self, old self) }
 
   if not reading.is_usable(measured) { return false }
   for field in fields {
@@ -151,14 +226,33 @@ pub fn Batch.has_room_for(self, other: Batch) -> Bool { @size + other.size <= @i
 
 // Adds the readings of a later batch. Neither may have been to a stage since it was filled.
 pub fn Batch.append(edit self, later: Batch) {
-  require @has_room_for(later)
+  require @has_room_for(later), later.layout == @layout
+
+  // No reading is lost, changed or reordered.
+  claim @size == old @size + later.size and @has_at(0, old self) and @has_at(old @size, later)
+  claim @is_like(old self)
 
   count = later.size
   @ids[@size..][..count].copy_from(later.ids[..count])
   @leads[@size..][..count].copy_from(later.leads[..count])
   for strip in 0..@layout.strips {
+    invariant every s in 0..@layout.strips {
+      every t in 0..@size { identical(@vector(s, t), (old self).vector(s, t)) }
+    }
+
+    invariant every s in 0..strip {
+      every t in 0..count { identical(@vector(s, @size + t), later.vector(s, t)) }
+    }
+
     at = strip * @stride() + @size
     @rest[at..][..count].copy_from(later.rest[strip * later.stride()..][..count])
+  }
+
+  prove every t in 0..count { identical(@leads[@size + t], later.leads[t]) }
+  prove every t in 0..count {
+    every column in 1..=@layout.field_count {
+      identical(@number(@size + t, column), later.number(t, column))
+    }
   }
 
   @size += count
@@ -167,6 +261,8 @@ pub fn Batch.append(edit self, later: Batch) {
 // Readies the readings from `start` up to `end` for the first row. The first stage does this and
 // not `add`, since the caller's thread is the busiest.
 pub fn Batch.begin(edit self, start: Size, end: Size) {
+  require start <= end <= @size
+
   @cosines[start..end].fill(1.0)
   stride = @stride()
   for edit one in @watched {
@@ -183,12 +279,26 @@ pub fn Batch.begin(edit self, start: Size, end: Size) {
 
 // A field's values as they were submitted. Only a row that hasn't started may ask.
 pub fn Batch.submitted(self, field: Size) -> [F64] {
-  found = @watched[@watched.partition_point(one => one.field < field)]
-  if found.field != field { panic("a field is watched until its row has started") }
-  found.values
+  claim result.size == @ids.size
+
+  at = @watched.partition_point(one => one.field < field)
+  if at == @watched.size or @watched[at].field != field {
+    panic("a field is watched until its row has started")
+  }
+
+  @watched[at].values
+}
+
+// Notes the rows that have started, so that their fields aren't watched on the next trip.
+pub inline fn Batch.note_started(edit self, has_started: fn(Size) -> Bool) {
+  for edit one in @watched {
+    if has_started(one.field) { one.has_started = true }
+  }
 }
 
 // A reading's error, once the batch has been through every stage.
 pub fn Batch.error(self, index: Size) -> PredictionError? {
+  require index < @size
+
   reading.prediction_error(@leads[index], @cosines[index])
 }

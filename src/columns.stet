@@ -13,18 +13,28 @@ pub type Layout {
   pub readonly field_count: Size,
   pub readonly strips: Size,
   pub readonly first_width: Size,
-}
+} where strips >= 1, 1 <= first_width <= lanes, field_count == (strips - 1) * lanes + first_width
 
 pub fn Layout.new(field_count: Size) -> Layout {
   require field_count >= 1
+
+  claim result.field_count == field_count
 
   strips = field_count.ceil_div(lanes)
   Layout { field_count, strips, first_width: field_count - (strips - 1) * lanes }
 }
 
+// The column that's in a lane. For the first strip's spare lanes, it's one that's kept elsewhere.
+pub spec fn Layout.column(self, strip: Int, lane: Int) -> Int {
+  if strip == 0 { 1 + lane } else { 1 + @first_width + (strip - 1) * lanes + lane }
+}
+
 // Returns a column's strip, and its lane in that.
 pub inline fn Layout.place(self, column: Size) -> (Size, Lane) {
-  require column >= 1
+  require 1 <= column <= @field_count
+
+  claim result.0 < @strips and @column(result.0, result.1) == column
+  claim if result.0 == 0 { result.1 < @first_width }
 
   if column <= @first_width { return (0, column - 1) }
   later = column - 1 - @first_width

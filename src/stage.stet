@@ -79,12 +79,7 @@ pub fn Stage.fold(edit self, edit readings: Batch) {
     }
   }
 
-  for edit one in readings.watched {
-    if @pivots.get(one.field - @first_row) is some(pivot) and pivot.value != 0.0 {
-      one.has_started = true
-    }
-  }
-
+  readings.note_started(row => @pivots.get(row - @first_row) is some(pivot) and pivot.value != 0.0)
   @readings += readings.size
 }
 
