@@ -2,6 +2,8 @@
 // the bits that the conveyor has to give, so it's kept plain, and has its own copy of the
 // rotations.
 
+must only panic explicitly
+
 import ./reading { PredictionError, Refusal }
 import ./solve { Snapshot }
 import ./token { BadSubset, Token }
@@ -18,6 +20,7 @@ type Row {
 
 // A least-squares fit of a measurement to a fixed number of fields.
 pub type Fit { rows: List<Row>, readings: Int = 0, residual_squares: F64 = 0.0 }
+  claim every i, row in @rows { row.entries.size == @rows.size - i }
 
 pub fn Fit.new(field_count: Size) -> Fit {
   Fit { rows: List.filled_by(field_count, i => Row { entries: List.filled(field_count - i, 0.0) }) }
@@ -58,17 +61,28 @@ pub fn Fit.subset(self, fields: [Int]) -> Snapshot fails BadSubset {
 }
 
 fn Fit.answer(self, take request: Token) -> Snapshot {
+  proved require request.field_count == @rows.size
+
   for i, row in @rows {
     measurement = row.entries[row.entries.size - 1]
-    request.collect_row(i, row.pivot, measurement, column => row.entries[column - i - 1])
+    request.collect_row(i, row.pivot, measurement, column => row.entry(i, column))
   }
 
   request.collect_residual(@residual_squares)
   solve.solve(request)
 }
 
+// The entry that row `i` has in a column.
+fn Row.entry(self, i: Size, column: Size) -> F64 {
+  proved require i < column <= i + @entries.size
+
+  @entries[column - i - 1]
+}
+
 // Applies the Givens rotation that folds `lead` into the pivot, and returns its cosine.
 fn Row.rotate(edit self, lead: F64, edit rest: [F64]) -> F64 {
+  require rest.size == @entries.size
+
   square = lead * lead
   sum = @squares + square
   @lost += square - (sum - @squares)

@@ -1,8 +1,10 @@
 // Turns the columns that a token collected into coefficients, and finds those that the data can't
 // determine.
 
+must only panic explicitly
+
 import ./reading { tolerance }
-import ./token { Token }
+import ./token { Token, height }
 
 // A column that's shorter than this counts as zero, since the fit drops numbers that are too small
 // to square.
@@ -20,7 +22,7 @@ pub data Snapshot {
 // Estimates the standard deviation of the measurement's noise, if there are readings to spare.
 pub fn Snapshot.noise(self) -> F64? {
   if @readings <= @rank { return none }
-  (@residual_squares / F64(@readings - @rank)).sqrt()
+  (@residual_squares / F64(i128(@readings) - @rank)).sqrt()
 }
 
 // A column that's independent of the ones before it, scaled to a length of 1.
@@ -39,11 +41,31 @@ type Independent {
   is_determined: Bool = true,
 }
 
+// Whether each column reaches its place on the diagonal within that many entries.
+spec fn is_triangle(kept: [Independent], entry_count: Int) -> Bool {
+  every j, column in kept { column.start + j < entry_count }
+}
+
+// Whether two lists have the same columns, whatever has been learned about them.
+spec fn has_same_places(a: [Independent], b: [Independent]) -> Bool {
+  a.size == b.size
+    and every j in 0..a.size { a[j].start == b[j].start and a[j].position == b[j].position }
+}
+
 // Builds a new triangle in the token's columns, leaving out each that depends on earlier ones.
 pub simd fn solve(take token: Token) -> Snapshot {
+  // The answer is to the request that was made, and has no more numbers than independent fields.
+  claim result.fields == old token.fields and result.readings == old token.readings
+  claim result.coefficients.size == result.fields.size
+  claim result.coefficients.count(found => found is not none) <= result.rank <= result.fields.size
+
   var kept = List<Independent>()
   kept.reserve(token.fields.size)
   for position in 0..token.fields.size {
+    invariant is_triangle(kept, token.entries.size)
+    invariant every column in kept { 0 <= column.position < position }
+    invariant kept.size <= if position == 0 { 0 } else { height(token.starts, position - 1) }
+
     (start, end) = (token.starts[position], token.starts[position + 1])
     length = sum_of_squares(token.entries[start..end]).sqrt()
     if length < min_length { continue }
@@ -66,6 +88,8 @@ pub simd fn solve(take token: Token) -> Snapshot {
   measurements = token.entries[token.starts[token.fields.size]..]
   var coefficients = List<F64?>.filled(token.fields.size, none)
   for j, weight in back_substitute(kept, token.entries, measurements[..kept.size]) {
+    invariant coefficients.count(found => found is not none) <= j
+
     if kept[j].is_determined { coefficients[kept[j].position] = weight / kept[j].length }
   }
 
@@ -82,6 +106,9 @@ pub simd fn solve(take token: Token) -> Snapshot {
 // Returns whether the column at `start` depends on the kept ones. If so, it could take over some of
 // the coefficient of each that it's made from, so those aren't determined either.
 fn flag_if_dependent(edit kept: [Independent], entries: [F64], start: Size, distance: F64) -> Bool {
+  proved require is_triangle(kept, entries.size), start + kept.size <= entries.size
+  claim has_same_places(kept, old kept)
+
   // Rounding grows with the combination's terms, as when a field is the difference of two large
   // ones.
   weights = back_substitute(kept, entries, entries[start..start + kept.size])
@@ -102,6 +129,9 @@ fn flag_if_dependent(edit kept: [Independent], entries: [F64], start: Size, dist
 
 // Brings the inflations up to date with the columns that have been kept since the last call.
 fn inflate(edit kept: [Independent], entries: [F64]) {
+  proved require is_triangle(kept, entries.size)
+  claim has_same_places(kept, old kept)
+
   for rank in 0..kept.size {
     Independent { start, distance, inflation, .. } = kept[rank]
     if inflation != 0.0 { continue }
@@ -114,6 +144,10 @@ fn inflate(edit kept: [Independent], entries: [F64]) {
 
 // Returns the weights that make `target` from the triangle's columns.
 simd fn back_substitute(kept: [Independent], entries: [F64], target: [F64]) -> List<F64> {
+  require target.size == kept.size
+  proved require is_triangle(kept, entries.size)
+  claim result.size == kept.size
+
   var weights = copy target
   for j, column in reverse kept {
     weight = weights[j] / entries[column.start + j]
@@ -127,6 +161,13 @@ simd fn back_substitute(kept: [Independent], entries: [F64], target: [F64]) -> L
 // Applies the Householder reflection that gathers the first column's entries from `row` on, whose
 // length is given, into that row. The later columns get it too.
 inline fn reflect(edit entries: [F64], starts: [Size], row: Size, length: F64) {
+  proved require starts.size >= 2, starts[0] + row <= starts[1]
+  proved require every start in starts[1..] {
+    starts[1] <= start <= entries.size - height(starts, 0)
+  }
+
+  claim row < height(starts, 0)
+
   (top, end) = (starts[0] + row, starts[1])
   last = entries[top..end].find_last_where(entry => entry != 0.0) else panic("it has a length")
   if last == 0 { return }

@@ -2,6 +2,8 @@
 // columns that it needs. Rotations don't change a least-squares problem, so those columns stand for
 // all the readings so far, whichever fields were chosen.
 
+must only panic explicitly
+
 // Why a subset can't be fitted. Each case holds the field's index.
 pub type BadSubset = unknown_field(Int) | repeated_field(Int)
 
@@ -15,6 +17,7 @@ BadSubset is Shown {
 }
 
 pub type Token {
+  pub readonly field_count: Size,  // That of the whole fit, which is how many rows there are.
   pub readonly fields: List<Int>,
   pub readonly readings: Int,  // How many were accepted before the request.
 
@@ -23,12 +26,25 @@ pub type Token {
   pub entries: List<F64>,
   pub readonly starts: List<Size>,
   pub readonly residual_squares: F64 = 0.0,  // Those of the fit to all the fields.
+} where starts.size == fields.size + 1, entries.size == starts[fields.size] + field_count
+  claim every k in 0..@fields.size { 0 <= @fields[k] < height(@starts, k) <= @field_count }
+  claim every k in 1..@fields.size { height(@starts, k - 1) <= height(@starts, k) }
+  claim every k in 0..@starts.size {
+    every j in 0..k { @starts[j] <= @starts[k] }
+  }
+
+pub spec fn height(starts: [Size], column: Int) -> Int {
+  require 0 <= column < starts.size - 1
+
+  starts[column + 1] - starts[column]
 }
 
 pub fn Token.new(field_count: Size, fields: [Int], readings: Int) -> Token fails BadSubset {
   claim succeeds == every i in 0..fields.size {
     0 <= fields[i] < field_count and not fields[..i].has(fields[i])
   }
+
+  claim if succeeds { result.asks_for(field_count, fields, readings) }
 
   for i, field in fields {
     if not (0 <= field < field_count) { fail :unknown_field(field) }
@@ -38,18 +54,39 @@ pub fn Token.new(field_count: Size, fields: [Int], readings: Int) -> Token fails
   Token.empty(field_count, copy fields, readings)
 }
 
+pub spec fn Token.asks_for(self, field_count: Int, fields: [Int], readings: Int) -> Bool {
+  @field_count == field_count and @fields == fields and @readings == readings
+}
+
 pub fn Token.for_all(field_count: Size, readings: Int) -> Token {
+  claim result.asks_for(field_count, range_list(0, field_count), readings)
+
   Token.empty(field_count, List.filled_by(field_count, field => field), readings)
 }
 
 fn Token.empty(field_count: Size, take fields: List<Int>, readings: Int) -> Token {
-  var starts = List<Size>.filled(fields.size + 1, 0), height: Size = 0
+  proved require every field in fields { 0 <= field < field_count }
+  claim result.asks_for(field_count, old fields, readings)
+
+  var starts = List<Size>.filled(fields.size + 1, 0), tallest: Size = 0
   for k, field in fields {
-    height = max(height, field + 1)
-    starts[k + 1] = starts[k] + height
+    invariant tallest == if k == 0 { 0 } else { height(starts, k - 1) }
+    invariant every j in 0..k { fields[j] < height(starts, j) <= field_count }
+    invariant every j in 1..k { height(starts, j - 1) <= height(starts, j) }
+    invariant every j in 0..=k {
+      every i in 0..j { starts[i] <= starts[j] }
+    }
+
+    tallest = max(tallest, field + 1)
+    starts[k + 1] = add_column(starts[k], tallest)
   }
 
-  Token { entries: List.filled(starts[fields.size] + field_count, 0.0), fields, readings, starts }
+  entries = List.filled(add_column(starts[fields.size], field_count), 0.0)
+  Token { field_count, fields, readings, entries, starts }
+}
+
+fn add_column(start: Size, column_height: Size) -> Size {
+  Size.of(start + column_height) else panic("a snapshot can't be that large")
 }
 
 // `entry` gives the row's entry in a column to the right of the pivot.
@@ -60,6 +97,10 @@ pub inline fn Token.collect_row(
   measurement: F64,
   entry: fn(Size) -> F64,
 ) {
+  require row < @field_count
+
+  claim @asks_for(old @field_count, old @fields, old @readings)
+
   for k, field in @fields {
     if field >= row {
       @entries[@starts[k] + row] = if field == row { pivot } else { entry(field) }
