@@ -93,6 +93,10 @@ pub fn work(thread: Int) fails Stopped uses tasks, Conveyor {
   onward = if thread == plan.stage_count() { to_results(plan) } else { to_stage(index + 1) }
   loop {
     var tray = receive(to_stage(index)) else break
+    if not stage.can_fold(tray.readings) {
+      panic("a batch has the fields of every row that hasn't started")
+    }
+
     stage.fold(edit tray.readings)
     if edit tray.request is some(request) { stage.show(edit request.token) }
     Conveyor.send(onward, tray)

@@ -32,6 +32,9 @@ pub type Batch {
   claim every one in @watched {
     one.field < @layout.field_count and one.values.size == @ids.size
   }
+  claim every k in 0..@watched.size {
+    every j in 0..k { @watched[j].field < @watched[k].field }
+  }
 
 // One of a reading's numbers. The columns are its fields, and then its measurement.
 pub spec fn Batch.number(self, index: Int, column: Int) -> F64 {
@@ -71,6 +74,14 @@ pub spec fn Batch.is_like(self, other: Batch) -> Bool {
   @layout == other.layout and @ids.size == other.ids.size and identical(@watched, other.watched)
 }
 
+// Whether two batches have the same room, and watch the same fields.
+pub spec fn Batch.is_watching_as(self, other: Batch) -> Bool {
+  @layout == other.layout
+    and @ids == other.ids
+    and @watched.size == other.watched.size
+    and every k in 0..@watched.size { @watched[k].field == other.watched[k].field }
+}
+
 // Makes a batch that has no room until it's `reset`.
 pub fn Batch.new(field_count: Size) -> Batch {
   require field_count >= 1
@@ -103,6 +114,13 @@ pub fn Batch.placeholder() -> Batch { Batch { layout: Layout.new(1) } }
 pub fn Batch.is_placeholder(self) -> Bool { @ids.is_empty() }
 
 pub fn Batch.is_full(self) -> Bool { @size >= @ids.size }
+
+// How many readings there have been, if that many came before this batch.
+pub fn Batch.count_after(self, earlier: Int) -> Int {
+  claim result == earlier + @size
+
+  earlier.checked_add(@size) else panic("a run has fewer than 2^63 readings")
+}
 
 // How far apart the strips are in `rest`.
 pub fn Batch.stride(self) -> Size { @ids.size }
@@ -263,6 +281,9 @@ pub fn Batch.append(edit self, later: Batch) {
 pub fn Batch.begin(edit self, start: Size, end: Size) {
   require start <= end <= @size
 
+  claim @is_watching_as(old self) and @size == old @size
+  claim every field: Int { @watches(field) == (old self).watches(field) }
+
   @cosines[start..end].fill(1.0)
   stride = @stride()
   for edit one in @watched {
@@ -279,14 +300,26 @@ pub fn Batch.begin(edit self, start: Size, end: Size) {
 
 // A field's values as they were submitted. Only a row that hasn't started may ask.
 pub fn Batch.submitted(self, field: Size) -> [F64] {
+  proved require @watches(field)
   claim result.size == @ids.size
 
-  at = @watched.partition_point(one => one.field < field)
-  if at == @watched.size or @watched[at].field != field {
-    panic("a field is watched until its row has started")
-  }
+  @watched[@find_watched(field)].values
+}
 
-  @watched[at].values
+pub spec fn Batch.watches(self, field: Int) -> Bool {
+  any one in @watched { one.field == field }
+}
+
+pub fn Batch.is_watching(self, field: Int) -> Bool {
+  claim result == @watches(field)
+
+  @watched.get(@find_watched(field)) is some(one) and one.field == field
+}
+
+fn Batch.find_watched(self, field: Int) -> Size {
+  claim if @watches(field) { result < @watched.size and @watched[result].field == field }
+
+  @watched.partition_point(one => one.field < field)
 }
 
 // Notes the rows that have started, so that their fields aren't watched on the next trip.

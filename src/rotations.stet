@@ -3,6 +3,8 @@
 // Each number goes through the same operations, in the same order, as in the sequential
 // calculation. The bits depend on that, so don't regroup any of them.
 
+must only panic explicitly
+
 import cpu/simd512
 import ./columns { Lane, Lanes, lanes, load, store }
 
@@ -15,7 +17,13 @@ pub const max_rows = 4
 pub type Block = Int where 0 <= it <= max_block
 
 // A row's diagonal entry. The fields mean what they do in the sequential calculation's Row.
-pub data Pivot { value: F64 = 0.0, squares: F64 = 0.0, lost: F64 = 0.0, field_squares: F64 = 0.0 }
+pub data Pivot {
+  value: F64 = 0.0,
+  squares: F64 = 0.0,
+  lost: F64 = 0.0,
+  field_squares: F64 = 0.0,
+  has_started: Bool = false,
+}
 
 // One row's rotation for each reading of a block. The spare vector keeps different rows' numbers
 // from competing for the same places in the cache.
@@ -207,6 +215,11 @@ inline fn rotate(cosine: F64, sine: F64, edit entries: Lanes, numbers: Lanes) ->
   left
 }
 
+// Whether that many vectors hold `count` readings of each of `strips` strips.
+pub spec fn has_strips(vectors: Int, strips: Int, stride: Int, count: Int) -> Bool {
+  count <= stride and (strips - 1) * stride + count <= vectors
+}
+
 // Applies some rows' rotations to their `entries` in each further strip, and to the first `count`
 // readings of those strips, which are `stride` apart in `rest`.
 pub simd fn apply(
@@ -216,6 +229,8 @@ pub simd fn apply(
   edit rest: [Lanes],
   stride: Size,
 ) {
+  proved require rotations.size <= max_rows, has_strips(rest.size, entries.size, stride, count)
+
   simd512.enable()
   match rotations.size {
     0 => {}
@@ -234,6 +249,7 @@ inline fn apply_rows<rows>(
   stride: Size,
 ) {
   require rotations.size == rows
+  proved require has_strips(rest.size, entries.size, stride, count)
 
   for strip in 0..entries.size by 4 {
     edit some_entries = entries[strip..]

@@ -12,7 +12,8 @@ import ./token { BadSubset, Token }
 // to the right of that, ending with the measurement's.
 type Row {
   entries: List<F64>,
-  pivot: F64 = 0.0,  // This is 0 until a reading starts the row.
+  has_started: Bool = false,  // Until a reading starts the row, its pivot and entries are 0.
+  pivot: F64 = 0.0,
   squares: F64 = 0.0,  // The pivot is the root of `squares + lost`.
   lost: F64 = 0.0,  // What rounding took from `squares`, which adds up if a field is constant.
   field_squares: F64 = 0.0,  // This is only kept up until the row starts.
@@ -37,9 +38,10 @@ pub fn Fit.add(edit self, fields: [F64], measured: F64) -> PredictionError? fail
   var rest = copy fields, cosines = 1.0
   rest.push(measured)
   for i, edit row in @rows {
-    if row.pivot == 0.0 {
+    if not row.has_started {
       row.field_squares += fields[i] * fields[i]
       if reading.is_rounding(rest[i], row.field_squares) { continue }
+      row.has_started = true
     }
 
     lead = rest[i]

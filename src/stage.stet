@@ -5,6 +5,8 @@
 // vector instructions. That only needs the strip beside the diagonal. The further strips are then
 // rotated for a band of rows at once, whose entries stay in registers.
 
+must only panic explicitly
+
 import ./batch { Batch }
 import ./columns { Lane, Lanes, Layout, lanes }
 import ./reading
@@ -24,6 +26,31 @@ type Band {
   entries: List<[Lanes; max_rows]>,
 }
 
+// Whether a band's rows are where the layout has them.
+spec fn Band.fits(self, layout: Layout) -> Bool {
+  1 <= @rows <= max_rows
+    and @strip < layout.strips
+    and @entries.size == layout.strips - @strip
+    and -2 * layout.strips <= @first_turn <= layout.field_count
+    and layout.column(@strip, @first_lane) == @first_row + 1
+    and @first_lane + @rows <= if @strip == 0 { layout.first_width } else { lanes }
+}
+
+spec fn Band.end_row(self) -> Int { @first_row + @rows }
+
+// Whether the bands have the rows from `first_row` up to `end_row`, in order.
+spec fn are_bands_of(bands: [Band], layout: Layout, first_row: Int, end_row: Int) -> Bool {
+  start_of(bands, 0, end_row) == first_row and every b, band in bands {
+    band.fits(layout)
+      and first_row <= band.first_row
+      and band.end_row() == start_of(bands, b + 1, end_row) <= end_row
+  }
+}
+
+spec fn start_of(bands: [Band], b: Int, end_row: Int) -> Int {
+  if 0 <= b < bands.size { bands[b].first_row } else { end_row }
+}
+
 pub type Stage {
   layout: Layout,
   first_row: Size,
@@ -32,15 +59,18 @@ pub type Stage {
   rotations: List<Rotations>,  // For each row of the band that's being worked on.
   readings: Int = 0,
   residual_squares: F64 = 0.0,  // Only the last stage keeps this.
-}
+} where rotations.size == max_rows, first_row + pivots.size <= layout.field_count
+  claim are_bands_of(@bands, @layout, @first_row, @first_row + @pivots.size)
 
 // Makes a stage that owns the rows from `first_row` up to `end_row`.
 pub fn Stage.new(field_count: Size, first_row: Size, end_row: Size) -> Stage {
-  require first_row <= end_row <= field_count
+  require first_row <= end_row <= field_count, field_count >= 1
 
   layout = Layout.new(field_count)
   var bands = List<Band>()
   for row in first_row..end_row {
+    invariant are_bands_of(bands, layout, first_row, row)
+
     (strip, first_lane) = layout.place(row + 1)
     if bands.last() is not some(band) or band.strip != strip or band.rows == max_rows {
       entries = List.filled(layout.strips - strip, [[0.0; lanes]; max_rows])
@@ -62,14 +92,41 @@ pub fn Stage.new(field_count: Size, first_row: Size, end_row: Size) -> Stage {
 
 fn Stage.is_last(self) -> Bool { @first_row + @pivots.size == @layout.field_count }
 
+// Whether a batch is as wide as the stage, and has the submitted values that its rows may ask for.
+pub spec fn Stage.accepts(self, readings: Batch) -> Bool {
+  readings.layout == @layout and has_values(@pivots, @first_row, readings)
+}
+
+spec fn has_values(pivots: [Pivot], first_row: Int, readings: Batch) -> Bool {
+  every i, pivot in pivots { pivot.has_started or readings.watches(first_row + i) }
+}
+
+pub fn Stage.can_fold(self, readings: Batch) -> Bool {
+  claim result == @accepts(readings)
+
+  if readings.layout != @layout { return false }
+  for i, pivot in @pivots {
+    if not pivot.has_started and not readings.is_watching(@first_row + i) { return false }
+  }
+
+  true
+}
+
 // Folds a batch into this stage's rows, and leaves in it what the next stage needs.
 pub fn Stage.fold(edit self, edit readings: Batch) {
+  proved require @accepts(readings)
   claim never allocates
 
   for start in 0..readings.size by max_block {
+    invariant are_bands_of(@bands, @layout, @first_row, @first_row + @pivots.size)
+    invariant @accepts(readings)
+
     end = min(start + max_block, readings.size)
     if @first_row == 0 { readings.begin(start, end) }
     for edit band in @bands {
+      invariant are_bands_of(@bands, @layout, @first_row, @first_row + @pivots.size)
+      invariant @accepts(readings)
+
       edit pivots = @pivots[band.first_row - @first_row..][..band.rows]
       band.fold(edit pivots, edit readings, start, end, edit @rotations)
     }
@@ -79,8 +136,8 @@ pub fn Stage.fold(edit self, edit readings: Batch) {
     }
   }
 
-  readings.note_started(row => @pivots.get(row - @first_row) is some(pivot) and pivot.value != 0.0)
-  @readings += readings.size
+  readings.note_started(row => @pivots.get(row - @first_row) is some(pivot) and pivot.has_started)
+  @readings = readings.count_after(@readings)
 }
 
 fn add_squares(start: F64, numbers: [F64]) -> F64 {
@@ -98,6 +155,15 @@ fn Band.fold(
   end: Size,
   edit found: [Rotations],
 ) {
+  proved require @fits(readings.layout), pivots.size == @rows
+  proved require found.size == max_rows, start < end <= min(readings.size, start + max_block)
+  proved require has_values(pivots, @first_row, readings)
+  claim @fits(readings.layout) and @first_row == old @first_row and @rows == old @rows
+  claim readings.is_like(old readings)
+  claim every i, pivot in old pivots {
+    if pivot.has_started { pivots[i].has_started }
+  }
+
   stride = readings.stride()
   at = @strip * stride + start
   var has_rotated = false
@@ -126,13 +192,19 @@ fn Band.fold(
 // So the stage's rows take turns to fetch half a strip of it each. This returns where a row's half
 // begins, counting from the band's strip of this block.
 fn Band.ahead(self, i: Size, stride: Size) -> Int {
+  proved require i < max_rows, -(1 << 60) <= @first_turn * stride <= 1 << 60, stride >= 1
+
   turn = @first_turn + i
   turn.floor_div(2) * stride + max_block + turn.floor_mod(2) * max_block / 2
 }
 
 // Returns how many of the readings from `start` up to `end` come before the row has started.
 fn skip_rounding(edit pivot: Pivot, readings: Batch, row: Size, start: Size, end: Size) -> Size {
-  if pivot.value != 0.0 { return 0 }
+  proved require start <= end <= readings.size, pivot.has_started or readings.watches(row)
+  claim result <= end - start
+  claim if old pivot.has_started { pivot.has_started }
+
+  if pivot.has_started { return 0 }
 
   leads = readings.leads[start..end]
   fields = readings.submitted(row)[start..end]
@@ -146,13 +218,14 @@ fn skip_rounding(edit pivot: Pivot, readings: Batch, row: Size, start: Size, end
   }
 
   pivot.field_squares = squares
+  pivot.has_started = skipped < leads.size
   skipped
 }
 
 // Shows this stage's rows to a token.
 pub fn Stage.show(self, edit request: Token) {
   // A token that had overtaken a reading, or fallen behind one, would mix rows from two fits.
-  require request.readings == @readings
+  require request.readings == @readings, request.field_count == @layout.field_count
 
   for band in @bands {
     for i in 0..band.rows {
@@ -167,6 +240,8 @@ pub fn Stage.show(self, edit request: Token) {
 }
 
 inline fn Band.entry(self, layout: Layout, i: Size, column: Size) -> F64 {
+  proved require @fits(layout), i < @rows, @first_row + i < column <= layout.field_count
+
   (strip, lane) = layout.place(column)
   @entries[strip - @strip][i][lane]
 }

@@ -99,8 +99,6 @@ pub inline fn Token.collect_row(
 ) {
   require row < @field_count
 
-  claim @asks_for(old @field_count, old @fields, old @readings)
-
   for k, field in @fields {
     if field >= row {
       @entries[@starts[k] + row] = if field == row { pivot } else { entry(field) }
