@@ -20,6 +20,16 @@ pub type Tray { readings: Batch, request: Request? = none }
 
 fn Tray.placeholder() -> Tray { Tray { readings: Batch.placeholder() } }
 
+// Whether this tray has all that was on `first`, and then all that was on `second`. A request comes
+// after its tray's readings, so `first` can't have had one.
+spec fn Tray.joins(self, first: Tray, second: Tray) -> Bool {
+  @readings.size == first.readings.size + second.readings.size
+    and @readings.has_at(0, first.readings)
+    and @readings.has_at(first.readings.size, second.readings)
+    and first.request is none
+    and identical(@request, second.request)
+}
+
 type Request { id: Int, token: Token }
 
 // Each belt has a lock of its own, so that a handoff only disturbs the two threads that make it.
@@ -45,10 +55,31 @@ pub port type Belt {
   finished_stages: Size = 0,
   plan: Plan,
 }
+  // A parked tray leaves when another comes back, so one has to be on its way. Of those that are
+  // elsewhere, the intake can have only one.
+  claim @parked is none or @elsewhere() >= 2
+
+// For the belt to the intake, how many of the run's trays are neither on it nor parked.
+spec fn Belt.elsewhere(self) -> Int {
+  @plan.tray_count() - @trays.size - if @parked is none { 0 } else { 1 }
+}
 
 // Makes the provider of `Conveyor` for one run.
 pub fn new(plan: Plan) -> Belts uses tasks {
-  List.filled_by(to_results(plan) + 1, _ => Belt { arrival: tasks.Notify.new(), plan })
+  // Every tray starts out on the belt to the intake.
+  claim result.size == to_results(plan) + 1 and result[to_intake].elsewhere() == 0
+  claim every i, belt in result {
+    belt.plan == plan and belt.parked is none and (i == to_intake or belt.trays.size == 0)
+  }
+
+  var belts = List.filled_by(to_results(plan) + 1, _ => Belt { arrival: tasks.Notify.new(), plan })
+  for made in 0..plan.tray_count() {
+    invariant belts[to_intake].trays.size == made
+
+    belts[to_intake].trays.push_back(Tray { readings: Batch.new(plan.field_count) })
+  }
+
+  belts
 }
 
 internal fn Belt.get_plan(self, _belt: Int) -> Plan { @plan }
@@ -61,6 +92,9 @@ internal fn Belt.count_finished_stage(edit self, _belt: Int) { @finished_stages 
 internal fn Belt.has_finished(self, _belt: Int) -> Bool { @finished_stages == @plan.stage_count() }
 
 internal fn Belt.send(edit self, _belt: Int, take tray: Tray) uses tasks {
+  claim identical(@trays.items(), old @trays.items() + [old tray])
+
+  if @parked is not none { panic("a tray goes back to the intake by `take_back`") }
   @trays.push_back(tray)
   @wake_receiver()
 }
@@ -75,12 +109,11 @@ fn Belt.wake_receiver(edit self) uses tasks {
   if replace(edit @is_awaited, false) { @arrival.wake_all() }
 }
 
-// Whether the chain has about a tray for each stage. A parked tray is sent when another comes back,
-// so this mustn't be true unless one is sure to.
-internal fn Belt.is_busy(self, _belt: Int) -> Bool {
-  // Of those that aren't on the belt to the intake, one may be parked and one at the intake.
-  surely_out = @plan.tray_count() - @trays.size - 2
-  surely_out >= max(1, @plan.stage_count() - 1)
+// Whether the chain has about a tray for each stage, when that many are on the belt to the intake.
+fn is_busy(plan: Plan, spare_trays: Size) -> Bool {
+  // Of the others, one may be parked and one at the intake.
+  surely_out = plan.tray_count() - spare_trays - 2
+  surely_out >= max(1, plan.stage_count() - 1)
 }
 
 // A flushed tray would only queue behind the others while the chain is busy. So until that ends
@@ -88,9 +121,28 @@ internal fn Belt.is_busy(self, _belt: Int) -> Bool {
 // it back, since `feed` could then pause with flushed readings that nobody else can send.
 //
 // Leaves `tray` empty, or a placeholder. Returns a tray that has to be sent now.
-internal fn Belt.park(edit self, belt: Int, edit tray: Tray) -> Tray? {
+internal fn Belt.park(edit self, _belt: Int, edit tray: Tray) -> Tray? {
+  // What's returned and then what's parked are what was parked and then what was on `tray`.
+  claim match (old @parked, result, @parked) {
+    (none, some(sent), none) => identical(sent, old tray)
+    (none, none, some(kept)) => identical(kept, old tray)
+    (some(first), some(sent), some(kept)) => identical((sent, kept), (first, old tray))
+    (some(first), none, some(kept)) => kept.joins(first, old tray)
+    else => false
+  }
+
+  claim tray.readings.size == 0 and tray.request is none
+
+  // No tray is lost or made. The intake keeps its own just when that's been emptied into another.
+  claim identical(@trays, old @trays)
+  claim if old @parked is not none and result is none {
+    tray.readings.is_like(old tray.readings)
+  } else {
+    tray.readings.is_placeholder()
+  }
+
   if edit @parked is some(parked) {
-    if not parked.readings.has_room_for(tray.readings) {
+    if parked.request is not none or not parked.readings.has_room_for(tray.readings) {
       return replace(edit parked, replace(edit tray, Tray.placeholder()))
     }
 
@@ -101,22 +153,52 @@ internal fn Belt.park(edit self, belt: Int, edit tray: Tray) -> Tray? {
   }
 
   whole = replace(edit tray, Tray.placeholder())
-  if not @is_busy(belt) { return whole }
+  if not is_busy(@plan, @trays.size) { return whole }
   @parked = whole
   none
 }
 
-internal fn Belt.unpark(edit self, _belt: Int) -> Tray? { @parked.take() }
+internal fn Belt.unpark(edit self, _belt: Int) -> Tray? {
+  claim identical(result, old @parked) and @parked is none and identical(@trays, old @trays)
 
-// Both ends call this, and nothing here waits, so no later tray can get ahead.
-fn send_parked() uses tasks, Conveyor {
-  tray = Conveyor.unpark(to_intake) else return
-  Conveyor.send(to_stage(0), tray)
+  @parked.take()
 }
+
+// Puts an emptied tray on the belt to the intake. Returns the parked one, if that has to go now.
+internal fn Belt.take_back(edit self, _belt: Int, take tray: Tray) -> Tray? uses tasks {
+  claim identical(@trays.items(), old @trays.items() + [old tray])
+  claim if result is none {
+    identical(@parked, old @parked)
+  } else {
+    identical(result, old @parked) and @parked is none
+  }
+
+  released = if is_busy(@plan, @trays.size + 1) { none } else { @parked.take() }
+  @trays.push_back(tray)
+  @wake_receiver()
+  released
+}
+
+// Both ends call this as soon as the belt gives them a tray to send, with no wait in between, so no
+// later tray can get ahead.
+fn send_down(take released: Tray?) uses tasks, Conveyor {
+  if take released is some(tray) { Conveyor.send(to_stage(0), tray) }
+}
+
+fn send_parked() uses tasks, Conveyor { send_down(Conveyor.unpark(to_intake)) }
 
 internal type Delivery = tray(Tray) | closed | wait(tasks.Notify)
 
 internal fn Belt.deliver(edit self, _belt: Int) -> Delivery {
+  // Trays leave in the order that they were sent, and a belt isn't closed until they all have.
+  claim if result is :tray(tray) {
+    identical([tray] + @trays.items(), old @trays.items())
+  } else {
+    old @trays.size == 0 and @trays.size == 0 and (result is :closed) == @is_closed
+  }
+
+  claim identical(@parked, old @parked)
+
   if @trays.pop_front() is some(tray) { return :tray(tray) }
   if @is_closed { return :closed }
   @is_awaited = true

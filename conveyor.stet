@@ -47,10 +47,6 @@ pub fn run<A: Owned, B: Owned, E>(
   }
 
   plan = Conveyor.get_plan(to_intake)
-  for _ in 0..plan.tray_count() {
-    Conveyor.send(to_intake, Tray { readings: Batch.new(plan.field_count) })
-  }
-
   (_, fed, collected) = tasks.all(
     () => {
       start(plan.stage_count() + 1)

@@ -87,7 +87,7 @@ fn Intake.send(edit self) uses tasks, Conveyor {
 
 fn Intake.hand_over(edit self) uses tasks, Conveyor {
   @earlier = @accepted()
-  if Conveyor.park(to_intake, edit @filling) is some(tray) { Conveyor.send(to_stage(0), tray) }
+  send_down(Conveyor.park(to_intake, edit @filling))
 }
 
 // They're read on this thread too. Returns false if the feed has been canceled.
@@ -138,8 +138,7 @@ fn Results.return_tray(edit self) -> Request? uses tasks, Conveyor {
 
   var tray = replace(edit @emptying, Tray.placeholder())
   request = tray.request.take()
-  Conveyor.send(to_intake, tray)
-  if not Conveyor.is_busy(to_intake) { send_parked() }
+  send_down(Conveyor.take_back(to_intake, tray))
   @delivered = 0
   request
 }

@@ -240,11 +240,13 @@ inline fn are_usable(numbers: Lanes) -> Bool {
   usable == 0xff
 }
 
-pub fn Batch.has_room_for(self, other: Batch) -> Bool { @size + other.size <= @ids.size }
+pub fn Batch.has_room_for(self, other: Batch) -> Bool {
+  other.layout == @layout and @size + other.size <= @ids.size
+}
 
 // Adds the readings of a later batch. Neither may have been to a stage since it was filled.
 pub fn Batch.append(edit self, later: Batch) {
-  require @has_room_for(later), later.layout == @layout
+  require @has_room_for(later)
 
   // No reading is lost, changed or reordered.
   claim @size == old @size + later.size and @has_at(0, old self) and @has_at(old @size, later)
