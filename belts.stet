@@ -182,10 +182,20 @@ internal fn Belt.take_back(edit self, _belt: Int, take tray: Tray) -> Tray? uses
 // Both ends call this as soon as the belt gives them a tray to send, with no wait in between, so no
 // later tray can get ahead.
 fn send_down(take released: Tray?) uses tasks, Conveyor {
+  claim Conveyor.send.calls.size == if old released is none { 0 } else { 1 }
+  claim before Conveyor.send(belt, tray) { belt == to_stage(0) and identical(old released, tray) }
+
   if take released is some(tray) { Conveyor.send(to_stage(0), tray) }
 }
 
-fn send_parked() uses tasks, Conveyor { send_down(Conveyor.unpark(to_intake)) }
+fn send_parked() uses tasks, Conveyor {
+  claim send_down.calls.size == 1
+  claim before send_down(released) {
+    last Conveyor.unpark returned given and identical(given, released)
+  }
+
+  send_down(Conveyor.unpark(to_intake))
+}
 
 internal type Delivery = tray(Tray) | closed | wait(tasks.Notify)
 

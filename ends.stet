@@ -5,9 +5,44 @@ part of conveyor
 // The head of the chain, where readings and requests are submitted.
 pub unique type Intake {
   plan: Plan,
-  earlier: Int = 0,                    // How many readings were accepted before those in `filling`.
-  filling: Tray = Tray.placeholder(),  // Nothing in it has been flushed.
+  earlier: Int = 0,  // How many readings were accepted before those in `filling`.
+  filling: Batch = Batch.placeholder(),  // Nothing in it has been flushed.
   refusals: Int = 0,
+}
+  // A batch leaves as soon as it's full.
+  claim @filling.is_placeholder()
+    or (not @filling.is_full() and @filling.layout.field_count == @plan.field_count)
+
+spec fn Intake.accepted(self) -> Int { @earlier + @filling.size }
+
+// Whether a batch has just the readings that were waiting to leave.
+spec fn Intake.waits_with(self, readings: Batch) -> Bool {
+  readings.size == @filling.size and (@filling.size == 0 or readings.has_at(0, @filling))
+}
+
+// Whether a batch has those, and then this reading.
+spec fn Intake.goes_on_to(self, readings: Batch, id: Int, fields: [F64], measured: F64) -> Bool {
+  readings.size == @filling.size + 1
+    and (@filling.size == 0 or readings.has_at(0, @filling))
+    and readings.ends_with(id, fields, measured)
+}
+
+// Whether a tray has the readings that were waiting, and then a request for a fit to all so far.
+spec fn Intake.asks_on(self, tray: Tray, id: Int, fields: [Int]) -> Bool {
+  @waits_with(tray.readings)
+    and tray.request is some(request)
+    and request.id == id
+    and request.token.asks_for(@plan.field_count, fields, @accepted())
+}
+
+// Whether a call has left the readings as they were, and sent nothing. Every tray leaves by `park`.
+spec fn Intake.is_still(self, before: Intake) -> Bool {
+  @earlier == before.earlier and before.waits_with(@filling) and Conveyor.park never called
+}
+
+// Whether a call has sent one tray, and left nothing waiting.
+spec fn Intake.has_handed_over(self) -> Bool {
+  Conveyor.park.calls.size == 1 and @filling.size == 0
 }
 
 pub type Admission = accepted | refused(Refusal)
@@ -16,21 +51,35 @@ pub type Admission = accepted | refused(Refusal)
 // number. It waits while every batch is in use, and if it fails, the reading wasn't submitted.
 pub inline fn Intake.add(edit self, id: Int, fields: [F64], measured: F64) -> Admission
     fails Stopped uses tasks, Conveyor {
+  claim if succeeds {
+    (result is :accepted) == reading.is_complete(@plan.field_count, fields, measured)
+  }
+
+  claim if fails { receive failed _ or let_results_be_read returned false }
+
+  // An accepted reading follows the earlier ones, here or on the one tray that leaves. Any other
+  // changes nothing.
+  claim if succeeds and result is :accepted {
+    @accepted() == (old self).accepted() + 1
+      and (@has_handed_over()
+        or (Conveyor.park never called and (old self).goes_on_to(@filling, id, fields, measured)))
+  } else {
+    @is_still(old self)
+  }
+
+  claim before Conveyor.park(_, tray) {
+    tray.request is none and (old self).goes_on_to(tray.readings, id, fields, measured)
+  }
+
   // A call of a function that may wait costs as much as a narrow reading does. So this one is
   // inlined, and its usual path makes no such call. The same goes for `Results.next`.
-  if @filling.readings.is_full() { @wait_for_tray() }
-  refusal = @filling.readings.add(id, fields, measured)
-  if refusal is none and not @filling.readings.is_full() { return :accepted }
-  @finish_add(refusal)
-}
-
-fn Intake.finish_add(edit self, refusal: Refusal?) -> Admission fails Stopped uses tasks, Conveyor {
-  if refusal is some(why) {
+  if @filling.is_full() { @wait_for_tray() }
+  if @filling.add(id, fields, measured) is some(why) {
     @count_refusal()
     return :refused(why)
   }
 
-  @send()
+  if @filling.is_full() { @send(unload(edit @filling)) }
   :accepted
 }
 
@@ -43,18 +92,27 @@ fn Intake.count_refusal(edit self) fails Stopped uses tasks {
   if @refusals % refusals_per_turn == 0 and not let_results_be_read() { fail Stopped {} }
 }
 
-fn Intake.accepted(self) -> Int { @earlier + @filling.readings.size }
-
 // Asks for the fit to exactly the readings accepted so far. The answer comes out after their
 // errors, with the same `id`. This doesn't wait for it, so later readings follow right behind.
 pub fn Intake.snapshot(edit self, id: Int) fails Stopped uses tasks, Conveyor {
-  @send_request(Request { id, token: Token.for_all(@plan.field_count, @accepted()) })
+  claim if succeeds { @has_handed_over() } else { @is_still(old self) }
+  claim @accepted() == (old self).accepted()
+  claim before Conveyor.park(_, tray) {
+    (old self).asks_on(tray, id, range_list(0, old @plan.field_count))
+  }
+
+  token = Token.for_all(@plan.field_count, @filling.count_after(@earlier))
+  @send_request(Request { id, token })
 }
 
 // The same, for the fit that those readings would give if they had only these fields.
 pub fn Intake.subset(edit self, id: Int, fields: [Int]) fails BadSubset | Stopped
     uses tasks, Conveyor {
-  token = Token.new(@plan.field_count, fields, @accepted()) catch why {
+  claim if succeeds { @has_handed_over() } else { @is_still(old self) }
+  claim @accepted() == (old self).accepted()
+  claim before Conveyor.park(_, tray) { (old self).asks_on(tray, id, fields) }
+
+  token = Token.new(@plan.field_count, fields, @filling.count_after(@earlier)) catch why {
     @count_refusal()
     fail why
   }
@@ -64,38 +122,74 @@ pub fn Intake.subset(edit self, id: Int, fields: [Int]) fails BadSubset | Stoppe
 
 // The tray leaves at once, so that no later reading can get ahead of the request.
 fn Intake.send_request(edit self, take request: Request) fails Stopped uses tasks, Conveyor {
-  if @filling.readings.is_full() { @wait_for_tray() }
-  @filling.request = request
-  @send()
+  claim if succeeds { @has_handed_over() } else { @is_still(old self) }
+
+  if @filling.is_full() { @wait_for_tray() }
+  @send(unload(edit @filling, request))
 }
 
 // Has the readings so far answered, with no further call and whatever is submitted next. Call it
 // before a pause, if their errors are wanted promptly.
 pub fn Intake.flush(edit self) uses tasks, Conveyor {
-  if @filling.readings.size == 0 { return }
-  @hand_over()
+  claim Conveyor.park.calls.size == if old @filling.size > 0 { 1 } else { 0 }
+  claim @filling.size == 0 and @accepted() == (old self).accepted()
+  claim before Conveyor.park(_, tray) {
+    tray.request is none and (old self).waits_with(tray.readings)
+  }
+
+  if @filling.size == 0 { return }
+  @hand_over(unload(edit @filling))
 
   // A canceled feed is stopped when it needs a tray, so it mustn't go on reusing the same one.
   if not let_results_be_read() { send_parked() }
 }
 
-fn Intake.send(edit self) uses tasks, Conveyor {
-  @hand_over()
+inline fn unload(edit filling: Batch, take request: Request? = none) -> Tray {
+  Tray { readings: replace(edit filling, Batch.placeholder()), request }
+}
+
+fn Intake.send(edit self, take tray: Tray) uses tasks, Conveyor {
+  proved require @filling.is_placeholder(), not tray.readings.is_placeholder()
+
+  @hand_over(tray)
   send_parked()
   _ = let_results_be_read()
 }
 
-fn Intake.hand_over(edit self) uses tasks, Conveyor {
-  @earlier = @accepted()
-  send_down(Conveyor.park(to_intake, edit @filling))
+fn Intake.hand_over(edit self, take tray: Tray) uses tasks, Conveyor {
+  proved require @filling.is_placeholder(), not tray.readings.is_placeholder()
+
+  // A tray that the belt gives up is sent, and one that it has only emptied is kept.
+  claim Conveyor.park.calls.size == 1 and send_down.calls.size == 1
+  claim before send_down(released) {
+    last Conveyor.park returned given and identical(given, released)
+  }
+
+  claim every Conveyor.park(_, left) returned _ { @filling.ids.size == left.readings.ids.size }
+
+  @earlier = tray.readings.count_after(@earlier)
+  send_down(Conveyor.park(to_intake, edit tray))
+  if not tray.readings.is_placeholder() { @load(tray.readings) }
 }
 
 // They're read on this thread too. Returns false if the feed has been canceled.
 fn let_results_be_read() -> Bool uses tasks { tasks.yield_now() }
 
 fn Intake.wait_for_tray(edit self) fails Stopped uses tasks, Conveyor {
-  @filling = receive(to_intake) else panic("the belt back to the intake is never closed")
-  @filling.readings.reset(@plan.batch_capacity(@earlier))
+  proved require @filling.is_placeholder()
+
+  var tray = receive(to_intake) else panic("the belt back to the intake is never closed")
+  tray.readings.reset(@plan.batch_capacity(@earlier))
+  @load(tray.readings)
+}
+
+fn Intake.load(edit self, take readings: Batch) {
+  // A batch that was dropped here would never come back, and a parked tray could wait forever.
+  proved require @filling.is_placeholder()
+
+  if readings.layout.field_count != @plan.field_count { panic("a run's belts share one plan") }
+  readings.clear()
+  @filling = readings
 }
 
 // What comes out of the chain. Each case begins with the id that was submitted.
