@@ -20,6 +20,18 @@ pub type Tray { readings: Batch, request: Request? = none }
 
 fn Tray.placeholder() -> Tray { Tray { readings: Batch.placeholder() } }
 
+// Whether two trays have readings with the same ids, and the same request.
+spec fn Tray.is_for_same(self, other: Tray) -> Bool {
+  @readings.size == other.readings.size
+    and @readings.ids == other.readings.ids
+    and match (@request, other.request) {
+      (some(a), some(b)) =>
+        a.id == b.id and a.token.asks_for(b.token.field_count, b.token.fields, b.token.readings)
+      (none, none) => true
+      else => false
+    }
+}
+
 // Whether this tray has all that was on `first`, and then all that was on `second`. A request comes
 // after its tray's readings, so `first` can't have had one.
 spec fn Tray.joins(self, first: Tray, second: Tray) -> Bool {
@@ -217,6 +229,22 @@ internal fn Belt.deliver(edit self, _belt: Int) -> Delivery {
 
 // Waits for the next tray. Returns none once the belt is closed and empty.
 fn receive(belt: Int) -> Tray? fails Stopped uses tasks, Conveyor {
+  // It passes on the one tray that the belt gave it.
+  claim before Conveyor.deliver(asked) {
+    asked == belt and every Conveyor.deliver(_) returned earlier { earlier is :wait(_) }
+  }
+
+  claim if succeeds {
+    last Conveyor.deliver returned delivery
+      and if delivery is :tray(tray) {
+        identical(result, tray)
+      } else {
+        delivery is :closed and result is none
+      }
+  } else {
+    every Conveyor.deliver(_) returned delivery { delivery is :wait(_) }
+  }
+
   if not tasks.may_wait() { fail Stopped {} }
   loop {
     match take Conveyor.deliver(belt) {

@@ -10,6 +10,8 @@
 
 pub module
 
+must only panic explicitly
+
 part belts, ends
 
 import tasks
@@ -77,6 +79,22 @@ pub fn run<A: Owned, B: Owned, E>(
 
 // Does one thread's part of a run, which is to be one stage of the chain.
 pub fn work(thread: Int) fails Stopped uses tasks, Conveyor {
+  // Each tray is passed on to the next belt before another is taken, and that belt is only closed
+  // after the last.
+  claim before receive(belt) {
+    belt == thread and Conveyor.send.calls.size == receive.calls.size
+  }
+
+  claim before Conveyor.send(belt, tray) {
+    belt == thread + 1
+      and Conveyor.send.calls.size + 1 == receive.calls.size
+      and last receive returned some(got)
+      and tray.is_for_same(got)
+  }
+
+  claim before Conveyor.close(belt) { belt == thread + 1 and last receive returned none }
+  claim before Conveyor.count_finished_stage(_) { Conveyor.close called }
+
   plan = Conveyor.get_plan(to_intake)
   if not (0 <= thread <= plan.stage_count()) { panic("start only the threads that `run` asks for") }
   if thread == 0 { return }  // That's the caller's, which is left free for the two ends.
@@ -88,13 +106,23 @@ pub fn work(thread: Int) fails Stopped uses tasks, Conveyor {
   var stage = Stage.new(plan.field_count, bounds[index], bounds[index + 1])
   onward = if thread == plan.stage_count() { to_results(plan) } else { to_stage(index + 1) }
   loop {
+    invariant Conveyor.send.calls.size == receive.calls.size
+
     var tray = receive(to_stage(index)) else break
     if not stage.can_fold(tray.readings) {
       panic("a batch has the fields of every row that hasn't started")
     }
 
     stage.fold(edit tray.readings)
-    if edit tray.request is some(request) { stage.show(edit request.token) }
+    if edit tray.request is some(request) {
+      // A token that had overtaken a reading, or fallen behind one, would mix rows from two fits.
+      if not stage.is_ready_for(request.token) {
+        panic("a request keeps its place among the readings")
+      }
+
+      stage.show(edit request.token)
+    }
+
     Conveyor.send(onward, tray)
   }
 

@@ -198,16 +198,73 @@ pub type Event =
   | unpredicted(Int)         // The reading is in the fit, but the earlier ones couldn't predict it.
   | snapshot(Int, Snapshot)  // This answers either kind of request.
 
+// Whether an event gives the id and the error of a batch's reading.
+spec fn Event.answers_reading(self, readings: Batch, index: Int) -> Bool {
+  0 <= index < readings.size and match self {
+    :predicted(id, error) => id == readings.ids[index] and identical(readings.error(index), error)
+    :unpredicted(id) => id == readings.ids[index] and readings.error(index) is none
+    :snapshot(_, _) => false
+  }
+}
+
+spec fn Event.answers_request(self, request: Request?) -> Bool {
+  self is :snapshot(id, fit)
+    and request is some(asked)
+    and id == asked.id
+    and fit.fields == asked.token.fields
+    and fit.readings == asked.token.readings
+}
+
 // The tail of the chain.
 pub unique type Results { belt: Int, emptying: Tray = Tray.placeholder(), delivered: Size = 0 }
+  claim @delivered <= @emptying.readings.size
+
+// Whether a tray that had `delivered` of its readings answered has nothing more to answer.
+spec fn Tray.is_answered(self, delivered: Int) -> Bool {
+  delivered == @readings.size and (@request is none or @readings.is_placeholder())
+}
+
+// Whether an event is the next one from such a tray, and the results have moved just past it.
+spec fn Results.has_given(self, event: Event?, tray: Tray, delivered: Int) -> Bool {
+  event is some(given)
+    and if delivered < tray.readings.size {
+      given.answers_reading(tray.readings, delivered)
+        and identical(@emptying, tray)
+        and @delivered == delivered + 1
+    } else {
+      given.answers_request(tray.request) and @emptying.readings.is_placeholder()
+    }
+}
+
+// Whether an event is the first from the tray that came last, or there are no more trays.
+spec fn Results.has_moved_on(self, event: Event?) -> Bool {
+  last receive returned got and match got {
+    some(tray) => @has_given(event, tray, 0)
+    none => event is none and @emptying.readings.is_placeholder()
+  }
+}
 
 // Waits for the next event. Returns none once `feed` has returned and all of its events are out.
 pub inline fn Results.next(edit self) -> Event? fails Stopped uses tasks, Conveyor {
+  // A tray's readings are answered in order, and then its request. None is skipped or repeated.
+  claim if old @emptying.is_answered(@delivered) {
+    fails or @has_moved_on(result)
+  } else {
+    succeeds and @has_given(result, old @emptying, old @delivered)
+  }
+
+  claim before receive(_) {
+    old @emptying.is_answered(@delivered)
+      and every receive(_) returned got { got is some(tray) and tray.is_answered(0) }
+  }
+
   if @delivered >= @emptying.readings.size { return @next_after_readings() }
   @next_reading()
 }
 
 inline fn Results.next_reading(edit self) -> Event {
+  require @delivered < @emptying.readings.size
+
   id = @emptying.readings.ids[@delivered]
   error = @emptying.readings.error(@delivered)
   @delivered += 1
@@ -215,7 +272,25 @@ inline fn Results.next_reading(edit self) -> Event {
 }
 
 fn Results.next_after_readings(edit self) -> Event? fails Stopped uses tasks, Conveyor {
+  proved require @delivered == @emptying.readings.size
+
+  claim if old @emptying.is_answered(@delivered) {
+    fails or @has_moved_on(result)
+  } else {
+    succeeds and @has_given(result, old @emptying, old @delivered)
+  }
+
   loop {
+    invariant @delivered == @emptying.readings.size
+    invariant if receive never called {
+      identical(self, old self)
+    } else {
+      old @emptying.is_answered(@delivered)
+        and @delivered == 0
+        and last receive returned got
+        and identical(got, @emptying)
+    }
+
     if @return_tray() is some(request) {
       Request { id, token } = take request
       return :snapshot(id, solve.solve(token))
@@ -228,11 +303,21 @@ fn Results.next_after_readings(edit self) -> Event? fails Stopped uses tasks, Co
 
 // Sends the tray that's been emptied back to the intake, and returns the request that was on it.
 fn Results.return_tray(edit self) -> Request? uses tasks, Conveyor {
+  spec is_held = not old @emptying.readings.is_placeholder()
+
+  claim @emptying.readings.is_placeholder() and @delivered == 0
+  claim if is_held { identical(result, old @emptying.request) } else { result is none }
+  claim Conveyor.take_back.calls.size == if is_held { 1 } else { 0 }
+  claim if is_held { send_down.calls.size == 1 }
+  claim before send_down(released) {
+    last Conveyor.take_back returned given and identical(given, released)
+  }
+
   if @emptying.readings.is_placeholder() { return none }
 
   var tray = replace(edit @emptying, Tray.placeholder())
+  @delivered = 0
   request = tray.request.take()
   send_down(Conveyor.take_back(to_intake, tray))
-  @delivered = 0
   request
 }

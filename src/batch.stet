@@ -1,7 +1,5 @@
 // Readings that travel down the chain together, so that one handoff serves many.
 
-must only panic explicitly
-
 import cpu/simd512
 import ./columns { Lanes, Layout, lanes, load }
 import ./reading { PredictionError, Refusal }

@@ -25,6 +25,8 @@ const batch_step = 64
 
 // How many readings to put in the next batch, once `sent` have gone down the chain.
 pub fn Plan.batch_capacity(self, sent: Int) -> Count {
+  claim result <= @batch_size
+
   // A batch has to carry its readings twice until it has seen the rows start. So the first few
   // trips are small, which also saves a short run from setting up memory that it won't use.
   if sent / 2 < @field_count + @tray_count() * first_batches {
@@ -43,6 +45,7 @@ pub fn Plan.row_bounds(self) -> List<Size> {
   claim result.size == @stage_count() + 1
   claim result[0] == 0 and result[@stage_count()] == @field_count
   claim every stage in 0..@stage_count() { result[stage] < result[stage + 1] }
+  claim every bound in result { bound <= @field_count }
 
   var bounds: List<Size> = [0], rows_left: Size = @field_count
   for stages_left in reverse 2..@stage_count() + 1 {

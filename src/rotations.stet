@@ -3,8 +3,6 @@
 // Each number goes through the same operations, in the same order, as in the sequential
 // calculation. The bits depend on that, so don't regroup any of them.
 
-must only panic explicitly
-
 import cpu/simd512
 import ./columns { Lane, Lanes, lanes, load, store }
 

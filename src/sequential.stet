@@ -2,8 +2,6 @@
 // the bits that the conveyor has to give, so it's kept plain, and has its own copy of the
 // rotations.
 
-must only panic explicitly
-
 import ./reading { PredictionError, Refusal }
 import ./solve { Snapshot }
 import ./token { BadSubset, Token }

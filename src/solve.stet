@@ -1,8 +1,6 @@
 // Turns the columns that a token collected into coefficients, and finds those that the data can't
 // determine.
 
-must only panic explicitly
-
 import ./reading { tolerance }
 import ./token { Token, height }
 

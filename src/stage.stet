@@ -5,8 +5,6 @@
 // vector instructions. That only needs the strip beside the diagonal. The further strips are then
 // rotated for a band of rows at once, whose entries stay in registers.
 
-must only panic explicitly
-
 import ./batch { Batch }
 import ./columns { Lane, Lanes, Layout, lanes }
 import ./reading
@@ -222,10 +220,14 @@ fn skip_rounding(edit pivot: Pivot, readings: Batch, row: Size, start: Size, end
   skipped
 }
 
+// Whether a token was made after exactly the readings that this stage has folded in.
+pub fn Stage.is_ready_for(self, request: Token) -> Bool {
+  request.readings == @readings and request.field_count == @layout.field_count
+}
+
 // Shows this stage's rows to a token.
 pub fn Stage.show(self, edit request: Token) {
-  // A token that had overtaken a reading, or fallen behind one, would mix rows from two fits.
-  require request.readings == @readings, request.field_count == @layout.field_count
+  require @is_ready_for(request)
 
   for band in @bands {
     for i in 0..band.rows {

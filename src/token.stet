@@ -2,8 +2,6 @@
 // columns that it needs. Rotations don't change a least-squares problem, so those columns stand for
 // all the readings so far, whichever fields were chosen.
 
-must only panic explicitly
-
 // Why a subset can't be fitted. Each case holds the field's index.
 pub type BadSubset = unknown_field(Int) | repeated_field(Int)
 
