@@ -22,6 +22,9 @@ import ./src/sequential
 import ./src/solve
 import ./src/stage { Stage }
 import ./src/token { Token }
+import ./src/model
+
+pub type Stream = model.Stream
 
 pub type BadSubset = token.BadSubset
 pub type Count = planning.Count

@@ -2,6 +2,7 @@
 // the bits that the conveyor has to give, so it's kept plain, and has its own copy of the
 // rotations.
 
+import ./model { Stream, kept, passed_on }
 import ./reading { PredictionError, Refusal }
 import ./solve { Snapshot }
 import ./token { BadSubset, Token }
@@ -17,11 +18,33 @@ type Row {
   field_squares: F64 = 0.0,  // This is only kept up until the row starts.
 }
 
+// Whether this is row `i` after a stream's first `t` readings.
+spec fn Row.follows(self, stream: Stream, t: Int, i: Int) -> Bool {
+  @has_started == stream.has_started(t, i)
+    and identical(@pivot, stream.pivot(t, i))
+    and identical(@squares, stream.squares(t, i))
+    and identical(@lost, stream.lost(t, i))
+    and (@has_started or identical(@field_squares, stream.field_squares(t, i)))
+    and every k, entry in @entries { identical(entry, stream.entry(t, i, i + 1 + k)) }
+}
+
 // A least-squares fit of a measurement to a fixed number of fields.
 pub type Fit { rows: List<Row>, readings: Int = 0, residual_squares: F64 = 0.0 }
   claim every i, row in @rows { row.entries.size == @rows.size - i }
 
+// Whether this is the fit to a stream's first `t` readings.
+pub spec fn Fit.follows(self, stream: Stream, t: Int) -> Bool {
+  @rows.size == stream.field_count
+    and 0 <= @readings == t
+    and identical(@residual_squares, stream.residual_squares(t))
+    and every i, row in @rows { row.follows(stream, t, i) }
+}
+
 pub fn Fit.new(field_count: Size) -> Fit {
+  claim every stream: Stream {
+    if stream.field_count == field_count { result.follows(stream, 0) }
+  }
+
   Fit { rows: List.filled_by(field_count, i => Row { entries: List.filled(field_count - i, 0.0) }) }
 }
 
@@ -31,11 +54,28 @@ pub fn Fit.add(edit self, fields: [F64], measured: F64) -> PredictionError? fail
   claim succeeds == reading.is_complete(old @rows.size, fields, measured)
   claim if fails { identical(self, old self) } else { @readings == old @readings + 1 }
 
+  // Its numbers are the model's.
+  spec t = old @readings
+  claim every stream: Stream {
+    if succeeds and (old self).follows(stream, t) and stream.has(t, fields, measured) {
+      @follows(stream, t + 1) and identical(result, stream.error(t))
+    }
+  }
+
   if reading.refusal(@rows.size, fields, measured) is some(why) { fail why }
 
   var rest = copy fields, cosines = 1.0
   rest.push(measured)
   for i, edit row in @rows {
+    invariant every j in i..@rows.size { identical(@rows[j], old @rows[j]) }
+    invariant every stream: Stream {
+      if (old self).follows(stream, t) and stream.has(t, fields, measured) {
+        identical(cosines, stream.cosines(t, i))
+          and (every j in 0..i { @rows[j].follows(stream, t + 1, j) })
+          and every column in i..rest.size { identical(rest[column], stream.left(t, i, column)) }
+      }
+    }
+
     if not row.has_started {
       row.field_squares += fields[i] * fields[i]
       if reading.is_rounding(rest[i], row.field_squares) { continue }
@@ -83,6 +123,16 @@ fn Row.entry(self, i: Size, column: Size) -> F64 {
 fn Row.rotate(edit self, lead: F64, edit rest: [F64]) -> F64 {
   require rest.size == @entries.size
 
+  claim @entries.size == old @entries.size
+  claim identical(@squares, old @squares + lead * lead)
+  claim identical(@lost, old @lost + (lead * lead - (@squares - old @squares)))
+  claim identical(@pivot, (@squares + @lost).sqrt())
+  claim identical(result, old @pivot * (1.0 / @pivot))
+  claim every j in 0..rest.size {
+    identical(@entries[j], kept(result, lead * (1.0 / @pivot), old @entries[j], old rest[j]))
+      and identical(rest[j], passed_on(result, lead * (1.0 / @pivot), old @entries[j], old rest[j]))
+  }
+
   square = lead * lead
   sum = @squares + square
   @lost += square - (sum - @squares)
@@ -95,6 +145,15 @@ fn Row.rotate(edit self, lead: F64, edit rest: [F64]) -> F64 {
   @pivot = pivot
 
   for k, edit entry in @entries {
+    invariant every j in 0..k {
+      identical(@entries[j], kept(cosine, sine, old @entries[j], old rest[j]))
+        and identical(rest[j], passed_on(cosine, sine, old @entries[j], old rest[j]))
+    }
+
+    invariant every j in k..rest.size {
+      identical(@entries[j], old @entries[j]) and identical(rest[j], old rest[j])
+    }
+
     (entry, rest[k]) =
       (cosine.mul_add(entry, sine * rest[k]), (-sine).mul_add(entry, cosine * rest[k]))
   }

@@ -1,0 +1,133 @@
+// Every number that the calculation works out, as a formula in the readings, with no order of work.
+// `Fit` and the stages each prove that their numbers are these, and so that they agree.
+
+import ./reading { PredictionError }
+
+// A run's accepted readings, past and future. Each is its fields and then its measurement.
+pub spec data Stream { field_count: Int, readings: List<List<F64>> }
+
+pub spec fn Stream.submitted(self, t: Int, column: Int) -> F64 {
+  opaque
+  if 0 <= t < @readings.size and 0 <= column < @readings[t].size {
+    @readings[t][column]
+  } else {
+    0.0
+  }
+}
+
+// Whether reading `t` is this one, bit for bit.
+pub spec fn Stream.has(self, t: Int, fields: [F64], measured: F64) -> Bool {
+  fields.size == @field_count
+    and identical(@submitted(t, @field_count), measured)
+    and every column, field in fields { identical(@submitted(t, column), field) }
+}
+
+// These describe a row once the first `t` readings have been folded in.
+
+pub spec fn Stream.has_started(self, t: Int, row: Int) -> Bool {
+  decreases (t + row, 1)
+
+  if t <= 0 or row < 0 { return false }
+  @has_started(t - 1, row)
+    or not reading.is_rounding(@left(t - 1, row, row), @field_squares(t, row))
+}
+
+// The row only keeps this until it starts.
+pub spec fn Stream.field_squares(self, t: Int, row: Int) -> F64 {
+  decreases t
+
+  if t <= 0 { return 0.0 }
+  @field_squares(t - 1, row) + @submitted(t - 1, row) * @submitted(t - 1, row)
+}
+
+pub spec fn Stream.squares(self, t: Int, row: Int) -> F64 {
+  decreases (t + row, 2)
+
+  if t <= 0 or row < 0 or not @has_started(t, row) { return 0.0 }
+  @squares(t - 1, row) + @left(t - 1, row, row) * @left(t - 1, row, row)
+}
+
+pub spec fn Stream.lost(self, t: Int, row: Int) -> F64 {
+  decreases (t + row, 3)
+
+  if t <= 0 or row < 0 or not @has_started(t, row) { return 0.0 }
+  square = @left(t - 1, row, row) * @left(t - 1, row, row)
+  @lost(t - 1, row) + (square - (@squares(t, row) - @squares(t - 1, row)))
+}
+
+pub spec fn Stream.pivot(self, t: Int, row: Int) -> F64 {
+  decreases (t + row, 4)
+
+  if t <= 0 or row < 0 or not @has_started(t, row) { return 0.0 }
+  (@squares(t, row) + @lost(t, row)).sqrt()
+}
+
+pub spec fn Stream.entry(self, t: Int, row: Int, column: Int) -> F64 {
+  decreases (t + row, 6)
+
+  if t <= 0 or row < 0 or not @has_started(t, row) { return 0.0 }
+  kept(
+    @cosine(t - 1, row),
+    @sine(t - 1, row),
+    @entry(t - 1, row, column),
+    @left(t - 1, row, column),
+  )
+}
+
+// These two are the rotation that a row gives reading `t`.
+
+pub spec fn Stream.cosine(self, t: Int, row: Int) -> F64 {
+  decreases (t + row + 1, 5)
+
+  if t < 0 or row < 0 or not @has_started(t + 1, row) { return 1.0 }
+  @pivot(t, row) * (1.0 / @pivot(t + 1, row))
+}
+
+pub spec fn Stream.sine(self, t: Int, row: Int) -> F64 {
+  decreases (t + row + 1, 5)
+
+  if t < 0 or row < 0 or not @has_started(t + 1, row) { return 0.0 }
+  @left(t, row, row) * (1.0 / @pivot(t + 1, row))
+}
+
+// What's left of one of reading `t`'s numbers when it reaches a row.
+pub spec fn Stream.left(self, t: Int, row: Int, column: Int) -> F64 {
+  decreases (t + row, 6)
+
+  if t < 0 or row <= 0 { return @submitted(t, column) }
+  number = @left(t, row - 1, column)
+  if not @has_started(t + 1, row - 1) { return number }
+  passed_on(@cosine(t, row - 1), @sine(t, row - 1), @entry(t, row - 1, column), number)
+}
+
+// The product of reading `t`'s cosines when it reaches a row.
+pub spec fn Stream.cosines(self, t: Int, row: Int) -> F64 {
+  decreases row
+
+  if row <= 0 { return 1.0 }
+  if not @has_started(t + 1, row - 1) { return @cosines(t, row - 1) }
+  @cosines(t, row - 1) * @cosine(t, row - 1)
+}
+
+pub spec fn Stream.remainder(self, t: Int) -> F64 { @left(t, @field_count, @field_count) }
+
+pub spec fn Stream.error(self, t: Int) -> PredictionError? {
+  reading.prediction_error(@remainder(t), @cosines(t, @field_count))
+}
+
+pub spec fn Stream.residual_squares(self, t: Int) -> F64 {
+  decreases t
+
+  if t <= 0 { return 0.0 }
+  @residual_squares(t - 1) + @remainder(t - 1) * @remainder(t - 1)
+}
+
+// What a rotation leaves in a row's entry, and in a reading's number.
+
+pub spec fn kept(cosine: F64, sine: F64, entry: F64, number: F64) -> F64 {
+  cosine.mul_add(entry, sine * number)
+}
+
+pub spec fn passed_on(cosine: F64, sine: F64, entry: F64, number: F64) -> F64 {
+  (-sine).mul_add(entry, cosine * number)
+}
