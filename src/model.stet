@@ -131,3 +131,40 @@ pub spec fn kept(cosine: F64, sine: F64, entry: F64, number: F64) -> F64 {
 pub spec fn passed_on(cosine: F64, sine: F64, entry: F64, number: F64) -> F64 {
   (-sine).mul_add(entry, cosine * number)
 }
+
+// `Fit` passes over a row that hasn't started, where a stage may rotate by a cosine of 1 and a sine
+// of 0. This is whether those come to the same for a number.
+pub spec fn is_left_alone(number: F64) -> Bool {
+  identical(kept(1.0, 0.0, 0.0, number), 0.0)
+    and identical(passed_on(1.0, 0.0, 0.0, number), number)
+}
+
+// That's IEEE arithmetic, but the prover knows too little about `mul_add`.
+pub proof fn finite_numbers_are_left_alone(number: F64) {
+  tested claim is_left_alone(number) == number.is_finite()
+}
+
+// What the stages' proofs suppose of a stream, which is that nothing in it overflows.
+pub spec fn Stream.stays_finite(self) -> Bool {
+  opaque
+  every t in 0..@readings.size {
+    every row in 0..@field_count {
+      @submitted(t, row).is_finite()
+        and every column in row + 1..=@field_count { is_left_alone(@left(t, row, column)) }
+    }
+  }
+}
+
+// Then every row rotates every reading, whether or not it has started.
+pub proof fn always_rotates(stream: Stream, t: Int, row: Int, column: Int) {
+  require stream.stays_finite(),
+    0 <= t < stream.readings.size,
+    0 <= row < column <= stream.field_count
+
+  spec (cosine, sine) = (stream.cosine(t, row), stream.sine(t, row))
+  spec (entry, number) = (stream.entry(t, row, column), stream.left(t, row, column))
+  claim identical(stream.entry(t + 1, row, column), kept(cosine, sine, entry, number))
+  claim identical(stream.left(t, row + 1, column), passed_on(cosine, sine, entry, number))
+
+  unfold stream.stays_finite()
+}

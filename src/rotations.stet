@@ -3,8 +3,11 @@
 // Each number goes through the same operations, in the same order, as in the sequential
 // calculation. The bits depend on that, so don't regroup any of them.
 
+part proofs/rotations
+
 import cpu/simd512
 import ./columns { Lane, Lanes, lanes, load, store }
+import ./corner { Corner, from_strip_agrees, kept_lanes, passed_lanes, strip_rotates }
 
 // The most readings that are taken through one row before the next. They stay in the first cache.
 pub const max_block = 256
@@ -201,6 +204,9 @@ inline fn times(a: Lanes, b: Lanes) -> Lanes {
 
 // Rotates some of a reading's numbers into a row's entries, and returns what's left of them.
 inline fn rotate(cosine: F64, sine: F64, edit entries: Lanes, numbers: Lanes) -> Lanes {
+  claim identical(entries, kept_lanes(cosine, sine, old entries, numbers))
+  claim identical(result, passed_lanes(cosine, sine, old entries, numbers))
+
   // As vectors, these let the minus sign become part of an instruction.
   cosines = [cosine; lanes]
   sines = [sine; lanes]
@@ -213,11 +219,6 @@ inline fn rotate(cosine: F64, sine: F64, edit entries: Lanes, numbers: Lanes) ->
   left
 }
 
-// Whether that many vectors hold `count` readings of each of `strips` strips.
-pub spec fn has_strips(vectors: Int, strips: Int, stride: Int, count: Int) -> Bool {
-  count <= stride and (strips - 1) * stride + count <= vectors
-}
-
 // Applies some rows' rotations to their `entries` in each further strip, and to the first `count`
 // readings of those strips, which are `stride` apart in `rest`.
 pub simd fn apply(
@@ -228,6 +229,13 @@ pub simd fn apply(
   stride: Size,
 ) {
   proved require rotations.size <= max_rows, has_strips(rest.size, entries.size, stride, count)
+
+  claim differ_in(rest, old rest, entries.size, stride, count)
+  claim every at: Corner {
+    if is_before(at, rotations, count, old entries, old rest, stride, entries.size) {
+      is_after(at, rotations.size, count, entries, rest, stride, entries.size)
+    }
+  }
 
   simd512.enable()
   match rotations.size {
@@ -249,15 +257,70 @@ inline fn apply_rows<rows>(
   require rotations.size == rows
   proved require has_strips(rest.size, entries.size, stride, count)
 
-  for strip in 0..entries.size by 4 {
-    edit some_entries = entries[strip..]
-    edit some_rest = rest[strip * stride..]
-    match some_entries.size {
-      1 => apply_tile<rows, 1>(rotations, count, edit some_entries, edit some_rest, stride)
-      2 => apply_tile<rows, 2>(rotations, count, edit some_entries, edit some_rest, stride)
-      3 => apply_tile<rows, 3>(rotations, count, edit some_entries, edit some_rest, stride)
-      else => apply_tile<rows, 4>(rotations, count, edit some_entries, edit some_rest, stride)
+  claim differ_in(rest, old rest, entries.size, stride, count)
+  claim every at: Corner {
+    if is_before(at, rotations, count, old entries, old rest, stride, entries.size) {
+      is_after(at, rows, count, entries, rest, stride, entries.size)
     }
+  }
+
+  spec var done = 0
+  for strip in 0..entries.size by 4 {
+    invariant done == min(strip, entries.size)
+    invariant differ_in(rest, old rest, done, stride, count)
+    invariant every s in done..entries.size { identical(entries[s], old entries[s]) }
+    invariant every at: Corner {
+      if is_before(at, rotations, count, old entries, old rest, stride, entries.size) {
+        is_after(at, rows, count, entries, rest, stride, done)
+      }
+    }
+
+    spec (entries_before, rest_before) = (entries, rest)
+    spec width = min(4, entries.size - strip)
+    apply_first<rows>(rotations, count, edit entries[strip..], edit rest[strip * stride..], stride)
+    proof differ_from(rest, rest_before, strip, width, stride, count)
+    prove every at: Corner {
+      if is_before(at, rotations, count, old entries, old rest, stride, entries.size) {
+        is_after(at, rows, count, entries, rest, stride, strip + width)
+      }
+    } by {
+      if is_before(at, rotations, count, old entries, old rest, stride, entries.size) {
+        others_stay(rest_before, old rest, 0, strip, stride, count)
+        others_stay(rest, rest_before, strip, strip + width, stride, count)
+        before_from(at, rotations, count, entries_before, rest_before, stride, strip, width)
+        after_from(at, rows, count, entries, rest, stride, strip, width)
+      }
+    }
+
+    spec done += width
+  }
+}
+
+// Does that for up to four strips.
+inline fn apply_first<rows>(
+  rotations: [Rotations],
+  count: Block,
+  edit entries: [[Lanes; max_rows]],
+  edit rest: [Lanes],
+  stride: Size,
+) {
+  require rotations.size == rows
+  proved require entries.size >= 1, has_strips(rest.size, entries.size, stride, count)
+
+  spec width = min(4, old entries.size)
+  claim differ_in(rest, old rest, width, stride, count)
+  claim every s in width..entries.size { identical(entries[s], old entries[s]) }
+  claim every at: Corner {
+    if is_before(at, rotations, count, old entries, old rest, stride, width) {
+      is_after(at, rows, count, entries, rest, stride, width)
+    }
+  }
+
+  match entries.size {
+    1 => apply_tile<rows, 1>(rotations, count, edit entries, edit rest, stride)
+    2 => apply_tile<rows, 2>(rotations, count, edit entries, edit rest, stride)
+    3 => apply_tile<rows, 3>(rotations, count, edit entries, edit rest, stride)
+    else => apply_tile<rows, 4>(rotations, count, edit entries, edit rest, stride)
   }
 }
 
@@ -270,35 +333,160 @@ inline fn apply_tile<rows, width>(
   stride: Size,
 ) {
   require rotations.size == rows, width <= entries.size, (width - 1) * stride + count <= rest.size
+  proved require count <= stride
 
-  var tile = [[[0.0; lanes]; width]; rows]
-  for row in 0..rows {
-    for s in 0..width {
-      for k in 0..lanes { tile[row][s][k] = entries[s][row][k] }
+  claim differ_in(rest, old rest, width, stride, count)
+  claim every s in width..entries.size { identical(entries[s], old entries[s]) }
+  claim every at: Corner {
+    if is_before(at, rotations, count, old entries, old rest, stride, width) {
+      is_after(at, rows, count, entries, rest, stride, width)
     }
   }
 
+  var tile = load_tile<rows, width>(entries)
   for t in 0..count {
-    var left = [[0.0; lanes]; width]
-    for s in 0..width {
-      for k in 0..lanes { left[s][k] = rest[s * stride + t][k] }
-    }
-
-    for row in 0..rows {
-      for s in 0..width {
-        left[s] =
-          rotate(rotations[row].cosines[t], rotations[row].sines[t], edit tile[row][s], left[s])
+    invariant differ_in(rest, old rest, width, stride, t)
+    invariant every at: Corner {
+      if is_before(at, rotations, count, old entries, old rest, stride, width) {
+        has_left(rest, stride, at, t, rows, 0, width) and is_tile<rows, width>(tile, at, t)
       }
     }
 
-    for s in 0..width {
-      for k in 0..lanes { rest[s * stride + t][k] = left[s][k] }
+    var left = load_strips<width>(rest, stride, t)
+    prove every s in 0..width { identical(left[s], vector_at(old rest, stride, s, t)) }
+    prove every at: Corner {
+      if is_before(at, rotations, count, old entries, old rest, stride, width) {
+        reaches_tile<rows, width>(at, rotations, t, tile, left)
+      }
+    }
+
+    rotate_tile<rows, width>(rotations, t, edit tile, edit left)
+    spec before = rest
+    store_strips<width>(edit rest, stride, t, left)
+    prove every s in 0..width {
+      every u in 0..t {
+        identical(vector_at(rest, stride, s, u), vector_at(before, stride, s, u))
+      }
+    }
+  }
+
+  store_tile<rows, width>(edit entries, tile)
+}
+
+inline fn rotate_tile<rows, width>(
+  rotations: [Rotations],
+  t: Size,
+  edit tile: [[Lanes; width]; rows],
+  edit left: [Lanes; width],
+) {
+  require rotations.size == rows, t < max_block
+
+  claim every at: Corner {
+    if reaches_tile<rows, width>(at, rotations, t, old tile, old left) {
+      is_tile<rows, width>(tile, at, t + 1)
+        and every s in 0..width { identical(left[s], at.left(t, rows, s)) }
     }
   }
 
   for row in 0..rows {
-    for s in 0..width {
-      for k in 0..lanes { entries[s][row][k] = tile[row][s][k] }
+    invariant every i in row..rows { identical(tile[i], old tile[i]) }
+    invariant every at: Corner {
+      if reaches_tile<rows, width>(at, rotations, t, old tile, old left) {
+        every s in 0..width {
+          identical(left[s], at.left(t, row, s))
+            and every i in 0..row { identical(tile[i][s], at.entries(t + 1, i, s)) }
+        }
+      }
     }
+
+    prove every at: Corner {
+      if reaches_tile<rows, width>(at, rotations, t, old tile, old left) {
+        every s in 0..width { at.rotates(t, row, s) }
+      }
+    } by {
+      if reaches_tile<rows, width>(at, rotations, t, old tile, old left) {
+        prove every s in 0..width { at.rotates(t, row, s) } by { strip_rotates(at, t, row, s) }
+      }
+    }
+
+    rotate_strips<width>(
+      rotations[row].cosines[t],
+      rotations[row].sines[t],
+      edit tile[row],
+      edit left,
+    )
   }
+}
+
+inline fn rotate_strips<width>(
+  cosine: F64,
+  sine: F64,
+  edit entries: [Lanes; width],
+  edit left: [Lanes; width],
+) {
+  claim every s in 0..width {
+    identical(entries[s], kept_lanes(cosine, sine, old entries[s], old left[s]))
+      and identical(left[s], passed_lanes(cosine, sine, old entries[s], old left[s]))
+  }
+
+  for s in 0..width { left[s] = rotate(cosine, sine, edit entries[s], left[s]) }
+}
+
+// These four copy a lane at a time, which is what keeps a tile in registers.
+
+inline fn load_tile<rows, width>(entries: [[Lanes; max_rows]]) -> [[Lanes; width]; rows] {
+  require rows <= max_rows, width <= entries.size
+
+  claim every i in 0..rows {
+    every s in 0..width { identical(result[i][s], entries[s][i]) }
+  }
+
+  var tile = [[[0.0; lanes]; width]; rows]
+  for row in 0..rows {
+    for s in 0..width { copy_lanes(edit tile[row][s], entries[s][row]) }
+  }
+
+  tile
+}
+
+inline fn store_tile<rows, width>(edit entries: [[Lanes; max_rows]], tile: [[Lanes; width]; rows]) {
+  require rows <= max_rows, width <= entries.size
+
+  claim every i in 0..rows {
+    every s in 0..width { identical(entries[s][i], tile[i][s]) }
+  }
+
+  claim every s in width..entries.size { identical(entries[s], old entries[s]) }
+
+  for row in 0..rows {
+    for s in 0..width { copy_lanes(edit entries[s][row], tile[row][s]) }
+  }
+}
+
+inline fn load_strips<width>(rest: [Lanes], stride: Size, t: Size) -> [Lanes; width] {
+  require (width - 1) * stride + t < rest.size
+
+  claim every s in 0..width { identical(result[s], vector_at(rest, stride, s, t)) }
+
+  var left = [[0.0; lanes]; width]
+  for s in 0..width { copy_lanes(edit left[s], rest[s * stride + t]) }
+  left
+}
+
+inline fn store_strips<width>(edit rest: [Lanes], stride: Size, t: Size, left: [Lanes; width]) {
+  require (width - 1) * stride + t < rest.size
+  proved require stride >= 1
+
+  claim every s in 0..width { identical(vector_at(rest, stride, s, t), left[s]) }
+  claim every j in 0..rest.size {
+    identical(rest[j], old rest[j]) or any s in 0..width { j == s * stride + t }
+  }
+
+  for s in 0..width { copy_lanes(edit rest[s * stride + t], left[s]) }
+}
+
+inline fn copy_lanes(edit to: Lanes, from: Lanes) {
+  claim identical(to, from)
+
+  for k in 0..lanes { to[k] = from[k] }
 }

@@ -1,0 +1,242 @@
+// What the vector code's claims say about the model, and the lemmas that their proofs use.
+
+part of rotations
+
+// Whether that many vectors hold `count` readings of each of `strips` strips.
+pub spec fn has_strips(vectors: Int, strips: Int, stride: Int, count: Int) -> Bool {
+  count <= stride and (strips - 1) * stride + count <= vectors
+}
+
+pub spec fn vector_at(rest: [Lanes], stride: Int, strip: Int, t: Int) -> Lanes {
+  rest.get(strip * stride + t) else [0.0; lanes]
+}
+
+// Whether only the first `count` readings of the first `strips` strips differ.
+pub spec fn differ_in(a: [Lanes], b: [Lanes], strips: Int, stride: Int, count: Int) -> Bool {
+  differ_between(a, b, 0, strips, stride, count)
+}
+
+// Whether these are the model's rotations by row `i` of the first `count` readings.
+pub spec fn Rotations.follow(self, at: Corner, i: Int, count: Int) -> Bool {
+  count <= max_block and every t in 0..count {
+    identical(@cosines[t], at.cosine(t, i)) and identical(@sines[t], at.sine(t, i))
+  }
+}
+
+// Whether some strips have the model's entries after `t` readings.
+pub spec fn has_entries(
+  entries: [[Lanes; max_rows]],
+  at: Corner,
+  t: Int,
+  rows: Int,
+  from: Int,
+  to: Int,
+) -> Bool {
+  rows <= max_rows and 0 <= from and to <= entries.size and every s in from..to {
+    every i in 0..rows { identical(entries[s][i], at.entries(t, i, s)) }
+  }
+}
+
+// Whether some strips have what the model leaves of `count` readings after `i` rows.
+pub spec fn has_left(
+  rest: [Lanes],
+  stride: Int,
+  at: Corner,
+  count: Int,
+  i: Int,
+  from: Int,
+  to: Int,
+) -> Bool {
+  every s in from..to {
+    every t in 0..count { identical(vector_at(rest, stride, s, t), at.left(t, i, s)) }
+  }
+}
+
+// Whether `strips` strips are as the model has them before some rows take a block of readings.
+pub spec fn is_before(
+  at: Corner,
+  rotations: [Rotations],
+  count: Int,
+  entries: [[Lanes; max_rows]],
+  rest: [Lanes],
+  stride: Int,
+  strips: Int,
+) -> Bool {
+  at.spans(count, rotations.size, strips)
+    and (every i, row in rotations { row.follow(at, i, count) })
+    and has_entries(entries, at, 0, rotations.size, 0, strips)
+    and has_left(rest, stride, at, count, 0, 0, strips)
+}
+
+// The same for afterward.
+pub spec fn is_after(
+  at: Corner,
+  rows: Int,
+  count: Int,
+  entries: [[Lanes; max_rows]],
+  rest: [Lanes],
+  stride: Int,
+  strips: Int,
+) -> Bool {
+  has_entries(entries, at, count, rows, 0, strips)
+    and has_left(rest, stride, at, count, rows, 0, strips)
+}
+
+// Whether a tile has the model's entries after `t` readings.
+spec fn is_tile<rows, width>(tile: [[Lanes; width]; rows], at: Corner, t: Int) -> Bool {
+  every i in 0..rows {
+    every s in 0..width { identical(tile[i][s], at.entries(t, i, s)) }
+  }
+}
+
+// Whether everything is as the model has it when reading `t` reaches a tile.
+spec fn reaches_tile<rows, width>(
+  at: Corner,
+  rotations: [Rotations],
+  t: Int,
+  tile: [[Lanes; width]; rows],
+  left: [Lanes; width],
+) -> Bool {
+  t >= 0
+    and at.spans(t + 1, rows, width)
+    and (every i, row in rotations { row.follow(at, i, t + 1) })
+    and is_tile<rows, width>(tile, at, t)
+    and every s in 0..width { identical(left[s], at.left(t, 0, s)) }
+}
+
+// Whether only the first `count` readings of the strips from `from` up to `to` differ.
+pub spec fn differ_between(
+  a: [Lanes],
+  b: [Lanes],
+  from: Int,
+  to: Int,
+  stride: Int,
+  count: Int,
+) -> Bool {
+  a.size == b.size and every j in 0..a.size {
+    identical(a[j], b[j]) or any s in from..to { is_in_strip(j, s, stride, count) }
+  }
+}
+
+pub proof fn differ_from(a: [Lanes], b: [Lanes], from: Int, strips: Int, stride: Int, count: Int) {
+  require a.size == b.size, 0 <= from * stride <= a.size
+  require every j in 0..from * stride { identical(a[j], b[j]) }
+  require differ_in(a[from * stride..], b[from * stride..], strips, stride, count)
+
+  claim differ_between(a, b, from, from + strips, stride, count)
+
+  prove every j in from * stride..a.size {
+    identical(a[j], b[j]) or any s in from..from + strips { is_in_strip(j, s, stride, count) }
+  } by {
+    prove identical(a[j], a[from * stride..][j - from * stride])
+    prove every s in 0..strips {
+      is_in_strip(j - from * stride, s, stride, count) == is_in_strip(j, from + s, stride, count)
+    }
+  }
+}
+
+pub proof fn others_stay(a: [Lanes], b: [Lanes], from: Int, to: Int, stride: Int, count: Int) {
+  require differ_between(a, b, from, to, stride, count), 0 <= count <= stride
+
+  claim every s in 0..=a.size {
+    every t in 0..stride {
+      if s < from or s >= to or t >= count {
+        identical(vector_at(a, stride, s, t), vector_at(b, stride, s, t))
+      }
+    }
+  }
+}
+
+pub proof fn before_from(
+  at: Corner,
+  rotations: [Rotations],
+  count: Int,
+  entries: [[Lanes; max_rows]],
+  rest: [Lanes],
+  stride: Int,
+  from: Int,
+  strips: Int,
+) {
+  require 0 <= from, 0 <= strips, 0 <= stride, from * stride <= rest.size
+  require at.spans(count, rotations.size, from + strips)
+  require every i, row in rotations { row.follow(at, i, count) }
+  require has_entries(entries, at, 0, rotations.size, from, from + strips)
+  require has_left(rest, stride, at, count, 0, from, from + strips)
+
+  claim is_before(
+    at.from_strip(from),
+    rotations,
+    count,
+    entries[from..],
+    rest[from * stride..],
+    stride,
+    strips,
+  )
+
+  spec later = at.from_strip(from)
+  prove every s in 0..strips {
+    every i in 0..rotations.size { identical(entries[from..][s][i], later.entries(0, i, s)) }
+  } by {
+    from_strip_agrees(at, from, 0, i, s)
+  }
+
+  prove every s in 0..strips {
+    every t in 0..count {
+      identical(vector_at(rest[from * stride..], stride, s, t), later.left(t, 0, s))
+    }
+  } by {
+    from_strip_agrees(at, from, t, 0, s)
+    prove identical(
+      vector_at(rest[from * stride..], stride, s, t),
+      vector_at(rest, stride, from + s, t),
+    )
+  }
+}
+
+pub proof fn after_from(
+  at: Corner,
+  rows: Int,
+  count: Int,
+  entries: [[Lanes; max_rows]],
+  rest: [Lanes],
+  stride: Int,
+  from: Int,
+  strips: Int,
+) {
+  require 0 <= from <= entries.size, 0 <= stride, from * stride <= rest.size
+  require is_after(
+    at.from_strip(from),
+    rows,
+    count,
+    entries[from..],
+    rest[from * stride..],
+    stride,
+    strips,
+  )
+
+  claim has_entries(entries, at, count, rows, from, from + strips)
+  claim has_left(rest, stride, at, count, rows, from, from + strips)
+
+  prove every s in from..from + strips {
+    every i in 0..rows { identical(entries[s][i], at.entries(count, i, s)) }
+  } by {
+    from_strip_agrees(at, from, count, i, s - from)
+    prove identical(entries[s], entries[from..][s - from])
+  }
+
+  prove every s in from..from + strips {
+    every t in 0..count {
+      identical(vector_at(rest, stride, s, t), at.left(t, rows, s))
+    }
+  } by {
+    from_strip_agrees(at, from, t, rows, s - from)
+    prove identical(
+      vector_at(rest[from * stride..], stride, s - from, t),
+      vector_at(rest, stride, s, t),
+    )
+  }
+}
+
+pub spec fn is_in_strip(index: Int, strip: Int, stride: Int, count: Int) -> Bool {
+  strip * stride <= index < strip * stride + count
+}
