@@ -4,12 +4,32 @@ import ./columns { Lanes, lanes }
 import ./model { Stream, always_rotates, kept, passed_on }
 
 // Where a piece of work begins in the model: its first reading, its first row, and the column
-// that's in lane 0 of its first strip. The methods count readings, rows and strips from there.
-pub spec data Corner { stream: Stream, reading: Int, row: Int, column: Int }
+// that's in lane 0 of its first strip. The methods count readings, rows and strips from there. Only
+// the first `width` lanes of the first strip are in use.
+pub spec data Corner { stream: Stream, reading: Int, row: Int, column: Int, width: Int = lanes }
 
 pub spec fn Corner.cosine(self, t: Int, i: Int) -> F64 { @stream.cosine(@reading + t, @row + i) }
 
 pub spec fn Corner.sine(self, t: Int, i: Int) -> F64 { @stream.sine(@reading + t, @row + i) }
+
+pub spec fn Corner.has_started(self, t: Int) -> Bool { @stream.has_started(@reading + t, @row) }
+
+pub spec fn Corner.squares(self, t: Int) -> F64 { @stream.squares(@reading + t, @row) }
+
+pub spec fn Corner.lost(self, t: Int) -> F64 { @stream.lost(@reading + t, @row) }
+
+pub spec fn Corner.pivot(self, t: Int) -> F64 { @stream.pivot(@reading + t, @row) }
+
+pub spec fn Corner.lead(self, t: Int) -> F64 { @stream.left(@reading + t, @row, @row) }
+
+pub spec fn Corner.cosines(self, t: Int, i: Int) -> F64 { @stream.cosines(@reading + t, @row + i) }
+
+// Whether two vectors of the first strip are the same in the lanes that matter.
+pub spec fn Corner.agrees(self, lane: Int, a: Lanes, b: Lanes) -> Bool {
+  every k in 0..lanes {
+    if lane <= k < @width { identical(a[k], b[k]) }
+  }
+}
 
 pub spec fn Corner.entries(self, t: Int, i: Int, strip: Int) -> Lanes {
   opaque
@@ -93,4 +113,52 @@ pub spec fn Corner.from_strip(self, strip: Int) -> Corner {
 pub proof fn from_strip_agrees(at: Corner, from: Int, t: Int, i: Int, strip: Int) {
   claim identical(at.from_strip(from).entries(t, i, strip), at.entries(t, i, from + strip))
   claim identical(at.from_strip(from).left(t, i, strip), at.left(t, i, from + strip))
+}
+
+// What the first row does with reading `t`, once it has started.
+pub spec fn Corner.takes(self, t: Int) -> Bool {
+  square = @lead(t) * @lead(t)
+  identical(@squares(t + 1), @squares(t) + square)
+    and identical(@lost(t + 1), @lost(t) + (square - (@squares(t + 1) - @squares(t))))
+    and identical(@pivot(t + 1), (@squares(t + 1) + @lost(t + 1)).sqrt())
+    and identical(@cosine(t, 0), @pivot(t) * (1.0 / @pivot(t + 1)))
+    and identical(@sine(t, 0), @lead(t) * (1.0 / @pivot(t + 1)))
+    and identical(@cosines(t, 1), @cosines(t, 0) * @cosine(t, 0))
+}
+
+pub proof fn started_row_takes(at: Corner, t: Int) {
+  require at.reading >= 0, at.row >= 0, t >= 0, at.has_started(t + 1)
+
+  claim at.takes(t)
+}
+
+// Whether the first row's rotation of reading `t` takes two vectors to the model's next ones.
+pub spec fn Corner.folds(self, t: Int, lane: Int, entries: Lanes, numbers: Lanes) -> Bool {
+  (cosine, sine) = (@cosine(t, 0), @sine(t, 0))
+  @agrees(lane, kept_lanes(cosine, sine, entries, numbers), @entries(t + 1, 0, 0))
+    and @agrees(lane, passed_lanes(cosine, sine, entries, numbers), @left(t, 1, 0))
+}
+
+pub proof fn started_row_rotates(at: Corner, t: Int, lane: Int, entries: Lanes, numbers: Lanes) {
+  require at.reading >= 0, at.row >= 0, t >= 0, at.has_started(t + 1)
+  require at.agrees(lane, entries, at.entries(t, 0, 0)), at.agrees(lane, numbers, at.left(t, 0, 0))
+
+  claim at.folds(t, lane, entries, numbers)
+}
+
+// Until it starts, the first row stays as it was, and changes no reading.
+pub proof fn unstarted_row_waits(at: Corner, t: Int) {
+  require at.reading >= 0, at.row >= 0, t >= 0, not at.has_started(t + 1)
+
+  claim not at.has_started(t)
+  claim identical(at.cosine(t, 0), 1.0) and identical(at.sine(t, 0), 0.0)
+  claim identical(at.cosines(t, 1), at.cosines(t, 0))
+  claim identical(at.left(t, 1, 0), at.left(t, 0, 0))
+}
+
+pub proof fn unstarted_row_is_zero(at: Corner, t: Int) {
+  require not at.has_started(t)
+
+  claim identical(at.squares(t), 0.0) and identical(at.lost(t), 0.0) and identical(at.pivot(t), 0.0)
+  claim identical(at.entries(t, 0, 0), [0.0; lanes])
 }

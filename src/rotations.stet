@@ -7,7 +7,10 @@ part proofs/rotations
 
 import cpu/simd512
 import ./columns { Lane, Lanes, lanes, load, store }
-import ./corner { Corner, from_strip_agrees, kept_lanes, passed_lanes, strip_rotates }
+import ./corner {
+  Corner, from_strip_agrees, kept_lanes, passed_lanes, started_row_rotates, started_row_takes,
+  strip_rotates, unstarted_row_is_zero, unstarted_row_waits,
+}
 
 // The most readings that are taken through one row before the next. They stay in the first cache.
 pub const max_block = 256
@@ -53,6 +56,23 @@ pub simd fn Rotations.find(
 ) {
   require start <= leads.size <= max_block, leads.size <= rest.size, products.size == leads.size
 
+  spec given = Work {
+    pivot: old pivot,
+    entries: old entries,
+    lane,
+    leads: old leads,
+    products: old products,
+    rest: old rest,
+  }
+
+  claim Work { pivot, entries, lane, leads, products, rest }.has_led(given, leads.size)
+  claim every at: Corner {
+    if given.is_before(at, start) {
+      @follow(at, 0, leads.size)
+        and Work { pivot, entries, lane, leads, products, rest }.is_after(at, leads.size)
+    }
+  }
+
   simd512.enable()
   var done = start
   if start == 0 and leads.size >= lanes {
@@ -63,12 +83,70 @@ pub simd fn Rotations.find(
   edit strip = rest[..leads.size]
 
   // While a row's entries are all +0, this rotation changes no bit of them or of the reading.
+  spec (found, grouped) = (self, leads)
   for t in 0..start {
+    invariant every u in 0..t {
+      identical(@cosines[u], 1.0)
+        and identical(@sines[u], 0.0)
+        and identical(leads[u], strip[u][lane])
+    }
+
+    invariant if start == 0 {
+      identical(self, found) and identical(leads, grouped)
+    } else {
+      every u in t..leads.size { identical(leads[u], grouped[u]) }
+    }
+
     (@cosines[t], @sines[t], leads[t]) = (1.0, 0.0, strip[t][lane])
   }
 
+  prove every at: Corner {
+    if given.is_before(at, start) {
+      @follow(at, 0, done)
+        and Work { pivot, entries, lane, leads, products, rest: strip }.is_after(at, done)
+    }
+  } by {
+    if given.is_before(at, start) and start > 0 {
+      prove every t in 0..start {
+        identical(at.cosine(t, 0), 1.0)
+          and identical(at.sine(t, 0), 0.0)
+          and identical(at.cosines(t, 1), at.cosines(t, 0))
+          and identical(at.left(t, 1, 0), at.left(t, 0, 0))
+      } by {
+        unstarted_row_waits(at, t)
+      }
+
+      prove not at.has_started(0 + 1) and not at.has_started(start - 1 + 1)
+      unstarted_row_waits(at, 0)
+      unstarted_row_is_zero(at, 0)
+      unstarted_row_is_zero(at, start)
+    }
+  }
+
   var row = entries
+  spec early = strip
   for t in done..strip.size {
+    invariant every u in 0..done { identical(strip[u], early[u]) }
+    invariant every u in t..strip.size {
+      identical(strip[u], given.rest[u]) and identical(products[u], given.products[u])
+    }
+
+    invariant every at: Corner {
+      if given.is_before(at, start) {
+        @follow(at, 0, t)
+          and Work { pivot, entries: row, lane, leads, products, rest: strip }.is_after(at, t)
+      }
+    }
+
+    prove every at: Corner {
+      if given.is_before(at, start) { at.takes(t) and at.folds(t, lane, row, strip[t]) }
+    } by {
+      if given.is_before(at, start) {
+        started_row_takes(at, t)
+        started_row_rotates(at, t, lane, row, strip[t])
+      }
+    }
+
     (@cosines[t], @sines[t]) = pivot.rotate(leads[t])
     products[t] *= @cosines[t]
     strip[t] = rotate(@cosines[t], @sines[t], edit row, strip[t])
@@ -107,18 +185,116 @@ inline fn Rotations.find_in_groups(
 ) {
   require leads.size <= max_block, leads.size <= rest.size, products.size == leads.size
 
+  spec given = Work {
+    pivot: old pivot,
+    entries: old entries,
+    lane,
+    leads: old leads,
+    products: old products,
+    rest: old rest,
+  }
+
+  spec count = old leads.size / lanes * lanes
+  claim Work { pivot, entries, lane, leads, products, rest }.has_led(given, count)
+  claim every at: Corner {
+    if given.is_before(at, 0) {
+      @follow(at, 0, count)
+        and Work { pivot, entries, lane, leads, products, rest }.is_after(at, count)
+    }
+  }
+
   groups = leads.size / lanes
   var squares = [pivot.squares; lanes], lost = [pivot.lost; lanes], totals = [0.0; lanes]
   var values = [pivot.value; lanes], earlier = values, row = entries
+  prove every at: Corner {
+    if given.is_before(at, 0) {
+      every t in 0..leads.size { at.takes(t) }
+    }
+  } by {
+    if given.is_before(at, 0) {
+      prove every t in 0..leads.size { at.takes(t) } by { started_row_takes(at, t) }
+    }
+  }
+
   for pass in 0..groups + 6 {
+    spec squared = through(0, pass, groups)
+    spec summed = through(1, pass, groups)
+    spec totaled = through(2, pass, groups)
+    spec rooted = through(3, pass, groups)
+    spec divided = through(4, pass, groups)
+    spec rotated = through(5, pass, groups)
+    spec led = through(6, pass, groups)
+
+    invariant every t in 0..led { identical(leads[t], rest[t][lane]) }
+    invariant every t in led..leads.size { identical(leads[t], given.leads[t]) }
+    invariant every t in divided..leads.size { identical(products[t], given.products[t]) }
+    invariant every t in rotated..rest.size { identical(rest[t], given.rest[t]) }
+    invariant every at: Corner {
+      if given.is_before(at, 0) {
+        every t in summed..squared { identical(@sines[t], at.lead(t) * at.lead(t)) }
+      }
+    }
+
+    invariant every at: Corner {
+      if given.is_before(at, 0) {
+        every t in totaled..summed { identical(@sines[t], rounding(at, t)) }
+      }
+    }
+
+    invariant every at: Corner {
+      if given.is_before(at, 0) {
+        identical(squares[lanes - 1], at.squares(summed))
+          and (if summed > totaled {
+            every k in 0..lanes { identical(squares[k], at.squares(totaled + k + 1)) }
+          })
+      }
+    }
+
+    invariant every at: Corner {
+      if given.is_before(at, 0) {
+        identical(lost[lanes - 1], at.lost(totaled))
+          and (if totaled > rooted {
+            every k in 0..lanes {
+              identical(totals[k], at.squares(rooted + k + 1) + at.lost(rooted + k + 1))
+            }
+          })
+      }
+    }
+
+    invariant every at: Corner {
+      if given.is_before(at, 0) {
+        identical(values[lanes - 1], at.pivot(rooted))
+          and (if rooted > divided {
+            every k in 0..lanes {
+              identical(earlier[k], at.pivot(divided + k))
+                and identical(values[k], at.pivot(divided + k + 1))
+            }
+          })
+      }
+    }
+
+    invariant every at: Corner {
+      if given.is_before(at, 0) {
+        @follow(at, 0, divided)
+          and every t in 0..divided { identical(products[t], at.cosines(t, 1)) }
+      }
+    }
+
+    invariant every at: Corner {
+      if given.is_before(at, 0) {
+        at.agrees(lane, row, at.entries(rotated, 0, 0))
+          and every t in 0..rotated { at.agrees(lane, rest[t], at.left(t, 1, 0)) }
+      }
+    }
+
     if 4 <= pass < groups + 4 {
-      at = (pass - 4) * lanes
+      first = (pass - 4) * lanes
       var inverses = [0.0; lanes]
       for k in 0..lanes { inverses[k] = 1.0 / values[k] }
       cosines = times(earlier, inverses)
-      store(edit @cosines, at, cosines)
-      store(edit @sines, at, times(load(leads, at), inverses))
-      store(edit products, at, times(load(products, at), cosines))
+      store(edit @cosines, first, cosines)
+      store(edit @sines, first, times(load(leads, first), inverses))
+      store(edit products, first, times(load(products, first), cosines))
     }
 
     if 3 <= pass < groups + 3 {
@@ -133,12 +309,12 @@ inline fn Rotations.find_in_groups(
     }
 
     if 1 <= pass < groups + 1 {
-      at = (pass - 1) * lanes
-      sums = running_sums(squares, @sines, at)
+      first = (pass - 1) * lanes
+      sums = running_sums(squares, @sines, first)
       before = predecessors(squares, sums)
-      var errors = load(@sines, at)
+      var errors = load(@sines, first)
       for k in 0..lanes { errors[k] -= sums[k] - before[k] }
-      store(edit @sines, at, errors)
+      store(edit @sines, first, errors)
       squares = sums
     }
 
@@ -153,14 +329,34 @@ inline fn Rotations.find_in_groups(
     }
 
     if 6 <= pass {
-      at = (pass - 6) * lanes
-      for t in 0..lanes { leads[at + t] = rest[at + t][lane] }
+      first = (pass - 6) * lanes
+      for t in 0..lanes { leads[first + t] = rest[first + t][lane] }
     }
 
     if 5 <= pass < groups + 5 {
-      at = (pass - 5) * lanes
+      first = (pass - 5) * lanes
+      spec before = rest
       for t in 0..lanes {
-        rest[at + t] = rotate(@cosines[at + t], @sines[at + t], edit row, rest[at + t])
+        invariant every u in 0..rest.size {
+          first <= u < first + t or identical(rest[u], before[u])
+        }
+
+        invariant every at: Corner {
+          if given.is_before(at, 0) {
+            at.agrees(lane, row, at.entries(first + t, 0, 0))
+              and every u in first..first + t { at.agrees(lane, rest[u], at.left(u, 1, 0)) }
+          }
+        }
+
+        prove every at: Corner {
+          if given.is_before(at, 0) { at.folds(first + t, lane, row, rest[first + t]) }
+        } by {
+          if given.is_before(at, 0) {
+            started_row_rotates(at, first + t, lane, row, rest[first + t])
+          }
+        }
+
+        rest[first + t] = rotate(@cosines[first + t], @sines[first + t], edit row, rest[first + t])
       }
     }
   }

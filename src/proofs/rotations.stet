@@ -240,3 +240,67 @@ pub proof fn after_from(
 pub spec fn is_in_strip(index: Int, strip: Int, stride: Int, count: Int) -> Bool {
   strip * stride <= index < strip * stride + count
 }
+
+// Whether a pivot is that of the model's row after `t` readings.
+pub spec fn Pivot.is_at(self, at: Corner, t: Int) -> Bool {
+  identical(@value, at.pivot(t))
+    and identical(@squares, at.squares(t))
+    and identical(@lost, at.lost(t))
+}
+
+// What `find` works on.
+pub spec data Work {
+  pivot: Pivot,
+  entries: Lanes,
+  lane: Int,
+  leads: [F64],
+  products: [F64],
+  rest: [Lanes],
+}
+
+// Whether that's as the model has it before a row takes a block, and the row starts at `start`.
+pub spec fn Work.is_before(self, at: Corner, start: Int) -> Bool {
+  at.reading >= 0
+    and at.row >= 0
+    and @leads.size == @products.size <= @rest.size
+    and @pivot.is_at(at, 0)
+    and at.agrees(@lane, @entries, at.entries(0, 0, 0))
+    and (every t in 0..@leads.size { at.has_started(t + 1) == (t >= start) })
+    and (every t in 0..@leads.size { identical(@leads[t], at.lead(t)) })
+    and (every t in 0..@leads.size { identical(@products[t], at.cosines(t, 0)) })
+    and every t in 0..@leads.size { at.agrees(@lane, @rest[t], at.left(t, 0, 0)) }
+}
+
+// Whether it's as the model has it once the row has taken `count` readings.
+pub spec fn Work.is_after(self, at: Corner, count: Int) -> Bool {
+  count <= min(@products.size, @rest.size)
+    and @pivot.is_at(at, count)
+    and at.agrees(@lane, @entries, at.entries(count, 0, 0))
+    and (every t in 0..count { identical(@products[t], at.cosines(t, 1)) })
+    and every t in 0..count { at.agrees(@lane, @rest[t], at.left(t, 1, 0)) }
+}
+
+// Whether the first `count` leads have been replaced by the strip's `lane`, and the other readings
+// are as they were.
+pub spec fn Work.has_led(self, before: Work, count: Int) -> Bool {
+  0 <= @lane < lanes
+    and 0 <= count <= @leads.size <= @rest.size
+    and @leads.size == before.leads.size == @products.size == before.products.size
+    and @rest.size == before.rest.size
+    and (every t in 0..count { identical(@leads[t], @rest[t][@lane]) })
+    and (every t in count..@leads.size { identical(@leads[t], before.leads[t]) })
+    and (every t in count..@leads.size { identical(@products[t], before.products[t]) })
+    and (every t in count..@rest.size { identical(@rest[t], before.rest[t]) })
+    and @pivot.has_started == before.pivot.has_started
+    and identical(@pivot.field_squares, before.pivot.field_squares)
+}
+
+// How many readings have been through one of `find_in_groups`'s steps, as a pass begins.
+spec fn through(step: Int, pass: Int, groups: Int) -> Int {
+  max(0, min(pass - step, groups)) * lanes
+}
+
+// What rounding takes from the sum of squares when reading `t` is added.
+spec fn rounding(at: Corner, t: Int) -> F64 {
+  at.lead(t) * at.lead(t) - (at.squares(t + 1) - at.squares(t))
+}
