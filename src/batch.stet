@@ -301,7 +301,7 @@ pub fn Batch.begin(edit self, start: Size, end: Size) {
 // A field's values as they were submitted. Only a row that hasn't started may ask.
 pub fn Batch.submitted(self, field: Size) -> [F64] {
   proved require @watches(field)
-  claim result.size == @ids.size
+  claim any one in @watched { one.field == field and identical(result, one.values) }
 
   @watched[@find_watched(field)].values
 }

@@ -29,12 +29,17 @@ pub spec fn Layout.column(self, strip: Int, lane: Int) -> Int {
   if strip == 0 { 1 + lane } else { 1 + @first_width + (strip - 1) * lanes + lane }
 }
 
+// How many of a strip's lanes are in use.
+pub spec fn Layout.width(self, strip: Int) -> Int {
+  if strip == 0 { @first_width } else { lanes }
+}
+
 // Returns a column's strip, and its lane in that.
 pub inline fn Layout.place(self, column: Size) -> (Size, Lane) {
   require 1 <= column <= @field_count
 
   claim result.0 < @strips and @column(result.0, result.1) == column
-  claim if result.0 == 0 { result.1 < @first_width }
+  claim result.1 < @width(result.0)
 
   if column <= @first_width { return (0, column - 1) }
   later = column - 1 - @first_width

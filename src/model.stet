@@ -168,3 +168,33 @@ pub proof fn always_rotates(stream: Stream, t: Int, row: Int, column: Int) {
 
   unfold stream.stays_finite()
 }
+
+pub proof fn stays_started(stream: Stream, t: Int, later: Int, row: Int) {
+  about stream.has_started(t, row), stream.has_started(later, row)
+
+  require t <= later, stream.has_started(t, row)
+
+  claim stream.has_started(later, row)
+}
+
+// A stage takes a lead of 0 for rounding without looking at the field's squares.
+pub proof fn zero_is_rounding(stream: Stream, t: Int, row: Int) {
+  require stream.stays_finite(), t <= stream.readings.size, 0 <= row < stream.field_count
+
+  claim stream.field_squares(t, row) >= 0.0
+  claim reading.is_rounding(0.0, stream.field_squares(t, row))
+
+  if t > 0 {
+    zero_is_rounding(stream, t - 1, row)
+    prove stream.submitted(t - 1, row).is_finite() by { unfold stream.stays_finite() }
+  }
+}
+
+// Rows that haven't started change no reading.
+pub proof fn passes_unstarted(stream: Stream, t: Int, row: Int, later: Int, column: Int) {
+  require t >= 0, 0 <= row <= later, every r in row..later { not stream.has_started(t + 1, r) }
+
+  claim identical(stream.left(t, later, column), stream.left(t, row, column))
+
+  if later > row { passes_unstarted(stream, t, row, later - 1, column) }
+}

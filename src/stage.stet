@@ -5,10 +5,17 @@
 // vector instructions. That only needs the strip beside the diagonal. The further strips are then
 // rotated for a band of rows at once, whose entries stay in registers.
 
+part proofs/stage
+
 import ./batch { Batch }
 import ./columns { Lane, Lanes, Layout, lanes }
+import ./corner { Corner }
+import ./model { Stream, passes_unstarted, zero_is_rounding }
 import ./reading
-import ./rotations { Pivot, Rotations, max_block, max_rows }
+import ./rotations {
+  Pivot, Rotations, Work, differ_in, is_after, is_before, max_block, max_rows, others_stay,
+  vector_at,
+}
 import ./token { Token }
 
 // A few neighboring rows whose entries begin in the same strip.
@@ -22,31 +29,6 @@ type Band {
   // For each strip from `strip` on, each row's vector. In the first, the lanes on and before the
   // diagonal are rotated too, here and in the readings, and nothing reads those afterward.
   entries: List<[Lanes; max_rows]>,
-}
-
-// Whether a band's rows are where the layout has them.
-spec fn Band.fits(self, layout: Layout) -> Bool {
-  1 <= @rows <= max_rows
-    and @strip < layout.strips
-    and @entries.size == layout.strips - @strip
-    and -2 * layout.strips <= @first_turn <= layout.field_count
-    and layout.column(@strip, @first_lane) == @first_row + 1
-    and @first_lane + @rows <= if @strip == 0 { layout.first_width } else { lanes }
-}
-
-spec fn Band.end_row(self) -> Int { @first_row + @rows }
-
-// Whether the bands have the rows from `first_row` up to `end_row`, in order.
-spec fn are_bands_of(bands: [Band], layout: Layout, first_row: Int, end_row: Int) -> Bool {
-  start_of(bands, 0, end_row) == first_row and every b, band in bands {
-    band.fits(layout)
-      and first_row <= band.first_row
-      and band.end_row() == start_of(bands, b + 1, end_row) <= end_row
-  }
-}
-
-spec fn start_of(bands: [Band], b: Int, end_row: Int) -> Int {
-  if 0 <= b < bands.size { bands[b].first_row } else { end_row }
 }
 
 pub type Stage {
@@ -89,15 +71,6 @@ pub fn Stage.new(field_count: Size, first_row: Size, end_row: Size) -> Stage {
 }
 
 fn Stage.is_last(self) -> Bool { @first_row + @pivots.size == @layout.field_count }
-
-// Whether a batch is as wide as the stage, and has the submitted values that its rows may ask for.
-pub spec fn Stage.accepts(self, readings: Batch) -> Bool {
-  readings.layout == @layout and has_values(@pivots, @first_row, readings)
-}
-
-spec fn has_values(pivots: [Pivot], first_row: Int, readings: Batch) -> Bool {
-  every i, pivot in pivots { pivot.has_started or readings.watches(first_row + i) }
-}
 
 pub fn Stage.can_fold(self, readings: Batch) -> Bool {
   claim result == @accepts(readings)
@@ -162,27 +135,222 @@ fn Band.fold(
     if pivot.has_started { pivots[i].has_started }
   }
 
-  stride = readings.stride()
-  at = @strip * stride + start
-  var has_rotated = false
+  claim differ_only_in(readings, old readings, start, end, 0, readings.layout.strips)
+  claim every trip: Trip {
+    if trip.is_before_band(old readings, start, end, old self, old pivots) {
+      trip.has_reached(readings, start, end, @end_row())
+        and @follows(readings.layout, trip.stream, trip.first + end)
+        and are_pivots(pivots, trip.stream, trip.first + end, @first_row)
+    }
+  }
+
   for i, edit pivot in pivots {
-    skipped = skip_rounding(edit pivot, readings, @first_row + i, start, end)
-    if skipped < end - start { has_rotated = true }
-    found[i].find(
+    invariant differ_only_in(readings, old readings, start, end, @strip, @strip + 1)
+    invariant every s in 1..@entries.size { identical(@entries[s], old @entries[s]) }
+    invariant every j in i..@rows {
+      identical(@entries[0][j], old @entries[0][j]) and identical(pivots[j], old pivots[j])
+    }
+
+    invariant every trip: Trip {
+      if trip.is_before_band(old readings, start, end, old self, old pivots) {
+        trip.has_leads(readings, start, end, @first_row + i)
+          and trip.has_cosines(readings, start, end, @first_row + i)
+          and trip.has_strips(readings, start, end, @first_row + i, @strip, @strip + 1)
+      }
+    }
+
+    invariant every trip: Trip {
+      if trip.is_before_band(old readings, start, end, old self, old pivots) {
+        every j in 0..i {
+          @has_near(readings.layout, trip.stream, trip.first + end, j)
+            and is_pivot(pivots[j], trip.stream, trip.first + end, @first_row + j)
+            and trip.has_rotations(found[j], start, end, @first_row + j)
+        }
+      }
+    }
+
+    prove every trip: Trip {
+      if trip.is_before_band(old readings, start, end, old self, old pivots) {
+        trip.is_before_row(readings, start, end, pivot, @entries[0][i], @first_row + i, @strip)
+      }
+    }
+
+    ahead = if end < readings.size { @ahead(i, readings.stride()) } else { 0 }
+    fold_near(
       edit pivot,
       edit @entries[0][i],
+      edit found[i],
+      edit readings,
+      start,
+      end,
+      @first_row + i,
+      @strip,
       @first_lane + i,
-      skipped,
-      edit readings.leads[start..end],
-      edit readings.cosines[start..end],
-      edit readings.rest[at..],
-      if end < readings.size { @ahead(i, stride) } else { 0 },
+      ahead,
     )
   }
 
-  if has_rotated and @entries.size > 1 {
-    edit further = readings.rest[at + stride..]
-    rotations.apply(found[..@rows], end - start, edit @entries[1..], edit further, stride)
+  prove every trip: Trip {
+    if trip.is_before_band(old readings, start, end, old self, old pivots) {
+      trip.is_before_far(readings, start, end, self, found[..@rows])
+    }
+  }
+
+  if @entries.size > 1 and pivots.any(pivot => pivot.has_started) {
+    @fold_far(found[..@rows], edit readings, start, end)
+  } else {
+    prove every trip: Trip {
+      if trip.is_before_band(old readings, start, end, old self, old pivots) {
+        trip.is_after_far(readings, start, end, self)
+      }
+    } by {
+      if @entries.size > 1 and trip.is_before_band(old readings, start, end, old self, old pivots) {
+        prove every row in @first_row..@end_row() {
+          not trip.stream.has_started(trip.first + end, row)
+        } by {
+          prove not pivots[row - @first_row].has_started
+        }
+
+        idle_band(trip, readings, start, end, self, found[..@rows])
+      }
+    }
+  }
+}
+
+// Applies the rotations that were found to the further strips.
+inline fn Band.fold_far(
+  edit self,
+  found: [Rotations],
+  edit readings: Batch,
+  start: Size,
+  end: Size,
+) {
+  proved require @fits(readings.layout), @entries.size > 1, found.size == @rows
+  proved require start < end <= min(readings.size, start + max_block)
+
+  claim @entries.size == old @entries.size and identical(@entries[0], old @entries[0])
+  claim differ_only_in(readings, old readings, start, end, @strip + 1, readings.layout.strips)
+  claim every trip: Trip {
+    if trip.is_before_far(old readings, start, end, old self, found) {
+      trip.is_after_far(readings, start, end, self)
+    }
+  }
+
+  stride = readings.stride()
+  at = (@strip + 1) * stride + start
+  spec strips = @entries.size - 1
+  spec count = end - start
+  prove every trip: Trip {
+    if trip.is_before_far(readings, start, end, self, found) {
+      is_before(
+        trip.corner(readings.layout, start, @first_row, @strip + 1),
+        found,
+        count,
+        @entries[1..],
+        readings.rest[at..],
+        stride,
+        strips,
+      )
+    }
+  } by {
+    if trip.is_before_far(readings, start, end, self, found) {
+      far_is_before(trip, readings, start, end, self, found)
+    }
+  }
+
+  rotations.apply(found, end - start, edit @entries[1..], edit readings.rest[at..], stride)
+  proof far_differs(readings, old readings, @strip + 1, start, end)
+  prove every trip: Trip {
+    if trip.is_before_far(old readings, start, end, old self, found) {
+      trip.is_after_far(readings, start, end, self)
+    }
+  } by {
+    if trip.is_before_far(old readings, start, end, old self, found) {
+      far_is_after(trip, readings, start, end, self)
+    }
+  }
+}
+
+// Folds them into a row's pivot, and its entries in the strip that's next to the diagonal.
+inline fn fold_near(
+  edit pivot: Pivot,
+  edit entries: Lanes,
+  edit found: Rotations,
+  edit readings: Batch,
+  start: Size,
+  end: Size,
+  row: Size,
+  strip: Size,
+  lane: Lane,
+  ahead: Int,
+) {
+  proved require start < end <= min(readings.size, start + max_block)
+  proved require strip < readings.layout.strips,
+    lane < readings.layout.width(strip),
+    readings.layout.column(strip, lane) == row + 1
+  proved require pivot.has_started or readings.watches(row)
+
+  claim differ_only_in(readings, old readings, start, end, strip, strip + 1)
+  claim if old pivot.has_started { pivot.has_started }
+  claim every trip: Trip {
+    if trip.is_before_row(old readings, start, end, old pivot, old entries, row, strip) {
+      trip.is_after_row(readings, start, end, pivot, entries, row, strip)
+        and trip.has_rotations(found, start, end, row)
+    }
+  }
+
+  skipped = skip_rounding(edit pivot, readings, row, start, end)
+  at = strip * readings.stride() + start
+  spec given = Work {
+    pivot,
+    entries,
+    lane,
+    leads: readings.leads[start..end],
+    products: readings.cosines[start..end],
+    rest: readings.rest[at..],
+  }
+
+  prove every t in 0..end - start { identical(given.rest[t], readings.vector(strip, start + t)) }
+  prove every trip: Trip {
+    if trip.is_before_row(old readings, start, end, old pivot, old entries, row, strip) {
+      given.is_before(trip.corner(readings.layout, start, row, strip), skipped)
+    }
+  }
+
+  found.find(
+    edit pivot,
+    edit entries,
+    lane,
+    skipped,
+    edit readings.leads[start..end],
+    edit readings.cosines[start..end],
+    edit readings.rest[at..],
+    ahead,
+  )
+  spec done = Work {
+    pivot,
+    entries,
+    lane,
+    leads: readings.leads[start..end],
+    products: readings.cosines[start..end],
+    rest: readings.rest[at..],
+  }
+
+  prove every t in start..end {
+    identical(readings.vector(strip, t), done.rest[t - start])
+      and identical(readings.leads[t], done.leads[t - start])
+      and identical(readings.cosines[t], done.products[t - start])
+  }
+
+  prove every j in 0..readings.rest.size {
+    at <= j < at + (end - start) or identical(readings.rest[j], old readings.rest[j])
+  }
+
+  prove every trip: Trip {
+    if trip.is_before_row(old readings, start, end, old pivot, old entries, row, strip) {
+      done.is_after(trip.corner(readings.layout, start, row, strip), end - start)
+        and found.follow(trip.corner(readings.layout, start, row, strip), 0, end - start)
+    }
   }
 }
 
@@ -201,6 +369,22 @@ fn skip_rounding(edit pivot: Pivot, readings: Batch, row: Size, start: Size, end
   proved require start <= end <= readings.size, pivot.has_started or readings.watches(row)
   claim result <= end - start
   claim if old pivot.has_started { pivot.has_started }
+  claim identical(pivot, Pivot {
+    ..old pivot,
+    field_squares: pivot.field_squares,
+    has_started: pivot.has_started,
+  })
+
+  claim every trip: Trip {
+    if trip.is_before_lead(readings, start, end, old pivot, row) {
+      (every t in 0..end - start {
+        trip.stream.has_started(trip.first + start + t + 1, row) == (t >= result)
+      })
+        and pivot.has_started == trip.stream.has_started(trip.first + end, row)
+        and (pivot.has_started
+          or identical(pivot.field_squares, trip.stream.field_squares(trip.first + end, row)))
+    }
+  }
 
   if pivot.has_started { return 0 }
 
@@ -208,6 +392,23 @@ fn skip_rounding(edit pivot: Pivot, readings: Batch, row: Size, start: Size, end
   fields = readings.submitted(row)[start..end]
   var squares = pivot.field_squares, skipped: Size = 0
   while skipped < leads.size {
+    invariant every trip: Trip {
+      if trip.is_before_lead(readings, start, end, old pivot, row) {
+        not trip.stream.has_started(trip.first + start + skipped, row)
+          and identical(squares, trip.stream.field_squares(trip.first + start + skipped, row))
+      }
+    }
+
+    prove every trip: Trip {
+      if trip.is_before_lead(readings, start, end, old pivot, row) {
+        trip.stream.field_squares(trip.first + start + skipped + 1, row) >= 0.0
+      }
+    } by {
+      if trip.is_before_lead(readings, start, end, old pivot, row) {
+        zero_is_rounding(trip.stream, trip.first + start + skipped + 1, row)
+      }
+    }
+
     squares += fields[skipped] * fields[skipped]
 
     // The first test saves a dead sensor a square root.

@@ -1,0 +1,458 @@
+// What a stage's claims say about its bands and the model, and the lemmas that their proofs use.
+
+part of stage
+
+// Whether a band's rows are where the layout has them.
+spec fn Band.fits(self, layout: Layout) -> Bool {
+  1 <= @rows <= max_rows
+    and @strip < layout.strips
+    and @entries.size == layout.strips - @strip
+    and -2 * layout.strips <= @first_turn <= layout.field_count
+    and layout.column(@strip, @first_lane) == @first_row + 1
+    and @first_lane + @rows <= layout.width(@strip)
+}
+
+spec fn Band.end_row(self) -> Int { @first_row + @rows }
+
+// Whether the bands have the rows from `first_row` up to `end_row`, in order.
+spec fn are_bands_of(bands: [Band], layout: Layout, first_row: Int, end_row: Int) -> Bool {
+  start_of(bands, 0, end_row) == first_row and every b, band in bands {
+    band.fits(layout)
+      and first_row <= band.first_row
+      and band.end_row() == start_of(bands, b + 1, end_row) <= end_row
+  }
+}
+
+spec fn start_of(bands: [Band], b: Int, end_row: Int) -> Int {
+  if 0 <= b < bands.size { bands[b].first_row } else { end_row }
+}
+
+// Whether a batch is as wide as the stage, and has the submitted values that its rows may ask for.
+pub spec fn Stage.accepts(self, readings: Batch) -> Bool {
+  readings.layout == @layout and has_values(@pivots, @first_row, readings)
+}
+
+spec fn has_values(pivots: [Pivot], first_row: Int, readings: Batch) -> Bool {
+  every i, pivot in pivots { pivot.has_started or readings.watches(first_row + i) }
+}
+
+// A batch's place in a stream, which is the number of its first reading.
+pub spec data Trip { stream: Stream, first: Int }
+
+// Whether a batch's readings are all in the stream, and it's one that the proofs cover.
+pub spec fn Trip.holds(self, readings: Batch) -> Bool {
+  @stream.stays_finite()
+    and @stream.field_count == readings.layout.field_count
+    and 0 <= @first <= @stream.readings.size - readings.size
+}
+
+// These say that part of a batch, for its readings from `start` up to `end`, is as the model has it
+// when they reach a row.
+
+pub spec fn Trip.has_leads(self, readings: Batch, start: Int, end: Int, row: Int) -> Bool {
+  0 <= start and end <= readings.size and every t in start..end {
+    identical(readings.leads[t], @stream.left(@first + t, row, row))
+  }
+}
+
+pub spec fn Trip.has_cosines(self, readings: Batch, start: Int, end: Int, row: Int) -> Bool {
+  0 <= start and end <= readings.size and every t in start..end {
+    identical(readings.cosines[t], @stream.cosines(@first + t, row))
+  }
+}
+
+pub spec fn Trip.has_watched(self, readings: Batch, start: Int, end: Int) -> Bool {
+  0 <= start and end <= readings.size and every one in readings.watched {
+    every t in start..end {
+      identical(one.values[t], @stream.submitted(@first + t, one.field))
+    }
+  }
+}
+
+pub spec fn Trip.has_strips(
+  self,
+  readings: Batch,
+  start: Int,
+  end: Int,
+  row: Int,
+  from: Int,
+  to: Int,
+) -> Bool {
+  0 <= start
+    and end <= readings.size
+    and 0 <= from
+    and to <= readings.layout.strips
+    and every s in from..to {
+      every t in start..end {
+        @has_vector(readings.layout, readings.vector(s, t), t, row, s)
+      }
+    }
+}
+
+pub spec fn Trip.has_vector(
+  self,
+  layout: Layout,
+  vector: Lanes,
+  t: Int,
+  row: Int,
+  strip: Int,
+) -> Bool {
+  every k in 0..lanes {
+    if k < layout.width(strip) and layout.column(strip, k) > row {
+      identical(vector[k], @stream.left(@first + t, row, layout.column(strip, k)))
+    }
+  }
+}
+
+pub spec fn Trip.has_reached(self, readings: Batch, start: Int, end: Int, row: Int) -> Bool {
+  @has_leads(readings, start, end, row)
+    and @has_cosines(readings, start, end, row)
+    and @has_watched(readings, start, end)
+    and @has_strips(readings, start, end, row, 0, readings.layout.strips)
+}
+
+// Whether only the readings from `start` up to `end` differ, and only in some of their strips.
+spec fn differ_only_in(a: Batch, b: Batch, start: Int, end: Int, from: Int, to: Int) -> Bool {
+  a.is_like(b)
+    and a.size == b.size
+    and (every t in 0..a.size {
+      start <= t < end
+        or (identical(a.leads[t], b.leads[t]) and identical(a.cosines[t], b.cosines[t]))
+    })
+    and every s in 0..a.layout.strips {
+      every t in 0..a.size {
+        (start <= t < end and from <= s < to) or identical(a.vector(s, t), b.vector(s, t))
+      }
+    }
+}
+
+// Whether a pivot is that of the model's row after `t` readings.
+spec fn is_pivot(pivot: Pivot, stream: Stream, t: Int, row: Int) -> Bool {
+  pivot.has_started == stream.has_started(t, row)
+    and identical(pivot.value, stream.pivot(t, row))
+    and identical(pivot.squares, stream.squares(t, row))
+    and identical(pivot.lost, stream.lost(t, row))
+    and (pivot.has_started or identical(pivot.field_squares, stream.field_squares(t, row)))
+}
+
+// The same for one strip of the row's entries.
+spec fn are_entries(
+  entries: Lanes,
+  layout: Layout,
+  stream: Stream,
+  t: Int,
+  row: Int,
+  strip: Int,
+) -> Bool {
+  every k in 0..lanes {
+    if k < layout.width(strip) and layout.column(strip, k) > row {
+      identical(entries[k], stream.entry(t, row, layout.column(strip, k)))
+    }
+  }
+}
+
+spec fn Trip.corner(self, layout: Layout, start: Int, row: Int, strip: Int) -> Corner {
+  Corner {
+    stream: @stream,
+    reading: @first + start,
+    row,
+    column: layout.column(strip, 0),
+    width: layout.width(strip),
+  }
+}
+
+// Whether some rotations are those that the model's row gives the readings from `start` up to
+// `end`.
+spec fn Trip.has_rotations(self, found: Rotations, start: Int, end: Int, row: Int) -> Bool {
+  found.follow(Corner { stream: @stream, reading: @first + start, row, column: 0 }, 0, end - start)
+}
+
+// Whether all that decides when a row starts is as the model has it, before it takes some readings.
+spec fn Trip.is_before_lead(
+  self,
+  readings: Batch,
+  start: Int,
+  end: Int,
+  pivot: Pivot,
+  row: Int,
+) -> Bool {
+  @holds(readings)
+    and 0 <= row < @stream.field_count
+    and @has_leads(readings, start, end, row)
+    and @has_watched(readings, start, end)
+    and is_pivot(pivot, @stream, @first + start, row)
+}
+
+// Whether all that a row's first strip needs is as the model has it, before it takes some readings.
+spec fn Trip.is_before_row(
+  self,
+  readings: Batch,
+  start: Int,
+  end: Int,
+  pivot: Pivot,
+  entries: Lanes,
+  row: Int,
+  strip: Int,
+) -> Bool {
+  @is_before_lead(readings, start, end, pivot, row)
+    and @has_cosines(readings, start, end, row)
+    and @has_strips(readings, start, end, row, strip, strip + 1)
+    and are_entries(entries, readings.layout, @stream, @first + start, row, strip)
+}
+
+spec fn Trip.is_after_row(
+  self,
+  readings: Batch,
+  start: Int,
+  end: Int,
+  pivot: Pivot,
+  entries: Lanes,
+  row: Int,
+  strip: Int,
+) -> Bool {
+  @has_leads(readings, start, end, row + 1)
+    and @has_cosines(readings, start, end, row + 1)
+    and @has_strips(readings, start, end, row + 1, strip, strip + 1)
+    and is_pivot(pivot, @stream, @first + end, row)
+    and are_entries(entries, readings.layout, @stream, @first + end, row, strip)
+}
+
+// Whether one of a band's rows has the model's entries after `t` readings, in the strip beside the
+// diagonal.
+spec fn Band.has_near(self, layout: Layout, stream: Stream, t: Int, i: Int) -> Bool {
+  0 <= i < max_rows
+    and @entries.size > 0
+    and are_entries(@entries[0][i], layout, stream, t, @first_row + i, @strip)
+}
+
+// The same for all of its rows, in the further strips.
+spec fn Band.has_far(self, layout: Layout, stream: Stream, t: Int) -> Bool {
+  @rows <= max_rows and every s in 1..@entries.size {
+    every i in 0..@rows {
+      are_entries(@entries[s][i], layout, stream, t, @first_row + i, @strip + s)
+    }
+  }
+}
+
+spec fn Band.follows(self, layout: Layout, stream: Stream, t: Int) -> Bool {
+  @has_far(layout, stream, t) and every i in 0..@rows { @has_near(layout, stream, t, i) }
+}
+
+spec fn are_pivots(pivots: [Pivot], stream: Stream, t: Int, first_row: Int) -> Bool {
+  every i, pivot in pivots { is_pivot(pivot, stream, t, first_row + i) }
+}
+
+spec fn Trip.is_before_band(
+  self,
+  readings: Batch,
+  start: Int,
+  end: Int,
+  band: Band,
+  pivots: [Pivot],
+) -> Bool {
+  @holds(readings)
+    and @has_reached(readings, start, end, band.first_row)
+    and band.follows(readings.layout, @stream, @first + start)
+    and are_pivots(pivots, @stream, @first + start, band.first_row)
+}
+
+// Whether the further strips are as the model has them before a band's rotations are applied.
+spec fn Trip.is_before_far(
+  self,
+  readings: Batch,
+  start: Int,
+  end: Int,
+  band: Band,
+  found: [Rotations],
+) -> Bool {
+  @holds(readings)
+    and @has_strips(readings, start, end, band.first_row, band.strip + 1, readings.layout.strips)
+    and band.has_far(readings.layout, @stream, @first + start)
+    and every i, row in found { @has_rotations(row, start, end, band.first_row + i) }
+}
+
+spec fn Trip.is_after_far(self, readings: Batch, start: Int, end: Int, band: Band) -> Bool {
+  @has_strips(readings, start, end, band.end_row(), band.strip + 1, readings.layout.strips)
+    and band.has_far(readings.layout, @stream, @first + end)
+}
+
+// If none of a band's rows has started, there's nothing to apply.
+proof fn idle_band(
+  trip: Trip,
+  readings: Batch,
+  start: Int,
+  end: Int,
+  band: Band,
+  found: [Rotations],
+) {
+  require band.fits(readings.layout),
+    start <= end,
+    trip.is_before_far(readings, start, end, band, found)
+  require every row in band.first_row..band.end_row() {
+    not trip.stream.has_started(trip.first + end, row)
+  }
+
+  claim trip.is_after_far(readings, start, end, band)
+
+  spec layout = readings.layout
+  prove every row in band.first_row..band.end_row() {
+    not trip.stream.has_started(trip.first + start, row)
+  }
+
+  prove every t in start..end {
+    every column in 0..=layout.field_count {
+      identical(
+        trip.stream.left(trip.first + t, band.end_row(), column),
+        trip.stream.left(trip.first + t, band.first_row, column),
+      )
+    }
+  } by {
+    passes_unstarted(trip.stream, trip.first + t, band.first_row, band.end_row(), column)
+  }
+}
+
+// A batch's vectors from one reading of one strip on, which is how `apply` is given them.
+spec fn vectors_from(readings: Batch, strip: Int, start: Int) -> [Lanes] {
+  require 0 <= strip < readings.layout.strips, 0 <= start < readings.ids.size
+
+  readings.rest[strip * readings.ids.size + start..]
+}
+
+proof fn reads_from(readings: Batch, strip: Int, start: Int, s: Int, t: Int) {
+  require 0 <= strip <= s < readings.layout.strips, 0 <= start <= t < readings.ids.size
+
+  claim identical(
+    vector_at(vectors_from(readings, strip, start), readings.ids.size, s - strip, t - start),
+    readings.vector(s, t),
+  )
+}
+
+proof fn far_is_before(
+  trip: Trip,
+  readings: Batch,
+  start: Int,
+  end: Int,
+  band: Band,
+  found: [Rotations],
+) {
+  require band.fits(readings.layout),
+    band.entries.size > 1,
+    found.size == band.rows,
+    0 <= start < end <= readings.size
+  require trip.is_before_far(readings, start, end, band, found)
+
+  spec at = trip.corner(readings.layout, start, band.first_row, band.strip + 1)
+  spec rest = vectors_from(readings, band.strip + 1, start)
+  spec strips = band.entries.size - 1
+  claim is_before(at, found, end - start, band.entries[1..], rest, readings.ids.size, strips)
+
+  prove every s in 0..strips {
+    every i in 0..band.rows { identical(band.entries[1..][s][i], at.entries(0, i, s)) }
+  } by {
+    prove are_entries(
+      band.entries[s + 1][i],
+      readings.layout,
+      trip.stream,
+      trip.first + start,
+      band.first_row + i,
+      band.strip + s + 1,
+    )
+  }
+
+  prove every s in 0..strips {
+    every t in 0..end - start {
+      identical(vector_at(rest, readings.ids.size, s, t), at.left(t, 0, s))
+    }
+  } by {
+    reads_from(readings, band.strip + 1, start, band.strip + 1 + s, start + t)
+  }
+}
+
+proof fn far_is_after(trip: Trip, readings: Batch, start: Int, end: Int, band: Band) {
+  require band.fits(readings.layout), band.entries.size > 1, 0 <= start < end <= readings.size
+
+  spec at = trip.corner(readings.layout, start, band.first_row, band.strip + 1)
+  spec rest = vectors_from(readings, band.strip + 1, start)
+
+  require is_after(
+    at,
+    band.rows,
+    end - start,
+    band.entries[1..],
+    rest,
+    readings.ids.size,
+    band.entries.size - 1,
+  )
+
+  claim trip.is_after_far(readings, start, end, band)
+
+  prove every s in 1..band.entries.size {
+    every i in 0..band.rows {
+      are_entries(
+        band.entries[s][i],
+        readings.layout,
+        trip.stream,
+        trip.first + end,
+        band.first_row + i,
+        band.strip + s,
+      )
+    }
+  } by {
+    prove identical(band.entries[1..][s - 1][i], at.entries(end - start, i, s - 1))
+  }
+
+  prove every s in band.strip + 1..readings.layout.strips {
+    every t in start..end {
+      trip.has_vector(readings.layout, readings.vector(s, t), t, band.end_row(), s)
+    }
+  } by {
+    reads_from(readings, band.strip + 1, start, s, t)
+    prove identical(readings.vector(s, t), at.left(t - start, band.rows, s - band.strip - 1))
+  }
+}
+
+proof fn far_differs(a: Batch, b: Batch, strip: Int, start: Int, end: Int) {
+  require a.is_like(b), 1 <= strip < a.layout.strips, 0 <= start < end <= a.ids.size
+
+  spec stride = a.ids.size
+
+  require every j in 0..strip * stride + start { identical(a.rest[j], b.rest[j]) }
+  require differ_in(
+    vectors_from(a, strip, start),
+    vectors_from(b, strip, start),
+    a.layout.strips - strip,
+    stride,
+    end - start,
+  )
+
+  claim every s in 0..a.layout.strips {
+    every t in 0..stride {
+      (start <= t < end and s >= strip) or identical(a.vector(s, t), b.vector(s, t))
+    }
+  } by {
+    others_stay(
+      vectors_from(a, strip, start),
+      vectors_from(b, strip, start),
+      0,
+      a.layout.strips - strip,
+      stride,
+      end - start,
+    )
+    if s >= strip and t >= start {
+      reads_from(a, strip, start, s, t)
+      reads_from(b, strip, start, s, t)
+    }
+
+    if s > strip and t < start {
+      // It comes after the end of the block in the strip before.
+      prove identical(
+        vector_at(vectors_from(a, strip, start), stride, s - strip - 1, stride + t - start),
+        a.vector(s, t),
+      )
+      prove identical(
+        vector_at(vectors_from(b, strip, start), stride, s - strip - 1, stride + t - start),
+        b.vector(s, t),
+      )
+    }
+  }
+}
