@@ -276,6 +276,16 @@ pub fn Batch.append(edit self, later: Batch) {
   @size += count
 }
 
+// Whether a watched field has been given its values from `start` up to `end`, and nothing else.
+pub spec fn Batch.has_begun(self, one: Watched, before: Watched, start: Int, end: Int) -> Bool {
+  one.field == before.field < @layout.field_count
+    and one.has_started == before.has_started
+    and one.values.size == before.values.size == @ids.size
+    and every t, value in one.values {
+      identical(value, if start <= t < end { @number(t, one.field) } else { before.values[t] })
+    }
+}
+
 // Readies the readings from `start` up to `end` for the first row. The first stage does this and
 // not `add`, since the caller's thread is the busiest.
 pub fn Batch.begin(edit self, start: Size, end: Size) {
@@ -283,10 +293,18 @@ pub fn Batch.begin(edit self, start: Size, end: Size) {
 
   claim @is_watching_as(old self) and @size == old @size
   claim every field: Int { @watches(field) == (old self).watches(field) }
+  claim every t in 0..@size {
+    identical(@cosines[t], if start <= t < end { 1.0 } else { old @cosines[t] })
+  }
+
+  claim every k, one in @watched { @has_begun(one, old @watched[k], start, end) }
 
   @cosines[start..end].fill(1.0)
   stride = @stride()
-  for edit one in @watched {
+  for k, edit one in @watched {
+    invariant every j in 0..k { @has_begun(@watched[j], old @watched[j], start, end) }
+    invariant every j in k..@watched.size { identical(@watched[j], old @watched[j]) }
+
     edit values = one.values[start..end]
     if one.field == 0 {
       values.copy_from(@leads[start..end])
@@ -294,6 +312,7 @@ pub fn Batch.begin(edit self, start: Size, end: Size) {
       (strip, lane) = @layout.place(one.field)
       numbers = @rest[strip * stride + start..][..values.size]
       for t, edit value in values { value = numbers[t][lane] }
+      prove every t in start..end { identical(values[t - start], @vector(strip, t)[lane]) }
     }
   }
 }
@@ -322,11 +341,19 @@ fn Batch.find_watched(self, field: Int) -> Size {
   @watched.partition_point(one => one.field < field)
 }
 
-// Notes the rows that have started, so that their fields aren't watched on the next trip.
-pub inline fn Batch.note_started(edit self, has_started: fn(Size) -> Bool) {
-  for edit one in @watched {
-    if has_started(one.field) { one.has_started = true }
+// Notes that a row has started, so that its field isn't watched on the next trip.
+pub fn Batch.note_started(edit self, place: Size) {
+  require place < @watched.size
+
+  claim @watched.size == old @watched.size
+  claim every k, one in @watched {
+    identical(one, Watched {
+      ..old @watched[k],
+      has_started: k == place or old @watched[k].has_started,
+    })
   }
+
+  @watched[place].has_started = true
 }
 
 // A reading's error, once the batch has been through every stage.

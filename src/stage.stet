@@ -7,7 +7,7 @@
 
 part proofs/stage
 
-import ./batch { Batch }
+import ./batch { Batch, Watched }
 import ./columns { Lane, Lanes, Layout, lanes }
 import ./corner { Corner }
 import ./model { Stream, passes_unstarted, zero_is_rounding }
@@ -46,10 +46,16 @@ pub type Stage {
 pub fn Stage.new(field_count: Size, first_row: Size, end_row: Size) -> Stage {
   require first_row <= end_row <= field_count, field_count >= 1
 
+  claim result.owns(field_count, first_row, end_row)
+  claim every stream: Stream { result.follows(stream, 0) }
+
   layout = Layout.new(field_count)
   var bands = List<Band>()
   for row in first_row..end_row {
     invariant are_bands_of(bands, layout, first_row, row)
+    invariant every band in bands {
+      every strip in band.entries { identical(strip, [[0.0; lanes]; max_rows]) }
+    }
 
     (strip, first_lane) = layout.place(row + 1)
     if bands.last() is not some(band) or band.strip != strip or band.rows == max_rows {
@@ -86,34 +92,175 @@ pub fn Stage.can_fold(self, readings: Batch) -> Bool {
 // Folds a batch into this stage's rows, and leaves in it what the next stage needs.
 pub fn Stage.fold(edit self, edit readings: Batch) {
   proved require @accepts(readings)
+
   claim never allocates
+  claim @owns(old @layout.field_count, old @first_row, (old self).end_row())
+  claim readings.is_watching_as(old readings) and readings.size == old readings.size
 
-  for start in 0..readings.size by max_block {
-    invariant are_bands_of(@bands, @layout, @first_row, @first_row + @pivots.size)
-    invariant @accepts(readings)
-
-    end = min(start + max_block, readings.size)
-    if @first_row == 0 { readings.begin(start, end) }
-    for edit band in @bands {
-      invariant are_bands_of(@bands, @layout, @first_row, @first_row + @pivots.size)
-      invariant @accepts(readings)
-
-      edit pivots = @pivots[band.first_row - @first_row..][..band.rows]
-      band.fold(edit pivots, edit readings, start, end, edit @rotations)
-    }
-
-    if @is_last() {
-      @residual_squares = add_squares(@residual_squares, readings.leads[start..end])
+  // If the stage and the batch were as the model has them, they still are.
+  claim every trip: Trip {
+    if trip.holds(old readings)
+        and (old self).follows(trip.stream, trip.first)
+        and trip.arrives(old readings, 0, readings.size, @first_row) {
+      @follows(trip.stream, trip.first + readings.size)
+        and trip.has_reached(readings, 0, readings.size, @end_row())
     }
   }
 
-  readings.note_started(row => @pivots.get(row - @first_row) is some(pivot) and pivot.has_started)
+  spec var done = 0
+  for start in 0..readings.size by max_block {
+    invariant done == min(start, readings.size)
+    invariant @accepts(readings) and differ_in_block(readings, old readings, 0, done)
+    invariant every trip: Trip {
+      if (old self).is_before_block(trip, old readings, 0, readings.size) {
+        @has_rows(trip.stream, trip.first + done)
+          and trip.has_reached(readings, 0, done, @end_row())
+      }
+    }
+
+    end = min(start + max_block, readings.size)
+    prove every trip: Trip {
+      if (old self).is_before_block(trip, old readings, 0, readings.size) {
+        @is_before_block(trip, readings, start, end)
+      }
+    } by {
+      others_keep_their_place(trip, readings, old readings, 0, start, start, end, @first_row)
+    }
+
+    spec before = readings
+    @fold_block(edit readings, start, end)
+    prove every trip: Trip {
+      if trip.has_reached(before, 0, start, @end_row()) {
+        trip.has_reached(readings, 0, start, @end_row())
+      }
+    } by {
+      others_keep_their_place(trip, readings, before, start, end, 0, start, @end_row())
+    }
+
+    spec done += end - start
+  }
+
+  @tell_started(edit readings)
   @readings = readings.count_after(@readings)
 }
 
+// Tells a batch which of this stage's rows have started.
+fn Stage.tell_started(self, edit readings: Batch) {
+  claim readings.watched.size == old readings.watched.size
+  claim every k, one in readings.watched { @has_told(one, old readings.watched[k]) }
+
+  for k in 0..readings.watched.size {
+    invariant readings.watched.size == old readings.watched.size
+    invariant every j in 0..k { @has_told(readings.watched[j], old readings.watched[j]) }
+    invariant every j in k..readings.watched.size {
+      identical(readings.watched[j], old readings.watched[j])
+    }
+
+    if @has_started(readings.watched[k].field) { readings.note_started(k) }
+  }
+}
+
+// Whether a row is one of this stage's, and has started.
+pub fn Stage.has_started(self, row: Size) -> Bool {
+  @pivots.get(row - @first_row) is some(pivot) and pivot.has_started
+}
+
+inline fn Stage.fold_block(edit self, edit readings: Batch, start: Size, end: Size) {
+  proved require @accepts(readings), start < end <= min(readings.size, start + max_block)
+
+  claim @pivots.size == old @pivots.size
+    and @accepts(readings)
+    and differ_in_block(readings, old readings, start, end)
+  claim every i, pivot in old @pivots {
+    if pivot.has_started { @pivots[i].has_started }
+  }
+
+  claim every trip: Trip {
+    if (old self).is_before_block(trip, old readings, start, end) {
+      @has_rows(trip.stream, trip.first + end)
+        and trip.has_reached(readings, start, end, @end_row())
+    }
+  }
+
+  if @first_row == 0 {
+    readings.begin(start, end)
+    prove every trip: Trip {
+      if (old self).is_before_block(trip, old readings, start, end) {
+        trip.has_reached(readings, start, end, 0)
+      }
+    } by {
+      if (old self).is_before_block(trip, old readings, start, end) {
+        begun_has_reached(trip, readings, start, end)
+      }
+    }
+  }
+
+  spec begun = readings
+  prove differ_in_block(begun, old readings, start, end)
+  for b, edit band in @bands {
+    spec row = start_of(@bands, b, @first_row + @pivots.size)
+
+    invariant are_bands_of(@bands, @layout, @first_row, @first_row + @pivots.size)
+    invariant has_values(@pivots, @first_row, readings)
+    invariant differ_only_in(readings, begun, start, end, 0, @layout.strips)
+    invariant every i, pivot in old @pivots {
+      if pivot.has_started { @pivots[i].has_started }
+    }
+
+    invariant every j in b..@bands.size { identical(@bands[j], old @bands[j]) }
+    invariant every i in row - @first_row..@pivots.size { identical(@pivots[i], old @pivots[i]) }
+    invariant every trip: Trip {
+      if (old self).is_before_block(trip, old readings, start, end) {
+        trip.has_reached(readings, start, end, row)
+          and (every j in 0..b { @bands[j].follows(@layout, trip.stream, trip.first + end) })
+          and every i in 0..row - @first_row {
+            is_pivot(@pivots[i], trip.stream, trip.first + end, @first_row + i)
+          }
+      }
+    }
+
+    edit pivots = @pivots[band.first_row - @first_row..][..band.rows]
+    prove every trip: Trip {
+      if (old self).is_before_block(trip, old readings, start, end) {
+        trip.is_before_band(readings, start, end, band, pivots)
+      }
+    }
+
+    band.fold(edit pivots, edit readings, start, end, edit @rotations)
+  }
+
+  if @is_last() {
+    @residual_squares = add_squares(@residual_squares, readings.leads[start..end])
+    prove every trip: Trip {
+      if (old self).is_before_block(trip, old readings, start, end) {
+        are_remainders(
+          Trip { ..trip, first: trip.first + start },
+          old @residual_squares,
+          readings.leads[start..end],
+        )
+      }
+    }
+  }
+}
+
 fn add_squares(start: F64, numbers: [F64]) -> F64 {
+  claim every trip: Trip {
+    if are_remainders(trip, start, numbers) {
+      identical(result, trip.stream.residual_squares(trip.first + numbers.size))
+    }
+  }
+
   var sum = start
-  for number in numbers { sum += number * number }
+  for t, number in numbers {
+    invariant every trip: Trip {
+      if are_remainders(trip, start, numbers) {
+        identical(sum, trip.stream.residual_squares(trip.first + t))
+      }
+    }
+
+    sum += number * number
+  }
+
   sum
 }
 

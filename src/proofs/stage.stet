@@ -456,3 +456,116 @@ proof fn far_differs(a: Batch, b: Batch, strip: Int, start: Int, end: Int) {
     }
   }
 }
+
+// Whether a batch's readings from `start` up to `end` are the stream's, as they were submitted.
+pub spec fn Trip.has_submitted(self, readings: Batch, start: Int, end: Int) -> Bool {
+  0 <= start and end <= readings.size and every t in start..end {
+    every column in 0..=readings.layout.field_count {
+      identical(readings.number(t, column), @stream.submitted(@first + t, column))
+    }
+  }
+}
+
+// Whether those readings are as a stage that begins at `row` should get them.
+pub spec fn Trip.arrives(self, readings: Batch, start: Int, end: Int, row: Int) -> Bool {
+  if row == 0 {
+    @has_submitted(readings, start, end)
+  } else {
+    @has_reached(readings, start, end, row)
+  }
+}
+
+proof fn begun_has_reached(trip: Trip, readings: Batch, start: Int, end: Int) {
+  require trip.first >= 0, trip.has_submitted(readings, start, end)
+
+  claim trip.has_leads(readings, start, end, 0)
+  claim trip.has_strips(readings, start, end, 0, 0, readings.layout.strips)
+
+  spec layout = readings.layout
+  prove every t in start..end { identical(readings.leads[t], readings.number(t, 0)) }
+  prove every s in 0..layout.strips {
+    every t in start..end {
+      every k in 0..layout.width(s) {
+        identical(readings.vector(s, t)[k], readings.number(t, layout.column(s, k)))
+      }
+    }
+  }
+}
+
+pub spec fn Stage.end_row(self) -> Int { @first_row + @pivots.size }
+
+// Whether a stage has the rows from `first_row` up to `end_row` of a fit that's that wide.
+pub spec fn Stage.owns(self, field_count: Int, first_row: Int, end_row: Int) -> Bool {
+  @layout.field_count == field_count and @first_row == first_row and @end_row() == end_row
+}
+
+// Whether a stage's rows are the model's after a stream's first `t` readings.
+pub spec fn Stage.follows(self, stream: Stream, t: Int) -> Bool {
+  @readings == t and @has_rows(stream, t)
+}
+
+spec fn Stage.has_rows(self, stream: Stream, t: Int) -> Bool {
+  are_pivots(@pivots, stream, t, @first_row)
+    and (every band in @bands { band.follows(@layout, stream, t) })
+    and (@end_row() < @layout.field_count
+      or identical(@residual_squares, stream.residual_squares(t)))
+}
+
+spec fn Stage.is_before_block(self, trip: Trip, readings: Batch, start: Int, end: Int) -> Bool {
+  trip.holds(readings)
+    and @has_rows(trip.stream, trip.first + start)
+    and trip.arrives(readings, start, end, @first_row)
+}
+
+// Whether the readings before `start`, and from `end` on, are the same in both batches.
+spec fn differ_in_block(a: Batch, b: Batch, start: Int, end: Int) -> Bool {
+  a.is_watching_as(b)
+    and a.size == b.size
+    and (every k in 0..a.watched.size { a.watched[k].has_started == b.watched[k].has_started })
+    and (every t in 0..a.size {
+      start <= t < end
+        or (identical(a.leads[t], b.leads[t]) and identical(a.cosines[t], b.cosines[t]))
+    })
+    and (every k in 0..a.watched.size {
+      every t in 0..a.size {
+        start <= t < end or identical(a.watched[k].values[t], b.watched[k].values[t])
+      }
+    })
+    and every s in 0..a.layout.strips {
+      every t in 0..a.size {
+        start <= t < end or identical(a.vector(s, t), b.vector(s, t))
+      }
+    }
+}
+
+proof fn others_keep_their_place(
+  trip: Trip,
+  a: Batch,
+  b: Batch,
+  start: Int,
+  end: Int,
+  from: Int,
+  to: Int,
+  row: Int,
+) {
+  require differ_in_block(a, b, start, end), to <= start or from >= end
+
+  claim if trip.has_reached(b, from, to, row) { trip.has_reached(a, from, to, row) }
+  claim if trip.has_submitted(b, from, to) { trip.has_submitted(a, from, to) }
+}
+
+// Whether some numbers are what's left of the measurements from the trip's first reading on, and
+// `sum` is of the squares of the earlier ones.
+spec fn are_remainders(trip: Trip, sum: F64, numbers: [F64]) -> Bool {
+  trip.first >= 0
+    and identical(sum, trip.stream.residual_squares(trip.first))
+    and every t, number in numbers { identical(number, trip.stream.remainder(trip.first + t)) }
+}
+
+// Whether a watched field has learned if its row has started here, and nothing else.
+spec fn Stage.has_told(self, one: Watched, before: Watched) -> Bool {
+  identical(one, Watched {
+    ..before,
+    has_started: before.has_started or @has_started(before.field),
+  })
+}
