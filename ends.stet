@@ -112,12 +112,18 @@ pub fn Intake.subset(edit self, id: Int, fields: [Int]) fails BadSubset | Stoppe
   claim @accepted() == (old self).accepted()
   claim before Conveyor.park(_, tray) { (old self).asks_on(tray, id, fields) }
 
-  token = Token.new(@plan.field_count, fields, @filling.count_after(@earlier)) catch why {
+  token = @subset_token(fields)
+  @send_request(Request { id, token })
+}
+
+fn Intake.subset_token(edit self, fields: [Int]) -> Token fails BadSubset | Stopped uses tasks {
+  claim identical(self, Intake { ..old self, refusals: @refusals })
+  claim if succeeds { result.asks_for(@plan.field_count, fields, @accepted()) }
+
+  Token.new(@plan.field_count, fields, @filling.count_after(@earlier)) catch why {
     @count_refusal()
     fail why
   }
-
-  @send_request(Request { id, token })
 }
 
 // The tray leaves at once, so that no later reading can get ahead of the request.

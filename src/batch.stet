@@ -94,6 +94,8 @@ pub fn Batch.clear(edit self) { @size = 0 }
 
 // Empties the batch for its next trip, and gives it room for `capacity` readings.
 pub fn Batch.reset(edit self, capacity: Size) {
+  claim @size == 0 and @ids.size == capacity and @layout == old @layout
+
   @clear()
   @watched.retain(one => not one.has_started)
   if capacity == @ids.size { return }

@@ -40,6 +40,8 @@ pub spec fn Fit.follows(self, stream: Stream, t: Int) -> Bool {
     and every i, row in @rows { row.follows(stream, t, i) }
 }
 
+pub spec fn Fit.field_count(self) -> Int { @rows.size }
+
 pub fn Fit.new(field_count: Size) -> Fit {
   claim every stream: Stream {
     if stream.field_count == field_count { result.follows(stream, 0) }
@@ -103,20 +105,45 @@ pub fn Fit.subset(self, fields: [Int]) -> Snapshot fails BadSubset {
 fn Fit.answer(self, take request: Token) -> Snapshot {
   proved require request.field_count == @rows.size
 
+  solve.solve(@shown_to(request))
+}
+
+// Shows every row to a token.
+internal fn Fit.shown_to(self, take request: Token) -> Token {
+  proved require request.field_count == @field_count()
+
+  claim identical(result.form(), old request.form())
+  claim every stream: Stream {
+    if @follows(stream, old request.readings) and old request.has_rows(stream, 0) {
+      result.is_complete(stream)
+    }
+  }
+
   for i, row in @rows {
-    measurement = row.entries[row.entries.size - 1]
-    request.collect_row(i, row.pivot, measurement, column => row.entry(i, column))
+    invariant identical(request.form(), old request.form())
+    invariant every stream: Stream {
+      if @follows(stream, request.readings) and old request.has_rows(stream, 0) {
+        request.has_rows(stream, i)
+      }
+    }
+
+    for k in 0..request.fields.size + 1 {
+      invariant identical(request.form(), old request.form())
+      invariant every stream: Stream {
+        if @follows(stream, request.readings) and old request.has_rows(stream, 0) {
+          identical(request.entries, request.form().filled(stream, i, k))
+        }
+      }
+
+      column = request.column(k)
+      if column >= i {
+        request.collect(k, i, if column == i { row.pivot } else { row.entries[column - i - 1] })
+      }
+    }
   }
 
   request.collect_residual(@residual_squares)
-  solve.solve(request)
-}
-
-// The entry that row `i` has in a column.
-fn Row.entry(self, i: Size, column: Size) -> F64 {
-  proved require i < column <= i + @entries.size
-
-  @entries[column - i - 1]
+  request
 }
 
 // Applies the Givens rotation that folds `lead` into the pivot, and returns its cosine.

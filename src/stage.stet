@@ -577,20 +577,69 @@ pub fn Stage.is_ready_for(self, request: Token) -> Bool {
 pub fn Stage.show(self, edit request: Token) {
   require @is_ready_for(request)
 
-  for band in @bands {
+  claim identical(request.form(), old request.form())
+  claim every stream: Stream {
+    if @follows(stream, request.readings) and old request.has_rows(stream, @first_row) {
+      request.has_rows(stream, @end_row())
+        and (@end_row() < request.field_count or request.is_complete(stream))
+    }
+  }
+
+  for b, band in @bands {
+    invariant identical(request.form(), old request.form())
+    invariant every stream: Stream {
+      if @follows(stream, request.readings) and old request.has_rows(stream, @first_row) {
+        request.has_rows(stream, start_of(@bands, b, @end_row()))
+      }
+    }
+
     for i in 0..band.rows {
-      row = band.first_row + i
-      pivot = @pivots[row - @first_row].value
-      measurement = band.entry(@layout, i, @layout.field_count)
-      request.collect_row(row, pivot, measurement, column => band.entry(@layout, i, column))
+      invariant identical(request.form(), old request.form())
+      invariant every stream: Stream {
+        if @follows(stream, request.readings) and old request.has_rows(stream, @first_row) {
+          request.has_rows(stream, band.first_row + i)
+        }
+      }
+
+      band.show_row(@layout, i, @pivots[band.first_row + i - @first_row].value, edit request)
     }
   }
 
   if @is_last() { request.collect_residual(@residual_squares) }
 }
 
+inline fn Band.show_row(self, layout: Layout, i: Size, pivot: F64, edit request: Token) {
+  proved require @fits(layout), i < @rows, request.field_count == layout.field_count
+
+  claim identical(request.form(), old request.form())
+  claim every stream: Stream {
+    if @is_next_for(old request, layout, stream, i, pivot) {
+      request.has_rows(stream, @first_row + i + 1)
+    }
+  }
+
+  row = @first_row + i
+  for k in 0..request.fields.size + 1 {
+    invariant identical(request.form(), old request.form())
+    invariant every stream: Stream {
+      if @is_next_for(old request, layout, stream, i, pivot) {
+        identical(request.entries, request.form().filled(stream, row, k))
+      }
+    }
+
+    column = request.column(k)
+    if column >= row {
+      request.collect(k, row, if column == row { pivot } else { @entry(layout, i, column) })
+    }
+  }
+}
+
 inline fn Band.entry(self, layout: Layout, i: Size, column: Size) -> F64 {
   proved require @fits(layout), i < @rows, @first_row + i < column <= layout.field_count
+
+  claim every stream: Stream, t: Int {
+    if @follows(layout, stream, t) { identical(result, stream.entry(t, @first_row + i, column)) }
+  }
 
   (strip, lane) = layout.place(column)
   @entries[strip - @strip][i][lane]

@@ -2,6 +2,8 @@
 // columns that it needs. Rotations don't change a least-squares problem, so those columns stand for
 // all the readings so far, whichever fields were chosen.
 
+import ./model { Stream }
+
 // Why a subset can't be fitted. Each case holds the field's index.
 pub type BadSubset = unknown_field(Int) | repeated_field(Int)
 
@@ -43,6 +45,9 @@ pub fn Token.new(field_count: Size, fields: [Int], readings: Int) -> Token fails
   }
 
   claim if succeeds { result.asks_for(field_count, fields, readings) }
+  claim every stream: Stream {
+    if succeeds { result.has_rows(stream, 0) }
+  }
 
   for i, field in fields {
     if not (0 <= field < field_count) { fail :unknown_field(field) }
@@ -58,6 +63,7 @@ pub spec fn Token.asks_for(self, field_count: Int, fields: [Int], readings: Int)
 
 pub fn Token.for_all(field_count: Size, readings: Int) -> Token {
   claim result.asks_for(field_count, range_list(0, field_count), readings)
+  claim every stream: Stream { result.has_rows(stream, 0) }
 
   Token.empty(field_count, List.filled_by(field_count, field => field), readings)
 }
@@ -65,6 +71,7 @@ pub fn Token.for_all(field_count: Size, readings: Int) -> Token {
 fn Token.empty(field_count: Size, take fields: List<Int>, readings: Int) -> Token {
   proved require every field in fields { 0 <= field < field_count }
   claim result.asks_for(field_count, old fields, readings)
+  claim identical(result.entries, zeros(result.entries.size))
 
   var starts = List<Size>.filled(fields.size + 1, 0), tallest: Size = 0
   for k, field in fields {
@@ -87,23 +94,60 @@ fn add_column(start: Size, column_height: Size) -> Size {
   Size.of(start + column_height) else panic("a snapshot can't be that large")
 }
 
-// `entry` gives the row's entry in a column to the right of the pivot.
-pub inline fn Token.collect_row(
-  edit self,
-  row: Size,
-  pivot: F64,
-  measurement: F64,
-  entry: fn(Size) -> F64,
-) {
-  require row < @field_count
+// The matrix's column that goes in the token's column `k`. The measurement's comes last.
+pub fn Token.column(self, k: Size) -> Size {
+  proved require k <= @fields.size
 
-  for k, field in @fields {
-    if field >= row {
-      @entries[@starts[k] + row] = if field == row { pivot } else { entry(field) }
-    }
-  }
+  if k < @fields.size { @fields[k] } else { @field_count }
+}
 
-  @entries[@starts[@fields.size] + row] = measurement
+// Keeps a row's entry for column `k`, which is on or to the right of the diagonal.
+pub inline fn Token.collect(edit self, k: Size, row: Size, entry: F64) {
+  proved require k <= @fields.size, row < @field_count, row <= @column(k)
+
+  @entries[@starts[k] + row] = entry
 }
 
 pub fn Token.collect_residual(edit self, squares: F64) { @residual_squares = squares }
+
+// All that a token has before it's shown any rows.
+pub spec data Form { field_count: Int, fields: [Int], readings: Int, starts: [Int], size: Int }
+
+pub spec fn Token.form(self) -> Form {
+  Form {
+    field_count: @field_count,
+    fields: @fields,
+    readings: @readings,
+    starts: @starts,
+    size: @entries.size,
+  }
+}
+
+// The entries once the model's rows before `row` have been collected, and `k` columns of that one.
+pub spec fn Form.filled(self, stream: Stream, row: Int, k: Int) -> [F64] {
+  decreases (row, k)
+
+  if row < 0 or (row == 0 and k <= 0) { return zeros(@size) }
+  if k <= 0 { return @filled(stream, row - 1, @fields.size + 1) }
+
+  before = @filled(stream, row, k - 1)
+  column = @fields.get(k - 1) else @field_count
+  at = (@starts.get(k - 1) else 0) + row
+  if column < row or not (0 <= at < before.size) { return before }
+  before.with_item_at(
+    at,
+    if column == row { stream.pivot(@readings, row) } else { stream.entry(@readings, row, column) },
+  )
+}
+
+spec fn zeros(size: Int) -> [F64] { range_list(0, max(size, 0)).map(_ => 0.0) }
+
+pub spec fn Token.has_rows(self, stream: Stream, rows: Int) -> Bool {
+  identical(@entries, @form().filled(stream, rows, 0))
+}
+
+// Whether it has the whole of the model's matrix, after just the readings that came before it.
+pub spec fn Token.is_complete(self, stream: Stream) -> Bool {
+  @has_rows(stream, @field_count)
+    and identical(@residual_squares, stream.residual_squares(@readings))
+}

@@ -569,3 +569,17 @@ spec fn Stage.has_told(self, one: Watched, before: Watched) -> Bool {
     has_started: before.has_started or @has_started(before.field),
   })
 }
+
+// Whether a band's row `i` is the model's, and is the next that a token needs.
+spec fn Band.is_next_for(
+  self,
+  request: Token,
+  layout: Layout,
+  stream: Stream,
+  i: Int,
+  pivot: F64,
+) -> Bool {
+  @follows(layout, stream, request.readings)
+    and identical(pivot, stream.pivot(request.readings, @first_row + i))
+    and request.has_rows(stream, @first_row + i)
+}
