@@ -21,8 +21,12 @@ import ./src/reading
 import ./src/sequential
 import ./src/solve
 import ./src/stage { Stage }
-import ./src/token { Token }
+import ./src/token
 import ./src/model
+
+pub type Form = token.Form
+
+pub type Token = token.Token
 
 pub type Stream = model.Stream
 

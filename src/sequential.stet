@@ -33,14 +33,14 @@ pub type Fit { rows: List<Row>, readings: Int = 0, residual_squares: F64 = 0.0 }
   claim every i, row in @rows { row.entries.size == @rows.size - i }
 
 // Whether this is the fit to a stream's first `t` readings.
-pub spec fn Fit.follows(self, stream: Stream, t: Int) -> Bool {
+internal spec fn Fit.follows(self, stream: Stream, t: Int) -> Bool {
   @rows.size == stream.field_count
     and 0 <= @readings == t
     and identical(@residual_squares, stream.residual_squares(t))
     and every i, row in @rows { row.follows(stream, t, i) }
 }
 
-pub spec fn Fit.field_count(self) -> Int { @rows.size }
+internal spec fn Fit.field_count(self) -> Int { @rows.size }
 
 pub fn Fit.new(field_count: Size) -> Fit {
   claim every stream: Stream {

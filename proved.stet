@@ -1,0 +1,3 @@
+// The rules that span many calls are proved in these modules, which the package itself doesn't use.
+
+import ./src/agreement as _
