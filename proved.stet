@@ -1,3 +1,4 @@
 // The rules that span many calls are proved in these modules, which the package itself doesn't use.
 
-import ./src/agreement as _
+import ./src/agreement
+import ./src/watching

@@ -75,7 +75,7 @@ pub fn compare(plan: Plan, readings: List<List<F64>>, loads: [Load]) -> Comparis
 }
 
 // Makes the stages as `work` does.
-fn new_stages(plan: Plan) -> List<Stage> {
+pub fn new_stages(plan: Plan) -> List<Stage> {
   claim are_stages_of(result, plan)
   claim every stream: Stream { all_follow(result, stream, 0) }
 
@@ -176,7 +176,7 @@ fn add_to_fit(edit fit: Fit, readings: [List<F64>]) -> List<PredictionError?> {
   errors
 }
 
-spec fn are_stages_of(stages: [Stage], plan: Plan) -> Bool {
+pub spec fn are_stages_of(stages: [Stage], plan: Plan) -> Bool {
   stages.size == plan.stage_count() and every i, stage in stages {
     stage.owns(plan.field_count, plan.row_bounds()[i], plan.row_bounds()[i + 1])
   }

@@ -84,6 +84,9 @@ pub spec fn Batch.is_watching_as(self, other: Batch) -> Bool {
 pub fn Batch.new(field_count: Size) -> Batch {
   require field_count >= 1
 
+  claim result.layout.field_count == field_count
+  claim every field in 0..field_count { result.keeps_watching(field) }
+
   Batch {
     layout: Layout.new(field_count),
     watched: List.filled_by(field_count, field => Watched { field }),
@@ -95,6 +98,9 @@ pub fn Batch.clear(edit self) { @size = 0 }
 // Empties the batch for its next trip, and gives it room for `capacity` readings.
 pub fn Batch.reset(edit self, capacity: Size) {
   claim @size == 0 and @ids.size == capacity and @layout == old @layout
+  claim every field: Int {
+    if (old self).keeps_watching(field) { @keeps_watching(field) }
+  }
 
   @clear()
   @watched.retain(one => not one.has_started)
@@ -329,6 +335,11 @@ pub fn Batch.submitted(self, field: Size) -> [F64] {
 
 pub spec fn Batch.watches(self, field: Int) -> Bool {
   any one in @watched { one.field == field }
+}
+
+// Whether it will still watch a field on its next trip.
+pub spec fn Batch.keeps_watching(self, field: Int) -> Bool {
+  any one in @watched { one.field == field and not one.has_started }
 }
 
 pub fn Batch.is_watching(self, field: Int) -> Bool {

@@ -97,6 +97,15 @@ pub fn Stage.fold(edit self, edit readings: Batch) {
   claim @owns(old @layout.field_count, old @first_row, (old self).end_row())
   claim readings.is_watching_as(old readings) and readings.size == old readings.size
 
+  // A row stays started, and a batch only stops watching the fields of those that have.
+  claim every row: Size {
+    if (old self).has_started(row) { @has_started(row) }
+  }
+
+  claim every row: Size {
+    if old readings.keeps_watching(row) { readings.keeps_watching(row) or @has_started(row) }
+  }
+
   // If the stage and the batch were as the model has them, they still are.
   claim every trip: Trip {
     if trip.holds(old readings)
@@ -110,6 +119,10 @@ pub fn Stage.fold(edit self, edit readings: Batch) {
   spec var done = 0
   for start in 0..readings.size by max_block {
     invariant done == min(start, readings.size)
+    invariant every i, pivot in old @pivots {
+      if pivot.has_started { @pivots[i].has_started }
+    }
+
     invariant @accepts(readings) and differ_in_block(readings, old readings, 0, done)
     invariant every trip: Trip {
       if (old self).is_before_block(trip, old readings, 0, readings.size) {
