@@ -66,9 +66,7 @@ pub fn run<A: Owned, B: Owned, E>(
     () => {
       var intake = Intake { plan }
       answer = feed(edit intake)
-      intake.flush()
-      send_parked()
-      Conveyor.close(to_stage(0))
+      intake.finish()
       answer
     },
     () => {
@@ -99,6 +97,34 @@ pub fn work(thread: Int) fails Stopped uses tasks, Conveyor {
       and tray.is_for_same(got)
   }
 
+  // On its way, it's folded once into this thread's rows, which are then shown to its request.
+  claim before Stage.new(field_count, first_row, end_row) {
+    last Conveyor.get_plan returned given
+      and 1 <= thread <= given.stage_count()
+      and field_count == given.field_count
+      and first_row == given.row_bounds()[thread - 1]
+      and end_row == given.row_bounds()[thread]
+  }
+
+  claim before Stage.fold(_, readings) {
+    last receive returned some(got) and identical(readings, got.readings)
+  }
+
+  claim before Stage.show(_, token) {
+    Stage.fold.calls.size == receive.calls.size
+      and last receive returned some(got)
+      and got.request is some(request)
+      and identical(token, request.token)
+  }
+
+  claim before Conveyor.send(_, tray) {
+    Stage.fold.calls.size == receive.calls.size
+      and (last Stage.fold(_, folded) returned _ and identical(tray.readings, folded))
+      and if tray.request is some(request) {
+        last Stage.show(_, shown) returned _ and identical(request.token, shown)
+      }
+  }
+
   claim before Conveyor.close(belt) { belt == thread + 1 and last receive returned none }
   claim before Conveyor.count_finished_stage(_) { Conveyor.close called }
 
@@ -113,7 +139,7 @@ pub fn work(thread: Int) fails Stopped uses tasks, Conveyor {
   var stage = Stage.new(plan.field_count, bounds[index], bounds[index + 1])
   onward = if thread == plan.stage_count() { to_results(plan) } else { to_stage(index + 1) }
   loop {
-    invariant Conveyor.send.calls.size == receive.calls.size
+    invariant Conveyor.send.calls.size == receive.calls.size == Stage.fold.calls.size
 
     var tray = receive(to_stage(index)) else break
     if not stage.can_fold(tray.readings) {

@@ -150,6 +150,19 @@ pub fn Intake.flush(edit self) uses tasks, Conveyor {
   if not let_results_be_read() { send_parked() }
 }
 
+fn Intake.finish(edit self) uses tasks, Conveyor {
+  // Nothing is left at the intake, or parked, when the first stage is told that it has had it all.
+  claim before Conveyor.close(belt) {
+    belt == to_stage(0)
+      and after Intake.flush(_) returned _ { send_parked returned _ }
+      and Intake.flush returned _
+  }
+
+  @flush()
+  send_parked()
+  Conveyor.close(to_stage(0))
+}
+
 inline fn unload(edit filling: Batch, take request: Request? = none) -> Tray {
   Tray { readings: replace(edit filling, Batch.placeholder()), request }
 }
@@ -183,6 +196,10 @@ fn let_results_be_read() -> Bool uses tasks { tasks.yield_now() }
 
 fn Intake.wait_for_tray(edit self) fails Stopped uses tasks, Conveyor {
   proved require @filling.is_placeholder()
+
+  // It keeps the one tray that it takes.
+  claim receive.calls.size == 1
+  claim if succeeds { not @filling.is_placeholder() } else { receive failed _ }
 
   var tray = receive(to_intake) else panic("the belt back to the intake is never closed")
   tray.readings.reset(@plan.batch_capacity(@earlier))
