@@ -14,6 +14,7 @@ must only panic explicitly
 
 part belts, ends
 
+import hint
 import tasks
 import ./src/batch { Batch }
 import ./src/plan as planning

@@ -175,7 +175,7 @@ fn Intake.send(edit self, take tray: Tray) uses tasks, Conveyor {
   _ = let_results_be_read()
 }
 
-fn Intake.hand_over(edit self, take tray: Tray) uses tasks, Conveyor {
+inline fn Intake.hand_over(edit self, take tray: Tray) uses tasks, Conveyor {
   proved require @filling.is_placeholder(), not tray.readings.is_placeholder()
 
   // A tray that the belt gives up is sent, and one that it has only emptied is kept.
@@ -206,7 +206,7 @@ fn Intake.wait_for_tray(edit self) fails Stopped uses tasks, Conveyor {
   @load(tray.readings)
 }
 
-fn Intake.load(edit self, take readings: Batch) {
+inline fn Intake.load(edit self, take readings: Batch) {
   // A batch that was dropped here would never come back, and a parked tray could wait forever.
   proved require @filling.is_placeholder()
 
@@ -286,7 +286,7 @@ pub inline fn Results.next(edit self) -> Event? fails Stopped uses tasks, Convey
 }
 
 inline fn Results.next_reading(edit self) -> Event {
-  require @delivered < @emptying.readings.size
+  proved require @delivered < @emptying.readings.size
 
   id = @emptying.readings.ids[@delivered]
   error = @emptying.readings.error(@delivered)
@@ -303,6 +303,8 @@ fn Results.next_after_readings(edit self) -> Event? fails Stopped uses tasks, Co
     succeeds and @has_given(result, old @emptying, old @delivered)
   }
 
+  // Inlining this too would crowd the caller's loop.
+  hint.no_inline()
   loop {
     invariant @delivered == @emptying.readings.size
     invariant if receive never called {
