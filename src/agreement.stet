@@ -2,7 +2,7 @@
 // batches, stages and `Fit`, with no threads.
 
 import ./batch { Batch }
-import ./model { Stream, is_left_alone }
+import ./model { Stream }
 import ./plan { Plan }
 import ./reading { PredictionError }
 import ./sequential { Fit }
@@ -30,7 +30,6 @@ pub fn compare(plan: Plan, readings: List<List<F64>>, loads: [Load]) -> Comparis
   var batches = List.filled(plan.tray_count(), Batch.new(plan.field_count))
   var found = Comparison {}, sent: Size = 0
   for load in loads {
-    invariant are_stages_of(stages, plan) and fit.field_count() == plan.field_count
     invariant every one in batches { one.layout.field_count == plan.field_count }
     invariant if stream.stays_finite() {
       identical(found.chain, found.fit)
@@ -49,16 +48,10 @@ pub fn compare(plan: Plan, readings: List<List<F64>>, loads: [Load]) -> Comparis
       all_follow(stages, stream, sent + load.count)
         and request.is_complete(stream)
         and has_errors(batch, Trip { stream, first: sent })
-    } by {
-      prove if stream.stays_finite() { Trip { stream, first: sent }.holds(batch) }
     }
 
     chain_errors = errors_of(batch)
     fit_errors = add_to_fit(edit fit, some_readings)
-    prove if stream.stays_finite() {
-      are_errors(chain_errors, Trip { stream, first: sent })
-        and are_errors(fit_errors, Trip { stream, first: sent })
-    }
 
     prove if stream.stays_finite() {
       identical(chain_errors, fit_errors) and identical(request, fit.shown_to(blank))
@@ -94,11 +87,6 @@ fn fill(edit batch: Batch, room: Size, readings: [List<F64>]) {
   batch.reset(room)
   for t, numbers in readings {
     invariant batch.layout == old batch.layout and batch.size == t
-    invariant every trip: Trip {
-      if trip.stream.field_count == batch.layout.field_count and are_next(readings, trip) {
-        trip.has_submitted(batch, 0, t)
-      }
-    }
 
     last = numbers.size - 1
     if batch.add(t, numbers[..last], numbers[last]) is some(why) { panic("{why}") }
@@ -122,11 +110,6 @@ fn take_down(plan: Plan, edit stages: [Stage], edit batch: Batch, edit request: 
   }
 
   for i, edit stage in stages {
-    invariant are_stages_of(stages, plan)
-      and batch.layout == old batch.layout
-      and batch.size == old batch.size
-    invariant identical(request.form(), old request.form())
-    invariant every j in i..stages.size { identical(stages[j], old stages[j]) }
     invariant every trip: Trip {
       if sets_out(trip, old stages, old batch, old request) {
         (every j in 0..i { stages[j].follows(trip.stream, request.readings) })
@@ -161,14 +144,7 @@ fn add_to_fit(edit fit: Fit, readings: [List<F64>]) -> List<PredictionError?> {
   }
 
   var errors = List<PredictionError?>()
-  for t, numbers in readings {
-    invariant errors.size == t and fit.field_count() == old fit.field_count()
-    invariant every trip: Trip {
-      if old fit.follows(trip.stream, trip.first) and are_next(readings, trip) {
-        fit.follows(trip.stream, trip.first + t) and are_errors(errors, trip)
-      }
-    }
-
+  for numbers in readings {
     last = numbers.size - 1
     errors.push(fit.add(numbers[..last], numbers[last]))
   }
@@ -226,15 +202,4 @@ spec fn are_errors(errors: [PredictionError?], trip: Trip) -> Bool {
 pub proof fn some_stream_stays_finite() {
   spec stream = Stream { field_count: 2, readings: [[0.0, 3.0, 5.0]] }
   claim stream.stays_finite()
-
-  prove identical(stream.submitted(0, 0), 0.0)
-    and identical(stream.submitted(0, 1), 3.0)
-    and identical(stream.submitted(0, 2), 5.0)
-  prove identical(stream.left(0, 0, 0), 0.0) and identical(stream.field_squares(1, 0), 0.0)
-  prove not stream.has_started(1, 0)
-  prove identical(stream.left(0, 0, 1), 3.0)
-    and identical(stream.left(0, 0, 2), 5.0)
-    and identical(stream.left(0, 1, 2), 5.0)
-  prove is_left_alone(3.0) and is_left_alone(5.0)
-  unfold stream.stays_finite()
 }

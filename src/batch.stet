@@ -262,23 +262,12 @@ pub fn Batch.append(edit self, later: Batch) {
   @ids[@size..][..count].copy_from(later.ids[..count])
   @leads[@size..][..count].copy_from(later.leads[..count])
   for strip in 0..@layout.strips {
-    invariant every s in 0..@layout.strips {
-      every t in 0..@size { identical(@vector(s, t), (old self).vector(s, t)) }
-    }
-
     invariant every s in 0..strip {
       every t in 0..count { identical(@vector(s, @size + t), later.vector(s, t)) }
     }
 
     at = strip * @stride() + @size
     @rest[at..][..count].copy_from(later.rest[strip * later.stride()..][..count])
-  }
-
-  prove every t in 0..count { identical(@leads[@size + t], later.leads[t]) }
-  prove every t in 0..count {
-    every column in 1..=@layout.field_count {
-      identical(@number(@size + t, column), later.number(t, column))
-    }
   }
 
   @size += count
@@ -309,10 +298,7 @@ pub fn Batch.begin(edit self, start: Size, end: Size) {
 
   @cosines[start..end].fill(1.0)
   stride = @stride()
-  for k, edit one in @watched {
-    invariant every j in 0..k { @has_begun(@watched[j], old @watched[j], start, end) }
-    invariant every j in k..@watched.size { identical(@watched[j], old @watched[j]) }
-
+  for edit one in @watched {
     edit values = one.values[start..end]
     if one.field == 0 {
       values.copy_from(@leads[start..end])
@@ -320,7 +306,6 @@ pub fn Batch.begin(edit self, start: Size, end: Size) {
       (strip, lane) = @layout.place(one.field)
       numbers = @rest[strip * stride + start..][..values.size]
       for t, edit value in values { value = numbers[t][lane] }
-      prove every t in start..end { identical(values[t - start], @vector(strip, t)[lane]) }
     }
   }
 }

@@ -96,11 +96,12 @@ pub proof fn strip_rotates(at: Corner, t: Int, i: Int, strip: Int) {
 
   claim at.rotates(t, i, strip)
 
+  // This is where it matters that nothing overflows, since the row may not have started.
   spec (cosine, sine) = (at.cosine(t, i), at.sine(t, i))
   spec (entries, numbers) = (at.entries(t, i, strip), at.left(t, i, strip))
   prove every k in 0..lanes {
-    identical(at.entries(t + 1, i, strip)[k], kept_lanes(cosine, sine, entries, numbers)[k])
-      and identical(at.left(t, i + 1, strip)[k], passed_lanes(cosine, sine, entries, numbers)[k])
+    identical(at.entries(t + 1, i, strip)[k], kept(cosine, sine, entries[k], numbers[k]))
+      and identical(at.left(t, i + 1, strip)[k], passed_on(cosine, sine, entries[k], numbers[k]))
   } by {
     always_rotates(at.stream, at.reading + t, at.row + i, at.column + strip * lanes + k)
   }
@@ -108,11 +109,6 @@ pub proof fn strip_rotates(at: Corner, t: Int, i: Int, strip: Int) {
 
 pub spec fn Corner.from_strip(self, strip: Int) -> Corner {
   Corner { ..self, column: @column + strip * lanes }
-}
-
-pub proof fn from_strip_agrees(at: Corner, from: Int, t: Int, i: Int, strip: Int) {
-  claim identical(at.from_strip(from).entries(t, i, strip), at.entries(t, i, from + strip))
-  claim identical(at.from_strip(from).left(t, i, strip), at.left(t, i, from + strip))
 }
 
 // What the first row does with reading `t`, once it has started.
@@ -144,21 +140,4 @@ pub proof fn started_row_rotates(at: Corner, t: Int, lane: Int, entries: Lanes, 
   require at.agrees(lane, entries, at.entries(t, 0, 0)), at.agrees(lane, numbers, at.left(t, 0, 0))
 
   claim at.folds(t, lane, entries, numbers)
-}
-
-// Until it starts, the first row stays as it was, and changes no reading.
-pub proof fn unstarted_row_waits(at: Corner, t: Int) {
-  require at.reading >= 0, at.row >= 0, t >= 0, not at.has_started(t + 1)
-
-  claim not at.has_started(t)
-  claim identical(at.cosine(t, 0), 1.0) and identical(at.sine(t, 0), 0.0)
-  claim identical(at.cosines(t, 1), at.cosines(t, 0))
-  claim identical(at.left(t, 1, 0), at.left(t, 0, 0))
-}
-
-pub proof fn unstarted_row_is_zero(at: Corner, t: Int) {
-  require not at.has_started(t)
-
-  claim identical(at.squares(t), 0.0) and identical(at.lost(t), 0.0) and identical(at.pivot(t), 0.0)
-  claim identical(at.entries(t, 0, 0), [0.0; lanes])
 }

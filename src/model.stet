@@ -165,8 +165,6 @@ pub proof fn always_rotates(stream: Stream, t: Int, row: Int, column: Int) {
   spec (entry, number) = (stream.entry(t, row, column), stream.left(t, row, column))
   claim identical(stream.entry(t + 1, row, column), kept(cosine, sine, entry, number))
   claim identical(stream.left(t, row + 1, column), passed_on(cosine, sine, entry, number))
-
-  unfold stream.stays_finite()
 }
 
 pub proof fn stays_started(stream: Stream, t: Int, later: Int, row: Int) {
@@ -186,15 +184,6 @@ pub proof fn zero_is_rounding(stream: Stream, t: Int, row: Int) {
 
   if t > 0 {
     zero_is_rounding(stream, t - 1, row)
-    prove stream.submitted(t - 1, row).is_finite() by { unfold stream.stays_finite() }
+    prove stream.submitted(t - 1, row).is_finite()
   }
-}
-
-// Rows that haven't started change no reading.
-pub proof fn passes_unstarted(stream: Stream, t: Int, row: Int, later: Int, column: Int) {
-  require t >= 0, 0 <= row <= later, every r in row..later { not stream.has_started(t + 1, r) }
-
-  claim identical(stream.left(t, later, column), stream.left(t, row, column))
-
-  if later > row { passes_unstarted(stream, t, row, later - 1, column) }
 }

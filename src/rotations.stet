@@ -8,8 +8,7 @@ part proofs/rotations
 import cpu/simd512
 import ./columns { Lane, Lanes, lanes, load, store }
 import ./corner {
-  Corner, from_strip_agrees, kept_lanes, passed_lanes, started_row_rotates, started_row_takes,
-  strip_rotates, unstarted_row_is_zero, unstarted_row_waits,
+  Corner, kept_lanes, passed_lanes, started_row_rotates, started_row_takes, strip_rotates,
 }
 
 // The most readings that are taken through one row before the next. They stay in the first cache.
@@ -112,25 +111,12 @@ pub simd fn Rotations.find(
           and identical(at.sine(t, 0), 0.0)
           and identical(at.cosines(t, 1), at.cosines(t, 0))
           and identical(at.left(t, 1, 0), at.left(t, 0, 0))
-      } by {
-        unstarted_row_waits(at, t)
       }
-
-      prove not at.has_started(0 + 1) and not at.has_started(start - 1 + 1)
-      unstarted_row_waits(at, 0)
-      unstarted_row_is_zero(at, 0)
-      unstarted_row_is_zero(at, start)
     }
   }
 
   var row = entries
-  spec early = strip
   for t in done..strip.size {
-    invariant every u in 0..done { identical(strip[u], early[u]) }
-    invariant every u in t..strip.size {
-      identical(strip[u], given.rest[u]) and identical(products[u], given.products[u])
-    }
-
     invariant every at: Corner {
       if given.is_before(at, start) {
         @follow(at, 0, t)
@@ -217,6 +203,8 @@ inline fn Rotations.find_in_groups(
   }
 
   for pass in 0..groups + 6 {
+    // These count the readings that have been through each step. The invariants say what each step
+    // has left for the next.
     spec squared = through(0, pass, groups)
     spec summed = through(1, pass, groups)
     spec totaled = through(2, pass, groups)
@@ -463,13 +451,7 @@ inline fn apply_rows<rows>(
   spec var done = 0
   for strip in 0..entries.size by 4 {
     invariant done == min(strip, entries.size)
-    invariant differ_in(rest, old rest, done, stride, count)
     invariant every s in done..entries.size { identical(entries[s], old entries[s]) }
-    invariant every at: Corner {
-      if is_before(at, rotations, count, old entries, old rest, stride, entries.size) {
-        is_after(at, rows, count, entries, rest, stride, done)
-      }
-    }
 
     spec (entries_before, rest_before) = (entries, rest)
     spec width = min(4, entries.size - strip)
@@ -482,7 +464,6 @@ inline fn apply_rows<rows>(
     } by {
       if is_before(at, rotations, count, old entries, old rest, stride, entries.size) {
         others_stay(rest_before, old rest, 0, strip, stride, count)
-        others_stay(rest, rest_before, strip, strip + width, stride, count)
         before_from(at, rotations, count, entries_before, rest_before, stride, strip, width)
         after_from(at, rows, count, entries, rest, stride, strip, width)
       }
@@ -549,21 +530,9 @@ inline fn apply_tile<rows, width>(
     }
 
     var left = load_strips<width>(rest, stride, t)
-    prove every s in 0..width { identical(left[s], vector_at(old rest, stride, s, t)) }
-    prove every at: Corner {
-      if is_before(at, rotations, count, old entries, old rest, stride, width) {
-        reaches_tile<rows, width>(at, rotations, t, tile, left)
-      }
-    }
 
     rotate_tile<rows, width>(rotations, t, edit tile, edit left)
-    spec before = rest
     store_strips<width>(edit rest, stride, t, left)
-    prove every s in 0..width {
-      every u in 0..t {
-        identical(vector_at(rest, stride, s, u), vector_at(before, stride, s, u))
-      }
-    }
   }
 
   store_tile<rows, width>(edit entries, tile)
@@ -585,7 +554,6 @@ inline fn rotate_tile<rows, width>(
   }
 
   for row in 0..rows {
-    invariant every i in row..rows { identical(tile[i], old tile[i]) }
     invariant every at: Corner {
       if reaches_tile<rows, width>(at, rotations, t, old tile, old left) {
         every s in 0..width {

@@ -120,15 +120,7 @@ internal fn Fit.shown_to(self, take request: Token) -> Token {
   }
 
   for i, row in @rows {
-    invariant identical(request.form(), old request.form())
-    invariant every stream: Stream {
-      if @follows(stream, request.readings) and old request.has_rows(stream, 0) {
-        request.has_rows(stream, i)
-      }
-    }
-
     for k in 0..request.fields.size + 1 {
-      invariant identical(request.form(), old request.form())
       invariant every stream: Stream {
         if @follows(stream, request.readings) and old request.has_rows(stream, 0) {
           identical(request.entries, request.form().filled(stream, i, k))
@@ -172,15 +164,6 @@ fn Row.rotate(edit self, lead: F64, edit rest: [F64]) -> F64 {
   @pivot = pivot
 
   for k, edit entry in @entries {
-    invariant every j in 0..k {
-      identical(@entries[j], kept(cosine, sine, old @entries[j], old rest[j]))
-        and identical(rest[j], passed_on(cosine, sine, old @entries[j], old rest[j]))
-    }
-
-    invariant every j in k..rest.size {
-      identical(@entries[j], old @entries[j]) and identical(rest[j], old rest[j])
-    }
-
     (entry, rest[k]) =
       (cosine.mul_add(entry, sine * rest[k]), (-sine).mul_add(entry, cosine * rest[k]))
   }

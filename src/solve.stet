@@ -60,10 +60,6 @@ pub simd fn solve(take token: Token) -> Snapshot {
   var kept = List<Independent>()
   kept.reserve(token.fields.size)
   for position in 0..token.fields.size {
-    invariant is_triangle(kept, token.entries.size)
-    invariant every column in kept { 0 <= column.position < position }
-    invariant kept.size <= if position == 0 { 0 } else { height(token.starts, position - 1) }
-
     (start, end) = (token.starts[position], token.starts[position + 1])
     length = sum_of_squares(token.entries[start..end]).sqrt()
     if length < min_length { continue }

@@ -10,12 +10,9 @@ part proofs/stage
 import ./batch { Batch, Watched }
 import ./columns { Lane, Lanes, Layout, lanes }
 import ./corner { Corner }
-import ./model { Stream, passes_unstarted, zero_is_rounding }
+import ./model { Stream, zero_is_rounding }
 import ./reading
-import ./rotations {
-  Pivot, Rotations, Work, differ_in, is_after, is_before, max_block, max_rows, others_stay,
-  vector_at,
-}
+import ./rotations { Pivot, Rotations, Work, is_after, is_before, max_block, max_rows, vector_at }
 import ./token { Token }
 
 // A few neighboring rows whose entries begin in the same strip.
@@ -52,7 +49,6 @@ pub fn Stage.new(field_count: Size, first_row: Size, end_row: Size) -> Stage {
   layout = Layout.new(field_count)
   var bands = List<Band>()
   for row in first_row..end_row {
-    invariant are_bands_of(bands, layout, first_row, row)
     invariant every band in bands {
       every strip in band.entries { identical(strip, [[0.0; lanes]; max_rows]) }
     }
@@ -119,10 +115,6 @@ pub fn Stage.fold(edit self, edit readings: Batch) {
   spec var done = 0
   for start in 0..readings.size by max_block {
     invariant done == min(start, readings.size)
-    invariant every i, pivot in old @pivots {
-      if pivot.has_started { @pivots[i].has_started }
-    }
-
     invariant @accepts(readings) and differ_in_block(readings, old readings, 0, done)
     invariant every trip: Trip {
       if (old self).is_before_block(trip, old readings, 0, readings.size) {
@@ -136,8 +128,6 @@ pub fn Stage.fold(edit self, edit readings: Batch) {
       if (old self).is_before_block(trip, old readings, 0, readings.size) {
         @is_before_block(trip, readings, start, end)
       }
-    } by {
-      others_keep_their_place(trip, readings, old readings, 0, start, start, end, @first_row)
     }
 
     spec before = readings
@@ -146,8 +136,6 @@ pub fn Stage.fold(edit self, edit readings: Batch) {
       if trip.has_reached(before, 0, start, @end_row()) {
         trip.has_reached(readings, 0, start, @end_row())
       }
-    } by {
-      others_keep_their_place(trip, readings, before, start, end, 0, start, @end_row())
     }
 
     spec done += end - start
@@ -163,8 +151,6 @@ fn Stage.tell_started(self, edit readings: Batch) {
   claim every k, one in readings.watched { @has_told(one, old readings.watched[k]) }
 
   for k in 0..readings.watched.size {
-    invariant readings.watched.size == old readings.watched.size
-    invariant every j in 0..k { @has_told(readings.watched[j], old readings.watched[j]) }
     invariant every j in k..readings.watched.size {
       identical(readings.watched[j], old readings.watched[j])
     }
@@ -201,26 +187,12 @@ inline fn Stage.fold_block(edit self, edit readings: Batch, start: Size, end: Si
       if (old self).is_before_block(trip, old readings, start, end) {
         trip.has_reached(readings, start, end, 0)
       }
-    } by {
-      if (old self).is_before_block(trip, old readings, start, end) {
-        begun_has_reached(trip, readings, start, end)
-      }
     }
   }
 
-  spec begun = readings
-  prove differ_in_block(begun, old readings, start, end)
   for b, edit band in @bands {
     spec row = start_of(@bands, b, @first_row + @pivots.size)
 
-    invariant are_bands_of(@bands, @layout, @first_row, @first_row + @pivots.size)
-    invariant has_values(@pivots, @first_row, readings)
-    invariant differ_only_in(readings, begun, start, end, 0, @layout.strips)
-    invariant every i, pivot in old @pivots {
-      if pivot.has_started { @pivots[i].has_started }
-    }
-
-    invariant every j in b..@bands.size { identical(@bands[j], old @bands[j]) }
     invariant every i in row - @first_row..@pivots.size { identical(@pivots[i], old @pivots[i]) }
     invariant every trip: Trip {
       if (old self).is_before_block(trip, old readings, start, end) {
@@ -233,26 +205,11 @@ inline fn Stage.fold_block(edit self, edit readings: Batch, start: Size, end: Si
     }
 
     edit pivots = @pivots[band.first_row - @first_row..][..band.rows]
-    prove every trip: Trip {
-      if (old self).is_before_block(trip, old readings, start, end) {
-        trip.is_before_band(readings, start, end, band, pivots)
-      }
-    }
-
     band.fold(edit pivots, edit readings, start, end, edit @rotations)
   }
 
   if @is_last() {
     @residual_squares = add_squares(@residual_squares, readings.leads[start..end])
-    prove every trip: Trip {
-      if (old self).is_before_block(trip, old readings, start, end) {
-        are_remainders(
-          Trip { ..trip, first: trip.first + start },
-          old @residual_squares,
-          readings.leads[start..end],
-        )
-      }
-    }
   }
 }
 
@@ -264,16 +221,7 @@ fn add_squares(start: F64, numbers: [F64]) -> F64 {
   }
 
   var sum = start
-  for t, number in numbers {
-    invariant every trip: Trip {
-      if are_remainders(trip, start, numbers) {
-        identical(sum, trip.stream.residual_squares(trip.first + t))
-      }
-    }
-
-    sum += number * number
-  }
-
+  for number in numbers { sum += number * number }
   sum
 }
 
@@ -305,8 +253,6 @@ fn Band.fold(
   }
 
   for i, edit pivot in pivots {
-    invariant differ_only_in(readings, old readings, start, end, @strip, @strip + 1)
-    invariant every s in 1..@entries.size { identical(@entries[s], old @entries[s]) }
     invariant every j in i..@rows {
       identical(@entries[0][j], old @entries[0][j]) and identical(pivots[j], old pivots[j])
     }
@@ -326,12 +272,6 @@ fn Band.fold(
             and is_pivot(pivots[j], trip.stream, trip.first + end, @first_row + j)
             and trip.has_rotations(found[j], start, end, @first_row + j)
         }
-      }
-    }
-
-    prove every trip: Trip {
-      if trip.is_before_band(old readings, start, end, old self, old pivots) {
-        trip.is_before_row(readings, start, end, pivot, @entries[0][i], @first_row + i, @strip)
       }
     }
 
@@ -419,7 +359,6 @@ inline fn Band.fold_far(
   }
 
   rotations.apply(found, end - start, edit @entries[1..], edit readings.rest[at..], stride)
-  proof far_differs(readings, old readings, @strip + 1, start, end)
   prove every trip: Trip {
     if trip.is_before_far(old readings, start, end, old self, found) {
       trip.is_after_far(readings, start, end, self)
@@ -599,7 +538,6 @@ pub fn Stage.show(self, edit request: Token) {
   }
 
   for b, band in @bands {
-    invariant identical(request.form(), old request.form())
     invariant every stream: Stream {
       if @follows(stream, request.readings) and old request.has_rows(stream, @first_row) {
         request.has_rows(stream, start_of(@bands, b, @end_row()))
@@ -607,7 +545,6 @@ pub fn Stage.show(self, edit request: Token) {
     }
 
     for i in 0..band.rows {
-      invariant identical(request.form(), old request.form())
       invariant every stream: Stream {
         if @follows(stream, request.readings) and old request.has_rows(stream, @first_row) {
           request.has_rows(stream, band.first_row + i)
@@ -633,7 +570,6 @@ inline fn Band.show_row(self, layout: Layout, i: Size, pivot: F64, edit request:
 
   row = @first_row + i
   for k in 0..request.fields.size + 1 {
-    invariant identical(request.form(), old request.form())
     invariant every stream: Stream {
       if @is_next_for(old request, layout, stream, i, pivot) {
         identical(request.entries, request.form().filled(stream, row, k))

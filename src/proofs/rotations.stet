@@ -128,7 +128,6 @@ pub proof fn differ_from(a: [Lanes], b: [Lanes], from: Int, strips: Int, stride:
   prove every j in from * stride..a.size {
     identical(a[j], b[j]) or any s in from..from + strips { is_in_strip(j, s, stride, count) }
   } by {
-    prove identical(a[j], a[from * stride..][j - from * stride])
     prove every s in 0..strips {
       is_in_strip(j - from * stride, s, stride, count) == is_in_strip(j, from + s, stride, count)
     }
@@ -174,22 +173,11 @@ pub proof fn before_from(
   )
 
   spec later = at.from_strip(from)
-  prove every s in 0..strips {
-    every i in 0..rotations.size { identical(entries[from..][s][i], later.entries(0, i, s)) }
-  } by {
-    from_strip_agrees(at, from, 0, i, s)
-  }
 
   prove every s in 0..strips {
     every t in 0..count {
       identical(vector_at(rest[from * stride..], stride, s, t), later.left(t, 0, s))
     }
-  } by {
-    from_strip_agrees(at, from, t, 0, s)
-    prove identical(
-      vector_at(rest[from * stride..], stride, s, t),
-      vector_at(rest, stride, from + s, t),
-    )
   }
 }
 
@@ -216,25 +204,6 @@ pub proof fn after_from(
 
   claim has_entries(entries, at, count, rows, from, from + strips)
   claim has_left(rest, stride, at, count, rows, from, from + strips)
-
-  prove every s in from..from + strips {
-    every i in 0..rows { identical(entries[s][i], at.entries(count, i, s)) }
-  } by {
-    from_strip_agrees(at, from, count, i, s - from)
-    prove identical(entries[s], entries[from..][s - from])
-  }
-
-  prove every s in from..from + strips {
-    every t in 0..count {
-      identical(vector_at(rest, stride, s, t), at.left(t, rows, s))
-    }
-  } by {
-    from_strip_agrees(at, from, t, rows, s - from)
-    prove identical(
-      vector_at(rest[from * stride..], stride, s - from, t),
-      vector_at(rest, stride, s, t),
-    )
-  }
 }
 
 pub spec fn is_in_strip(index: Int, strip: Int, stride: Int, count: Int) -> Bool {

@@ -293,22 +293,6 @@ proof fn idle_band(
   }
 
   claim trip.is_after_far(readings, start, end, band)
-
-  spec layout = readings.layout
-  prove every row in band.first_row..band.end_row() {
-    not trip.stream.has_started(trip.first + start, row)
-  }
-
-  prove every t in start..end {
-    every column in 0..=layout.field_count {
-      identical(
-        trip.stream.left(trip.first + t, band.end_row(), column),
-        trip.stream.left(trip.first + t, band.first_row, column),
-      )
-    }
-  } by {
-    passes_unstarted(trip.stream, trip.first + t, band.first_row, band.end_row(), column)
-  }
 }
 
 // A batch's vectors from one reading of one strip on, which is how `apply` is given them.
@@ -347,19 +331,6 @@ proof fn far_is_before(
   claim is_before(at, found, end - start, band.entries[1..], rest, readings.ids.size, strips)
 
   prove every s in 0..strips {
-    every i in 0..band.rows { identical(band.entries[1..][s][i], at.entries(0, i, s)) }
-  } by {
-    prove are_entries(
-      band.entries[s + 1][i],
-      readings.layout,
-      trip.stream,
-      trip.first + start,
-      band.first_row + i,
-      band.strip + s + 1,
-    )
-  }
-
-  prove every s in 0..strips {
     every t in 0..end - start {
       identical(vector_at(rest, readings.ids.size, s, t), at.left(t, 0, s))
     }
@@ -385,76 +356,6 @@ proof fn far_is_after(trip: Trip, readings: Batch, start: Int, end: Int, band: B
   )
 
   claim trip.is_after_far(readings, start, end, band)
-
-  prove every s in 1..band.entries.size {
-    every i in 0..band.rows {
-      are_entries(
-        band.entries[s][i],
-        readings.layout,
-        trip.stream,
-        trip.first + end,
-        band.first_row + i,
-        band.strip + s,
-      )
-    }
-  } by {
-    prove identical(band.entries[1..][s - 1][i], at.entries(end - start, i, s - 1))
-  }
-
-  prove every s in band.strip + 1..readings.layout.strips {
-    every t in start..end {
-      trip.has_vector(readings.layout, readings.vector(s, t), t, band.end_row(), s)
-    }
-  } by {
-    reads_from(readings, band.strip + 1, start, s, t)
-    prove identical(readings.vector(s, t), at.left(t - start, band.rows, s - band.strip - 1))
-  }
-}
-
-proof fn far_differs(a: Batch, b: Batch, strip: Int, start: Int, end: Int) {
-  require a.is_like(b), 1 <= strip < a.layout.strips, 0 <= start < end <= a.ids.size
-
-  spec stride = a.ids.size
-
-  require every j in 0..strip * stride + start { identical(a.rest[j], b.rest[j]) }
-  require differ_in(
-    vectors_from(a, strip, start),
-    vectors_from(b, strip, start),
-    a.layout.strips - strip,
-    stride,
-    end - start,
-  )
-
-  claim every s in 0..a.layout.strips {
-    every t in 0..stride {
-      (start <= t < end and s >= strip) or identical(a.vector(s, t), b.vector(s, t))
-    }
-  } by {
-    others_stay(
-      vectors_from(a, strip, start),
-      vectors_from(b, strip, start),
-      0,
-      a.layout.strips - strip,
-      stride,
-      end - start,
-    )
-    if s >= strip and t >= start {
-      reads_from(a, strip, start, s, t)
-      reads_from(b, strip, start, s, t)
-    }
-
-    if s > strip and t < start {
-      // It comes after the end of the block in the strip before.
-      prove identical(
-        vector_at(vectors_from(a, strip, start), stride, s - strip - 1, stride + t - start),
-        a.vector(s, t),
-      )
-      prove identical(
-        vector_at(vectors_from(b, strip, start), stride, s - strip - 1, stride + t - start),
-        b.vector(s, t),
-      )
-    }
-  }
 }
 
 // Whether a batch's readings from `start` up to `end` are the stream's, as they were submitted.
@@ -472,23 +373,6 @@ pub spec fn Trip.arrives(self, readings: Batch, start: Int, end: Int, row: Int) 
     @has_submitted(readings, start, end)
   } else {
     @has_reached(readings, start, end, row)
-  }
-}
-
-proof fn begun_has_reached(trip: Trip, readings: Batch, start: Int, end: Int) {
-  require trip.first >= 0, trip.has_submitted(readings, start, end)
-
-  claim trip.has_leads(readings, start, end, 0)
-  claim trip.has_strips(readings, start, end, 0, 0, readings.layout.strips)
-
-  spec layout = readings.layout
-  prove every t in start..end { identical(readings.leads[t], readings.number(t, 0)) }
-  prove every s in 0..layout.strips {
-    every t in start..end {
-      every k in 0..layout.width(s) {
-        identical(readings.vector(s, t)[k], readings.number(t, layout.column(s, k)))
-      }
-    }
   }
 }
 
@@ -536,22 +420,6 @@ spec fn differ_in_block(a: Batch, b: Batch, start: Int, end: Int) -> Bool {
         start <= t < end or identical(a.vector(s, t), b.vector(s, t))
       }
     }
-}
-
-proof fn others_keep_their_place(
-  trip: Trip,
-  a: Batch,
-  b: Batch,
-  start: Int,
-  end: Int,
-  from: Int,
-  to: Int,
-  row: Int,
-) {
-  require differ_in_block(a, b, start, end), to <= start or from >= end
-
-  claim if trip.has_reached(b, from, to, row) { trip.has_reached(a, from, to, row) }
-  claim if trip.has_submitted(b, from, to) { trip.has_submitted(a, from, to) }
 }
 
 // Whether some numbers are what's left of the measurements from the trip's first reading on, and
