@@ -99,6 +99,7 @@ pub fn work(thread: Int) fails Stopped uses tasks, Conveyor {
   }
 
   // On its way, it's folded once into this thread's rows, which are then shown to its request.
+  claim Stage.new.calls.size <= 1
   claim before Stage.new(field_count, first_row, end_row) {
     last Conveyor.get_plan returned given
       and 1 <= thread <= given.stage_count()

@@ -234,8 +234,7 @@ spec fn Event.answers_request(self, request: Request?) -> Bool {
   self is :snapshot(id, fit)
     and request is some(asked)
     and id == asked.id
-    and fit.fields == asked.token.fields
-    and fit.readings == asked.token.readings
+    and identical(fit, solve.solve(asked.token))
 }
 
 // The tail of the chain.
