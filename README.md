@@ -89,18 +89,43 @@ With only a few fields, one stage is enough, since your own thread is then the s
 Memory is the matrix and `stages + 4` batches, each of which may carry one request's copy of the matrix. By default a batch takes up to about 300 KB, or 64 readings if that's more, and up to twice that if many fields have always been zero or repeat others. With five fields, the benchmark peaked at 3.2 MB for a million readings, and 3.3 MB for a billion.
 
 ## What's proved
-- A batch, or a `Fit`, accepts a reading exactly when it has the right number of fields, and none of its numbers is missing or beyond ±1e100. Any other reading leaves the batch or the `Fit` exactly as it was.
-- The plan gives every row of the matrix to exactly one stage, and every stage at least one row.
-- The check on a subset passes exactly when its fields exist and none is repeated.
+**The stages give `Fit`'s bits.** For every plan and every way of cutting the readings into batches, each prediction error, snapshot and subset from the stages is bit for bit what `Fit` gives after the same readings. That includes the vector code. Both are proved equal to the formulas in src/model.stet, and src/agreement.stet joins the two.
+- It supposes that no number in the calculation overflows. Strictly, it supposes that a rotation by a cosine of 1 and a sine of 0 leaves each one alone, which is tested for finite numbers. That readings within ±1e100 can't overflow is only tested too.
+- It takes the batches through the stages one at a time, with no threads.
+- It says that the two agree, and not that their answers are the least-squares ones. They share the solver, and the last division that makes an error.
 
-The compiler also checks, in this package's own build, that a stage allocates no memory as it folds in a batch. Total memory was only measured.
+**Each link of the chain keeps what it's given, in order.**
+- `Intake.add` and `Fit.add` accept a reading exactly when it has the right number of fields, and none of its numbers is missing or beyond ±1e100, unless `Intake.add` fails because a wait or a turn was cut short. Any other reading leaves the readings or the `Fit` as they were, and sends nothing.
+- An accepted reading is stored bit for bit with its id, right after the earlier ones. A flush or a request hands over all that are waiting, and a request follows them with the count of those accepted so far.
+- Parking a batch, or emptying it into a parked one, loses, changes and reorders no reading or request. A belt delivers its batches in the order that they were sent.
+- A thread folds each batch once into its own rows, shows those to its request, and passes it to the next belt before it takes another.
+- `results.next()` answers a batch's readings in order and then its request, and skips or repeats none.
+
+**A batch is only parked while two others are away from the intake's belt.** The intake holds at most one of those, so the other is in the chain, and the parked one is looked at again when that comes back.
+
+Those two groups are proved one call at a time. That they add up to a whole run on threads is only tested, and that includes how `run` connects them and how a waiting thread is woken.
+
+Also proved:
+- A batch carries a field's submitted values until its row has started, in whatever order batches are filled, joined and folded in (src/watching.stet).
+- No index, sum, conversion or precondition in the package can fail, given arguments of the declared types, apart from counting to 2^63. It only panics as the next section says.
+- A reading is `unpredicted` exactly when the product of its cosines is at most 1e-9.
+- A snapshot lists the fields that were asked for, and never gives more coefficients than its rank. A subset passes its check exactly when its fields exist and none is repeated.
+- The plan gives every row of the matrix to exactly one stage, and every stage at least one row.
+
+The compiler also checks, in this package's own build, that a stage allocates no memory as it folds in a batch.
 
 ## What's checked as it runs
-Each stage checks that it has folded in exactly as many readings as were accepted before a request, and panics otherwise.
+Each of these is a panic if it fails.
+- A stage has folded in exactly as many readings as were accepted before a request.
+- A batch has the plan's number of fields, and the submitted values of each row that hasn't started.
+- The intake's belt is never closed, and nothing is sent to it in a way that would overlook a parked batch.
+- A column that the solver keeps isn't all zeros, and the size of a batch or a snapshot fits in a number.
+- A conveyor runs once, and each thread that `run` asks for is started at most once.
 
 ## What's only tested
-- The chain gives the same bits as `Fit`, in the same order, and refused readings make no difference to them. That's tried with generated plans and readings, simulated orders of threads, and real threads.
-- The solver that they share gives the same bits as a plain one that takes no shortcuts, and the benchmark's answers are those from before the package was tuned.
-- `Fit`'s coefficients, flags and prediction errors agree with exact whole-number arithmetic on small problems. Other tests cover mixed units, extreme values and rounding over 30 million readings.
+- A whole run gives the same bits as `Fit`, in the same order, and refused readings make no difference to them. That's tried with generated plans and readings, simulated orders of threads, and real threads.
+- The solver gives the same bits as a plain one that takes no shortcuts, and the benchmark's answers are those from before the package was tuned.
+- `Fit`'s coefficients, flags and prediction errors agree with exact whole-number arithmetic on small problems. Other tests cover mixed units, extreme values, rounding over 30 million readings, and both sides of the limits for `unpredicted`, for dependence and for zero.
 - All that came before a flush or a request is answered, whether `feed` then pauses, submits more or has something refused. That's tried with generated steps, simulated orders of threads, and real threads.
+- Memory stays fixed. test/memory.stet fails if the peak grows by 1 MB over a million rounds of readings, full batches, flushes, snapshots, subsets or refusals, with a `collect` that pauses.
 - A slow `collect` holds `feed` back, and a run that's cut short fails.
