@@ -14,7 +14,6 @@ must only panic explicitly
 
 part belts, ends
 
-import hint
 import tasks
 import ./src/batch { Batch }
 import ./src/plan as planning

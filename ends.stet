@@ -293,7 +293,8 @@ inline fn Results.next_reading(edit self) -> Event {
   if error is some(found) { :predicted(id, found) } else { :unpredicted(id) }
 }
 
-fn Results.next_after_readings(edit self) -> Event? fails Stopped uses tasks, Conveyor {
+// Inlining this too would crowd the caller's loop, and `simd` keeps it a function of its own.
+simd fn Results.next_after_readings(edit self) -> Event? fails Stopped uses tasks, Conveyor {
   proved require @delivered == @emptying.readings.size
 
   claim if old @emptying.is_answered(@delivered) {
@@ -302,8 +303,6 @@ fn Results.next_after_readings(edit self) -> Event? fails Stopped uses tasks, Co
     succeeds and @has_given(result, old @emptying, old @delivered)
   }
 
-  // Inlining this too would crowd the caller's loop.
-  hint.no_inline()
   loop {
     invariant @delivered == @emptying.readings.size
     invariant if receive never called {

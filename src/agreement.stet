@@ -119,7 +119,7 @@ fn take_down(plan: Plan, edit stages: [Stage], edit batch: Batch, edit request: 
       }
     }
 
-    if not stage.can_fold(batch) { panic("`shuffle` shows that this can't happen") }
+    if not stage.can_fold(batch) { panic("watching.stet proves that this can't happen") }
     stage.fold(edit batch)
     stage.show(edit request)
   }
