@@ -69,14 +69,38 @@ test "fields that depend on each other are all flagged, whatever their units" (s
 }
 
 test "a field that's the difference of two large ones is flagged with them" {
+  // Below about 13 seconds, the two times are within one part in 10^9 of each other as well.
+  (shortest, longest) = each((1, 60), (3, 12))
   var rng = random.new(1), fit = Fit.new(4)
   for i in 0..500 {
     start = 1.8e9 + 600.0 * F64(i)
-    duration = F64(rng.between(1, 60))
+    duration = F64(rng.between(shortest, longest))
     _ = fit.add([start, start + duration, duration, rng.normal()], rng.normal())
   }
 
   expect flagged(fit.snapshot()) == [true, true, true, false]
+}
+
+// Twenty seconds of a train running on, with Unix times. The load rises with the time and the wind,
+// and the measurement follows the load alone.
+fn train_arriving() -> Fit {
+  var rng = random.new(1), fit = Fit.new(4)
+  for i in 0..2000 {
+    seconds = F64(i) / 100.0
+    wind = rng.normal()
+    load = seconds + 2.0 * wind + 0.5 * rng.normal()
+    _ = fit.add([1.0, 1.8e9 + seconds, load, wind], 0.5 * load + 0.01 * rng.normal())
+  }
+
+  fit
+}
+
+test "a field isn't given the effect of one that's flagged" {
+  expect (train_arriving().snapshot().coefficients[3] else 0.0).abs() < 0.01
+}
+
+test "what a flagged field explains isn't counted as noise" {
+  expect train_arriving().snapshot().noise() is some(noise) and 0.009 < noise < 0.011
 }
 
 test "a slow drift is found from Unix times, which barely differ" {
