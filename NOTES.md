@@ -15,12 +15,13 @@ None.
 ## Other rules
 - A subset is of fields. It's a snapshot of the fit that uses only some of them, such as temperature without traffic, over the same readings.
 - A reading is predicted from earlier readings only, so a sudden change can't hide by pulling the fit toward itself.
-- When fields depend on each other, every one that takes part is flagged.
+- When fields depend on each other, every one that takes part is flagged, in whatever order they're listed. A field doesn't count as taking part if what only it can supply is under one part in 10^11 of all the terms.
 - Every reading counts equally, and nothing is saved.
 - A list of fields that's too short counts as a missing field, and so does a missing measurement. One that's too long is refused as `extra_field`, and infinity as `too_large`. A refused reading gets no event.
-- A field counts as depending on others if it's within one part in 10^9 of a combination of them, measured against the sizes of all the terms. Units make no difference, except that a field whose values together stay under 1e-100 counts as zero.
+- A field counts as depending on others if it's within one part in 10^9 of a combination of them, measured against the sizes of all the terms. Units make no difference, except that a field whose values together stay under 1e-100 counts as zero. Close to the 10^9, the order of the fields can tip it.
+- Of fields that only nearly depend on each other, a snapshot leaves out the one that's closest to the rest. Anything that only its tiny difference from them explains is counted as noise.
 - A reading is `unpredicted` if the earlier ones leave its prediction open, or so unsure that its error would spread 10^9 times as wide as the noise. It still goes into the fit.
-- If a field is exactly the small difference of two far larger ones, snapshots flag all three, but prediction errors treat its rounding as one more field of noise.
+- If a field is exactly the small difference of two far larger ones, snapshots flag all three, down to that 10^11, but prediction errors treat its rounding as one more field of noise.
 - A subset's coefficients come in the order that its fields were listed. An empty subset fits nothing, so its residual is the sum of the squared measurements. Prediction errors always use all the fields.
 - A request sends its batch at once, so frequent requests make for small batches.
 - `batch_size` is an upper limit. A run's first few batches hold at most 16 readings, and wide readings get shorter batches, down to 64.

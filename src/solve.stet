@@ -8,6 +8,10 @@ import ./token { Token, height }
 // to square.
 const min_length = 1e-100
 
+// A column's share in a dependent one is how much of that only it can supply. It's flagged for a
+// share that's this many times under the margin, since it's safer to flag one too many.
+const caution = 100.0
+
 // The fit at one point in the stream of readings.
 pub data Snapshot {
   fields: List<Int>,
@@ -50,17 +54,46 @@ spec fn has_same_places(a: [Independent], b: [Independent]) -> Bool {
     and every j in 0..a.size { a[j].start == b[j].start and a[j].position == b[j].position }
 }
 
-// Builds a new triangle in the token's columns, leaving out each that depends on earlier ones.
-pub simd fn solve(take token: Token) -> Snapshot {
-  // The answer is to the request that was made, and has no more numbers than independent fields.
-  claim result.fields == old token.fields and result.readings == old token.readings
-  claim result.coefficients.size == result.fields.size
-  claim result.coefficients.count(found => found is not none) <= result.rank <= result.fields.size
+// The order in which columns are taken into the new triangle. As listed, a snapshot's columns are a
+// triangle already, which saves most of the work. But if some nearly depend on each other, it
+// matters which is left out, and taking the farthest first leaves the one that loses the least.
+type Order = as_listed | farthest_first
 
-  var kept = List<Independent>()
+pub fn solve(request: Token) -> Snapshot {
+  claim result.answers(request)
+
+  solve_in(:as_listed, request)
+}
+
+// The answer is to the request that was made, and has no more numbers than independent fields.
+spec fn Snapshot.answers(self, request: Token) -> Bool {
+  @fields == request.fields
+    and @readings == request.readings
+    and @coefficients.size == @fields.size
+    and @coefficients.count(found => found is not none) <= @rank <= @fields.size
+}
+
+// Builds a new triangle from the columns, leaving out each that depends on those taken before it.
+simd fn solve_in(order: Order, request: Token) -> Snapshot {
+  decreases if order is :as_listed { 1 } else { 0 }
+
+  claim result.answers(request)
+
+  var token = if order is :as_listed { copy request } else { request.padded() }
+  var kept = List<Independent>(), positions = List<Int>.filled_by(token.fields.size, k => k)
+  var are_rest_dependent = false  // They are once even the farthest of them is.
   kept.reserve(token.fields.size)
-  for position in 0..token.fields.size {
-    (start, end) = (token.starts[position], token.starts[position + 1])
+  for turn in 0..token.fields.size {
+    invariant every position in positions { 0 <= position < token.fields.size }
+
+    rank = kept.size
+    if order is :farthest_first and not are_rest_dependent {
+      farthest = find_farthest(token, turn, rank)
+      token.swap_columns(turn, farthest)
+      positions.swap(turn, farthest)
+    }
+
+    (start, end) = (token.starts[turn], token.starts[turn + 1])
     length = sum_of_squares(token.entries[start..end]).sqrt()
     if length < min_length { continue }
     for edit entry in token.entries[start..end] { entry /= length }
@@ -68,14 +101,26 @@ pub simd fn solve(take token: Token) -> Snapshot {
     // The column is a combination of the kept ones, plus a part that's `distance` long. Finding the
     // combination's weights would be most of a snapshot's work, and a bound on them usually shows
     // that they can't matter. The 2 is far more than rounding could take from that bound.
-    rank = kept.size
     distance = sum_of_squares(token.entries[start + rank..end]).sqrt()
     var bound = 1.0
     for j, other in kept { bound += other.reach * token.entries[start + j].abs() }
-    is_clear = distance > 2.0 * tolerance * bound
-    if not is_clear and flag_if_dependent(edit kept, token.entries, start, distance) { continue }
+    if are_rest_dependent or not (distance > 2.0 * tolerance * bound) {
+      weights = back_substitute(kept, token.entries, token.entries[start..start + rank])
+      margin = margin_of(weights)
+      if are_rest_dependent or distance <= margin {
+        // Later columns could have a share in the part that's dropped, and take over its effect.
+        if order is :as_listed and distance > tolerance / caution {
+          return solve_in(:farthest_first, request)
+        }
 
-    reflect(edit token.entries, token.starts[position..], rank, distance)
+        flag_involved(edit kept, token.entries, weights, margin)
+        are_rest_dependent = order is :farthest_first
+        continue
+      }
+    }
+
+    reflect(edit token.entries, token.starts[turn..], rank, distance)
+    position = positions[turn]
     kept.push(Independent { position, start, length, distance, reach: bound / distance })
   }
 
@@ -97,28 +142,45 @@ pub simd fn solve(take token: Token) -> Snapshot {
   }
 }
 
-// Returns whether the column at `start` depends on the kept ones. If so, it could take over some of
-// the coefficient of each that it's made from, so those aren't determined either.
-fn flag_if_dependent(edit kept: [Independent], entries: [F64], start: Size, distance: F64) -> Bool {
-  proved require is_triangle(kept, entries.size), start + kept.size <= entries.size
-  claim has_same_places(kept, old kept)
+// Of the columns from `first` on, returns the one that's farthest from the kept ones for its
+// length.
+fn find_farthest(token: Token, first: Size, rank: Size) -> Size {
+  proved require token.is_padded(), first < token.fields.size, rank <= token.field_count
 
-  // Rounding grows with the combination's terms, as when a field is the difference of two large
-  // ones.
-  weights = back_substitute(kept, entries, entries[start..start + kept.size])
+  claim first <= result < token.fields.size
+
+  var farthest = first, most = 0.0
+  for k in first..token.fields.size {
+    column = token.entries[token.starts[k]..token.starts[k + 1]]
+    beyond = sum_of_squares(column[rank..])
+    whole = sum_of_squares(column[..rank]) + beyond
+    if whole.sqrt() >= min_length and beyond / whole > most {
+      (farthest, most) = (k, beyond / whole)
+    }
+  }
+
+  farthest
+}
+
+// How close a column has to be to the combination with these weights, to depend on it. Rounding
+// grows with the terms, as when a field is the difference of two large ones.
+fn margin_of(weights: [F64]) -> F64 {
   var margin = tolerance
   for weight in weights { margin += tolerance * weight.abs() }
-  if not (distance <= margin) { return false }
+  margin
+}
 
-  // `share` is how much of the column only that one can supply. The limit is well under the margin,
-  // since it's safer to flag one too many.
+// A dependent column could take over some of the coefficient of each column that it's made from, so
+// those aren't determined either.
+fn flag_involved(edit kept: [Independent], entries: [F64], weights: [F64], margin: F64) {
+  proved require is_triangle(kept, entries.size), weights.size == kept.size
+  claim has_same_places(kept, old kept)
+
   inflate(edit kept, entries)
   for j, edit other in kept {
     share = weights[j].abs() / other.inflation.sqrt()
-    if share > margin / 100.0 { other.is_determined = false }
+    if share > margin / caution { other.is_determined = false }
   }
-
-  true
 }
 
 // Brings the inflations up to date with the columns that have been kept since the last call.

@@ -68,14 +68,21 @@ pub fn Token.for_all(field_count: Size, readings: Int) -> Token {
   Token.empty(field_count, List.filled_by(field_count, field => field), readings)
 }
 
-fn Token.empty(field_count: Size, take fields: List<Int>, readings: Int) -> Token {
+fn Token.empty(
+  field_count: Size,
+  take fields: List<Int>,
+  readings: Int,
+  least_height: Size = 0,
+) -> Token {
   proved require every field in fields { 0 <= field < field_count }
+  proved require least_height <= field_count
   claim result.asks_for(field_count, old fields, readings)
+  claim every k in 0..result.fields.size { height(result.starts, k) >= least_height }
   claim identical(result.entries, zeros(result.entries.size))
 
-  var starts = List<Size>.filled(fields.size + 1, 0), tallest: Size = 0
+  var starts = List<Size>.filled(fields.size + 1, 0), tallest = least_height
   for k, field in fields {
-    invariant tallest == if k == 0 { 0 } else { height(starts, k - 1) }
+    invariant tallest == if k == 0 { least_height } else { height(starts, k - 1) }
     invariant every j in 0..k { fields[j] < height(starts, j) <= field_count }
     invariant every j in 1..k { height(starts, j - 1) <= height(starts, j) }
     invariant every j in 0..=k {
@@ -109,6 +116,32 @@ pub inline fn Token.collect(edit self, k: Size, row: Size, entry: F64) {
 }
 
 pub fn Token.collect_residual(edit self, squares: F64) { @residual_squares = squares }
+
+// Whether every column has a place for every row, so that they can be solved in any order.
+pub spec fn Token.is_padded(self) -> Bool {
+  every k in 0..@fields.size { height(@starts, k) == @field_count }
+}
+
+// The same columns, with all of their zeros.
+pub fn Token.padded(self) -> Token {
+  claim result.is_padded() and result.asks_for(@field_count, @fields, @readings)
+
+  var whole = Token.empty(@field_count, copy @fields, @readings, least_height: @field_count)
+  for k, start in @starts {
+    column = @entries[start..@starts.get(k + 1) else @entries.size]
+    whole.entries[whole.starts[k]..][..column.size].copy_from(column)
+  }
+
+  whole.collect_residual(@residual_squares)
+  whole
+}
+
+// The solver has to keep track of these swaps, since `fields` stays as it was asked for.
+pub fn Token.swap_columns(edit self, a: Size, b: Size) {
+  proved require @is_padded(), a < @fields.size, b < @fields.size
+
+  for row in 0..@field_count { @entries.swap(@starts[a] + row, @starts[b] + row) }
+}
 
 // All that a token has before it's shown any rows.
 pub spec data Form { field_count: Int, fields: [Int], readings: Int, starts: [Int], size: Int }

@@ -46,12 +46,23 @@ test "any further away, it's determined" {
   expect snapshot.rank == 2 and not snapshot.coefficients.has(none)
 }
 
-test "a field is flagged for a small part in a dependence too" {
-  share = each(1e-3, 1e-9, 1e-10)
+// Field 2 is field 0 plus a small part of field 1, so the sizes of the terms add up to 2.
+fn coefficient_for_part(share: F64) -> F64? {
   var fit = Fit.new(3)
   _ = fit.add([1.0, 0.0, 1.0], 1.0)
   _ = fit.add([0.0, 1.0, share], 1.0)
-  expect fit.snapshot().coefficients == [none, none, none]
+  order = each([0, 1, 2], [0, 2, 1], [1, 2, 0])
+  snapshot = fit.subset(order)
+  for k, field in order { expect field == 1 or snapshot.coefficients[k] is none }
+  snapshot.coefficients[order.find(1) else panic("it's listed")]
+}
+
+test "a field is flagged for a part in a dependence down to one in 10^11, wherever it's listed" {
+  expect coefficient_for_part(each(1e-3, 1e-9, 1e-10, 2.0 * 1.001e-11)) is none
+}
+
+test "a smaller part doesn't count" {
+  expect coefficient_for_part(2.0 * 0.999e-11) is some(found) and is_close(found, 1.0)
 }
 
 test "predictions take a difference of under one part in 10^13 for rounding" {

@@ -15,13 +15,35 @@ type Independent {
   is_determined: Bool = true,
 }
 
-// Builds a new triangle from the fields' columns, leaving out each that depends on earlier ones.
 // `matrix` has every field's column, and then the measurements.
 pub fn solve(matrix: [List<F64>], fields: [Int], readings: Int, residual_squares: F64) -> Snapshot {
+  attempt(matrix, fields, readings, residual_squares, picks_farthest: false)
+    else attempt(matrix, fields, readings, residual_squares, picks_farthest: true)
+    else panic("the second attempt never gives up")
+}
+
+// Builds a new triangle from the fields' columns, leaving out each that depends on earlier ones.
+// Unless it picks the farthest each time, it gives up at one that only nearly does.
+fn attempt(
+  matrix: [List<F64>],
+  fields: [Int],
+  readings: Int,
+  residual_squares: F64,
+  picks_farthest: Bool,
+) -> Snapshot? {
   var columns = fields.map(field => matrix[field]) + [matrix[matrix.size - 1]]
-  var kept = List<Independent>()
-  for position in 0..fields.size {
-    var column = replace(edit columns[position], [])
+  var kept = List<Independent>(), positions = List<Int>.filled_by(fields.size, k => k)
+  var has_left_out = false
+  for turn in 0..fields.size {
+    if picks_farthest and not has_left_out {
+      skipped = columns[turn..fields.size].find_max_by(other => fraction_beyond(other, kept.size))
+        else panic("there's a column for this turn")
+      columns.swap(turn, turn + skipped)
+      positions.swap(turn, turn + skipped)
+    }
+
+    position = positions[turn]
+    var column = replace(edit columns[turn], [])
     length = sum_of_squares(column).sqrt()
     if length < min_length { continue }
     for edit entry in column { entry /= length }
@@ -34,12 +56,14 @@ pub fn solve(matrix: [List<F64>], fields: [Int], readings: Int, residual_squares
     var margin = tolerance
     for weight in weights { margin += tolerance * weight.abs() }
 
-    if distance <= margin {
+    if distance <= margin or (picks_farthest and has_left_out) {
+      if not picks_farthest and distance > tolerance / 100.0 { return none }
       flag_involved(edit kept, weights, margin)
+      has_left_out = true
       continue
     }
 
-    column[rank] = reflect(column, rank, distance, edit columns[position + 1..])
+    column[rank] = reflect(column, rank, distance, edit columns[turn + 1..])
     column.truncate(rank + 1)
     for j, edit other in kept { other.inflation += (weights[j] / distance).powi(2) }
     kept.push(Independent { position, length, entries: column, inflation: distance.powi(-2) })
@@ -58,6 +82,12 @@ pub fn solve(matrix: [List<F64>], fields: [Int], readings: Int, residual_squares
     rank: kept.size,
     residual_squares: residual_squares + sum_of_squares(measurements[kept.size..]),
   }
+}
+
+// How much of a column's squared length is in the rows from `row` on.
+fn fraction_beyond(column: [F64], row: Size) -> F64 {
+  whole = sum_of_squares(column[..row]) + sum_of_squares(column[row..])
+  if whole.sqrt() < min_length { 0.0 } else { sum_of_squares(column[row..]) / whole }
 }
 
 // A dependent column could take over some of the coefficient of each column that it's made from, so
