@@ -54,3 +54,12 @@ test "a field that repeats another doesn't disturb the predictions" {
     expect is_close(repeated?.raw else 0.0, plain?.raw else 0.0)
   }
 }
+
+test "a quiet spell doesn't make a sum of two fields look like a new one" {
+  var fit = Fit.new(3)
+  _ = fit.add([1.0, 0.0, 1.0], 2.0)
+  _ = fit.add([0.0, 1.0, 1.0], 3.0)
+  for _ in 0..14 { _ = fit.add([1.0, 0.0, 1.0], 2.0) }
+  for _ in 0..100_000 { _ = fit.add([0.0, 0.0, 0.0], 0.0) }
+  expect fit.add([1.0, 0.0, 1.0], 2.0) is some(error) and is_close(error.raw, 0.0)
+}
