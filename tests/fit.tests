@@ -1,4 +1,5 @@
 import conveyor { Fit }
+import random
 import ./exact { Samples, is_close }
 
 test "a reading is predicted from the ones before it" {
@@ -62,4 +63,24 @@ test "a quiet spell doesn't make a sum of two fields look like a new one" {
   for _ in 0..14 { _ = fit.add([1.0, 0.0, 1.0], 2.0) }
   for _ in 0..100_000 { _ = fit.add([0.0, 0.0, 0.0], 0.0) }
   expect fit.add([1.0, 0.0, 1.0], 2.0) is some(error) and is_close(error.raw, 0.0)
+}
+
+type FieldCount = Int where 1 <= it <= 12
+
+// Rounding that goes the same way at each such reading would pile up without limit in a long run.
+test "readings whose fields are zero, or too faint to matter, move no coefficient or prediction" (
+  seed: u32,
+  field_count: FieldCount,
+) {
+  var rng = random.new(seed), disturbed = Fit.new(field_count), untouched = Fit.new(field_count)
+  faint = each(0.0, 1e-40)
+  for i in 0..field_count + 10 {
+    fields = List.filled_by(field_count, _ => rng.normal())
+    measured = rng.normal()
+    expect disturbed.add(fields, measured) == untouched.add(fields, measured)
+    if i < field_count { continue }
+
+    _ = disturbed.add(List.filled_by(field_count, _ => faint * rng.normal()), rng.normal())
+    expect disturbed.snapshot().coefficients == untouched.snapshot().coefficients
+  }
 }
