@@ -1,7 +1,7 @@
 // The model's numbers as the vector code sees them, a strip at a time.
 
 import ./columns { Lanes, lanes }
-import ./model { Stream, always_rotates, kept, passed_on }
+import ./model { Stream, always_rotates, cosine_between, kept, passed_on }
 
 // Where a piece of work begins in the model: its first reading, its first row, and the column
 // that's in lane 0 of its first strip. The methods count readings, rows and strips from there. Only
@@ -117,7 +117,7 @@ pub spec fn Corner.takes(self, t: Int) -> Bool {
   identical(@squares(t + 1), @squares(t) + square)
     and identical(@lost(t + 1), @lost(t) + (square - (@squares(t + 1) - @squares(t))))
     and identical(@pivot(t + 1), (@squares(t + 1) + @lost(t + 1)).sqrt())
-    and identical(@cosine(t, 0), @pivot(t) * (1.0 / @pivot(t + 1)))
+    and identical(@cosine(t, 0), cosine_between(@pivot(t), @pivot(t + 1)))
     and identical(@sine(t, 0), @lead(t) * (1.0 / @pivot(t + 1)))
     and identical(@cosines(t, 1), @cosines(t, 0) * @cosine(t, 0))
 }

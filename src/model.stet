@@ -80,7 +80,7 @@ pub spec fn Stream.cosine(self, t: Int, row: Int) -> F64 {
   decreases (t + row + 1, 5)
 
   if t < 0 or row < 0 or not @has_started(t + 1, row) { return 1.0 }
-  @pivot(t, row) * (1.0 / @pivot(t + 1, row))
+  cosine_between(@pivot(t, row), @pivot(t + 1, row))
 }
 
 pub spec fn Stream.sine(self, t: Int, row: Int) -> F64 {
@@ -120,6 +120,11 @@ pub spec fn Stream.residual_squares(self, t: Int) -> F64 {
 
   if t <= 0 { return 0.0 }
   @residual_squares(t - 1) + @remainder(t - 1) * @remainder(t - 1)
+}
+
+// The cosine of the rotation that takes a pivot from `before` to `after`.
+pub spec fn cosine_between(before: F64, after: F64) -> F64 {
+  if before == after { 1.0 } else { before * (1.0 / after) }
 }
 
 // What a rotation leaves in a row's entry, and in a reading's number.

@@ -151,7 +151,12 @@ inline fn Pivot.rotate(edit self, lead: F64) -> (F64, F64) {
 
   before = replace(edit @value, (@squares + @lost).sqrt())
   inverse = 1.0 / @value
-  (before * inverse, lead * inverse)
+  (cosine_of(before, @value, inverse), lead * inverse)
+}
+
+// The sequential calculation says why it's exactly 1 when the pivot stays the same.
+inline fn cosine_of(before: F64, after: F64, inverse: F64) -> F64 {
+  if before == after { 1.0 } else { before * inverse }
 }
 
 // Does `find`'s work for the whole groups of eight readings, with one reading in each lane.
@@ -279,7 +284,8 @@ inline fn Rotations.find_in_groups(
       first = (pass - 4) * lanes
       var inverses = [0.0; lanes]
       for k in 0..lanes { inverses[k] = 1.0 / values[k] }
-      cosines = times(earlier, inverses)
+      var cosines = [0.0; lanes]
+      for k in 0..lanes { cosines[k] = cosine_of(earlier[k], values[k], inverses[k]) }
       store(edit @cosines, first, cosines)
       store(edit @sines, first, times(load(leads, first), inverses))
       store(edit products, first, times(load(products, first), cosines))

@@ -2,7 +2,7 @@
 // the bits that the conveyor has to give, so it's kept plain, and has its own copy of the
 // rotations.
 
-import ./model { Stream, kept, passed_on }
+import ./model { Stream, cosine_between, kept, passed_on }
 import ./reading { PredictionError, Refusal }
 import ./solve { Snapshot }
 import ./token { BadSubset, Token }
@@ -146,7 +146,7 @@ fn Row.rotate(edit self, lead: F64, edit rest: [F64]) -> F64 {
   claim identical(@squares, old @squares + lead * lead)
   claim identical(@lost, old @lost + (lead * lead - (@squares - old @squares)))
   claim identical(@pivot, (@squares + @lost).sqrt())
-  claim identical(result, old @pivot * (1.0 / @pivot))
+  claim identical(result, cosine_between(old @pivot, @pivot))
   claim every j in 0..rest.size {
     identical(@entries[j], kept(result, lead * (1.0 / @pivot), old @entries[j], old rest[j]))
       and identical(rest[j], passed_on(result, lead * (1.0 / @pivot), old @entries[j], old rest[j]))
@@ -159,7 +159,10 @@ fn Row.rotate(edit self, lead: F64, edit rest: [F64]) -> F64 {
 
   pivot = (@squares + @lost).sqrt()
   inverse = 1.0 / pivot
-  cosine = @pivot * inverse
+
+  // A pivot times its own inverse can be just under 1. That would shrink the row's entries, but not
+  // its pivot, at every reading for as long as its field stayed quiet.
+  cosine = if pivot == @pivot { 1.0 } else { @pivot * inverse }
   sine = lead * inverse
   @pivot = pivot
 
