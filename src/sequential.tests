@@ -1,5 +1,6 @@
 import random
 import ../tests/awkward
+import ../tests/exact { Samples }
 import ../tests/plain
 
 // The matrix as whole columns, ending with the measurements.
@@ -57,4 +58,32 @@ test "so do those whose fields are on the edge of depending on each other" (seed
   }
 
   expect_plain_bits(fit, seed)
+}
+
+// Makes a fit look as if it had had that many readings, and each had rounded every column the same
+// way, by about half of its last digit.
+fn Fit.wear(edit self, readings: Int, seed: u32) {
+  var rng = random.new(seed)
+  for column, entries in @matrix()[..@rows.size] {
+    length = entries.sum(entry => entry * entry).sqrt()
+    drift = 0.5e-16 * F64(readings) * length / F64(column + 1).sqrt()
+    @rows[column].pivot += drift
+    for i in 0..column {
+      @rows[i].entries[column - i - 1] += if rng.chance(0.5) { drift } else { -drift }
+    }
+  }
+
+  @readings = readings
+}
+
+test "the rounding of a long run never hides a dependence" (samples: Samples, seed: u32) {
+  var fit = Fit.new(4)
+  for sample in samples { _ = fit.add(sample.floats(), F64(sample.measured)) }
+  fit.wear((10).pow(each(6, 8, 9, 11)), seed)
+
+  snapshot = fit.snapshot()
+  expect snapshot.rank == exact.rank(samples, [0, 1, 2, 3])
+  for field, found in snapshot.coefficients {
+    expect found is none or exact.coefficient(samples, [0, 1, 2, 3], field) is not none
+  }
 }
