@@ -18,7 +18,7 @@ None.
 - When fields depend on each other, every one that takes part is flagged, in whatever order they're listed. A field doesn't count as taking part if what only it can supply is under one part in 10^11 of all the terms.
 - Every reading counts equally, and nothing is saved.
 - A list of fields that's too short counts as a missing field, and so does a missing measurement. One that's too long is refused as `extra_field`, and infinity as `too_large`. A refused reading gets no event.
-- A field counts as depending on others if it's within one part in 10^9 of a combination of them, measured against the sizes of all the terms. Units make no difference, except that a field whose values together stay under 1e-100 counts as zero. Close to the 10^9, the order of the fields can tip it.
+- A field counts as depending on others if it's within one part in 10^9 of a combination of them, measured against the sizes of all the terms. Units make no difference, except that a field whose values together stay under 1e-100 counts as zero. Past ten million readings the limit widens in step with them, as rounding can, so it's one part in 10^7 after a billion. Close to the limit, the order of the fields can tip it.
 - Of fields that only nearly depend on each other, a snapshot leaves out the one that's closest to the rest. Anything that only its tiny difference from them explains is counted as noise.
 - A reading is `unpredicted` if the earlier ones leave its prediction open, or so unsure that its error would spread 10^9 times as wide as the noise. It still goes into the fit.
 - If a field is exactly the small difference of two far larger ones, snapshots flag all three, down to that 10^11, but prediction errors treat its rounding as one more field of noise.

@@ -4,9 +4,8 @@
 // F64's range would leave it infinite for good.
 pub const max_magnitude = 1e100
 
-// A field is taken to depend on others if it differs from a combination of them by less than this
-// fraction of their sizes.
-pub const tolerance = 1e-9
+// A reading whose cosines multiply to no more than this counts as the first of its kind.
+const least_cosines = 1e-9
 
 // Why a reading was left out of the fit.
 pub type Refusal = missing_field | extra_field | too_large
@@ -64,7 +63,7 @@ pub fn prediction_error(remainder: F64, cosines: F64) -> PredictionError? {
   // The error spreads `1 / cosines` times as wide as the noise, and the limit on that is 10^9.
   claim (result is none) == (cosines <= 1e-9)
 
-  if cosines <= tolerance { return none }
+  if cosines <= least_cosines { return none }
   PredictionError { raw: remainder / cosines, scaled: remainder }
 }
 

@@ -87,3 +87,13 @@ test "the rounding of a long run never hides a dependence" (samples: Samples, se
     expect found is none or exact.coefficient(samples, [0, 1, 2, 3], field) is not none
   }
 }
+
+test "past ten million readings, the limit for a dependence grows in step with them" {
+  (readings, limit) = each((10_000_000, 1e-9), (1_000_000_000, 1e-7))
+  (fraction, rank) = each((0.999, 1), (1.001, 2))
+  var fit = Fit.new(2)
+  _ = fit.add([1.0, 1.0], 1.0)
+  _ = fit.add([0.0, 2.0 * fraction * limit], 1.0)
+  fit.readings = readings
+  expect fit.snapshot().rank == rank
+}

@@ -1,16 +1,21 @@
 // Turns the columns that a token collected into coefficients, and finds those that the data can't
 // determine.
 
-import ./reading { tolerance }
 import ./token { Token, height }
 
 // A column that's shorter than this counts as zero, since the fit drops numbers that are too small
 // to square.
 const min_length = 1e-100
 
-// A column's share in a dependent one is how much of that only it can supply. It's flagged for a
-// share that's this many times under the margin, since it's safer to flag one too many.
-const caution = 100.0
+// A column's share in a dependent one is how much of that only it can supply. It's flagged if
+// that's over this fraction of the terms. That's well under the tolerance, since it's safer to flag
+// one too many.
+const least_share = 1e-11
+
+// A column is taken to depend on others if it differs from a combination of them by less than this
+// fraction of the terms. Each reading may round the matrix by 1e-16 of itself, and all the same
+// way, so a long run can't tell as much apart.
+fn tolerance_after(readings: Int) -> F64 { max(1e-9, 1e-16 * F64(readings)) }
 
 // The fit at one point in the stream of readings.
 pub data Snapshot {
@@ -79,6 +84,7 @@ simd fn solve_in(order: Order, request: Token) -> Snapshot {
 
   claim result.answers(request)
 
+  tolerance = tolerance_after(request.readings)
   var token = if order is :as_listed { copy request } else { request.padded() }
   var kept = List<Independent>(), positions = List<Int>.filled_by(token.fields.size, k => k)
   var are_rest_dependent = false  // They are once even the farthest of them is.
@@ -106,14 +112,14 @@ simd fn solve_in(order: Order, request: Token) -> Snapshot {
     for j, other in kept { bound += other.reach * token.entries[start + j].abs() }
     if are_rest_dependent or not (distance > 2.0 * tolerance * bound) {
       weights = back_substitute(kept, token.entries, token.entries[start..start + rank])
-      margin = margin_of(weights)
-      if are_rest_dependent or distance <= margin {
+      terms = size_of_terms(weights)
+      if are_rest_dependent or distance <= tolerance * terms {
         // Later columns could have a share in the part that's dropped, and take over its effect.
-        if order is :as_listed and distance > tolerance / caution {
+        if order is :as_listed and distance > least_share {
           return solve_in(:farthest_first, request)
         }
 
-        flag_involved(edit kept, token.entries, weights, margin)
+        flag_involved(edit kept, token.entries, weights, terms)
         are_rest_dependent = order is :farthest_first
         continue
       }
@@ -162,24 +168,20 @@ fn find_farthest(token: Token, first: Size, rank: Size) -> Size {
   farthest
 }
 
-// How close a column has to be to the combination with these weights, to depend on it. Rounding
-// grows with the terms, as when a field is the difference of two large ones.
-fn margin_of(weights: [F64]) -> F64 {
-  var margin = tolerance
-  for weight in weights { margin += tolerance * weight.abs() }
-  margin
-}
+// Adds up the lengths of a column and of the terms that make it. Rounding grows with those, as when
+// a field is the difference of two large ones.
+fn size_of_terms(weights: [F64]) -> F64 { 1.0 + weights.sum(weight => weight.abs()) }
 
 // A dependent column could take over some of the coefficient of each column that it's made from, so
 // those aren't determined either.
-fn flag_involved(edit kept: [Independent], entries: [F64], weights: [F64], margin: F64) {
+fn flag_involved(edit kept: [Independent], entries: [F64], weights: [F64], terms: F64) {
   proved require is_triangle(kept, entries.size), weights.size == kept.size
   claim has_same_places(kept, old kept)
 
   inflate(edit kept, entries)
   for j, edit other in kept {
     share = weights[j].abs() / other.inflation.sqrt()
-    if share > margin / caution { other.is_determined = false }
+    if share > least_share * terms { other.is_determined = false }
   }
 }
 

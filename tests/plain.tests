@@ -3,7 +3,7 @@
 
 import conveyor { Snapshot }
 
-const tolerance = 1e-9
+const least_share = 1e-11
 const min_length = 1e-100
 
 // A column that's independent of the ones before it, scaled to a length of 1.
@@ -53,12 +53,12 @@ fn attempt(
     rank = kept.size
     weights = back_substitute(kept, column[..rank])
     distance = sum_of_squares(column[rank..]).sqrt()
-    var margin = tolerance
-    for weight in weights { margin += tolerance * weight.abs() }
+    terms = 1.0 + weights.sum(weight => weight.abs())
+    margin = max(1e-9, 1e-16 * F64(readings)) * terms
 
     if distance <= margin or (picks_farthest and has_left_out) {
-      if not picks_farthest and distance > tolerance / 100.0 { return none }
-      flag_involved(edit kept, weights, margin)
+      if not picks_farthest and distance > least_share { return none }
+      flag_involved(edit kept, weights, terms)
       has_left_out = true
       continue
     }
@@ -93,10 +93,10 @@ fn fraction_beyond(column: [F64], row: Size) -> F64 {
 // A dependent column could take over some of the coefficient of each column that it's made from, so
 // those aren't determined either. `share` is how much of it only that one column can supply. The
 // limit is well under the margin, since it's safer to flag one too many.
-fn flag_involved(edit kept: [Independent], weights: [F64], margin: F64) {
+fn flag_involved(edit kept: [Independent], weights: [F64], terms: F64) {
   for j, edit other in kept {
     share = weights[j].abs() / other.inflation.sqrt()
-    if share > margin / 100.0 { other.is_determined = false }
+    if share > least_share * terms { other.is_determined = false }
   }
 }
 
