@@ -1,7 +1,9 @@
 # Notes
 
 ## Open questions about the spec
-None.
+- **Should a part under one in 10^11 be flagged too?** With a start and an end in Unix milliseconds, and then a duration of 3 to 30 ms, the two times are flagged and the duration gets a number. A lower limit would flag unrelated fields in long runs, since rounding gets that large.
+- **Should predictions ignore a dependence's rounding, as snapshots do?** Today it can count as a field, as the rule below says. If the dependence is later broken, that reading is predicted when it should be `unpredicted`. In one trial its `raw` error was 480 times the noise, though `scaled` was sound. To tell the two apart, each stage would need the weights of the dependence, which lie in earlier stages' rows.
+- **Should flushed results still come out if `feed` fails?** Today the run fails at once and they're lost, though the last of them could be an alarm. To keep them, `feed` has to catch its own failure and return.
 
 ## Rules that must always hold
 1. A snapshot has every reading that I submitted before it and none that I submitted after, in every row of the matrix.
@@ -21,7 +23,7 @@ None.
 - A field counts as depending on others if it's within one part in 10^9 of a combination of them, measured against the sizes of all the terms. Units make no difference, except that a field whose values together stay under 1e-100 counts as zero. Past ten million readings the limit widens in step with them, as rounding can, so it's one part in 10^7 after a billion. Close to the limit, the order of the fields can tip it.
 - Of fields that only nearly depend on each other, a snapshot leaves out the one that's closest to the rest. Anything that only its tiny difference from them explains is counted as noise.
 - A reading is `unpredicted` if the earlier ones leave its prediction open, or so unsure that its error would spread 10^9 times as wide as the noise. It still goes into the fit.
-- If a field is exactly the small difference of two far larger ones, snapshots flag all three, down to that 10^11, but prediction errors treat its rounding as one more field of noise.
+- Prediction errors treat a dependent field's rounding as one more field of noise once it passes one part in 10^13 of that field, which costs one more `unpredicted` reading. That happens at once if it's the small difference of two far larger ones, and can happen in any long run.
 - A subset's coefficients come in the order that its fields were listed. An empty subset fits nothing, so its residual is the sum of the squared measurements. Prediction errors always use all the fields.
 - A request sends its batch at once, so frequent requests make for small batches.
 - `batch_size` is an upper limit. A run's first few batches hold at most 16 readings, and wide readings get shorter batches, down to 64.

@@ -84,7 +84,7 @@ bench/viaduct.stet replays a viaduct's log through three stages, with requests a
 | 1 million of 200 fields | 0.96 s |
 | 2 million of 24 fields, flushed after every 20 | 0.09 s |
 
-With only a few fields, one stage is enough, since your own thread is then the slowest. Leave one core for that thread. It runs `feed` and `collect`, and solves each snapshot in time that grows with the square of its fields, or the cube for a subset or when fields depend on each other.
+With only a few fields, one stage is enough, since your own thread is then the slowest. Leave one core for that thread. It runs `feed` and `collect`, and solves each snapshot in time that grows with the square of its fields, or the cube for a subset or when fields are closely related. Fields that nearly but don't exactly depend on each other cost the most, about 5 ms for 200 where 0.1 ms is usual.
 
 Memory is the matrix and `stages + 4` batches, each of which may carry one request's copy of the matrix. By default a batch takes up to about 300 KB, or 64 readings if that's more, and up to twice that if many fields have always been zero or repeat others. With five fields, the benchmark peaked at 3.2 MB for a million readings, and 3.3 MB for a billion.
 
@@ -92,7 +92,7 @@ Memory is the matrix and `stages + 4` batches, each of which may carry one reque
 **The stages give `Fit`'s bits.** For every plan and every way of cutting the readings into batches, each prediction error, snapshot and subset from the stages is bit for bit what `Fit` gives after the same readings. That includes the vector code. Both are proved equal to the formulas in src/model.stet, and src/agreement.stet joins the two.
 - It supposes that no number in the calculation overflows. Strictly, it supposes that a rotation by a cosine of 1 and a sine of 0 leaves each one alone, which is tested for finite numbers. That readings within ±1e100 can't overflow is only tested too.
 - It takes the batches through the stages one at a time, with no threads.
-- It says that the two agree, and not that their answers are the least-squares ones. They share the solver, and the last division that makes an error.
+- It says that the two agree, and not that their answers are the least-squares ones. They share the formulas, the solver, and the last division that makes an error.
 
 **Each link of the chain keeps what it's given, in order.**
 - `Intake.add` and `Fit.add` accept a reading exactly when it has the right number of fields, and none of its numbers is missing or beyond ±1e100, unless `Intake.add` fails because a wait or a turn was cut short. Any other reading leaves the readings or the `Fit` as they were, and sends nothing.
@@ -109,7 +109,7 @@ Also proved:
 - A batch carries a field's submitted values until its row has started, in whatever order batches are filled, joined and folded in (src/watching.stet).
 - No index, sum, conversion or precondition in the package can fail, given arguments of the declared types, apart from counting to 2^63. It only panics as the next section says.
 - A reading is `unpredicted` exactly when the product of its cosines is at most 1e-9.
-- A snapshot lists the fields that were asked for, and never gives more coefficients than its rank. A subset passes its check exactly when its fields exist and none is repeated.
+- A snapshot lists the fields that were asked for, and never gives more coefficients than its rank. Which ones it flags, and their values, are only tested. A subset passes its check exactly when its fields exist and none is repeated.
 - The plan gives every row of the matrix to exactly one stage, and every stage at least one row.
 
 The compiler also checks, in this package's own build, that a stage allocates no memory as it folds in a batch.
@@ -124,8 +124,9 @@ Each of these is a panic if it fails.
 
 ## What's only tested
 - A whole run gives the same bits as `Fit`, in the same order, and refused readings make no difference to them. That's tried with generated plans and readings, simulated orders of threads, and real threads.
-- The solver gives the same bits as a plain one that takes no shortcuts, and the benchmark's answers are those from before the package was tuned.
+- The solver gives the same bits as a plain one that takes no shortcuts, and the benchmark's answers are those of the rotations before they were tuned.
 - `Fit`'s coefficients, flags and prediction errors agree with exact whole-number arithmetic on small problems. Other tests cover mixed units, extreme values, rounding over 30 million readings, and both sides of the limits for `unpredicted`, for dependence and for zero.
+- When fields nearly depend on each other, as Unix times do, the coefficients that are given are right in any order, and what one of those fields explains isn't counted as noise. Dependent fields stay flagged through a quiet spell of a billion readings.
 - All that came before a flush or a request is answered, whether `feed` then pauses, submits more or has something refused. That's tried with generated steps, simulated orders of threads, and real threads.
 - Memory stays fixed. test/memory.stet fails if the peak grows by 1 MB over a million rounds of readings, full batches, flushes, snapshots, subsets or refusals, with a `collect` that pauses.
 - A slow `collect` holds `feed` back, and a run that's cut short fails.
