@@ -1,7 +1,6 @@
 // Fields that all but depend on each other, as times from a distant epoch do. Whichever order
 // they're listed in, a snapshot may flag them, but the numbers that it does give have to be right.
 
-import arrays
 import conveyor { Fit }
 import random
 import ./exact { Sample }
@@ -19,7 +18,7 @@ fn every_order(fields: [Int]) -> List<List<Int>> {
 test "a large offset never makes a coefficient wrong, in any order of the fields" (seed: u32) {
   var rng = random.new(seed), fit = Fit.new(4)
   samples = List.filled_by(3 + rng.below(2), _ => Sample {
-    fields: arrays.map([0; 4], _ => rng.between(-1, 1)),
+    fields: [rng.between(-1, 1), rng.between(-1, 1), rng.between(-1, 1), rng.between(-1, 1)],
     measured: rng.between(-3, 3),
   })
 
