@@ -126,7 +126,7 @@ Each of these is a panic if it fails.
 - A whole run gives the same bits as `Fit`, in the same order, and refused readings make no difference to them. That's tried with generated plans and readings, simulated orders of threads, and real threads.
 - The solver gives the same bits as a plain one that takes no shortcuts, and the benchmark's answers are those of the rotations before they were tuned.
 - `Fit`'s coefficients, flags and prediction errors agree with exact whole-number arithmetic on small problems. Other tests cover mixed units, extreme values, rounding over 30 million readings, and both sides of the limits for `unpredicted`, for dependence and for zero.
-- When fields nearly depend on each other, as Unix times do, the coefficients that are given are right in any order, and what one of those fields explains isn't counted as noise. Dependent fields stay flagged through a quiet spell of a billion readings.
+- When fields nearly depend on each other, as Unix times do, the coefficients that are given are right in any order, and what one of those fields explains isn't counted as noise. Dependent fields stay flagged through a quiet spell of 100 million readings. slow/billion.stet tries a billion, and has to be built and run by hand.
 - All that came before a flush or a request is answered, whether `feed` then pauses, submits more or has something refused. That's tried with generated steps, simulated orders of threads, and real threads.
 - Memory stays fixed. test/memory.stet fails if the peak grows by 1 MB over a million rounds of readings, full batches, flushes, snapshots, subsets or refusals, with a `collect` that pauses.
 - A slow `collect` holds `feed` back, and a run that's cut short fails.

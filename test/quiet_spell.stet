@@ -6,7 +6,7 @@ import cores
 import random
 
 // There are `busy` readings on each side of the `quiet` ones.
-data Closure { busy: Int, quiet: Int, is_constant_first: Bool }
+pub data Closure { busy: Int, quiet: Int, is_constant_first: Bool }
 
 fn feed(edit intake: Intake, closure: Closure) {
   Closure { busy, quiet, is_constant_first } = closure
@@ -39,7 +39,7 @@ fn collect(edit results: Results) -> (Int, Snapshot) {
 }
 
 // Checks the snapshot, and returns how many readings weren't predicted.
-fn play(closure: Closure) -> Int {
+pub fn play(closure: Closure) -> Int {
   (_, (unpredicted, fit)) = with Conveyor = conveyor.new(Plan { field_count: 4, max_stages: 1 }) {
     conveyor.run(
       threads => cores.each(threads, conveyor.work),
@@ -60,7 +60,4 @@ fn play(closure: Closure) -> Int {
 fn main() {
   unpredicted = play(Closure { busy: 15, quiet: 100_000_000, is_constant_first: false })
   if unpredicted != 3 { panic("{unpredicted} readings weren't predicted") }
-
-  // With the constant first, the loads' rows go on rotating, and rounding piles up in them.
-  _ = play(Closure { busy: 5, quiet: 1_000_000_000, is_constant_first: true })
 }
