@@ -1,0 +1,173 @@
+// What comes out when the feed fails.
+
+import conveyor { BadSubset, Conveyor, Event, Fit, Intake, Plan, Results, Stopped }
+import cores
+import sim
+import tasks
+import ./awkward
+
+data Unplugged {}
+data Broken {}
+
+fn unplug() { fail Unplugged {} }
+
+fn fields(id: Int) -> List<F64> { [1.0, F64(id), F64(id * id)] }
+
+const measured = 2.0
+
+// What `collect` has read, which a run that fails can't return.
+shared port Heard = Transcript { add, end, all }
+
+type Transcript { lines: List<Text> = [] }
+
+fn Transcript.add(edit self, event: Event) { @lines.push(awkward.event_bits(event)) }
+fn Transcript.end(edit self) { @lines.push("end") }
+fn Transcript.all(self) -> List<Text> { @lines }
+
+with Heard = Transcript {}
+
+fn listen(edit results: Results, lag: Duration? = none) {
+  while results.next() is some(event) {
+    Heard.add(event)
+    if lag is some(time) { expect tasks.sleep(time) is :woke }
+  }
+
+  Heard.end()
+}
+
+fn submit(edit intake: Intake, first: Int, last: Int) {
+  for id in first..=last { expect intake.add(id, fields(id), measured) == :accepted }
+}
+
+fn sequential(edit fit: Fit, first: Int, last: Int) -> List<Text> {
+  var lines = List<Text>()
+  for id in first..=last {
+    lines.push("{id}: {awkward.error_bits(fit.add(fields(id), measured))}")
+  }
+
+  lines
+}
+
+fn expect_heard_up_to(last: Int) {
+  var fit = Fit.new(3)
+  expect Heard.all() == sequential(edit fit, 1, last) + ["end"]
+}
+
+fn threads(count: Int) { cores.each(count, conveyor.work) }
+
+// Each test is tried with one stage and with three.
+fn belts(batch_size: Int? = none) -> conveyor.Belts {
+  var plan = Plan { field_count: 3, max_stages: each(1, 3) }
+  if batch_size is some(size) { plan.batch_size = size }
+  conveyor.new(plan)
+}
+
+// Tries a run in many orders of the threads.
+fn play<E>(
+  limit: Duration = forever,
+  feed: concurrent fn(edit Intake) fails E,
+  collect: concurrent fn(edit Results) fails E,
+) fails E | Stopped {
+  sim.set_max_delay(1ms)
+  _ = simulate(only: [], () => tasks.limit_waits(limit, () => conveyor.run(threads, feed, collect)))
+}
+
+fn flush_and_unplug(edit intake: Intake, last: Int) {
+  submit(edit intake, 1, last)
+  intake.flush()
+  unplug()
+}
+
+test "a flushed reading comes out before the feed's failure" with Conveyor = belts() {
+  expect play((edit intake) => flush_and_unplug(edit intake, 1), listen) fails Unplugged {}
+  expect Heard.all() == ["1: unpredicted", "end"]
+}
+
+test "a feed that fails before it submits anything gives no results" with Conveyor = belts() {
+  expect play((edit _) => unplug(), listen) fails Unplugged {}
+  expect Heard.all() == ["end"]
+}
+
+test "a snapshot and an unflushed reading come out before the failure too" with Conveyor = belts() {
+  expect play((edit intake) => {
+    for id in 1..=5 {
+      submit(edit intake, id, id)
+      intake.flush()
+    }
+
+    intake.snapshot(6)
+    submit(edit intake, 7, 7)
+    expect intake.add(8, [1.0, F64.nan(), 64.0], measured) == :refused(:missing_field)
+    unplug()
+  }, listen) fails Unplugged {}
+
+  var fit = Fit.new(3)
+  first_five = sequential(edit fit, 1, 5)
+  snapshot = fit.snapshot()
+  seventh = sequential(edit fit, 7, 7)
+  expect first_five[..3] == ["1: unpredicted", "2: unpredicted", "3: unpredicted"]
+  expect snapshot.readings == 5 and snapshot.rank == 3
+  expect Heard.all() == first_five + ["6: {awkward.snapshot_bits(snapshot)}"] + seventh + ["end"]
+}
+
+test "a bad subset that the feed passes on loses no earlier reading" with Conveyor = belts() {
+  expect play((edit intake) => {
+    submit(edit intake, 1, 4)
+    intake.subset(5, [7])
+  }, listen) fails BadSubset.unknown_field(7)
+
+  expect_heard_up_to(4)
+}
+
+test "the feed's own time limit doesn't cut the collector short" with Conveyor = belts() {
+  expect play(
+    (edit intake) => {
+      submit(edit intake, 1, 2)
+      if tasks.limit_waits(1s, () => tasks.sleep(1h)) is not :woke { fail Stopped {} }
+    },
+    (edit results) => {
+      expect tasks.sleep(5s) is :woke
+      listen(edit results)
+    },
+  ) fails Stopped {}
+  expect_heard_up_to(2)
+}
+
+test "a slow collector gets all of a long run whose feed fails"
+    with Conveyor = belts(batch_size: 2) {
+  expect play(
+    (edit intake) => {
+      submit(edit intake, 1, 1000)
+      unplug()
+    },
+    (edit results) => listen(edit results, 1ms),
+  ) fails Unplugged {}
+  expect_heard_up_to(1000)
+}
+
+test "the feed's failure is given though the collector then fails or returns early"
+    with Conveyor = belts() {
+  should_break = each(true, false)
+  expect play(
+    (edit intake) => flush_and_unplug(edit intake, 5),
+    (edit results) => {
+      expect tasks.sleep(1s) is :woke
+      if results.next() is some(event) { Heard.add(event) }
+      if should_break { fail Broken {} }
+    },
+  ) fails Unplugged {}
+  expect Heard.all() == ["1: unpredicted"]
+}
+
+test "the feed's failure is given though the run is then cut short" with Conveyor = belts() {
+  start = Clock.monotonic()
+  expect play(
+    limit: 1s,
+    (edit intake) => flush_and_unplug(edit intake, 5),
+    (edit results) => {
+      _ = tasks.sleep(1h)
+      listen(edit results)
+    },
+  ) fails Unplugged {}
+  expect 1s <= Clock.monotonic() - start < 1.1s
+}
