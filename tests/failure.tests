@@ -2,6 +2,7 @@
 
 import conveyor { BadSubset, Conveyor, Event, Fit, Intake, Plan, Results, Stopped }
 import cores
+import random
 import sim
 import tasks
 import ./awkward
@@ -10,6 +11,7 @@ data Unplugged {}
 data Broken {}
 
 fn unplug() { fail Unplugged {} }
+fn break_down() { fail Broken {} }
 
 fn fields(id: Int) -> List<F64> { [1.0, F64(id), F64(id * id)] }
 
@@ -153,7 +155,7 @@ test "the feed's failure is given though the collector then fails or returns ear
     (edit results) => {
       expect tasks.sleep(1s) is :woke
       if results.next() is some(event) { Heard.add(event) }
-      if should_break { fail Broken {} }
+      if should_break { break_down() }
     },
   ) fails Unplugged {}
   expect Heard.all() == ["1: unpredicted"]
@@ -170,4 +172,135 @@ test "the feed's failure is given though the run is then cut short" with Conveyo
     },
   ) fails Unplugged {}
   expect 1s <= Clock.monotonic() - start < 1.1s
+}
+
+type Step = add | add_missing | snapshot | subset | flush | pause
+type Few = Int where 1 <= it <= 5
+
+// Some runs are mostly readings, so that full batches back up too.
+fn draw_steps(seed: u32) -> List<Step> {
+  var rng = random.new(seed)
+  share = rng.float()
+  List<Step>.filled_by(rng.below(80), _ => if rng.chance(share) {
+    :add
+  } else {
+    Step.all[rng.below(Step.all.size)]
+  })
+}
+
+// The sequential calculation's answers to what the intake has taken.
+shared port Due = Transcript { add, all }
+
+fn take_steps(edit intake: Intake, steps: [Step]) {
+  var fit = Fit.new(3)
+  for id, step in steps {
+    match step {
+      :add => {
+        _ = intake.add(id, fields(id), measured)
+        error = fit.add(fields(id), measured)
+        Due.add(if error is some(found) { :predicted(id, found) } else { :unpredicted(id) })
+      }
+      :add_missing => _ = intake.add(id, [1.0, F64.nan(), 1.0], measured)
+      :snapshot => {
+        intake.snapshot(id)
+        Due.add(:snapshot(id, fit.snapshot()))
+      }
+      :subset => {
+        intake.subset(id, [2, 0])
+        Due.add(:snapshot(id, fit.subset([2, 0])))
+      }
+      :flush => intake.flush()
+      :pause => _ = tasks.sleep(1s)
+    }
+  }
+}
+
+// The feed's own time limit can stop it at any step, even while it waits for a batch.
+test "all that was submitted is answered once and in order, wherever the feed fails" (
+  seed: u32,
+  max_stages: Few,
+  batch_size: Few?,
+  patience: Few?,
+) {
+  var plan = Plan { field_count: 3, max_stages }
+  if batch_size is some(size) { plan.batch_size = size }
+  lag = each(lags)
+  with Conveyor = conveyor.new(plan), Due = Transcript {} {
+    expect play(
+      (edit intake) => {
+        limit = patience.map(seconds => 1s * seconds) else forever
+        tasks.limit_waits(
+          limit,
+          () => take_steps(edit intake, draw_steps(seed)),
+        ) catch Stopped(_) {}
+        unplug()
+      },
+      (edit results) => listen(edit results, lag),
+    ) fails Unplugged {}
+    expect Heard.all() == Due.all() + ["end"]
+  }
+}
+
+const lags: List<Duration?> = [none, 1s]
+
+type Mishap = feed_fails | collect_fails | cut_short | stages_give_up
+
+// The mishaps come a second apart, in the order listed.
+fn time_of(mishap: Mishap, mishaps: [Mishap]) -> Duration {
+  mishaps.find(mishap).map(at => 1s * (at + 1)) else forever
+}
+
+// Its threads are slow to begin, so that it can give up on them even after the feed has failed.
+fn start_late(count: Int, mishaps: [Mishap]) {
+  tasks.limit_waits(time_of(:stages_give_up, mishaps), () => {
+    if mishaps.has(:stages_give_up) { _ = tasks.sleep(1h) }
+    threads(count)
+  })
+}
+
+// Both ends fail in their own way even when they're canceled, as one that wraps its errors would.
+fn run_with_mishaps(mishaps: [Mishap]) {
+  _ = conveyor.run(
+    count => start_late(count, mishaps),
+    (edit intake) => {
+      _ = intake.add(1, fields(1), measured) catch Stopped(_) { :accepted }
+      _ = tasks.sleep(time_of(:feed_fails, mishaps))
+      unplug()
+    },
+    (edit _) => {
+      _ = tasks.sleep(time_of(:collect_fails, mishaps))
+      break_down()
+    },
+  )
+}
+
+test "the first mishap is given, and only the feed's lets the run go on" with Conveyor = belts() {
+  var mishaps = List<Mishap>()
+  for _ in 0..3 { mishaps.push_unique(each(Mishap.all)) }
+  if mishaps == [:feed_fails] { return }  // Nothing would end the collector's sleep.
+
+  sim.set_max_delay(1ms)
+  start = Clock.monotonic()
+  failure = simulate(
+    only: [],
+    () => {
+      tasks.limit_waits(time_of(:cut_short, mishaps), () => run_with_mishaps(mishaps))
+      "none"
+    } catch why {
+      match why {
+        Unplugged(_) => "unplugged"
+        Broken(_) => "broken"
+        Stopped(_) => "stopped"
+      }
+    },
+  )
+
+  (expected, end) = match mishaps[0] {
+    :feed_fails => ("unplugged", 2s)
+    :collect_fails => ("broken", 1s)
+    :cut_short | :stages_give_up => ("stopped", 1s)
+  }
+
+  expect failure == expected
+  expect end <= Clock.monotonic() - start < end + 100ms
 }
