@@ -3,16 +3,16 @@
 ## Open questions about the spec
 - **Should a part under one in 10^11 be flagged too?** With a start and an end in Unix milliseconds, and then a duration of 3 to 30 ms, the two times are flagged and the duration gets a number. A lower limit would flag unrelated fields in long runs, since rounding gets that large.
 - **Should predictions ignore a dependence's rounding, as snapshots do?** Today it can count as a field, as the rule below says. If the dependence is later broken, that reading is predicted when it should be `unpredicted`. In one trial its `raw` error was 480 times the noise, though `scaled` was sound. To tell the two apart, each stage would need the weights of the dependence, which lie in earlier stages' rows.
-- **Should flushed results still come out if `feed` fails?** Today the run fails at once and they're lost, though the last of them could be an alarm. To keep them, `feed` has to catch its own failure and return.
 
 ## Rules that must always hold
 1. A snapshot has every reading that I submitted before it and none that I submitted after, in every row of the matrix.
 2. I get the same bits as the sequential calculation, whatever the batch size, the number of stages or the timing of the threads.
 3. A refused reading, such as one with a missing field, changes nothing, and holds back no earlier result.
 4. I'm never given a number for a coefficient that my data can't determine, and the numbers that I am given are the least-squares ones.
-5. Every accepted reading and every request is answered once, in the order that I submitted them, or else the run fails.
+5. So long as I keep reading results and the run isn't cut short, every accepted reading and every request is answered once, in the order that I submitted them, even if my feed then fails. A run that's cut short fails.
 6. Memory doesn't grow with the number of readings, even if I read the results slowly.
 7. So long as I keep reading results, all that I submitted before a flush or a request is answered, whatever I submit or don't submit afterward.
+8. A run whose feed failed never passes for a success, and leaves no thread running.
 
 ## Other rules
 - A subset is of fields. It's a snapshot of the fit that uses only some of them, such as temperature without traffic, over the same readings.
@@ -30,5 +30,7 @@
 - While the chain is busy, flushed readings are gathered into one batch, which leaves once enough of the earlier results have been read.
 - A reading that's submitted after the last flush or request may wait for its batch to fill.
 - `feed` and `collect` share a thread, so results are only read while `feed` waits as a task or goes on submitting. Once a run is canceled, a submission that would be refused may fail with `Stopped` instead.
-- If `collect` returns early, `feed` still runs to its end, and the remaining results are dropped. If either fails, the results that were on their way are lost.
+- If `collect` returns early, `feed` still runs to its end, and the remaining results are dropped.
+- If a run is cut short while its stages are at work, that's its first failure, so `run` gives `Stopped` even if `feed` or `collect` then fails in its own way. Once `feed` has returned and the stages are done, a cut only reaches `collect`, and `run` gives what that fails with.
+- A feed's failure waits for `collect` with no time limit. If `collect` waits for anything else that `feed` would have done, only a limit on the whole run ends it.
 - Running a conveyor twice, or starting a thread twice or one that `run` didn't ask for, is a panic.

@@ -50,7 +50,7 @@ That logs that reading 2 has a missing field, and prints:
 | Call | What it does |
 |-|-|
 | `conveyor.new(plan)` | Makes a conveyor for one run. A `Plan` has `field_count`, `max_stages` (up to 255) and `batch_size`, the most readings in a batch (2,048 by default). |
-| `conveyor.run(start, feed, collect)` | Runs until `feed` has returned and all its results are out, and returns what `feed` and `collect` return. It fails if either does, or with `Stopped` if it's cut short. |
+| `conveyor.run(start, feed, collect)` | Runs until `feed` has ended and all its results are out, and returns what `feed` and `collect` return. It fails if either does, or with `Stopped` if it's cut short. If more than one thing goes wrong, it gives the failure that came first. |
 | `intake.add(id, fields, measured)` | Submits a reading, or refuses it. It waits while every batch is in use. |
 | `intake.snapshot(id)` | Asks for the fit to the readings so far. |
 | `intake.subset(id, fields)` | Asks for the fit that they'd give with only the fields at those indexes. |
@@ -60,6 +60,8 @@ That logs that reading 2 has a missing field, and prints:
 
 - **A prediction error** has `raw`, which is the measurement minus the prediction, and `scaled`, which allows for how unsure the prediction was. Compare `scaled` with a snapshot's `noise()`.
 - **A snapshot** has `fields`, `coefficients`, `readings`, `rank` and `residual_squares`. A coefficient is none if the data can't determine it, as when its field has always been zero or repeats others. Ask for a subset without the repeat to get the rest.
+- **If `feed` fails, you still get every answer,** flushed or not, as if it had returned there. `results.next()` then gives none, `collect` runs to its end, and `run` fails with the feed's failure. So only `run` can tell you that the feed ended well.
+- **If `collect` fails or the run is cut short,** it stops promptly, and results on their way may be lost.
 - **`feed` and `collect` take turns on your thread.** So wait for a sensor in a way that lets other tasks run, as `tasks.sleep` does.
 - **You start the threads,** so that the package needn't be trusted with your program's rights. `cores.each` only works in main's own task. Anywhere else, pass `threads => tasks.each_index(threads, conveyor.work)`, which gives the same results on one thread.
 
@@ -118,7 +120,8 @@ The compiler also checks, in this package's own build, that a stage allocates no
 Each of these is a panic if it fails.
 - A stage has folded in exactly as many readings as were accepted before a request.
 - A batch has the plan's number of fields, and the submitted values of each row that hasn't started.
-- The intake's belt is never closed, and nothing is sent to it in a way that would overlook a parked batch.
+- The intake's belt isn't closed while `feed` runs, and nothing is sent to it in a way that would overlook a parked batch.
+- A run only succeeds if `collect` has returned.
 - A column that the solver keeps isn't all zeros, and the size of a batch or a snapshot fits in a number.
 - A conveyor runs once, and each thread that `run` asks for is started at most once.
 
@@ -128,5 +131,6 @@ Each of these is a panic if it fails.
 - `Fit`'s coefficients, flags and prediction errors agree with exact whole-number arithmetic on small problems. Other tests cover mixed units, extreme values, rounding over 30 million readings, and both sides of the limits for `unpredicted`, for dependence and for zero.
 - When fields nearly depend on each other, as Unix times do, the coefficients that are given are right in any order, and what one of those fields explains isn't counted as noise. Dependent fields stay flagged through a quiet spell of 100 million readings. slow/billion.stet tries a billion, and has to be built and run by hand.
 - All that came before a flush or a request is answered, whether `feed` then pauses, submits more or has something refused. That's tried with generated steps, simulated orders of threads, and real threads.
+- When `feed` fails, all that it submitted is answered once and in order, and then the run fails with every thread's work done. That's tried with generated steps, simulated orders of threads, and real threads. Of up to three mishaps in any order, the first is the one that's given.
 - Memory stays fixed. test/memory.stet fails if the peak grows by 1 MB over a million rounds of readings, full batches, flushes, snapshots, subsets or refusals, with a `collect` that pauses.
 - A slow `collect` holds `feed` back, and a run that's cut short fails.

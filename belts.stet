@@ -65,6 +65,7 @@ pub port type Belt {
   parked: Tray? = none,  // Only the belt to the intake ever has one. See `park`.
   is_reserved: Bool = false,
   finished_stages: Size = 0,
+  holds_failure: Bool = false,  // Whether the feed has failed, before anything else went wrong.
   plan: Plan,
 }
   // A parked tray leaves when another comes back, so one has to be on its way. Of those that are
@@ -102,6 +103,10 @@ internal fn Belt.reserve(edit self, _belt: Int) -> Bool { not replace(edit @is_r
 internal fn Belt.count_finished_stage(edit self, _belt: Int) { @finished_stages += 1 }
 
 internal fn Belt.has_finished(self, _belt: Int) -> Bool { @finished_stages == @plan.stage_count() }
+
+internal fn Belt.hold_failure(edit self, _belt: Int) { @holds_failure = true }
+
+internal fn Belt.is_holding_failure(self, _belt: Int) -> Bool { @holds_failure }
 
 internal fn Belt.send(edit self, _belt: Int, take tray: Tray) uses tasks {
   claim identical(@trays.items(), old @trays.items() + [old tray])
@@ -253,4 +258,16 @@ fn receive(belt: Int) -> Tray? fails Stopped uses tasks, Conveyor {
       :wait(arrival) => if arrival.wait() is not :woke { fail Stopped {} }
     }
   }
+}
+
+// A feed that has failed waits here, until the belt back to it is closed or the run is cut short.
+fn wait_for_release() uses tasks, Conveyor {
+  while (receive(to_intake) catch Stopped(_) { none }) is not none {}
+}
+
+// Lets the feed's failure end the run. Returns false if the feed hasn't failed.
+fn release_failure() -> Bool uses tasks, Conveyor {
+  if not Conveyor.is_holding_failure(to_intake) { return false }
+  Conveyor.close(to_intake)
+  true
 }

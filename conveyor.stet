@@ -39,13 +39,15 @@ pub type Refusal = reading.Refusal
 pub type Snapshot = solve.Snapshot
 pub type StageCount = planning.StageCount
 
-// Runs the chain until `feed` has returned and all of its results are out, and returns what `feed`
+// Runs the chain until `feed` has ended and all of its results are out, and returns what `feed`
 // and `collect` return. Those two take turns as tasks on the caller's thread.
 //
 // `start` is given a number of threads, and has to call `work` with each number below that, all at
 // once. `cores.each` does so on real threads, and `tasks.each_index` on the caller's alone.
 //
-// If `feed` or `collect` fails, the rest is canceled, and results that were on their way are lost.
+// If `feed` fails, all that it submitted is still answered, and `collect` runs to its end before
+// this fails. If `collect` fails or the run is cut short, the rest is canceled, and results that
+// were on their way may be lost. Of several failures, it gives the one that came first.
 pub fn run<A: Owned, B: Owned, E>(
   start: fn(Int) fails Stopped,
   feed: concurrent fn(edit Intake) -> A fails E,
@@ -57,29 +59,52 @@ pub fn run<A: Owned, B: Owned, E>(
 
   plan = Conveyor.get_plan(to_intake)
   (_, fed, collected) = tasks.all(
-    () => {
+    () => defer_to_feed(() => {
       start(plan.stage_count() + 1)
 
       // Without this, the two ends would wait forever for a stage that had given up.
       if not Conveyor.has_finished(to_intake) { fail Stopped {} }
-    },
+    }),
     () => {
       var intake = Intake { plan }
-      answer = feed(edit intake)
+      answer = feed(edit intake) catch failure {
+        if tasks.is_canceled() { fail Stopped {} }  // Something else went wrong first.
+
+        // A failure cancels the other tasks, so this one is held until the results are out.
+        Conveyor.hold_failure(to_intake)
+        intake.finish()
+        wait_for_release()
+        fail failure
+      }
+
       intake.finish()
       answer
     },
-    () => {
+    () => defer_to_feed(() => {
       var results = Results { belt: to_results(plan) }
       answer = collect(edit results)
 
       // This keeps the trays circling if `collect` returned early, and fails if any were lost.
       while results.next() is not none {}
+      _ = release_failure()
       answer
-    },
+    }),
   )
 
-  (fed, collected)
+  (fed, collected else panic("a failure that's held is given in the end"))
+}
+
+// Runs one of the tasks beside the feed's, so that `run` gives whichever failure came first. If the
+// task fails while the feed's failure is held, this releases that one instead, and returns none.
+fn defer_to_feed<R: Owned, E>(task: fn() -> R fails E) -> R? fails E | Stopped
+    uses tasks, Conveyor {
+  task() catch failure {
+    if release_failure() { return none }
+
+    // A cut that stops the stages came first, though they may take longer to say so.
+    if tasks.is_canceled() and not Conveyor.has_finished(to_intake) { fail Stopped {} }
+    fail failure
+  }
 }
 
 // Does one thread's part of a run, which is to be one stage of the chain.

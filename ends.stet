@@ -201,7 +201,7 @@ fn Intake.wait_for_tray(edit self) fails Stopped uses tasks, Conveyor {
   claim receive.calls.size == 1
   claim if succeeds { not @filling.is_placeholder() } else { receive failed _ }
 
-  var tray = receive(to_intake) else panic("the belt back to the intake is never closed")
+  var tray = receive(to_intake) else panic("the intake's belt is open while the feed runs")
   tray.readings.reset(@plan.batch_capacity(@earlier))
   @load(tray.readings)
 }
@@ -266,7 +266,8 @@ spec fn Results.has_moved_on(self, event: Event?) -> Bool {
   }
 }
 
-// Waits for the next event. Returns none once `feed` has returned and all of its events are out.
+// Waits for the next event. Returns none once `feed` has returned or failed, and all of its events
+// are out.
 pub inline fn Results.next(edit self) -> Event? fails Stopped uses tasks, Conveyor {
   // A tray's readings are answered in order, and then its request. None is skipped or repeated.
   claim if old @emptying.is_answered(@delivered) {

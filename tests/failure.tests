@@ -304,3 +304,13 @@ test "the first mishap is given, and only the feed's lets the run go on" with Co
   expect failure == expected
   expect end <= Clock.monotonic() - start < end + 100ms
 }
+
+test "a cut that only reaches the collector gives its own failure" with Conveyor = belts() {
+  expect play(
+    limit: 1s,
+    (edit intake) => submit(edit intake, 1, 5),
+    (edit _) => {
+      if tasks.sleep(1h) is not :woke { break_down() }
+    },
+  ) fails Broken {}
+}
