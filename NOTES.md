@@ -1,14 +1,13 @@
 # Notes
 
 ## Open questions about the spec
-- **Should a part under one in 10^11 be flagged too?** With a start and an end in Unix milliseconds, and then a duration of 3 to 30 ms, the two times are flagged and the duration gets a number. A lower limit would flag unrelated fields in long runs, since rounding gets that large.
-- **Should predictions ignore a dependence's rounding, as snapshots do?** Today it can count as a field, as the rule below says. If the dependence is later broken, that reading is predicted when it should be `unpredicted`. In one trial its `raw` error was 480 times the noise, though `scaled` was sound. To tell the two apart, each stage would need the weights of the dependence, which lie in earlier stages' rows.
+None.
 
 ## Rules that must always hold
 1. A snapshot has every reading that I submitted before it and none that I submitted after, in every row of the matrix.
 2. I get the same bits as the sequential calculation, whatever the batch size, the number of stages or the timing of the threads.
 3. A refused reading, such as one with a missing field, changes nothing, and holds back no earlier result.
-4. I'm never given a number for a coefficient that my data can't determine, and the numbers that I am given are the least-squares ones.
+4. I'm never given a number for a coefficient that my data can't determine, and the numbers that I am given are the least-squares ones. The one exception is a field whose part in a dependence is under one in 10^11, which isn't flagged. A lower limit would flag unrelated fields in long runs, since rounding gets that large.
 5. So long as I keep reading results and the run isn't cut short, every accepted reading and every request is answered once, in the order that I submitted them, even if my feed then fails. A run that's cut short fails.
 6. Memory doesn't grow with the number of readings, even if I read the results slowly.
 7. So long as I keep reading results, all that I submitted before a flush or a request is answered, whatever I submit or don't submit afterward.
@@ -23,7 +22,7 @@
 - A field counts as depending on others if it's within one part in 10^9 of a combination of them, measured against the sizes of all the terms. Units make no difference, except that a field whose values together stay under 1e-100 counts as zero. Past ten million readings the limit widens in step with them, as rounding can, so it's one part in 10^7 after a billion. Close to the limit, the order of the fields can tip it.
 - Of fields that only nearly depend on each other, a snapshot leaves out the one that's closest to the rest. Anything that only its tiny difference from them explains is counted as noise.
 - A reading is `unpredicted` if the earlier ones leave its prediction open, or so unsure that its error would spread 10^9 times as wide as the noise. It still goes into the fit.
-- Prediction errors treat a dependent field's rounding as one more field of noise once it passes one part in 10^13 of that field, which costs one more `unpredicted` reading. That happens at once if it's the small difference of two far larger ones, and can happen in any long run.
+- Prediction errors treat a dependent field's rounding as one more field of noise once it passes one part in 10^13 of that field, which costs one more `unpredicted` reading. That happens at once if it's the small difference of two far larger ones, and can happen in any long run. A reading that then breaks the dependence can be predicted, with a `raw` error that means nothing, so alarms should go by `scaled`.
 - A subset's coefficients come in the order that its fields were listed. An empty subset fits nothing, so its residual is the sum of the squared measurements. Prediction errors always use all the fields.
 - A request sends its batch at once, so frequent requests make for small batches.
 - `batch_size` is an upper limit. A run's first few batches hold at most 16 readings, and wide readings get shorter batches, down to 64.

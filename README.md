@@ -58,14 +58,20 @@ That logs that reading 2 has a missing field, and prints:
 | `results.next()` | Waits for the next answer. They come in the order submitted, each with your id. |
 | `Fit.new(field_count)` | The sequential calculation, with no threads. Its `add`, `snapshot` and `subset` answer at once. |
 
-- **A prediction error** has `raw`, which is the measurement minus the prediction, and `scaled`, which allows for how unsure the prediction was. Compare `scaled` with a snapshot's `noise()`.
-- **A snapshot** has `fields`, `coefficients`, `readings`, `rank` and `residual_squares`. A coefficient is none if the data can't determine it, as when its field has always been zero or repeats others. Ask for a subset without the repeat to get the rest.
+- **A prediction error** has `raw`, which is the measurement minus the prediction, and `scaled`, which allows for how unsure the prediction was. For an alarm, compare `scaled` with a snapshot's `noise()`.
+- **A snapshot** has `fields`, `coefficients`, `readings`, `rank` and `residual_squares`. A coefficient is none if the data can't determine it, as when its field has always been zero or repeats others, with one exception below. Ask for a subset without the repeat to get the rest.
 - **If `feed` fails, you still get every answer,** flushed or not, as if it had returned there. `results.next()` then gives none, `collect` runs to its end, and `run` fails with the feed's failure. So only `run` can tell you that the feed ended well.
 - **If `collect` fails or the run is cut short,** it stops promptly, and results on their way may be lost.
 - **`feed` and `collect` take turns on your thread.** So wait for a sensor in a way that lets other tasks run, as `tasks.sleep` does.
 - **You start the threads,** so that the package needn't be trusted with your program's rights. `cores.each` only works in main's own task. Anywhere else, pass `threads => tasks.each_index(threads, conveyor.work)`, which gives the same results on one thread.
 
 demo/main.stet watches a viaduct for a year, and notices the day that a pier settles. Build it with `stet build demo/main.stet -o tmp/demo`.
+
+## Two limits to know of
+- **A field with a tiny part in a dependence isn't flagged.** If its part is under one in 10^11, it gets a number though the data can't determine it. With a start and an end in Unix milliseconds, and a duration of a few milliseconds, the two times are flagged and the duration isn't.
+- **A `raw` error can mean nothing, so raise alarms by `scaled`.** If fields depend on each other only up to rounding, as Unix seconds and days do, a reading that breaks the dependence can be predicted, when it should be `unpredicted`. In one log, a clock that jumped by an hour after 3,000 readings gave a `raw` error of 248,141 mm, and a `scaled` one of 0.006.
+
+It helps with both to count times from the start of the log.
 
 ## Speed and memory
 These are times for one reading, from bench/main.stet on four shared cores with AVX-512. They're each the middle of five runs, which differed by up to a factor of two. Without AVX-512, wide readings take about half as long again.
@@ -129,6 +135,7 @@ Each of these is a panic if it fails.
 - A whole run gives the same bits as `Fit`, in the same order, and refused readings make no difference to them. That's tried with generated plans and readings, simulated orders of threads, and real threads.
 - The solver gives the same bits as a plain one that takes no shortcuts, and the benchmark's answers are those of the rotations before they were tuned.
 - `Fit`'s coefficients, flags and prediction errors agree with exact whole-number arithmetic on small problems. Other tests cover mixed units, extreme values, rounding over 30 million readings, and both sides of the limits for `unpredicted`, for dependence and for zero.
+- Both of the limits above show with Unix times, and not with the same times counted from the start of the log.
 - When fields nearly depend on each other, as Unix times do, the coefficients that are given are right in any order, and what one of those fields explains isn't counted as noise. Dependent fields stay flagged through a quiet spell of 100 million readings. slow/billion.stet tries a billion, and has to be built and run by hand.
 - All that came before a flush or a request is answered, whether `feed` then pauses, submits more or has something refused. That's tried with generated steps, simulated orders of threads, and real threads.
 - When `feed` fails, all that it submitted is answered once and in order, and then the run fails with every thread's work done. That's tried with generated steps, simulated orders of threads, and real threads. Of up to three mishaps in any order, the first is the one that's given.

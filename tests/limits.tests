@@ -1,6 +1,7 @@
 // The limits that NOTES.md gives, each tried from just inside and just outside.
 
-import conveyor { Fit, PredictionError }
+import conveyor { Fit, PredictionError, Snapshot }
+import random
 import ./exact { is_close }
 
 const units = [1.0, -1e-60, 1e60]
@@ -63,6 +64,48 @@ test "a field is flagged for a part in a dependence down to one in 10^11, wherev
 
 test "a smaller part doesn't count" {
   expect coefficient_for_part(2.0 * 0.999e-11) is some(found) and is_close(found, 1.0)
+}
+
+// The fields are a start, an end and a duration, in milliseconds.
+fn crossings(epoch: F64) -> Snapshot {
+  var fit = Fit.new(3)
+  for i, duration in [3.0, 12.0, 7.0, 9.0, 5.0] {
+    start = epoch + 600_000.0 * F64(i + 1)
+    _ = fit.add([start, start + duration, duration], 2.0)
+  }
+
+  fit.snapshot()
+}
+
+test "a short duration is flagged beside times that count from the start of the log" {
+  expect crossings(0.0).rank == 2 and crossings(0.0).coefficients == [none, none, none]
+}
+
+test "beside Unix milliseconds it gets a number" {
+  expect crossings(1.8e12).rank == 2 and crossings(1.8e12).coefficients is [none, none, some(_)]
+}
+
+// The fields are 1, a clock's seconds and the days of the log. The last reading's clock has jumped
+// by an hour.
+fn error_after_jump(epoch: F64) -> PredictionError? {
+  var rng = random.new(1), fit = Fit.new(3), error: PredictionError? = none
+  for i in 0..=3000 {
+    seconds = 600.0 * F64(i)
+    jump = if i == 3000 { 3600.0 } else { 0.0 }
+    error = fit.add([1.0, epoch + seconds + jump, seconds / 86_400.0], 2.0 + 0.01 * rng.normal())
+  }
+
+  error
+}
+
+test "a reading that breaks a dependence is unpredicted, if times count from the start of the log" {
+  expect error_after_jump(0.0) is none
+}
+
+test "with Unix seconds it's predicted, and only its scaled error is the size of the noise" {
+  expect error_after_jump(1.8e9) is some(error)
+    and error.raw.abs() > 1000.0
+    and error.scaled.abs() < 0.03
 }
 
 test "predictions take a difference of under one part in 10^13 for rounding" {
