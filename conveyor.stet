@@ -38,6 +38,7 @@ pub type PredictionError = reading.PredictionError
 pub type Refusal = reading.Refusal
 pub type Snapshot = solve.Snapshot
 pub type StageCount = planning.StageCount
+pub type Verdict = reading.Verdict
 
 // Runs the chain until `feed` has ended and all of its results are out, and returns what `feed`
 // and `collect` return. Those two take turns as tasks on the caller's thread.

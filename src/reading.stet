@@ -25,6 +25,9 @@ Refusal is Shown {
 // same spread as the measurement's noise, so they're the ones to compare with a threshold.
 pub data PredictionError { raw: F64, scaled: F64 }
 
+// What became of a reading. `error` is none if the earlier readings couldn't predict it.
+pub data Verdict { error: PredictionError?, is_learned: Bool }
+
 // Whether a reading has exactly `field_count` fields, and a usable number in every place.
 pub spec fn is_complete(field_count: Int, fields: [F64], measured: F64) -> Bool {
   fields.size == field_count

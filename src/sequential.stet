@@ -3,7 +3,7 @@
 // rotations.
 
 import ./model { Stream, cosine_between, kept, passed_on }
-import ./reading { PredictionError, Refusal }
+import ./reading { PredictionError, Refusal, Verdict }
 import ./solve { Snapshot }
 import ./token { BadSubset, Token }
 
@@ -94,6 +94,38 @@ pub fn Fit.add(edit self, fields: [F64], measured: F64) -> PredictionError? fail
   reading.prediction_error(remainder, cosines)
 }
 
+// Gives the error that `add` would, without learning the reading.
+pub fn Fit.judge(self, fields: [F64], measured: F64) -> Verdict fails Refusal {
+  claim succeeds == reading.is_complete(@rows.size, fields, measured)
+  claim if succeeds { not result.is_learned }
+  claim every stream: Stream {
+    if succeeds and @follows(stream, @readings) and stream.has(@readings, fields, measured) {
+      identical(result.error, stream.error(@readings))
+    }
+  }
+
+  if reading.refusal(@rows.size, fields, measured) is some(why) { fail why }
+
+  var rest = copy fields, cosines = 1.0
+  rest.push(measured)
+  for i, row in @rows {
+    invariant every stream: Stream {
+      if @follows(stream, @readings) and stream.has(@readings, fields, measured) {
+        identical(cosines, stream.cosines(@readings, i)) and every column in i..rest.size {
+          identical(rest[column], stream.left(@readings, i, column))
+        }
+      }
+    }
+
+    lead = rest[i]
+    if row.has_started or not reading.is_rounding(lead, row.field_squares + fields[i] * fields[i]) {
+      cosines *= row.pass(lead, edit rest[i + 1..])
+    }
+  }
+
+  Verdict { error: reading.prediction_error(rest[fields.size], cosines), is_learned: false }
+}
+
 // The fit to all the fields.
 pub fn Fit.snapshot(self) -> Snapshot { @answer(Token.for_all(@rows.size, @readings)) }
 
@@ -138,6 +170,24 @@ internal fn Fit.shown_to(self, take request: Token) -> Token {
   request
 }
 
+// A Givens rotation, and what it would leave in its row's fields of the same names.
+data Rotation { cosine: F64, sine: F64, pivot: F64, squares: F64, lost: F64 }
+
+// Finds the rotation that folds `lead` into the pivot.
+inline fn Row.rotation(self, lead: F64) -> Rotation {
+  square = lead * lead
+  squares = @squares + square
+  lost = @lost + (square - (squares - @squares))
+
+  pivot = (squares + lost).sqrt()
+  inverse = 1.0 / pivot
+
+  // A pivot times its own inverse can be just under 1. That would shrink the row's entries, but not
+  // its pivot, at every reading for as long as its field stayed quiet.
+  cosine = if pivot == @pivot { 1.0 } else { @pivot * inverse }
+  Rotation { cosine, sine: lead * inverse, pivot, squares, lost }
+}
+
 // Applies the Givens rotation that folds `lead` into the pivot, and returns its cosine.
 fn Row.rotate(edit self, lead: F64, edit rest: [F64]) -> F64 {
   require rest.size == @entries.size
@@ -152,24 +202,27 @@ fn Row.rotate(edit self, lead: F64, edit rest: [F64]) -> F64 {
       and identical(rest[j], passed_on(result, lead * (1.0 / @pivot), old @entries[j], old rest[j]))
   }
 
-  square = lead * lead
-  sum = @squares + square
-  @lost += square - (sum - @squares)
-  @squares = sum
-
-  pivot = (@squares + @lost).sqrt()
-  inverse = 1.0 / pivot
-
-  // A pivot times its own inverse can be just under 1. That would shrink the row's entries, but not
-  // its pivot, at every reading for as long as its field stayed quiet.
-  cosine = if pivot == @pivot { 1.0 } else { @pivot * inverse }
-  sine = lead * inverse
-  @pivot = pivot
-
+  Rotation { cosine, sine, pivot, squares, lost } = @rotation(lead)
+  (@pivot, @squares, @lost) = (pivot, squares, lost)
   for k, edit entry in @entries {
     (entry, rest[k]) =
       (cosine.mul_add(entry, sine * rest[k]), (-sine).mul_add(entry, cosine * rest[k]))
   }
 
+  cosine
+}
+
+// Does to a reading what `rotate` would, and leaves the row as it is.
+fn Row.pass(self, lead: F64, edit rest: [F64]) -> F64 {
+  require rest.size == @entries.size
+
+  spec found = @rotation(lead)
+  claim identical(result, found.cosine)
+  claim every j in 0..rest.size {
+    identical(rest[j], passed_on(found.cosine, found.sine, @entries[j], old rest[j]))
+  }
+
+  Rotation { cosine, sine, .. } = @rotation(lead)
+  for k, entry in @entries { rest[k] = (-sine).mul_add(entry, cosine * rest[k]) }
   cosine
 }

@@ -1,5 +1,6 @@
 import conveyor { Fit }
 import random
+import ./awkward
 import ./exact { Samples, is_close }
 
 test "a reading is predicted from the ones before it" {
@@ -83,4 +84,23 @@ test "readings whose fields are zero, or too faint to matter, move no coefficien
     _ = disturbed.add(List.filled_by(field_count, _ => faint * rng.normal()), rng.normal())
     expect disturbed.snapshot().coefficients == untouched.snapshot().coefficients
   }
+}
+
+test "a judged reading gets the bits that learning it gives" (seed: u32, field_count: FieldCount) {
+  var fit = Fit.new(field_count)
+  for one in awkward.readings(seed, field_count, 60) {
+    verdict = fit.judge(one.fields, one.measured)
+    learned = fit.add(one.fields, one.measured)
+    expect awkward.error_bits(verdict.error) == awkward.error_bits(learned)
+    expect not verdict.is_learned
+  }
+}
+
+test "a judged reading is refused for the same reasons as any other" {
+  fit = Fit.new(2)
+  expect fit.judge([1.0, F64.nan()], 3.0) fails :missing_field
+  expect fit.judge([1.0, 2.0], F64.nan()) fails :missing_field
+  expect fit.judge([1.0], 3.0) fails :missing_field
+  expect fit.judge([1.0, 2.0, 3.0], 3.0) fails :extra_field
+  expect fit.judge([1.0, -1e101], 3.0) fails :too_large
 }
