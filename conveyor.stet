@@ -30,6 +30,7 @@ pub type Token = token.Token
 
 pub type Stream = model.Stream
 
+pub type BadLimit = reading.BadLimit
 pub type BadSubset = token.BadSubset
 pub type Count = planning.Count
 pub type Fit = sequential.Fit

@@ -70,6 +70,45 @@ pub fn prediction_error(remainder: F64, cosines: F64) -> PredictionError? {
   PredictionError { raw: remainder / cosines, scaled: remainder }
 }
 
+// When a reading is to be learned.
+pub type Rule = always | within(F64) | judge_only
+
+// A limit has to be above zero, and at most 1e100.
+pub data BadLimit { limit: F64 }
+
+BadLimit is Shown {
+  fn text(self) -> Text {
+    "a limit has to be above 0 and at most 1e100, and {@limit} isn't"
+  }
+}
+
+// The rule for usual readings under a limit, or under none.
+pub fn Rule.for_limit(limit: F64?) -> Rule fails BadLimit {
+  claim match limit {
+    some(most) => succeeds == (0.0 < most <= 1e100) and (fails or identical(result, :within(most)))
+    none => succeeds and result is :always
+  }
+
+  most = limit else return :always
+  if not (0.0 < most <= max_magnitude) { fail BadLimit { limit: most } }
+  :within(most)
+}
+
+// Whether a reading with this error is learned.
+pub fn Rule.learns(self, error: PredictionError?) -> Bool {
+  claim result == match (self, error) {
+    (:judge_only, _) => false
+    (:within(limit), some(found)) => -limit <= found.scaled <= limit
+    else => true
+  }
+
+  match self {
+    :always => true
+    :within(limit) => error is not some(found) or found.scaled.abs() <= limit
+    :judge_only => false
+  }
+}
+
 // Whether what's left of a field, once the earlier fields are rotated out, is too small to tell
 // from rounding. `field_squares` is the sum of that field's squares so far. If such a remainder
 // started a row of the matrix, the fit would go on to use rounding errors as if they were one more

@@ -3,7 +3,7 @@
 // rotations.
 
 import ./model { Stream, cosine_between, kept, passed_on }
-import ./reading { PredictionError, Refusal, Verdict }
+import ./reading { BadLimit, PredictionError, Refusal, Rule, Verdict }
 import ./solve { Snapshot }
 import ./token { BadSubset, Token }
 
@@ -29,7 +29,12 @@ spec fn Row.follows(self, stream: Stream, t: Int, i: Int) -> Bool {
 }
 
 // A least-squares fit of a measurement to a fixed number of fields.
-pub type Fit { rows: List<Row>, readings: Int = 0, residual_squares: F64 = 0.0 }
+pub type Fit {
+  rows: List<Row>,
+  readings: Int = 0,  // How many have been learned.
+  residual_squares: F64 = 0.0,
+  rule: Rule = :always,  // For the readings that aren't only judged.
+}
   claim every i, row in @rows { row.entries.size == @rows.size - i }
 
 // Whether this is the fit to a stream's first `t` readings.
@@ -42,7 +47,10 @@ internal spec fn Fit.follows(self, stream: Stream, t: Int) -> Bool {
 
 internal spec fn Fit.field_count(self) -> Int { @rows.size }
 
+internal spec fn Fit.usual_rule(self) -> Rule { @rule }
+
 pub fn Fit.new(field_count: Size) -> Fit {
+  claim result.rule is :always
   claim every stream: Stream {
     if stream.field_count == field_count { result.follows(stream, 0) }
   }
@@ -50,9 +58,57 @@ pub fn Fit.new(field_count: Size) -> Fit {
   Fit { rows: List.filled_by(field_count, i => Row { entries: List.filled(field_count - i, 0.0) }) }
 }
 
-// Folds a reading into the fit. Returns its error, or none if the earlier readings can't predict
-// it.
+// From the next reading on, sets aside those whose scaled error is beyond `limit`. None lifts it.
+pub fn Fit.set_limit(edit self, limit: F64?) fails BadLimit { @rule = Rule.for_limit(limit) }
+
+// Learns a reading, unless it's beyond the limit. Returns its error, or none if the earlier
+// readings can't predict it.
 pub fn Fit.add(edit self, fields: [F64], measured: F64) -> PredictionError? fails Refusal {
+  claim succeeds == reading.is_complete(old @rows.size, fields, measured)
+  claim if fails { identical(self, old self) }
+  claim if succeeds and @rule is :always { @readings == old @readings + 1 }
+
+  spec t = old @readings
+  claim every stream: Stream {
+    if succeeds and (old self).follows(stream, t) and stream.has(t, fields, measured) {
+      identical(result, stream.error(t)) and (not @rule.learns(result) or @follows(stream, t + 1))
+    }
+  }
+
+  @submit(fields, measured).error
+}
+
+// The same, and it also says whether the reading was learned.
+pub fn Fit.submit(edit self, fields: [F64], measured: F64) -> Verdict fails Refusal {
+  claim succeeds == reading.is_complete(old @rows.size, fields, measured)
+  claim identical(@rule, old @rule)
+
+  // A reading that isn't learned leaves no trace.
+  claim if succeeds and result.is_learned {
+    @readings == old @readings + 1
+  } else {
+    identical(self, old self)
+  }
+
+  spec t = old @readings
+  claim every stream: Stream {
+    if succeeds and (old self).follows(stream, t) and stream.has(t, fields, measured) {
+      identical(result.error, stream.error(t))
+        and result.is_learned == @rule.learns(stream.error(t))
+        and (not result.is_learned or @follows(stream, t + 1))
+    }
+  }
+
+  if @rule is not :always {
+    verdict = @judge(fields, measured)
+    if not @rule.learns(verdict.error) { return verdict }
+  }
+
+  Verdict { error: @learn(fields, measured), is_learned: true }
+}
+
+// Folds a reading into the fit, and returns its error.
+fn Fit.learn(edit self, fields: [F64], measured: F64) -> PredictionError? fails Refusal {
   claim succeeds == reading.is_complete(old @rows.size, fields, measured)
   claim if fails { identical(self, old self) } else { @readings == old @readings + 1 }
 

@@ -1,0 +1,158 @@
+// Readings that are only judged, or are set aside by a limit.
+
+import conveyor { BadLimit, Fit, PredictionError, Snapshot, Verdict }
+import ./awkward { Reading }
+import ./exact { is_close }
+import ./steps { Outcome, Step }
+
+fn add(x: F64, y: F64) -> Step { :add(Reading { fields: [1.0, x], measured: y }) }
+fn judge(x: F64, y: F64) -> Step { :judge(Reading { fields: [1.0, x], measured: y }) }
+fn limit(most: F64?) -> Step { :limit(most) }
+
+const base_readings = [(-1.0, 1.0), (1.0, 3.0), (-1.0, 1.0), (1.0, 3.0)]
+
+fn base() -> List<Step> { base_readings.map(((x, y)) => add(x, y)) }
+
+fn play(all: [Step], field_count: Size = 2) -> List<Outcome> {
+  steps.sequentially(field_count, all)
+}
+
+// Returns the outcomes of the steps that follow the base.
+fn after_base(more: List<Step>) -> List<Outcome> { copy play(base() + more)[4..] }
+
+fn error_of(outcome: Outcome, is_learned: Bool) -> PredictionError {
+  :verdict(verdict) = outcome else panic("{outcome} isn't a reading's")
+  expect verdict.is_learned == is_learned
+  verdict.error else panic("the reading wasn't predicted")
+}
+
+fn learned(outcome: Outcome) -> PredictionError { error_of(outcome, true) }
+fn kept_out(outcome: Outcome) -> PredictionError { error_of(outcome, false) }
+
+fn unpredicted(is_learned: Bool) -> Outcome { :verdict(Verdict { error: none, is_learned }) }
+
+fn fit_of(outcome: Outcome) -> Snapshot {
+  :snapshot(fit) = outcome else panic("{outcome} isn't a snapshot")
+  fit
+}
+
+fn expect_fit(outcome: Outcome, readings: Int, coefficients: [F64]) {
+  fit = fit_of(outcome)
+  expect fit.readings == readings and fit.rank == coefficients.size
+  for k, expected in coefficients {
+    expect fit.coefficients[k] is some(found) and is_close(found, expected)
+  }
+}
+
+test "the base is learned, with a limit or without" {
+  found = play([limit(each(none, some(1.0)))] + base() + [Step.snapshot])
+  expect found[1..3] == [unpredicted(true), unpredicted(true)]
+  expect is_close(learned(found[3]).raw, 0.0) and is_close(learned(found[4]).raw, 0.0)
+  expect_fit(found[5], 4, [2.0, 1.0])
+}
+
+test "a judged reading gets a usual one's errors, and isn't learned" {
+  found = after_base([judge(2.0, 7.0), judge(2.0, 7.0), :snapshot, add(2.0, 7.0), :snapshot])
+  error = kept_out(found[0])
+  expect is_close(error.raw, 3.0) and is_close(error.scaled, 2.0)
+  expect found[1].bits() == found[0].bits()
+  expect_fit(found[2], 4, [2.0, 1.0])
+  expect is_close(fit_of(found[2]).residual_squares, 0.0)
+  expect awkward.error_bits(learned(found[3])) == awkward.error_bits(error)
+  expect_fit(found[4], 5, [7.0 / 3.0, 5.0 / 3.0])
+  expect is_close(fit_of(found[4]).residual_squares, 4.0)
+}
+
+test "readings beyond the limit in either direction are set aside, and leave no trace" {
+  strange = [add(2.0, 9999.0), add(-999.0, 3.0), add(2.0, 1.0)]
+  ending: List<Step> = [add(2.0, 5.2), :snapshot, :subset([0])]
+  found = play([limit(1.0)] + base() + strange + ending)
+  errors = found[5..8].map(kept_out) + [learned(found[8])]
+  for i, raw in [9995.0, 1000.0, -3.0, 1.2] { expect is_close(errors[i].raw, raw) }
+  expect errors.map(error => error.scaled.to_fixed(3)) == ["6663.333", "2.002", "-2.000", "0.800"]
+  expect_fit(found[9], 5, [32.0 / 15.0, 19.0 / 15.0])
+  expect is_close(fit_of(found[9]).residual_squares, 0.64)
+  expect_fit(found[10], 5, [2.64])
+  expect steps.bits(found[8..]) == steps.bits(after_base(ending))
+}
+
+test "an error is against all that was learned before it, right up to the last" {
+  found = after_base([limit(1.0), add(2.0, 5.8), add(2.0, 5.2), add(2.0, 5.8), :snapshot])
+  expect is_close(kept_out(found[1]).scaled, 1.2)
+  expect is_close(learned(found[2]).scaled, 0.8)
+  expect learned(found[3]).scaled.to_fixed(4) == "0.9087"
+  expect_fit(found[4], 6, [31.0 / 14.0, 10.0 / 7.0])
+}
+
+test "a limit is exact, holds from the next reading, and outlasts those that are refused" {
+  scaled = kept_out(after_base([judge(2.0, 7.0)])[0]).scaled
+  just_under = F64.from_bits(scaled.bits() - 1)
+  limits = [just_under, 0.0, -1.0, F64.nan(), F64.infinity()].map(most => limit(most))
+  found = after_base(
+    limits
+      + [add(2.0, 7.0), judge(2.0, 4.0), limit(scaled), add(2.0, 7.0)]
+      + [limit(none), add(2.0, 9999.0), Step.snapshot]
+  )
+
+  expect found[..5] == [Outcome.nothing, :bad_limit, :bad_limit, :bad_limit, :bad_limit]
+  expect kept_out(found[5]).scaled == scaled
+  expect is_close(kept_out(found[6]).raw, 0.0)
+  expect learned(found[8]).scaled == scaled
+  expect learned(found[10]).raw > 9000.0
+  expect fit_of(found[11]).readings == 6
+}
+
+test "the smallest number and 1e100 are limits, and the next numbers out aren't" {
+  found = play([5e-324, 1e100, -0.0, F64.from_bits((1e100).bits() + 1)].map(most => limit(most)))
+  expect found == [Outcome.nothing, :nothing, :bad_limit, :bad_limit]
+}
+
+fn snowy(x: F64, snow: F64, y: F64) -> Reading { Reading { fields: [1.0, x, snow], measured: y } }
+
+test "an unpredicted reading is learned whatever the limit, unless it's only judged" {
+  more: List<Step> = [
+    limit(1.0),
+    :judge(snowy(0.0, 1e90, 9.0)),
+    :snapshot,
+    :add(snowy(0.0, 2.0, 8.0)),
+    :snapshot,
+  ]
+  found = play(base_readings.map(((x, y)) => Step.add(snowy(x, 0.0, y))) + more, 3)
+  expect found[5] == unpredicted(false)
+  expect_fit(found[6], 4, [2.0, 1.0])
+  expect fit_of(found[6]).coefficients[2] is none
+  expect found[7] == unpredicted(true)
+  expect_fit(found[8], 5, [2.0, 1.0, 3.0])
+}
+
+test "`add` keeps to the limit too" {
+  var fit = Fit.new(2)
+  fit.set_limit(1.0)
+  expect fit.set_limit(-1.0) fails BadLimit { .. }
+  for (x, y) in base_readings { _ = fit.add([1.0, x], y) }
+  expect fit.add([1.0, 2.0], 9999.0) is some(error) and is_close(error.raw, 9995.0)
+  expect fit.snapshot().readings == 4
+}
+
+type FieldCount = Int where 1 <= it <= 20
+
+test "any steps give the slow model's bits" (seed: u32, field_count: FieldCount) {
+  all = steps.draw(seed, field_count, 120)
+  expect steps.bits(play(all, field_count)) == steps.bits(steps.by_copying(field_count, all))
+}
+
+test "the other answers are as if what's kept out had never been submitted" (
+  seed: u32,
+  field_count: FieldCount,
+) {
+  all = steps.draw(seed, field_count, 120)
+  var others = List<Step>(), expected = List<Outcome>()
+  for i, outcome in play(all, field_count) {
+    if outcome is :verdict(Verdict { is_learned: true, .. }) | :snapshot(_) {
+      others.push(all[i])
+      expected.push(outcome)
+    }
+  }
+
+  expect steps.bits(play(others, field_count)) == steps.bits(expected)
+}
