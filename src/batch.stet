@@ -2,7 +2,7 @@
 
 import cpu/simd512
 import ./columns { Lanes, Layout, lanes, load }
-import ./reading { PredictionError, Refusal }
+import ./reading { PredictionError, Refusal, Rule }
 
 // A field whose row may not have started. Until it does, its stage needs the field's values as they
 // were submitted, to tell what's left of them from rounding.
@@ -22,8 +22,11 @@ pub type Batch {
 
   // In order of their fields. A batch learns which rows have started as it passes them.
   pub readonly watched: List<Watched> = [],
+
+  // This ends at the last reading that might not be learned, so most runs never put anything in it.
+  pub readonly rules: List<Rule> = [],
 }
-  where size <= ids.size,
+  where rules.size <= size <= ids.size,
     leads.size == ids.size,
     cosines.size == ids.size,
     rest.size == layout.strips * ids.size
@@ -61,9 +64,11 @@ pub spec fn Batch.ends_with(self, id: Int, fields: [F64], measured: F64) -> Bool
 // Whether all of another batch's readings are here from `start` on, in order and bit for bit.
 pub spec fn Batch.has_at(self, start: Int, other: Batch) -> Bool {
   other.layout == @layout and 0 <= start <= @size - other.size and every index in 0..other.size {
-    @ids[start + index] == other.ids[index] and every column in 0..=@layout.field_count {
-      identical(@number(start + index, column), other.number(index, column))
-    }
+    @ids[start + index] == other.ids[index]
+      and identical(@rule(start + index), other.rule(index))
+      and every column in 0..=@layout.field_count {
+        identical(@number(start + index, column), other.number(index, column))
+      }
   }
 }
 
@@ -93,7 +98,10 @@ pub fn Batch.new(field_count: Size) -> Batch {
   }
 }
 
-pub fn Batch.clear(edit self) { @size = 0 }
+pub fn Batch.clear(edit self) {
+  @rules.clear()
+  @size = 0
+}
 
 // Empties the batch for its next trip, and gives it room for `capacity` readings.
 pub fn Batch.reset(edit self, capacity: Size) {
@@ -160,6 +168,23 @@ pub inline fn Batch.add(edit self, id: Int, fields: [F64], measured: F64) -> Ref
   @ids[@size] = id
   @size += 1
   none
+}
+
+// When one of the readings is to be learned.
+pub inline fn Batch.rule(self, index: Int) -> Rule { @rules.get(index) else :always }
+
+pub fn Batch.has_rules(self) -> Bool { not @rules.is_empty() }
+
+// Gives a rule to the reading that has just been added.
+pub fn Batch.restrict_last(edit self, rule: Rule) {
+  require @rules.size < @size
+
+  claim every index in 0..@size {
+    identical(@rule(index), if index == @size - 1 { rule } else { (old self).rule(index) })
+  }
+
+  @rules.grow_to(@size - 1, :always)
+  @rules.push(rule)
 }
 
 // Whether this is `before` with the strips of one more reading written.
@@ -271,6 +296,44 @@ pub fn Batch.append(edit self, later: Batch) {
   }
 
   @size += count
+  if later.has_rules() {
+    @rules.grow_to(@size - count, :always)
+    @rules.extend(later.rules)
+  }
+}
+
+// Replaces the readings with the numbers of another batch's, from `start` up to `end`.
+pub fn Batch.copy_numbers(edit self, other: Batch, start: Size, end: Size) {
+  require other.layout == @layout, start <= end <= other.size, end - start <= @ids.size
+
+  claim @size == end - start and @is_like(old self)
+  claim every t in 0..@size {
+    every column in 0..=@layout.field_count {
+      identical(@number(t, column), other.number(start + t, column))
+    }
+  }
+
+  count = end - start
+  @clear()
+  @leads[..count].copy_from(other.leads[start..end])
+  for strip in 0..@layout.strips {
+    invariant every s in 0..strip {
+      every t in 0..count { identical(@vector(s, t), other.vector(s, start + t)) }
+    }
+
+    at = strip * @stride()
+    @rest[at..][..count].copy_from(other.rest[strip * other.stride() + start..][..count])
+  }
+
+  @size = count
+}
+
+// Gives the readings from `start` on the errors that their copies have got.
+pub fn Batch.copy_errors(edit self, start: Size, copies: Batch) {
+  require start + copies.size <= @size
+
+  @leads[start..][..copies.size].copy_from(copies.leads[..copies.size])
+  @cosines[start..][..copies.size].copy_from(copies.cosines[..copies.size])
 }
 
 // Whether a watched field has been given its values from `start` up to `end`, and nothing else.

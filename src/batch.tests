@@ -24,3 +24,19 @@ test "an unusable number is noticed in every place, at every width" {
   expect readings.add(0, numbers[..field_count], numbers[field_count]) is none
   expect readings.size == 1
 }
+
+test "a reading keeps its rule when its batch is emptied into another, and a cleared one has none" {
+  var first = Batch.new(1), second = empty(1)
+  first.reset(5)
+  for _ in 0..2 {
+    expect first.add(0, [1.0], 1.0) is none and second.add(0, [1.0], 1.0) is none
+  }
+
+  second.restrict_last(:judge_only)
+  first.append(second)
+  expect first.add(0, [1.0], 1.0) is none
+  expect List.filled_by(5, t => first.rule(t) is :judge_only) == [false, false, false, true, false]
+
+  first.clear()
+  expect not first.has_rules()
+}

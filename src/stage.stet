@@ -29,12 +29,12 @@ type Band {
 }
 
 pub type Stage {
-  layout: Layout,
+  pub readonly layout: Layout,
   first_row: Size,
   pivots: List<Pivot>,
   bands: List<Band>,
   rotations: List<Rotations>,  // For each row of the band that's being worked on.
-  readings: Int = 0,
+  pub readonly readings: Int = 0,
   residual_squares: F64 = 0.0,  // Only the last stage keeps this.
 } where rotations.size == max_rows, first_row + pivots.size <= layout.field_count
   claim are_bands_of(@bands, @layout, @first_row, @first_row + @pivots.size)
@@ -73,6 +73,32 @@ pub fn Stage.new(field_count: Size, first_row: Size, end_row: Size) -> Stage {
 }
 
 fn Stage.is_last(self) -> Bool { @first_row + @pivots.size == @layout.field_count }
+
+pub fn Stage.has_all_rows(self) -> Bool { @pivots.size == @layout.field_count }
+
+// Whether another stage has the next rows, and has folded in as many readings.
+pub fn Stage.can_join(self, next: Stage) -> Bool {
+  next.layout == @layout
+    and next.first_row == @first_row + @pivots.size
+    and next.pivots.size > 0
+    and next.readings == @readings
+}
+
+// Takes over the next stage's rows.
+pub fn Stage.join(edit self, take next: Stage) {
+  proved require @can_join(next)
+
+  @pivots.append(next.pivots)
+  @bands.append(next.bands)
+  @residual_squares = next.residual_squares
+}
+
+// Makes this stage's numbers those of another, in the memory that it already has.
+pub fn Stage.copy_from(edit self, other: Stage) {
+  @pivots.copy_from(other.pivots)
+  for b, edit band in @bands { band.entries.copy_from(other.bands[b].entries) }
+  (@readings, @residual_squares) = (other.readings, other.residual_squares)
+}
 
 pub fn Stage.can_fold(self, readings: Batch) -> Bool {
   claim result == @accepts(readings)

@@ -19,7 +19,7 @@ BadSubset is Shown {
 pub type Token {
   pub readonly field_count: Size,  // That of the whole fit, which is how many rows there are.
   pub readonly fields: List<Int>,
-  pub readonly readings: Int,  // How many were accepted before the request.
+  pub readonly readings: Int,  // How many came before the request, less any that were kept out.
 
   // A column for each of `fields`, and then the measurements. A column leaves out its zeros below
   // the diagonal, but is as long as those before it, since solving may fill in that much.
@@ -114,6 +114,9 @@ pub inline fn Token.collect(edit self, k: Size, row: Size, entry: F64) {
 
   @entries[@starts[k] + row] = entry
 }
+
+// Leaves the readings that were kept out of the fit out of the count.
+pub fn Token.recount(edit self, learned: Int) { @readings = learned }
 
 pub fn Token.collect_residual(edit self, squares: F64) { @residual_squares = squares }
 
