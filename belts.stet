@@ -16,7 +16,11 @@ Stopped is Shown {
 
 // What one thread hands to the next: some readings, and perhaps a request that came right after
 // them. Only this module can make one or look inside it.
-pub type Tray { readings: Batch, request: Request? = none }
+pub type Tray {
+  readings: Batch,
+  request: Request? = none,
+  rows: Stage? = none,  // Those of the stages so far, on the one trip that gathers them.
+}
 
 fn Tray.placeholder() -> Tray { Tray { readings: Batch.placeholder() } }
 

@@ -12,12 +12,13 @@ pub module
 
 must only panic explicitly
 
-part belts, ends
+part belts, ends, links
 
 import tasks
 import ./src/batch { Batch }
 import ./src/plan as planning
-import ./src/reading
+import ./src/reading { Rule }
+import ./src/screen { Screen }
 import ./src/sequential
 import ./src/solve
 import ./src/stage { Stage }
@@ -124,7 +125,7 @@ pub fn work(thread: Int) fails Stopped uses tasks, Conveyor {
       and tray.is_for_same(got)
   }
 
-  // On its way, it's folded once into this thread's rows, which are then shown to its request.
+  // The rows that it begins with are the ones that the plan gives it.
   claim Stage.new.calls.size <= 1
   claim before Stage.new(field_count, first_row, end_row) {
     last Conveyor.get_plan returned given
@@ -132,25 +133,6 @@ pub fn work(thread: Int) fails Stopped uses tasks, Conveyor {
       and field_count == given.field_count
       and first_row == given.row_bounds()[thread - 1]
       and end_row == given.row_bounds()[thread]
-  }
-
-  claim before Stage.fold(_, readings) {
-    last receive returned some(got) and identical(readings, got.readings)
-  }
-
-  claim before Stage.show(_, token) {
-    Stage.fold.calls.size == receive.calls.size
-      and last receive returned some(got)
-      and got.request is some(request)
-      and identical(token, request.token)
-  }
-
-  claim before Conveyor.send(_, tray) {
-    Stage.fold.calls.size == receive.calls.size
-      and (last Stage.fold(_, folded) returned _ and identical(tray.readings, folded))
-      and if tray.request is some(request) {
-        last Stage.show(_, shown) returned _ and identical(request.token, shown)
-      }
   }
 
   claim before Conveyor.close(belt) { belt == thread + 1 and last receive returned none }
@@ -165,28 +147,24 @@ pub fn work(thread: Int) fails Stopped uses tasks, Conveyor {
 
   bounds = plan.row_bounds()
   var stage = Stage.new(plan.field_count, bounds[index], bounds[index + 1])
-  onward = if thread == plan.stage_count() { to_results(plan) } else { to_stage(index + 1) }
-  loop {
-    invariant Conveyor.send.calls.size == receive.calls.size == Stage.fold.calls.size
-
-    var tray = receive(to_stage(index)) else break
-    if not stage.can_fold(tray.readings) {
-      panic("a batch has the fields of every row that hasn't started")
-    }
-
-    stage.fold(edit tray.readings)
-    if edit tray.request is some(request) {
-      // A token that had overtaken a reading, or fallen behind one, would mix rows from two fits.
-      if not stage.is_ready_for(request.token) {
-        panic("a request keeps its place among the readings")
-      }
-
-      stage.show(edit request.token)
-    }
-
-    Conveyor.send(onward, tray)
+  is_last = thread == plan.stage_count()
+  link = Link {
+    inward: to_stage(index),
+    onward: if is_last { to_results(plan) } else { to_stage(index + 1) },
   }
 
-  Conveyor.close(onward)
+  // The first tray with a reading that might be kept out takes all the rows to the last thread.
+  if take link.fold_trays(edit stage) is some(first) {
+    var tray = first
+    rows = gather(tray.rows.take(), stage)
+    if is_last {
+      link.screen_trays(tray, rows)
+    } else {
+      tray.rows = rows
+      link.pass_trays(tray)
+    }
+  }
+
+  Conveyor.close(link.onward)
   Conveyor.count_finished_stage(to_intake)
 }

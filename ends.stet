@@ -21,10 +21,18 @@ spec fn Intake.waits_with(self, readings: Batch) -> Bool {
 }
 
 // Whether a batch has those, and then this reading.
-spec fn Intake.goes_on_to(self, readings: Batch, id: Int, fields: [F64], measured: F64) -> Bool {
+spec fn Intake.goes_on_to(
+  self,
+  readings: Batch,
+  id: Int,
+  fields: [F64],
+  measured: F64,
+  rule: Rule,
+) -> Bool {
   readings.size == @filling.size + 1
     and (@filling.size == 0 or readings.has_at(0, @filling))
     and readings.ends_with(id, fields, measured)
+    and identical(readings.rule(@filling.size), rule)
 }
 
 // Whether a tray has the readings that were waiting, and then a request for a fit to all so far.
@@ -45,6 +53,20 @@ spec fn Intake.has_handed_over(self) -> Bool {
   Conveyor.park.calls.size == 1 and @filling.size == 0
 }
 
+// Whether a call has put a reading after the earlier ones, here or on the one tray that it sent.
+spec fn Intake.has_taken(
+  self,
+  before: Intake,
+  id: Int,
+  fields: [F64],
+  measured: F64,
+  rule: Rule,
+) -> Bool {
+  @accepted() == before.accepted() + 1
+    and (@has_handed_over()
+      or (Conveyor.park never called and before.goes_on_to(@filling, id, fields, measured, rule)))
+}
+
 pub type Admission = accepted | refused(Refusal)
 
 // Submits a reading, whose error will come back with the same `id`. NaN stands for a missing
@@ -57,20 +79,43 @@ pub inline fn Intake.add(edit self, id: Int, fields: [F64], measured: F64) -> Ad
 
   claim if fails { receive failed _ or let_results_be_read returned false }
 
-  // An accepted reading follows the earlier ones, here or on the one tray that leaves. Any other
-  // changes nothing.
+  // An accepted reading follows the earlier ones, and any other changes nothing.
   claim if succeeds and result is :accepted {
-    @accepted() == (old self).accepted() + 1
-      and (@has_handed_over()
-        or (Conveyor.park never called and (old self).goes_on_to(@filling, id, fields, measured)))
+    @has_taken(old self, id, fields, measured, :always)
   } else {
     @is_still(old self)
   }
 
   claim before Conveyor.park(_, tray) {
-    tray.request is none and (old self).goes_on_to(tray.readings, id, fields, measured)
+    tray.request is none and (old self).goes_on_to(tray.readings, id, fields, measured, :always)
   }
 
+  @submit(id, fields, measured, :always)
+}
+
+// The same, for a reading that's only to be judged. It gets the same error, and is never learned.
+pub fn Intake.judge(edit self, id: Int, fields: [F64], measured: F64) -> Admission fails Stopped
+    uses tasks, Conveyor {
+  claim if succeeds {
+    (result is :accepted) == reading.is_complete(@plan.field_count, fields, measured)
+  }
+
+  claim if fails { receive failed _ or let_results_be_read returned false }
+  claim if succeeds and result is :accepted {
+    @has_taken(old self, id, fields, measured, :judge_only)
+  } else {
+    @is_still(old self)
+  }
+
+  claim before Conveyor.park(_, tray) {
+    tray.request is none and (old self).goes_on_to(tray.readings, id, fields, measured, :judge_only)
+  }
+
+  @submit(id, fields, measured, :judge_only)
+}
+
+inline fn Intake.submit(edit self, id: Int, fields: [F64], measured: F64, rule: Rule) -> Admission
+    fails Stopped uses tasks, Conveyor {
   // A call of a function that may wait costs as much as a narrow reading does. So this one is
   // inlined, and its usual path makes no such call. The same goes for `Results.next`.
   if @filling.is_full() { @wait_for_tray() }
@@ -79,6 +124,7 @@ pub inline fn Intake.add(edit self, id: Int, fields: [F64], measured: F64) -> Ad
     return :refused(why)
   }
 
+  if rule is not :always { @filling.restrict_last(rule) }
   if @filling.is_full() { @send(unload(edit @filling)) }
   :accepted
 }
@@ -92,7 +138,7 @@ fn Intake.count_refusal(edit self) fails Stopped uses tasks {
   if @refusals % refusals_per_turn == 0 and not let_results_be_read() { fail Stopped {} }
 }
 
-// Asks for the fit to exactly the readings accepted so far. The answer comes out after their
+// Asks for the fit to exactly the readings learned so far. The answer comes out after their
 // errors, with the same `id`. This doesn't wait for it, so later readings follow right behind.
 pub fn Intake.snapshot(edit self, id: Int) fails Stopped uses tasks, Conveyor {
   claim if succeeds { @has_handed_over() } else { @is_still(old self) }
@@ -218,8 +264,12 @@ inline fn Intake.load(edit self, take readings: Batch) {
 // What comes out of the chain. Each case begins with the id that was submitted.
 pub type Event =
   | predicted(Int, PredictionError)
-  | unpredicted(Int)         // The reading is in the fit, but the earlier ones couldn't predict it.
+  | unpredicted(Int)         // The earlier readings couldn't predict this one.
   | snapshot(Int, Snapshot)  // This answers either kind of request.
+
+// An event that also says whether a reading was learned. It's a type of its own, since a new case
+// or field in `Event` or `PredictionError` would break the callers who match on those.
+pub type Answer = reading(Int, Verdict) | snapshot(Int, Snapshot)
 
 // Whether an event gives the id and the error of a batch's reading.
 spec fn Event.answers_reading(self, readings: Batch, index: Int) -> Bool {
@@ -283,6 +333,20 @@ pub inline fn Results.next(edit self) -> Event? fails Stopped uses tasks, Convey
 
   if @delivered >= @emptying.readings.size { return @next_after_readings() }
   @next_reading()
+}
+
+// The same as `next`, for a run that keeps readings out. The two can be mixed.
+pub inline fn Results.next_answer(edit self) -> Answer? fails Stopped uses tasks, Conveyor {
+  match take try @next() {
+    :predicted(id, error) => :reading(id, @latest_verdict(error))
+    :unpredicted(id) => :reading(id, @latest_verdict(none))
+    :snapshot(id, fit) => :snapshot(id, fit)
+  }
+}
+
+// For the reading that `next` has just answered, whose tray is still here.
+inline fn Results.latest_verdict(self, error: PredictionError?) -> Verdict {
+  Verdict { error, is_learned: @emptying.readings.rule(@delivered - 1).learns(error) }
 }
 
 inline fn Results.next_reading(edit self) -> Event {

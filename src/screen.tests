@@ -1,6 +1,5 @@
 import random
 import ../tests/awkward
-import ./reading { Rule }
 import ./sequential { Fit }
 import ./solve
 

@@ -1,6 +1,6 @@
 // Readings that are only judged, or are set aside by a limit.
 
-import conveyor { BadLimit, Fit, PredictionError, Snapshot, Verdict }
+import conveyor { BadLimit, Fit, Plan, PredictionError, Snapshot, Verdict }
 import ./awkward { Reading }
 import ./exact { is_close }
 import ./steps { Outcome, Step }
@@ -13,7 +13,18 @@ const base_readings = [(-1.0, 1.0), (1.0, 3.0), (-1.0, 1.0), (1.0, 3.0)]
 
 fn base() -> List<Step> { base_readings.map(((x, y)) => add(x, y)) }
 
+// Checks that the conveyor gives the sequential bits, with each number of stages and three sizes of
+// batch. It's only given the steps that don't set a limit.
 fn play(all: [Step], field_count: Size = 2) -> List<Outcome> {
+  unlimited = all.filter(step => step is not :limit(_))
+  expected = steps.bits(steps.sequentially(field_count, unlimited))
+  for max_stages in 1..=field_count {
+    usual = Plan { field_count, max_stages }
+    for batch_size in [1, 3, usual.batch_size] {
+      expect steps.bits(steps.on_conveyor(Plan { ..usual, batch_size }, unlimited)) == expected
+    }
+  }
+
   steps.sequentially(field_count, all)
 }
 
@@ -107,17 +118,23 @@ test "the smallest number and 1e100 are limits, and the next numbers out aren't"
   expect found == [Outcome.nothing, :nothing, :bad_limit, :bad_limit]
 }
 
-fn snowy(x: F64, snow: F64, y: F64) -> Reading { Reading { fields: [1.0, x, snow], measured: y } }
+fn with_snow(step: Step, snow: F64 = 0.0) -> Step {
+  match step {
+    :add(one) => :add(Reading { ..one, fields: one.fields + [snow] })
+    :judge(one) => :judge(Reading { ..one, fields: one.fields + [snow] })
+    else => step
+  }
+}
 
 test "an unpredicted reading is learned whatever the limit, unless it's only judged" {
   more: List<Step> = [
     limit(1.0),
-    :judge(snowy(0.0, 1e90, 9.0)),
+    with_snow(judge(0.0, 9.0), 1e90),
     :snapshot,
-    :add(snowy(0.0, 2.0, 8.0)),
+    with_snow(add(0.0, 8.0), 2.0),
     :snapshot,
   ]
-  found = play(base_readings.map(((x, y)) => Step.add(snowy(x, 0.0, y))) + more, 3)
+  found = play(base().map(step => with_snow(step)) + more, 3)
   expect found[5] == unpredicted(false)
   expect_fit(found[6], 4, [2.0, 1.0])
   expect fit_of(found[6]).coefficients[2] is none
@@ -138,7 +155,8 @@ type FieldCount = Int where 1 <= it <= 20
 
 test "any steps give the slow model's bits" (seed: u32, field_count: FieldCount) {
   all = steps.draw(seed, field_count, 120)
-  expect steps.bits(play(all, field_count)) == steps.bits(steps.by_copying(field_count, all))
+  expected = steps.bits(steps.by_copying(field_count, all))
+  expect steps.bits(steps.sequentially(field_count, all)) == expected
 }
 
 test "the other answers are as if what's kept out had never been submitted" (
@@ -147,12 +165,45 @@ test "the other answers are as if what's kept out had never been submitted" (
 ) {
   all = steps.draw(seed, field_count, 120)
   var others = List<Step>(), expected = List<Outcome>()
-  for i, outcome in play(all, field_count) {
+  for i, outcome in steps.sequentially(field_count, all) {
     if outcome is :verdict(Verdict { is_learned: true, .. }) | :snapshot(_) {
       others.push(all[i])
       expected.push(outcome)
     }
   }
 
-  expect steps.bits(play(others, field_count)) == steps.bits(expected)
+  expect steps.bits(steps.sequentially(field_count, others)) == steps.bits(expected)
+}
+
+type Stages = Int where 1 <= it <= 6
+type BatchSize = Int where 1 <= it <= 200
+
+fn expect_model(plan: Plan, drawn: [Step], lag: Duration? = none) {
+  all = drawn.filter(step => step is not :limit(_))
+  expected = steps.bits(steps.by_copying(plan.field_count, all))
+  expect steps.bits(steps.on_conveyor(plan, all, lag)) == expected
+}
+
+test "every plan gives the slow model's bits" (
+  seed: u32,
+  field_count: FieldCount,
+  max_stages: Stages,
+  batch_size: BatchSize,
+  is_slow: Bool,
+) {
+  lag = if is_slow { some(1s) } else { none }
+  expect_model(
+    Plan { field_count, max_stages, batch_size },
+    steps.draw(seed, field_count, 300),
+    lag,
+  )
+}
+
+test "the order in which the threads run makes no difference to what's kept out" {
+  strange: List<Step> = [limit(1.0), judge(2.0, 7.0), :flush, add(2.0, 5.8), add(2.0, 5.2), :flush]
+  all = (base() + [Step.snapshot] + strange + [add(2.0, 5.8), Step.snapshot]).map(
+    step => with_snow(step)
+  )
+  plan = Plan { field_count: 3, max_stages: each(2, 3), batch_size: each(1, 3) }
+  simulate(only: [], () => expect_model(plan, all))
 }

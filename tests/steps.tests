@@ -1,10 +1,12 @@
 // Plays a list of steps that may judge readings and set limits, and gives what each one led to.
 
-import conveyor { BadLimit, Fit, Refusal, Snapshot, Verdict }
+import conveyor { BadLimit, Conveyor, Fit, Intake, Plan, Refusal, Results, Snapshot, Verdict }
+import cores
 import random
+import tasks
 import ./awkward { Reading }
 
-pub type Step = add(Reading) | judge(Reading) | limit(F64?) | snapshot | subset(List<Int>)
+pub type Step = add(Reading) | judge(Reading) | limit(F64?) | snapshot | subset(List<Int>) | flush
 
 pub type Outcome = nothing | verdict(Verdict) | snapshot(Snapshot) | refused(Refusal) | bad_limit
 
@@ -33,7 +35,69 @@ fn take_step(edit fit: Fit, step: Step) -> Outcome {
     }
     :snapshot => :snapshot(fit.snapshot())
     :subset(fields) => :snapshot(fit.subset(fields))
+    :flush => :nothing
   }
+}
+
+// With a `lag` after each answer, the batches back up, and flushed ones are gathered.
+pub fn on_conveyor(plan: Plan, steps: [Step], lag: Duration? = none) -> List<Outcome> {
+  (at_once, answers) = with Conveyor = conveyor.new(plan) {
+    conveyor.run(
+      threads => cores.each(threads, conveyor.work),
+      (edit intake) => List.filled_by(steps.size, id => submit(edit intake, id, steps[id])),
+      (edit results) => collect(edit results, lag),
+    )
+  }
+
+  // Every step that's due an answer gets one, in order.
+  var outcomes = List<Outcome>(), answered = 0
+  for id, outcome in at_once {
+    if outcome is some(known) {
+      outcomes.push(known)
+    } else {
+      expect answers[answered].0 == id
+      outcomes.push(answers[answered].1)
+      answered += 1
+    }
+  }
+
+  expect answered == answers.size
+  outcomes
+}
+
+// Returns none if the outcome is to come from the other end.
+pub fn submit(edit intake: Intake, id: Int, step: Step) -> Outcome? {
+  match step {
+    :add(one) => if intake.add(id, one.fields, one.measured) is :refused(why) {
+      return :refused(why)
+    }
+    :judge(one) => if intake.judge(id, one.fields, one.measured) is :refused(why) {
+      return :refused(why)
+    }
+    :limit(_) => panic("the conveyor has no limit")
+    :snapshot => intake.snapshot(id)
+    :subset(fields) => intake.subset(id, fields)
+    :flush => {
+      intake.flush()
+      return :nothing
+    }
+  }
+
+  none
+}
+
+fn collect(edit results: Results, lag: Duration?) -> List<(Int, Outcome)> {
+  var answers = List<(Int, Outcome)>()
+  while results.next_answer() is some(answer) {
+    answers.push(match answer {
+      :reading(id, verdict) => (id, :verdict(verdict))
+      :snapshot(id, fit) => (id, :snapshot(fit))
+    })
+
+    if lag is some(time) { _ = tasks.sleep(time) }
+  }
+
+  answers
 }
 
 // The slow model, which uses neither feature. It tries each reading on a copy of the fit, and keeps
@@ -61,6 +125,7 @@ pub fn by_copying(field_count: Size, steps: [Step]) -> List<Outcome> {
       }
       :snapshot => :snapshot(fit.snapshot())
       :subset(fields) => :snapshot(fit.subset(fields))
+      :flush => :nothing
     })
   }
 
@@ -73,6 +138,7 @@ pub fn draw(seed: u32, field_count: Size, count: Size) -> List<Step> {
   var rng = random.new(seed), steps = List<Step>()
   quiet = if rng.chance(0.5) { 0 } else { rng.below(count + 1) }
   period = 8 << rng.below(8)
+  flushing = if rng.chance(0.5) { 0.0 } else { rng.float() }
   limits: List<F64?> = [none, 1e-300, 0.7, 2.0, 3.0, 1e100, 0.0, F64.nan()]
   for i, one in awkward.readings(seed, field_count, count) {
     if i == quiet { steps.push(:limit(3.0)) }
@@ -84,6 +150,8 @@ pub fn draw(seed: u32, field_count: Size, count: Size) -> List<Step> {
       5 => :judge(Reading { ..one, measured: F64.nan() })
       else => :add(one)
     })
+
+    if rng.chance(flushing) { steps.push(:flush) }
   }
 
   steps + [Step.snapshot]

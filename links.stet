@@ -1,0 +1,91 @@
+// What a thread does with the trays between two belts. It folds them into its own rows, until one
+// has a reading that might be kept out. From then on the last thread has all the rows and screens
+// the trays, and the others only pass them on.
+
+part of conveyor
+
+data Link { inward: Int, onward: Int }
+
+// Returns the first tray that has to be screened, as it came, or none if the belt closes first.
+fn Link.fold_trays(self, edit stage: Stage) -> Tray? fails Stopped uses tasks, Conveyor {
+  // Each tray that it passes on is folded once into the rows, which are then shown to its request.
+  claim before Stage.fold(_, readings) {
+    last receive returned some(got)
+      and identical(readings, got.readings)
+      and not readings.has_rules()
+  }
+
+  claim before Stage.show(_, token) {
+    Stage.fold.calls.size == receive.calls.size
+      and last receive returned some(got)
+      and got.request is some(request)
+      and identical(token, request.token)
+  }
+
+  claim before Conveyor.send(_, tray) {
+    Stage.fold.calls.size == receive.calls.size
+      and (last Stage.fold(_, folded) returned _ and identical(tray.readings, folded))
+      and if tray.request is some(request) {
+        last Stage.show(_, shown) returned _ and identical(request.token, shown)
+      }
+  }
+
+  loop {
+    invariant Conveyor.send.calls.size == receive.calls.size == Stage.fold.calls.size
+
+    var tray = try receive(@inward)
+    if tray.readings.has_rules() { return tray }
+    if not stage.can_fold(tray.readings) {
+      panic("a batch has the fields of every row that hasn't started")
+    }
+
+    stage.fold(edit tray.readings)
+    if edit tray.request is some(request) {
+      // A token that had overtaken a reading, or fallen behind one, would mix rows from two fits.
+      if not stage.is_ready_for(request.token) {
+        panic("a request keeps its place among the readings")
+      }
+
+      stage.show(edit request.token)
+    }
+
+    Conveyor.send(@onward, tray)
+  }
+}
+
+// Adds a stage's rows to those of the stages before it.
+fn gather(take earlier: Stage?, take stage: Stage) -> Stage {
+  var rows = earlier else return stage
+  if not rows.can_join(stage) {
+    panic("the stages give up their rows after the same readings")
+  }
+
+  rows.join(stage)
+  rows
+}
+
+// Passes on a tray, and all that follow it.
+fn Link.pass_trays(self, take first: Tray) fails Stopped uses tasks, Conveyor {
+  Conveyor.send(@onward, first)
+  while take receive(@inward) is some(tray) { Conveyor.send(@onward, tray) }
+}
+
+// Screens a tray, and all that follow it.
+fn Link.screen_trays(self, take first: Tray, take rows: Stage) fails Stopped uses tasks, Conveyor {
+  if not rows.has_all_rows() { panic("every stage gives up its rows") }
+
+  var screen = Screen.new(rows), tray = first
+  loop {
+    screen.fold(edit tray.readings)
+    if edit tray.request is some(request) {
+      if not screen.is_ready_for(request.token) {
+        panic("a request keeps its place among the readings")
+      }
+
+      screen.show(edit request.token)
+    }
+
+    Conveyor.send(@onward, tray)
+    tray = receive(@inward) else return
+  }
+}
