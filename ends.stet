@@ -7,11 +7,15 @@ pub unique type Intake {
   plan: Plan,
   earlier: Int = 0,  // How many readings were accepted before those in `filling`.
   filling: Batch = Batch.placeholder(),  // Nothing in it has been flushed.
-  refusals: Int = 0,
+  rule: Rule = :always,  // For the readings that aren't only judged.
+  trayless_calls: Int = 0,
 }
   // A batch leaves as soon as it's full.
   claim @filling.is_placeholder()
     or (not @filling.is_full() and @filling.layout.field_count == @plan.field_count)
+
+  // Nothing else changes the limit.
+  claim every pub method except [set_limit] { identical(@rule, old @rule) }
 
 spec fn Intake.accepted(self) -> Int { @earlier + @filling.size }
 
@@ -81,16 +85,16 @@ pub inline fn Intake.add(edit self, id: Int, fields: [F64], measured: F64) -> Ad
 
   // An accepted reading follows the earlier ones, and any other changes nothing.
   claim if succeeds and result is :accepted {
-    @has_taken(old self, id, fields, measured, :always)
+    @has_taken(old self, id, fields, measured, @rule)
   } else {
     @is_still(old self)
   }
 
   claim before Conveyor.park(_, tray) {
-    tray.request is none and (old self).goes_on_to(tray.readings, id, fields, measured, :always)
+    tray.request is none and (old self).goes_on_to(tray.readings, id, fields, measured, old @rule)
   }
 
-  @submit(id, fields, measured, :always)
+  @submit(id, fields, measured, @rule)
 }
 
 // The same, for a reading that's only to be judged. It gets the same error, and is never learned.
@@ -120,7 +124,7 @@ inline fn Intake.submit(edit self, id: Int, fields: [F64], measured: F64, rule: 
   // inlined, and its usual path makes no such call. The same goes for `Results.next`.
   if @filling.is_full() { @wait_for_tray() }
   if @filling.add(id, fields, measured) is some(why) {
-    @count_refusal()
+    @count_trayless_call()
     return :refused(why)
   }
 
@@ -129,13 +133,27 @@ inline fn Intake.submit(edit self, id: Int, fields: [F64], measured: F64, rule: 
   :accepted
 }
 
-// Offering a turn at every refusal would slow down a narrow replay.
-const refusals_per_turn = 64
+// From the next reading on, sets aside those whose scaled error is beyond `limit`. None lifts it.
+// If it fails, the old limit stands.
+pub fn Intake.set_limit(edit self, limit: F64?) fails BadLimit | Stopped uses tasks {
+  claim identical(self, Intake { ..old self, rule: @rule, trayless_calls: @trayless_calls })
+  claim if succeeds { @rule.is_for(limit) } else { identical(@rule, old @rule) }
+  claim succeeds == reading.is_limit(limit) or let_results_be_read returned false
 
-// A refusal uses no tray, so without this a run of them would keep the thread from `collect`.
-fn Intake.count_refusal(edit self) fails Stopped uses tasks {
-  @refusals += 1
-  if @refusals % refusals_per_turn == 0 and not let_results_be_read() { fail Stopped {} }
+  @count_trayless_call()
+  @rule = Rule.for_limit(limit)
+}
+
+// Offering a turn at every one would slow down a narrow replay.
+const trayless_calls_per_turn = 64
+
+// A refusal or a new limit uses no tray, so without this a run of them would keep the thread from
+// `collect`.
+fn Intake.count_trayless_call(edit self) fails Stopped uses tasks {
+  @trayless_calls += 1
+  if @trayless_calls % trayless_calls_per_turn == 0 and not let_results_be_read() {
+    fail Stopped {}
+  }
 }
 
 // Asks for the fit to exactly the readings learned so far. The answer comes out after their
@@ -163,11 +181,11 @@ pub fn Intake.subset(edit self, id: Int, fields: [Int]) fails BadSubset | Stoppe
 }
 
 fn Intake.subset_token(edit self, fields: [Int]) -> Token fails BadSubset | Stopped uses tasks {
-  claim identical(self, Intake { ..old self, refusals: @refusals })
+  claim identical(self, Intake { ..old self, trayless_calls: @trayless_calls })
   claim if succeeds { result.asks_for(@plan.field_count, fields, @accepted()) }
 
   Token.new(@plan.field_count, fields, @filling.count_after(@earlier)) catch why {
-    @count_refusal()
+    @count_trayless_call()
     fail why
   }
 }

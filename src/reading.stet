@@ -82,12 +82,16 @@ BadLimit is Shown {
   }
 }
 
+pub spec fn is_limit(limit: F64?) -> Bool { limit is not some(most) or 0.0 < most <= 1e100 }
+
+pub spec fn Rule.is_for(self, limit: F64?) -> Bool {
+  if limit is some(most) { self is :within(own) and identical(own, most) } else { self is :always }
+}
+
 // The rule for usual readings under a limit, or under none.
 pub fn Rule.for_limit(limit: F64?) -> Rule fails BadLimit {
-  claim match limit {
-    some(most) => succeeds == (0.0 < most <= 1e100) and (fails or identical(result, :within(most)))
-    none => succeeds and result is :always
-  }
+  claim succeeds == is_limit(limit)
+  claim if succeeds { result.is_for(limit) }
 
   most = limit else return :always
   if not (0.0 < most <= max_magnitude) { fail BadLimit { limit: most } }

@@ -59,7 +59,13 @@ pub fn Fit.new(field_count: Size) -> Fit {
 }
 
 // From the next reading on, sets aside those whose scaled error is beyond `limit`. None lifts it.
-pub fn Fit.set_limit(edit self, limit: F64?) fails BadLimit { @rule = Rule.for_limit(limit) }
+pub fn Fit.set_limit(edit self, limit: F64?) fails BadLimit {
+  claim succeeds == reading.is_limit(limit)
+  claim identical(self, Fit { ..old self, rule: @rule })
+  claim if succeeds { @rule.is_for(limit) } else { identical(@rule, old @rule) }
+
+  @rule = Rule.for_limit(limit)
+}
 
 // Learns a reading, unless it's beyond the limit. Returns its error, or none if the earlier
 // readings can't predict it.

@@ -1,6 +1,6 @@
 // On real threads, a feed that waits for its flushed results gets them, whatever else it submits.
 
-import conveyor { BadSubset, Conveyor, Intake, Plan }
+import conveyor { BadLimit, BadSubset, Conveyor, Intake, Plan }
 import cores
 import tasks
 
@@ -46,7 +46,19 @@ fn watch(max_stages: Int) {
   }
 }
 
-type Submission = whole | missing | short | long | too_large | snapshot | subset | bad_subset
+type Submission =
+  | whole
+  | missing
+  | short
+  | long
+  | too_large
+  | snapshot
+  | subset
+  | bad_subset
+  | judged
+  | judged_missing
+  | limit
+  | bad_limit
 
 fn submit(edit intake: Intake, submission: Submission) {
   match submission {
@@ -58,6 +70,10 @@ fn submit(edit intake: Intake, submission: Submission) {
     :snapshot => intake.snapshot(0)
     :subset => intake.subset(0, [1])
     :bad_subset => intake.subset(0, [3]) catch BadSubset(_) {}
+    :judged => _ = intake.judge(0, [1.0, 2.0, 4.0], 2.0)
+    :judged_missing => _ = intake.judge(0, [1.0, F64.nan(), 4.0], 2.0)
+    :limit => intake.set_limit(1.0)
+    :bad_limit => intake.set_limit(0.0) catch BadLimit(_) {}
   }
 }
 

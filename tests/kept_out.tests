@@ -1,6 +1,11 @@
 // Readings that are only judged, or are set aside by a limit.
 
-import conveyor { BadLimit, Fit, Plan, PredictionError, Snapshot, Verdict }
+import conveyor {
+  Answer, BadLimit, Conveyor, Fit, Intake, Plan, PredictionError, Snapshot, Verdict,
+}
+import cores
+import sim
+import tasks
 import ./awkward { Reading }
 import ./exact { is_close }
 import ./steps { Outcome, Step }
@@ -14,18 +19,18 @@ const base_readings = [(-1.0, 1.0), (1.0, 3.0), (-1.0, 1.0), (1.0, 3.0)]
 fn base() -> List<Step> { base_readings.map(((x, y)) => add(x, y)) }
 
 // Checks that the conveyor gives the sequential bits, with each number of stages and three sizes of
-// batch. It's only given the steps that don't set a limit.
+// batch.
 fn play(all: [Step], field_count: Size = 2) -> List<Outcome> {
-  unlimited = all.filter(step => step is not :limit(_))
-  expected = steps.bits(steps.sequentially(field_count, unlimited))
+  expected = steps.sequentially(field_count, all)
   for max_stages in 1..=field_count {
     usual = Plan { field_count, max_stages }
     for batch_size in [1, 3, usual.batch_size] {
-      expect steps.bits(steps.on_conveyor(Plan { ..usual, batch_size }, unlimited)) == expected
+      expect steps.bits(steps.on_conveyor(Plan { ..usual, batch_size }, all))
+        == steps.bits(expected)
     }
   }
 
-  steps.sequentially(field_count, all)
+  expected
 }
 
 // Returns the outcomes of the steps that follow the base.
@@ -178,8 +183,7 @@ test "the other answers are as if what's kept out had never been submitted" (
 type Stages = Int where 1 <= it <= 6
 type BatchSize = Int where 1 <= it <= 200
 
-fn expect_model(plan: Plan, drawn: [Step], lag: Duration? = none) {
-  all = drawn.filter(step => step is not :limit(_))
+fn expect_model(plan: Plan, all: [Step], lag: Duration? = none) {
   expected = steps.bits(steps.by_copying(plan.field_count, all))
   expect steps.bits(steps.on_conveyor(plan, all, lag)) == expected
 }
@@ -206,4 +210,64 @@ test "the order in which the threads run makes no difference to what's kept out"
   )
   plan = Plan { field_count: 3, max_stages: each(2, 3), batch_size: each(1, 3) }
   simulate(only: [], () => expect_model(plan, all))
+}
+
+data Unplugged {}
+
+// The answers that `collect` has read so far.
+shared port Heard = Answers { add, all }
+
+type Answers { answers: List<Answer> = [] }
+
+fn Answers.add(edit self, take answer: Answer) { @answers.push(answer) }
+fn Answers.all(self) -> List<Answer> { @answers }
+
+fn pause_and_unplug(edit intake: Intake) {
+  intake.set_limit(1.0)
+  for id, step in base() + [add(2.0, 9999.0), judge(2.0, 7.0), Step.flush] {
+    _ = steps.submit(edit intake, id, step)
+  }
+
+  _ = tasks.sleep(1h)
+  expect Heard.all().size == 6
+  expect intake.judge(99, [1.0, F64.nan()], 7.0) == :refused(:missing_field)
+  expect intake.add(6, [1.0, 2.0], 1.0) == :accepted
+  expect intake.add(7, [1.0, 2.0], 5.2) == :accepted
+  fail Unplugged {}
+}
+
+test "what's kept out is answered after a flush, and when the feed fails" with Heard = Answers {} {
+  usual = Plan { field_count: 2, max_stages: each(1, 2) }
+  with Conveyor = conveyor.new(Plan { ..usual, batch_size: each(1, 3, usual.batch_size) }) {
+    sim.set_max_delay(1ms)
+    expect simulate(
+      only: [],
+      () => conveyor.run(
+        threads => cores.each(threads, conveyor.work),
+        pause_and_unplug,
+        (edit results) => while results.next_answer() is some(answer) { Heard.add(answer) },
+      ),
+    ) fails Unplugged {}
+  }
+
+  expect Heard.all().size == 8
+  for i, is_learned in [true, true, true, true, false, false, false, true] {
+    expect Heard.all()[i] is :reading(id, verdict) and id == i and verdict.is_learned == is_learned
+  }
+}
+
+test "`next` gives an event for a reading that's kept out, and can be mixed with `next_answer`" {
+  _ = with Conveyor = conveyor.new(Plan { field_count: 2, max_stages: 2 }) {
+    conveyor.run(
+      threads => cores.each(threads, conveyor.work),
+      (edit intake) => for id, step in base() + [limit(1.0), add(2.0, 9999.0), add(2.0, 1.0)] {
+        _ = steps.submit(edit intake, id, step)
+      },
+      (edit results) => {
+        for _ in 0..4 { _ = results.next() }
+        expect results.next() is some(:predicted(5, error)) and is_close(error.raw, 9995.0)
+        expect results.next_answer() is some(:reading(6, verdict)) and not verdict.is_learned
+      },
+    )
+  }
 }

@@ -74,7 +74,10 @@ pub fn submit(edit intake: Intake, id: Int, step: Step) -> Outcome? {
     :judge(one) => if intake.judge(id, one.fields, one.measured) is :refused(why) {
       return :refused(why)
     }
-    :limit(_) => panic("the conveyor has no limit")
+    :limit(limit) => {
+      intake.set_limit(limit) catch BadLimit(_) { return :bad_limit }
+      return :nothing
+    }
     :snapshot => intake.snapshot(id)
     :subset(fields) => intake.subset(id, fields)
     :flush => {
