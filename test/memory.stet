@@ -12,7 +12,7 @@ const first_rounds = 10_000
 const max_growth = 1_000_000
 
 // What each round submits.
-type Load = readings | full_batches | flushes | snapshots | subsets | refusals
+type Load = readings | full_batches | flushes | snapshots | subsets | refusals | judged | set_aside
 
 // One field is dead and one repeats another, so their rows never start.
 fn add(edit intake: Intake, id: Int) {
@@ -32,6 +32,12 @@ fn submit(edit intake: Intake, load: Load, id: Int) {
       _ = intake.add(id, [1.0, F64.nan(), 0.0, 0.0], 0.0)
       intake.subset(id, [4]) catch BadSubset(_) {}
     }
+    :judged => _ = intake.judge(id, [1.0, 2.0, 3.0, 4.0], 5.0)
+    :set_aside => {
+      intake.set_limit(100.0)
+      _ = intake.add(id, [1.0, 2.0, 0.0, 4.0], 9999.0)
+      intake.set_limit(none)
+    }
   }
 }
 
@@ -47,7 +53,7 @@ fn collect(edit results: Results, is_slow: Bool) {
 // A million handoffs between real threads would take most of a minute on a busy machine.
 fn start(threads: Int, load: Load) {
   match load {
-    :readings | :flushes | :refusals => cores.each(threads, conveyor.work)
+    :readings | :flushes | :refusals | :judged | :set_aside => cores.each(threads, conveyor.work)
     :full_batches | :snapshots | :subsets => tasks.each_index(threads, conveyor.work)
   }
 }

@@ -1,7 +1,7 @@
 // The tests simulate their threads. This compares the chain with the sequential calculation on real
 // ones, up to the most stages that a plan can have.
 
-import conveyor { Conveyor, Fit, Plan, PredictionError, Snapshot }
+import conveyor { Conveyor, Fit, Plan, Snapshot, Verdict }
 import cores
 import random { Rng }
 
@@ -15,9 +15,14 @@ fn draw(edit rng: Rng, edit fields: [F64]) -> F64 {
   fields[0] + rng.normal()
 }
 
-fn put_error(edit bits: List<u64>, id: Int, error: PredictionError?) {
-  bits.push(u64(id))
-  if error is some(found) { bits.extend([found.raw.bits(), found.scaled.bits()]) }
+// From reading `strict` on, a few are only judged, and the limit comes and goes. The noise is 1.
+fn is_judged(id: Int, strict: Int) -> Bool { id >= strict and id % 301 == 0 }
+
+fn limit_for(id: Int) -> F64? { [some(3.0), some(0.7), none][id / 100 % 3] }
+
+fn put_verdict(edit bits: List<u64>, id: Int, verdict: Verdict) {
+  bits.extend([u64(id), if verdict.is_learned { 1 } else { 0 }])
+  if verdict.error is some(found) { bits.extend([found.raw.bits(), found.scaled.bits()]) }
 }
 
 fn put_snapshot(edit bits: List<u64>, id: Int, fit: Snapshot) {
@@ -25,13 +30,20 @@ fn put_snapshot(edit bits: List<u64>, id: Int, fit: Snapshot) {
   for coefficient in fit.coefficients { bits.push((coefficient else F64.nan()).bits()) }
 }
 
-fn sequential(field_count: Size, count: Int) -> List<u64> {
+fn sequential(field_count: Size, count: Int, strict: Int) -> List<u64> {
   var rng = random.new(1), fields = List.filled(field_count, 0.0)
   var fit = Fit.new(field_count), bits = List<u64>()
   for id in 0..count {
     measured = draw(edit rng, edit fields)
+    if id >= strict { fit.set_limit(limit_for(id)) }
     if not fields.any(field => field.is_nan()) {
-      put_error(edit bits, id, fit.add(fields, measured))
+      verdict = if is_judged(id, strict) {
+        fit.judge(fields, measured)
+      } else {
+        fit.submit(fields, measured)
+      }
+
+      put_verdict(edit bits, id, verdict)
     }
 
     if (id + 1) % snapshot_period == 0 {
@@ -43,7 +55,7 @@ fn sequential(field_count: Size, count: Int) -> List<u64> {
   bits
 }
 
-fn chained(plan: Plan, count: Int) -> List<u64> {
+fn chained(plan: Plan, count: Int, strict: Int) -> List<u64> {
   (_, all_bits) = with Conveyor = conveyor.new(plan) {
     conveyor.run(
       threads => cores.each(threads, conveyor.work),
@@ -51,7 +63,13 @@ fn chained(plan: Plan, count: Int) -> List<u64> {
         var rng = random.new(1), fields = List.filled(plan.field_count, 0.0)
         for id in 0..count {
           measured = draw(edit rng, edit fields)
-          _ = intake.add(id, fields, measured)
+          if id >= strict { intake.set_limit(limit_for(id)) }
+          _ = if is_judged(id, strict) {
+            intake.judge(id, fields, measured)
+          } else {
+            intake.add(id, fields, measured)
+          }
+
           if id % 4000 >= 3000 and id % 5 == 0 { intake.flush() }
           if (id + 1) % snapshot_period == 0 {
             intake.snapshot(id)
@@ -61,10 +79,9 @@ fn chained(plan: Plan, count: Int) -> List<u64> {
       },
       (edit results) => {
         var bits = List<u64>()
-        while results.next() is some(event) {
-          match event {
-            :predicted(id, error) => put_error(edit bits, id, error)
-            :unpredicted(id) => put_error(edit bits, id, none)
+        while results.next_answer() is some(answer) {
+          match answer {
+            :reading(id, verdict) => put_verdict(edit bits, id, verdict)
             :snapshot(id, fit) => put_snapshot(edit bits, id, fit)
           }
         }
@@ -77,12 +94,17 @@ fn chained(plan: Plan, count: Int) -> List<u64> {
   all_bits
 }
 
+// Tries a run that keeps nothing out, and one that begins to halfway through.
 fn expect_same(field_count: Size, count: Int, stage_counts: [Int], batch_sizes: [Int]) {
-  expected = sequential(field_count, count)
-  for max_stages in stage_counts {
-    for batch_size in batch_sizes {
-      plan = Plan { field_count, max_stages, batch_size }
-      if chained(plan, count) != expected { panic("{plan} doesn't give the sequential bits") }
+  for strict in [count, count / 2] {
+    expected = sequential(field_count, count, strict)
+    for max_stages in stage_counts {
+      for batch_size in batch_sizes {
+        plan = Plan { field_count, max_stages, batch_size }
+        if chained(plan, count, strict) != expected {
+          panic("{plan} doesn't give the sequential bits, keeping readings out from {strict} on")
+        }
+      }
     }
   }
 }
