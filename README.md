@@ -52,11 +52,14 @@ That logs that reading 2 has a missing field, and prints:
 | `conveyor.new(plan)` | Makes a conveyor for one run. A `Plan` has `field_count`, `max_stages` (up to 255) and `batch_size`, the most readings in a batch (2,048 by default). |
 | `conveyor.run(start, feed, collect)` | Runs until `feed` has ended and all its results are out, and returns what `feed` and `collect` return. It fails if either does, or with `Stopped` if it's cut short. If more than one thing goes wrong, it gives the failure that came first. |
 | `intake.add(id, fields, measured)` | Submits a reading, or refuses it. It waits while every batch is in use. |
-| `intake.snapshot(id)` | Asks for the fit to the readings so far. |
+| `intake.judge(id, fields, measured)` | The same, for a reading that's answered and never learned. |
+| `intake.set_limit(limit)` | Sets, changes or, with `none`, lifts the limit for the readings that follow. |
+| `intake.snapshot(id)` | Asks for the fit to the readings learned so far. |
 | `intake.subset(id, fields)` | Asks for the fit that they'd give with only the fields at those indexes. |
 | `intake.flush()` | Has everything submitted so far answered with no further call, whatever you submit next. A request does that too. With a live sensor, call it before you wait for the next reading. |
 | `results.next()` | Waits for the next answer. They come in the order submitted, each with your id. |
-| `Fit.new(field_count)` | The sequential calculation, with no threads. Its `add`, `snapshot` and `subset` answer at once. |
+| `results.next_answer()` | The same, and it says whether a reading was learned. |
+| `Fit.new(field_count)` | The sequential calculation, with no threads. Its `add`, `submit`, `judge`, `set_limit`, `snapshot` and `subset` answer at once. |
 
 - **A prediction error** has `raw`, which is the measurement minus the prediction, and `scaled`, which allows for how unsure the prediction was. For an alarm, compare `scaled` with a snapshot's `noise()`.
 - **A snapshot** has `fields`, `coefficients`, `readings`, `rank` and `residual_squares`. A coefficient is none if the data can't determine it, as when its field has always been zero or repeats others, with one exception below. Ask for a subset without the repeat to get the rest.
@@ -65,7 +68,54 @@ That logs that reading 2 has a missing field, and prints:
 - **`feed` and `collect` take turns on your thread.** So wait for a sensor in a way that lets other tasks run, as `tasks.sleep` does.
 - **You start the threads,** so that the package needn't be trusted with your program's rights. `cores.each` only works in main's own task. Anywhere else, pass `threads => tasks.each_index(threads, conveyor.work)`, which gives the same results on one thread.
 
-demo/main.stet watches a viaduct for a year, and notices the day that a pier settles. Build it with `stet build demo/main.stet -o tmp/demo`.
+demo/main.stet watches a viaduct for a year. It survives a glitch, notices the day that a pier settles, and still reports that at the year's end. Build it with `stet build demo/main.stet -o tmp/demo`.
+
+## Keeping strange readings out
+A reading that's kept out gets the same errors as it would by being learned, and leaves no trace in any other answer. There are two ways, which you can mix.
+- **Judge it,** as when you compare this year with last. It's never learned.
+- **Set a limit,** in the measurement's units. From the next reading on, one whose `scaled` error is beyond it in either direction is set aside. One that's exactly at it is learned, and so is one that's unpredicted. A limit has to be above 0 and at most 1e100, or `set_limit` fails with `BadLimit` and the old one stands.
+
+With the `main` above:
+```stet
+fn feed(edit intake: Intake) {
+  intake.set_limit(0.1)
+  for id, (celsius, width) in [(0.0, 2.5), (10.0, 2.2), (20.0, 9999.0), (20.0, 1.96)] {
+    _ = intake.add(id, [1.0, celsius], width)
+  }
+
+  _ = intake.judge(4, [1.0, 10.0], 2.25)
+  intake.snapshot(5)
+}
+
+fn collect(edit results: Results) {
+  while results.next_answer() is some(answer) {
+    match answer {
+      :reading(id, verdict) => {
+        off = verdict.error.map(error => "off by {error.raw.to_fixed(2)}") else "no prediction yet"
+        Console.print("{id}: {off}, {if verdict.is_learned { "learned" } else { "kept out" }}")
+      }
+      :snapshot(id, fit) => Console.print("{id}: {fit.readings} readings are in the fit")
+    }
+  }
+}
+```
+That prints:
+```
+0: no prediction yet, learned
+1: no prediction yet, learned
+2: off by 9997.10, kept out
+3: off by 0.06, learned
+4: off by 0.03, kept out
+5: 3 readings are in the fit
+```
+A `Fit` has the same `set_limit`. Its `submit(fields, measured)` and `judge(fields, measured)` return a `Verdict`, with `error` and `is_learned`, as `next_answer` does. `fit.add` keeps to the limit too, and `results.next()` still answers every reading, but those two don't say what was learned.
+
+### What a limit can't do
+About four times the noise suits most logs. Much less sets aside good readings, and makes the noise look smaller than it is.
+- **It can't stop a slow creep.** The fit follows the creep, so each reading looks usual. Learn from a period that you trust, and only judge what comes after it. Or compare snapshots from months apart.
+- **It can't stop a change near its own size.** Noise brings some of the changed readings inside the limit. They pull the fit their way, and then more get in. Keep the limit at half of the smallest change that matters, or less. If the noise doesn't allow that, watch the mean of each day's errors, and switch to judging when it moves.
+- **It can't stop a glitch in an unpredicted reading,** such as one of a run's first, or the first with any snow. That's learned, and the good readings after it may then be set aside. A wildly wrong field can also make a reading unpredicted, or make its `scaled` error small. Check each number against its sensor's range before you submit it, and start with readings that you've looked at. A glitch can't be unlearned, so if one gets in, replay the log without it in a new run.
+- **After a lasting change, readings go on being set aside,** and the fit learns nothing more. That keeps the alarm on, so count them. Once you accept the change, start a new run. Or plan a spare field that's 0 until then and 1 afterward, whose coefficient becomes the size of the change. Lifting the limit works too, but blends the old with the new and raises the noise.
 
 ## Two limits to know of
 - **A field with a tiny part in a dependence isn't flagged.** If its part is under one in 10^11, it gets a number though the data can't determine it. With a start and an end in Unix milliseconds, and a duration of a few milliseconds, the two times are flagged and the duration isn't.

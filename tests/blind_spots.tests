@@ -1,0 +1,51 @@
+// What README.md warns that a limit can't do, and what it says to do about each.
+
+import conveyor { Fit, Verdict }
+import random { Rng }
+
+// The fields are a constant and a spare one. The true width is 2, and the noise is 0.01.
+fn gauge(edit rng: Rng, change: F64) -> F64 { 2.0 + change + 0.01 * rng.normal() }
+
+const usual = [1.0, 0.0]
+
+fn settled_fit(edit rng: Rng) -> Fit {
+  var fit = Fit.new(2)
+  fit.set_limit(0.04)
+  for _ in 0..1000 { _ = fit.add(usual, gauge(edit rng, 0.0)) }
+  fit
+}
+
+fn mean_error(verdicts: [Verdict]) -> F64 {
+  verdicts.sum(verdict => verdict.error?.raw else panic("it's predicted")) / F64(verdicts.size)
+}
+
+fn learned(verdicts: [Verdict]) -> Int { verdicts.count(verdict => verdict.is_learned) }
+
+test "a slow creep, or a change near the limit, is learned in part, and judging shows all of it" {
+  var rng = random.new(1), learning = settled_fit(edit rng)
+  frozen = copy learning
+  is_creep = each(true, false)
+  widths = List.filled_by(20_000, i => {
+    gauge(edit rng, if is_creep { 0.05 * F64(i) / 20_000.0 } else { 0.05 })
+  })
+
+  submitted = widths.map(width => learning.submit(usual, width))
+  expect learned(submitted[19_900..]) > 80
+  expect mean_error(submitted[19_900..]) < 0.03
+  expect (mean_error(widths[19_900..].map(width => frozen.judge(usual, width))) - 0.05).abs()
+    < 0.005
+}
+
+test "a glitch in an unpredicted reading is learned, and then the good ones are set aside" {
+  var rng = random.new(1), fit = Fit.new(2)
+  fit.set_limit(0.04)
+  expect fit.submit(usual, 9999.0) == Verdict { error: none, is_learned: true }
+  expect learned(List.filled_by(100, _ => fit.submit(usual, gauge(edit rng, 0.0)))) == 0
+}
+
+test "after a lasting change readings go on being set aside, until a spare field takes it up" {
+  var rng = random.new(1), fit = settled_fit(edit rng)
+  expect learned(List.filled_by(1000, _ => fit.submit(usual, gauge(edit rng, 0.1)))) == 0
+  expect learned(List.filled_by(1000, _ => fit.submit([1.0, 1.0], gauge(edit rng, 0.1)))) > 990
+  expect fit.snapshot().coefficients[1] is some(change) and (change - 0.1).abs() < 0.002
+}
