@@ -24,13 +24,15 @@ pub type Tray {
 
 fn Tray.placeholder() -> Tray { Tray { readings: Batch.placeholder() } }
 
-// Whether two trays have readings with the same ids, and the same request.
+// Whether two trays have readings with the same ids and rules, and the same request. A request's
+// count may differ, since a screen takes those that it kept out off it.
 spec fn Tray.is_for_same(self, other: Tray) -> Bool {
   @readings.size == other.readings.size
     and @readings.ids == other.readings.ids
+    and identical(@readings.rules, other.readings.rules)
     and match (@request, other.request) {
       (some(a), some(b)) =>
-        a.id == b.id and a.token.asks_for(b.token.field_count, b.token.fields, b.token.readings)
+        a.id == b.id and a.token.asks_for(b.token.field_count, b.token.fields, a.token.readings)
       (none, none) => true
       else => false
     }

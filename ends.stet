@@ -355,10 +355,32 @@ pub inline fn Results.next(edit self) -> Event? fails Stopped uses tasks, Convey
 
 // The same as `next`, for a run that keeps readings out. The two can be mixed.
 pub inline fn Results.next_answer(edit self) -> Answer? fails Stopped uses tasks, Conveyor {
+  // It gives the next event, and a reading's own rule decides whether it was learned.
+  claim Results.next.calls.size == 1
+  claim if succeeds {
+    last Results.next returned event and @says_the_same(result, event)
+  }
+
   match take try @next() {
     :predicted(id, error) => :reading(id, @latest_verdict(error))
     :unpredicted(id) => :reading(id, @latest_verdict(none))
     :snapshot(id, fit) => :snapshot(id, fit)
+  }
+}
+
+spec fn Results.says_the_same(self, answer: Answer?, event: Event?) -> Bool {
+  match (answer, event) {
+    (some(:reading(id, verdict)), some(given)) => given.answers_reading(
+      @emptying.readings,
+      @delivered - 1,
+    )
+      and id == @emptying.readings.ids[@delivered - 1]
+      and identical(verdict.error, @emptying.readings.error(@delivered - 1))
+      and verdict.is_learned == @emptying.readings.rule(@delivered - 1).learns(verdict.error)
+    (some(:snapshot(id, fit)), some(:snapshot(asked, given))) =>
+      id == asked and identical(fit, given)
+    (none, none) => true
+    else => false
   }
 }
 

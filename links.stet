@@ -26,7 +26,10 @@ fn Link.fold_trays(self, edit stage: Stage) -> Tray? fails Stopped uses tasks, C
     Stage.fold.calls.size == receive.calls.size
       and (last Stage.fold(_, folded) returned _ and identical(tray.readings, folded))
       and if tray.request is some(request) {
-        last Stage.show(_, shown) returned _ and identical(request.token, shown)
+        (last Stage.show(_, shown) returned _ and identical(request.token, shown))
+          and last receive returned some(got)
+          and got.request is some(asked)
+          and request.token.readings == asked.token.readings
       }
   }
 
@@ -66,16 +69,55 @@ fn gather(take earlier: Stage?, take stage: Stage) -> Stage {
 
 // Passes on a tray, and all that follow it.
 fn Link.pass_trays(self, take first: Tray) fails Stopped uses tasks, Conveyor {
-  Conveyor.send(@onward, first)
-  while take receive(@inward) is some(tray) { Conveyor.send(@onward, tray) }
+  claim before Conveyor.send(_, sent) { is_latest(sent, old first) }
+
+  var tray = first
+  loop {
+    invariant Conveyor.send.calls.size == receive.calls.size and is_latest(tray, old first)
+
+    Conveyor.send(@onward, tray)
+    tray = receive(@inward) else return
+  }
+}
+
+// Whether a tray is the one that was last received, in a call that began with `first`.
+spec fn is_latest(tray: Tray, first: Tray) -> Bool {
+  if receive never called {
+    identical(tray, first)
+  } else {
+    last receive returned some(got) and identical(tray, got)
+  }
 }
 
 // Screens a tray, and all that follow it.
 fn Link.screen_trays(self, take first: Tray, take rows: Stage) fails Stopped uses tasks, Conveyor {
+  // Each is folded once into the one screen, which is then shown to its request.
+  claim Screen.new.calls.size <= 1
+  claim before Screen.fold(_, readings) {
+    if receive never called {
+      identical(readings, old first.readings)
+    } else {
+      last receive returned some(got) and identical(readings, got.readings)
+    }
+  }
+
+  claim before Screen.show(_, _) { Screen.fold.calls.size == receive.calls.size + 1 }
+  claim before Conveyor.send(_, sent) {
+    Screen.fold.calls.size == receive.calls.size + 1
+      and (last Screen.fold(_, folded) returned _ and identical(sent.readings, folded))
+      and if sent.request is some(request) {
+        last Screen.show(_, shown) returned _ and identical(request.token, shown)
+      }
+  }
+
   if not rows.has_all_rows() { panic("every stage gives up its rows") }
 
   var screen = Screen.new(rows), tray = first
   loop {
+    invariant Conveyor.send.calls.size == receive.calls.size == Screen.fold.calls.size
+    invariant is_latest(tray, old first)
+
+    if not screen.can_fold(tray.readings) { panic("a run's belts share one plan") }
     screen.fold(edit tray.readings)
     if edit tray.request is some(request) {
       if not screen.is_ready_for(request.token) {

@@ -31,6 +31,7 @@ pub fn compare(plan: Plan, readings: List<List<F64>>, loads: [Load]) -> Comparis
   var found = Comparison {}, sent: Size = 0
   for load in loads {
     invariant every one in batches { one.layout.field_count == plan.field_count }
+    invariant fit.usual_rule() is :always
     invariant if stream.stays_finite() {
       identical(found.chain, found.fit)
         and fit.follows(stream, sent)
@@ -135,7 +136,9 @@ fn errors_of(batch: Batch) -> List<PredictionError?> {
 }
 
 fn add_to_fit(edit fit: Fit, readings: [List<F64>]) -> List<PredictionError?> {
-  claim fit.field_count() == old fit.field_count()
+  proved require fit.usual_rule() is :always
+
+  claim fit.field_count() == old fit.field_count() and fit.usual_rule() is :always
   claim if succeeds { result.size == readings.size }
   claim every trip: Trip {
     if succeeds and old fit.follows(trip.stream, trip.first) and are_next(readings, trip) {

@@ -72,6 +72,22 @@ pub spec fn Batch.has_at(self, start: Int, other: Batch) -> Bool {
   }
 }
 
+// Whether a reading is these fields and then this measurement, bit for bit.
+pub spec fn Batch.has_numbers(self, index: Int, numbers: [F64]) -> Bool {
+  0 <= index < @size
+    and numbers.size == @layout.field_count + 1
+    and every column, number in numbers { identical(@number(index, column), number) }
+}
+
+// Whether its readings have the numbers of another batch's from `start` on.
+pub spec fn Batch.has_numbers_of(self, other: Batch, start: Int) -> Bool {
+  other.layout == @layout and 0 <= start <= other.size - @size and every t in 0..@size {
+    every column in 0..=@layout.field_count {
+      identical(@number(t, column), other.number(start + t, column))
+    }
+  }
+}
+
 // Whether two batches differ only in their readings.
 pub spec fn Batch.is_like(self, other: Batch) -> Bool {
   @layout == other.layout and @ids.size == other.ids.size and identical(@watched, other.watched)
@@ -306,12 +322,7 @@ pub fn Batch.append(edit self, later: Batch) {
 pub fn Batch.copy_numbers(edit self, other: Batch, start: Size, end: Size) {
   require other.layout == @layout, start <= end <= other.size, end - start <= @ids.size
 
-  claim @size == end - start and @is_like(old self)
-  claim every t in 0..@size {
-    every column in 0..=@layout.field_count {
-      identical(@number(t, column), other.number(start + t, column))
-    }
-  }
+  claim @size == end - start and @is_like(old self) and @has_numbers_of(other, start)
 
   count = end - start
   @clear()

@@ -6,64 +6,249 @@
 // shouldn't have been learned.
 
 import ./batch { Batch }
-import ./stage { Stage }
-import ./token { Token }
-
-pub type Screen {
-  rows: Stage,
-  saved: Stage,
-  trial: Batch,     // Folding uses readings up, so a trial is of copies.
-  readings: Int,    // How many there have been, whether they were learned or not.
-  streak: Int = 0,  // How many have been learned since one was kept out.
-}
+import ./history { History, trial_is_right }
+import ./stage { Stage, Trip, follows_either }
+import ./token { Form, Token }
 
 // Enough readings to pay for saving the rows.
 const max_trial = 64
 
+// A longer one would make no difference.
+type Streak = Int where 0 <= it <= 2 * max_trial
+
+pub type Screen {
+  rows: Stage,
+  saved: Stage,
+  trial: Batch,        // Folding uses readings up, so a trial is of copies.
+  readings: Int,       // How many there have been, whether they were learned or not.
+  streak: Streak = 0,  // How many have been learned since one was kept out.
+}
+  claim @rows.owns(@field_count(), 0, @field_count()) and @saved.is_shaped_as(@rows)
+  claim @trial.layout == @rows.layout and @trial.ids.size >= max_trial
+  // A row that starts in a trial may have to start again, so these are never dropped.
+  claim every field in 0..@field_count() { @trial.watches(field) }
+
+pub spec fn Screen.field_count(self) -> Int { @rows.layout.field_count }
+
+// Whether the rows are those of what's learned of a history's first `t` readings.
+spec fn Screen.has_learned(self, past: History, t: Int) -> Bool {
+  past.field_count == @field_count() and @rows.follows(past.stream(t), past.learned(t).size)
+}
+
+pub spec fn Screen.follows(self, past: History, t: Int) -> Bool {
+  @readings == t and @has_learned(past, t)
+}
+
+// A batch's place in a history, which is the number of its first reading.
+pub spec data Visit { past: History, first: Int }
+
+// Whether a batch has the history's readings from `start` on, as they were submitted.
+pub spec fn Visit.has_submitted(self, readings: Batch, start: Int) -> Bool {
+  @past.stays_finite()
+    and @past.field_count == readings.layout.field_count
+    and 0 <= @first <= @past.readings.size - readings.size
+    and 0 <= start
+    and every t in start..readings.size {
+      identical(readings.rule(t), @past.rule(@first + t))
+        and readings.has_numbers(t, @past.readings[@first + t])
+    }
+}
+
+// Whether a batch's first `count` readings have the history's errors.
+pub spec fn Visit.has_errors(self, readings: Batch, count: Int) -> Bool {
+  count <= readings.size
+    and every t in 0..count { identical(readings.error(t), @past.error(@first + t)) }
+}
+
 // Carries on from a stage that has all the rows.
 pub fn Screen.new(take rows: Stage) -> Screen {
   require rows.has_all_rows()
+
+  claim result.field_count() == old rows.layout.field_count
+  claim every past: History, t: Int {
+    if past.field_count == result.field_count()
+        and past.learned(t).size == t
+        and (old rows).follows(past.stream(t), t) {
+      result.follows(past, t)
+    }
+  }
 
   var trial = Batch.new(rows.layout.field_count)
   trial.reset(max_trial + 1)  // The spare keeps its strips from competing for places in the cache.
   Screen { saved: rows, readings: rows.readings, trial, rows }
 }
 
+pub fn Screen.can_fold(self, readings: Batch) -> Bool { readings.layout == @rows.layout }
+
 // Gives each of a batch's readings its error, and learns those that their rules allow.
 pub fn Screen.fold(edit self, edit readings: Batch) {
+  proved require @can_fold(readings)
+
+  claim never allocates
+  claim @field_count() == old @field_count()
+  claim readings.is_like(old readings) and readings.size == old readings.size
+  claim every visit: Visit {
+    if (old self).follows(visit.past, visit.first) and visit.has_submitted(old readings, 0) {
+      @follows(visit.past, visit.first + readings.size)
+        and visit.has_errors(readings, readings.size)
+    }
+  }
+
   var start: Size = 0
   while start < readings.size {
-    // A long trial is much faster for each reading, but is wasted if it fails. Its length follows
-    // the streak, so that the waste is never more than a part of the work that was kept.
-    var count = (@streak / 2).clamp(1, min(max_trial, readings.size - start))
-    while @try_out(readings, start, count) is some(strange) {
-      if count == 1 { break }
-      count = max(strange, 1)
+    invariant start <= readings.size and @rows.layout == old @rows.layout
+    invariant every visit: Visit {
+      if (old self).follows(visit.past, visit.first) and visit.has_submitted(old readings, 0) {
+        @has_learned(visit.past, visit.first + start)
+          and visit.has_errors(readings, start)
+          and visit.has_submitted(readings, start)
+      }
     }
 
+    @settle(readings, start)
     readings.copy_errors(start, @trial)
-    start += count
+    start += @trial.size
   }
 
   @readings = readings.count_after(@readings)
 }
 
+// Deals with one or more readings from `start` on, and leaves their errors in `trial`.
+fn Screen.settle(edit self, readings: Batch, start: Size) {
+  proved require @can_fold(readings), start < readings.size
+
+  claim @rows.layout == old @rows.layout and 1 <= @trial.size <= readings.size - start
+  claim every visit: Visit {
+    if (old self).is_at(visit, readings, start) { @has_settled(visit, start) }
+  }
+
+  // A long trial is much faster for each reading, but is wasted if it fails. Its length follows
+  // the streak, so that the waste is never more than a part of the work that was kept.
+  var count: Size = (@streak / 2).clamp(1, readings.size - start)
+  loop {
+    invariant @rows.layout == old @rows.layout
+      and 1 <= count <= min(max_trial, readings.size - start)
+    invariant every visit: Visit {
+      if (old self).is_at(visit, readings, start) { @is_at(visit, readings, start) }
+    }
+
+    decreases count
+
+    strange = @try_out(readings, start, count) else return
+    if count == 1 { return }
+    count = max(strange, 1)
+  }
+}
+
+// Whether the screen and a batch are as a history has them, when reading `start` is next.
+spec fn Screen.is_at(self, visit: Visit, readings: Batch, start: Int) -> Bool {
+  @has_learned(visit.past, visit.first + start) and visit.has_submitted(readings, start)
+}
+
+// Whether it has dealt with the readings in `trial` as the history does.
+spec fn Screen.has_settled(self, visit: Visit, start: Int) -> Bool {
+  @has_learned(visit.past, visit.first + start + @trial.size)
+    and Visit { ..visit, first: visit.first + start }.has_errors(@trial, @trial.size)
+}
+
 // Learns `count` readings from `start` on. If one of them has to be kept out, it learns none, and
 // returns how many came before that one.
 fn Screen.try_out(edit self, readings: Batch, start: Size, count: Size) -> Size? {
-  @saved.copy_from(@rows)
-  @trial.copy_numbers(readings, start, start + count)
-  @rows.fold(edit @trial)
-  for t in 0..count {
-    if not readings.rule(start + t).learns(@trial.error(t)) {
-      swap(edit @rows, edit @saved)
-      @streak = 0
-      return t
+  proved require @can_fold(readings), 1 <= count <= min(max_trial, readings.size - start)
+
+  claim @rows.layout == old @rows.layout and @trial.size == count
+  claim if result is some(strange) { strange < count and @rows.is_copy_of(old @rows) }
+  claim every visit: Visit {
+    if (old self).is_at(visit, readings, start) and (result is none or count == 1) {
+      @has_settled(visit, start)
     }
   }
 
-  @streak += count
+  @saved.copy_from(@rows)
+  @trial.copy_numbers(readings, start, start + count)
+  prove every visit: Visit {
+    if (old self).is_at(visit, readings, start) { visit.begins_trial(@rows, @trial, start) }
+  } by {
+    trial_begins(visit, @rows, readings, @trial, start)
+  }
+
+  @rows.fold(edit @trial)
+  prove every visit: Visit {
+    if (old self).is_at(visit, readings, start) { visit.ends_trial(@rows, @trial, start) }
+  }
+
+  strange = find_strange(readings, start, @trial)
+  prove every visit: Visit {
+    if (old self).is_at(visit, readings, start) {
+      visit.past.passes(visit.first + start, visit.first + start + count, strange else count)
+    }
+  }
+
+  if strange is none {
+    @streak = min(@streak + count, 2 * max_trial)
+  } else {
+    swap(edit @rows, edit @saved)
+    @streak = 0
+  }
+
+  prove every visit: Visit {
+    if (old self).is_at(visit, readings, start) and (strange is none or count == 1) {
+      @has_settled(visit, start)
+    }
+  } by {
+    trial_is_right(visit.past, visit.first + start, visit.first + start + count, strange else count)
+  }
+
+  strange
+}
+
+// Finds the first of a trial's readings that its rule keeps out.
+fn find_strange(readings: Batch, start: Size, trial: Batch) -> Size? {
+  claim if result is some(t) {
+    t < trial.size and not readings.rule(start + t).learns(trial.error(t))
+  }
+
+  claim every t in 0..(result else trial.size) { readings.rule(start + t).learns(trial.error(t)) }
+
+  for t in 0..trial.size {
+    if not readings.rule(start + t).learns(trial.error(t)) { return t }
+  }
+
   none
+}
+
+// The trip that `count` readings from `start` on make, when they're tried out.
+spec fn Visit.trip(self, start: Int, count: Int) -> Trip {
+  Trip {
+    stream: @past.tried(@first + start, @first + start + count),
+    first: @past.learned(@first + start).size,
+  }
+}
+
+spec fn Visit.begins_trial(self, rows: Stage, trial: Batch, start: Int) -> Bool {
+  trip = @trip(start, trial.size)
+  trip.holds(trial)
+    and rows.follows(trip.stream, trip.first)
+    and trip.has_submitted(trial, 0, trial.size)
+}
+
+spec fn Visit.ends_trial(self, rows: Stage, trial: Batch, start: Int) -> Bool {
+  trip = @trip(start, trial.size)
+  rows.follows(trip.stream, trip.first + trial.size)
+    and every t in 0..trial.size { identical(trial.error(t), trip.stream.error(trip.first + t)) }
+}
+
+proof fn trial_begins(visit: Visit, rows: Stage, readings: Batch, trial: Batch, start: Int) {
+  spec t = visit.first + start
+
+  require visit.has_submitted(readings, start), trial.has_numbers_of(readings, start)
+  require rows.layout == readings.layout,
+    rows.follows(visit.past.stream(t), visit.past.learned(t).size)
+
+  claim visit.begins_trial(rows, trial, start)
+
+  spec trip = visit.trip(start, trial.size)
+  follows_either(rows, visit.past.stream(t), trip.stream, trip.first)
 }
 
 // Whether a token was made after exactly the readings that the screen has been given.
@@ -74,6 +259,14 @@ pub fn Screen.is_ready_for(self, request: Token) -> Bool {
 // Shows a token all the rows, and how many readings are in them.
 pub fn Screen.show(self, edit request: Token) {
   require @is_ready_for(request)
+
+  claim identical(request.form(), Form { ..old request.form(), readings: request.readings })
+  claim every past: History {
+    if @follows(past, old request.readings) and old request.is_blank() {
+      request.readings == past.learned(@readings).size
+        and request.is_complete(past.stream(@readings))
+    }
+  }
 
   request.recount(@rows.readings)
   @rows.show(edit request)

@@ -10,6 +10,7 @@ part proofs/stage
 import ./batch { Batch, Watched }
 import ./columns { Lane, Lanes, Layout, lanes }
 import ./corner { Corner }
+import ./history
 import ./model { Stream, zero_is_rounding }
 import ./reading
 import ./rotations { Pivot, Rotations, Work, is_after, is_before, max_block, max_rows, vector_at }
@@ -88,6 +89,11 @@ pub fn Stage.can_join(self, next: Stage) -> Bool {
 pub fn Stage.join(edit self, take next: Stage) {
   proved require @can_join(next)
 
+  claim @owns(old @layout.field_count, old @first_row, (old next).end_row())
+  claim every stream: Stream, t: Int {
+    if (old self).follows(stream, t) and (old next).follows(stream, t) { @follows(stream, t) }
+  }
+
   @pivots.append(next.pivots)
   @bands.append(next.bands)
   @residual_squares = next.residual_squares
@@ -95,6 +101,10 @@ pub fn Stage.join(edit self, take next: Stage) {
 
 // Makes this stage's numbers those of another, in the memory that it already has.
 pub fn Stage.copy_from(edit self, other: Stage) {
+  proved require @is_shaped_as(other)
+
+  claim @is_copy_of(other)
+
   @pivots.copy_from(other.pivots)
   for b, edit band in @bands { band.entries.copy_from(other.bands[b].entries) }
   (@readings, @residual_squares) = (other.readings, other.residual_squares)
@@ -117,6 +127,7 @@ pub fn Stage.fold(edit self, edit readings: Batch) {
 
   claim never allocates
   claim @owns(old @layout.field_count, old @first_row, (old self).end_row())
+  claim @is_shaped_as(old self)
   claim readings.is_watching_as(old readings) and readings.size == old readings.size
 
   // A row stays started, and a batch only stops watching the fields of those that have.

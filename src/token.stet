@@ -178,6 +178,8 @@ pub spec fn Form.filled(self, stream: Stream, row: Int, k: Int) -> [F64] {
 
 spec fn zeros(size: Int) -> [F64] { range_list(0, max(size, 0)).map(_ => 0.0) }
 
+pub spec fn Token.is_blank(self) -> Bool { identical(@entries, zeros(@entries.size)) }
+
 pub spec fn Token.has_rows(self, stream: Stream, rows: Int) -> Bool {
   identical(@entries, @form().filled(stream, rows, 0))
 }

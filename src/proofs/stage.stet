@@ -388,6 +388,35 @@ pub spec fn Stage.follows(self, stream: Stream, t: Int) -> Bool {
   @readings == t and @has_rows(stream, t)
 }
 
+// Whether two stages can differ only in their numbers.
+pub spec fn Stage.is_shaped_as(self, other: Stage) -> Bool {
+  @layout == other.layout
+    and @first_row == other.first_row
+    and @pivots.size == other.pivots.size
+    and are_shaped_as(@bands, other.bands)
+}
+
+spec fn are_shaped_as(a: [Band], b: [Band]) -> Bool {
+  a.size == b.size
+    and every i, band in a { identical(band, Band { ..b[i], entries: band.entries }) }
+}
+
+// Whether they have the same numbers too.
+pub spec fn Stage.is_copy_of(self, other: Stage) -> Bool {
+  identical(self, Stage { ..other, rotations: @rotations })
+}
+
+// A stage's rows don't depend on the readings that it hasn't had yet.
+pub proof fn follows_either(stage: Stage, a: Stream, b: Stream, t: Int) {
+  require stage.follows(a, t),
+    history.begin_alike(a, b, t),
+    a.field_count == stage.layout.field_count
+
+  claim stage.follows(b, t)
+
+  history.ignores_later(a, b, t)
+}
+
 spec fn Stage.has_rows(self, stream: Stream, t: Int) -> Bool {
   are_pivots(@pivots, stream, t, @first_row)
     and (every band in @bands { band.follows(@layout, stream, t) })
