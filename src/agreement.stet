@@ -77,7 +77,7 @@ pub fn new_stages(plan: Plan) -> List<Stage> {
   List.filled_by(plan.stage_count(), i => Stage.new(plan.field_count, bounds[i], bounds[i + 1]))
 }
 
-fn fill(edit batch: Batch, room: Size, readings: [List<F64>]) {
+pub fn fill(edit batch: Batch, room: Size, readings: [List<F64>]) {
   claim batch.layout == old batch.layout and batch.size == readings.size
   claim every trip: Trip {
     if trip.stream.field_count == batch.layout.field_count and are_next(readings, trip) {
@@ -95,7 +95,7 @@ fn fill(edit batch: Batch, room: Size, readings: [List<F64>]) {
 }
 
 // Takes a batch and a request through every stage, as `work` does.
-fn take_down(plan: Plan, edit stages: [Stage], edit batch: Batch, edit request: Token) {
+pub fn take_down(plan: Plan, edit stages: [Stage], edit batch: Batch, edit request: Token) {
   proved require are_stages_of(stages, plan)
 
   claim are_stages_of(stages, plan)
@@ -135,7 +135,7 @@ fn errors_of(batch: Batch) -> List<PredictionError?> {
   List.filled_by(batch.size, t => batch.error(t))
 }
 
-fn add_to_fit(edit fit: Fit, readings: [List<F64>]) -> List<PredictionError?> {
+pub fn add_to_fit(edit fit: Fit, readings: [List<F64>]) -> List<PredictionError?> {
   proved require fit.usual_rule() is :always
 
   claim fit.field_count() == old fit.field_count() and fit.usual_rule() is :always
@@ -161,12 +161,12 @@ pub spec fn are_stages_of(stages: [Stage], plan: Plan) -> Bool {
   }
 }
 
-spec fn all_follow(stages: [Stage], stream: Stream, t: Int) -> Bool {
+pub spec fn all_follow(stages: [Stage], stream: Stream, t: Int) -> Bool {
   every stage in stages { stage.follows(stream, t) }
 }
 
 // Whether these are the stream's readings from the trip's first on.
-spec fn are_next(readings: [List<F64>], trip: Trip) -> Bool {
+pub spec fn are_next(readings: [List<F64>], trip: Trip) -> Bool {
   every t, numbers in readings {
     every column, number in numbers {
       identical(number, trip.stream.submitted(trip.first + t, column))
@@ -174,7 +174,7 @@ spec fn are_next(readings: [List<F64>], trip: Trip) -> Bool {
   }
 }
 
-proof fn are_next_in(field_count: Int, readings: List<List<F64>>, first: Int, count: Int) {
+pub proof fn are_next_in(field_count: Int, readings: List<List<F64>>, first: Int, count: Int) {
   require 0 <= first <= first + count <= readings.size
 
   claim are_next(readings[first..first + count], Trip {
@@ -184,7 +184,7 @@ proof fn are_next_in(field_count: Int, readings: List<List<F64>>, first: Int, co
 }
 
 // Whether everything is as the model has it when a batch and a request leave the intake.
-spec fn sets_out(trip: Trip, stages: [Stage], batch: Batch, request: Token) -> Bool {
+pub spec fn sets_out(trip: Trip, stages: [Stage], batch: Batch, request: Token) -> Bool {
   trip.holds(batch)
     and trip.has_submitted(batch, 0, batch.size)
     and all_follow(stages, trip.stream, trip.first)
@@ -192,12 +192,12 @@ spec fn sets_out(trip: Trip, stages: [Stage], batch: Batch, request: Token) -> B
     and request.has_rows(trip.stream, 0)
 }
 
-spec fn has_errors(batch: Batch, trip: Trip) -> Bool {
+pub spec fn has_errors(batch: Batch, trip: Trip) -> Bool {
   trip.stream.field_count == batch.layout.field_count
     and trip.has_reached(batch, 0, batch.size, trip.stream.field_count)
 }
 
-spec fn are_errors(errors: [PredictionError?], trip: Trip) -> Bool {
+pub spec fn are_errors(errors: [PredictionError?], trip: Trip) -> Bool {
   every t, error in errors { identical(error, trip.stream.error(trip.first + t)) }
 }
 

@@ -2,6 +2,7 @@
 // the bits that the conveyor has to give, so it's kept plain, and has its own copy of the
 // rotations.
 
+import ./history
 import ./model { Stream, cosine_between, kept, passed_on }
 import ./reading { BadLimit, PredictionError, Refusal, Rule, Verdict }
 import ./solve { Snapshot }
@@ -43,6 +44,15 @@ internal spec fn Fit.follows(self, stream: Stream, t: Int) -> Bool {
     and 0 <= @readings == t
     and identical(@residual_squares, stream.residual_squares(t))
     and every i, row in @rows { row.follows(stream, t, i) }
+}
+
+// A fit doesn't depend on the readings that it hasn't had yet.
+internal proof fn follows_either(fit: Fit, a: Stream, b: Stream, t: Int) {
+  require fit.follows(a, t), history.begin_alike(a, b, t)
+
+  claim fit.follows(b, t)
+
+  history.ignores_later(a, b, t)
 }
 
 internal spec fn Fit.field_count(self) -> Int { @rows.size }

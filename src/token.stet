@@ -44,7 +44,10 @@ pub fn Token.new(field_count: Size, fields: [Int], readings: Int) -> Token fails
     0 <= fields[i] < field_count and not fields[..i].has(fields[i])
   }
 
-  claim if succeeds { result.asks_for(field_count, fields, readings) }
+  claim if succeeds {
+    result.asks_for(field_count, fields, readings) and result.is_laid_out(0)
+  }
+
   claim every stream: Stream {
     if succeeds { result.has_rows(stream, 0) }
   }
@@ -78,11 +81,13 @@ fn Token.empty(
   proved require least_height <= field_count
   claim result.asks_for(field_count, old fields, readings)
   claim every k in 0..result.fields.size { height(result.starts, k) >= least_height }
-  claim identical(result.entries, zeros(result.entries.size))
+  claim identical(result.entries, zeros(result.entries.size)) and result.is_laid_out(least_height)
 
   var starts = List<Size>.filled(fields.size + 1, 0), tallest = least_height
   for k, field in fields {
     invariant tallest == if k == 0 { least_height } else { height(starts, k - 1) }
+    invariant tallest == tallest_of(fields, least_height, k)
+    invariant every j in 0..=k { starts[j] == start_of(fields, least_height, j) }
     invariant every j in 0..k { fields[j] < height(starts, j) <= field_count }
     invariant every j in 1..k { height(starts, j - 1) <= height(starts, j) }
     invariant every j in 0..=k {
@@ -95,6 +100,29 @@ fn Token.empty(
 
   entries = List.filled(add_column(starts[fields.size], field_count), 0.0)
   Token { field_count, fields, readings, entries, starts }
+}
+
+// Whether the columns' places are those that the fields alone decide, whatever the count.
+pub spec fn Token.is_laid_out(self, least_height: Int) -> Bool {
+  every k, start in @starts { start == start_of(@fields, least_height, k) }
+}
+
+spec fn start_of(fields: [Int], least_height: Int, k: Int) -> Int {
+  decreases k
+
+  if k <= 0 {
+    0
+  } else {
+    start_of(fields, least_height, k - 1) + tallest_of(fields, least_height, k)
+  }
+}
+
+// The height of the tallest of the first `k` columns.
+spec fn tallest_of(fields: [Int], least_height: Int, k: Int) -> Int {
+  decreases k
+
+  if not (0 < k <= fields.size) { return least_height }
+  max(tallest_of(fields, least_height, k - 1), fields[k - 1] + 1)
 }
 
 fn add_column(start: Size, column_height: Size) -> Size {
@@ -157,6 +185,12 @@ pub spec fn Token.form(self) -> Form {
     starts: @starts,
     size: @entries.size,
   }
+}
+
+pub proof fn have_same_form(a: Token, b: Token) {
+  require a.asks_for(b.field_count, b.fields, b.readings), a.is_laid_out(0), b.is_laid_out(0)
+
+  claim identical(a.form(), b.form())
 }
 
 // The entries once the model's rows before `row` have been collected, and `k` columns of that one.
