@@ -31,7 +31,6 @@ pub fn compare(plan: Plan, readings: List<List<F64>>, loads: [Load]) -> Comparis
   var found = Comparison {}, sent: Size = 0
   for load in loads {
     invariant every one in batches { one.layout.field_count == plan.field_count }
-    invariant fit.usual_rule() is :always
     invariant if stream.stays_finite() {
       identical(found.chain, found.fit)
         and fit.follows(stream, sent)

@@ -96,7 +96,6 @@ pub fn Screen.fold(edit self, edit readings: Batch) {
 
   var start: Size = 0
   while start < readings.size {
-    invariant start <= readings.size and @rows.layout == old @rows.layout
     invariant every visit: Visit {
       if (old self).follows(visit.past, visit.first) and visit.has_submitted(old readings, 0) {
         @has_learned(visit.past, visit.first + start)

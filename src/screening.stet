@@ -40,18 +40,13 @@ pub fn compare(
   var stages = new_stages(plan), unread = Token.for_all(plan.field_count, early)
   proof learns_early(past, early)
   proof are_next_in(plan.field_count, readings[..early], 0, early)
-  spec trip = Trip { stream: past.stream(early), first: 0 }
   fill(edit batch, early, readings[..early])
   take_down(plan, edit stages, edit batch, edit unread)
   _ = add_to_fit(edit fit, readings[..early])
-  prove if past.stays_finite() {
-    all_follow(stages, trip.stream, early) and fit.follows(trip.stream, early)
-  }
 
   var screen = Screen.new(gather(plan, stages))
   var found = Comparison {}, sent = early
   for load in loads {
-    invariant batch.layout.field_count == screen.field_count() == plan.field_count
     invariant if past.stays_finite() {
       identical(found.screen, found.fit)
         and screen.follows(past, sent)
@@ -70,8 +65,6 @@ pub fn compare(
         and are_verdicts(fit_verdicts, visit)
         and has_learned(fit, past, end)
     }
-
-    prove if past.stays_finite() { identical(screen_verdicts, fit_verdicts) }
 
     (screen_snapshot, fit_snapshot) = ask_both(screen, fit, plan.field_count, load.fields, end)
     found.screen.verdicts.append(screen_verdicts)
@@ -95,11 +88,6 @@ fn gather(plan: Plan, stages: [Stage]) -> Stage {
 
   var rows = copy stages[0]
   for i in 1..stages.size {
-    invariant rows.owns(plan.field_count, 0, plan.row_bounds()[i])
-    invariant every trip: Trip {
-      if all_follow(stages, trip.stream, trip.first) { rows.follows(trip.stream, trip.first) }
-    }
-
     if not rows.can_join(stages[i]) { panic("the stages have had the same readings") }
     rows.join(stages[i])
   }
@@ -118,9 +106,6 @@ fn fill_with_rules(edit batch: Batch, room: Size, readings: [List<F64>], rules: 
   batch.reset(room)
   for t, numbers in readings {
     invariant batch.layout == old batch.layout and batch.size == t
-    invariant every u in 0..t {
-      batch.has_numbers(u, readings[u]) and identical(batch.rule(u), rules[u])
-    }
 
     last = numbers.size - 1
     if batch.add(t, numbers[..last], numbers[last]) is some(why) { panic("{why}") }
@@ -145,7 +130,6 @@ fn ask_both(
   var request = Token.new(field_count, fields, sent)
   screen.show(edit request)
   blank = Token.new(field_count, fields, request.readings)
-  proof token.have_same_form(request, blank)
   prove every past: History {
     if screen.follows(past, sent) and has_learned(fit, past, sent) {
       identical(request, fit.shown_to(blank))
@@ -184,11 +168,6 @@ fn give_all(edit fit: Fit, readings: [List<F64>], rules: [Rule]) -> List<Verdict
   var verdicts = List<Verdict>()
   for t in 0..readings.size {
     invariant verdicts.size == t
-    invariant every visit: Visit {
-      if has_learned(old fit, visit.past, visit.first) and are_next(readings, rules, visit) {
-        has_learned(fit, visit.past, visit.first + t) and are_verdicts(verdicts, visit)
-      }
-    }
 
     verdicts.push(give(edit fit, readings, rules, t))
   }
@@ -268,8 +247,6 @@ proof fn learns_early(past: History, early: Int) {
   claim identical(past.learned(early), past.readings[..early])
   claim identical(past.stream(early).readings, past.readings[..early])
   claim if past.stays_finite() { past.stream(early).stays_finite() }
-
-  trial_is_right(past, 0, early, early)
 }
 
 // The condition on `compare`'s claim can be met by a history that keeps a reading out.

@@ -86,8 +86,6 @@ fn Token.empty(
   var starts = List<Size>.filled(fields.size + 1, 0), tallest = least_height
   for k, field in fields {
     invariant tallest == if k == 0 { least_height } else { height(starts, k - 1) }
-    invariant tallest == tallest_of(fields, least_height, k)
-    invariant every j in 0..=k { starts[j] == start_of(fields, least_height, j) }
     invariant every j in 0..k { fields[j] < height(starts, j) <= field_count }
     invariant every j in 1..k { height(starts, j - 1) <= height(starts, j) }
     invariant every j in 0..=k {
@@ -185,12 +183,6 @@ pub spec fn Token.form(self) -> Form {
     starts: @starts,
     size: @entries.size,
   }
-}
-
-pub proof fn have_same_form(a: Token, b: Token) {
-  require a.asks_for(b.field_count, b.fields, b.readings), a.is_laid_out(0), b.is_laid_out(0)
-
-  claim identical(a.form(), b.form())
 }
 
 // The entries once the model's rows before `row` have been collected, and `k` columns of that one.
