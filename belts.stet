@@ -25,7 +25,7 @@ pub type Tray {
 fn Tray.placeholder() -> Tray { Tray { readings: Batch.placeholder() } }
 
 // Whether two trays have readings with the same ids and rules, and the same request. A request's
-// count may differ, since a screen takes those that it kept out off it.
+// count may differ, since a screen only counts the readings that it learned.
 spec fn Tray.is_for_same(self, other: Tray) -> Bool {
   @readings.size == other.readings.size
     and @readings.ids == other.readings.ids

@@ -369,14 +369,12 @@ pub inline fn Results.next_answer(edit self) -> Answer? fails Stopped uses tasks
 }
 
 spec fn Results.says_the_same(self, answer: Answer?, event: Event?) -> Bool {
+  (readings, index) = (@emptying.readings, @delivered - 1)
   match (answer, event) {
-    (some(:reading(id, verdict)), some(given)) => given.answers_reading(
-      @emptying.readings,
-      @delivered - 1,
-    )
-      and id == @emptying.readings.ids[@delivered - 1]
-      and identical(verdict.error, @emptying.readings.error(@delivered - 1))
-      and verdict.is_learned == @emptying.readings.rule(@delivered - 1).learns(verdict.error)
+    (some(:reading(id, verdict)), some(given)) => given.answers_reading(readings, index)
+      and id == readings.ids[index]
+      and identical(verdict.error, readings.error(index))
+      and verdict.is_learned == readings.rule(index).learns(verdict.error)
     (some(:snapshot(id, fit)), some(:snapshot(asked, given))) =>
       id == asked and identical(fit, given)
     (none, none) => true

@@ -5,6 +5,8 @@
 // saves them, folds in some readings on trial, and goes back to the saved rows if any of those
 // shouldn't have been learned.
 
+part proofs/screen
+
 import ./batch { Batch }
 import ./history { History, trial_is_right }
 import ./stage { Stage, Trip, follows_either }
@@ -27,38 +29,6 @@ pub type Screen {
   claim @trial.layout == @rows.layout and @trial.ids.size >= max_trial
   // A row that starts in a trial may have to start again, so these are never dropped.
   claim every field in 0..@field_count() { @trial.watches(field) }
-
-pub spec fn Screen.field_count(self) -> Int { @rows.layout.field_count }
-
-// Whether the rows are those of what's learned of a history's first `t` readings.
-spec fn Screen.has_learned(self, past: History, t: Int) -> Bool {
-  past.field_count == @field_count() and @rows.follows(past.stream(t), past.learned(t).size)
-}
-
-pub spec fn Screen.follows(self, past: History, t: Int) -> Bool {
-  @readings == t and @has_learned(past, t)
-}
-
-// A batch's place in a history, which is the number of its first reading.
-pub spec data Visit { past: History, first: Int }
-
-// Whether a batch has the history's readings from `start` on, as they were submitted.
-pub spec fn Visit.has_submitted(self, readings: Batch, start: Int) -> Bool {
-  @past.stays_finite()
-    and @past.field_count == readings.layout.field_count
-    and 0 <= @first <= @past.readings.size - readings.size
-    and 0 <= start
-    and every t in start..readings.size {
-      identical(readings.rule(t), @past.rule(@first + t))
-        and readings.has_numbers(t, @past.readings[@first + t])
-    }
-}
-
-// Whether a batch's first `count` readings have the history's errors.
-pub spec fn Visit.has_errors(self, readings: Batch, count: Int) -> Bool {
-  count <= readings.size
-    and every t in 0..count { identical(readings.error(t), @past.error(@first + t)) }
-}
 
 // Carries on from a stage that has all the rows.
 pub fn Screen.new(take rows: Stage) -> Screen {
@@ -139,17 +109,6 @@ fn Screen.settle(edit self, readings: Batch, start: Size) {
   }
 }
 
-// Whether the screen and a batch are as a history has them, when reading `start` is next.
-spec fn Screen.is_at(self, visit: Visit, readings: Batch, start: Int) -> Bool {
-  @has_learned(visit.past, visit.first + start) and visit.has_submitted(readings, start)
-}
-
-// Whether it has dealt with the readings in `trial` as the history does.
-spec fn Screen.has_settled(self, visit: Visit, start: Int) -> Bool {
-  @has_learned(visit.past, visit.first + start + @trial.size)
-    and Visit { ..visit, first: visit.first + start }.has_errors(@trial, @trial.size)
-}
-
 // Learns `count` readings from `start` on. If one of them has to be kept out, it learns none, and
 // returns how many came before that one.
 fn Screen.try_out(edit self, readings: Batch, start: Size, count: Size) -> Size? {
@@ -214,40 +173,6 @@ fn find_strange(readings: Batch, start: Size, trial: Batch) -> Size? {
   }
 
   none
-}
-
-// The trip that `count` readings from `start` on make, when they're tried out.
-spec fn Visit.trip(self, start: Int, count: Int) -> Trip {
-  Trip {
-    stream: @past.tried(@first + start, @first + start + count),
-    first: @past.learned(@first + start).size,
-  }
-}
-
-spec fn Visit.begins_trial(self, rows: Stage, trial: Batch, start: Int) -> Bool {
-  trip = @trip(start, trial.size)
-  trip.holds(trial)
-    and rows.follows(trip.stream, trip.first)
-    and trip.has_submitted(trial, 0, trial.size)
-}
-
-spec fn Visit.ends_trial(self, rows: Stage, trial: Batch, start: Int) -> Bool {
-  trip = @trip(start, trial.size)
-  rows.follows(trip.stream, trip.first + trial.size)
-    and every t in 0..trial.size { identical(trial.error(t), trip.stream.error(trip.first + t)) }
-}
-
-proof fn trial_begins(visit: Visit, rows: Stage, readings: Batch, trial: Batch, start: Int) {
-  spec t = visit.first + start
-
-  require visit.has_submitted(readings, start), trial.has_numbers_of(readings, start)
-  require rows.layout == readings.layout,
-    rows.follows(visit.past.stream(t), visit.past.learned(t).size)
-
-  claim visit.begins_trial(rows, trial, start)
-
-  spec trip = visit.trip(start, trial.size)
-  follows_either(rows, visit.past.stream(t), trip.stream, trip.first)
 }
 
 // Whether a token was made after exactly the readings that the screen has been given.
