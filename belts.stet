@@ -16,11 +16,7 @@ Stopped is Shown {
 
 // What one thread hands to the next: some readings, and perhaps a request that came right after
 // them. Only this module can make one or look inside it.
-pub type Tray {
-  readings: Batch,
-  request: Request? = none,
-  rows: Stage? = none,  // Those of the stages so far, on the one trip that gathers them.
-}
+pub type Tray { readings: Batch, request: Request? = none }
 
 fn Tray.placeholder() -> Tray { Tray { readings: Batch.placeholder() } }
 
@@ -48,6 +44,9 @@ spec fn Tray.joins(self, first: Tray, second: Tray) -> Bool {
     and identical(@request, second.request)
 }
 
+// A stage's rows, on their way to the last thread. Only this module can look inside it.
+pub type Rows { stage: Stage }
+
 type Request { id: Int, token: Token }
 
 // Each belt has a lock of its own, so that a handoff only disturbs the two threads that make it.
@@ -72,6 +71,7 @@ pub port type Belt {
   is_reserved: Bool = false,
   finished_stages: Size = 0,
   holds_failure: Bool = false,  // Whether the feed has failed, before anything else went wrong.
+  given_up: List<Rows> = [],    // In the order of their stages, until the last thread takes them.
   plan: Plan,
 }
   // A parked tray leaves when another comes back, so one has to be on its way. Of those that are
@@ -113,6 +113,10 @@ internal fn Belt.has_finished(self, _belt: Int) -> Bool { @finished_stages == @p
 internal fn Belt.hold_failure(edit self, _belt: Int) { @holds_failure = true }
 
 internal fn Belt.is_holding_failure(self, _belt: Int) -> Bool { @holds_failure }
+
+internal fn Belt.give_up(edit self, _belt: Int, take rows: Rows) { @given_up.push(rows) }
+
+internal fn Belt.take_given_up(edit self, _belt: Int) -> List<Rows> { replace(edit @given_up, []) }
 
 internal fn Belt.send(edit self, _belt: Int, take tray: Tray) uses tasks {
   claim identical(@trays.items(), old @trays.items() + [old tray])

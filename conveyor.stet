@@ -153,15 +153,15 @@ pub fn work(thread: Int) fails Stopped uses tasks, Conveyor {
     onward: if is_last { to_results(plan) } else { to_stage(index + 1) },
   }
 
-  // The first tray with a reading that might be kept out takes all the rows to the last thread.
+  // Each thread gives up its rows before it passes on the first tray that has to be screened. So
+  // when that reaches the last thread, they're all there.
   if take link.fold_trays(edit stage) is some(first) {
-    var tray = first
-    rows = gather(tray.rows.take(), stage)
+    Conveyor.give_up(to_intake, Rows { stage })
     if is_last {
-      link.screen_trays(tray, rows)
+      rows = Stage.joined(Conveyor.take_given_up(to_intake).map(given => given.stage))
+      link.screen_trays(first, rows)
     } else {
-      tray.rows = rows
-      link.pass_trays(tray)
+      link.pass_trays(first)
     }
   }
 

@@ -94,7 +94,7 @@ pub inline fn Intake.add(edit self, id: Int, fields: [F64], measured: F64) -> Ad
     tray.request is none and (old self).goes_on_to(tray.readings, id, fields, measured, old @rule)
   }
 
-  @submit(id, fields, measured, @rule)
+  @submit(id, fields, measured, is_judged: false)
 }
 
 // The same, for a reading that's only to be judged. It gets the same error, and is never learned.
@@ -115,11 +115,16 @@ pub fn Intake.judge(edit self, id: Int, fields: [F64], measured: F64) -> Admissi
     tray.request is none and (old self).goes_on_to(tray.readings, id, fields, measured, :judge_only)
   }
 
-  @submit(id, fields, measured, :judge_only)
+  @submit(id, fields, measured, is_judged: true)
 }
 
-inline fn Intake.submit(edit self, id: Int, fields: [F64], measured: F64, rule: Rule) -> Admission
-    fails Stopped uses tasks, Conveyor {
+inline fn Intake.submit(
+  edit self,
+  id: Int,
+  fields: [F64],
+  measured: F64,
+  is_judged: Bool,
+) -> Admission fails Stopped uses tasks, Conveyor {
   // A call of a function that may wait costs as much as a narrow reading does. So this one is
   // inlined, and its usual path makes no such call. The same goes for `Results.next`.
   if @filling.is_full() { @wait_for_tray() }
@@ -128,7 +133,10 @@ inline fn Intake.submit(edit self, id: Int, fields: [F64], measured: F64, rule: 
     return :refused(why)
   }
 
-  if rule is not :always { @filling.restrict_last(rule) }
+  if is_judged or @rule is not :always {
+    @filling.restrict_last(if is_judged { :judge_only } else { @rule })
+  }
+
   if @filling.is_full() { @send(unload(edit @filling)) }
   :accepted
 }

@@ -56,17 +56,6 @@ fn Link.fold_trays(self, edit stage: Stage) -> Tray? fails Stopped uses tasks, C
   }
 }
 
-// Adds a stage's rows to those of the stages before it.
-fn gather(take earlier: Stage?, take stage: Stage) -> Stage {
-  var rows = earlier else return stage
-  if not rows.can_join(stage) {
-    panic("the stages give up their rows after the same readings")
-  }
-
-  rows.join(stage)
-  rows
-}
-
 // Passes on a tray, and all that follow it.
 fn Link.pass_trays(self, take first: Tray) fails Stopped uses tasks, Conveyor {
   claim before Conveyor.send(_, sent) { is_latest(sent, old first) }

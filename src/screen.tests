@@ -23,8 +23,7 @@ test "a screen that's joined from two stages gives the sequential bits" (
 
   first.fold(edit readings)
   second.fold(edit readings)
-  first.join(second)
-  var screen = Screen.new(first)
+  var screen = Screen.new(Stage.joined([first, second]))
 
   // This keeps out anything from most of the readings to none of them.
   limit = 0.1 + 4.0 * rng.float()

@@ -44,7 +44,7 @@ pub fn compare(
   take_down(plan, edit stages, edit batch, edit unread)
   _ = add_to_fit(edit fit, readings[..early])
 
-  var screen = Screen.new(gather(plan, stages))
+  var screen = Screen.new(Stage.joined(stages))
   var found = Comparison {}, sent = early
   for load in loads {
     invariant if past.stays_finite() {
@@ -75,24 +75,6 @@ pub fn compare(
   }
 
   found
-}
-
-// Joins the stages' rows, as the first tray with a rule does.
-fn gather(plan: Plan, stages: [Stage]) -> Stage {
-  proved require are_stages_of(stages, plan)
-
-  claim result.owns(plan.field_count, 0, plan.field_count)
-  claim every trip: Trip {
-    if all_follow(stages, trip.stream, trip.first) { result.follows(trip.stream, trip.first) }
-  }
-
-  var rows = copy stages[0]
-  for i in 1..stages.size {
-    if not rows.can_join(stages[i]) { panic("the stages have had the same readings") }
-    rows.join(stages[i])
-  }
-
-  rows
 }
 
 fn fill_with_rules(edit batch: Batch, room: Size, readings: [List<F64>], rules: [Rule]) {

@@ -77,8 +77,34 @@ fn Stage.is_last(self) -> Bool { @first_row + @pivots.size == @layout.field_coun
 
 pub fn Stage.has_all_rows(self) -> Bool { @pivots.size == @layout.field_count }
 
+// Makes one stage that has all the rows of some neighbors.
+pub fn Stage.joined(stages: [Stage]) -> Stage {
+  claim stages.size >= 1
+    and result.owns(
+      stages[0].layout.field_count,
+      stages[0].first_row,
+      stages[stages.size - 1].end_row(),
+    )
+  claim every trip: Trip {
+    if (every one in stages { one.follows(trip.stream, trip.first) }) {
+      result.follows(trip.stream, trip.first)
+    }
+  }
+
+  var rows = copy (stages.first() else panic("there's a stage"))
+  for i in 1..stages.size {
+    if not rows.can_join(stages[i]) {
+      panic("neighbors give up their rows after the same readings")
+    }
+
+    rows.join(stages[i])
+  }
+
+  rows
+}
+
 // Whether another stage has the next rows, and has folded in as many readings.
-pub fn Stage.can_join(self, next: Stage) -> Bool {
+fn Stage.can_join(self, next: Stage) -> Bool {
   next.layout == @layout
     and next.first_row == @first_row + @pivots.size
     and next.pivots.size > 0
@@ -86,7 +112,7 @@ pub fn Stage.can_join(self, next: Stage) -> Bool {
 }
 
 // Takes over the next stage's rows.
-pub fn Stage.join(edit self, take next: Stage) {
+fn Stage.join(edit self, take next: Stage) {
   proved require @can_join(next)
 
   claim @owns(old @layout.field_count, old @first_row, (old next).end_row())
