@@ -144,24 +144,43 @@ bench/viaduct.stet replays a viaduct's log through three stages, with requests a
 
 With only a few fields, one stage is enough, since your own thread is then the slowest. Leave one core for that thread. It runs `feed` and `collect`, and solves each snapshot in time that grows with the square of its fields, or the cube for a subset or when fields are closely related. Fields that nearly but don't exactly depend on each other cost the most, about 5 ms for 200 where 0.1 ms is usual.
 
-Memory is the matrix and `stages + 4` batches, each of which may carry one request's copy of the matrix. By default a batch takes up to about 300 KB, or 64 readings if that's more, and up to twice that if many fields have always been zero or repeat others. With five fields, the benchmark peaked at 3.2 MB for a million readings, and 3.3 MB for a billion.
+**Keeping readings out is slower.** Whether a reading is learned isn't known until the last row, and the next reading needs to know at the first. So from the first reading that's judged or has a limit, one thread has all the rows for the rest of the run, even if you lift the limit, and more stages don't help. It folds readings in on trial, and takes them back if one was strange. These times for one reading are from bench/strange.stet, with the default batch size, and are each the middle of five runs.
+
+| Kept out | 8 fields: `Fit` | 1 stage | 3 stages | 200 fields: `Fit` | 1 stage | 3 stages |
+|-|-:|-:|-:|-:|-:|-:|
+| None, with no limit | 190 ns | | | 7,700 ns | | |
+| None, with a limit | 380 ns | 87 ns | 120 ns | 13,000 ns | 4,400 ns | 4,700 ns |
+| One in 10,000 set aside | 410 ns | 92 ns | 100 ns | 12,000 ns | 3,800 ns | 4,200 ns |
+| Half set aside, at random | 290 ns | 360 ns | 370 ns | 9,300 ns | 16,000 ns | 14,000 ns |
+| All set aside | 200 ns | 340 ns | 320 ns | 5,500 ns | 14,000 ns | 15,000 ns |
+| Half judged, at random | 210 ns | 330 ns | 340 ns | 6,900 ns | 15,000 ns | 14,000 ns |
+| All judged | 200 ns | 310 ns | 320 ns | 5,900 ns | 14,000 ns | 16,000 ns |
+
+So the worst takes about twice as long as `Fit` does to learn them all, or nearly three times without AVX-512. That held with up to 32 stages, but 200 stages on four cores took five to six times as long.
+
+Memory is the matrix and `stages + 4` batches, each of which may carry one request's copy of the matrix. By default a batch takes up to about 300 KB, or 64 readings if that's more, and up to twice that if many fields have always been zero or repeat others. With five fields, the benchmark peaked at 3.2 MB for a million readings, and 3.3 MB for a billion. Keeping readings out adds a second copy of the matrix, room for 65 readings, and 16 bytes or so for each place in a batch.
 
 ## What's proved
-**The stages give `Fit`'s bits.** For every plan and every way of cutting the readings into batches, each prediction error, snapshot and subset from the stages is bit for bit what `Fit` gives after the same readings. That includes the vector code. Both are proved equal to the formulas in src/model.stet, and src/agreement.stet joins the two.
+**The stages give `Fit`'s bits.** In a run that keeps nothing out, for every plan and every way of cutting the readings into batches, each prediction error, snapshot and subset from the stages is bit for bit what `Fit` gives after the same readings. That includes the vector code. Both are proved equal to the formulas in src/model.stet, and src/agreement.stet joins the two.
 - It supposes that no number in the calculation overflows. Strictly, it supposes that a rotation by a cosine of 1 and a sine of 0 leaves each one alone, which is tested for finite numbers. That readings within ±1e100 can't overflow is only tested too.
 - It takes the batches through the stages one at a time, with no threads.
 - It says that the two agree, and not that their answers are the least-squares ones. They share the formulas, the solver, and the last division that makes an error.
 
+**Keeping readings out gives `Fit`'s bits too, and leaves no trace.** For every plan, wherever the first judged or limited reading comes and however the rest are batched, the same readings are kept out as by `Fit`, and each error, snapshot and subset has the same bits. Both are proved equal to src/history.stet, where each reading's error comes from that reading and those learned before it alone, and src/screening.stet joins the two.
+- The three points above apply here too. It supposes that nothing overflows in a trial either, where a strange reading is folded in for a while.
+- A judged reading is never learned, and a usual one is set aside exactly when it's predicted and its `scaled` error is beyond the limit. A `Fit` that keeps a reading out is left exactly as it was.
+- A limit is accepted exactly when it's above 0 and at most 1e100, unless the run is cut short. Any other leaves the old one standing, and no other call of the intake changes it.
+
 **Each link of the chain keeps what it's given, in order.**
-- `Intake.add` and `Fit.add` accept a reading exactly when it has the right number of fields, and none of its numbers is missing or beyond ±1e100, unless `Intake.add` fails because a wait or a turn was cut short. Any other reading leaves the readings or the `Fit` as they were, and sends nothing.
-- An accepted reading is stored bit for bit with its id, right after the earlier ones. A flush or a request hands over all that are waiting, and a request follows them with the count of those accepted so far.
+- The `add` and `judge` of both `Intake` and `Fit`, and `Fit.submit`, accept a reading exactly when it has the right number of fields, and none of its numbers is missing or beyond ±1e100, unless the intake fails because a wait or a turn was cut short. Any other reading leaves the readings or the `Fit` as they were, and sends nothing.
+- An accepted reading is stored bit for bit with its id, and with the limit then in force or a mark that it's judged, right after the earlier ones. A flush or a request hands over all that are waiting, and a request follows them with the count of those accepted so far.
 - Parking a batch, or emptying it into a parked one, loses, changes and reorders no reading or request. A belt delivers its batches in the order that they were sent.
-- A thread folds each batch once into its own rows, shows those to its request, and passes it to the next belt before it takes another.
-- `results.next()` answers a batch's readings in order and then its request, and skips or repeats none.
+- A thread passes each batch to the next belt before it takes another. Until one has a reading that's judged or has a limit, it folds each once into its own rows, and shows those to its request. From then on the last thread does that with all the rows, and the others change nothing.
+- `results.next()` answers a batch's readings in order and then its request, and skips or repeats none. `next_answer` gives the same, and says that a reading was learned exactly when its error and its own limit or mark allow that.
 
 **A batch is only parked while two others are away from the intake's belt.** The intake holds at most one of those, so the other is in the chain, and the parked one is looked at again when that comes back.
 
-Those two groups are proved one call at a time. That they add up to a whole run on threads is only tested, and that includes how `run` connects them and how a waiting thread is woken.
+Those last two groups are proved one call at a time. That they add up to a whole run on threads is only tested, and that includes how `run` connects them, how the rows reach the last thread and how a waiting thread is woken.
 
 Also proved:
 - A batch carries a field's submitted values until its row has started, in whatever order batches are filled, joined and folded in (src/watching.stet).
@@ -170,11 +189,12 @@ Also proved:
 - A snapshot lists the fields that were asked for, and never gives more coefficients than its rank. Which ones it flags, and their values, are only tested. A subset passes its check exactly when its fields exist and none is repeated.
 - The plan gives every row of the matrix to exactly one stage, and every stage at least one row.
 
-The compiler also checks, in this package's own build, that a stage allocates no memory as it folds in a batch.
+The compiler also checks, in this package's own build, that a stage allocates no memory as it folds in a batch, even on trial.
 
 ## What's checked as it runs
 Each of these is a panic if it fails.
-- A stage has folded in exactly as many readings as were accepted before a request.
+- A stage has been given exactly as many readings as were accepted before a request.
+- The last thread gets every stage's rows, in order and after the same readings, before it keeps anything out.
 - A batch has the plan's number of fields, and the submitted values of each row that hasn't started.
 - The intake's belt isn't closed while `feed` runs, and nothing is sent to it in a way that would overlook a parked batch.
 - A run only succeeds if `collect` has returned.
@@ -183,11 +203,13 @@ Each of these is a panic if it fails.
 
 ## What's only tested
 - A whole run gives the same bits as `Fit`, in the same order, and refused readings make no difference to them. That's tried with generated plans and readings, simulated orders of threads, and real threads.
+- A whole run that judges readings and changes its limit gives the bits of a slow model, which tries each reading on a copy of a plain `Fit`. That's tried with generated steps and simulated orders of threads, and against `Fit` on real threads. test/settling.stet sets aside half of a million readings, and checks that they leave no trace.
+- Each thing that a limit can't do shows in a test, and so do the remedies of judging and of a spare field.
 - The solver gives the same bits as a plain one that takes no shortcuts, and the benchmark's answers are those of the rotations before they were tuned.
 - `Fit`'s coefficients, flags and prediction errors agree with exact whole-number arithmetic on small problems. Other tests cover mixed units, extreme values, rounding over 30 million readings, and both sides of the limits for `unpredicted`, for dependence and for zero.
 - Both of the limits above show with Unix times, and not with the same times counted from the start of the log.
 - When fields nearly depend on each other, as Unix times do, the coefficients that are given are right in any order, and what one of those fields explains isn't counted as noise. Dependent fields stay flagged through a quiet spell of 100 million readings. slow/billion.stet tries a billion, and has to be built and run by hand.
 - All that came before a flush or a request is answered, whether `feed` then pauses, submits more or has something refused. That's tried with generated steps, simulated orders of threads, and real threads.
 - When `feed` fails, all that it submitted is answered once and in order, and then the run fails with every thread's work done. That's tried with generated steps, simulated orders of threads, and real threads. Of up to three mishaps in any order, the first is the one that's given.
-- Memory stays fixed. test/memory.stet fails if the peak grows by 1 MB over a million rounds of readings, full batches, flushes, snapshots, subsets or refusals, with a `collect` that pauses.
+- Memory stays fixed. test/memory.stet fails if the peak grows by 1 MB over a million rounds of readings, full batches, flushes, snapshots, subsets, refusals, judged readings or ones that are set aside, with a `collect` that pauses.
 - A slow `collect` holds `feed` back, and a run that's cut short fails.
