@@ -160,12 +160,12 @@ pub spec fn are_stages_of(stages: [Stage], plan: Plan) -> Bool {
   }
 }
 
-pub spec fn all_follow(stages: [Stage], stream: Stream, t: Int) -> Bool {
+spec fn all_follow(stages: [Stage], stream: Stream, t: Int) -> Bool {
   every stage in stages { stage.follows(stream, t) }
 }
 
 // Whether these are the stream's readings from the trip's first on.
-pub spec fn are_next(readings: [List<F64>], trip: Trip) -> Bool {
+spec fn are_next(readings: [List<F64>], trip: Trip) -> Bool {
   every t, numbers in readings {
     every column, number in numbers {
       identical(number, trip.stream.submitted(trip.first + t, column))
@@ -183,7 +183,7 @@ pub proof fn are_next_in(field_count: Int, readings: List<List<F64>>, first: Int
 }
 
 // Whether everything is as the model has it when a batch and a request leave the intake.
-pub spec fn sets_out(trip: Trip, stages: [Stage], batch: Batch, request: Token) -> Bool {
+spec fn sets_out(trip: Trip, stages: [Stage], batch: Batch, request: Token) -> Bool {
   trip.holds(batch)
     and trip.has_submitted(batch, 0, batch.size)
     and all_follow(stages, trip.stream, trip.first)
@@ -191,12 +191,12 @@ pub spec fn sets_out(trip: Trip, stages: [Stage], batch: Batch, request: Token) 
     and request.has_rows(trip.stream, 0)
 }
 
-pub spec fn has_errors(batch: Batch, trip: Trip) -> Bool {
+spec fn has_errors(batch: Batch, trip: Trip) -> Bool {
   trip.stream.field_count == batch.layout.field_count
     and trip.has_reached(batch, 0, batch.size, trip.stream.field_count)
 }
 
-pub spec fn are_errors(errors: [PredictionError?], trip: Trip) -> Bool {
+spec fn are_errors(errors: [PredictionError?], trip: Trip) -> Bool {
   every t, error in errors { identical(error, trip.stream.error(trip.first + t)) }
 }
 

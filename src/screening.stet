@@ -1,16 +1,14 @@
 // What agreement.stet proves, for a run that keeps readings out.
 
-import ./agreement {
-  Load, add_to_fit, all_follow, are_next_in, are_stages_of, fill, new_stages, take_down,
-}
+import ./agreement { Load, add_to_fit, are_next_in, fill, new_stages, take_down }
 import ./batch { Batch }
-import ./history { History, trial_is_right }
+import ./history { History }
 import ./plan { Plan }
 import ./reading { Rule, Verdict }
 import ./screen { Screen, Visit }
 import ./sequential { Fit, follows_either }
 import ./solve { Snapshot }
-import ./stage { Stage, Trip }
+import ./stage { Stage }
 import ./token { Token }
 
 pub data Answers { verdicts: List<Verdict> = [], snapshots: List<Snapshot> = [] }

@@ -87,7 +87,8 @@ pub fn Fit.add(edit self, fields: [F64], measured: F64) -> PredictionError? fail
   spec t = old @readings
   claim every stream: Stream {
     if succeeds and (old self).follows(stream, t) and stream.has(t, fields, measured) {
-      identical(result, stream.error(t)) and (not @rule.learns(result) or @follows(stream, t + 1))
+      identical(result, stream.error(t))
+        and if @rule.learns(result) { @follows(stream, t + 1) } else { identical(self, old self) }
     }
   }
 
