@@ -14,6 +14,8 @@ None.
 8. A run whose feed failed never passes for a success, and leaves no thread running.
 9. A reading that's judged or set aside leaves no trace. Every other answer has the bits that it would have if I had never submitted it, and its own errors are those that it would have got by being learned.
 10. A judged reading is never learned. A usual one is set aside exactly when it's predicted and its scaled error is beyond the limit that I last set before it, in either direction. A limit that's refused leaves the old one standing.
+11. A limit from the noise is my multiple times the noise that a snapshot of all the fields would give at that point. The run goes on exactly as if I had typed in the limit that I was told, and the call gets no result of its own.
+12. If a limit from the noise is refused, no answer changes.
 
 ## Other rules
 - A subset is of fields. It's a snapshot of the fit that uses only some of them, such as temperature without traffic, over the same readings.
@@ -26,7 +28,9 @@ None.
 - A reading is `unpredicted` if the earlier ones leave its prediction open, or so unsure that its error would spread 10^9 times as wide as the noise. It still goes into the fit whatever the limit, unless it's only judged.
 - Prediction errors treat a dependent field's rounding as one more field of noise once it passes one part in 10^13 of that field, which costs one more `unpredicted` reading. That happens at once if it's the small difference of two far larger ones, and can happen in any long run. A reading that then breaks the dependence can be predicted, with a `raw` error that means nothing, so alarms should go by `scaled`.
 - A subset's coefficients come in the order that its fields were listed. An empty subset fits nothing, so its residual is the sum of the squared measurements. Prediction errors always use all the fields.
-- Setting a limit sends nothing, so it doesn't flush the readings before it.
+- Typing in a limit sends nothing, so it doesn't flush the readings before it. Asking for one from the noise does flush them, even if it's refused.
+- With no noise yet, that's the reason that I'm given, whatever the multiple. Otherwise only the product has to be valid, so a multiple of 1e101 is accepted if the noise is small enough.
+- A limit from the noise waits for the stages, and for a batch if all are in use, but not for `collect` to read the earlier results. If the wait is cut short, it fails with `Stopped` and the old limit stands.
 - A request sends its batch at once, so frequent requests make for small batches.
 - `batch_size` is an upper limit. A run's first few batches hold at most 16 readings, and wide readings get shorter batches, down to 64.
 - While the chain is busy, flushed readings are gathered into one batch, which leaves once enough of the earlier results have been read.
