@@ -35,6 +35,7 @@ pub type BadLimit = reading.BadLimit
 pub type BadSubset = token.BadSubset
 pub type Count = planning.Count
 pub type Fit = sequential.Fit
+pub type NoNoise = reading.NoNoise
 pub type Plan = planning.Plan
 pub type PredictionError = reading.PredictionError
 pub type Refusal = reading.Refusal

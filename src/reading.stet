@@ -82,6 +82,13 @@ BadLimit is Shown {
   }
 }
 
+// A fit has no noise until it has learned more readings than its rank.
+pub data NoNoise {}
+
+NoNoise is Shown {
+  fn text(self) -> Text { "the fit has too few readings to have any noise yet" }
+}
+
 pub spec fn is_limit(limit: F64?) -> Bool { limit is not some(most) or 0.0 < most <= 1e100 }
 
 pub spec fn Rule.is_for(self, limit: F64?) -> Bool {

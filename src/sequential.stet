@@ -4,7 +4,7 @@
 
 import ./history
 import ./model { Stream, cosine_between, kept, passed_on }
-import ./reading { BadLimit, PredictionError, Refusal, Rule, Verdict }
+import ./reading { BadLimit, NoNoise, PredictionError, Refusal, Rule, Verdict }
 import ./solve { Snapshot }
 import ./token { BadSubset, Token }
 
@@ -75,6 +75,27 @@ pub fn Fit.set_limit(edit self, limit: F64?) fails BadLimit {
   claim if succeeds { @rule.is_for(limit) } else { identical(@rule, old @rule) }
 
   @rule = Rule.for_limit(limit)
+}
+
+// Sets the limit to a multiple of the noise that a snapshot would give now, and returns that limit.
+// It doesn't follow the noise afterward. If this fails, the old limit stands.
+pub fn Fit.set_limit_from_noise(edit self, multiple: F64) -> F64 fails NoNoise | BadLimit {
+  spec found = (old self).snapshot().noise()
+  claim if found is not some(noise) {
+    fails NoNoise
+  } else if reading.is_limit(multiple * noise) {
+    succeeds and identical(result, multiple * noise)
+  } else {
+    fails BadLimit
+  }
+
+  // It leaves the fit as `set_limit` would.
+  claim identical(self, Fit { ..old self, rule: @rule })
+  claim if succeeds { @rule.is_for(result) } else { identical(@rule, old @rule) }
+
+  limit = multiple * (@snapshot().noise() else fail NoNoise {})
+  @set_limit(limit)
+  limit
 }
 
 // Learns a reading, unless it's beyond the limit. Returns its error, or none if the earlier
