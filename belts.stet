@@ -47,7 +47,8 @@ spec fn Tray.joins(self, first: Tray, second: Tray) -> Bool {
 // A stage's rows, on their way to the last thread. Only this module can look inside it.
 pub type Rows { stage: Stage }
 
-type Request { id: Int, token: Token }
+// One that the intake makes for itself is turned back by the last thread, and gets no result.
+type Request { id: Int, token: Token, is_for_intake: Bool = false }
 
 // Each belt has a lock of its own, so that a handoff only disturbs the two threads that make it.
 pub locked port Conveyor = Belt
@@ -72,6 +73,7 @@ pub port type Belt {
   finished_stages: Size = 0,
   holds_failure: Bool = false,  // Whether the feed has failed, before anything else went wrong.
   given_up: List<Rows> = [],    // In the order of their stages, until the last thread takes them.
+  reply: Request? = none,       // The latest that was turned back, until the intake takes it.
   plan: Plan,
 }
   // A parked tray leaves when another comes back, so one has to be on its way. Of those that are
@@ -265,6 +267,30 @@ fn receive(belt: Int) -> Tray? fails Stopped uses tasks, Conveyor {
     match take Conveyor.deliver(belt) {
       :tray(tray) => return tray
       :closed => return none
+      :wait(arrival) => if arrival.wait() is not :woke { fail Stopped {} }
+    }
+  }
+}
+
+internal fn Belt.reply(edit self, _belt: Int, id: Int, take token: Token) uses tasks {
+  @reply = Request { id, token }
+  @wake_receiver()
+}
+
+internal type Reply = token(Token) | wait(tasks.Notify)
+
+internal fn Belt.deliver_reply(edit self, _belt: Int, id: Int) -> Reply {
+  // One with another id is left over from a wait that was cut short.
+  if @reply.take() is some(reply) and reply.id == id { return :token(reply.token) }
+  @is_awaited = true
+  :wait(@arrival)
+}
+
+// Waits for the token of a request that the intake made for itself.
+fn receive_reply(id: Int) -> Token fails Stopped uses tasks, Conveyor {
+  loop {
+    match take Conveyor.deliver_reply(to_intake, id) {
+      :token(token) => return token
       :wait(arrival) => if arrival.wait() is not :woke { fail Stopped {} }
     }
   }

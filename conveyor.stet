@@ -152,6 +152,7 @@ pub fn work(thread: Int) fails Stopped uses tasks, Conveyor {
   link = Link {
     inward: to_stage(index),
     onward: if is_last { to_results(plan) } else { to_stage(index + 1) },
+    is_last,
   }
 
   // Each thread gives up its rows before it passes on the first tray that has to be screened. So

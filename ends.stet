@@ -15,7 +15,7 @@ pub unique type Intake {
     or (not @filling.is_full() and @filling.layout.field_count == @plan.field_count)
 
   // Nothing else changes the limit.
-  claim every pub method except [set_limit] { identical(@rule, old @rule) }
+  claim every pub method except [set_limit, set_limit_from_noise] { identical(@rule, old @rule) }
 
 spec fn Intake.accepted(self) -> Int { @earlier + @filling.size }
 
@@ -150,6 +150,20 @@ pub fn Intake.set_limit(edit self, limit: F64?) fails BadLimit | Stopped uses ta
 
   @count_trayless_call()
   @rule = Rule.for_limit(limit)
+}
+
+// Sets the limit to a multiple of the noise that a snapshot would give now, and returns that limit.
+// It doesn't follow the noise afterward. This flushes the earlier readings and waits for them to
+// pass through the stages, but gets no result of its own. If it fails, the old limit stands.
+pub fn Intake.set_limit_from_noise(edit self, multiple: F64) -> F64
+    fails NoNoise | BadLimit | Stopped uses tasks, Conveyor {
+  // Requests that follow the same readings get the same reply, so they can share an id.
+  id = @filling.count_after(@earlier)
+  @send_request(Request { id, token: Token.for_all(@plan.field_count, id), is_for_intake: true })
+
+  limit = multiple * (solve.solve(receive_reply(id)).noise() else fail NoNoise {})
+  @rule = Rule.for_limit(limit)
+  limit
 }
 
 // Offering a turn at every one would slow down a narrow replay.
@@ -426,7 +440,7 @@ simd fn Results.next_after_readings(edit self) -> Event? fails Stopped uses task
     }
 
     if @return_tray() is some(request) {
-      Request { id, token } = take request
+      Request { id, token, is_for_intake: _ } = take request
       return :snapshot(id, solve.solve(token))
     }
 

@@ -4,7 +4,7 @@
 
 part of conveyor
 
-data Link { inward: Int, onward: Int }
+data Link { inward: Int, onward: Int, is_last: Bool }
 
 // Returns the first tray that has to be screened, as it came, or none if the belt closes first.
 fn Link.fold_trays(self, edit stage: Stage) -> Tray? fails Stopped uses tasks, Conveyor {
@@ -50,6 +50,7 @@ fn Link.fold_trays(self, edit stage: Stage) -> Tray? fails Stopped uses tasks, C
       }
 
       stage.show(edit request.token)
+      if @is_last { turn_back(edit tray.request) }
     }
 
     Conveyor.send(@onward, tray)
@@ -114,9 +115,17 @@ fn Link.screen_trays(self, take first: Tray, take rows: Stage) fails Stopped use
       }
 
       screen.show(edit request.token)
+      turn_back(edit tray.request)
     }
 
     Conveyor.send(@onward, tray)
     tray = receive(@inward) else return
   }
+}
+
+// Takes a request off its tray if it's the intake's own, once it has seen every row. If it went on
+// to the results, `feed` would have to wait for `collect`, which may be waiting for the limit.
+fn turn_back(edit request: Request?) uses tasks, Conveyor {
+  if request is not some(Request { is_for_intake: true, .. }) { return }
+  if request.take() is some(own) { Conveyor.reply(to_intake, own.id, own.token) }
 }

@@ -10,9 +10,9 @@ import ./awkward { Reading }
 import ./exact { is_close }
 import ./steps { Outcome, Step }
 
-fn add(x: F64, y: F64) -> Step { :add(Reading { fields: [1.0, x], measured: y }) }
+pub fn add(x: F64, y: F64) -> Step { :add(Reading { fields: [1.0, x], measured: y }) }
 fn judge(x: F64, y: F64) -> Step { :judge(Reading { fields: [1.0, x], measured: y }) }
-fn limit(most: F64?) -> Step { :limit(most) }
+pub fn limit(most: F64?) -> Step { :limit(most) }
 
 const base_readings = [(-1.0, 1.0), (1.0, 3.0), (-1.0, 1.0), (1.0, 3.0)]
 
@@ -20,7 +20,7 @@ fn base() -> List<Step> { base_readings.map(((x, y)) => add(x, y)) }
 
 // Checks that the conveyor gives the sequential bits, with each number of stages and three sizes of
 // batch.
-fn play(all: [Step], field_count: Size = 2) -> List<Outcome> {
+pub fn play(all: [Step], field_count: Size = 2) -> List<Outcome> {
   expected = steps.sequentially(field_count, all)
   for max_stages in 1..=field_count {
     usual = Plan { field_count, max_stages }
@@ -42,17 +42,17 @@ fn error_of(outcome: Outcome, is_learned: Bool) -> PredictionError {
   verdict.error else panic("the reading wasn't predicted")
 }
 
-fn learned(outcome: Outcome) -> PredictionError { error_of(outcome, true) }
-fn kept_out(outcome: Outcome) -> PredictionError { error_of(outcome, false) }
+pub fn learned(outcome: Outcome) -> PredictionError { error_of(outcome, true) }
+pub fn kept_out(outcome: Outcome) -> PredictionError { error_of(outcome, false) }
 
 fn unpredicted(is_learned: Bool) -> Outcome { :verdict(Verdict { error: none, is_learned }) }
 
-fn fit_of(outcome: Outcome) -> Snapshot {
+pub fn fit_of(outcome: Outcome) -> Snapshot {
   :snapshot(fit) = outcome else panic("{outcome} isn't a snapshot")
   fit
 }
 
-fn expect_fit(outcome: Outcome, readings: Int, coefficients: [F64]) {
+pub fn expect_fit(outcome: Outcome, readings: Int, coefficients: [F64]) {
   fit = fit_of(outcome)
   expect fit.readings == readings and fit.rank == coefficients.size
   for k, expected in coefficients {
@@ -123,7 +123,7 @@ test "the smallest number and 1e100 are limits, and the next numbers out aren't"
   expect found == [Outcome.nothing, :nothing, :bad_limit, :bad_limit]
 }
 
-fn with_snow(step: Step, snow: F64 = 0.0) -> Step {
+pub fn with_snow(step: Step, snow: F64 = 0.0) -> Step {
   match step {
     :add(one) => :add(Reading { ..one, fields: one.fields + [snow] })
     :judge(one) => :judge(Reading { ..one, fields: one.fields + [snow] })
@@ -183,7 +183,7 @@ test "the other answers are as if what's kept out had never been submitted" (
 type Stages = Int where 1 <= it <= 6
 type BatchSize = Int where 1 <= it <= 200
 
-fn expect_model(plan: Plan, all: [Step], lag: Duration? = none) {
+pub fn expect_model(plan: Plan, all: [Step], lag: Duration? = none) {
   expected = steps.bits(steps.by_copying(plan.field_count, all))
   expect steps.bits(steps.on_conveyor(plan, all, lag)) == expected
 }

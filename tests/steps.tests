@@ -1,20 +1,38 @@
 // Plays a list of steps that may judge readings and set limits, and gives what each one led to.
 
-import conveyor { BadLimit, Conveyor, Fit, Intake, Plan, Refusal, Results, Snapshot, Verdict }
+import conveyor {
+  BadLimit, Conveyor, Fit, Intake, NoNoise, Plan, Refusal, Results, Snapshot, Stopped, Verdict,
+}
 import cores
 import random
 import tasks
 import ./awkward { Reading }
 
-pub type Step = add(Reading) | judge(Reading) | limit(F64?) | snapshot | subset(List<Int>) | flush
+pub type Step =
+  | add(Reading)
+  | judge(Reading)
+  | limit(F64?)
+  | noise_limit(F64)
+  | snapshot
+  | subset(List<Int>)
+  | flush
+  | pause
 
-pub type Outcome = nothing | verdict(Verdict) | snapshot(Snapshot) | refused(Refusal) | bad_limit
+pub type Outcome =
+  | nothing
+  | verdict(Verdict)
+  | snapshot(Snapshot)
+  | refused(Refusal)
+  | limit(F64)
+  | bad_limit
+  | no_noise
 
 pub fn Outcome.bits(self) -> Text {
   match self {
     :verdict(verdict) => "{awkward.error_bits(verdict.error)} {verdict.is_learned}"
     :snapshot(snapshot) => awkward.snapshot_bits(snapshot)
-    :nothing | :refused(_) | :bad_limit => "{self}"
+    :limit(limit) => "limit {limit.bits()}"
+    :nothing | :refused(_) | :bad_limit | :no_noise => "{self}"
   }
 }
 
@@ -33,9 +51,20 @@ fn take_step(edit fit: Fit, step: Step) -> Outcome {
       fit.set_limit(limit) catch BadLimit(_) { return :bad_limit }
       :nothing
     }
+    :noise_limit(multiple) => outcome_of(() => fit.set_limit_from_noise(multiple))
     :snapshot => :snapshot(fit.snapshot())
     :subset(fields) => :snapshot(fit.subset(fields))
-    :flush => :nothing
+    :flush | :pause => :nothing
+  }
+}
+
+fn outcome_of(set_limit: fn() -> F64 fails NoNoise | BadLimit | Stopped) -> Outcome {
+  Outcome.limit(set_limit()) catch why {
+    match why {
+      NoNoise(_) => :no_noise
+      BadLimit(_) => :bad_limit
+      Stopped(stopped) => fail stopped
+    }
   }
 }
 
@@ -78,10 +107,15 @@ pub fn submit(edit intake: Intake, id: Int, step: Step) -> Outcome? {
       intake.set_limit(limit) catch BadLimit(_) { return :bad_limit }
       return :nothing
     }
+    :noise_limit(multiple) => return outcome_of(() => intake.set_limit_from_noise(multiple))
     :snapshot => intake.snapshot(id)
     :subset(fields) => intake.subset(id, fields)
     :flush => {
       intake.flush()
+      return :nothing
+    }
+    :pause => {
+      _ = tasks.sleep(1h)
       return :nothing
     }
   }
@@ -103,8 +137,8 @@ fn collect(edit results: Results, lag: Duration?) -> List<(Int, Outcome)> {
   answers
 }
 
-// The slow model, which uses neither feature. It tries each reading on a copy of the fit, and keeps
-// the copy if the reading is to be learned.
+// The slow model, which never judges or sets a limit. It tries each reading on a copy of the fit,
+// and keeps the copy if the reading is to be learned.
 pub fn by_copying(field_count: Size, steps: [Step]) -> List<Outcome> {
   var fit = Fit.new(field_count), limit = F64.infinity(), outcomes = List<Outcome>()
   for step in steps {
@@ -126,9 +160,17 @@ pub fn by_copying(field_count: Size, steps: [Step]) -> List<Outcome> {
         limit = good else F64.infinity()
         :nothing
       }
+      :noise_limit(multiple) => match fit.snapshot().noise() {
+        none => :no_noise
+        some(noise) if 0.0 < multiple * noise <= 1e100 => {
+          limit = multiple * noise
+          :limit(limit)
+        }
+        some(_) => :bad_limit
+      }
       :snapshot => :snapshot(fit.snapshot())
       :subset(fields) => :snapshot(fit.subset(fields))
-      :flush => :nothing
+      :flush | :pause => :nothing
     })
   }
 
