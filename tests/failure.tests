@@ -1,6 +1,6 @@
 // What comes out when the feed fails.
 
-import conveyor { BadSubset, Conveyor, Event, Fit, Intake, Plan, Results, Stopped }
+import conveyor { BadSubset, Conveyor, Event, Fit, Intake, NoNoise, Plan, Results, Stopped }
 import cores
 import random
 import sim
@@ -172,6 +172,15 @@ test "the feed's failure is given though the run is then cut short" with Conveyo
     },
   ) fails Unplugged {}
   expect 1s <= Clock.monotonic() - start < 1.1s
+}
+
+test "a refused multiple that the feed passes on loses no earlier reading" with Conveyor = belts() {
+  expect play((edit intake) => {
+    submit(edit intake, 1, 3)
+    _ = intake.set_limit_from_noise(4.0)
+  }, listen) fails NoNoise {}
+
+  expect_heard_up_to(3)
 }
 
 type Step = add | add_missing | snapshot | subset | flush | pause

@@ -1,8 +1,12 @@
 // A limit that's set as a multiple of the noise.
 
-import conveyor { BadLimit, Fit, NoNoise }
+import conveyor { BadLimit, Conveyor, Fit, Intake, NoNoise, Plan, Results, Stopped }
+import cores
+import random
+import sim
+import tasks
 import ./exact { is_close }
-import ./kept_out { add, expect_fit, fit_of, kept_out, learned, limit, with_snow }
+import ./kept_out { add, expect_fit, expect_model, fit_of, kept_out, learned, limit, with_snow }
 import ./steps { Outcome, Step }
 
 // These give the coefficients 2 and 1, and a noise of 1.
@@ -106,4 +110,152 @@ test "it's the product that has to be valid, and not the multiple" {
   quiet = base_readings.map(((x, y)) => add(x, y / 100.0))
   found = play(quiet + [times_noise(1e101), times_noise(5e-324)])
   expect is_close(limit_of(found[6]), 1e99) and found[7] == :bad_limit
+}
+
+type FieldCount = Int where 1 <= it <= 12
+type Stages = Int where 1 <= it <= 6
+type BatchSize = Int where 1 <= it <= 200
+
+// Steps of every other kind, with good and bad multiples among them.
+fn draw(seed: u32, field_count: Size) -> List<Step> {
+  var rng = random.new(~seed), all = List<Step>()
+  period = 3 << rng.below(6)
+  multiples = [0.5, 2.0, 4.0, 1e101, 0.0, -1.0, F64.nan()]
+  for step in steps.draw(seed, field_count, 150) {
+    while rng.below(period) == 0 { all.push(times_noise(multiples[rng.below(multiples.size)])) }
+    all.push(step)
+  }
+
+  all
+}
+
+test "the run goes on as if each limit had been typed in, and the refused calls never made" (
+  seed: u32,
+  field_count: FieldCount,
+  max_stages: Stages,
+  batch_size: BatchSize,
+  is_slow: Bool,
+) {
+  plan = Plan { field_count, max_stages, batch_size }
+  all = draw(seed, field_count)
+  found = steps.on_conveyor(plan, all, if is_slow { some(1s) } else { none })
+  expect steps.bits(found) == steps.bits(steps.by_copying(field_count, all))
+  expect steps.bits(found) == steps.bits(steps.sequentially(field_count, all))
+
+  var typed = List<Step>(), expected = List<Outcome>()
+  for i, step in all {
+    if step is not :noise_limit(_) {
+      typed.push(step)
+      expected.push(found[i])
+    } else if found[i] is :limit(told) {
+      typed.push(limit(told))
+      expected.push(:nothing)
+    }
+  }
+
+  expect steps.bits(steps.on_conveyor(plan, typed)) == steps.bits(expected)
+}
+
+test "the order in which the threads run makes no difference to the limit" {
+  ask = times_noise(4.0)
+  flushed = base().flat_map(step => [step] + [Step.flush])
+  all = [ask]
+    + flushed
+    + [ask, add(0.0, 7.0), add(0.0, 6.0), Step.snapshot, ask, ask, add(0.0, 8.0)]
+  plan = Plan { field_count: 2, max_stages: each(1, 2), batch_size: each(1, 4) }
+  lag = each(none, some(1s))
+  simulate(only: [], () => expect_model(plan, all, lag))
+}
+
+// Whether the feed has been told its limit.
+shared port Told = Flag { raise, is_raised }
+
+type Flag { is_up: Bool = false }
+
+fn Flag.raise(edit self) { @is_up = true }
+fn Flag.is_raised(self) -> Bool { @is_up }
+
+fn threads(count: Int) { cores.each(count, conveyor.work) }
+
+fn submit_all(edit intake: Intake, all: [Step]) {
+  for step in all { _ = steps.submit(edit intake, 0, step) }
+}
+
+// Returns whether each reading was learned.
+fn read_all(edit results: Results) -> List<Bool> {
+  var are_learned = List<Bool>()
+  while results.next_answer() is some(answer) {
+    :reading(_, verdict) = answer else panic("no snapshot was asked for")
+    are_learned.push(verdict.is_learned)
+  }
+
+  are_learned
+}
+
+fn two_fields() -> conveyor.Belts {
+  conveyor.new(Plan { field_count: 2, max_stages: each(1, 2) })
+}
+
+test "`collect` can wait for the limit before it reads, or not read at all"
+    with Conveyor = two_fields(), Told = Flag {} {
+  should_read = each(true, false)
+  (told, are_learned) = simulate(
+    only: [],
+    () => conveyor.run(
+      threads,
+      (edit intake) => {
+        submit_all(edit intake, base())
+        most = intake.set_limit_from_noise(4.0)
+        Told.raise()
+        submit_all(edit intake, [add(0.0, 7.0)])
+        most
+      },
+      (edit results) => {
+        if not should_read { return List<Bool>() }
+        deadline = Clock.monotonic() + 1h
+        while not Told.is_raised() {
+          expect Clock.monotonic() < deadline
+          _ = tasks.sleep(1m)
+        }
+
+        read_all(edit results)
+      },
+    ),
+  )
+
+  expect is_close(told, 4.0)
+  if should_read { expect are_learned == List.filled(6, true) + [false] }
+}
+
+fn late_threads(count: Int) {
+  _ = tasks.sleep(1h)
+  threads(count)
+}
+
+test "a call that's cut short leaves the old limit, and its reply isn't taken for a later one's"
+    with Conveyor = two_fields() {
+  should_pause = each(true, false)
+  sim.set_max_delay(1ms)
+  (told, are_learned) = simulate(
+    only: [],
+    () => conveyor.run(late_threads, (edit intake) => {
+      submit_all(edit intake, base() + [limit(3.8)])
+      expect tasks.limit_waits(1s, () => intake.set_limit_from_noise(1.0)) fails Stopped {}
+      if should_pause { _ = tasks.sleep(2h) }
+      submit_all(edit intake, [add(0.0, 7.0), add(0.0, 6.0)])
+      intake.set_limit_from_noise(4.0)
+    }, read_all),
+  )
+
+  expect told.to_fixed(3) == "7.529"
+  expect are_learned == List.filled(6, true) + [false, true]
+}
+
+test "a run that's cut short doesn't go on waiting for the noise" with Conveyor = two_fields() {
+  start = Clock.monotonic()
+  expect tasks.limit_waits(
+    1s,
+    () => conveyor.run(late_threads, (edit intake) => intake.set_limit_from_noise(4.0), read_all),
+  ) fails Stopped {}
+  expect Clock.monotonic() - start < 1.1s
 }

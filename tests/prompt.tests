@@ -5,9 +5,20 @@ import cores
 import random
 import tasks
 import ./awkward
+import ./steps as playing
 
 // The submissions are numbered from 1, and that's their id.
-type Step = add | add_missing | add_long | snapshot | subset | bad_subset | flush | pause
+type Step =
+  | add
+  | add_missing
+  | add_long
+  | snapshot
+  | subset
+  | bad_subset
+  | bad_multiple
+  | flush
+  | pause
+
 type Few = Int where 1 <= it <= 5
 
 fn Step.is_submission(self) -> Bool { self is not (:flush | :pause) }
@@ -48,6 +59,8 @@ fn submit(edit intake: Intake, steps: [Step]) -> List<Int> {
       :snapshot => intake.snapshot(id)
       :subset => intake.subset(id, [2, 0])
       :bad_subset => expect intake.subset(id, [3]) fails BadSubset.unknown_field(3)
+      :bad_multiple =>
+        expect playing.submit(edit intake, id, :noise_limit(-1.0)) is some(:no_noise | :bad_limit)
       :flush => intake.flush()
       :pause => {
         _ = tasks.sleep(1h)
@@ -67,7 +80,7 @@ fn sequential(steps: [Step]) -> List<Text> {
       :add => lines.push("{id}: {awkward.error_bits(fit.add(fields(id), measured))}")
       :snapshot => lines.push("{id}: {awkward.snapshot_bits(fit.snapshot())}")
       :subset => lines.push("{id}: {awkward.snapshot_bits(fit.subset([2, 0]))}")
-      :add_missing | :add_long | :bad_subset | :flush | :pause => {}
+      :add_missing | :add_long | :bad_subset | :bad_multiple | :flush | :pause => {}
     }
   }
 
@@ -79,7 +92,7 @@ fn due_in_pauses(steps: [Step]) -> List<Int> {
   var answers = 0, due = 0, all = List<Int>()
   for step in steps {
     if step is :add | :snapshot | :subset { answers += 1 }
-    if step is :flush | :snapshot | :subset { due = answers }
+    if step is :flush | :snapshot | :subset | :bad_multiple { due = answers }
     if step is :pause { all.push(due) }
   }
 
