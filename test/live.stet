@@ -1,6 +1,6 @@
 // On real threads, a feed that waits for its flushed results gets them, whatever else it submits.
 
-import conveyor { BadLimit, BadSubset, Conveyor, Intake, Plan }
+import conveyor { BadLimit, BadSubset, Conveyor, Intake, NoNoise, Plan }
 import cores
 import tasks
 
@@ -59,6 +59,7 @@ type Submission =
   | judged_missing
   | limit
   | bad_limit
+  | bad_multiple
 
 fn submit(edit intake: Intake, submission: Submission) {
   match submission {
@@ -74,6 +75,7 @@ fn submit(edit intake: Intake, submission: Submission) {
     :judged_missing => _ = intake.judge(0, [1.0, F64.nan(), 4.0], 2.0)
     :limit => intake.set_limit(1.0)
     :bad_limit => intake.set_limit(0.0) catch BadLimit(_) {}
+    :bad_multiple => _ = intake.set_limit_from_noise(0.0) catch NoNoise(_) | BadLimit(_) {}
   }
 }
 

@@ -12,7 +12,16 @@ const first_rounds = 10_000
 const max_growth = 1_000_000
 
 // What each round submits.
-type Load = readings | full_batches | flushes | snapshots | subsets | refusals | judged | set_aside
+type Load =
+  | readings
+  | full_batches
+  | flushes
+  | snapshots
+  | subsets
+  | refusals
+  | judged
+  | set_aside
+  | noise_limits
 
 // One field is dead and one repeats another, so their rows never start.
 fn add(edit intake: Intake, id: Int) {
@@ -38,6 +47,7 @@ fn submit(edit intake: Intake, load: Load, id: Int) {
       _ = intake.add(id, [1.0, 2.0, 0.0, 4.0], 9999.0)
       intake.set_limit(none)
     }
+    :noise_limits => if id >= 10 { _ = intake.set_limit_from_noise(4.0) }
   }
 }
 
@@ -54,7 +64,8 @@ fn collect(edit results: Results, is_slow: Bool) {
 fn start(threads: Int, load: Load) {
   match load {
     :readings | :flushes | :refusals | :judged | :set_aside => cores.each(threads, conveyor.work)
-    :full_batches | :snapshots | :subsets => tasks.each_index(threads, conveyor.work)
+    :full_batches | :snapshots | :subsets | :noise_limits =>
+      tasks.each_index(threads, conveyor.work)
   }
 }
 

@@ -20,6 +20,9 @@ fn is_judged(id: Int, strict: Int) -> Bool { id >= strict and id % 301 == 0 }
 
 fn limit_for(id: Int) -> F64? { [some(3.0), some(0.7), none][id / 100 % 3] }
 
+// Now and then it's taken from the noise, the first time while each stage still has its rows.
+fn asks_for_noise(id: Int, strict: Int) -> Bool { id >= strict and (id - strict) % 97 == 0 }
+
 fn put_verdict(edit bits: List<u64>, id: Int, verdict: Verdict) {
   bits.extend([u64(id), if verdict.is_learned { 1 } else { 0 }])
   if verdict.error is some(found) { bits.extend([found.raw.bits(), found.scaled.bits()]) }
@@ -32,10 +35,11 @@ fn put_snapshot(edit bits: List<u64>, id: Int, fit: Snapshot) {
 
 fn sequential(field_count: Size, count: Int, strict: Int) -> List<u64> {
   var rng = random.new(1), fields = List.filled(field_count, 0.0)
-  var fit = Fit.new(field_count), bits = List<u64>()
+  var fit = Fit.new(field_count), bits = List<u64>(), limits = List<u64>()
   for id in 0..count {
     measured = draw(edit rng, edit fields)
     if id >= strict { fit.set_limit(limit_for(id)) }
+    if asks_for_noise(id, strict) { limits.push(fit.set_limit_from_noise(0.7).bits()) }
     if not fields.any(field => field.is_nan()) {
       verdict = if is_judged(id, strict) {
         fit.judge(fields, measured)
@@ -52,18 +56,19 @@ fn sequential(field_count: Size, count: Int, strict: Int) -> List<u64> {
     }
   }
 
-  bits
+  bits + limits
 }
 
 fn chained(plan: Plan, count: Int, strict: Int) -> List<u64> {
-  (_, all_bits) = with Conveyor = conveyor.new(plan) {
+  (all_limits, all_bits) = with Conveyor = conveyor.new(plan) {
     conveyor.run(
       threads => cores.each(threads, conveyor.work),
       (edit intake) => {
-        var rng = random.new(1), fields = List.filled(plan.field_count, 0.0)
+        var rng = random.new(1), fields = List.filled(plan.field_count, 0.0), limits = List<u64>()
         for id in 0..count {
           measured = draw(edit rng, edit fields)
           if id >= strict { intake.set_limit(limit_for(id)) }
+          if asks_for_noise(id, strict) { limits.push(intake.set_limit_from_noise(0.7).bits()) }
           _ = if is_judged(id, strict) {
             intake.judge(id, fields, measured)
           } else {
@@ -76,6 +81,8 @@ fn chained(plan: Plan, count: Int, strict: Int) -> List<u64> {
             intake.subset(id, [plan.field_count - 1, 0])
           }
         }
+
+        limits
       },
       (edit results) => {
         var bits = List<u64>()
@@ -91,7 +98,7 @@ fn chained(plan: Plan, count: Int, strict: Int) -> List<u64> {
     )
   }
 
-  all_bits
+  all_bits + all_limits
 }
 
 // Tries a run that keeps nothing out, and one that begins to halfway through.
