@@ -1,6 +1,6 @@
 // A made-up year in the life of a viaduct. A gauge reads the width of a crack every ten minutes.
 // The width follows the temperature and the traffic, until a pier settles on day 250. The gauge has
-// one glitch, on day 100. A limit keeps both of those out of the fit.
+// one glitch, on day 100. A limit from the first week's noise keeps both of those out of the fit.
 
 import conveyor { Conveyor, Intake, Plan, Results, Snapshot }
 import cores
@@ -17,17 +17,22 @@ const without_traffic = [0, 1]
 const alarm_noises = 4.0
 const alarm_readings = 3
 
-// The gauge is good to 0.01 mm, and its noise is seldom four times that.
-const limit_mm = 0.04
+// An ordinary error is seldom four times the noise.
+const limit_noises = 4.0
+const limit_day = 7
 
 // No crack moves that much in ten minutes.
 const glitch_mm = 10.0
 
 // Returns how many readings were refused.
 fn feed(edit intake: Intake) -> Int {
-  intake.set_limit(limit_mm)
   var rng = random.new(1), refused = 0
   for id in 0..=last_id {
+    if id == limit_day * readings_per_day {
+      limit = intake.set_limit_from_noise(limit_noises)
+      Console.print("Day {limit_day}: the limit is {limit.to_fixed(3)} mm")
+    }
+
     days = F64(id) / F64(readings_per_day)
     celsius = 12.0 - 9.0 * (tau * days / 365.0).cos() - 4.0 * (tau * days).cos() + rng.normal()
     tonnes = if rng.chance(0.2) { 200.0 + 600.0 * rng.float() } else { 0.0 }

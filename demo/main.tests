@@ -20,3 +20,10 @@ test "the glitch is survived, and the settlement still shows at the year's end" 
     expect lines.has("Day 364: the crack is still 0.08 mm wider than predicted")
   }
 }
+
+test "the limit comes from the first week's noise" {
+  with Console = FakeStdout.new(), Log = FakeLog.new() {
+    expect main() == 0
+    expect Console.out.utf8_lossy().lines()[0] == "Day 7: the limit is 0.041 mm"
+  }
+}
