@@ -27,11 +27,21 @@ spec fn Tray.is_for_same(self, other: Tray) -> Bool {
     and @readings.ids == other.readings.ids
     and identical(@readings.rules, other.readings.rules)
     and match (@request, other.request) {
-      (some(a), some(b)) =>
-        a.id == b.id and a.token.asks_for(b.token.field_count, b.token.fields, a.token.readings)
+      (some(a), some(b)) => a.id == b.id
+        and a.is_for_intake == b.is_for_intake
+        and a.token.asks_for(b.token.field_count, b.token.fields, a.token.readings)
       (none, none) => true
       else => false
     }
+}
+
+// What the results are to get of a tray.
+spec fn Tray.for_results(self) -> Tray {
+  if @request is some(request) and request.is_for_intake {
+    Tray { readings: @readings }
+  } else {
+    self
+  }
 }
 
 // Whether this tray has all that was on `first`, and then all that was on `second`. A request comes
@@ -273,6 +283,8 @@ fn receive(belt: Int) -> Tray? fails Stopped uses tasks, Conveyor {
 }
 
 internal fn Belt.reply(edit self, _belt: Int, id: Int, take token: Token) uses tasks {
+  claim identical(@reply, Request { id, token: old token })
+
   @reply = Request { id, token }
   @wake_receiver()
 }
@@ -280,6 +292,12 @@ internal fn Belt.reply(edit self, _belt: Int, id: Int, take token: Token) uses t
 internal type Reply = token(Token) | wait(tasks.Notify)
 
 internal fn Belt.deliver_reply(edit self, _belt: Int, id: Int) -> Reply {
+  claim if old @reply is some(reply) and reply.id == id {
+    result is :token(token) and identical(token, reply.token)
+  } else {
+    result is :wait(_)
+  }
+
   // One with another id is left over from a wait that was cut short.
   if @reply.take() is some(reply) and reply.id == id { return :token(reply.token) }
   @is_awaited = true
@@ -288,6 +306,11 @@ internal fn Belt.deliver_reply(edit self, _belt: Int, id: Int) -> Reply {
 
 // Waits for the token of a request that the intake made for itself.
 fn receive_reply(id: Int) -> Token fails Stopped uses tasks, Conveyor {
+  claim before Conveyor.deliver_reply(belt, asked) { belt == to_intake and asked == id }
+  claim if succeeds {
+    last Conveyor.deliver_reply returned :token(token) and identical(result, token)
+  }
+
   loop {
     match take Conveyor.deliver_reply(to_intake, id) {
       :token(token) => return token

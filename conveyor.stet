@@ -123,7 +123,8 @@ pub fn work(thread: Int) fails Stopped uses tasks, Conveyor {
     belt == thread + 1
       and Conveyor.send.calls.size + 1 == receive.calls.size
       and last receive returned some(got)
-      and tray.is_for_same(got)
+      and last Conveyor.get_plan returned given
+      and tray.is_for_same(if thread == given.stage_count() { got.for_results() } else { got })
   }
 
   // The rows that it begins with are the ones that the plan gives it.

@@ -40,10 +40,11 @@ spec fn Intake.goes_on_to(
 }
 
 // Whether a tray has the readings that were waiting, and then a request for a fit to all so far.
-spec fn Intake.asks_on(self, tray: Tray, id: Int, fields: [Int]) -> Bool {
+spec fn Intake.asks_on(self, tray: Tray, id: Int, fields: [Int], is_for_intake: Bool) -> Bool {
   @waits_with(tray.readings)
     and tray.request is some(request)
     and request.id == id
+    and request.is_for_intake == is_for_intake
     and request.token.asks_for(@plan.field_count, fields, @accepted())
 }
 
@@ -157,6 +158,30 @@ pub fn Intake.set_limit(edit self, limit: F64?) fails BadLimit | Stopped uses ta
 // pass through the stages, but gets no result of its own. If it fails, the old limit stands.
 pub fn Intake.set_limit_from_noise(edit self, multiple: F64) -> F64
     fails NoNoise | BadLimit | Stopped uses tasks, Conveyor {
+  // It asks for all the fields, right after the earlier readings, and waits for that reply.
+  spec count = (old self).accepted()
+  claim @has_handed_over() or @is_still(old self)
+  claim @accepted() == count
+  claim before Conveyor.park(_, tray) {
+    (old self).asks_on(tray, count, range_list(0, old @plan.field_count), is_for_intake: true)
+  }
+
+  claim before receive_reply(asked) { asked == count and Conveyor.park.calls.size == 1 }
+  claim if last receive_reply returned token {
+    if solve.solve(token).noise() is not some(noise) {
+      fails NoNoise
+    } else if reading.is_limit(multiple * noise) {
+      succeeds and identical(result, multiple * noise)
+    } else {
+      fails BadLimit
+    }
+  } else {
+    fails Stopped
+  }
+
+  // It leaves the limit as `set_limit` would.
+  claim if succeeds { @rule.is_for(result) } else { identical(@rule, old @rule) }
+
   // Requests that follow the same readings get the same reply, so they can share an id.
   id = @filling.count_after(@earlier)
   @send_request(Request { id, token: Token.for_all(@plan.field_count, id), is_for_intake: true })
@@ -184,7 +209,7 @@ pub fn Intake.snapshot(edit self, id: Int) fails Stopped uses tasks, Conveyor {
   claim if succeeds { @has_handed_over() } else { @is_still(old self) }
   claim @accepted() == (old self).accepted()
   claim before Conveyor.park(_, tray) {
-    (old self).asks_on(tray, id, range_list(0, old @plan.field_count))
+    (old self).asks_on(tray, id, range_list(0, old @plan.field_count), is_for_intake: false)
   }
 
   token = Token.for_all(@plan.field_count, @filling.count_after(@earlier))
@@ -196,7 +221,7 @@ pub fn Intake.subset(edit self, id: Int, fields: [Int]) fails BadSubset | Stoppe
     uses tasks, Conveyor {
   claim if succeeds { @has_handed_over() } else { @is_still(old self) }
   claim @accepted() == (old self).accepted()
-  claim before Conveyor.park(_, tray) { (old self).asks_on(tray, id, fields) }
+  claim before Conveyor.park(_, tray) { (old self).asks_on(tray, id, fields, is_for_intake: false) }
 
   token = @subset_token(fields)
   @send_request(Request { id, token })
@@ -215,6 +240,7 @@ fn Intake.subset_token(edit self, fields: [Int]) -> Token fails BadSubset | Stop
 // The tray leaves at once, so that no later reading can get ahead of the request.
 fn Intake.send_request(edit self, take request: Request) fails Stopped uses tasks, Conveyor {
   claim if succeeds { @has_handed_over() } else { @is_still(old self) }
+  claim @accepted() == (old self).accepted()
 
   if @filling.is_full() { @wait_for_tray() }
   @send(unload(edit @filling, request))

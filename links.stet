@@ -33,6 +33,14 @@ fn Link.fold_trays(self, edit stage: Stage) -> Tray? fails Stopped uses tasks, C
       }
   }
 
+  claim before Conveyor.reply(_, id, token) {
+    @is_last
+      and (last Stage.show(_, shown) returned _ and identical(token, shown))
+      and last receive returned some(got)
+      and got.request is some(asked)
+      and id == asked.id
+  }
+
   loop {
     invariant Conveyor.send.calls.size == receive.calls.size == Stage.fold.calls.size
 
@@ -100,6 +108,10 @@ fn Link.screen_trays(self, take first: Tray, take rows: Stage) fails Stopped use
       }
   }
 
+  claim before Conveyor.reply(_, _, token) {
+    last Screen.show(_, shown) returned _ and identical(token, shown)
+  }
+
   if not rows.has_all_rows() { panic("every stage gives up its rows") }
 
   var screen = Screen.new(rows), tray = first
@@ -126,6 +138,16 @@ fn Link.screen_trays(self, take first: Tray, take rows: Stage) fails Stopped use
 // Takes a request off its tray if it's the intake's own, once it has seen every row. If it went on
 // to the results, `feed` would have to wait for `collect`, which may be waiting for the limit.
 fn turn_back(edit request: Request?) uses tasks, Conveyor {
+  claim if old request is some(own) and own.is_for_intake {
+    request is none and Conveyor.reply.calls.size == 1
+  } else {
+    identical(request, old request) and Conveyor.reply never called
+  }
+
+  claim before Conveyor.reply(belt, id, token) {
+    belt == to_intake and old request is some(own) and identical((id, token), (own.id, own.token))
+  }
+
   if request is not some(Request { is_for_intake: true, .. }) { return }
   if request.take() is some(own) { Conveyor.reply(to_intake, own.id, own.token) }
 }
