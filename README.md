@@ -54,12 +54,13 @@ That logs that reading 2 has a missing field, and prints:
 | `intake.add(id, fields, measured)` | Submits a reading, or refuses it. It waits while every batch is in use. |
 | `intake.judge(id, fields, measured)` | The same, for a reading that's answered and never learned. |
 | `intake.set_limit(limit)` | Sets, changes or, with `none`, lifts the limit for the readings that follow. |
+| `intake.set_limit_from_noise(multiple)` | Sets the limit to that multiple of the noise so far, and returns what it came to. |
 | `intake.snapshot(id)` | Asks for the fit to the readings learned so far. |
 | `intake.subset(id, fields)` | Asks for the fit that they'd give with only the fields at those indexes. |
 | `intake.flush()` | Has everything submitted so far answered with no further call, whatever you submit next. A request does that too. With a live sensor, call it before you wait for the next reading. |
 | `results.next()` | Waits for the next answer. They come in the order submitted, each with your id. |
 | `results.next_answer()` | The same, and it says whether a reading was learned. |
-| `Fit.new(field_count)` | The sequential calculation, with no threads. Its `add`, `submit`, `judge`, `set_limit`, `snapshot` and `subset` answer at once. |
+| `Fit.new(field_count)` | The sequential calculation, with no threads. Its `add`, `submit`, `judge`, `set_limit`, `set_limit_from_noise`, `snapshot` and `subset` answer at once. |
 
 - **A prediction error** has `raw`, which is the measurement minus the prediction, and `scaled`, which allows for how unsure the prediction was. For an alarm, compare `scaled` with a snapshot's `noise()`.
 - **A snapshot** has `fields`, `coefficients`, `readings`, `rank` and `residual_squares`. A coefficient is none if the data can't determine it, as when its field has always been zero or repeats others, with one exception below. Ask for a subset without the repeat to get the rest.
@@ -68,7 +69,7 @@ That logs that reading 2 has a missing field, and prints:
 - **`feed` and `collect` take turns on your thread.** So wait for a sensor in a way that lets other tasks run, as `tasks.sleep` does.
 - **You start the threads,** so that the package needn't be trusted with your program's rights. `cores.each` only works in main's own task. Anywhere else, pass `threads => tasks.each_index(threads, conveyor.work)`, which gives the same results on one thread.
 
-demo/main.stet watches a viaduct for a year. It survives a glitch, notices the day that a pier settles, and still reports that at the year's end. Build it with `stet build demo/main.stet -o tmp/demo`.
+demo/main.stet watches a viaduct for a year. It takes its limit from the first week's noise, survives a glitch, notices the day that a pier settles, and still reports that at the year's end. Build it with `stet build demo/main.stet -o tmp/demo`.
 
 ## Keeping strange readings out
 A reading that's kept out gets the same errors as it would by being learned, and leaves no trace in any other answer. There are two ways, which you can mix.
@@ -109,6 +110,34 @@ That prints:
 5: 3 readings are in the fit
 ```
 A `Fit` has the same `set_limit`. Its `submit(fields, measured)` and `judge(fields, measured)` return a `Verdict`, with `error` and `is_learned`, as `next_answer` does. `fit.add` keeps to the limit too, and `results.next()` still answers every reading, but those two don't say what was learned.
+
+### Setting the limit from the noise
+`set_limit_from_noise(multiple)`, on an `Intake` or a `Fit`, multiplies the `noise()` that a snapshot of all the fields would give at that point. It sets that as the limit and returns it, and the run goes on exactly as if you had typed it in. The limit doesn't follow the noise afterward, so ask again to bring it up to date.
+
+With the `collect` and `main` above:
+```stet
+fn feed(edit intake: Intake) {
+  for id, (celsius, width) in [(0.0, 2.5), (10.0, 2.2), (20.0, 1.96)] {
+    _ = intake.add(id, [1.0, celsius], width)
+  }
+
+  limit = intake.set_limit_from_noise(4.0)
+  Log.line("the limit is {limit.to_fixed(3)}")
+  _ = intake.add(3, [1.0, 10.0], 2.4)
+  _ = intake.add(4, [1.0, 10.0], 2.25)
+}
+```
+That logs a limit of 0.098, and prints:
+```
+0: no prediction yet, learned
+1: no prediction yet, learned
+2: off by 0.06, learned
+3: off by 0.18, kept out
+4: off by 0.03, learned
+```
+- **It can be refused,** and then the old limit stands. It fails with `NoNoise` if no more readings have been learned than the fit's rank. It fails with `BadLimit`, which holds the product, if that isn't a valid limit, as when the noise is zero or the multiple is negative. Catch those if the feed should go on.
+- **In the conveyor it waits** for the earlier readings to pass through every stage, which flushes them. So ask now and then, and not at every reading. It gets no result of its own.
+- **Ask after readings that you trust, and plenty of them.** A glitch that was learned counts as noise, and widens the limit. A gauge that was stuck can leave a noise that's only rounding, and a limit so small that every real reading is set aside. Those don't count toward the noise, so asking again won't mend that. Lift the limit for a while first.
 
 ### What a limit can't do
 About four times the noise suits most logs. Much less sets aside good readings, and makes the noise look smaller than it is.
@@ -169,7 +198,11 @@ Memory is the matrix and `stages + 4` batches, each of which may carry one reque
 **Keeping readings out gives `Fit`'s bits too, and leaves no trace.** For every plan, wherever the first judged or limited reading comes and however the rest are batched, the same readings are kept out as by `Fit`, and each error, snapshot and subset has the same bits. Both are proved equal to src/history.stet, where each reading's error comes from that reading and those learned before it alone, and src/screening.stet joins the two.
 - The three points above apply here too. It supposes that nothing overflows in a trial either, where a strange reading is folded in for a while.
 - A judged reading is never learned, and a usual one is set aside exactly when it's predicted and its `scaled` error is beyond the limit. A `Fit` that keeps a reading out is left exactly as it was.
-- A limit is accepted exactly when it's above 0 and at most 1e100, unless the run is cut short. Any other leaves the old one standing, and no other call of the intake changes it.
+- A limit is accepted exactly when it's above 0 and at most 1e100, unless the run is cut short. Any other leaves the old one standing, and only `set_limit` and `set_limit_from_noise` change the intake's.
+
+**A limit from the noise is the one that you're told.** In both `Intake` and `Fit`, it's left as `set_limit` would leave that number, and a call that fails leaves the old one. Neither adds or drops a reading.
+- In `Fit`, it's the multiple times the noise of `snapshot()`. It fails with `NoNoise` exactly when that has none, and with `BadLimit` exactly when the product isn't a limit. Nothing else in the `Fit` changes.
+- The intake asks for all the fields, right after the earlier readings, and does the same with the reply, unless its wait is cut short. The last thread takes that request off its batch, so it gets no result. That the reply arrives, and is the right one after an earlier wait was cut short, is only tested. So is the formula for the noise.
 
 **Each link of the chain keeps what it's given, in order.**
 - The `add` and `judge` of both `Intake` and `Fit`, and `Fit.submit`, accept a reading exactly when it has the right number of fields, and none of its numbers is missing or beyond ±1e100, unless the intake fails because a wait or a turn was cut short. Any other reading leaves the readings or the `Fit` as they were, and sends nothing.
@@ -204,12 +237,13 @@ Each of these is a panic if it fails.
 ## What's only tested
 - A whole run gives the same bits as `Fit`, in the same order, and refused readings make no difference to them. That's tried with generated plans and readings, simulated orders of threads, and real threads.
 - A whole run that judges readings and changes its limit gives the bits of a slow model, which tries each reading on a copy of a plain `Fit`. That's tried with generated steps and simulated orders of threads, and against `Fit` on real threads. test/settling.stet sets aside half of a million readings, and checks that they leave no trace.
-- Each thing that a limit can't do shows in a test, and so do the remedies of judging and of a spare field.
+- A whole run that takes limits from the noise gives the bits of the same run with those limits typed in and the refused calls left out. That's tried with generated steps. It also agrees with the slow model in simulated orders of threads, and with `Fit` on real threads.
+- Each thing that a limit can't do shows in a test, and so do the remedies of judging and of a spare field, and the warnings about a limit from the noise.
 - The solver gives the same bits as a plain one that takes no shortcuts, and the benchmark's answers are those of the rotations before they were tuned.
 - `Fit`'s coefficients, flags and prediction errors agree with exact whole-number arithmetic on small problems. Other tests cover mixed units, extreme values, rounding over 30 million readings, and both sides of the limits for `unpredicted`, for dependence and for zero.
 - Both of the limits above show with Unix times, and not with the same times counted from the start of the log.
 - When fields nearly depend on each other, as Unix times do, the coefficients that are given are right in any order, and what one of those fields explains isn't counted as noise. Dependent fields stay flagged through a quiet spell of 100 million readings. slow/billion.stet tries a billion, and has to be built and run by hand.
 - All that came before a flush or a request is answered, whether `feed` then pauses, submits more or has something refused. That's tried with generated steps, simulated orders of threads, and real threads.
 - When `feed` fails, all that it submitted is answered once and in order, and then the run fails with every thread's work done. That's tried with generated steps, simulated orders of threads, and real threads. Of up to three mishaps in any order, the first is the one that's given.
-- Memory stays fixed. test/memory.stet fails if the peak grows by 1 MB over a million rounds of readings, full batches, flushes, snapshots, subsets, refusals, judged readings or ones that are set aside, with a `collect` that pauses.
+- Memory stays fixed. test/memory.stet fails if the peak grows by 1 MB over a million rounds of readings, full batches, flushes, snapshots, subsets, refusals, limits from the noise, judged readings or ones that are set aside, with a `collect` that pauses.
 - A slow `collect` holds `feed` back, and a run that's cut short fails.

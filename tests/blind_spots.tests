@@ -49,3 +49,23 @@ test "after a lasting change readings go on being set aside, until a spare field
   expect learned(List.filled_by(1000, _ => fit.submit([1.0, 1.0], gauge(edit rng, 0.1)))) > 990
   expect fit.snapshot().coefficients[1] is some(change) and (change - 0.1).abs() < 0.002
 }
+
+test "a glitch that was learned widens a limit from the noise" {
+  var rng = random.new(1), fit = Fit.new(2)
+  for _ in 0..1000 { _ = fit.add(usual, gauge(edit rng, 0.0)) }
+  _ = fit.add(usual, 9999.0)
+  expect fit.set_limit_from_noise(4.0) > 1000.0
+}
+
+test "a stuck gauge gives a limit that sets all else aside, until it's lifted for a while" {
+  var rng = random.new(1), fit = Fit.new(2)
+  for _ in 0..1000 { _ = fit.add(usual, 2.0) }
+  for _ in 0..2 {
+    expect fit.set_limit_from_noise(4.0) < 1e-12
+    expect learned(List.filled_by(1000, _ => fit.submit(usual, gauge(edit rng, 0.0)))) == 0
+  }
+
+  fit.set_limit(none)
+  for _ in 0..10_000 { _ = fit.add(usual, gauge(edit rng, 0.0)) }
+  expect 0.035 < fit.set_limit_from_noise(4.0) < 0.04
+}
