@@ -190,37 +190,37 @@ So the worst takes about twice as long as `Fit` does to learn them all, or nearl
 Memory is the matrix and `stages + 4` batches, each of which may carry one request's copy of the matrix. By default a batch takes up to about 300 KB, or 64 readings if that's more, and up to twice that if many fields have always been zero or repeat others. With five fields, the benchmark peaked at 3.2 MB for a million readings, and 3.3 MB for a billion. Keeping readings out adds a second copy of the matrix, room for 65 readings, and 16 bytes or so for each place in a batch.
 
 ## What's proved
-**The stages give `Fit`'s bits.** In a run that keeps nothing out, for every plan and every way of cutting the readings into batches, each prediction error, snapshot and subset from the stages is bit for bit what `Fit` gives after the same readings. That includes the vector code. Both are proved equal to the formulas in src/model.stet, and src/agreement.stet joins the two.
-- It supposes that no number in the calculation overflows. Strictly, it supposes that a rotation by a cosine of 1 and a sine of 0 leaves each one alone, which is tested for finite numbers. That readings within ±1e100 can't overflow is only tested too.
-- It takes the batches through the stages one at a time, with no threads.
-- It says that the two agree, and not that their answers are the least-squares ones. They share the formulas, the solver, and the last division that makes an error.
+The proofs have these gaps in common.
+- **They show that the stages and `Fit` agree, and not that the answers are the least-squares ones.** The two share the formulas, the solver, and the last division that makes an error. So the values of the errors, the coefficients and the noise are only tested, and so are the flags. REVIEWS.md has logs whose errors are wrong in both.
+- **They use no threads.** They take one call or one batch at a time. That those add up to a whole run is only tested, including how `run` connects the threads, how the rows reach the last one and how a waiting one is woken.
+- **They allow any call that waits to fail with `Stopped`.** That it only does so when it's really cut short is only tested.
+- **The proofs of equal bits suppose that nothing overflows,** even while a strange reading is folded in on trial. That readings within ±1e100 can't overflow is only tested. So is the fact that a rotation by a cosine of 1 and a sine of 0 leaves a finite number alone.
 
-**Keeping readings out gives `Fit`'s bits too, and leaves no trace.** For every plan, wherever the first judged or limited reading comes and however the rest are batched, the same readings are kept out as by `Fit`, and each error, snapshot and subset has the same bits. Both are proved equal to src/history.stet, where each reading's error comes from that reading and those learned before it alone, and src/screening.stet joins the two.
-- The three points above apply here too. It supposes that nothing overflows in a trial either, where a strange reading is folded in for a while.
-- A judged reading is never learned, and a usual one is set aside exactly when it's predicted and its `scaled` error is beyond the limit. A `Fit` that keeps a reading out is left exactly as it was.
-- A limit is accepted exactly when it's above 0 and at most 1e100, unless the run is cut short. Any other leaves the old one standing, and only `set_limit` and `set_limit_from_noise` change the intake's.
+**The stages give `Fit`'s bits.** In a run that keeps nothing out, each prediction error and subset is bit for bit what `Fit` gives after the same readings, whatever the plan and however the readings are batched. That includes the vector code. A snapshot is covered as the subset of all the fields, and that `Fit.snapshot` gives that subset is only tested. The proof is in src/agreement.stet.
 
-**A limit from the noise is the one that you're told.** In both `Intake` and `Fit`, it's left as `set_limit` would leave that number, and a call that fails leaves the old one. Neither adds or drops a reading.
-- In `Fit`, it's the multiple times the noise of `snapshot()`. It fails with `NoNoise` exactly when that has none, and with `BadLimit` exactly when the product isn't a limit. Nothing else in the `Fit` changes.
-- The intake asks for all the fields, right after the earlier readings, and does the same with the reply, unless its wait is cut short. The last thread takes that request off its batch, so it gets no result. That the reply arrives, and is the right one after an earlier wait was cut short, is only tested. So is the formula for the noise.
+**Keeping readings out gives `Fit`'s bits too, and leaves no trace.** The same readings are kept out as by `Fit`, and every answer has the same bits, wherever the first judged or limited one comes. Each error depends only on its own reading and those learned before it. The proof is in src/screening.stet.
+- A judged reading is never learned. A usual one is set aside exactly when it's predicted and its `scaled` error is beyond the limit.
+- A `Fit` that keeps a reading out is left exactly as it was.
+- A limit is accepted exactly when it's above 0 and at most 1e100, unless the call is cut short. A refused one leaves the old one standing, and only `set_limit` and `set_limit_from_noise` change the intake's.
 
-**Each link of the chain keeps what it's given, in order.**
-- The `add` and `judge` of both `Intake` and `Fit`, and `Fit.submit`, accept a reading exactly when it has the right number of fields, and none of its numbers is missing or beyond ±1e100, unless the intake fails because a wait or a turn was cut short. Any other reading leaves the readings or the `Fit` as they were, and sends nothing.
-- An accepted reading is stored bit for bit with its id, and with the limit then in force or a mark that it's judged, right after the earlier ones. A flush or a request hands over all that are waiting, and a request follows them with the count of those accepted so far.
-- Parking a batch, or emptying it into a parked one, loses, changes and reorders no reading or request. A belt delivers its batches in the order that they were sent.
-- A thread passes each batch to the next belt before it takes another. Until one has a reading that's judged or has a limit, it folds each once into its own rows, and shows those to its request. From then on the last thread does that with all the rows, and the others change nothing.
+**A limit from the noise is the one that you're told.** In both `Intake` and `Fit`, it's set just as `set_limit` would set that number, and a call that fails leaves the old one. The call adds or drops no reading, and gets no result.
+- In `Fit`, it's the multiple times the noise of `snapshot()`. It fails with `NoNoise` exactly when there's no noise, and with `BadLimit` exactly when the product isn't a valid limit. Nothing else in the `Fit` changes.
+- The intake asks the stages for a snapshot right after the earlier readings, and does the same with their reply. That the reply arrives, and is the right one after an earlier wait was cut short, is only tested.
+
+**No step along the chain loses, changes or reorders a reading or a request.**
+- A reading is accepted exactly when it has the right number of fields, and none of its numbers is missing or beyond ±1e100. A refused one changes nothing, in `Intake` or in `Fit`.
+- An accepted reading is stored bit for bit, right after the earlier ones. It keeps its id, and the limit then in force or a mark that it's judged.
+- A flush or a request hands over all the readings that are waiting, and a request follows right behind them.
+- Flushed readings are only held back to be gathered while an earlier batch is still in the chain or being read, and they're looked at again when it comes back. Gathering keeps them as they were, in order.
+- Batches reach a thread in the order that they were sent. It folds each into its rows once, shows those rows to the batch's request, and passes the batch on before it takes another. From the first judged or limited reading on, the last thread does that with all the rows, and the others change nothing.
 - `results.next()` answers a batch's readings in order and then its request, and skips or repeats none. `next_answer` gives the same, and says that a reading was learned exactly when its error and its own limit or mark allow that.
 
-**A batch is only parked while two others are away from the intake's belt.** The intake holds at most one of those, so the other is in the chain, and the parked one is looked at again when that comes back.
-
-Those last two groups are proved one call at a time. That they add up to a whole run on threads is only tested, and that includes how `run` connects them, how the rows reach the last thread and how a waiting thread is woken.
-
 Also proved:
-- A batch carries a field's submitted values until its row has started, in whatever order batches are filled, joined and folded in (src/watching.stet).
 - No index, sum, conversion or precondition in the package can fail, given arguments of the declared types, apart from counting to 2^63. It only panics as the next section says.
-- A reading is `unpredicted` exactly when the product of its cosines is at most 1e-9.
-- A snapshot lists the fields that were asked for, and never gives more coefficients than its rank. Which ones it flags, and their values, are only tested. A subset passes its check exactly when its fields exist and none is repeated.
+- A reading is `unpredicted` exactly when the rotations reckon that its error would spread at least 10^9 times as wide as the noise. That they reckon rightly is only tested.
+- A snapshot lists the fields that were asked for, and never gives more coefficients than its rank. A subset passes its check exactly when its fields exist and none is repeated.
 - The plan gives every row of the matrix to exactly one stage, and every stage at least one row.
+- A stage always has the submitted values that it needs to tell a new field from rounding, in whatever order batches are filled, gathered and folded in (src/watching.stet).
 
 The compiler also checks, in this package's own build, that a stage allocates no memory as it folds in a batch, even on trial.
 
