@@ -46,3 +46,46 @@ README.md or NOTES.md names each of these, and I saw each happen.
 - Celsius beside Fahrenheit or kelvin, day beside night, and a stuck field changed no prediction in 5 million readings, nor did the stuck field in 200 million.
 - Zero, repeated and subnormal fields took no longer than ordinary ones, with 16 fields or 1,500.
 - README.md's three examples print what it says from a fresh project, and the demo does what it says.
+
+## 2027-01-09, of 4190827
+A second look, where the review above didn't go. The code hasn't changed, so its two bugs stand. I found one more, which takes a caller who runs one conveyor inside another.
+
+### Bug 3: inside a second conveyor's `with`, accepted readings are lost, and the run succeeds
+A year's feed averages each day by a run of its own, and submits the mean before that run's `with` block ends.
+```stet
+const plan = Plan { field_count: 1, max_stages: 1 }
+
+fn feed(edit year: Intake) {
+  for day in 0..365 {
+    with Conveyor = conveyor.new(plan) {
+      // `feed_day` adds 144 readings and a snapshot, and `mean_of` returns its coefficient.
+      (_, mean) = conveyor.run(n => tasks.each_index(n, conveyor.work), feed_day, mean_of)
+      if year.add(day, [1.0], mean) is not :accepted { panic("refused") }
+      year.flush()
+    }
+  }
+}
+```
+Run that from README.md's `main`, with this plan and a `collect` that counts the answers.
+- **Right answer:** 365 answers. NOTES.md's fifth rule is that every accepted reading is answered once, and nothing says where an `Intake` may be used. Refusing the call with a clear message would be fair too.
+- **What it did:** it compiled with no warning, accepted all 365 readings, gave 0 answers and succeeded, in each of 50 tries. With the two calls on `year` moved just below the block, it gives 365.
+- **Small changes turn the silent loss into a crash,** whose message doesn't point to the mistake. Without the flush, it panics with "a batch has the fields of every row that hasn't started". With `year.snapshot` after the loop, it panics with "a request keeps its place among the readings". With `year.set_limit_from_noise` in the block, it's stopped as a deadlock.
+
+### Bug 1 needs no large numbers
+Two thermometers in kelvin and their difference are enough. I gave them the demo's temperatures in tenths of a degree, about 0.3 apart, with its noise and a settlement of 0.08 at reading 36,000. With no limit, the last 144 errors' mean was off by over twice the noise for 43 of 100 seeds. The lowest was -0.027, where the fit without the difference gives 0.036. In Celsius, none of 12 seeds showed it.
+
+### More known gaps that could hurt, for the owner to decide
+README.md or NOTES.md names each of these, and I saw each happen in a conveyor.
+- **A field with a large offset can make a limit from the noise far too wide.** The fields were 1 and a neighboring pier's northing, 5,400,000 m give or take 5 mm, and the measurement followed it with a noise of 1 mm. The `scaled` errors had a spread of 1 mm, but the first week's snapshot left out a field and gave a noise of 5 mm, so "four times the noise" came to 20 mm. All 16,560 readings after a settlement of 10 mm were learned. With the offset subtracted, all were set aside. The snapshot flags both fields, but `set_limit_from_noise` gives no sign, and README.md only advises removing the offset from times.
+- **A logger's fill value in a field gets past the limit at any point in a run.** On day 100, one temperature of 9.96921e36 (NetCDF's mark for a missing number) was `unpredicted`, and so was learned. Temperature's coefficient went from -0.03 to all but 0 for good, and 34,664 of the next 38,159 good readings were set aside. 1e20 and 3.4e38 did the same, while 9999 and -999 were set aside.
+- **Seasonal fields can get temperature flagged,** though the data determine it well. I fitted one week to 1, the day, two annual harmonics and the temperature. For 7 of 20 starting dates temperature's coefficient was none, where it should be -0.030.
+- **A `collect` that returns at its first alarm doesn't end the run.** `run` only returned when the feed did, so with a live sensor the caller would never get what `collect` returned. `collect` has to fail to stop it.
+
+### What else I tried, and found right
+- On real threads, 5,600 runs gave every call at both ends a time limit of under 60 µs. Some 49,000 calls were cut short, and all the other answers had `Fit`'s bits. 600 of the runs had just one core.
+- Another 5,600 runs had a deadline at a random moment, and some had a `collect` that fails. Each either failed or gave all of `Fit`'s bits, and none outlasted its deadline by 3 ms.
+- Three conveyors at once, and one whose errors fed another through a queue, gave `Fit`'s answers.
+- 3,000 problems of up to 72 fields and 1,008 readings mixed lags, categories, powers and fields that start late. I compared their snapshots and subsets with 120-digit arithmetic, and all 1,525 without Unix times agreed. With Unix times, 78 answers differed, all from 144 readings or fewer. In 77 a nearly dependent field was left out, and the other had a tiny part in a dependence.
+- A field for each hour and each weekday beside the constant, a total beside its parts, and a mean beside its 12 thermometers changed no day's mean error in a year, learned or judged.
+- Two runs of a billion readings, whose measurements were near 5,000,000 m with a noise of 1 mm, kept the right noise, slope and flags. Rounding moved their mean error by under 1% of the noise.
+- I timed 1 to 500 fields, 1 to 16 stages and batches of 16 to 2,048, with flushes, snapshots and limits. None took more than twice `Fit`'s time plus about a microsecond a reading.
