@@ -2,9 +2,11 @@
 // isn't its own.
 
 import conveyor { Conveyor, Intake, Plan, Results }
+import random
 import runtime
 import sim
 import tasks
+import ./steps { Step }
 
 const plan = Plan { field_count: 1, max_stages: 1 }
 
@@ -98,4 +100,78 @@ test "reading the year's results inside another conveyor's block is refused" {
       },
     ).1
   }) is none
+}
+
+// Where a call is made: under its own conveyor, or under another that has or hasn't had its run.
+type Place = own | before_other_run | after_other_run
+
+fn submit_at(
+  place: Place,
+  other: conveyor.Belts,
+  edit intake: Intake,
+  id: Int,
+  step: Step,
+) -> Bool {
+  if place is :own { return steps.submit(edit intake, id, step) is none }
+  with Conveyor = copy other {
+    if place is :after_other_run { _ = mean_of_day(0) }
+    steps.submit(edit intake, id, step) is none
+  }
+}
+
+fn read_at(place: Place, other: conveyor.Belts, edit results: Results, is_answer: Bool) -> Int? {
+  if place is :own { return read_id(edit results, is_answer) }
+  with Conveyor = copy other {
+    if place is :after_other_run { _ = mean_of_day(0) }
+    read_id(edit results, is_answer)
+  }
+}
+
+fn read_id(edit results: Results, is_answer: Bool) -> Int? {
+  if not is_answer { return next_id(edit results) }
+  (:reading(id, _) | :snapshot(id, _)) = try results.next_answer()
+  id
+}
+
+type BatchSize = Int where 1 <= it <= 8
+
+// The other conveyor is a copy of this one, so that nothing but its run tells them apart.
+test "wherever a call is made, the run is refused or answers all that it accepted, in order" (
+  seed: u32,
+  batch_size: BatchSize,
+  place: Place,
+  is_answer: Bool,
+) {
+  var rng = random.new(seed), all = steps.draw(seed, 1, 12)
+  all.insert(rng.below(all.size), :noise_limit(4.0))
+  rng.shuffle(edit all)
+
+  // One of the calls is made in that place. The feed's are counted first.
+  stray = rng.below(2 * all.size)
+  place_of = List.filled_by(2 * all.size + 1, call => if call == stray { place } else { Place.own })
+  answered = unless_refused(() => {
+    belts = conveyor.new(Plan { ..plan, batch_size })
+    (due, found) = with Conveyor = copy belts {
+      conveyor.run(
+        as_tasks,
+        (edit intake) => List
+          .filled_by(all.size, id => id)
+          .filter(id => submit_at(place_of[id], belts, edit intake, id, all[id])),
+        (edit results) => {
+          var read = List<Int>()
+          while read_at(place_of[all.size + read.size], belts, edit results, is_answer)
+              is some(id) {
+            read.push(id)
+          }
+
+          read
+        },
+      )
+    }
+
+    expect found == due
+    found
+  })
+
+  expect answered is not none or place is not :own
 }
