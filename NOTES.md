@@ -16,6 +16,7 @@ None.
 10. A judged reading is never learned. A usual one is set aside exactly when it's predicted and its scaled error is beyond the limit that I last set before it, in either direction. A limit that's refused leaves the old one standing.
 11. A limit from the noise is my multiple times the noise that a snapshot of all the fields would give at that point. The run goes on exactly as if I had typed in the limit that I was told, and the call gets no result of its own.
 12. If a limit from the noise is refused, no answer changes.
+13. A run never succeeds after losing a reading that it accepted, wherever I made the call.
 
 ## Other rules
 - A subset is of fields. It's a snapshot of the fit that uses only some of them, such as temperature without traffic, over the same readings.

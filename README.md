@@ -68,6 +68,7 @@ That logs that reading 2 has a missing field, and prints:
 - **If `collect` fails or the run is cut short,** it stops promptly, and results on their way may be lost.
 - **`feed` and `collect` take turns on your thread.** So wait for a sensor in a way that lets other tasks run, as `tasks.sleep` does.
 - **You start the threads,** so that the package needn't be trusted with your program's rights. `cores.each` only works in main's own task. Anywhere else, pass `threads => tasks.each_index(threads, conveyor.work)`, which gives the same results on one thread.
+- **Using an intake or results inside another conveyor's `with` block is refused,** at run time. A call goes to the nearest `with Conveyor` around it in the source, so the first one that would reach the wrong conveyor panics, and says so. Calls that need no channel just then, such as an `add` with room in its batch, work as usual. A feed or a `collect` may run a conveyor of its own: return the answer from that block, and submit it below.
 
 demo/main.stet watches a viaduct for a year. It takes its limit from the first week's noise, survives a glitch, notices the day that a pier settles, and still reports that at the year's end. Build it with `stet build demo/main.stet -o tmp/demo`.
 
@@ -212,6 +213,7 @@ The proofs have these gaps in common.
 - An accepted reading is stored bit for bit, right after the earlier ones. It keeps its id, and the limit then in force or a mark that it's judged.
 - A flush or a request hands over all the readings that are waiting, and a request follows right behind them.
 - Flushed readings are only held back to be gathered while an earlier batch is still in the chain or being read, and they're looked at again when it comes back. Gathering keeps them as they were, in order.
+- No call on an `Intake` or `Results` sends or takes a batch, or waits for a reply, until it has checked that the channels are its own run's.
 - Batches reach a thread in the order that they were sent. It folds each into its rows once, shows those rows to the batch's request, and passes the batch on before it takes another. From the first judged or limited reading on, the last thread does that with all the rows, and the others change nothing.
 - `results.next()` answers a batch's readings in order and then its request, and skips or repeats none. `next_answer` gives the same, and says that a reading was learned exactly when its error and its own limit or mark allow that.
 
@@ -230,6 +232,7 @@ Each of these is a panic if it fails.
 - The last thread gets every stage's rows, in order and after the same readings, before it keeps anything out.
 - A batch has the plan's number of fields, and the submitted values of each row that hasn't started.
 - The intake's belt isn't closed while `feed` runs, and nothing is sent to it in a way that would overlook a parked batch.
+- An `Intake` or `Results` isn't about to use another conveyor's channels.
 - A run only succeeds if `collect` has returned.
 - A column that the solver keeps isn't all zeros, and the size of a batch or a snapshot fits in a number.
 - A conveyor runs once, and each thread that `run` asks for is started at most once.
@@ -246,4 +249,5 @@ Each of these is a panic if it fails.
 - All that came before a flush or a request is answered, whether `feed` then pauses, submits more or has something refused. That's tried with generated steps, simulated orders of threads, and real threads.
 - When `feed` fails, all that it submitted is answered once and in order, and then the run fails with every thread's work done. That's tried with generated steps, simulated orders of threads, and real threads. Of up to three mishaps in any order, the first is the one that's given.
 - Memory stays fixed. test/memory.stet fails if the peak grows by 1 MB over a million rounds of readings, full batches, flushes, snapshots, subsets, refusals, limits from the noise, judged readings or ones that are set aside, with a `collect` that pauses.
+- A run with any one call inside another conveyor's block is refused by name, or answers all that it accepted. That's tried with generated steps.
 - A slow `collect` holds `feed` back, and a run that's cut short fails.

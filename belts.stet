@@ -80,6 +80,7 @@ pub port type Belt {
   arrival: tasks.Notify,
   parked: Tray? = none,  // Only the belt to the intake ever has one. See `park`.
   is_reserved: Bool = false,
+  run_key: RunKey? = none,
   finished_stages: Size = 0,
   holds_failure: Bool = false,  // Whether the feed has failed, before anything else went wrong.
   given_up: List<Rows> = [],    // In the order of their stages, until the last thread takes them.
@@ -117,6 +118,29 @@ internal fn Belt.get_plan(self, _belt: Int) -> Plan { @plan }
 
 // Makes the caller the belt's one receiver. Returns false if it already has one.
 internal fn Belt.reserve(edit self, _belt: Int) -> Bool { not replace(edit @is_reserved, true) }
+
+// Tells one run from every other, even one whose belts were copied from the same ones. Nothing
+// waits on it.
+type RunKey = tasks.Notify
+
+internal fn Belt.begin_run(edit self, _belt: Int, key: RunKey) { @run_key = key }
+
+internal fn Belt.is_for_run(self, _belt: Int, key: RunKey) -> Bool { @run_key == key }
+
+// A call at either end reaches the belts of the nearest `with` around it, which needn't be its own.
+// So an end calls this before it touches a belt.
+fn insist_on_own_belts(key: RunKey) uses Conveyor {
+  if not Conveyor.is_for_run(to_intake, key) {
+    panic("an `Intake` or `Results` was used under another conveyor's `with`, so move the call out")
+  }
+}
+
+// Whether the call that's under way has found that the belts are those of a run.
+spec fn has_own_belts(key: RunKey) -> Bool {
+  any Conveyor.is_for_run(belt, asked) returned is_own {
+    belt == to_intake and identical(asked, key) and is_own
+  }
+}
 
 internal fn Belt.count_finished_stage(edit self, _belt: Int) { @finished_stages += 1 }
 

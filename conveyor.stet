@@ -52,6 +52,9 @@ pub type Verdict = reading.Verdict
 // If `feed` fails, all that it submitted is still answered, and `collect` runs to its end before
 // this fails. If `collect` fails or the run is cut short, the rest is canceled, and results that
 // were on their way may be lost. Of several failures, it gives the one that came first.
+//
+// Use the intake and the results under this run's own `with Conveyor`. Inside another conveyor's
+// block, the first call that would reach that one's channels is a panic.
 pub fn run<A: Owned, B: Owned, E>(
   start: fn(Int) fails Stopped,
   feed: concurrent fn(edit Intake) -> A fails E,
@@ -61,6 +64,8 @@ pub fn run<A: Owned, B: Owned, E>(
     panic("a conveyor runs once, so make a new one for each run")
   }
 
+  key = RunKey.new()
+  Conveyor.begin_run(to_intake, key)
   plan = Conveyor.get_plan(to_intake)
   (_, fed, collected) = tasks.all(
     () => defer_to_feed(() => {
@@ -70,7 +75,7 @@ pub fn run<A: Owned, B: Owned, E>(
       if not Conveyor.has_finished(to_intake) { fail Stopped {} }
     }),
     () => {
-      var intake = Intake { plan }
+      var intake = Intake { key, plan }
       answer = feed(edit intake) catch failure {
         if tasks.is_canceled() { fail Stopped {} }  // Something else went wrong first.
 
@@ -85,7 +90,7 @@ pub fn run<A: Owned, B: Owned, E>(
       answer
     },
     () => defer_to_feed(() => {
-      var results = Results { belt: to_results(plan) }
+      var results = Results { key, belt: to_results(plan) }
       answer = collect(edit results)
 
       // This keeps the trays circling if `collect` returned early, and fails if any were lost.

@@ -4,6 +4,7 @@ part of conveyor
 
 // The head of the chain, where readings and requests are submitted.
 pub unique type Intake {
+  key: RunKey,
   plan: Plan,
   earlier: Int = 0,  // How many readings were accepted before those in `filling`.
   filling: Batch = Batch.placeholder(),  // Nothing in it has been flushed.
@@ -16,6 +17,21 @@ pub unique type Intake {
 
   // Nothing else changes the limit.
   claim every pub method except [set_limit, set_limit_from_noise] { identical(@rule, old @rule) }
+
+  // No call hands over a tray, or waits for one or for a reply, on another run's belts.
+  claim every pub method { identical(@key, old @key) }
+  claim every pub method {
+    before Conveyor.park(_, _) { has_own_belts(old @key) }
+  }
+  claim every pub method {
+    before Conveyor.unpark(_) { has_own_belts(old @key) }
+  }
+  claim every pub method {
+    before Conveyor.deliver(_) { has_own_belts(old @key) }
+  }
+  claim every pub method {
+    before Conveyor.deliver_reply(_, _) { has_own_belts(old @key) }
+  }
 
 spec fn Intake.accepted(self) -> Int { @earlier + @filling.size }
 
@@ -270,6 +286,7 @@ fn Intake.finish(edit self) uses tasks, Conveyor {
       and Intake.flush returned _
   }
 
+  insist_on_own_belts(@key)
   @flush()
   send_parked()
   Conveyor.close(to_stage(0))
@@ -298,6 +315,7 @@ inline fn Intake.hand_over(edit self, take tray: Tray) uses tasks, Conveyor {
 
   claim every Conveyor.park(_, left) returned _ { @filling.ids.size == left.readings.ids.size }
 
+  insist_on_own_belts(@key)
   @earlier = tray.readings.count_after(@earlier)
   send_down(Conveyor.park(to_intake, edit tray))
   if not tray.readings.is_placeholder() { @load(tray.readings) }
@@ -313,6 +331,7 @@ fn Intake.wait_for_tray(edit self) fails Stopped uses tasks, Conveyor {
   claim receive.calls.size == 1
   claim if succeeds { not @filling.is_placeholder() } else { receive failed _ }
 
+  insist_on_own_belts(@key)
   var tray = receive(to_intake) else panic("the intake's belt is open while the feed runs")
   tray.readings.reset(@plan.batch_capacity(@earlier))
   @load(tray.readings)
@@ -354,8 +373,22 @@ spec fn Event.answers_request(self, request: Request?) -> Bool {
 }
 
 // The tail of the chain.
-pub unique type Results { belt: Int, emptying: Tray = Tray.placeholder(), delivered: Size = 0 }
+pub unique type Results {
+  key: RunKey,
+  belt: Int,
+  emptying: Tray = Tray.placeholder(),
+  delivered: Size = 0,
+}
   claim @delivered <= @emptying.readings.size
+
+  // No call gives back a tray, or waits for one, on another run's belts.
+  claim every pub method { identical(@key, old @key) }
+  claim every pub method {
+    before Conveyor.take_back(_, _) { has_own_belts(old @key) }
+  }
+  claim every pub method {
+    before Conveyor.deliver(_) { has_own_belts(old @key) }
+  }
 
 // Whether a tray that had `delivered` of its readings answered has nothing more to answer.
 spec fn Tray.is_answered(self, delivered: Int) -> Bool {
@@ -454,6 +487,7 @@ simd fn Results.next_after_readings(edit self) -> Event? fails Stopped uses task
     succeeds and @has_given(result, old @emptying, old @delivered)
   }
 
+  insist_on_own_belts(@key)
   loop {
     invariant @delivered == @emptying.readings.size
     invariant if receive never called {
