@@ -5,6 +5,7 @@ import cores
 import random
 import sim
 import tasks
+import ./awkward { Reading }
 import ./exact { is_close }
 import ./kept_out { add, expect_fit, expect_model, fit_of, kept_out, learned, limit, with_snow }
 import ./steps { Outcome, Step }
@@ -258,4 +259,27 @@ test "a run that's cut short doesn't go on waiting for the noise" with Conveyor 
     () => conveyor.run(late_threads, (edit intake) => intake.set_limit_from_noise(4.0), read_all),
   ) fails Stopped {}
   expect Clock.monotonic() - start < 1.1s
+}
+
+fn stuck_week() -> List<Step> { List.filled_by(1008, i => add(F64(i % 10), 2.5)) }
+
+test "a stuck gauge gives no valid limit, and the old one stands" {
+  old_limit = each(none, some(0.005))
+  all = stuck_week() + [limit(old_limit), times_noise(4.0), add(0.0, 2.51)]
+  found = kept_out.play(all)
+  expect found[1009] == :bad_limit
+  expect found[1010] is :verdict(verdict) and verdict.is_learned == (old_limit is none)
+}
+
+fn around_a_million(spread: F64) -> List<Outcome> {
+  readings: List<Step> =
+    [-spread, 0.0, spread].map(off => Step.add(Reading { fields: [1.0], measured: 1e6 + off }))
+  copy play(readings + [times_noise(4.0), Step.snapshot], 1)[3..]
+}
+
+test "a noise counts as zero up to one part in 10^12 of the measurements, but not in a snapshot" {
+  expect limit_of(around_a_million(0.000002)[0]).to_fixed(8) == "0.00000800"
+
+  found = around_a_million(0.0000005)
+  expect found[0] == :bad_limit and noise_of(found[1]).to_fixed(9) == "0.000000500"
 }
