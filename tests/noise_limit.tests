@@ -283,3 +283,32 @@ test "a noise counts as zero up to one part in 10^12 of the measurements, but no
   found = around_a_million(0.0000005)
   expect found[0] == :bad_limit and noise_of(found[1]).to_fixed(9) == "0.000000500"
 }
+
+// The measurements follow the fields in any units, with anything from no noise to plenty. Some far
+// larger ones are only judged.
+test "a limit is only ever taken from a noise that's more than the measurements' rounding" (
+  seed: u32,
+  field_count: FieldCount,
+  max_stages: Stages,
+) {
+  var rng = random.new(seed), all = List<Step>(), squares = 0.0
+  unit = (10.0).powi(rng.between(-60, 60))
+  spread = if rng.chance(0.3) { 0.0 } else { (10.0).pow(-10.0 - 4.0 * rng.float()) }
+  weights = List.filled_by(field_count, _ => rng.normal())
+  for _ in 0..40 {
+    fields = List.filled_by(field_count, k => if k == 0 { 1.0 } else { rng.normal() })
+    var measured = spread * unit * rng.normal()
+    for k, weight in weights { measured += unit * weight * fields[k] }
+    squares += measured * measured
+    all.push(:add(Reading { fields, measured }))
+    if rng.chance(0.02) { all.push(:judge(Reading { fields, measured: 1e9 * unit })) }
+  }
+
+  all.append([Step.snapshot, times_noise(4.0)])
+  found = steps.on_conveyor(Plan { field_count, max_stages }, all)
+  expect steps.bits(found) == steps.bits(steps.sequentially(field_count, all))
+
+  noise = noise_of(found[all.size - 2])
+  is_real = noise > 1e-12 * (squares / 40.0).sqrt()
+  expect found[all.size - 1] == if is_real { Outcome.limit(4.0 * noise) } else { :bad_limit }
+}
