@@ -14,7 +14,7 @@ None.
 8. A run whose feed failed never passes for a success, and leaves no thread running.
 9. A reading that's judged or set aside leaves no trace. Every other answer has the bits that it would have if I had never submitted it, and its own errors are those that it would have got by being learned.
 10. A judged reading is never learned. A usual one is set aside exactly when it's predicted and its scaled error is beyond the limit that I last set before it, in either direction. A limit that's refused leaves the old one standing.
-11. A limit from the noise is my multiple times the noise that a snapshot of all the fields would give at that point. The run goes on exactly as if I had typed in the limit that I was told, and the call gets no result of its own.
+11. A limit from the noise is my multiple times the noise that a snapshot of all the fields would give at that point, unless that's at most one part in 10^12 of the root mean square of the learned measurements, which counts as zero and is refused. The run goes on exactly as if I had typed in the limit that I was told, and the call gets no result of its own.
 12. If a limit from the noise is refused, no answer changes.
 13. A run never succeeds after losing a reading that it accepted, wherever I made the call.
 

@@ -137,8 +137,9 @@ That logs a limit of 0.098, and prints:
 4: off by 0.03, learned
 ```
 - **It can be refused,** and then the old limit stands. It fails with `NoNoise` if no more readings have been learned than the fit's rank. It fails with `BadLimit`, which holds the product, if that isn't a valid limit, as when the noise is zero or the multiple is negative. Catch those if the feed should go on.
+- **A noise counts as zero if it's at most one part in 10^12** of the root mean square of the learned measurements. That's all that a stuck gauge leaves, so the call is refused, with a `BadLimit` of zero. A snapshot's `noise()` still gives the tiny number.
 - **In the conveyor it waits** for the earlier readings to pass through every stage, which flushes them. So ask now and then, and not at every reading. It gets no result of its own.
-- **Ask after readings that you trust, and plenty of them.** A glitch that was learned counts as noise, and widens the limit. A gauge that was stuck can leave a noise that's only rounding, and a limit so small that every real reading is set aside. Those don't count toward the noise, so asking again won't mend that. Lift the limit for a while first.
+- **Ask after readings that you trust, and plenty of them.** A glitch that was learned counts as noise, and widens the limit. A gauge that barely moved, but by more than that, gives a limit so small that every real reading is set aside. Those don't count toward the noise, so asking again won't mend that. Lift the limit for a while first.
 
 ### What a limit can't do
 About four times the noise suits most logs. Much less sets aside good readings, and makes the noise look smaller than it is.
@@ -205,7 +206,7 @@ The proofs have these gaps in common.
 - A limit is accepted exactly when it's above 0 and at most 1e100, unless the call is cut short. A refused one leaves the old one standing, and only `set_limit` and `set_limit_from_noise` change the intake's.
 
 **A limit from the noise is the one that you're told.** In both `Intake` and `Fit`, it's set just as `set_limit` would set that number, and a call that fails leaves the old one. The call adds or drops no reading, and gets no result.
-- In `Fit`, it's the multiple times the noise of `snapshot()`. It fails with `NoNoise` exactly when there's no noise, and with `BadLimit` exactly when the product isn't a valid limit. Nothing else in the `Fit` changes.
+- In `Fit`, it's the multiple times the noise of `snapshot()`, or times zero if that noise is at most one part in 10^12 of the measurements' size. Working out that size is only tested. It fails with `NoNoise` exactly when there's no noise, and with `BadLimit` exactly when the product isn't a valid limit. Nothing else in the `Fit` changes.
 - The intake asks the stages for a snapshot right after the earlier readings, and does the same with their reply. That the reply arrives, and is the right one after an earlier wait was cut short, is only tested.
 
 **No step along the chain loses, changes or reorders a reading or a request.**

@@ -171,7 +171,8 @@ pub fn Intake.set_limit(edit self, limit: F64?) fails BadLimit | Stopped uses ta
 
 // Sets the limit to a multiple of the noise that a snapshot would give now, and returns that limit.
 // It doesn't follow the noise afterward. This flushes the earlier readings and waits for them to
-// pass through the stages, but gets no result of its own. If it fails, the old limit stands.
+// pass through the stages, but gets no result of its own. A noise of at most one part in 10^12 of
+// the measurements counts as zero, which gives no valid limit. If it fails, the old limit stands.
 pub fn Intake.set_limit_from_noise(edit self, multiple: F64) -> F64
     fails NoNoise | BadLimit | Stopped uses tasks, Conveyor {
   // It asks for all the fields, right after the earlier readings, and waits for that reply.
@@ -184,7 +185,7 @@ pub fn Intake.set_limit_from_noise(edit self, multiple: F64) -> F64
 
   claim before receive_reply(asked) { asked == count and Conveyor.park.calls.size == 1 }
   claim if last receive_reply returned token {
-    if solve.solve(token).noise() is not some(noise) {
+    if solve.noise_for_limit(token) is not some(noise) {
       fails NoNoise
     } else if reading.is_limit(multiple * noise) {
       succeeds and identical(result, multiple * noise)
@@ -202,7 +203,7 @@ pub fn Intake.set_limit_from_noise(edit self, multiple: F64) -> F64
   id = @filling.count_after(@earlier)
   @send_request(Request { id, token: Token.for_all(@plan.field_count, id), is_for_intake: true })
 
-  limit = multiple * (solve.solve(receive_reply(id)).noise() else fail NoNoise {})
+  limit = multiple * (solve.noise_for_limit(receive_reply(id)) else fail NoNoise {})
   @rule = Rule.for_limit(limit)
   limit
 }

@@ -78,9 +78,10 @@ pub fn Fit.set_limit(edit self, limit: F64?) fails BadLimit {
 }
 
 // Sets the limit to a multiple of the noise that a snapshot would give now, and returns that limit.
-// It doesn't follow the noise afterward. If this fails, the old limit stands.
+// It doesn't follow the noise afterward. A noise of at most one part in 10^12 of the measurements
+// counts as zero, which gives no valid limit. If this fails, the old limit stands.
 pub fn Fit.set_limit_from_noise(edit self, multiple: F64) -> F64 fails NoNoise | BadLimit {
-  spec found = (old self).snapshot().noise()
+  spec found = solve.noise_for_limit((old self).whole())
   claim if found is not some(noise) {
     fails NoNoise
   } else if reading.is_limit(multiple * noise) {
@@ -89,11 +90,13 @@ pub fn Fit.set_limit_from_noise(edit self, multiple: F64) -> F64 fails NoNoise |
     fails BadLimit
   }
 
+  claim identical((old self).snapshot(), solve.solve((old self).whole()))
+
   // It leaves the fit as `set_limit` would.
   claim identical(self, Fit { ..old self, rule: @rule })
   claim if succeeds { @rule.is_for(result) } else { identical(@rule, old @rule) }
 
-  limit = multiple * (@snapshot().noise() else fail NoNoise {})
+  limit = multiple * (solve.noise_for_limit(@whole()) else fail NoNoise {})
   @set_limit(limit)
   limit
 }
@@ -221,18 +224,15 @@ pub fn Fit.judge(self, fields: [F64], measured: F64) -> Verdict fails Refusal {
 }
 
 // The fit to all the fields.
-pub fn Fit.snapshot(self) -> Snapshot { @answer(Token.for_all(@rows.size, @readings)) }
+pub fn Fit.snapshot(self) -> Snapshot { solve.solve(@whole()) }
 
 // The fit that the same readings would give if they had only these fields.
 pub fn Fit.subset(self, fields: [Int]) -> Snapshot fails BadSubset {
-  @answer(Token.new(@rows.size, fields, @readings))
+  solve.solve(@shown_to(Token.new(@rows.size, fields, @readings)))
 }
 
-fn Fit.answer(self, take request: Token) -> Snapshot {
-  proved require request.field_count == @rows.size
-
-  solve.solve(@shown_to(request))
-}
+// A token that has all of the matrix.
+fn Fit.whole(self) -> Token { @shown_to(Token.for_all(@rows.size, @readings)) }
 
 // Shows every row to a token.
 internal fn Fit.shown_to(self, take request: Token) -> Token {

@@ -12,6 +12,9 @@ const min_length = 1e-100
 // one too many.
 const least_share = 1e-11
 
+// A noise that's at most this fraction of the measurements gives no limit.
+const least_noise = 1e-12
+
 // A column is taken to depend on others if it differs from a combination of them by less than this
 // fraction of the terms. Each reading may round the matrix by 1e-16 of itself, and all the same
 // way, so a long run can't tell as much apart.
@@ -30,6 +33,25 @@ pub data Snapshot {
 pub fn Snapshot.noise(self) -> F64? {
   if @readings <= @rank { return none }
   (@residual_squares / F64(i128(@readings) - @rank)).sqrt()
+}
+
+// The noise that a limit is a multiple of. It's the snapshot's, except that a stuck gauge leaves a
+// noise that's only the measurements' rounding, and that counts as zero.
+pub fn noise_for_limit(request: Token) -> F64? {
+  claim if solve(request).noise() is some(noise) {
+    identical(result, some(if noise <= 1e-12 * root_mean_square(request) { 0.0 } else { noise }))
+  } else {
+    result is none
+  }
+
+  noise = try solve(request).noise()
+  if noise <= least_noise * root_mean_square(request) { 0.0 } else { noise }
+}
+
+// Of the measurements that were learned. Rotations don't change the sum of their squares.
+fn root_mean_square(request: Token) -> F64 {
+  explained = sum_of_squares(request.entries[request.starts[request.fields.size]..])
+  ((explained + request.residual_squares) / F64(request.readings)).sqrt()
 }
 
 // A column that's independent of the ones before it, scaled to a length of 1.

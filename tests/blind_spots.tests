@@ -57,11 +57,11 @@ test "a glitch that was learned widens a limit from the noise" {
   expect fit.set_limit_from_noise(4.0) > 1000.0
 }
 
-test "a stuck gauge gives a limit that sets all else aside, until it's lifted for a while" {
+test "a gauge that barely moved gives a limit that sets all else aside, until it's lifted for a while" {
   var rng = random.new(1), fit = Fit.new(2)
-  for _ in 0..1000 { _ = fit.add(usual, 2.0) }
+  for _ in 0..1000 { _ = fit.add(usual, 2.0 + 1e-9 * rng.normal()) }
   for _ in 0..2 {
-    expect fit.set_limit_from_noise(4.0) < 1e-12
+    expect fit.set_limit_from_noise(4.0) < 1e-8
     expect learned(List.filled_by(1000, _ => fit.submit(usual, gauge(edit rng, 0.0)))) == 0
   }
 

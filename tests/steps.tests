@@ -141,6 +141,7 @@ fn collect(edit results: Results, lag: Duration?) -> List<(Int, Outcome)> {
 // and keeps the copy if the reading is to be learned.
 pub fn by_copying(field_count: Size, steps: [Step]) -> List<Outcome> {
   var fit = Fit.new(field_count), limit = F64.infinity(), outcomes = List<Outcome>()
+  var squares = 0.0  // Of the measurements that were learned.
   for step in steps {
     outcomes.push(match step {
       :add(one) | :judge(one) => {
@@ -152,7 +153,10 @@ pub fn by_copying(field_count: Size, steps: [Step]) -> List<Outcome> {
 
         is_beyond = error is some(found) and (found.scaled > limit or found.scaled < -limit)
         is_learned = step is :add(_) and not is_beyond
-        if is_learned { fit = trial }
+        if is_learned {
+          (fit, squares) = (trial, squares + one.measured * one.measured)
+        }
+
         :verdict(Verdict { error, is_learned })
       }
       :limit(some(bad)) if bad.is_nan() or bad <= 0.0 or bad > 1e100 => :bad_limit
@@ -162,6 +166,8 @@ pub fn by_copying(field_count: Size, steps: [Step]) -> List<Outcome> {
       }
       :noise_limit(multiple) => match fit.snapshot().noise() {
         none => :no_noise
+        some(noise) if noise <= 1e-12 * (squares / F64(fit.snapshot().readings)).sqrt() =>
+          :bad_limit
         some(noise) if 0.0 < multiple * noise <= 1e100 => {
           limit = multiple * noise
           :limit(limit)
