@@ -45,7 +45,7 @@ fn error_of(outcome: Outcome, is_learned: Bool) -> PredictionError {
 pub fn learned(outcome: Outcome) -> PredictionError { error_of(outcome, true) }
 pub fn kept_out(outcome: Outcome) -> PredictionError { error_of(outcome, false) }
 
-fn unpredicted(is_learned: Bool) -> Outcome { :verdict(Verdict { error: none, is_learned }) }
+pub fn unpredicted(is_learned: Bool) -> Outcome { :verdict(Verdict { error: none, is_learned }) }
 
 pub fn fit_of(outcome: Outcome) -> Snapshot {
   :snapshot(fit) = outcome else panic("{outcome} isn't a snapshot")

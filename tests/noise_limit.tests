@@ -25,7 +25,7 @@ test "`Fit` returns the limit that it sets, or says why it can't" {
   expect fit.submit([1.0, 0.0], 6.0).is_learned
 }
 
-fn base() -> List<Step> { base_readings.map(((x, y)) => add(x, y)) }
+pub fn base() -> List<Step> { base_readings.map(((x, y)) => add(x, y)) }
 
 fn times_noise(multiple: F64) -> Step { :noise_limit(multiple) }
 
