@@ -1,7 +1,12 @@
 // Readings with a huge field, such as a logger's fill value.
 
+import conveyor { Plan }
+import random
+import ./awkward { Reading }
 import ./exact { is_close }
-import ./kept_out { add, expect_fit, kept_out, learned, limit, play, unpredicted, with_snow }
+import ./kept_out {
+  add, expect_fit, fit_of, kept_out, learned, limit, play, unpredicted, with_snow,
+}
 import ./noise_limit { base }
 import ./steps { Step }
 
@@ -30,4 +35,42 @@ test "a field that has always been zero makes no difference, until it has a valu
   found = play(all + [with_snow(add(0.0, 9999.0), 5.0)], 3)
   expect is_close(kept_out(found[7]).scaled, -2.0)
   expect found[8] == unpredicted(true)
+}
+
+type FieldCount = Int where 1 <= it <= 12
+type Stages = Int where 1 <= it <= 4
+
+// Every field moves the measurement by far more than the noise, so a wild one is always beyond the
+// limit. Its scaled error levels off as it grows, and has done so by 10^8 times the usual.
+test "however huge a field is, its reading gets the least-squares errors and is set aside" (
+  seed: u32,
+  field_count: FieldCount,
+  max_stages: Stages,
+) {
+  var rng = random.new(seed), all = List<Step>()
+  unit = (10.0).powi(rng.between(-45, 45))
+  for _ in 0..40 {
+    fields = List.filled_by(field_count, _ => unit * rng.normal())
+    all.push(:add(Reading { fields, measured: fields.sum() / unit + 0.01 * rng.normal() }))
+  }
+
+  var wild = Reading {
+    fields: List.filled_by(field_count, _ => unit * rng.normal()),
+    measured: 0.0,
+  }
+
+  field = rng.below(field_count)
+  wild.fields[field] = 1e8 * unit
+  all.append([Step.snapshot, limit(0.04), :add(wild)])
+  wild.fields[field] *= (10.0).pow(rng.float() * (91.9 - unit.log10()))
+  all.append([Step.add(wild), :snapshot])
+
+  found = steps.on_conveyor(Plan { field_count, max_stages }, all)
+  expect steps.bits(found) == steps.bits(steps.sequentially(field_count, all))
+  expect found[44].bits() == found[40].bits()
+
+  var raw = 0.0
+  for k, coefficient in fit_of(found[40]).coefficients { raw -= (try coefficient) * wild.fields[k] }
+  expect is_close(kept_out(found[43]).raw, raw)
+  expect (kept_out(found[43]).scaled / kept_out(found[42]).scaled - 1.0).abs() < 1e-6
 }
