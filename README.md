@@ -145,7 +145,7 @@ That logs a limit of 0.098, and prints:
 About four times the noise suits most logs. Much less sets aside good readings, and makes the noise look smaller than it is.
 - **It can't stop a slow creep.** The fit follows the creep, so each reading looks usual. Learn from a period that you trust, and only judge what comes after it. Or compare snapshots from months apart.
 - **It can't stop a change near its own size.** Noise brings some of the changed readings inside the limit. They pull the fit their way, and then more get in. Keep the limit at half of the smallest change that matters, or less. If the noise doesn't allow that, watch the mean of each day's errors, and switch to judging when it moves.
-- **It can't stop a glitch in an unpredicted reading,** such as one of a run's first, or the first with any snow. That's learned, and the good readings after it may then be set aside. A wildly wrong field can also make a reading unpredicted, or make its `scaled` error small. Check each number against its sensor's range before you submit it, and start with readings that you've looked at. A glitch can't be unlearned, so if one gets in, replay the log without it in a new run.
+- **It can't stop a glitch in an unpredicted reading,** such as one of a run's first, or the first with any snow. That's learned, and the good readings after it may then be set aside. A wildly wrong field, such as a logger's fill value, is held to the limit like any other, unless the error would spread 10^150 times as wide as the noise. But its `scaled` error is small if that field has had little effect so far, and it's unpredicted if the field has never varied, or no longer agrees with one that followed from it. Check each number against its sensor's range before you submit it, and start with readings that you've looked at. A glitch can't be unlearned, so if one gets in, replay the log without it in a new run.
 - **After a lasting change, readings go on being set aside,** and the fit learns nothing more. That keeps the alarm on, so count them. Once you accept the change, start a new run. Or plan a spare field that's 0 until then and 1 afterward, whose coefficient becomes the size of the change. Lifting the limit works too, but blends the old with the new and raises the noise.
 
 ## Two limits to know of
@@ -220,7 +220,7 @@ The proofs have these gaps in common.
 
 Also proved:
 - No index, sum, conversion or precondition in the package can fail, given arguments of the declared types, apart from counting to 2^63. It only panics as the next section says.
-- A reading is `unpredicted` exactly when the rotations reckon that its error would spread at least 10^9 times as wide as the noise. That they reckon rightly is only tested.
+- A reading is `unpredicted` exactly when the rotations reckon that its error would spread at least 10^150 times as wide as the noise. That they reckon rightly is only tested.
 - A snapshot lists the fields that were asked for, and never gives more coefficients than its rank. A subset passes its check exactly when its fields exist and none is repeated.
 - The plan gives every row of the matrix to exactly one stage, and every stage at least one row.
 - A stage always has the submitted values that it needs to tell a new field from rounding, in whatever order batches are filled, gathered and folded in (src/watching.stet).

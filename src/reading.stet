@@ -4,8 +4,9 @@
 // F64's range would leave it infinite for good.
 pub const max_magnitude = 1e100
 
-// A reading whose cosines multiply to no more than this counts as the first of its kind.
-const least_cosines = 1e-9
+// A reading whose cosines multiply to no more than this gets no error. A raw error is divided by
+// that product, and this keeps it finite.
+const least_cosines = 1e-150
 
 // Why a reading was left out of the fit.
 pub type Refusal = missing_field | extra_field | too_large
@@ -63,8 +64,8 @@ pub fn is_usable(number: F64) -> Bool { number.abs() <= max_magnitude }
 // the product of their cosines. That product is 0 if the reading is the first of its kind, such as
 // the first with any traffic, and then the earlier ones predict nothing.
 pub fn prediction_error(remainder: F64, cosines: F64) -> PredictionError? {
-  // The error spreads `1 / cosines` times as wide as the noise, and the limit on that is 10^9.
-  claim (result is none) == (cosines <= 1e-9)
+  // The error spreads `1 / cosines` times as wide as the noise, and the limit on that is 10^150.
+  claim (result is none) == (cosines <= 1e-150)
 
   if cosines <= least_cosines { return none }
   PredictionError { raw: remainder / cosines, scaled: remainder }

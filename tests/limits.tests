@@ -7,26 +7,42 @@ import ./exact { is_close }
 const units = [1.0, -1e-60, 1e60]
 
 // After one reading of 1, the error of a prediction at x spreads sqrt(1 + x²) times as wide as the
-// noise.
-fn error_at(x: F64, unit: F64) -> PredictionError? {
+// noise. The measurements are in the field's unit, and so is what this returns.
+fn raw_error_at(x: F64, unit: F64) -> F64? {
   var fit = Fit.new(1)
-  _ = fit.add([unit], 2.0)
-  fit.add([x * unit], 3.0 * x)
+  _ = fit.add([unit], 2.0 * unit)
+  fit.add([x * unit], 3.0 * x * unit).map(error => error.raw / unit)
 }
 
-test "a reading is predicted until its error would spread 10^9 times as wide as the noise" {
-  x = each(1e3, 1e6, 0.999e9)
-  expect error_at(x, each(units)) is some(error) and is_close(error.raw, x)
+// These leave room for a field that's 10^150 times as large.
+const small_units = [1e-55, -1e-90]
+
+test "a reading is predicted until its error would spread 10^150 times as wide as the noise" {
+  for x in [1e3, 1e6, 0.999e9, 1.001e9, 1e12] {
+    for unit in units {
+      expect raw_error_at(x, unit) is some(raw) and is_close(raw, x)
+    }
+  }
+
+  expect raw_error_at(0.999e150, each(small_units)) is some(raw) and is_close(raw, 0.999e150)
 }
 
-test "beyond that it's unpredicted" { expect error_at(each(1.001e9, 1e12), each(units)) is none }
+test "beyond that it's unpredicted" {
+  expect raw_error_at(each(1.001e150, 1e153), each(small_units)) is none
+}
 
 test "an unpredicted reading still goes into the fit" {
   var fit = Fit.new(1)
-  _ = fit.add([1.0], 2.0)
-  expect fit.add([2e9], 6e9) is none
+  _ = fit.add([1e-60], 2e-60)
+  expect fit.add([2e90], 6e90) is none
   expect fit.snapshot().readings == 2
   expect is_close(fit.snapshot().coefficients[0] else 0.0, 3.0)
+}
+
+test "the largest measurement has a finite error at the widest spread" {
+  var fit = Fit.new(1)
+  _ = fit.add([1e-60], 1e100)
+  expect fit.add([0.999e90], -1e100) is some(error) and is_close(error.raw, -0.999e250)
 }
 
 // The second field is `gap` away from the first, and the sizes of the two add up to 2.
