@@ -1,0 +1,131 @@
+// Logs with a field that follows from the others, which shouldn't change any prediction.
+
+import conveyor { Plan, Verdict }
+import math { tau }
+import random
+import ./awkward { Reading }
+import ./steps { Outcome, Step }
+
+const week = 1008
+const year = 52_560
+const settlement = 36_000
+
+fn crack_width(edit rng: random.Rng, i: Int) -> F64 {
+  2.5 + 0.01 * rng.normal() + if i >= settlement { 0.08 } else { 0.0 }
+}
+
+// The fields are 1, two strain gauges that give whole counts near `base`, and their difference.
+fn gauge_log(seed: u32, base: F64) -> List<Reading> {
+  var rng = random.new(seed)
+  List.filled_by(year, i => {
+    a = base + (100.0 * (F64(i) / 8365.0).sin() + 20.0 * rng.normal()).round()
+    b = a + (5.0 * rng.normal()).round()
+    Reading { fields: [1.0, a, b, a - b], measured: crack_width(edit rng, i) }
+  })
+}
+
+// The same with two thermometers, which give kelvin in tenths of a degree.
+fn kelvin_log(seed: u32) -> List<Reading> {
+  var rng = random.new(seed)
+  List.filled_by(year, i => {
+    celsius = 10.0 - 8.0 * (tau * F64(i) / F64(year)).cos() + 4.0 * (tau * F64(i) / 144.0).sin()
+    a = 273.15 + (10.0 * (celsius + rng.normal())).round() / 10.0
+    b = a + (3.0 * rng.normal()).round() / 10.0
+    Reading { fields: [1.0, a, b, a - b], measured: crack_width(edit rng, i) - 0.03 * celsius }
+  })
+}
+
+// What's done with the readings after the first week.
+type Use = learned | limited | judged
+
+fn steps_for(log: [Reading], use: Use) -> List<Step> {
+  var all = List<Step>()
+  for i, one in log {
+    if i == week and use is :limited { all.push(:noise_limit(4.0)) }
+    all.push(if i >= week and use is :judged { :judge(one) } else { :add(one) })
+  }
+
+  all
+}
+
+fn verdicts_in(outcomes: [Outcome]) -> List<Verdict> {
+  outcomes.filter_map(outcome => if outcome is :verdict(verdict) { some(verdict) } else { none })
+}
+
+// Checks that one stage and two give the sequential answers.
+fn verdicts(log: [Reading], use: Use) -> List<Verdict> {
+  (field_count, all) = (log[0].fields.size, steps_for(log, use))
+  expected = steps.sequentially(field_count, all)
+  for max_stages in 1..=2 {
+    expect steps.on_conveyor(Plan { field_count, max_stages }, all) == expected
+  }
+
+  verdicts_in(expected)
+}
+
+fn scaled(found: [Verdict]) -> List<F64> {
+  found.map(verdict => verdict.error?.scaled else panic("a reading wasn't predicted"))
+}
+
+fn mean(numbers: [F64]) -> F64 { numbers.sum() / F64(numbers.size) }
+
+test "a redundant field doesn't hide a settlement" {
+  last_day = scaled(verdicts(gauge_log(13, 10_000.0), :learned).last_items(144))
+  expect last_day[143].to_fixed(3) == "0.053"
+  expect last_day.count(error => error.abs() > 0.04) == 120
+}
+
+test "nor does it get one past the limit" {
+  found = verdicts(gauge_log(230, 5000.0), :limited)
+  expect found[settlement..].count(verdict => not verdict.is_learned) == 16_560
+  expect mean(scaled(found.last_items(144))).to_fixed(3) == "0.080"
+}
+
+test "nor does it leave judged readings unpredicted" {
+  found = verdicts(gauge_log(171, 5000.0), :judged)
+  expect found[week..].count(verdict => verdict.error is none) == 0
+  expect mean(scaled(found.last_items(144))).to_fixed(3) == "0.078"
+}
+
+fn is_alike(a: Verdict, b: Verdict, rounding: F64) -> Bool {
+  a.is_learned == b.is_learned and match (a.error, b.error) {
+    (some(x), some(y)) => (x.scaled - y.scaled).abs() <= rounding
+      and (x.raw - y.raw).abs() <= rounding * y.raw / y.scaled
+    (none, none) => true
+    else => false
+  }
+}
+
+test "each reading gets the errors and the verdict that it gets without the difference" {
+  (seed, use) = (u32(each(1, 2)), each(Use.all))
+  log = if each(true, false) { gauge_log(seed, 10_000.0) } else { kelvin_log(seed) }
+  without = log.map(one => Reading { ..one, fields: copy one.fields[..3] })
+  expected = verdicts_in(steps.sequentially(3, steps_for(without, use)))
+  for i, verdict in verdicts(log, use) { expect is_alike(verdict, expected[i], 1e-9) }
+}
+
+test "a northing of 5,400,000 m, give or take 5 mm, still counts" {
+  var rng = random.new(1)
+  log = List.filled_by(week, _ => {
+    sway = 0.005 * rng.normal()
+    Reading { fields: [1.0, 5_400_000.0 + sway], measured: sway + 0.001 * rng.normal() }
+  })
+
+  spread = mean(scaled(verdicts(log, :learned)[2..]).map(error => error * error)).sqrt()
+  expect 0.00095 < spread < 0.00105
+}
+
+fn drifting_log(epoch: F64) -> List<Reading> {
+  var rng = random.new(1)
+  List.filled_by(week, i => Reading {
+    fields: [1.0, epoch + 600.0 * F64(i)],
+    measured: crack_width(edit rng, i) + 1e-4 * F64(i),
+  })
+}
+
+test "Unix seconds give the errors of seconds from the start of the log" {
+  expected = verdicts(drifting_log(0.0), :learned)
+  for i, verdict in verdicts(drifting_log(1.8e9), :learned) {
+    expect is_alike(verdict, expected[i], 1e-9)
+  }
+}
