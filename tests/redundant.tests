@@ -129,3 +129,69 @@ test "Unix seconds give the errors of seconds from the start of the log" {
     expect is_alike(verdict, expected[i], 1e-9)
   }
 }
+
+// The constant, and then fields that may be near a large base, trend, start late or be stuck.
+fn real_columns(edit rng: random.Rng, field_count: Size, count: Size) -> List<List<F64>> {
+  base = (10.0).powi(rng.below(6))
+  var columns: List<List<F64>> = [List.filled(count, 1.0)]
+  for _ in 1..field_count {
+    (habit, late) = (rng.below(6), rng.below(count))
+    columns.push(List.filled_by(count, i => match habit {
+      0 => 5.0 * rng.normal()
+      1 => base + F64(i) + rng.normal().round()
+      2 => if i < late { 0.0 } else { rng.normal() }
+      3 => if i < late { base } else { base + 5.0 * rng.normal() }
+      else => base + (5.0 * rng.normal()).round()
+    }))
+  }
+
+  columns
+}
+
+// A difference, a total or a change of units.
+fn redundant_column(edit rng: random.Rng, columns: [List<F64>]) -> List<F64> {
+  (a, b) = (columns[rng.below(columns.size)], columns[rng.below(columns.size)])
+  (kind, unit) = (rng.below(4), (10.0).powi(rng.between(-20, 20)))
+  List.filled_by(a.size, i => match kind {
+    0 => a[i] + b[i]
+    1 => 32.0 + 1.8 * a[i]
+    2 => unit * (a[i] - b[i])
+    else => a[i] - b[i]
+  })
+}
+
+fn log_of(columns: [List<F64>], widths: [F64]) -> List<Reading> {
+  List.filled_by(widths.size, i => Reading {
+    fields: columns.map(column => column[i]),
+    measured: widths[i],
+  })
+}
+
+type FieldCount = Int where 2 <= it <= 10
+type Few = Int where 1 <= it <= 3
+
+test "fields that follow from the others change no verdict, wherever they're listed" (
+  seed: u32,
+  field_count: FieldCount,
+  extra: Few,
+  max_stages: Few,
+  use: Use,
+) {
+  var rng = random.new(seed)
+  count = week + 200
+  real = real_columns(edit rng, field_count, count)
+  var all = copy real
+  for _ in 0..extra {
+    place = if rng.chance(0.5) { all.size } else { rng.below(all.size) }
+    all.insert(place, redundant_column(edit rng, real))
+  }
+
+  widths = List.filled_by(count, i => rng.normal() + if i >= week + 100 { 6.0 } else { 0.0 })
+  (without, with_extra) =
+    (steps_for(log_of(real, widths), use), steps_for(log_of(all, widths), use))
+  found = steps.sequentially(all.size, with_extra)
+  expect steps.on_conveyor(Plan { field_count: all.size, max_stages }, with_extra) == found
+
+  expected = verdicts_in(steps.sequentially(field_count, without))
+  for i, verdict in verdicts_in(found) { expect is_alike(verdict, expected[i], 1e-6) }
+}
