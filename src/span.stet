@@ -1,0 +1,157 @@
+// Tells which fields have followed from the ones before them, in every reading so far.
+//
+// Such a field mustn't start a row of the matrix, or the fit would use its rounding as one more
+// field. That rounding is a fraction of all the terms that make the field, which may be far larger
+// than it is. Finding those takes all the earlier rows, and no stage has them. So a span keeps a
+// triangle of its own, for a few sample readings. Being few, they also pile up no rounding in a
+// long run. Most readings are familiar, which means that they only have to be checked against the
+// terms, and change nothing.
+
+// A difference is rounding if it's within both of these fractions, one of all the terms and one of
+// the field itself. Without the second, a real field could pass for a huge multiple of the tiny
+// difference between two others.
+const rounding_of_terms = 1e-13
+const rounding_of_field = 1e-8
+
+// Anything up to this is rounding too, since its square could underflow.
+pub const least_lead = 1e-120
+
+// A term that's this small a fraction of the others is left out, so that most fields have few.
+const least_term = 1e-15
+
+pub data Term { field: Size = 0, weight: F64 = 0.0 }
+
+// What's known of one field.
+pub type Row {
+  pub readonly is_independent: Bool = false,
+
+  // Until then, it's the sum of the first `term_count` terms, give or take `margin`.
+  pub readonly terms: List<Term>,
+  pub readonly term_count: Size = 0,
+  pub readonly margin: F64 = 0.0,
+
+  entries: List<F64>,  // Its row of the samples' triangle, from the diagonal on.
+  length: F64 = 0.0,   // The root of the sum of its squares in the samples.
+} where term_count <= terms.size
+
+pub type Span {
+  pub readonly rows: List<Row>,
+  sampled_at: Int = out_of_date,  // How many readings came before the last sample.
+  rest: List<F64>,                // What the rows so far have left of a sample.
+} where rest.size == rows.size
+  claim every i, row in @rows { row.fits(i, @rows.size) }
+
+// Stands for the last sample while the terms aren't known, so that the next reading is one too.
+const out_of_date = -1
+
+// Whether this could be the row for field `i`, whose terms are of earlier fields.
+pub spec fn Row.fits(self, i: Int, field_count: Int) -> Bool {
+  @entries.size == field_count - i and @terms.size == i and every term in @terms { term.field < i }
+}
+
+pub fn Span.new(field_count: Size) -> Span {
+  claim result.rows.size == field_count
+
+  Span {
+    rows: List.filled_by(field_count, i => Row {
+      terms: List.filled(i, Term {}),
+      entries: List.filled(field_count - i, 0.0),
+    }),
+    rest: List.filled(field_count, 0.0),
+  }
+}
+
+pub fn Span.is_independent(self, field: Int) -> Bool {
+  @rows.get(field) is some(row) and row.is_independent
+}
+
+// Whether a reading that follows `earlier` others has to be a sample, whatever its fields. Samples
+// that were all from long ago would be too unsure of a new reading to notice a real difference.
+pub fn Span.is_due(self, earlier: Int) -> Bool { earlier - earlier / 5 > @sampled_at }
+
+// Whether a reading needn't be a sample.
+pub fn Span.is_familiar(self, earlier: Int, fields: [F64]) -> Bool {
+  require fields.size == @rows.size
+
+  for i, row in @rows {
+    if row.is_independent { continue }
+    if @is_due(earlier) or not row.is_met_by(i, field => fields[field]) { return false }
+  }
+
+  true
+}
+
+// Whether a reading's field `i` is the sum of this row's terms.
+pub inline fn Row.is_met_by(self, i: Size, value_of: fn(Size) -> F64) -> Bool {
+  var departure = value_of(i)
+  for term in @terms[..@term_count] { departure -= term.weight * value_of(term.field) }
+  departure.abs() <= @margin
+}
+
+// Takes a reading as a sample. Either it makes one more field independent, or it brings the terms
+// of those that aren't up to date.
+pub fn Span.sample(edit self, earlier: Int, fields: [F64]) {
+  require fields.size == @rows.size
+
+  claim never allocates
+
+  @sampled_at = earlier
+  @rest.copy_from(fields)
+  var cosines = 1.0
+  for i in 0..@rows.size {
+    if not @rows[i].is_independent {
+      if is_rounding(@rest[i], edit @rows[i], @rows[..i], fields, cosines) { continue }
+      (@rows[i].is_independent, @sampled_at) = (true, out_of_date)
+    }
+
+    cosines *= rotate(edit @rows[i].entries, edit @rest[i..])
+    if @sampled_at == out_of_date { break }
+  }
+
+  for i, edit row in @rows {
+    row.length = (row.length * row.length + fields[i] * fields[i]).sqrt()
+  }
+}
+
+// Whether what the `earlier` rows have left of a sample's field is too small to tell from rounding.
+// If so, this has found the row's terms. The sample has shrunk to `cosines` of its size on the way,
+// so a wild value in it doesn't make the rest look like rounding.
+fn is_rounding(lead: F64, edit row: Row, earlier: [Row], fields: [F64], cosines: F64) -> Bool {
+  i = earlier.size
+  own = row.length + cosines * fields[i].abs()
+  row.margin = max(rounding_of_field * own, least_lead)
+  if lead.abs() > row.margin { return false }
+
+  var size = own
+  row.term_count = 0
+  for j, other in reverse earlier {
+    if not other.is_independent { continue }
+    var left = other.entries[i - j]
+    for term in row.terms[..row.term_count] { left -= term.weight * other.entries[term.field - j] }
+    if left.abs() <= least_term * size { continue }
+
+    weight = left / other.entries[0]
+    row.terms[row.term_count] = Term { field: j, weight }
+    row.term_count += 1
+    size += weight.abs() * (other.length + cosines * fields[j].abs())
+  }
+
+  if rounding_of_terms * size < row.margin {
+    row.margin = max(rounding_of_terms * size, least_lead)
+  }
+
+  lead.abs() <= row.margin
+}
+
+// Folds what's left of a sample into a row, and returns the rotation's cosine.
+simd fn rotate(edit entries: [F64], edit rest: [F64]) -> F64 {
+  require entries.size == rest.size, rest.size >= 1
+
+  pivot = (entries[0] * entries[0] + rest[0] * rest[0]).sqrt()
+  (cosine, sine) = (entries[0] / pivot, rest[0] / pivot)
+  for k, edit entry in entries {
+    (entry, rest[k]) = (cosine * entry + sine * rest[k], cosine * rest[k] - sine * entry)
+  }
+
+  cosine
+}
