@@ -46,10 +46,7 @@ fn Link.fold_trays(self, edit stage: Stage) -> Tray? fails Stopped uses tasks, C
 
     var tray = try receive(@inward)
     if tray.readings.has_rules() { return tray }
-    if not stage.can_fold(tray.readings) {
-      panic("a batch has the fields of every row that hasn't started")
-    }
-
+    if not stage.can_fold(tray.readings) { panic("a run's belts share one plan") }
     stage.fold(edit tray.readings)
     if edit tray.request is some(request) {
       // A token that had overtaken a reading, or fallen behind one, would mix rows from two fits.

@@ -2,4 +2,3 @@
 
 import ./src/agreement
 import ./src/screening
-import ./src/watching

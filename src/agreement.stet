@@ -119,7 +119,7 @@ pub fn take_down(plan: Plan, edit stages: [Stage], edit batch: Batch, edit reque
       }
     }
 
-    if not stage.can_fold(batch) { panic("watching.stet proves that this can't happen") }
+    if not stage.can_fold(batch) { panic("the batch is as wide as the plan") }
     stage.fold(edit batch)
     stage.show(edit request)
   }

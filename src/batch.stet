@@ -4,10 +4,6 @@ import cpu/simd512
 import ./columns { Lanes, Layout, lanes, load }
 import ./reading { PredictionError, Refusal, Rule }
 
-// A field whose row may not have started. Until it does, its stage needs the field's values as they
-// were submitted, to tell what's left of them from rounding.
-pub data Watched { field: Size, values: List<F64> = [], has_started: Bool = false }
-
 // The lists are made at full size, and only the first `size` readings in them are in use.
 pub type Batch {
   pub readonly layout: Layout,
@@ -20,8 +16,9 @@ pub type Batch {
   pub rest: List<Lanes> = [],
   pub cosines: List<F64> = [],  // The product of each reading's cosines so far.
 
-  // In order of their fields. A batch learns which rows have started as it passes them.
-  pub readonly watched: List<Watched> = [],
+  // For each field, how many of these readings come before it's independent. The first stage works
+  // that out for all the rows.
+  pub dependent_counts: List<Size> = [],
 
   // This ends at the last reading that might not be learned, so most runs never put anything in it.
   pub readonly rules: List<Rule> = [],
@@ -29,21 +26,16 @@ pub type Batch {
   where rules.size <= size <= ids.size,
     leads.size == ids.size,
     cosines.size == ids.size,
-    rest.size == layout.strips * ids.size
-  claim every one in @watched {
-    one.field < @layout.field_count and one.values.size == @ids.size
-  }
-  claim every k in 0..@watched.size {
-    every j in 0..k { @watched[j].field < @watched[k].field }
-  }
+    rest.size == layout.strips * ids.size,
+    ids.size == 0 or dependent_counts.size == layout.field_count
 
 // One of a reading's numbers. The columns are its fields, and then its measurement.
-pub spec fn Batch.number(self, index: Int, column: Int) -> F64 {
+pub inline fn Batch.number(self, index: Int, column: Int) -> F64 {
   require 0 <= index < @ids.size, 0 <= column <= @layout.field_count
 
   if column == 0 { return @leads[index] }
   (strip, lane) = @layout.place(column)
-  @vector(strip, index)[lane]
+  @rest[strip * @ids.size + index][lane]
 }
 
 pub spec fn Batch.vector(self, strip: Int, index: Int) -> Lanes {
@@ -90,15 +82,7 @@ pub spec fn Batch.has_numbers_of(self, other: Batch, start: Int) -> Bool {
 
 // Whether two batches differ only in their readings.
 pub spec fn Batch.is_like(self, other: Batch) -> Bool {
-  @layout == other.layout and @ids.size == other.ids.size and identical(@watched, other.watched)
-}
-
-// Whether two batches have the same room, and watch the same fields.
-pub spec fn Batch.is_watching_as(self, other: Batch) -> Bool {
-  @layout == other.layout
-    and @ids == other.ids
-    and @watched.size == other.watched.size
-    and every k in 0..@watched.size { @watched[k].field == other.watched[k].field }
+  @layout == other.layout and @ids.size == other.ids.size
 }
 
 // Makes a batch that has no room until it's `reset`.
@@ -106,12 +90,8 @@ pub fn Batch.new(field_count: Size) -> Batch {
   require field_count >= 1
 
   claim result.layout.field_count == field_count
-  claim every field in 0..field_count { result.keeps_watching(field) }
 
-  Batch {
-    layout: Layout.new(field_count),
-    watched: List.filled_by(field_count, field => Watched { field }),
-  }
+  Batch { layout: Layout.new(field_count) }
 }
 
 pub fn Batch.clear(edit self) {
@@ -122,12 +102,8 @@ pub fn Batch.clear(edit self) {
 // Empties the batch for its next trip, and gives it room for `capacity` readings.
 pub fn Batch.reset(edit self, capacity: Size) {
   claim @size == 0 and @ids.size == capacity and @layout == old @layout
-  claim every field: Int {
-    if (old self).keeps_watching(field) { @keeps_watching(field) }
-  }
 
   @clear()
-  @watched.retain(one => not one.has_started)
   if capacity == @ids.size { return }
 
   vectors = Size.of(i128(@layout.strips) * capacity) else panic("a batch can't be that large")
@@ -135,7 +111,7 @@ pub fn Batch.reset(edit self, capacity: Size) {
   @leads = List.filled(capacity, 0.0)
   @rest = List.filled(vectors, [0.0; lanes])
   @cosines = List.filled(capacity, 0.0)
-  for edit one in @watched { one.values = List.filled(capacity, 0.0) }
+  @dependent_counts = List.filled(@layout.field_count, 0)
 }
 
 // Stands in for a batch at an end of the chain that has none. It's both empty and full.
@@ -345,87 +321,6 @@ pub fn Batch.copy_errors(edit self, start: Size, copies: Batch) {
 
   @leads[start..][..copies.size].copy_from(copies.leads[..copies.size])
   @cosines[start..][..copies.size].copy_from(copies.cosines[..copies.size])
-}
-
-// Whether a watched field has been given its values from `start` up to `end`, and nothing else.
-pub spec fn Batch.has_begun(self, one: Watched, before: Watched, start: Int, end: Int) -> Bool {
-  one.field == before.field < @layout.field_count
-    and one.has_started == before.has_started
-    and one.values.size == before.values.size == @ids.size
-    and every t, value in one.values {
-      identical(value, if start <= t < end { @number(t, one.field) } else { before.values[t] })
-    }
-}
-
-// Readies the readings from `start` up to `end` for the first row. The first stage does this and
-// not `add`, since the caller's thread is the busiest.
-pub fn Batch.begin(edit self, start: Size, end: Size) {
-  require start <= end <= @size
-
-  claim @is_watching_as(old self) and @size == old @size
-  claim every field: Int { @watches(field) == (old self).watches(field) }
-  claim every t in 0..@size {
-    identical(@cosines[t], if start <= t < end { 1.0 } else { old @cosines[t] })
-  }
-
-  claim every k, one in @watched { @has_begun(one, old @watched[k], start, end) }
-
-  @cosines[start..end].fill(1.0)
-  stride = @stride()
-  for edit one in @watched {
-    edit values = one.values[start..end]
-    if one.field == 0 {
-      values.copy_from(@leads[start..end])
-    } else {
-      (strip, lane) = @layout.place(one.field)
-      numbers = @rest[strip * stride + start..][..values.size]
-      for t, edit value in values { value = numbers[t][lane] }
-    }
-  }
-}
-
-// A field's values as they were submitted. Only a row that hasn't started may ask.
-pub fn Batch.submitted(self, field: Size) -> [F64] {
-  proved require @watches(field)
-  claim any one in @watched { one.field == field and identical(result, one.values) }
-
-  @watched[@find_watched(field)].values
-}
-
-pub spec fn Batch.watches(self, field: Int) -> Bool {
-  any one in @watched { one.field == field }
-}
-
-// Whether it will still watch a field on its next trip.
-pub spec fn Batch.keeps_watching(self, field: Int) -> Bool {
-  any one in @watched { one.field == field and not one.has_started }
-}
-
-pub fn Batch.is_watching(self, field: Int) -> Bool {
-  claim result == @watches(field)
-
-  @watched.get(@find_watched(field)) is some(one) and one.field == field
-}
-
-fn Batch.find_watched(self, field: Int) -> Size {
-  claim if @watches(field) { result < @watched.size and @watched[result].field == field }
-
-  @watched.partition_point(one => one.field < field)
-}
-
-// Notes that a row has started, so that its field isn't watched on the next trip.
-pub fn Batch.note_started(edit self, place: Size) {
-  require place < @watched.size
-
-  claim @watched.size == old @watched.size
-  claim every k, one in @watched {
-    identical(one, Watched {
-      ..old @watched[k],
-      has_started: k == place or old @watched[k].has_started,
-    })
-  }
-
-  @watched[place].has_started = true
 }
 
 // A reading's error, once the batch has been through every stage.

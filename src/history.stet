@@ -53,7 +53,6 @@ pub spec fn begin_alike(a: Stream, b: Stream, t: Int) -> Bool {
 // Whether they have the same row after those readings.
 pub spec fn have_same_row(a: Stream, b: Stream, t: Int, row: Int) -> Bool {
   a.has_started(t, row) == b.has_started(t, row)
-    and identical(a.field_squares(t, row), b.field_squares(t, row))
     and identical(a.squares(t, row), b.squares(t, row))
     and identical(a.lost(t, row), b.lost(t, row))
     and identical(a.pivot(t, row), b.pivot(t, row))

@@ -2,6 +2,7 @@
 // `Fit` and the stages each prove that their numbers are these, and so that they agree.
 
 import ./reading { PredictionError }
+import ./span { Span }
 
 // A run's accepted readings, past and future. Each is its fields and then its measurement.
 pub spec data Stream { field_count: Int, readings: List<List<F64>> }
@@ -22,6 +23,19 @@ pub spec fn Stream.has(self, t: Int, fields: [F64], measured: F64) -> Bool {
     and every column, field in fields { identical(@submitted(t, column), field) }
 }
 
+pub spec fn Stream.fields(self, t: Int) -> [F64] {
+  range_list(0, max(@field_count, 0)).map(column => @submitted(t, column))
+}
+
+// The span once it has been shown the first `t` readings.
+internal spec fn Stream.span(self, t: Int) -> Span {
+  decreases t
+
+  if t <= 0 { return Span.new(@field_count) }
+  (before, fields) = (@span(t - 1), @fields(t - 1))
+  if before.is_familiar(t - 1, fields) { before } else { before.with_sample(t - 1, fields) }
+}
+
 // These describe a row once the first `t` readings have been folded in.
 
 pub spec fn Stream.has_started(self, t: Int, row: Int) -> Bool {
@@ -29,15 +43,7 @@ pub spec fn Stream.has_started(self, t: Int, row: Int) -> Bool {
 
   if t <= 0 or row < 0 { return false }
   @has_started(t - 1, row)
-    or not reading.is_rounding(@left(t - 1, row, row), @field_squares(t, row))
-}
-
-// The row only keeps this until it starts.
-pub spec fn Stream.field_squares(self, t: Int, row: Int) -> F64 {
-  decreases t
-
-  if t <= 0 { return 0.0 }
-  @field_squares(t - 1, row) + @submitted(t - 1, row) * @submitted(t - 1, row)
+    or (@span(t).is_independent(row) and span.can_start(@left(t - 1, row, row)))
 }
 
 pub spec fn Stream.squares(self, t: Int, row: Int) -> F64 {
@@ -154,8 +160,7 @@ pub spec fn Stream.stays_finite(self) -> Bool {
   opaque
   every t in 0..@readings.size {
     every row in 0..@field_count {
-      @submitted(t, row).is_finite()
-        and every column in row + 1..=@field_count { is_left_alone(@left(t, row, column)) }
+      every column in row + 1..=@field_count { is_left_alone(@left(t, row, column)) }
     }
   }
 }
@@ -178,17 +183,4 @@ pub proof fn stays_started(stream: Stream, t: Int, later: Int, row: Int) {
   require t <= later, stream.has_started(t, row)
 
   claim stream.has_started(later, row)
-}
-
-// A stage takes a lead of 0 for rounding without looking at the field's squares.
-pub proof fn zero_is_rounding(stream: Stream, t: Int, row: Int) {
-  require stream.stays_finite(), t <= stream.readings.size, 0 <= row < stream.field_count
-
-  claim stream.field_squares(t, row) >= 0.0
-  claim reading.is_rounding(0.0, stream.field_squares(t, row))
-
-  if t > 0 {
-    zero_is_rounding(stream, t - 1, row)
-    prove stream.submitted(t - 1, row).is_finite()
-  }
 }

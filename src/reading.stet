@@ -120,11 +120,3 @@ pub fn Rule.learns(self, error: PredictionError?) -> Bool {
     :judge_only => false
   }
 }
-
-// Whether what's left of a field, once the earlier fields are rotated out, is too small to tell
-// from rounding. `field_squares` is the sum of that field's squares so far. If such a remainder
-// started a row of the matrix, the fit would go on to use rounding errors as if they were one more
-// field. The second limit keeps the remainder's square from underflowing.
-pub fn is_rounding(remainder: F64, field_squares: F64) -> Bool {
-  remainder.abs() <= max(1e-13 * field_squares.sqrt(), 1e-120)
-}

@@ -20,13 +20,7 @@ pub const max_rows = 4
 pub type Block = Int where 0 <= it <= max_block
 
 // A row's diagonal entry. The fields mean what they do in the sequential calculation's Row.
-pub data Pivot {
-  value: F64 = 0.0,
-  squares: F64 = 0.0,
-  lost: F64 = 0.0,
-  field_squares: F64 = 0.0,
-  has_started: Bool = false,
-}
+pub data Pivot { value: F64 = 0.0, squares: F64 = 0.0, lost: F64 = 0.0, has_started: Bool = false }
 
 // One row's rotation for each reading of a block. The spare vector keeps different rows' numbers
 // from competing for the same places in the cache.

@@ -27,8 +27,7 @@ pub type Screen {
 }
   claim @rows.owns(@field_count(), 0, @field_count()) and @saved.is_shaped_as(@rows)
   claim @trial.layout == @rows.layout and @trial.ids.size >= max_trial
-  // A row that starts in a trial may have to start again, so these are never dropped.
-  claim every field in 0..@field_count() { @trial.watches(field) }
+  claim @saved.counts_samples_as(@rows)
 
 // Carries on from a stage that has all the rows.
 pub fn Screen.new(take rows: Stage) -> Screen {

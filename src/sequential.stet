@@ -6,6 +6,7 @@ import ./history
 import ./model { Stream, cosine_between, kept, passed_on }
 import ./reading { BadLimit, NoNoise, PredictionError, Refusal, Rule, Verdict }
 import ./solve { Snapshot }
+import ./span { Span }
 import ./token { BadSubset, Token }
 
 // One row of the triangular matrix. The pivot is its entry on the diagonal, and `entries` are those
@@ -15,8 +16,7 @@ type Row {
   has_started: Bool = false,  // Until a reading starts the row, its pivot and entries are 0.
   pivot: F64 = 0.0,
   squares: F64 = 0.0,  // The pivot is the root of `squares + lost`.
-  lost: F64 = 0.0,  // What rounding took from `squares`, which adds up if a field is constant.
-  field_squares: F64 = 0.0,  // This is only kept up until the row starts.
+  lost: F64 = 0.0,     // What rounding took from `squares`, which adds up if a field is constant.
 }
 
 // Whether this is row `i` after a stream's first `t` readings.
@@ -25,23 +25,25 @@ spec fn Row.follows(self, stream: Stream, t: Int, i: Int) -> Bool {
     and identical(@pivot, stream.pivot(t, i))
     and identical(@squares, stream.squares(t, i))
     and identical(@lost, stream.lost(t, i))
-    and (@has_started or identical(@field_squares, stream.field_squares(t, i)))
     and every k, entry in @entries { identical(entry, stream.entry(t, i, i + 1 + k)) }
 }
 
 // A least-squares fit of a measurement to a fixed number of fields.
 pub type Fit {
   rows: List<Row>,
+  span: Span,
   readings: Int = 0,  // How many have been learned.
   residual_squares: F64 = 0.0,
   rule: Rule = :always,  // For the readings that aren't only judged.
 }
   claim every i, row in @rows { row.entries.size == @rows.size - i }
+  claim @span.rows.size == @rows.size
 
 // Whether this is the fit to a stream's first `t` readings.
 internal spec fn Fit.follows(self, stream: Stream, t: Int) -> Bool {
   @rows.size == stream.field_count
     and 0 <= @readings == t
+    and identical(@span, stream.span(t))
     and identical(@residual_squares, stream.residual_squares(t))
     and every i, row in @rows { row.follows(stream, t, i) }
 }
@@ -65,7 +67,10 @@ pub fn Fit.new(field_count: Size) -> Fit {
     if stream.field_count == field_count { result.follows(stream, 0) }
   }
 
-  Fit { rows: List.filled_by(field_count, i => Row { entries: List.filled(field_count - i, 0.0) }) }
+  Fit {
+    rows: List.filled_by(field_count, i => Row { entries: List.filled(field_count - i, 0.0) }),
+    span: Span.new(field_count),
+  }
 }
 
 // From the next reading on, sets aside those whose scaled error is beyond `limit`. None lifts it.
@@ -162,6 +167,7 @@ fn Fit.learn(edit self, fields: [F64], measured: F64) -> PredictionError? fails 
   }
 
   if reading.refusal(@rows.size, fields, measured) is some(why) { fail why }
+  if not @span.is_familiar(@readings, fields) { @span.sample(@readings, fields) }
 
   var rest = copy fields, cosines = 1.0
   rest.push(measured)
@@ -176,8 +182,7 @@ fn Fit.learn(edit self, fields: [F64], measured: F64) -> PredictionError? fails 
     }
 
     if not row.has_started {
-      row.field_squares += fields[i] * fields[i]
-      if reading.is_rounding(rest[i], row.field_squares) { continue }
+      if not (@span.is_independent(i) and span.can_start(rest[i])) { continue }
       row.has_started = true
     }
 
@@ -203,11 +208,28 @@ pub fn Fit.judge(self, fields: [F64], measured: F64) -> Verdict fails Refusal {
 
   if reading.refusal(@rows.size, fields, measured) is some(why) { fail why }
 
+  error = if @span.is_familiar(@readings, fields) {
+    @predict(@span, fields, measured)
+  } else {
+    @predict(@span.with_sample(@readings, fields), fields, measured)
+  }
+
+  Verdict { error, is_learned: false }
+}
+
+// `seen` is the span as learning the reading would leave it.
+fn Fit.predict(self, seen: Span, fields: [F64], measured: F64) -> PredictionError? {
+  proved require fields.size == @rows.size
+
+  claim every stream: Stream {
+    if @is_before(stream, seen, fields, measured) { identical(result, stream.error(@readings)) }
+  }
+
   var rest = copy fields, cosines = 1.0
   rest.push(measured)
   for i, row in @rows {
     invariant every stream: Stream {
-      if @follows(stream, @readings) and stream.has(@readings, fields, measured) {
+      if @is_before(stream, seen, fields, measured) {
         identical(cosines, stream.cosines(@readings, i)) and every column in i..rest.size {
           identical(rest[column], stream.left(@readings, i, column))
         }
@@ -215,12 +237,19 @@ pub fn Fit.judge(self, fields: [F64], measured: F64) -> Verdict fails Refusal {
     }
 
     lead = rest[i]
-    if row.has_started or not reading.is_rounding(lead, row.field_squares + fields[i] * fields[i]) {
+    if row.has_started or (seen.is_independent(i) and span.can_start(lead)) {
       cosines *= row.pass(lead, edit rest[i + 1..])
     }
   }
 
-  Verdict { error: reading.prediction_error(rest[fields.size], cosines), is_learned: false }
+  reading.prediction_error(rest[fields.size], cosines)
+}
+
+// Whether a reading is the next of the stream that the fit follows, and leaves that span.
+spec fn Fit.is_before(self, stream: Stream, seen: Span, fields: [F64], measured: F64) -> Bool {
+  @follows(stream, @readings)
+    and stream.has(@readings, fields, measured)
+    and identical(seen, stream.span(@readings + 1))
 }
 
 // The fit to all the fields.

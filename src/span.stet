@@ -14,7 +14,7 @@ const rounding_of_terms = 1e-13
 const rounding_of_field = 1e-8
 
 // Anything up to this is rounding too, since its square could underflow.
-pub const least_lead = 1e-120
+const least_lead = 1e-120
 
 // A term that's this small a fraction of the others is left out, so that most fields have few.
 const least_term = 1e-15
@@ -61,9 +61,30 @@ pub fn Span.new(field_count: Size) -> Span {
   }
 }
 
+// Makes this span's numbers those of another, in the memory that it already has.
+pub fn Span.copy_from(edit self, other: Span) {
+  require other.rows.size == @rows.size
+
+  claim identical(self, other)
+
+  for i, edit row in @rows {
+    from = other.rows[i]
+    row.terms.copy_from(from.terms)
+    row.entries.copy_from(from.entries)
+    (row.is_independent, row.term_count) = (from.is_independent, from.term_count)
+    (row.margin, row.length) = (from.margin, from.length)
+  }
+
+  @rest.copy_from(other.rest)
+  @sampled_at = other.sampled_at
+}
+
 pub fn Span.is_independent(self, field: Int) -> Bool {
   @rows.get(field) is some(row) and row.is_independent
 }
+
+// Whether what's left of an independent field is large enough to start its row of the matrix.
+pub fn can_start(lead: F64) -> Bool { lead.abs() > least_lead }
 
 // Whether a reading that follows `earlier` others has to be a sample, whatever its fields. Samples
 // that were all from long ago would be too unsure of a new reading to notice a real difference.
@@ -113,6 +134,15 @@ pub fn Span.sample(edit self, earlier: Int, fields: [F64]) {
   }
 }
 
+// What `sample` would leave.
+pub fn Span.with_sample(self, earlier: Int, fields: [F64]) -> Span {
+  require fields.size == @rows.size
+
+  var next = copy self
+  next.sample(earlier, fields)
+  next
+}
+
 // Whether what the `earlier` rows have left of a sample's field is too small to tell from rounding.
 // If so, this has found the row's terms. The sample has shrunk to `cosines` of its size on the way,
 // so a wild value in it doesn't make the rest look like rounding.
@@ -122,13 +152,13 @@ fn is_rounding(lead: F64, edit row: Row, earlier: [Row], fields: [F64], cosines:
   row.margin = max(rounding_of_field * own, least_lead)
   if lead.abs() > row.margin { return false }
 
-  var size = own
+  var size = 0.0
   row.term_count = 0
   for j, other in reverse earlier {
     if not other.is_independent { continue }
     var left = other.entries[i - j]
     for term in row.terms[..row.term_count] { left -= term.weight * other.entries[term.field - j] }
-    if left.abs() <= least_term * size { continue }
+    if left.abs() <= least_term * max(own, size) { continue }
 
     weight = left / other.entries[0]
     row.terms[row.term_count] = Term { field: j, weight }

@@ -7,13 +7,13 @@
 
 part proofs/stage
 
-import ./batch { Batch, Watched }
+import ./batch { Batch }
 import ./columns { Lane, Lanes, Layout, lanes }
 import ./corner { Corner }
 import ./history
-import ./model { Stream, zero_is_rounding }
-import ./reading
+import ./model { Stream }
 import ./rotations { Pivot, Rotations, Work, is_after, is_before, max_block, max_rows, vector_at }
+import ./span { Span }
 import ./token { Token }
 
 // A few neighboring rows whose entries begin in the same strip.
@@ -37,7 +37,11 @@ pub type Stage {
   rotations: List<Rotations>,  // For each row of the band that's being worked on.
   pub readonly readings: Int = 0,
   residual_squares: F64 = 0.0,  // Only the last stage keeps this.
+  span: Span,                   // Only the first stage's has any fields.
+  samples: Int = 0,             // How many readings have changed the span.
+  sample: List<F64>,            // The fields of the one that's being taken.
 } where rotations.size == max_rows, first_row + pivots.size <= layout.field_count
+  claim @sample.size == @span.rows.size == if @first_row == 0 { @layout.field_count } else { 0 }
   claim are_bands_of(@bands, @layout, @first_row, @first_row + @pivots.size)
 
 // Makes a stage that owns the rows from `first_row` up to `end_row`.
@@ -64,12 +68,15 @@ pub fn Stage.new(field_count: Size, first_row: Size, end_row: Size) -> Stage {
     bands[bands.size - 1].rows += 1
   }
 
+  spanned = if first_row == 0 { field_count } else { 0 }
   Stage {
     layout,
     first_row,
     pivots: List.filled(end_row - first_row, Pivot {}),
     bands,
     rotations: List.filled(max_rows, Rotations.new()),
+    span: Span.new(spanned),
+    sample: List.filled(spanned, 0.0),
   }
 }
 
@@ -127,43 +134,31 @@ fn Stage.join(edit self, take next: Stage) {
 
 // Makes this stage's numbers those of another, in the memory that it already has.
 pub fn Stage.copy_from(edit self, other: Stage) {
-  proved require @is_shaped_as(other)
+  proved require @is_shaped_as(other), @counts_samples_as(other)
 
   claim @is_copy_of(other)
 
   @pivots.copy_from(other.pivots)
   for b, edit band in @bands { band.entries.copy_from(other.bands[b].entries) }
   (@readings, @residual_squares) = (other.readings, other.residual_squares)
-}
 
-pub fn Stage.can_fold(self, readings: Batch) -> Bool {
-  claim result == @accepts(readings)
-
-  if readings.layout != @layout { return false }
-  for i, pivot in @pivots {
-    if not pivot.has_started and not readings.is_watching(@first_row + i) { return false }
+  // The span is larger than the rows, and seldom changes.
+  if @samples != other.samples {
+    @span.copy_from(other.span)
+    @samples = other.samples
   }
-
-  true
 }
+
+pub fn Stage.can_fold(self, readings: Batch) -> Bool { readings.layout == @layout }
 
 // Folds a batch into this stage's rows, and leaves in it what the next stage needs.
 pub fn Stage.fold(edit self, edit readings: Batch) {
-  proved require @accepts(readings)
+  proved require @can_fold(readings)
 
   claim never allocates
   claim @owns(old @layout.field_count, old @first_row, (old self).end_row())
-  claim @is_shaped_as(old self)
-  claim readings.is_watching_as(old readings) and readings.size == old readings.size
-
-  // A row stays started, and a batch only stops watching the fields of those that have.
-  claim every row: Size {
-    if (old self).has_started(row) { @has_started(row) }
-  }
-
-  claim every row: Size {
-    if old readings.keeps_watching(row) { readings.keeps_watching(row) or @has_started(row) }
-  }
+  claim @is_shaped_as(old self) and @counts_samples_as(old self)
+  claim readings.is_like(old readings) and readings.size == old readings.size
 
   // If the stage and the batch were as the model has them, they still are.
   claim every trip: Trip {
@@ -175,10 +170,65 @@ pub fn Stage.fold(edit self, edit readings: Batch) {
     }
   }
 
+  count = readings.count_after(@readings)
+  if @first_row == 0 { @count_dependent(edit readings) }
+  @fold_blocks(edit readings)
+  @readings = count
+}
+
+// Shows a batch to the span, and tells the batch how long each field stays dependent.
+fn Stage.count_dependent(edit self, edit readings: Batch) {
+  proved require @can_fold(readings), @first_row == 0
+
+  for field, edit count in readings.dependent_counts {
+    count = if @span.is_independent(field) { 0 } else { readings.size }
+  }
+
+  var next = find_sample(@span, @readings, readings, 0)
+  while next < readings.size {
+    for column, edit field in @sample { field = readings.number(next, column) }
+    @span.sample(@readings + next, @sample)
+    @samples += 1
+    for field, edit count in readings.dependent_counts {
+      if count > next and @span.is_independent(field) { count = next }
+    }
+
+    next = find_sample(@span, @readings, readings, next + 1)
+  }
+}
+
+// Returns the first reading from `start` on that isn't familiar, or else the batch's size.
+fn find_sample(seen: Span, earlier: Int, readings: Batch, start: Size) -> Size {
+  var end = readings.size
+  for i, row in seen.rows {
+    if row.is_independent { continue }
+    for t in start..end {
+      if seen.is_due(earlier + t) or not row.is_met_by(i, field => readings.number(t, field)) {
+        end = t
+        break
+      }
+    }
+  }
+
+  end
+}
+
+fn Stage.fold_blocks(edit self, edit readings: Batch) {
+  proved require @can_fold(readings)
+
+  claim @pivots.size == old @pivots.size and @is_shaped_as(old self)
+  claim readings.is_like(old readings) and readings.size == old readings.size
+  claim every trip: Trip {
+    if (old self).is_before_block(trip, old readings, 0, readings.size) {
+      @has_rows(trip.stream, trip.first + readings.size)
+        and trip.has_reached(readings, 0, readings.size, @end_row())
+    }
+  }
+
   spec var done = 0
   for start in 0..readings.size by max_block {
     invariant done == min(start, readings.size)
-    invariant @accepts(readings) and differ_in_block(readings, old readings, 0, done)
+    invariant @can_fold(readings) and differ_in_block(readings, old readings, 0, done)
     invariant every trip: Trip {
       if (old self).is_before_block(trip, old readings, 0, readings.size) {
         @has_rows(trip.stream, trip.first + done)
@@ -203,40 +253,14 @@ pub fn Stage.fold(edit self, edit readings: Batch) {
 
     spec done += end - start
   }
-
-  @tell_started(edit readings)
-  @readings = readings.count_after(@readings)
-}
-
-// Tells a batch which of this stage's rows have started.
-fn Stage.tell_started(self, edit readings: Batch) {
-  claim readings.watched.size == old readings.watched.size
-  claim every k, one in readings.watched { @has_told(one, old readings.watched[k]) }
-
-  for k in 0..readings.watched.size {
-    invariant every j in k..readings.watched.size {
-      identical(readings.watched[j], old readings.watched[j])
-    }
-
-    if @has_started(readings.watched[k].field) { readings.note_started(k) }
-  }
-}
-
-// Whether a row is one of this stage's, and has started.
-pub fn Stage.has_started(self, row: Size) -> Bool {
-  @pivots.get(row - @first_row) is some(pivot) and pivot.has_started
 }
 
 inline fn Stage.fold_block(edit self, edit readings: Batch, start: Size, end: Size) {
-  proved require @accepts(readings), start < end <= min(readings.size, start + max_block)
+  proved require @can_fold(readings), start < end <= min(readings.size, start + max_block)
 
   claim @pivots.size == old @pivots.size
-    and @accepts(readings)
+    and @can_fold(readings)
     and differ_in_block(readings, old readings, start, end)
-  claim every i, pivot in old @pivots {
-    if pivot.has_started { @pivots[i].has_started }
-  }
-
   claim every trip: Trip {
     if (old self).is_before_block(trip, old readings, start, end) {
       @has_rows(trip.stream, trip.first + end)
@@ -245,7 +269,7 @@ inline fn Stage.fold_block(edit self, edit readings: Batch, start: Size, end: Si
   }
 
   if @first_row == 0 {
-    readings.begin(start, end)
+    readings.cosines[start..end].fill(1.0)
     prove every trip: Trip {
       if (old self).is_before_block(trip, old readings, start, end) {
         trip.has_reached(readings, start, end, 0)
@@ -299,13 +323,9 @@ fn Band.fold(
 ) {
   proved require @fits(readings.layout), pivots.size == @rows
   proved require found.size == max_rows, start < end <= min(readings.size, start + max_block)
-  proved require has_values(pivots, @first_row, readings)
+
   claim @fits(readings.layout) and @first_row == old @first_row and @rows == old @rows
   claim readings.is_like(old readings)
-  claim every i, pivot in old pivots {
-    if pivot.has_started { pivots[i].has_started }
-  }
-
   claim differ_only_in(readings, old readings, start, end, 0, readings.layout.strips)
   claim every trip: Trip {
     if trip.is_before_band(old readings, start, end, old self, old pivots) {
@@ -450,10 +470,8 @@ inline fn fold_near(
   proved require strip < readings.layout.strips,
     lane < readings.layout.width(strip),
     readings.layout.column(strip, lane) == row + 1
-  proved require pivot.has_started or readings.watches(row)
 
   claim differ_only_in(readings, old readings, start, end, strip, strip + 1)
-  claim if old pivot.has_started { pivot.has_started }
   claim every trip: Trip {
     if trip.is_before_row(old readings, start, end, old pivot, old entries, row, strip) {
       trip.is_after_row(readings, start, end, pivot, entries, row, strip)
@@ -528,59 +546,24 @@ fn Band.ahead(self, i: Size, stride: Size) -> Int {
 
 // Returns how many of the readings from `start` up to `end` come before the row has started.
 fn skip_rounding(edit pivot: Pivot, readings: Batch, row: Size, start: Size, end: Size) -> Size {
-  proved require start <= end <= readings.size, pivot.has_started or readings.watches(row)
-  claim result <= end - start
-  claim if old pivot.has_started { pivot.has_started }
-  claim identical(pivot, Pivot {
-    ..old pivot,
-    field_squares: pivot.field_squares,
-    has_started: pivot.has_started,
-  })
+  proved require start < end <= readings.size, row < readings.layout.field_count
 
+  claim result <= end - start
+  claim identical(pivot, Pivot { ..old pivot, has_started: pivot.has_started })
   claim every trip: Trip {
     if trip.is_before_lead(readings, start, end, old pivot, row) {
       (every t in 0..end - start {
         trip.stream.has_started(trip.first + start + t + 1, row) == (t >= result)
-      })
-        and pivot.has_started == trip.stream.has_started(trip.first + end, row)
-        and (pivot.has_started
-          or identical(pivot.field_squares, trip.stream.field_squares(trip.first + end, row)))
+      }) and pivot.has_started == trip.stream.has_started(trip.first + end, row)
     }
   }
 
   if pivot.has_started { return 0 }
 
-  leads = readings.leads[start..end]
-  fields = readings.submitted(row)[start..end]
-  var squares = pivot.field_squares, skipped: Size = 0
-  while skipped < leads.size {
-    invariant every trip: Trip {
-      if trip.is_before_lead(readings, start, end, old pivot, row) {
-        not trip.stream.has_started(trip.first + start + skipped, row)
-          and identical(squares, trip.stream.field_squares(trip.first + start + skipped, row))
-      }
-    }
-
-    prove every trip: Trip {
-      if trip.is_before_lead(readings, start, end, old pivot, row) {
-        trip.stream.field_squares(trip.first + start + skipped + 1, row) >= 0.0
-      }
-    } by {
-      if trip.is_before_lead(readings, start, end, old pivot, row) {
-        zero_is_rounding(trip.stream, trip.first + start + skipped + 1, row)
-      }
-    }
-
-    squares += fields[skipped] * fields[skipped]
-
-    // The first test saves a dead sensor a square root.
-    if leads[skipped] != 0.0 and not reading.is_rounding(leads[skipped], squares) { break }
-    skipped += 1
-  }
-
-  pivot.field_squares = squares
-  pivot.has_started = skipped < leads.size
-  skipped
+  var first = readings.dependent_counts[row].clamp(start, end)
+  while first < end and not span.can_start(readings.leads[first]) { first += 1 }
+  pivot.has_started = first < end
+  first - start
 }
 
 // Whether a token was made after exactly the readings that this stage has folded in.

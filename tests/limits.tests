@@ -114,14 +114,8 @@ fn error_after_jump(epoch: F64) -> PredictionError? {
   error
 }
 
-test "a reading that breaks a dependence is unpredicted, if times count from the start of the log" {
-  expect error_after_jump(0.0) is none
-}
-
-test "with Unix seconds it's predicted, and only its scaled error is the size of the noise" {
-  expect error_after_jump(1.8e9) is some(error)
-    and error.raw.abs() > 1000.0
-    and error.scaled.abs() < 0.03
+test "a reading that breaks a dependence is unpredicted, wherever times count from" {
+  expect error_after_jump(each(0.0, 1.8e9)) is none
 }
 
 test "predictions take a difference of under one part in 10^13 for rounding" {

@@ -261,7 +261,6 @@ pub spec fn Work.has_led(self, before: Work, count: Int) -> Bool {
     and (every t in count..@leads.size { identical(@products[t], before.products[t]) })
     and (every t in count..@rest.size { identical(@rest[t], before.rest[t]) })
     and @pivot.has_started == before.pivot.has_started
-    and identical(@pivot.field_squares, before.pivot.field_squares)
 }
 
 // How many readings have been through one of `find_in_groups`'s steps, as a pass begins.

@@ -27,15 +27,6 @@ spec fn start_of(bands: [Band], b: Int, end_row: Int) -> Int {
   if 0 <= b < bands.size { bands[b].first_row } else { end_row }
 }
 
-// Whether a batch is as wide as the stage, and has the submitted values that its rows may ask for.
-pub spec fn Stage.accepts(self, readings: Batch) -> Bool {
-  readings.layout == @layout and has_values(@pivots, @first_row, readings)
-}
-
-spec fn has_values(pivots: [Pivot], first_row: Int, readings: Batch) -> Bool {
-  every i, pivot in pivots { pivot.has_started or readings.watches(first_row + i) }
-}
-
 // A batch's place in a stream, which is the number of its first reading.
 pub spec data Trip { stream: Stream, first: Int }
 
@@ -61,10 +52,10 @@ pub spec fn Trip.has_cosines(self, readings: Batch, start: Int, end: Int, row: I
   }
 }
 
-pub spec fn Trip.has_watched(self, readings: Batch, start: Int, end: Int) -> Bool {
-  0 <= start and end <= readings.size and every one in readings.watched {
+pub spec fn Trip.has_counts(self, readings: Batch, start: Int, end: Int) -> Bool {
+  every field, count in readings.dependent_counts {
     every t in start..end {
-      identical(one.values[t], @stream.submitted(@first + t, one.field))
+      @stream.span(@first + t + 1).is_independent(field) == (t >= count)
     }
   }
 }
@@ -107,7 +98,7 @@ pub spec fn Trip.has_vector(
 pub spec fn Trip.has_reached(self, readings: Batch, start: Int, end: Int, row: Int) -> Bool {
   @has_leads(readings, start, end, row)
     and @has_cosines(readings, start, end, row)
-    and @has_watched(readings, start, end)
+    and @has_counts(readings, start, end)
     and @has_strips(readings, start, end, row, 0, readings.layout.strips)
 }
 
@@ -115,6 +106,7 @@ pub spec fn Trip.has_reached(self, readings: Batch, start: Int, end: Int, row: I
 spec fn differ_only_in(a: Batch, b: Batch, start: Int, end: Int, from: Int, to: Int) -> Bool {
   a.is_like(b)
     and a.size == b.size
+    and a.dependent_counts == b.dependent_counts
     and (every t in 0..a.size {
       start <= t < end
         or (identical(a.leads[t], b.leads[t]) and identical(a.cosines[t], b.cosines[t]))
@@ -132,7 +124,6 @@ spec fn is_pivot(pivot: Pivot, stream: Stream, t: Int, row: Int) -> Bool {
     and identical(pivot.value, stream.pivot(t, row))
     and identical(pivot.squares, stream.squares(t, row))
     and identical(pivot.lost, stream.lost(t, row))
-    and (pivot.has_started or identical(pivot.field_squares, stream.field_squares(t, row)))
 }
 
 // The same for one strip of the row's entries.
@@ -179,7 +170,7 @@ spec fn Trip.is_before_lead(
   @holds(readings)
     and 0 <= row < @stream.field_count
     and @has_leads(readings, start, end, row)
-    and @has_watched(readings, start, end)
+    and @has_counts(readings, start, end)
     and is_pivot(pivot, @stream, @first + start, row)
 }
 
@@ -385,7 +376,7 @@ pub spec fn Stage.owns(self, field_count: Int, first_row: Int, end_row: Int) -> 
 
 // Whether a stage's rows are the model's after a stream's first `t` readings.
 pub spec fn Stage.follows(self, stream: Stream, t: Int) -> Bool {
-  @readings == t and @has_rows(stream, t)
+  @readings == t and @has_rows(stream, t) and (@first_row > 0 or identical(@span, stream.span(t)))
 }
 
 // Whether two stages can differ only in their numbers.
@@ -401,9 +392,14 @@ spec fn are_shaped_as(a: [Band], b: [Band]) -> Bool {
     and every i, band in a { identical(band, Band { ..b[i], entries: band.entries }) }
 }
 
+// Whether their counts of samples can only be the same if their spans are.
+pub spec fn Stage.counts_samples_as(self, other: Stage) -> Bool {
+  @samples != other.samples or identical(@span, other.span)
+}
+
 // Whether they have the same numbers too.
 pub spec fn Stage.is_copy_of(self, other: Stage) -> Bool {
-  identical(self, Stage { ..other, rotations: @rotations })
+  identical(self, Stage { ..other, rotations: @rotations, sample: @sample })
 }
 
 // A stage's rows don't depend on the readings that it hasn't had yet.
@@ -428,21 +424,17 @@ spec fn Stage.is_before_block(self, trip: Trip, readings: Batch, start: Int, end
   trip.holds(readings)
     and @has_rows(trip.stream, trip.first + start)
     and trip.arrives(readings, start, end, @first_row)
+    and trip.has_counts(readings, start, end)
 }
 
 // Whether the readings before `start`, and from `end` on, are the same in both batches.
 spec fn differ_in_block(a: Batch, b: Batch, start: Int, end: Int) -> Bool {
-  a.is_watching_as(b)
+  a.is_like(b)
     and a.size == b.size
-    and (every k in 0..a.watched.size { a.watched[k].has_started == b.watched[k].has_started })
+    and a.dependent_counts == b.dependent_counts
     and (every t in 0..a.size {
       start <= t < end
         or (identical(a.leads[t], b.leads[t]) and identical(a.cosines[t], b.cosines[t]))
-    })
-    and (every k in 0..a.watched.size {
-      every t in 0..a.size {
-        start <= t < end or identical(a.watched[k].values[t], b.watched[k].values[t])
-      }
     })
     and every s in 0..a.layout.strips {
       every t in 0..a.size {
@@ -457,14 +449,6 @@ spec fn are_remainders(trip: Trip, sum: F64, numbers: [F64]) -> Bool {
   trip.first >= 0
     and identical(sum, trip.stream.residual_squares(trip.first))
     and every t, number in numbers { identical(number, trip.stream.remainder(trip.first + t)) }
-}
-
-// Whether a watched field has learned if its row has started here, and nothing else.
-spec fn Stage.has_told(self, one: Watched, before: Watched) -> Bool {
-  identical(one, Watched {
-    ..before,
-    has_started: before.has_started or @has_started(before.field),
-  })
 }
 
 // Whether a band's row `i` is the model's, and is the next that a token needs.
