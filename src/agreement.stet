@@ -70,7 +70,9 @@ pub fn compare(plan: Plan, readings: List<List<F64>>, loads: [Load]) -> Comparis
 // Makes the stages as `work` does.
 pub fn new_stages(plan: Plan) -> List<Stage> {
   claim are_stages_of(result, plan)
-  claim every stream: Stream { all_follow(result, stream, 0) }
+  claim every stream: Stream {
+    if stream.field_count == plan.field_count { all_follow(result, stream, 0) }
+  }
 
   bounds = plan.row_bounds()
   List.filled_by(plan.stage_count(), i => Stage.new(plan.field_count, bounds[i], bounds[i + 1]))

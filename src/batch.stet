@@ -30,12 +30,12 @@ pub type Batch {
     ids.size == 0 or dependent_counts.size == layout.field_count
 
 // One of a reading's numbers. The columns are its fields, and then its measurement.
-pub inline fn Batch.number(self, index: Int, column: Int) -> F64 {
+pub spec fn Batch.number(self, index: Int, column: Int) -> F64 {
   require 0 <= index < @ids.size, 0 <= column <= @layout.field_count
 
   if column == 0 { return @leads[index] }
   (strip, lane) = @layout.place(column)
-  @rest[strip * @ids.size + index][lane]
+  @vector(strip, index)[lane]
 }
 
 pub spec fn Batch.vector(self, strip: Int, index: Int) -> Lanes {
@@ -160,6 +160,20 @@ pub inline fn Batch.add(edit self, id: Int, fields: [F64], measured: F64) -> Ref
   @ids[@size] = id
   @size += 1
   none
+}
+
+// One of a reading's fields, while the batch hasn't been to a stage.
+pub inline fn Batch.field(self, index: Size, field: Size) -> F64 {
+  require index < @size, field < @layout.field_count
+
+  claim identical(result, @number(index, field))
+
+  if field == 0 { return @leads[index] }
+  (strip, lane) = @layout.place(field)
+  prove strip * @ids.size + index < @rest.size
+  prove identical(@number(index, field), @vector(strip, index)[lane])
+  prove identical(@vector(strip, index), @rest[strip * @ids.size + index])
+  @rest[strip * @ids.size + index][lane]
 }
 
 // When one of the readings is to be learned.

@@ -68,7 +68,26 @@ spec fn have_same_left(a: Stream, b: Stream, t: Int, row: Int) -> Bool {
   }
 }
 
-// These three say that nothing in the model depends on later readings.
+// These four say that nothing in the model depends on later readings.
+
+proof fn span_ignores_later(a: Stream, b: Stream, t: Int) {
+  require begin_alike(a, b, t)
+  decreases t
+
+  claim identical(a.span(t), b.span(t)) by {
+    unfold a.span(t)
+    unfold b.span(t)
+  }
+
+  if t > 0 {
+    span_ignores_later(a, b, t - 1)
+    prove every column in 0..a.field_count {
+      identical(a.submitted(t - 1, column), b.submitted(t - 1, column))
+    }
+
+    prove identical(a.fields(t - 1), b.fields(t - 1))
+  }
+}
 
 proof fn row_ignores_later(a: Stream, b: Stream, t: Int, row: Int) {
   require begin_alike(a, b, t), 0 <= row < a.field_count
@@ -79,10 +98,7 @@ proof fn row_ignores_later(a: Stream, b: Stream, t: Int, row: Int) {
   if t > 0 {
     row_ignores_later(a, b, t - 1, row)
     left_ignores_later(a, b, t - 1, row)
-    prove identical(a.submitted(t - 1, row), b.submitted(t - 1, row)) by {
-      unfold a.submitted(t - 1, row)
-      unfold b.submitted(t - 1, row)
-    }
+    span_ignores_later(a, b, t)
   }
 }
 
@@ -107,6 +123,7 @@ pub proof fn ignores_later(a: Stream, b: Stream, t: Int) {
     row_ignores_later(a, b, t, row)
   }
 
+  claim identical(a.span(t), b.span(t)) by { span_ignores_later(a, b, t) }
   claim identical(a.residual_squares(t), b.residual_squares(t))
   claim t == 0 or identical(a.error(t - 1), b.error(t - 1))
 

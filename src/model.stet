@@ -23,17 +23,39 @@ pub spec fn Stream.has(self, t: Int, fields: [F64], measured: F64) -> Bool {
     and every column, field in fields { identical(@submitted(t, column), field) }
 }
 
-pub spec fn Stream.fields(self, t: Int) -> [F64] {
+pub spec fn Stream.fields(self, t: Int) -> List<F64> {
+  opaque
+
+  claim result.size == max(@field_count, 0)
+  claim every column, field in result { identical(field, @submitted(t, column)) }
+
   range_list(0, max(@field_count, 0)).map(column => @submitted(t, column))
 }
 
-// The span once it has been shown the first `t` readings.
-internal spec fn Stream.span(self, t: Int) -> Span {
+// The span once it has been shown the first `t` readings, or none if that's beyond the code.
+internal spec fn Stream.span(self, t: Int) -> Span? {
+  opaque
+
   decreases t
 
-  if t <= 0 { return Span.new(@field_count) }
-  (before, fields) = (@span(t - 1), @fields(t - 1))
-  if before.is_familiar(t - 1, fields) { before } else { before.with_sample(t - 1, fields) }
+  if not (0 <= @field_count <= 1 << 48 and t - 1 <= Int.max_value()) { return none }
+  if t <= 0 { return first_span(@field_count) }
+  (before, fields) = (try @span(t - 1), @fields(t - 1))
+  if before.rows.size != fields.size { return none }
+  if before.passes(t - 1, fields, fields.size) { before } else { next_span(before, t - 1, fields) }
+}
+
+// A proof reads these as none if they don't return.
+fn first_span(field_count: Size) -> Span? { Span.new(field_count) }
+
+fn next_span(before: Span, earlier: Int, fields: [F64]) -> Span? {
+  require fields.size == before.rows.size
+
+  before.with_sample(earlier, fields)
+}
+
+internal spec fn Stream.is_independent(self, t: Int, field: Int) -> Bool {
+  @span(t) is some(seen) and 0 <= field < seen.rows.size and seen.rows[field].is_independent
 }
 
 // These describe a row once the first `t` readings have been folded in.
@@ -42,8 +64,7 @@ pub spec fn Stream.has_started(self, t: Int, row: Int) -> Bool {
   decreases (t + row, 1)
 
   if t <= 0 or row < 0 { return false }
-  @has_started(t - 1, row)
-    or (@span(t).is_independent(row) and span.can_start(@left(t - 1, row, row)))
+  @has_started(t - 1, row) or (@is_independent(t, row) and span.can_start(@left(t - 1, row, row)))
 }
 
 pub spec fn Stream.squares(self, t: Int, row: Int) -> F64 {
@@ -183,4 +204,46 @@ pub proof fn stays_started(stream: Stream, t: Int, later: Int, row: Int) {
   require t <= later, stream.has_started(t, row)
 
   claim stream.has_started(later, row)
+}
+
+// Whether this is the span after a stream's first `t` readings.
+internal spec fn Stream.has_span(self, t: Int, seen: Span) -> Bool {
+  seen.rows.size == @field_count and identical(@span(t), some(seen))
+}
+
+internal spec fn Stream.has_next_span(self, t: Int, before: Span, fields: [F64]) -> Bool {
+  0 <= t <= Int.max_value()
+    and fields.size == before.rows.size
+    and identical(
+      @span(t + 1),
+      if before.passes(t, fields, fields.size) {
+        some(before)
+      } else {
+        next_span(before, t, fields)
+      },
+    )
+}
+
+// The span's step for reading `t`, in terms of the fields that the code has.
+internal proof fn span_takes(stream: Stream, t: Int, before: Span, fields: [F64]) {
+  require 0 <= t <= Int.max_value(), stream.has_span(t, before), fields.size == stream.field_count
+  require every column, field in fields { identical(stream.submitted(t, column), field) }
+
+  claim stream.has_next_span(t, before, fields) by { unfold stream.span(t + 1) }
+
+  prove identical(stream.fields(t), fields)
+}
+
+// Familiar readings leave the span as it is.
+internal proof fn span_stays(stream: Stream, from: Int, to: Int, seen: Span) {
+  require 0 <= from <= to <= Int.max_value(), stream.has_span(from, seen)
+  require every t in from..to { seen.passes(t, stream.fields(t), stream.field_count) }
+  decreases to
+
+  claim every t in from..=to { stream.has_span(t, seen) }
+
+  if to > from {
+    span_stays(stream, from, to - 1, seen)
+    prove stream.has_span(to, seen) by { unfold stream.span(to) }
+  }
 }

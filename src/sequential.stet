@@ -3,7 +3,7 @@
 // rotations.
 
 import ./history
-import ./model { Stream, cosine_between, kept, passed_on }
+import ./model { Stream, cosine_between, kept, passed_on, span_takes }
 import ./reading { BadLimit, NoNoise, PredictionError, Refusal, Rule, Verdict }
 import ./solve { Snapshot }
 import ./span { Span }
@@ -43,7 +43,7 @@ pub type Fit {
 internal spec fn Fit.follows(self, stream: Stream, t: Int) -> Bool {
   @rows.size == stream.field_count
     and 0 <= @readings == t
-    and identical(@span, stream.span(t))
+    and stream.has_span(t, @span)
     and identical(@residual_squares, stream.residual_squares(t))
     and every i, row in @rows { row.follows(stream, t, i) }
 }
@@ -168,6 +168,13 @@ fn Fit.learn(edit self, fields: [F64], measured: F64) -> PredictionError? fails 
 
   if reading.refusal(@rows.size, fields, measured) is some(why) { fail why }
   if not @span.is_familiar(@readings, fields) { @span.sample(@readings, fields) }
+  prove every stream: Stream {
+    if (old self).follows(stream, t) and stream.has(t, fields, measured) {
+      stream.has_span(t + 1, @span)
+    }
+  } by {
+    span_takes(stream, t, old @span, fields)
+  }
 
   var rest = copy fields, cosines = 1.0
   rest.push(measured)
@@ -207,6 +214,14 @@ pub fn Fit.judge(self, fields: [F64], measured: F64) -> Verdict fails Refusal {
   }
 
   if reading.refusal(@rows.size, fields, measured) is some(why) { fail why }
+
+  prove every stream: Stream {
+    if @follows(stream, @readings) and stream.has(@readings, fields, measured) {
+      stream.has_next_span(@readings, @span, fields)
+    }
+  } by {
+    span_takes(stream, @readings, @span, fields)
+  }
 
   error = if @span.is_familiar(@readings, fields) {
     @predict(@span, fields, measured)
@@ -249,7 +264,7 @@ fn Fit.predict(self, seen: Span, fields: [F64], measured: F64) -> PredictionErro
 spec fn Fit.is_before(self, stream: Stream, seen: Span, fields: [F64], measured: F64) -> Bool {
   @follows(stream, @readings)
     and stream.has(@readings, fields, measured)
-    and identical(seen, stream.span(@readings + 1))
+    and stream.has_span(@readings + 1, seen)
 }
 
 // The fit to all the fields.

@@ -33,6 +33,7 @@ pub type Row {
   entries: List<F64>,  // Its row of the samples' triangle, from the diagonal on.
   length: F64 = 0.0,   // The root of the sum of its squares in the samples.
 } where term_count <= terms.size
+  claim every term in @terms { term.field < @terms.size }
 
 pub type Span {
   pub readonly rows: List<Row>,
@@ -44,9 +45,9 @@ pub type Span {
 // Stands for the last sample while the terms aren't known, so that the next reading is one too.
 const out_of_date = -1
 
-// Whether this could be the row for field `i`, whose terms are of earlier fields.
+// Whether this could be the row for field `i`, which has room for a term of each earlier one.
 pub spec fn Row.fits(self, i: Int, field_count: Int) -> Bool {
-  @entries.size == field_count - i and @terms.size == i and every term in @terms { term.field < i }
+  @entries.size == field_count - i and @terms.size == i
 }
 
 pub fn Span.new(field_count: Size) -> Span {
@@ -94,19 +95,47 @@ pub fn Span.is_due(self, earlier: Int) -> Bool { earlier - earlier / 5 > @sample
 pub fn Span.is_familiar(self, earlier: Int, fields: [F64]) -> Bool {
   require fields.size == @rows.size
 
+  claim result == @passes(earlier, fields, @rows.size)
+
   for i, row in @rows {
+    invariant @passes(earlier, fields, i)
+
     if row.is_independent { continue }
-    if @is_due(earlier) or not row.is_met_by(i, field => fields[field]) { return false }
+    var departure = fields[i]
+    for k, term in row.terms[..row.term_count] {
+      invariant identical(departure, row.departure(fields, k))
+
+      departure -= term.weight * fields[term.field]
+    }
+
+    if @is_due(earlier) or not (departure.abs() <= row.margin) { return false }
   }
 
   true
 }
 
-// Whether a reading's field `i` is the sum of this row's terms.
-pub inline fn Row.is_met_by(self, i: Size, value_of: fn(Size) -> F64) -> Bool {
-  var departure = value_of(i)
-  for term in @terms[..@term_count] { departure -= term.weight * value_of(term.field) }
-  departure.abs() <= @margin
+// Whether a reading is familiar as far as the first `count` fields go.
+pub spec fn Span.passes(self, earlier: Int, fields: [F64], count: Int) -> Bool {
+  every i, row in @rows {
+    i >= count or row.is_independent or @passes_row(row, earlier, fields)
+  }
+}
+
+pub spec fn Span.passes_row(self, row: Row, earlier: Int, fields: [F64]) -> Bool {
+  earlier - earlier / 5 <= @sampled_at and row.is_met(fields)
+}
+
+pub spec fn Row.is_met(self, fields: [F64]) -> Bool {
+  @departure(fields, @term_count).abs() <= @margin
+}
+
+// What's left of a reading's field once the first `count` terms are taken from it.
+pub spec fn Row.departure(self, fields: [F64], count: Int) -> F64 {
+  decreases count
+
+  if not (0 < count <= @terms.size) { return fields.get(@terms.size) else 0.0 }
+  Term { field, weight } = @terms[count - 1]
+  @departure(fields, count - 1) - weight * (fields.get(field) else 0.0)
 }
 
 // Takes a reading as a sample. Either it makes one more field independent, or it brings the terms
@@ -115,6 +144,10 @@ pub fn Span.sample(edit self, earlier: Int, fields: [F64]) {
   require fields.size == @rows.size
 
   claim never allocates
+  claim @rows.size == old @rows.size
+  claim every i, row in old @rows {
+    if row.is_independent { @rows[i].is_independent }
+  }
 
   @sampled_at = earlier
   @rest.copy_from(fields)
@@ -138,6 +171,8 @@ pub fn Span.sample(edit self, earlier: Int, fields: [F64]) {
 pub fn Span.with_sample(self, earlier: Int, fields: [F64]) -> Span {
   require fields.size == @rows.size
 
+  claim result.rows.size == @rows.size
+
   var next = copy self
   next.sample(earlier, fields)
   next
@@ -147,6 +182,11 @@ pub fn Span.with_sample(self, earlier: Int, fields: [F64]) -> Span {
 // If so, this has found the row's terms. The sample has shrunk to `cosines` of its size on the way,
 // so a wild value in it doesn't make the rest look like rounding.
 fn is_rounding(lead: F64, edit row: Row, earlier: [Row], fields: [F64], cosines: F64) -> Bool {
+  proved require row.fits(earlier.size, fields.size), earlier.size < fields.size
+  proved require every j, other in earlier { other.fits(j, fields.size) }
+
+  claim row.fits(earlier.size, fields.size)
+
   i = earlier.size
   own = row.length + cosines * fields[i].abs()
   row.margin = max(rounding_of_field * own, least_lead)
@@ -155,6 +195,9 @@ fn is_rounding(lead: F64, edit row: Row, earlier: [Row], fields: [F64], cosines:
   var size = 0.0
   row.term_count = 0
   for j, other in reverse earlier {
+    invariant row.fits(i, fields.size) and row.term_count <= i - j
+    invariant every t in 0..row.term_count { row.terms[t].field >= j }
+
     if not other.is_independent { continue }
     var left = other.entries[i - j]
     for term in row.terms[..row.term_count] { left -= term.weight * other.entries[term.field - j] }

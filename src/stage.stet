@@ -11,7 +11,7 @@ import ./batch { Batch }
 import ./columns { Lane, Lanes, Layout, lanes }
 import ./corner { Corner }
 import ./history
-import ./model { Stream }
+import ./model { Stream, span_stays, span_takes }
 import ./rotations { Pivot, Rotations, Work, is_after, is_before, max_block, max_rows, vector_at }
 import ./span { Span }
 import ./token { Token }
@@ -49,7 +49,9 @@ pub fn Stage.new(field_count: Size, first_row: Size, end_row: Size) -> Stage {
   require first_row <= end_row <= field_count, field_count >= 1
 
   claim result.owns(field_count, first_row, end_row)
-  claim every stream: Stream { result.follows(stream, 0) }
+  claim every stream: Stream {
+    if stream.field_count == field_count { result.follows(stream, 0) }
+  }
 
   layout = Layout.new(field_count)
   var bands = List<Band>()
@@ -159,6 +161,7 @@ pub fn Stage.fold(edit self, edit readings: Batch) {
   claim @owns(old @layout.field_count, old @first_row, (old self).end_row())
   claim @is_shaped_as(old self) and @counts_samples_as(old self)
   claim readings.is_like(old readings) and readings.size == old readings.size
+  claim readings.ids == old readings.ids
 
   // If the stage and the batch were as the model has them, they still are.
   claim every trip: Trip {
@@ -178,36 +181,147 @@ pub fn Stage.fold(edit self, edit readings: Batch) {
 
 // Shows a batch to the span, and tells the batch how long each field stays dependent.
 fn Stage.count_dependent(edit self, edit readings: Batch) {
-  proved require @can_fold(readings), @first_row == 0
+  proved require @can_fold(readings), @first_row == 0, @readings + readings.size <= Int.max_value()
+
+  claim @counts_samples_as(old self)
+  claim every trip: Trip {
+    if trip.is_before_span(old readings, 0, old @span, @readings) {
+      trip.has_spanned(readings, readings.size, @span)
+    }
+  }
 
   for field, edit count in readings.dependent_counts {
     count = if @span.is_independent(field) { 0 } else { readings.size }
   }
 
-  var next = find_sample(@span, @readings, readings, 0)
-  while next < readings.size {
-    for column, edit field in @sample { field = readings.number(next, column) }
+  var done: Size = 0
+  loop {
+    invariant done <= readings.size and @sample.size == @span.rows.size == @layout.field_count
+    invariant @samples > old @samples or (@samples == old @samples and identical(@span, old @span))
+    invariant every field, count in readings.dependent_counts {
+      if @span.is_independent(field) { count <= done } else { count == readings.size }
+    }
+
+    invariant every trip: Trip {
+      if trip.is_before_span(old readings, 0, old @span, @readings) {
+        trip.has_spanned(readings, done, @span)
+      }
+    }
+
+    decreases readings.size - done
+
+    next = find_sample(@span, @readings, readings, done)
+    prove every trip: Trip {
+      if trip.is_before_span(old readings, 0, old @span, @readings) {
+        trip.has_spanned(readings, next, @span)
+      }
+    }
+
+    if next == readings.size { return }
+
+    for column, edit field in @sample { field = readings.field(next, column) }
+    spec before = @span
     @span.sample(@readings + next, @sample)
+    prove every trip: Trip {
+      if trip.is_before_span(old readings, 0, old @span, @readings) {
+        trip.stream.has_span(@readings + next + 1, @span)
+      }
+    } by {
+      prove identical(trip.stream.fields(@readings + next), @sample)
+      span_takes(trip.stream, @readings + next, before, @sample)
+    }
+
     @samples += 1
     for field, edit count in readings.dependent_counts {
       if count > next and @span.is_independent(field) { count = next }
     }
 
-    next = find_sample(@span, @readings, readings, next + 1)
+    done = next + 1
   }
 }
 
 // Returns the first reading from `start` on that isn't familiar, or else the batch's size.
 fn find_sample(seen: Span, earlier: Int, readings: Batch, start: Size) -> Size {
+  proved require seen.rows.size == readings.layout.field_count, start <= readings.size
+  proved require earlier + readings.size <= Int.max_value()
+
+  claim start <= result <= readings.size
+  claim every trip: Trip {
+    if trip.is_before_span(readings, start, seen, earlier) {
+      (every t in earlier + start..=earlier + result { trip.stream.has_span(t, seen) })
+        and (result == readings.size or not trip.passes(seen, result, seen.rows.size))
+    }
+  }
+
   var end = readings.size
   for i, row in seen.rows {
-    if row.is_independent { continue }
-    for t in start..end {
-      if seen.is_due(earlier + t) or not row.is_met_by(i, field => readings.number(t, field)) {
-        end = t
-        break
+    invariant start <= end <= readings.size
+    invariant every trip: Trip {
+      if trip.is_before_span(readings, start, seen, earlier) {
+        (every t in start..end { trip.passes(seen, t, i) })
+          and (end == readings.size or not trip.passes(seen, end, seen.rows.size))
       }
     }
+
+    if not row.is_independent {
+      end = find_departure(seen, row, earlier, readings, start, end)
+    }
+  }
+
+  prove every trip: Trip {
+    if trip.is_before_span(readings, start, seen, earlier) {
+      every t in earlier + start..=earlier + end { trip.stream.has_span(t, seen) }
+    }
+  } by {
+    prove every t in earlier + start..earlier + end {
+      trip.passes(seen, t - earlier, seen.rows.size)
+    }
+
+    span_stays(trip.stream, earlier + start, earlier + end, seen)
+  }
+
+  end
+}
+
+// The same for one dependent field, among the readings before `end`.
+inline fn find_departure(
+  seen: Span,
+  row: span.Row,
+  earlier: Int,
+  readings: Batch,
+  start: Size,
+  end: Size,
+) -> Size {
+  proved require row.terms.size < readings.layout.field_count, start <= end <= readings.size
+  proved require earlier + readings.size <= Int.max_value()
+
+  claim start <= result <= end
+  claim every trip: Trip {
+    if trip.is_before_span(readings, start, seen, earlier) {
+      (every t in start..result { trip.passes_row(seen, row, t) })
+        and (result == end or not trip.passes_row(seen, row, result))
+    }
+  }
+
+  for t in start..end {
+    invariant every trip: Trip {
+      if trip.is_before_span(readings, start, seen, earlier) {
+        every u in start..t { trip.passes_row(seen, row, u) }
+      }
+    }
+
+    var departure = readings.field(t, row.terms.size)
+    for k, term in row.terms[..row.term_count] {
+      invariant every trip: Trip {
+        if trip.is_before_span(readings, start, seen, earlier) {
+          identical(departure, row.departure(trip.stream.fields(earlier + t), k))
+        }
+      }
+
+      departure -= term.weight * readings.field(t, term.field)
+    }
+
+    if seen.is_due(earlier + t) or not (departure.abs() <= row.margin) { return t }
   }
 
   end

@@ -55,9 +55,31 @@ pub spec fn Trip.has_cosines(self, readings: Batch, start: Int, end: Int, row: I
 pub spec fn Trip.has_counts(self, readings: Batch, start: Int, end: Int) -> Bool {
   every field, count in readings.dependent_counts {
     every t in start..end {
-      @stream.span(@first + t + 1).is_independent(field) == (t >= count)
+      @stream.is_independent(@first + t + 1, field) == (t >= count)
     }
   }
+}
+
+// Whether a span and a batch are as the model has them, when reading `start` is next.
+spec fn Trip.is_before_span(self, readings: Batch, start: Int, seen: Span, earlier: Int) -> Bool {
+  @holds(readings)
+    and @first == earlier
+    and @has_submitted(readings, 0, readings.size)
+    and @stream.has_span(@first + start, seen)
+}
+
+// The same, once the span has been shown that many of the readings.
+spec fn Trip.has_spanned(self, readings: Batch, count: Int, seen: Span) -> Bool {
+  @stream.has_span(@first + count, seen) and @has_counts(readings, 0, count)
+}
+
+// Whether reading `t` is familiar to a span, as far as the first `count` fields go.
+spec fn Trip.passes(self, seen: Span, t: Int, count: Int) -> Bool {
+  seen.passes(@first + t, @stream.fields(@first + t), count)
+}
+
+spec fn Trip.passes_row(self, seen: Span, row: span.Row, t: Int) -> Bool {
+  seen.passes_row(row, @first + t, @stream.fields(@first + t))
 }
 
 pub spec fn Trip.has_strips(
@@ -376,7 +398,7 @@ pub spec fn Stage.owns(self, field_count: Int, first_row: Int, end_row: Int) -> 
 
 // Whether a stage's rows are the model's after a stream's first `t` readings.
 pub spec fn Stage.follows(self, stream: Stream, t: Int) -> Bool {
-  @readings == t and @has_rows(stream, t) and (@first_row > 0 or identical(@span, stream.span(t)))
+  @readings == t and @has_rows(stream, t) and (@first_row > 0 or stream.has_span(t, @span))
 }
 
 // Whether two stages can differ only in their numbers.
@@ -430,6 +452,7 @@ spec fn Stage.is_before_block(self, trip: Trip, readings: Batch, start: Int, end
 // Whether the readings before `start`, and from `end` on, are the same in both batches.
 spec fn differ_in_block(a: Batch, b: Batch, start: Int, end: Int) -> Bool {
   a.is_like(b)
+    and a.ids == b.ids
     and a.size == b.size
     and a.dependent_counts == b.dependent_counts
     and (every t in 0..a.size {
