@@ -5,5 +5,6 @@
 import ../test/quiet_spell { Closure }
 
 fn main() {
-  _ = quiet_spell.play(Closure { busy: 5, quiet: 1_000_000_000, is_constant_first: true })
+  unpredicted = quiet_spell.play(Closure { busy: 5, quiet: 1_000_000_000, is_constant_first: true })
+  if unpredicted != 3 { panic("{unpredicted} readings weren't predicted") }
 }

@@ -28,7 +28,7 @@ pub type Row {
   // Until then, it's the sum of the first `term_count` terms, give or take `margin`.
   pub readonly terms: List<Term>,
   pub readonly term_count: Size = 0,
-  pub readonly margin: F64 = 0.0,
+  pub readonly margin: F64 = least_lead,
 
   entries: List<F64>,  // Its row of the samples' triangle, from the diagonal on.
   length: F64 = 0.0,   // The root of the sum of its squares in the samples.
@@ -189,10 +189,12 @@ fn is_rounding(lead: F64, edit row: Row, earlier: [Row], fields: [F64], cosines:
 
   i = earlier.size
   own = row.length + cosines * fields[i].abs()
-  row.margin = max(rounding_of_field * own, least_lead)
-  if lead.abs() > row.margin { return false }
+  widest = max(rounding_of_field * own, least_lead)
+  if lead.abs() > widest { return false }
 
-  var size = 0.0
+  // The triangle has lost whatever was once taken for rounding, of this field or of its terms. So
+  // their margins still count, even if the terms that led to them are gone.
+  var size = 0.0, inherited = 0.0
   row.term_count = 0
   for j, other in reverse earlier {
     invariant row.fits(i, fields.size) and row.term_count <= i - j
@@ -207,13 +209,15 @@ fn is_rounding(lead: F64, edit row: Row, earlier: [Row], fields: [F64], cosines:
     row.terms[row.term_count] = Term { field: j, weight }
     row.term_count += 1
     size += weight.abs() * (other.length + cosines * fields[j].abs())
+    inherited += weight.abs() * other.margin
   }
 
-  if rounding_of_terms * size < row.margin {
-    row.margin = max(rounding_of_terms * size, least_lead)
-  }
-
-  lead.abs() <= row.margin
+  // If the terms have overflowed, this is the widest.
+  wanted = rounding_of_terms * size + inherited
+  margin = if wanted < widest { max(wanted, row.margin) } else { widest }
+  if lead.abs() > margin { return false }
+  row.margin = margin
+  true
 }
 
 // Folds what's left of a sample into a row, and returns the rotation's cosine.

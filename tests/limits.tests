@@ -136,3 +136,17 @@ test "a field whose values together stay under 1e-100 counts as zero" {
   expect coefficient_of(0.499e-100) is none
   expect coefficient_of(0.501e-100) is some(found) and is_close(found * 0.501e-100, 1.0)
 }
+
+// The third field is the difference of the first two, but for a `gap` in the last reading. Its size
+// is 1, and those of its terms add up to twice `large`.
+fn is_gap_rounding(large: F64, gap: F64) -> Bool {
+  var fit = Fit.new(3)
+  _ = fit.add([large, large, 0.0], 1.0)
+  _ = fit.add([1.0, 0.0, 1.0], 1.0)
+  fit.add([0.0, 0.0, gap], 1.0) is not none
+}
+
+test "that's one part in 10^13 of all the terms, up to one in 10^8 of the field itself" {
+  (large, edge) = each((1e3, 2e-10), (1e4, 2e-9), (1e6, 1e-8))
+  expect is_gap_rounding(large, 0.999 * edge) and not is_gap_rounding(large, 1.001 * edge)
+}

@@ -87,6 +87,20 @@ test "nor does it leave judged readings unpredicted" {
   expect mean(scaled(found.last_items(144))).to_fixed(3) == "0.078"
 }
 
+test "beyond the README's limit it does hide one, unless the base is taken off first" {
+  log = gauge_log(13, 1e10)
+  hidden = verdicts(log, :learned)
+  expect hidden.count(verdict => verdict.error is none) == 4
+  expect mean(scaled(hidden.last_items(144))) < 0.04
+
+  lowered = log.map(one => Reading {
+    ..one,
+    fields: [1.0, one.fields[1] - 1e10, one.fields[2] - 1e10, one.fields[3]],
+  })
+
+  expect mean(scaled(verdicts(lowered, :learned).last_items(144))) > 0.05
+}
+
 fn is_alike(a: Verdict, b: Verdict, rounding: F64) -> Bool {
   a.is_learned == b.is_learned and match (a.error, b.error) {
     (some(x), some(y)) => (x.scaled - y.scaled).abs() <= rounding
@@ -96,12 +110,47 @@ fn is_alike(a: Verdict, b: Verdict, rounding: F64) -> Bool {
   }
 }
 
-test "each reading gets the errors and the verdict that it gets without the difference" {
-  (seed, use) = (u32(each(1, 2)), each(Use.all))
-  log = if each(true, false) { gauge_log(seed, 10_000.0) } else { kelvin_log(seed) }
+fn expect_alike_without_last(log: [Reading], use: Use, rounding: F64) {
   without = log.map(one => Reading { ..one, fields: copy one.fields[..3] })
   expected = verdicts_in(steps.sequentially(3, steps_for(without, use)))
-  for i, verdict in verdicts(log, use) { expect is_alike(verdict, expected[i], 1e-9) }
+  for i, verdict in verdicts(log, use) { expect is_alike(verdict, expected[i], rounding) }
+}
+
+test "each reading gets the errors and the verdict that it gets without the difference" {
+  seed = u32(each(1, 2))
+  log = if each(true, false) { gauge_log(seed, 10_000.0) } else { kelvin_log(seed) }
+  expect_alike_without_last(log, each(Use.all), 1e-9)
+}
+
+test "that holds for gauges near a million, and for days beside Unix seconds" {
+  log = if each(true, false) {
+    gauge_log(1, 1e6)
+  } else {
+    List.filled_by(year, i => Reading {
+      fields: [1.0, F64(i).sin(), 1.8e9 + 600.0 * F64(i), F64(i) / 144.0],
+      measured: (F64(i) * 0.7).cos(),
+    })
+  }
+
+  expect_alike_without_last(log, each(Use.all), 1e-8)
+}
+
+test "a fill value in a gauge, and so in the difference, is set aside too" {
+  var log = copy gauge_log(1, 10_000.0)[..2 * week]
+  for i, edit one in log {
+    one.measured += 0.001 * one.fields[1] + 0.002 * one.fields[2]
+    if i > week and i % 100 == 0 {
+      one.fields[1 + i / 100 % 2] = 9.96921e36
+      one.fields[3] = one.fields[1] - one.fields[2]
+    }
+  }
+
+  found = verdicts(log, :limited)
+  for i in 1100..2 * week by 100 {
+    expect found[i].error is not none and not found[i].is_learned
+  }
+
+  expect_alike_without_last(log, :limited, 1e-9)
 }
 
 test "a northing of 5,400,000 m, give or take 5 mm, still counts" {
@@ -131,8 +180,12 @@ test "Unix seconds give the errors of seconds from the start of the log" {
 }
 
 // The constant, and then fields that may be near a large base, trend, start late or be stuck.
-fn real_columns(edit rng: random.Rng, field_count: Size, count: Size) -> List<List<F64>> {
-  base = (10.0).powi(rng.below(6))
+fn real_columns(
+  edit rng: random.Rng,
+  field_count: Size,
+  count: Size,
+  base: F64,
+) -> List<List<F64>> {
   var columns: List<List<F64>> = [List.filled(count, 1.0)]
   for _ in 1..field_count {
     (habit, late) = (rng.below(6), rng.below(count))
@@ -170,16 +223,11 @@ fn log_of(columns: [List<F64>], widths: [F64]) -> List<Reading> {
 type FieldCount = Int where 2 <= it <= 10
 type Few = Int where 1 <= it <= 3
 
-test "fields that follow from the others change no verdict, wherever they're listed" (
-  seed: u32,
-  field_count: FieldCount,
-  extra: Few,
-  max_stages: Few,
-  use: Use,
-) {
+fn expect_no_change(seed: u32, field_count: Size, extra: Size, max_stages: Few, use: Use) {
   var rng = random.new(seed)
   count = week + 200
-  real = real_columns(edit rng, field_count, count)
+  base = (10.0).powi(rng.below(6))
+  real = real_columns(edit rng, field_count, count, base)
   var all = copy real
   for _ in 0..extra {
     place = if rng.chance(0.5) { all.size } else { rng.below(all.size) }
@@ -193,5 +241,25 @@ test "fields that follow from the others change no verdict, wherever they're lis
   expect steps.on_conveyor(Plan { field_count: all.size, max_stages }, with_extra) == found
 
   expected = verdicts_in(steps.sequentially(field_count, without))
-  for i, verdict in verdicts_in(found) { expect is_alike(verdict, expected[i], 1e-6) }
+
+  // Two extra fields near the base may stand in for the constant, and then their own rounding is
+  // magnified by the base twice over.
+  rounding = 1e-7 + 1e-14 * base * base
+  for i, verdict in verdicts_in(found) { expect is_alike(verdict, expected[i], rounding) }
+}
+
+test "fields that follow from the others change no verdict, wherever they're listed" (
+  seed: u32,
+  field_count: FieldCount,
+  extra: Few,
+  max_stages: Few,
+  use: Use,
+) {
+  expect_no_change(seed, field_count, extra, max_stages, use)
+}
+
+// In each of these, a field followed from large ones until a stuck gauge came alive.
+test "nor do those that follow from a field that was itself redundant for a while" {
+  (seed, field_count) = each((19, 10), (6799, 6), (10_689, 8), (17_168, 7))
+  expect_no_change(u32(seed), field_count, 3, 1, :learned)
 }
