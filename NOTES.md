@@ -18,6 +18,7 @@ None.
 12. If a limit from the noise is refused, no answer changes.
 13. A run never succeeds after losing a reading that it accepted, wherever I made the call.
 14. With a limit set, a reading that's beyond it is never learned just because one of its fields is huge, up to the spread of 10^150.
+15. Within README.md's limit, adding a field that follows from the others changes no prediction error beyond rounding, nor which readings are predicted.
 
 ## Other rules
 - A subset is of fields. It's a snapshot of the fit that uses only some of them, such as temperature without traffic, over the same readings.
@@ -25,10 +26,11 @@ None.
 - When fields depend on each other, every one that takes part is flagged, in whatever order they're listed. A field doesn't count as taking part if what only it can supply is under one part in 10^11 of all the terms.
 - Every reading that's learned counts equally, and nothing is saved.
 - A list of fields that's too short counts as a missing field, and so does a missing measurement. One that's too long is refused as `extra_field`, and infinity as `too_large`. A refused reading gets no event.
-- A field counts as depending on others if it's within one part in 10^9 of a combination of them, measured against the sizes of all the terms. Units make no difference, except that a field whose values together stay under 1e-100 counts as zero. Past ten million readings the limit widens in step with them, as rounding can, so it's one part in 10^7 after a billion. Close to the limit, the order of the fields can tip it.
+- In a snapshot, a field counts as depending on others if it's within one part in 10^9 of a combination of them, measured against the sizes of all the terms. Units make no difference, except that a field whose values together stay under 1e-100 counts as zero. Past ten million readings the limit widens in step with them, as rounding can, so it's one part in 10^7 after a billion. Close to the limit, the order of the fields can tip it.
 - Of fields that only nearly depend on each other, a snapshot leaves out the one that's closest to the rest. Anything that only its tiny difference from them explains is counted as noise.
 - A reading is `unpredicted` if the earlier ones leave its prediction open, or so unsure that its error would spread at least 10^150 times as wide as the noise. It still goes into the fit whatever the limit, unless it's only judged.
-- Prediction errors treat a dependent field's rounding as one more field of noise once it passes one part in 10^13 of that field, which costs one more `unpredicted` reading. That happens at once if it's the small difference of two far larger ones, and can happen in any long run. A reading that then breaks the dependence can be predicted, with a `raw` error that means nothing, so alarms should go by `scaled`.
+- What predictions take for a field's rounding is left out of snapshots and subsets too. It's measured against the field's sizes in a sample of the learned readings, so it barely widens in a long run. It never narrows, even if the terms that widened it no longer take part.
+- A field can't make a reading unpredicted by a difference of 1e-120 or less.
 - A subset's coefficients come in the order that its fields were listed. An empty subset fits nothing, so its residual is the sum of the squared measurements. Prediction errors always use all the fields.
 - Typing in a limit sends nothing, so it doesn't flush the readings before it. Asking for one from the noise does flush them, even if it's refused.
 - With no noise yet, that's the reason that I'm given, whatever the multiple. Otherwise only the product has to be valid, so a multiple of 1e101 is accepted if the noise is small enough.

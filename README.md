@@ -148,11 +148,17 @@ About four times the noise suits most logs. Much less sets aside good readings, 
 - **It can't stop a glitch in an unpredicted reading,** such as one of a run's first, or the first with any snow. That's learned, and the good readings after it may then be set aside. A wildly wrong field, such as a logger's fill value, is held to the limit like any other, unless the error would spread 10^150 times as wide as the noise. But its `scaled` error is small if that field has had little effect so far, and it's unpredicted if the field has never varied, or no longer agrees with one that followed from it. Check each number against its sensor's range before you submit it, and start with readings that you've looked at. A glitch can't be unlearned, so if one gets in, replay the log without it in a new run.
 - **After a lasting change, readings go on being set aside,** and the fit learns nothing more. That keeps the alarm on, so count them. Once you accept the change, start a new run. Or plan a spare field that's 0 until then and 1 afterward, whose coefficient becomes the size of the change. Lifting the limit works too, but blends the old with the new and raises the noise.
 
-## Two limits to know of
-- **A field with a tiny part in a dependence isn't flagged.** If its part is under one in 10^11, it gets a number though the data can't determine it. With a start and an end in Unix milliseconds, and a duration of a few milliseconds, the two times are flagged and the duration isn't.
-- **A `raw` error can mean nothing, so raise alarms by `scaled`.** If fields depend on each other only up to rounding, as Unix seconds and days do, a reading that breaks the dependence can be predicted, when it should be `unpredicted`. In one log, a clock that jumped by an hour after 3,000 readings gave a `raw` error of 248,141 mm, and a `scaled` one of 0.006.
+## Fields that follow from others
+A field that's a difference, a total or a change of units of other fields changes no prediction error beyond rounding, and costs no unpredicted reading, wherever it's listed. A reading that breaks such a dependence is unpredicted. A snapshot flags the fields that take part.
 
-It helps with both to count times from the start of the log.
+**The rule for predictions** is that a field's difference from a combination of the fields before it is rounding if it's at most one part in 10^13 of that combination's terms, and at most one in 10^8 of the field itself. Anything more is real, so a northing of 5,400,000 m that moves by a few millimeters counts, and so do Unix times.
+
+There are three limits to know of.
+- **A redundant field is only safe while the terms that make it are at most a million times its size.** Sizes are those of the learned readings so far, from the first few on. So a difference of 5 between two gauges near a million is safe, and a difference of millimeters between two northings isn't. Nor is any dependence once a fill value has been learned in it. Beyond the limit, rounding may be taken for one more field, with no warning. **Then neither `raw` nor `scaled` can be trusted.** A lasting change can fade from both and get past a limit, judged readings can go unpredicted, and a reading that breaks the dependence can be predicted.
+- **A real difference that's within the rule is ignored,** as if the field had followed from the others exactly. So is one that comes in the same reading as a wild value in an earlier field, unless the field has always been zero.
+- **A field with a tiny part in a dependence isn't flagged.** If its part is under one in 10^11, it gets a number though the data can't determine it. With a start and an end in Unix milliseconds, and a duration of a few milliseconds, the two times are flagged and the duration isn't.
+
+It helps with all three to take large offsets off first, as by counting times from the start of the log.
 
 ## Speed and memory
 These are times for one reading, from bench/main.stet on four shared cores with AVX-512. They're each the middle of five runs, which differed by up to a factor of two. Without AVX-512, wide readings take about half as long again.
@@ -175,6 +181,8 @@ bench/viaduct.stet replays a viaduct's log through three stages, with requests a
 
 With only a few fields, one stage is enough, since your own thread is then the slowest. Leave one core for that thread. It runs `feed` and `collect`, and solves each snapshot in time that grows with the square of its fields, or the cube for a subset or when fields are closely related. Fields that nearly but don't exactly depend on each other cost the most, about 5 ms for 200 where 0.1 ms is usual.
 
+To tell a redundant field from a real one, the first stage keeps a second matrix for a few sample readings. That costs about 2 ms at the start of a run of 200 fields, or half a second for 1,500. After that, each redundant field costs a multiplication for each field that it's made from, so 100 running totals among 200 fields take three times as long. A judged reading that's unpredicted takes up to four times as long as one that's predicted.
+
 **Keeping readings out is slower.** Whether a reading is learned isn't known until the last row, and the next reading needs to know at the first. So from the first reading that's judged or has a limit, one thread has all the rows for the rest of the run, even if you lift the limit, and more stages don't help. It folds readings in on trial, and takes them back if one was strange. These times for one reading are from bench/strange.stet, with the default batch size, and are each the middle of five runs.
 
 | Kept out | 8 fields: `Fit` | 1 stage | 3 stages | 200 fields: `Fit` | 1 stage | 3 stages |
@@ -189,11 +197,11 @@ With only a few fields, one stage is enough, since your own thread is then the s
 
 So the worst takes about twice as long as `Fit` does to learn them all, or nearly three times without AVX-512. That held with up to 32 stages, but 200 stages on four cores took five to six times as long.
 
-Memory is the matrix and `stages + 4` batches, each of which may carry one request's copy of the matrix. By default a batch takes up to about 300 KB, or 64 readings if that's more, and up to twice that if many fields have always been zero or repeat others. With five fields, the benchmark peaked at 3.2 MB for a million readings, and 3.3 MB for a billion. Keeping readings out adds a second copy of the matrix, room for 65 readings, and 16 bytes or so for each place in a batch.
+Memory is the matrix, three times as much again for the samples, and `stages + 4` batches, each of which may carry one request's copy of the matrix. By default a batch takes up to about 300 KB, or 64 readings if that's more. With five fields, the benchmark peaked at 3.2 MB for a million readings, and 3.3 MB for a billion. Keeping readings out adds a second copy of the matrix and the samples, room for 65 readings, and 16 bytes or so for each place in a batch.
 
 ## What's proved
 The proofs have these gaps in common.
-- **They show that the stages and `Fit` agree, and not that the answers are the least-squares ones.** The two share the formulas, the solver, and the last division that makes an error. So the values of the errors, the coefficients and the noise are only tested, and so are the flags. REVIEWS.md has logs whose errors are wrong in both.
+- **They show that the stages and `Fit` agree, and not that the answers are the least-squares ones.** The two share the formulas, the solver, the test of which fields are redundant, and the last division that makes an error. So the values of the errors, the coefficients and the noise are only tested, and so are the flags.
 - **They use no threads.** They take one call or one batch at a time. That those add up to a whole run is only tested, including how `run` connects the threads, how the rows reach the last one and how a waiting one is woken.
 - **They allow any call that waits to fail with `Stopped`.** That it only does so when it's really cut short is only tested.
 - **The proofs of equal bits suppose that nothing overflows,** even while a strange reading is folded in on trial. That readings within ±1e100 can't overflow is only tested. So is the fact that a rotation by a cosine of 1 and a sine of 0 leaves a finite number alone.
@@ -223,7 +231,6 @@ Also proved:
 - A reading is `unpredicted` exactly when the rotations reckon that its error would spread at least 10^150 times as wide as the noise. That they reckon rightly is only tested.
 - A snapshot lists the fields that were asked for, and never gives more coefficients than its rank. A subset passes its check exactly when its fields exist and none is repeated.
 - The plan gives every row of the matrix to exactly one stage, and every stage at least one row.
-- A stage always has the submitted values that it needs to tell a new field from rounding, in whatever order batches are filled, gathered and folded in (src/watching.stet).
 
 The compiler also checks, in this package's own build, that a stage allocates no memory as it folds in a batch, even on trial.
 
@@ -231,7 +238,7 @@ The compiler also checks, in this package's own build, that a stage allocates no
 Each of these is a panic if it fails.
 - A stage has been given exactly as many readings as were accepted before a request.
 - The last thread gets every stage's rows, in order and after the same readings, before it keeps anything out.
-- A batch has the plan's number of fields, and the submitted values of each row that hasn't started.
+- A batch has the plan's number of fields.
 - The intake's belt isn't closed while `feed` runs, and nothing is sent to it in a way that would overlook a parked batch.
 - An `Intake` or `Results` isn't about to use another conveyor's channels.
 - A run only succeeds if `collect` has returned.
@@ -245,7 +252,8 @@ Each of these is a panic if it fails.
 - Each thing that a limit can't do shows in a test, and so do the remedies of judging and of a spare field, and the warnings about a limit from the noise.
 - The solver gives the same bits as a plain one that takes no shortcuts, and the benchmark's answers are those of the rotations before they were tuned.
 - `Fit`'s coefficients, flags and prediction errors agree with exact whole-number arithmetic on small problems. Other tests cover mixed units, extreme values, rounding over 30 million readings, and both sides of the limits for `unpredicted`, for dependence and for zero.
-- Both of the limits above show with Unix times, and not with the same times counted from the start of the log.
+- Redundant fields change no verdict, whether readings are learned, limited or judged. That's tried with a year of gauges, thermometers and Unix times, and with generated logs whose extra fields are listed anywhere. Real fields with large offsets still count. Each of the three limits above shows in a test, and so does the remedy for the first and the last.
+- A reading with a huge field gets the least-squares errors and is held to the limit, in any units. No limit is taken from a noise that's only rounding.
 - When fields nearly depend on each other, as Unix times do, the coefficients that are given are right in any order, and what one of those fields explains isn't counted as noise. Dependent fields stay flagged through a quiet spell of 100 million readings. slow/billion.stet tries a billion, and has to be built and run by hand.
 - All that came before a flush or a request is answered, whether `feed` then pauses, submits more or has something refused. That's tried with generated steps, simulated orders of threads, and real threads.
 - When `feed` fails, all that it submitted is answered once and in order, and then the run fails with every thread's work done. That's tried with generated steps, simulated orders of threads, and real threads. Of up to three mishaps in any order, the first is the one that's given.
