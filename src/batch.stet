@@ -170,9 +170,7 @@ pub inline fn Batch.field(self, index: Size, field: Size) -> F64 {
 
   if field == 0 { return @leads[index] }
   (strip, lane) = @layout.place(field)
-  prove strip * @ids.size + index < @rest.size
   prove identical(@number(index, field), @vector(strip, index)[lane])
-  prove identical(@vector(strip, index), @rest[strip * @ids.size + index])
   @rest[strip * @ids.size + index][lane]
 }
 

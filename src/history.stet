@@ -74,18 +74,13 @@ proof fn span_ignores_later(a: Stream, b: Stream, t: Int) {
   require begin_alike(a, b, t)
   decreases t
 
-  claim identical(a.span(t), b.span(t)) by {
-    unfold a.span(t)
-    unfold b.span(t)
-  }
+  claim identical(a.span(t), b.span(t))
 
   if t > 0 {
     span_ignores_later(a, b, t - 1)
     prove every column in 0..a.field_count {
       identical(a.submitted(t - 1, column), b.submitted(t - 1, column))
     }
-
-    prove identical(a.fields(t - 1), b.fields(t - 1))
   }
 }
 

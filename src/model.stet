@@ -229,9 +229,7 @@ internal proof fn span_takes(stream: Stream, t: Int, before: Span, fields: [F64]
   require 0 <= t <= Int.max_value(), stream.has_span(t, before), fields.size == stream.field_count
   require every column, field in fields { identical(stream.submitted(t, column), field) }
 
-  claim stream.has_next_span(t, before, fields) by { unfold stream.span(t + 1) }
-
-  prove identical(stream.fields(t), fields)
+  claim stream.has_next_span(t, before, fields)
 }
 
 // Familiar readings leave the span as it is.
@@ -242,8 +240,5 @@ internal proof fn span_stays(stream: Stream, from: Int, to: Int, seen: Span) {
 
   claim every t in from..=to { stream.has_span(t, seen) }
 
-  if to > from {
-    span_stays(stream, from, to - 1, seen)
-    prove stream.has_span(to, seen) by { unfold stream.span(to) }
-  }
+  if to > from { span_stays(stream, from, to - 1, seen) }
 }

@@ -98,8 +98,6 @@ pub fn Span.is_familiar(self, earlier: Int, fields: [F64]) -> Bool {
   claim result == @passes(earlier, fields, @rows.size)
 
   for i, row in @rows {
-    invariant @passes(earlier, fields, i)
-
     if row.is_independent { continue }
     var departure = fields[i]
     for k, term in row.terms[..row.term_count] {

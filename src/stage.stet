@@ -255,7 +255,6 @@ fn find_sample(seen: Span, earlier: Int, readings: Batch, start: Size) -> Size {
 
   var end = readings.size
   for i, row in seen.rows {
-    invariant start <= end <= readings.size
     invariant every trip: Trip {
       if trip.is_before_span(readings, start, seen, earlier) {
         (every t in start..end { trip.passes(seen, t, i) })
@@ -268,15 +267,13 @@ fn find_sample(seen: Span, earlier: Int, readings: Batch, start: Size) -> Size {
     }
   }
 
+  // All the readings before `end` were checked against the same span, since none of them changes
+  // it.
   prove every trip: Trip {
     if trip.is_before_span(readings, start, seen, earlier) {
       every t in earlier + start..=earlier + end { trip.stream.has_span(t, seen) }
     }
   } by {
-    prove every t in earlier + start..earlier + end {
-      trip.passes(seen, t - earlier, seen.rows.size)
-    }
-
     span_stays(trip.stream, earlier + start, earlier + end, seen)
   }
 
@@ -304,12 +301,6 @@ inline fn find_departure(
   }
 
   for t in start..end {
-    invariant every trip: Trip {
-      if trip.is_before_span(readings, start, seen, earlier) {
-        every u in start..t { trip.passes_row(seen, row, u) }
-      }
-    }
-
     var departure = readings.field(t, row.terms.size)
     for k, term in row.terms[..row.term_count] {
       invariant every trip: Trip {
@@ -382,14 +373,7 @@ inline fn Stage.fold_block(edit self, edit readings: Batch, start: Size, end: Si
     }
   }
 
-  if @first_row == 0 {
-    readings.cosines[start..end].fill(1.0)
-    prove every trip: Trip {
-      if (old self).is_before_block(trip, old readings, start, end) {
-        trip.has_reached(readings, start, end, 0)
-      }
-    }
-  }
+  if @first_row == 0 { readings.cosines[start..end].fill(1.0) }
 
   for b, edit band in @bands {
     spec row = start_of(@bands, b, @first_row + @pivots.size)
@@ -502,12 +486,6 @@ fn Band.fold(
       }
     } by {
       if @entries.size > 1 and trip.is_before_band(old readings, start, end, old self, old pivots) {
-        prove every row in @first_row..@end_row() {
-          not trip.stream.has_started(trip.first + end, row)
-        } by {
-          prove not pivots[row - @first_row].has_started
-        }
-
         idle_band(trip, readings, start, end, self, found[..@rows])
       }
     }
@@ -604,7 +582,6 @@ inline fn fold_near(
     rest: readings.rest[at..],
   }
 
-  prove every t in 0..end - start { identical(given.rest[t], readings.vector(strip, start + t)) }
   prove every trip: Trip {
     if trip.is_before_row(old readings, start, end, old pivot, old entries, row, strip) {
       given.is_before(trip.corner(readings.layout, start, row, strip), skipped)
@@ -634,10 +611,6 @@ inline fn fold_near(
     identical(readings.vector(strip, t), done.rest[t - start])
       and identical(readings.leads[t], done.leads[t - start])
       and identical(readings.cosines[t], done.products[t - start])
-  }
-
-  prove every j in 0..readings.rest.size {
-    at <= j < at + (end - start) or identical(readings.rest[j], old readings.rest[j])
   }
 
   prove every trip: Trip {
