@@ -24,6 +24,9 @@ pub unique type Intake {
     before Conveyor.park(_, _) { has_own_belts(old @key) }
   }
   claim every pub method {
+    before Conveyor.send(_, _) { has_own_belts(old @key) }
+  }
+  claim every pub method {
     before Conveyor.unpark(_) { has_own_belts(old @key) }
   }
   claim every pub method {
@@ -386,6 +389,9 @@ pub unique type Results {
   claim every pub method { identical(@key, old @key) }
   claim every pub method {
     before Conveyor.take_back(_, _) { has_own_belts(old @key) }
+  }
+  claim every pub method {
+    before Conveyor.send(_, _) { has_own_belts(old @key) }
   }
   claim every pub method {
     before Conveyor.deliver(_) { has_own_belts(old @key) }

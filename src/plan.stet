@@ -27,8 +27,8 @@ const batch_step = 64
 pub fn Plan.batch_capacity(self, sent: Int) -> Count {
   claim result <= @batch_size
 
-  // A batch has to carry its readings twice until it has seen the rows start. So the first few
-  // trips are small, which also saves a short run from setting up memory that it won't use.
+  // The first few trips are small, which saves a short run from setting up memory that it won't
+  // use.
   if sent / 2 < @field_count + @tray_count() * first_batches {
     return min(@batch_size, first_batches)
   }

@@ -150,3 +150,10 @@ test "that's one part in 10^13 of all the terms, up to one in 10^8 of the field 
   (large, edge) = each((1e3, 2e-10), (1e4, 2e-9), (1e6, 1e-8))
   expect is_gap_rounding(large, 0.999 * edge) and not is_gap_rounding(large, 1.001 * edge)
 }
+
+test "a stuck field's first change is missed beside a wild value in an earlier field" {
+  var fit = Fit.new(3)
+  for x in [1.0, 2.0, 4.0] { _ = fit.add([1.0, x, 2.5], x) }
+  expect fit.judge([1.0, 3.0, 2.6], 0.0).error is none
+  expect fit.judge([1.0, 9.96921e36, 2.6], 0.0).error is not none
+}
