@@ -48,7 +48,7 @@ fn steps_for(log: [Reading], use: Use) -> List<Step> {
   all
 }
 
-fn verdicts_in(outcomes: [Outcome]) -> List<Verdict> {
+pub fn verdicts_in(outcomes: [Outcome]) -> List<Verdict> {
   outcomes.filter_map(outcome => if outcome is :verdict(verdict) { some(verdict) } else { none })
 }
 
@@ -63,11 +63,11 @@ fn verdicts(log: [Reading], use: Use) -> List<Verdict> {
   verdicts_in(expected)
 }
 
-fn scaled(found: [Verdict]) -> List<F64> {
+pub fn scaled(found: [Verdict]) -> List<F64> {
   found.map(verdict => verdict.error?.scaled else panic("a reading wasn't predicted"))
 }
 
-fn mean(numbers: [F64]) -> F64 { numbers.sum() / F64(numbers.size) }
+pub fn mean(numbers: [F64]) -> F64 { numbers.sum() / F64(numbers.size) }
 
 test "a redundant field doesn't hide a settlement" {
   last_day = scaled(verdicts(gauge_log(13, 10_000.0), :learned).last_items(144))

@@ -1,0 +1,101 @@
+// Logs whose first readings nearly depend on each other, as a trend and seasons do. That can put a
+// real field with a large offset in doubt, and it has to count once the doubt is over.
+
+import conveyor { Plan }
+import math { tau }
+import ./awkward { Reading }
+import ./kept_out { fit_of }
+import ./redundant { mean, scaled, verdicts_in }
+import ./steps { Outcome, Step }
+
+const week = 1008
+const year = 52_560
+const northing = 5_400_000.0
+
+// A constant, the days so far, a yearly wave and a daily one.
+fn seasons(start_day: Int, i: Int) -> List<F64> {
+  day = F64(start_day) + F64(i) / 144.0
+  (yearly, daily) = (tau * day / 365.0, tau * day)
+  [1.0, F64(i) / 144.0, yearly.sin(), yearly.cos(), daily.sin(), daily.cos()]
+}
+
+// The last field is `base` plus a sway of up to 5 mm, which the measurement follows.
+fn survey_log(start_day: Int, base: F64) -> List<Reading> {
+  List.filled_by(year, i => {
+    (sway, noise) = (F64(4 * i % 11 - 5) / 1000.0, F64(5 * i % 7 - 3) / 2000.0)
+    Reading { fields: seasons(start_day, i) + [base + sway], measured: 100.0 + sway + noise }
+  })
+}
+
+// Checks that one stage and two give the sequential answers.
+fn play(field_count: Size, all: [Step]) -> List<Outcome> {
+  expected = steps.sequentially(field_count, all)
+  for max_stages in 1..=2 {
+    expect steps.on_conveyor(Plan { field_count, max_stages }, all) == expected
+  }
+
+  expected
+}
+
+fn learn_then_judge(log: [Reading], learned: Size) -> List<Step> {
+  log[..learned].map(one => Step.add(one)) + log[learned..].map(one => Step.judge(one))
+}
+
+// The scaled errors from the second week on, which all have to be predicted.
+fn errors(log: [Reading], learned: Size = year) -> List<F64> {
+  scaled(verdicts_in(play(log[0].fields.size, learn_then_judge(log, learned)))[week..])
+}
+
+fn agree(found: [F64], expected: [F64]) -> Bool {
+  List.filled_by(found.size, i => found[i] - expected[i]).all(gap => gap.abs() <= 0.00005)
+}
+
+test "a northing counts after a trend and seasons, whatever day the log starts on" {
+  start_day = 10 * each(0..=36)
+  found = errors(survey_log(start_day, northing))
+  expect mean(found.last_items(4320).map(error => error * error)).sqrt().to_fixed(4) == "0.0010"
+
+  lowered = errors(survey_log(start_day, 0.0))
+  expect agree(found, lowered)
+
+  var timed = survey_log(start_day, northing)
+  for i, edit one in timed { one.fields[1] = 1_800_000_000.0 + 600.0 * F64(i) }
+  expect agree(errors(timed), lowered)
+}
+
+test "so a limit sets aside no good reading, and every one after the pier has moved" {
+  var all = List<Step>()
+  for i, one in survey_log(10, northing) {
+    if i == week { all.push(:limit(0.004)) }
+    all.push(:add(Reading {
+      ..one,
+      measured: one.measured + if i >= 36_000 { 0.008 } else { 0.0 },
+    }))
+  }
+
+  found = verdicts_in(play(7, all))
+  expect found[..36_000].count(verdict => not verdict.is_learned) == 0
+  expect found[36_000..].count(verdict => not verdict.is_learned) == 16_560
+}
+
+test "it counts for readings that are only judged" {
+  expect agree(errors(survey_log(10, northing), 8640), errors(survey_log(10, 0.0), 8640))
+}
+
+test "a snapshot gives an easting its coefficient" {
+  fit = fit_of(play(7, learn_then_judge(survey_log(10, 500_000.0), year) + [Step.snapshot])[year])
+  expect fit.rank == 7 and fit.noise()?.to_fixed(4) == "0.0010"
+  expect fit.coefficients[6]?.to_fixed(3) == "1.000"
+}
+
+test "a difference of two gauges beside the northing still changes nothing" {
+  var found = survey_log(10, northing), lowered = survey_log(10, 0.0)
+  for i in 0..year {
+    a = 10_000.0 + F64(i * i % 41)
+    b = a - F64(i % 13 - 6)
+    found[i].fields.append([a, b, a - b])
+    lowered[i].fields.append([a, b])
+  }
+
+  expect agree(errors(found), errors(lowered))
+}
