@@ -213,7 +213,7 @@ fn redundant_column(edit rng: random.Rng, columns: [List<F64>]) -> List<F64> {
   })
 }
 
-fn log_of(columns: [List<F64>], widths: [F64]) -> List<Reading> {
+pub fn log_of(columns: [List<F64>], widths: [F64]) -> List<Reading> {
   List.filled_by(widths.size, i => Reading {
     fields: columns.map(column => column[i]),
     measured: widths[i],
@@ -221,7 +221,7 @@ fn log_of(columns: [List<F64>], widths: [F64]) -> List<Reading> {
 }
 
 type FieldCount = Int where 2 <= it <= 10
-type Few = Int where 1 <= it <= 3
+pub type Few = Int where 1 <= it <= 3
 
 fn expect_no_change(seed: u32, field_count: Size, extra: Size, max_stages: Few, use: Use) {
   var rng = random.new(seed)

@@ -3,9 +3,10 @@
 
 import conveyor { Plan }
 import math { tau }
+import random
 import ./awkward { Reading }
 import ./kept_out { fit_of }
-import ./redundant { mean, scaled, verdicts_in }
+import ./redundant { Few, log_of, mean, scaled, verdicts_in }
 import ./steps { Outcome, Step }
 
 const week = 1008
@@ -37,8 +38,10 @@ fn play(field_count: Size, all: [Step]) -> List<Outcome> {
   expected
 }
 
+fn learn(log: [Reading]) -> List<Step> { log.map(one => Step.add(one)) }
+
 fn learn_then_judge(log: [Reading], learned: Size) -> List<Step> {
-  log[..learned].map(one => Step.add(one)) + log[learned..].map(one => Step.judge(one))
+  learn(log[..learned]) + log[learned..].map(one => Step.judge(one))
 }
 
 // The scaled errors from the second week on, which all have to be predicted.
@@ -83,7 +86,7 @@ test "it counts for readings that are only judged" {
 }
 
 test "a snapshot gives an easting its coefficient" {
-  fit = fit_of(play(7, learn_then_judge(survey_log(10, 500_000.0), year) + [Step.snapshot])[year])
+  fit = fit_of(play(7, learn(survey_log(10, 500_000.0)) + [Step.snapshot])[year])
   expect fit.rank == 7 and fit.noise()?.to_fixed(4) == "0.0010"
   expect fit.coefficients[6]?.to_fixed(3) == "1.000"
 }
@@ -98,4 +101,69 @@ test "a difference of two gauges beside the northing still changes nothing" {
   }
 
   expect agree(errors(found), errors(lowered))
+}
+
+// A constant, a clock, and waves of a year, a day and perhaps half a year, in any order.
+fn smooth_columns(edit rng: random.Rng, count: Size) -> List<List<F64>> {
+  (start, epoch) = (365.0 * rng.float(), if rng.chance(0.5) { 0.0 } else { 1.8e9 })
+  var periods: List<F64> = if rng.chance(0.5) { [365.0, 1.0] } else { [365.0, 182.5, 1.0] }
+  rng.shuffle(edit periods)
+
+  var columns: List<List<F64>> = [
+    List.filled(count, 1.0),
+    List.filled_by(count, i => epoch + 600.0 * F64(i)),
+  ]
+  for period in periods {
+    angles = List.filled_by(count, i => tau * (start + F64(i) / 144.0) / period)
+    columns.append([angles.map(angle => angle.sin()), angles.map(angle => angle.cos())])
+  }
+
+  columns
+}
+
+// Each field sways by 3 mm around 300 km to 300,000 km, and may be stuck at first. The measurement
+// follows them all, so leaving one out would put the errors off by some 3 mm.
+test "real fields with large offsets count wherever they're listed, however the log begins" (
+  seed: u32,
+  offset_count: Few,
+) {
+  var rng = random.new(seed), lowered = smooth_columns(edit rng, 2 * week)
+  var raised = copy lowered, widths = List.filled_by(2 * week, _ => 0.001 * rng.normal())
+  for _ in 0..offset_count {
+    base = 3e5 * (10.0).pow(3.0 * rng.float())
+    stuck = if rng.chance(0.7) { 0 } else { rng.below(week / 2) }
+    sways = List.filled_by(2 * week, i => if i < stuck { 0.0 } else { 0.003 * rng.normal() })
+    for i, edit width in widths { width += sways[i] }
+
+    place = if rng.chance(0.5) { raised.size } else { rng.below(raised.size) }
+    lowered.insert(place, sways)
+    raised.insert(place, sways.map(sway => base + sway))
+  }
+
+  expected = errors(log_of(lowered, widths), 2 * week)
+  for i, error in errors(log_of(raised, widths), 2 * week) {
+    expect (error - expected[i]).abs() < 0.0003
+  }
+}
+
+type FieldCount = Int where 2 <= it <= 30
+
+// The last field is stuck for a week, and from then on is that fraction to one side or the other.
+// It counts from the one reading that's unpredicted.
+test "a lasting difference counts if it's over one part in 10^13, and not if it's under" (
+  seed: u32,
+  field_count: FieldCount,
+) {
+  fraction = each(0.8e-13, 1.3e-13, 3e-13, 1e-12, 1e-9)
+  var rng = random.new(seed)
+  log = List.filled_by(week + 300, i => {
+    var fields = List.filled_by(field_count, k => if k == 0 { 1.0 } else { rng.normal() })
+    side = if i < week { 0.0 } else if i % 2 == 0 { 1.0 } else { -1.0 }
+    fields[field_count - 1] = northing * (1.0 + side * fraction)
+    Reading { fields, measured: side }
+  })
+
+  found = verdicts_in(steps.sequentially(field_count, learn(log)))
+  expect found[week..].count(verdict => verdict.error is none)
+    == if fraction > 1e-13 { 1 } else { 0 }
 }
