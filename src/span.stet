@@ -6,6 +6,9 @@
 // triangle of its own, for a few sample readings. Being few, they also pile up no rounding in a
 // long run. Most readings are familiar, which means that they only have to be checked against the
 // terms, and change nothing.
+//
+// The first readings may leave a real field in doubt. So the triangle loses nothing of a sample,
+// even what's taken for rounding, and each sample decides afresh from all of them so far.
 
 // A difference is rounding if it's within both of these fractions, one of all the terms and one of
 // the field itself. Without the second, a real field could pass for a huge multiple of the tiny
@@ -13,11 +16,22 @@
 const rounding_of_terms = 1e-13
 const rounding_of_field = 1e-8
 
+// The fraction of the terms that rounding can come to in all the samples together, with some to
+// spare. That's only over the field's own fraction if they're over a million times its size.
+const piled_rounding = 1e-14
+
 // Anything up to this is rounding too, since its square could underflow.
 const least_lead = 1e-120
 
+// The samples' triangle takes anything up to this for zero, for the same reason.
+const least_entry = 1e-140
+
 // A term that's this small a fraction of the others is left out, so that most fields have few.
 const least_term = 1e-15
+
+// A term only adds to the sizes if it explains this many times as much as is left unexplained.
+// Fields that nearly depend on each other can explain a little of anything, by huge terms.
+const least_gain = 64.0
 
 pub data Term { field: Size = 0, weight: F64 = 0.0 }
 
@@ -30,15 +44,18 @@ pub type Row {
   pub readonly term_count: Size = 0,
   pub readonly margin: F64 = least_lead,
 
-  entries: List<F64>,  // Its row of the samples' triangle, from the diagonal on.
-  length: F64 = 0.0,   // The root of the sum of its squares in the samples.
+  // Its row of the samples' triangle, with an entry for each field. In that triangle's order, the
+  // independent fields come first, and then the others, whose rows have what's left of them.
+  entries: List<F64>,
+  length: F64 = 0.0,  // The root of the sum of its squares in the samples.
 } where term_count <= terms.size
   claim every term in @terms { term.field < @terms.size }
 
 pub type Span {
   pub readonly rows: List<Row>,
   sampled_at: Int = out_of_date,  // How many readings came before the last sample.
-  rest: List<F64>,                // What the rows so far have left of a sample.
+  samples: Int = 0,
+  rest: List<F64>,  // What the rows so far have left of a sample.
 } where rest.size == rows.size
   claim every i, row in @rows { row.fits(i, @rows.size) }
 
@@ -47,7 +64,11 @@ const out_of_date = -1
 
 // Whether this could be the row for field `i`, which has room for a term of each earlier one.
 pub spec fn Row.fits(self, i: Int, field_count: Int) -> Bool {
-  @entries.size == field_count - i and @terms.size == i
+  @entries.size == field_count and @terms.size == i
+}
+
+spec fn all_fit(rows: [Row]) -> Bool {
+  every i, row in rows { row.fits(i, rows.size) }
 }
 
 pub fn Span.new(field_count: Size) -> Span {
@@ -56,7 +77,7 @@ pub fn Span.new(field_count: Size) -> Span {
   Span {
     rows: List.filled_by(field_count, i => Row {
       terms: List.filled(i, Term {}),
-      entries: List.filled(field_count - i, 0.0),
+      entries: List.filled(field_count, 0.0),
     }),
     rest: List.filled(field_count, 0.0),
   }
@@ -77,7 +98,7 @@ pub fn Span.copy_from(edit self, other: Span) {
   }
 
   @rest.copy_from(other.rest)
-  @sampled_at = other.sampled_at
+  (@sampled_at, @samples) = (other.sampled_at, other.samples)
 }
 
 pub fn Span.is_independent(self, field: Int) -> Bool {
@@ -148,19 +169,25 @@ pub fn Span.sample(edit self, earlier: Int, fields: [F64]) {
   }
 
   @sampled_at = earlier
+  @samples += 1
   @rest.copy_from(fields)
   var cosines = 1.0
+  var first: Size = 0  // The rows still to come have only zeros before this field.
   for i in 0..@rows.size {
     if not @rows[i].is_independent {
-      if is_rounding(@rest[i], edit @rows[i], @rows[..i], fields, cosines) { continue }
-      (@rows[i].is_independent, @sampled_at) = (true, out_of_date)
+      if @sampled_at == out_of_date { continue }
+      sample = Sample { fields, number: @samples, rest: @rest, cosines }
+      if is_rounding(edit @rows, i, sample) { continue }
+      make_independent(edit @rows, i)
+      @sampled_at = out_of_date
     }
 
-    cosines *= rotate(edit @rows[i].entries, edit @rest[i..])
-    if @sampled_at == out_of_date { break }
+    cosines *= rotate(edit @rows[i].entries[first..], edit @rest[first..], i - first)
+    if first == i { first += 1 }
   }
 
   for i, edit row in @rows {
+    if not row.is_independent { _ = rotate(edit row.entries[i..], edit @rest[i..], 0) }
     row.length = (row.length * row.length + fields[i] * fields[i]).sqrt()
   }
 }
@@ -176,57 +203,124 @@ pub fn Span.with_sample(self, earlier: Int, fields: [F64]) -> Span {
   next
 }
 
-// Whether what the `earlier` rows have left of a sample's field is too small to tell from rounding.
-// If so, this has found the row's terms. The sample has shrunk to `cosines` of its size on the way,
-// so a wild value in it doesn't make the rest look like rounding.
-fn is_rounding(lead: F64, edit row: Row, earlier: [Row], fields: [F64], cosines: F64) -> Bool {
-  proved require row.fits(earlier.size, fields.size), earlier.size < fields.size
-  proved require every j, other in earlier { other.fits(j, fields.size) }
+// A sample, as it reaches one field's row.
+data Sample {
+  fields: [F64],
+  number: Int,   // Counting from 1.
+  rest: [F64],   // What the earlier rows have left of it.
+  cosines: F64,  // How far it has shrunk on the way, so that a wild value doesn't add to the sizes.
+} where rest.size == fields.size
 
-  claim row.fits(earlier.size, fields.size)
+// A field's size in all the samples, including this one.
+fn Row.size_with(self, sample: Sample) -> F64 {
+  proved require @terms.size < sample.fields.size
 
-  i = earlier.size
-  own = row.length + cosines * fields[i].abs()
-  widest = max(rounding_of_field * own, least_lead)
-  if lead.abs() > widest { return false }
+  @length + sample.cosines * sample.fields[@terms.size].abs()
+}
 
-  // The triangle has lost whatever was once taken for rounding, of this field or of its terms. So
-  // their margins still count, even if the terms that led to them are gone.
-  var size = 0.0, inherited = 0.0
-  row.term_count = 0
-  for j, other in reverse earlier {
-    invariant row.fits(i, fields.size) and row.term_count <= i - j
-    invariant every t in 0..row.term_count { row.terms[t].field >= j }
+// Whether field `i`'s difference from the earlier ones is still too small to tell from rounding. If
+// so, this has found its terms and its margin.
+fn is_rounding(edit rows: [Row], i: Size, sample: Sample) -> Bool {
+  proved require i < rows.size == sample.fields.size, all_fit(rows)
 
-    if not other.is_independent { continue }
-    var left = other.entries[i - j]
-    for term in row.terms[..row.term_count] { left -= term.weight * other.entries[term.field - j] }
-    if left.abs() <= least_term * max(own, size) { continue }
+  claim all_fit(rows) and every j, row in rows { row.is_independent == old rows[j].is_independent }
 
-    weight = left / other.entries[0]
-    row.terms[row.term_count] = Term { field: j, weight }
-    row.term_count += 1
-    size += weight.abs() * (other.length + cosines * fields[j].abs())
-    inherited += weight.abs() * other.margin
-  }
+  lead = sample.rest[i].abs()
+  widest = max(rounding_of_field * rows[i].size_with(sample), least_lead)
+  if lead > widest { return false }
+
+  difference = sum_of_squares(rows, i, sample).sqrt()
+  size = rows[i].find_terms(rows[..i], sample, least_gain * difference)
+  allowed = max(min(rounding_of_terms * size, widest), piled_rounding * size)
+
+  // It has to show in this reading too, which is the one that would start the matrix's row.
+  margin = max(allowed / F64(sample.number).sqrt(), least_lead)
+  if difference > allowed and lead > margin { return false }
 
   // If the terms have overflowed, this is the widest.
-  wanted = rounding_of_terms * size + inherited
-  margin = if wanted < widest { max(wanted, row.margin) } else { widest }
-  if lead.abs() > margin { return false }
-  row.margin = margin
+  rows[i].margin = if margin < widest { margin } else { widest }
+  _ = rows[i].find_terms(rows[..i], sample, difference)
   true
 }
 
-// Folds what's left of a sample into a row, and returns the rotation's cosine.
-simd fn rotate(edit entries: [F64], edit rest: [F64]) -> F64 {
-  require entries.size == rest.size, rest.size >= 1
+// Of field `i`'s differences from the earlier ones, in all the samples. They're in the rows of the
+// dependent fields up to it, and of the independent ones after it.
+fn sum_of_squares(rows: [Row], i: Size, sample: Sample) -> F64 {
+  proved require i < rows.size == sample.fields.size, all_fit(rows)
 
-  pivot = (entries[0] * entries[0] + rest[0] * rest[0]).sqrt()
-  (cosine, sine) = (entries[0] / pivot, rest[0] / pivot)
-  for k, edit entry in entries {
-    (entry, rest[k]) = (cosine * entry + sine * rest[k], cosine * rest[k] - sine * entry)
+  var sum = sample.rest[i] * sample.rest[i]
+  for j, row in rows {
+    if row.is_independent == (j > i) { sum += row.entries[i] * row.entries[i] }
   }
 
+  sum
+}
+
+// Finds the combination of `earlier` fields that's closest to this one in the samples, leaving out
+// the terms that explain no more than `negligible`. Returns the sum of the terms' sizes.
+fn Row.find_terms(edit self, earlier: [Row], sample: Sample, negligible: F64) -> F64 {
+  proved require @fits(earlier.size, sample.fields.size), earlier.size < sample.fields.size
+  proved require every j, other in earlier { other.fits(j, sample.fields.size) }
+
+  claim @fits(earlier.size, sample.fields.size)
+
+  (i, own) = (earlier.size, @size_with(sample))
+  var size = 0.0
+  @term_count = 0
+  for j, other in reverse earlier {
+    invariant @fits(i, sample.fields.size) and @term_count <= i - j
+
+    if not other.is_independent { continue }
+    var left = other.entries[i]
+    for term in @terms[..@term_count] { left -= term.weight * other.entries[term.field] }
+    if left.abs() <= max(negligible, least_term * max(own, size)) { continue }
+
+    weight = left / other.entries[j]
+    @terms[@term_count] = Term { field: j, weight }
+    @term_count += 1
+    size += weight.abs() * other.size_with(sample)
+  }
+
+  size
+}
+
+// Moves field `i` to its place among the independent ones, by gathering into its row what the other
+// rows have of its difference. Going from the last to the first keeps each of those in shape.
+fn make_independent(edit rows: [Row], i: Size) {
+  proved require i < rows.size, all_fit(rows)
+
+  claim all_fit(rows)
+  claim every j, row in rows { row.is_independent == (j == i or old rows[j].is_independent) }
+
+  for j in reverse 0..i {
+    if not rows[j].is_independent {
+      _ = rotate(edit rows[i].entries, edit rows[..i][j].entries, i)
+    }
+  }
+
+  for j in reverse i + 1..rows.size {
+    if rows[j].is_independent {
+      _ = rotate(edit rows[..j][i].entries, edit rows[j].entries, i)
+    }
+  }
+
+  rows[i].is_independent = true
+}
+
+// Rotates `rest` into a row until it has nothing left at `at`, and returns the rotation's cosine.
+simd fn rotate(edit entries: [F64], edit rest: [F64], at: Size) -> F64 {
+  require entries.size == rest.size, at < rest.size
+
+  var cosine = 1.0
+  if rest[at].abs() > least_entry {
+    pivot = (entries[at] * entries[at] + rest[at] * rest[at]).sqrt()
+    cosine = entries[at] / pivot
+    sine = rest[at] / pivot
+    for k, edit entry in entries {
+      (entry, rest[k]) = (cosine * entry + sine * rest[k], cosine * rest[k] - sine * entry)
+    }
+  }
+
+  rest[at] = 0.0
   cosine
 }
