@@ -167,3 +167,29 @@ test "a lasting difference counts if it's over one part in 10^13, and not if it'
   expect found[week..].count(verdict => verdict.error is none)
     == if fraction > 1e-13 { 1 } else { 0 }
 }
+
+fn expect_no_change(columns: [List<F64>], redundant: List<F64>, widths: [F64]) {
+  (without, with_extra) = (log_of(columns, widths), log_of(columns + [redundant], widths))
+  expected = verdicts_in(steps.sequentially(columns.size, learn(without)))
+  found = verdicts_in(play(columns.size + 1, learn(with_extra)))
+  expect found.count(one => one.error is none) == expected.count(one => one.error is none)
+  expect agree(scaled(found[week..]), scaled(expected[week..]))
+}
+
+fn settling_widths(count: Size) -> List<F64> {
+  var rng = random.new(1)
+  List.filled_by(count, i => 2.5 + 0.01 * rng.normal() + if i >= 36_000 { 0.08 } else { 0.0 })
+}
+
+// The fields of `seasons`, with the daily wave before the yearly one.
+fn season_columns(start_day: Int, count: Size) -> List<List<F64>> {
+  readings = List.filled_by(count, i => seasons(start_day, i))
+  [0, 1, 4, 5, 2, 3].map(field => readings.map(fields => fields[field]))
+}
+
+// The yearly waves differ from the earlier fields by next to nothing at first, and so does this.
+test "the sum of the yearly waves doesn't hide a settlement" {
+  columns = season_columns(each(120, 130), year)
+  total = List.filled_by(year, i => columns[4][i] + columns[5][i])
+  expect_no_change(columns, total, settling_widths(year))
+}
