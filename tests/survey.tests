@@ -193,3 +193,12 @@ test "the sum of the yearly waves doesn't hide a settlement" {
   total = List.filled_by(year, i => columns[4][i] + columns[5][i])
   expect_no_change(columns, total, settling_widths(year))
 }
+
+test "nor does any combination of a trend and seasons change the errors" (seed: u32) {
+  var rng = random.new(seed), columns = season_columns(rng.below(365), week + 100)
+  rng.shuffle(edit columns[1..])
+  weights = columns.map(_ => if rng.chance(0.5) { 0.0 } else { rng.normal() })
+  combined =
+    List.filled_by(week + 100, i => List.filled_by(6, k => weights[k] * columns[k][i]).sum())
+  expect_no_change(columns, combined, settling_widths(week + 100))
+}
