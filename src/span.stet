@@ -33,6 +33,10 @@ const least_term = 1e-15
 // Fields that nearly depend on each other can explain a little of anything, by huge terms.
 const least_gain = 64.0
 
+// How many times a field's margin can be widened by an earlier one that's in doubt. Much more would
+// let that one's mere rounding hold a real field back.
+const most_inherited = 100.0
+
 pub data Term { field: Size = 0, weight: F64 = 0.0 }
 
 // What's known of one field.
@@ -227,30 +231,52 @@ fn is_rounding(edit rows: [Row], i: Size, sample: Sample) -> Bool {
 
   lead = sample.rest[i].abs()
   widest = max(rounding_of_field * rows[i].size_with(sample), least_lead)
-  if lead > widest { return false }
+  if lead > most_inherited * widest { return false }
 
-  difference = sum_of_squares(rows, i, sample).sqrt()
+  difference = overlap(rows, i, sample, i, i).sqrt()
   size = rows[i].find_terms(rows[..i], sample, least_gain * difference)
   allowed = max(min(rounding_of_terms * size, widest), piled_rounding * size)
 
-  // It has to show in this reading too, which is the one that would start the matrix's row.
-  margin = max(allowed / F64(sample.number).sqrt(), least_lead)
-  if difference > allowed and lead > margin { return false }
+  // That's for all the samples, and this for one reading. If the terms overflowed, it's the widest.
+  share = allowed / F64(sample.number).sqrt()
+  var margin = if share < widest { max(share, least_lead) } else { widest }
 
-  // If the terms have overflowed, this is the widest.
-  rows[i].margin = if margin < widest { margin } else { widest }
+  // The difference has to show in this reading too, since it would start the matrix's row.
+  if lead > widest or (difference > allowed and lead > margin) {
+    margin += inherited_margin(rows, i, sample, allowed, most_inherited * margin) else return false
+  }
+
+  rows[i].margin = margin
   _ = rows[i].find_terms(rows[..i], sample, difference)
   true
 }
 
-// Of field `i`'s differences from the earlier ones, in all the samples. They're in the rows of the
-// dependent fields up to it, and of the independent ones after it.
-fn sum_of_squares(rows: [Row], i: Size, sample: Sample) -> F64 {
+// Field `i`'s difference may just be a multiple of that of an earlier field that's still in doubt.
+// Then it follows from that one, and this returns the multiple of that one's margin.
+fn inherited_margin(rows: [Row], i: Size, sample: Sample, allowed: F64, most: F64) -> F64? {
   proved require i < rows.size == sample.fields.size, all_fit(rows)
 
-  var sum = sample.rest[i] * sample.rest[i]
+  squares = overlap(rows, i, sample, i, i)
+  for j, other in rows[..i] {
+    if other.is_independent { continue }
+    shared = overlap(rows, i, sample, i, j)
+    weight = shared / overlap(rows, i, sample, j, j)
+    is_explained = squares - weight * shared <= min(allowed * allowed, squares / 100.0)
+    if is_explained and weight.abs() * other.margin <= most { return weight.abs() * other.margin }
+  }
+
+  none
+}
+
+// Takes what the independent fields before `i` leave of fields `a` and `b` in each sample, and adds
+// up the products. That's in the rows of the dependent fields up to `i`, and of the others after
+// it.
+fn overlap(rows: [Row], i: Size, sample: Sample, a: Size, b: Size) -> F64 {
+  proved require a <= i, b <= i, i < rows.size == sample.fields.size, all_fit(rows)
+
+  var sum = sample.rest[a] * sample.rest[b]
   for j, row in rows {
-    if row.is_independent == (j > i) { sum += row.entries[i] * row.entries[i] }
+    if row.is_independent == (j > i) { sum += row.entries[a] * row.entries[b] }
   }
 
   sum

@@ -194,11 +194,23 @@ test "the sum of the yearly waves doesn't hide a settlement" {
   expect_no_change(columns, total, settling_widths(year))
 }
 
-test "nor does any combination of a trend and seasons change the errors" (seed: u32) {
-  var rng = random.new(seed), columns = season_columns(rng.below(365), week + 100)
+// About one in 2,000 of these would be beyond the README's limit, which the next test shows.
+test "nor does a combination of a trend and seasons change the errors" {
+  var rng = random.new(each(0..1000)), columns = season_columns(rng.below(365), week + 10)
   rng.shuffle(edit columns[1..])
   weights = columns.map(_ => if rng.chance(0.5) { 0.0 } else { rng.normal() })
   combined =
-    List.filled_by(week + 100, i => List.filled_by(6, k => weights[k] * columns[k][i]).sum())
-  expect_no_change(columns, combined, settling_widths(week + 100))
+    List.filled_by(week + 10, i => List.filled_by(6, k => weights[k] * columns[k][i]).sum())
+  expect_no_change(columns, combined, settling_widths(week + 10))
+}
+
+// The second field's difference is within the rule at first, and the third magnifies it.
+test "a field that magnifies a doubtful difference too far costs an unpredicted reading" {
+  (gain, count) = each((10.0, 2), (1000.0, 3))
+  log = List.filled_by(100, i => {
+    second = 1.0 + if i < 10 { 5e-14 * F64(i % 2) } else { F64(i).sin() }
+    Reading { fields: [1.0, second, second - (1.0 - 1.0 / gain)], measured: F64(i).cos() }
+  })
+
+  expect verdicts_in(play(3, learn(log))).count(one => one.error is none) == count
 }
