@@ -494,9 +494,18 @@ simd fn Results.next_after_readings(edit self) -> Event? fails Stopped uses task
     succeeds and @has_given(result, old @emptying, old @delivered)
   }
 
+  claim before receive(_) {
+    old @emptying.is_answered(@delivered)
+      and every receive(_) returned got { got is some(tray) and tray.is_answered(0) }
+  }
+
   insist_on_own_belts(@key)
   loop {
     invariant @delivered == @emptying.readings.size
+    invariant every receive(_) returned got {
+      got is some(tray) and (tray.is_answered(0) or identical(tray, @emptying))
+    }
+
     invariant if receive never called {
       identical(self, old self)
     } else {

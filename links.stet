@@ -109,6 +109,17 @@ fn Link.screen_trays(self, take first: Tray, take rows: Stage) fails Stopped use
     last Screen.show(_, shown) returned _ and identical(token, shown)
   }
 
+  // What it passes on is what the results are to get of the tray that came last.
+  claim before Conveyor.send(belt, sent) {
+    belt == @onward
+      and Conveyor.send.calls.size == receive.calls.size
+      and if receive never called {
+        sent.is_for_same((old first).for_results())
+      } else {
+        last receive returned some(got) and sent.is_for_same(got.for_results())
+      }
+  }
+
   if not rows.has_all_rows() { panic("every stage gives up its rows") }
 
   var screen = Screen.new(rows), tray = first
@@ -117,15 +128,20 @@ fn Link.screen_trays(self, take first: Tray, take rows: Stage) fails Stopped use
     invariant is_latest(tray, old first)
 
     if not screen.can_fold(tray.readings) { panic("a run's belts share one plan") }
+    spec came = tray
     screen.fold(edit tray.readings)
+    prove tray.is_for_same(came)
     if edit tray.request is some(request) {
       if not screen.is_ready_for(request.token) {
         panic("a request keeps its place among the readings")
       }
 
       screen.show(edit request.token)
+      prove tray.is_for_same(came)
       turn_back(edit tray.request)
     }
+
+    prove tray.is_for_same(came.for_results())
 
     Conveyor.send(@onward, tray)
     tray = receive(@inward) else return

@@ -56,6 +56,7 @@ pub fn Screen.fold(edit self, edit readings: Batch) {
   claim never allocates
   claim @field_count() == old @field_count()
   claim readings.is_like(old readings) and readings.size == old readings.size
+  claim readings.ids == old readings.ids and identical(readings.rules, old readings.rules)
   claim every visit: Visit {
     if (old self).follows(visit.past, visit.first) and visit.has_submitted(old readings, 0) {
       @follows(visit.past, visit.first + readings.size)
