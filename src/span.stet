@@ -93,16 +93,21 @@ pub fn Span.copy_from(edit self, other: Span) {
 
   claim identical(self, other)
 
-  for i, edit row in @rows {
-    from = other.rows[i]
-    row.terms.copy_from(from.terms)
-    row.entries.copy_from(from.entries)
-    (row.is_independent, row.term_count) = (from.is_independent, from.term_count)
-    (row.margin, row.length) = (from.margin, from.length)
-  }
-
+  for i, edit row in @rows { row.copy_from(other.rows[i]) }
   @rest.copy_from(other.rest)
   (@sampled_at, @samples) = (other.sampled_at, other.samples)
+}
+
+// Written out in the loop above, this wouldn't be proved in a user's release.
+fn Row.copy_from(edit self, other: Row) {
+  proved require other.terms.size == @terms.size, other.entries.size == @entries.size
+
+  claim identical(self, other)
+
+  @terms.copy_from(other.terms)
+  @entries.copy_from(other.entries)
+  (@is_independent, @term_count) = (other.is_independent, other.term_count)
+  (@margin, @length) = (other.margin, other.length)
 }
 
 pub fn Span.is_independent(self, field: Int) -> Bool {

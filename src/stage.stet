@@ -141,7 +141,7 @@ pub fn Stage.copy_from(edit self, other: Stage) {
   claim @is_copy_of(other)
 
   @pivots.copy_from(other.pivots)
-  for b, edit band in @bands { band.entries.copy_from(other.bands[b].entries) }
+  for b, edit band in @bands { band.copy_from(other.bands[b]) }
   (@readings, @residual_squares) = (other.readings, other.residual_squares)
 
   // The span is larger than the rows, and seldom changes.
@@ -149,6 +149,15 @@ pub fn Stage.copy_from(edit self, other: Stage) {
     @span.copy_from(other.span)
     @samples = other.samples
   }
+}
+
+// Written out in the loop above, this wouldn't be proved in a user's release.
+fn Band.copy_from(edit self, other: Band) {
+  proved require @entries.size == other.entries.size
+
+  claim identical(self, Band { ..old self, entries: other.entries })
+
+  @entries.copy_from(other.entries)
 }
 
 pub fn Stage.can_fold(self, readings: Batch) -> Bool { readings.layout == @layout }
