@@ -18,7 +18,9 @@ None.
 12. If a limit from the noise is refused, no answer changes.
 13. A run never succeeds after losing a reading that it accepted, wherever I made the call.
 14. With a limit set, a reading that's beyond it is never learned just because one of its fields is huge, up to the spread of 10^150.
-15. Within README.md's limit, adding a field that follows from the others changes no prediction error beyond rounding, nor which readings are predicted.
+15. Within README.md's limits, adding a field that follows from the others changes no prediction error beyond rounding, nor which readings are predicted.
+16. A field that my learned readings show to be real by README.md's rule counts from then on, wherever it's listed and whatever the first readings looked like. Where that clashes with rule 15, the real field counts.
+17. A program that follows README.md can add the package and be released, on a machine that has never seen it, with no other proof, option or grant.
 
 ## Other rules
 - A subset is of fields. It's a snapshot of the fit that uses only some of them, such as temperature without traffic, over the same readings.
@@ -29,7 +31,8 @@ None.
 - In a snapshot, a field counts as depending on others if it's within one part in 10^9 of a combination of them, measured against the sizes of all the terms. Units make no difference, except that a field whose values together stay under 1e-100 counts as zero. Past ten million readings the limit widens in step with them, as rounding can, so it's one part in 10^7 after a billion. Close to the limit, the order of the fields can tip it.
 - Of fields that only nearly depend on each other, a snapshot leaves out the one that's closest to the rest. Anything that only its tiny difference from them explains is counted as noise.
 - A reading is `unpredicted` if the earlier ones leave its prediction open, or so unsure that its error would spread at least 10^150 times as wide as the noise. It still goes into the fit whatever the limit, unless it's only judged.
-- What predictions take for a field's rounding is left out of snapshots and subsets too. It's measured against the field's sizes in a sample of the learned readings, so it barely widens in a long run. It never narrows, even if the terms that widened it no longer take part.
+- What predictions take for a field's rounding is left out of snapshots and subsets too. The differences and the sizes are both measured over a sample of the learned readings, which has the first few, fewer and fewer later ones, and any whose difference is over the rule. Each sample decides afresh, so what's taken for rounding can narrow as well as widen. A field that has once counted always does.
+- A term doesn't add to the sizes unless it explains 64 times as much as its combination leaves unexplained.
 - A field can't make a reading unpredicted by a difference of 1e-120 or less.
 - A subset's coefficients come in the order that its fields were listed. An empty subset fits nothing, so its residual is the sum of the squared measurements. Prediction errors always use all the fields.
 - Typing in a limit sends nothing, so it doesn't flush the readings before it. Asking for one from the noise does flush them, even if it's refused.

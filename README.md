@@ -4,7 +4,7 @@ A Stet package that updates a least-squares fit with every reading, in fixed mem
 Readings pass in batches down a chain of threads. Each thread owns a few rows of a triangular matrix, and folds the readings into them by Givens rotations. A request for the coefficients rides the same channels and picks up each stage's rows as it passes, so the chain never has to drain.
 
 ## Using it
-Add it to your project with `stet add PATH works/conveyor`, and put `may use tasks` under its entry in your package.stet.
+Add it to your project with `stet add PATH works/conveyor`, and put `may use tasks` under its entry in your package.stet. On a machine that hasn't seen the package, adding it takes a few minutes and the first release takes one more, since they prove its claims again.
 
 ```stet
 import cores
@@ -153,12 +153,15 @@ A field that's a difference, a total or a change of units of other fields change
 
 **The rule for predictions** is that a field's difference from a combination of the fields before it is rounding if it's at most one part in 10^13 of that combination's terms, and at most one in 10^8 of the field itself. Anything more is real, so a northing of 5,400,000 m that moves by a few millimeters counts, and so do Unix times.
 
-There are three limits to know of.
+**A real field may be in doubt at first,** as when it comes after a trend and seasons, whose first readings can explain anything by huge terms. That seldom lasts more than a reading or two. Once the learned readings show by the rule that it's real, one reading is unpredicted and the field counts from then on. Its differences until then stay out of the fit. One that's only just over the rule has to recur before it counts, for some tens or hundreds of readings.
+
+There are four limits to know of.
 - **A redundant field is only safe while the terms that make it are at most a million times its size.** Sizes are those of the learned readings so far, from the first few on. So a difference of 5 between two gauges near a million is safe, and a difference of millimeters between two northings isn't. Nor is any dependence once a fill value has been learned in it. Beyond the limit, rounding may be taken for one more field, with no warning. **Then neither `raw` nor `scaled` can be trusted.** A lasting change can fade from both and get past a limit, judged readings can go unpredicted, and a reading that breaks the dependence can be predicted.
-- **A real difference that's within the rule is ignored,** as if the field had followed from the others exactly. So is one that comes in the same reading as a wild value in an earlier field, unless the field has always been zero.
+- **A real difference that's within the rule is ignored,** as if the field had followed from the others exactly. So is one that comes in the same reading as a wild value in an earlier field, unless the field has always been zero. If the same reading has a fill value in two fields, and it's learned before the later one counts, that one is ignored for good, since all its differences are tiny beside those sizes.
+- **A field that follows from one that's in doubt may count first,** if it magnifies that one's difference about a hundred times or more. A northing less 5,399,000, listed after the northing, can do that. Nothing tells it from a real field then, so it counts, and both end up in the fit. That costs one more unpredicted reading, and the fit may use their rounding as one more field, as it does beyond the first limit. It happened for about one in 2,000 combinations of a trend and seasons. List such a field before those that it's made from, or leave it out.
 - **A field with a tiny part in a dependence isn't flagged.** If its part is under one in 10^11, it gets a number though the data can't determine it. With a start and an end in Unix milliseconds, and a duration of a few milliseconds, the two times are flagged and the duration isn't.
 
-It helps with all three to take large offsets off first, as by counting times from the start of the log.
+It helps with all four to take large offsets off first, as by counting times from the start of the log.
 
 ## Speed and memory
 These are times for one reading, from bench/main.stet on four shared cores with AVX-512. They're each the middle of five runs, which differed by up to a factor of two. Without AVX-512, wide readings take about half as long again.
@@ -181,7 +184,7 @@ bench/viaduct.stet replays a viaduct's log through three stages, with requests a
 
 With only a few fields, one stage is enough, since your own thread is then the slowest. Leave one core for that thread. It runs `feed` and `collect`, and solves each snapshot in time that grows with the square of its fields, or the cube for a subset or when fields are closely related. Fields that nearly but don't exactly depend on each other cost the most, about 5 ms for 200 where 0.1 ms is usual.
 
-To tell a redundant field from a real one, the first stage keeps a second matrix for a few sample readings. That costs about 2 ms at the start of a run of 200 fields, or half a second for 1,500. After that, each redundant field costs a multiplication for each field that it's made from, so 100 running totals among 200 fields take three times as long. A judged reading that's unpredicted takes up to four times as long as one that's predicted.
+To tell a redundant field from a real one, the first stage keeps a second matrix for a few sample readings. That costs about 2 ms at the start of a run of 200 fields, or up to a second for 1,500. After that, each redundant field costs a multiplication for each field that it's made from, so 100 running totals among 200 fields take three times as long. A judged reading takes three to eight times as long if it's unpredicted, or if there's a redundant field and it's far outside the learned readings.
 
 **Keeping readings out is slower.** Whether a reading is learned isn't known until the last row, and the next reading needs to know at the first. So from the first reading that's judged or has a limit, one thread has all the rows for the rest of the run, even if you lift the limit, and more stages don't help. It folds readings in on trial, and takes them back if one was strange. These times for one reading are from bench/strange.stet, with the default batch size, and are each the middle of five runs.
 
@@ -197,7 +200,7 @@ To tell a redundant field from a real one, the first stage keeps a second matrix
 
 So the worst takes about twice as long as `Fit` does to learn them all, or nearly three times without AVX-512. That held with up to 32 stages, but 200 stages on four cores took five to six times as long.
 
-Memory is the matrix, three times as much again for the samples, and `stages + 4` batches, each of which may carry one request's copy of the matrix. By default a batch takes up to about 300 KB, or 64 readings if that's more. With five fields, the benchmark peaked at 3.2 MB for a million readings, and 3.3 MB for a billion. Keeping readings out adds a second copy of the matrix and the samples, room for 65 readings, and 16 bytes or so for each place in a batch.
+Memory is the matrix, four times as much again for the samples, and `stages + 4` batches, each of which may carry one request's copy of the matrix. By default a batch takes up to about 300 KB, or 64 readings if that's more. With five fields, the benchmark peaked at 3.2 MB for a million readings, and 3.3 MB for a billion. Keeping readings out adds a second copy of the matrix and the samples, room for 65 readings, and 16 bytes or so for each place in a batch.
 
 ## What's proved
 The proofs have these gaps in common.
@@ -252,7 +255,8 @@ Each of these is a panic if it fails.
 - Each thing that a limit can't do shows in a test, and so do the remedies of judging and of a spare field, and the warnings about a limit from the noise.
 - The solver gives the same bits as a plain one that takes no shortcuts, and the benchmark's answers are those of the rotations before they were tuned.
 - `Fit`'s coefficients, flags and prediction errors agree with exact whole-number arithmetic on small problems. Other tests cover mixed units, extreme values, rounding over 30 million readings, and both sides of the limits for `unpredicted`, for dependence and for zero.
-- Redundant fields change no verdict, whether readings are learned, limited or judged. That's tried with a year of gauges, thermometers and Unix times, and with generated logs whose extra fields are listed anywhere. Real fields with large offsets still count. Each of the three limits above shows in a test, and so does the remedy for the first and the last.
+- Redundant fields change no verdict, whether readings are learned, limited or judged. That's tried with a year of gauges, thermometers and Unix times, and with generated logs whose extra fields are listed anywhere. Each of the four limits above shows in a test, and so does the remedy for the first and the last.
+- Real fields with large offsets count, wherever they're listed. That's tried with a year's survey from 37 start days, and with generated logs of trends and seasons. A lasting difference counts at 1.3 parts in 10^13, and not at 0.8.
 - A reading with a huge field gets the least-squares errors and is held to the limit, in any units. No limit is taken from a noise that's only rounding.
 - When fields nearly depend on each other, as Unix times do, the coefficients that are given are right in any order, and what one of those fields explains isn't counted as noise. Dependent fields stay flagged through a quiet spell of 100 million readings. slow/billion.stet tries a billion, and has to be built and run by hand.
 - All that came before a flush or a request is answered, whether `feed` then pauses, submits more or has something refused. That's tried with generated steps, simulated orders of threads, and real threads.
@@ -260,3 +264,8 @@ Each of these is a panic if it fails.
 - Memory stays fixed. test/memory.stet fails if the peak grows by 1 MB over a million rounds of readings, full batches, flushes, snapshots, subsets, refusals, limits from the noise, judged readings or ones that are set aside, with a `collect` that pauses.
 - A run with any one call inside another conveyor's block is refused by name, or answers all that it accepted. That's tried with generated steps.
 - A slow `collect` holds `feed` back, and a run that's cut short fails.
+
+## Checking it as a new user
+Run `slow/new_user.sh` before you publish a change. It makes a new project with an empty cache, adds the package as above, and releases and runs a program. It does that for the first example, for the demo, and for test/every_call.stet, which makes every call in the table. That takes about a quarter of an hour, so the tests don't run it.
+
+The package's own proof can pass when this fails. Adding the package doesn't copy proofs/found, so a claim mustn't need `--thorough`, and a user's release proves the claims in another way.

@@ -49,6 +49,8 @@ fn errors(log: [Reading], learned: Size = year) -> List<F64> {
   scaled(verdicts_in(play(log[0].fields.size, learn_then_judge(log, learned)))[week..])
 }
 
+fn spread(found: [F64]) -> F64 { mean(found.map(error => error * error)).sqrt() }
+
 fn agree(found: [F64], expected: [F64]) -> Bool {
   List.filled_by(found.size, i => found[i] - expected[i]).all(gap => gap.abs() <= 0.00005)
 }
@@ -56,7 +58,7 @@ fn agree(found: [F64], expected: [F64]) -> Bool {
 test "a northing counts after a trend and seasons, whatever day the log starts on" {
   start_day = 10 * each(0..=36)
   found = errors(survey_log(start_day, northing))
-  expect mean(found.last_items(4320).map(error => error * error)).sqrt().to_fixed(4) == "0.0010"
+  expect spread(found.last_items(4320)).to_fixed(4) == "0.0010"
 
   lowered = errors(survey_log(start_day, 0.0))
   expect agree(found, lowered)
@@ -89,6 +91,17 @@ test "a snapshot gives an easting its coefficient" {
   fit = fit_of(play(7, learn(survey_log(10, 500_000.0)) + [Step.snapshot])[year])
   expect fit.rank == 7 and fit.noise()?.to_fixed(4) == "0.0010"
   expect fit.coefficients[6]?.to_fixed(3) == "1.000"
+}
+
+test "it counts after an early fill value in another field, but not after one in both" {
+  var found = copy survey_log(10, northing)[..2 * week]
+  var lowered = copy survey_log(10, 0.0)[..2 * week]
+  (at, field) = (each(0, 3), each(1, 3, 5))
+  (found[at].fields[field], lowered[at].fields[field]) = (9.96921e36, 9.96921e36)
+  expect agree(errors(found, 2 * week), errors(lowered, 2 * week))
+
+  found[at].fields[6] = 9.96921e36
+  expect spread(errors(found, 2 * week)) > 0.003
 }
 
 test "a difference of two gauges beside the northing still changes nothing" {
