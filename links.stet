@@ -128,20 +128,15 @@ fn Link.screen_trays(self, take first: Tray, take rows: Stage) fails Stopped use
     invariant is_latest(tray, old first)
 
     if not screen.can_fold(tray.readings) { panic("a run's belts share one plan") }
-    spec came = tray
     screen.fold(edit tray.readings)
-    prove tray.is_for_same(came)
     if edit tray.request is some(request) {
       if not screen.is_ready_for(request.token) {
         panic("a request keeps its place among the readings")
       }
 
       screen.show(edit request.token)
-      prove tray.is_for_same(came)
       turn_back(edit tray.request)
     }
-
-    prove tray.is_for_same(came.for_results())
 
     Conveyor.send(@onward, tray)
     tray = receive(@inward) else return

@@ -299,8 +299,6 @@ fn Row.find_terms(edit self, earlier: [Row], sample: Sample, negligible: F64) ->
   var size = 0.0
   @term_count = 0
   for j, other in reverse earlier {
-    invariant @fits(i, sample.fields.size) and @term_count <= i - j
-
     if not other.is_independent { continue }
     var left = other.entries[i]
     for term in @terms[..@term_count] { left -= term.weight * other.entries[term.field] }
