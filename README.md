@@ -4,7 +4,7 @@ A Stet package that updates a least-squares fit with every reading, in fixed mem
 Readings pass in batches down a chain of threads. Each thread owns a few rows of a triangular matrix, and folds the readings into them by Givens rotations. A request for the coefficients rides the same channels and picks up each stage's rows as it passes, so the chain never has to drain.
 
 ## Using it
-Add it to your project with `stet add PATH works/conveyor`, and put `may use tasks` under its entry in your package.stet. On a machine that hasn't seen the package, adding it takes a few minutes and the first release takes one more, since they prove its claims again.
+Add it to your project with `stet add PATH works/conveyor`, and put `may use tasks` under its entry in your package.stet. On a machine that hasn't seen the package, adding it and the first release each take a minute or so, since they prove its claims again.
 
 ```stet
 import cores
@@ -266,6 +266,6 @@ Each of these is a panic if it fails.
 - A slow `collect` holds `feed` back, and a run that's cut short fails.
 
 ## Checking it as a new user
-Run `slow/new_user.sh` before you publish a change. It makes a new project with an empty cache, adds the package as above, and releases and runs a program. It does that for the first example, for the demo, and for test/every_call.stet, which makes every call in the table. That takes about a quarter of an hour, so the tests don't run it.
+Run `slow/new_user.sh` before you publish a change. It makes a new project with an empty cache, adds the package as above, and releases and runs a program. It does that for the first example, for the demo, and for test/every_call.stet, which makes every call in the table. That takes about five minutes, so the tests don't run it.
 
 The package's own proof can pass when this fails. Adding the package doesn't copy proofs/found, so a claim mustn't need `--thorough`, and a user's release proves the claims in another way.

@@ -1,7 +1,7 @@
 #!/bin/sh
 # Does what a new user would, with nothing cached: makes a project, adds this package as README.md
 # says, and releases a program. It does that for README.md's first example, for the demo, and for a
-# program that makes every call. That takes a quarter of an hour, so run it by hand, from anywhere.
+# program that makes every call. That takes about five minutes, so run it by hand, from anywhere.
 
 set -eu
 package=$(cd "$(dirname "$0")/.." && pwd)
