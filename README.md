@@ -1,5 +1,5 @@
 # conveyor
-A Stet package that updates a least-squares fit with every reading, in fixed memory. It tells you how far each reading is from what the earlier ones predicted, so that ordinary movement, such as a viaduct's response to temperature and traffic, can be told from unexplained change.
+A Stet package that updates a least-squares fit with every reading, in fixed memory. It tells you how far each reading is from what the earlier ones predicted, so that ordinary movement, such as a viaduct's response to temperature and traffic, can be told from unexplained change. Every reading that's learned counts equally, and nothing is saved.
 
 Readings pass in batches down a chain of threads. Each thread owns a few rows of a triangular matrix, and folds the readings into them by Givens rotations. A request for the coefficients rides the same channels and picks up each stage's rows as it passes, so the chain never has to drain.
 
@@ -51,7 +51,7 @@ That logs that reading 2 has a missing field, and prints:
 |-|-|
 | `conveyor.new(plan)` | Makes a conveyor for one run. A `Plan` has `field_count`, `max_stages` (up to 255) and `batch_size`, the most readings in a batch (2,048 by default). |
 | `conveyor.run(start, feed, collect)` | Runs until `feed` has ended and all its results are out, and returns what `feed` and `collect` return. It fails if either does, or with `Stopped` if it's cut short. If more than one thing goes wrong, it gives the failure that came first. |
-| `intake.add(id, fields, measured)` | Submits a reading, or refuses it. It waits while every batch is in use. |
+| `intake.add(id, fields, measured)` | Submits a reading, or refuses it, in which case it gets no answer. It waits while every batch is in use. |
 | `intake.judge(id, fields, measured)` | The same, for a reading that's answered and never learned. |
 | `intake.set_limit(limit)` | Sets, changes or, with `none`, lifts the limit for the readings that follow. |
 | `intake.set_limit_from_noise(multiple)` | Sets the limit to that multiple of the noise so far, and returns what it came to. |
@@ -62,7 +62,7 @@ That logs that reading 2 has a missing field, and prints:
 | `results.next_answer()` | The same, and it says whether a reading was learned. |
 | `Fit.new(field_count)` | The sequential calculation, with no threads. Its `add`, `submit`, `judge`, `set_limit`, `set_limit_from_noise`, `snapshot` and `subset` answer at once. |
 
-- **A prediction error** has `raw`, which is the measurement minus the prediction, and `scaled`, which allows for how unsure the prediction was. For an alarm, compare `scaled` with a snapshot's `noise()`.
+- **A prediction error** has `raw`, which is the measurement minus the prediction, and `scaled`, which allows for how unsure the prediction was. For an alarm, compare `scaled` with a snapshot's `noise()`. Predictions always use all the fields. A reading is `unpredicted` if the earlier ones leave its prediction open, or so unsure that its error would spread at least 10^150 times as wide as the noise.
 - **A snapshot** has `fields`, `coefficients`, `readings`, `rank` and `residual_squares`. A coefficient is none if the data can't determine it, as when its field has always been zero or repeats others, with one exception below. Ask for a subset without the repeat to get the rest.
 - **If `feed` fails, you still get every answer,** flushed or not, as if it had returned there. `results.next()` then gives none, `collect` runs to its end, and `run` fails with the feed's failure. So only `run` can tell you that the feed ended well.
 - **If `collect` fails or the run is cut short,** it stops promptly, and results on their way may be lost.
