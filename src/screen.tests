@@ -1,5 +1,5 @@
 import random
-import ../tests/awkward
+import ../tests/support/awkward
 import ./sequential { Fit }
 import ./solve
 

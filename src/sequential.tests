@@ -1,7 +1,7 @@
 import random
-import ../tests/awkward
-import ../tests/exact { Samples }
-import ../tests/plain
+import ../tests/support/awkward
+import ../tests/support/exact { Samples }
+import ../tests/support/plain
 
 // The matrix as whole columns, ending with the measurements.
 fn Fit.matrix(self) -> List<List<F64>> {
@@ -88,12 +88,12 @@ test "the rounding of a long run never hides a dependence" (samples: Samples, se
   }
 }
 
-test "past ten million readings, the limit for a dependence grows in step with them" {
-  (readings, limit) = each((10_000_000, 1e-9), (1_000_000_000, 1e-7))
+test "past ten million readings, the tolerance for a dependence grows in step with them" {
+  (readings, tolerance) = each((10_000_000, 1e-9), (1_000_000_000, 1e-7))
   (fraction, rank) = each((0.999, 1), (1.001, 2))
   var fit = Fit.new(2)
   _ = fit.add([1.0, 1.0], 1.0)
-  _ = fit.add([0.0, 2.0 * fraction * limit], 1.0)
+  _ = fit.add([0.0, 2.0 * fraction * tolerance], 1.0)
   fit.readings = readings
   expect fit.snapshot().rank == rank
 }

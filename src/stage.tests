@@ -1,4 +1,4 @@
-import ../tests/awkward
+import ../tests/support/awkward
 import ./sequential { Fit }
 import ./solve
 

@@ -2,7 +2,7 @@ import conveyor { BadSubset, Conveyor, Event, Fit, Intake, Plan, Results, Stoppe
 import cores
 import random
 import tasks
-import ./awkward { Reading }
+import ./support/awkward { Reading }
 
 type Step = add | add_missing | add_short | snapshot | subset | flush | pause
 type Steps = List<Step> where it.size <= 60

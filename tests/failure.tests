@@ -5,7 +5,7 @@ import cores
 import random
 import sim
 import tasks
-import ./awkward
+import ./support/awkward
 
 data Unplugged {}
 data Broken {}

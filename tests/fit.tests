@@ -1,7 +1,7 @@
 import conveyor { Fit }
 import random
-import ./awkward
-import ./exact { Samples, is_close }
+import ./support/awkward
+import ./support/exact { Samples, is_close }
 
 test "a reading is predicted from the ones before it" {
   var fit = Fit.new(2)

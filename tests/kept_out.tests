@@ -1,74 +1,35 @@
 // Readings that are only judged, or are set aside by a limit.
 
-import conveyor {
-  Answer, BadLimit, Conveyor, Fit, Intake, Plan, PredictionError, Snapshot, Verdict,
-}
+import conveyor { Answer, BadLimit, Conveyor, Fit, Intake, Plan, Verdict }
 import cores
 import sim
 import tasks
-import ./awkward { Reading }
-import ./exact { is_close }
-import ./steps { Outcome, Step }
-
-pub fn add(x: F64, y: F64) -> Step { :add(Reading { fields: [1.0, x], measured: y }) }
-fn judge(x: F64, y: F64) -> Step { :judge(Reading { fields: [1.0, x], measured: y }) }
-pub fn limit(most: F64?) -> Step { :limit(most) }
-
-const base_readings = [(-1.0, 1.0), (1.0, 3.0), (-1.0, 1.0), (1.0, 3.0)]
-
-fn base() -> List<Step> { base_readings.map(((x, y)) => add(x, y)) }
-
-// Checks that the conveyor gives the sequential bits, with each number of stages and three sizes of
-// batch.
-pub fn play(all: [Step], field_count: Size = 2) -> List<Outcome> {
-  expected = steps.sequentially(field_count, all)
-  for max_stages in 1..=field_count {
-    usual = Plan { field_count, max_stages }
-    for batch_size in [1, 3, usual.batch_size] {
-      expect steps.bits(steps.on_conveyor(Plan { ..usual, batch_size }, all))
-        == steps.bits(expected)
-    }
-  }
-
-  expected
+import ./support/awkward
+import ./support/exact { is_close }
+import ./support/logs { add, judge, limit, with_snow }
+import ./support/outcomes {
+  Outcome, expect_fit, expect_same, fit_of, kept_out, learned, unpredicted,
 }
+import ./support/slow_model { by_copying, expect_model }
+import ./support/steps { Step, on_many_plans }
 
-// Returns the outcomes of the steps that follow the base.
-fn after_base(more: List<Step>) -> List<Outcome> { copy play(base() + more)[4..] }
+// These are exactly on a line, whose coefficients are 2 and 1.
+const line_readings = [(-1.0, 1.0), (1.0, 3.0), (-1.0, 1.0), (1.0, 3.0)]
 
-fn error_of(outcome: Outcome, is_learned: Bool) -> PredictionError {
-  :verdict(verdict) = outcome else panic("{outcome} isn't a reading's")
-  expect verdict.is_learned == is_learned
-  verdict.error else panic("the reading wasn't predicted")
-}
+fn line() -> List<Step> { line_readings.map(((x, y)) => add(x, y)) }
 
-pub fn learned(outcome: Outcome) -> PredictionError { error_of(outcome, true) }
-pub fn kept_out(outcome: Outcome) -> PredictionError { error_of(outcome, false) }
+// Returns the outcomes of the steps that follow the line.
+fn after_line(more: List<Step>) -> List<Outcome> { copy on_many_plans(line() + more)[4..] }
 
-pub fn unpredicted(is_learned: Bool) -> Outcome { :verdict(Verdict { error: none, is_learned }) }
-
-pub fn fit_of(outcome: Outcome) -> Snapshot {
-  :snapshot(fit) = outcome else panic("{outcome} isn't a snapshot")
-  fit
-}
-
-pub fn expect_fit(outcome: Outcome, readings: Int, coefficients: [F64]) {
-  fit = fit_of(outcome)
-  expect fit.readings == readings and fit.rank == coefficients.size
-  for k, expected in coefficients {
-    expect fit.coefficients[k] is some(found) and is_close(found, expected)
-  }
-}
-
-test "the base is learned, with a limit or without" {
-  found = play([limit(each(none, some(1.0)))] + base() + [Step.snapshot])
+test "a line is learned, with a limit or without" {
+  found = on_many_plans([limit(each(none, some(1.0)))] + line() + [Step.snapshot])
   expect found[1..3] == [unpredicted(true), unpredicted(true)]
   expect is_close(learned(found[3]).raw, 0.0) and is_close(learned(found[4]).raw, 0.0)
   expect_fit(found[5], 4, [2.0, 1.0])
 }
 
 test "a judged reading gets a usual one's errors, and isn't learned" {
-  found = after_base([judge(2.0, 7.0), judge(2.0, 7.0), :snapshot, add(2.0, 7.0), :snapshot])
+  found = after_line([judge(2.0, 7.0), judge(2.0, 7.0), :snapshot, add(2.0, 7.0), :snapshot])
   error = kept_out(found[0])
   expect is_close(error.raw, 3.0) and is_close(error.scaled, 2.0)
   expect found[1].bits() == found[0].bits()
@@ -82,18 +43,18 @@ test "a judged reading gets a usual one's errors, and isn't learned" {
 test "readings beyond the limit in either direction are set aside, and leave no trace" {
   strange = [add(2.0, 9999.0), add(-999.0, 3.0), add(2.0, 1.0)]
   ending: List<Step> = [add(2.0, 5.2), :snapshot, :subset([0])]
-  found = play([limit(1.0)] + base() + strange + ending)
+  found = on_many_plans([limit(1.0)] + line() + strange + ending)
   errors = found[5..8].map(kept_out) + [learned(found[8])]
   for i, raw in [9995.0, 1000.0, -3.0, 1.2] { expect is_close(errors[i].raw, raw) }
   expect errors.map(error => error.scaled.to_fixed(3)) == ["6663.333", "2.002", "-2.000", "0.800"]
   expect_fit(found[9], 5, [32.0 / 15.0, 19.0 / 15.0])
   expect is_close(fit_of(found[9]).residual_squares, 0.64)
   expect_fit(found[10], 5, [2.64])
-  expect steps.bits(found[8..]) == steps.bits(after_base(ending))
+  expect_same(found[8..], after_line(ending))
 }
 
 test "an error is against all that was learned before it, right up to the last" {
-  found = after_base([limit(1.0), add(2.0, 5.8), add(2.0, 5.2), add(2.0, 5.8), :snapshot])
+  found = after_line([limit(1.0), add(2.0, 5.8), add(2.0, 5.2), add(2.0, 5.8), :snapshot])
   expect is_close(kept_out(found[1]).scaled, 1.2)
   expect is_close(learned(found[2]).scaled, 0.8)
   expect learned(found[3]).scaled.to_fixed(4) == "0.9087"
@@ -101,10 +62,10 @@ test "an error is against all that was learned before it, right up to the last" 
 }
 
 test "a limit is exact, holds from the next reading, and outlasts those that are refused" {
-  scaled = kept_out(after_base([judge(2.0, 7.0)])[0]).scaled
+  scaled = kept_out(after_line([judge(2.0, 7.0)])[0]).scaled
   just_under = F64.from_bits(scaled.bits() - 1)
   limits = [just_under, 0.0, -1.0, F64.nan(), F64.infinity()].map(most => limit(most))
-  found = after_base(
+  found = after_line(
     limits
       + [add(2.0, 7.0), judge(2.0, 4.0), limit(scaled), add(2.0, 7.0)]
       + [limit(none), add(2.0, 9999.0), Step.snapshot]
@@ -119,16 +80,9 @@ test "a limit is exact, holds from the next reading, and outlasts those that are
 }
 
 test "the smallest number and 1e100 are limits, and the next numbers out aren't" {
-  found = play([5e-324, 1e100, -0.0, F64.from_bits((1e100).bits() + 1)].map(most => limit(most)))
+  found =
+    on_many_plans([5e-324, 1e100, -0.0, F64.from_bits((1e100).bits() + 1)].map(most => limit(most)))
   expect found == [Outcome.nothing, :nothing, :bad_limit, :bad_limit]
-}
-
-pub fn with_snow(step: Step, snow: F64 = 0.0) -> Step {
-  match step {
-    :add(one) => :add(Reading { ..one, fields: one.fields + [snow] })
-    :judge(one) => :judge(Reading { ..one, fields: one.fields + [snow] })
-    else => step
-  }
 }
 
 test "an unpredicted reading is learned whatever the limit, unless it's only judged" {
@@ -139,7 +93,7 @@ test "an unpredicted reading is learned whatever the limit, unless it's only jud
     with_snow(add(0.0, 8.0), 2.0),
     :snapshot,
   ]
-  found = play(base().map(step => with_snow(step)) + more, 3)
+  found = on_many_plans(line().map(step => with_snow(step)) + more, 3)
   expect found[5] == unpredicted(false)
   expect_fit(found[6], 4, [2.0, 1.0])
   expect fit_of(found[6]).coefficients[2] is none
@@ -151,7 +105,7 @@ test "`add` keeps to the limit too" {
   var fit = Fit.new(2)
   fit.set_limit(1.0)
   expect fit.set_limit(-1.0) fails BadLimit { .. }
-  for (x, y) in base_readings { _ = fit.add([1.0, x], y) }
+  for (x, y) in line_readings { _ = fit.add([1.0, x], y) }
   expect fit.add([1.0, 2.0], 9999.0) is some(error) and is_close(error.raw, 9995.0)
   expect fit.snapshot().readings == 4
 }
@@ -159,16 +113,15 @@ test "`add` keeps to the limit too" {
 type FieldCount = Int where 1 <= it <= 20
 
 test "any steps give the slow model's bits" (seed: u32, field_count: FieldCount) {
-  all = steps.draw(seed, field_count, 120)
-  expected = steps.bits(steps.by_copying(field_count, all))
-  expect steps.bits(steps.sequentially(field_count, all)) == expected
+  all = logs.draw(seed, field_count, 120)
+  expect_same(steps.sequentially(field_count, all), by_copying(field_count, all))
 }
 
 test "the other answers are as if what's kept out had never been submitted" (
   seed: u32,
   field_count: FieldCount,
 ) {
-  all = steps.draw(seed, field_count, 120)
+  all = logs.draw(seed, field_count, 120)
   var others = List<Step>(), expected = List<Outcome>()
   for i, outcome in steps.sequentially(field_count, all) {
     if outcome is :verdict(Verdict { is_learned: true, .. }) | :snapshot(_) {
@@ -177,16 +130,11 @@ test "the other answers are as if what's kept out had never been submitted" (
     }
   }
 
-  expect steps.bits(steps.sequentially(field_count, others)) == steps.bits(expected)
+  expect_same(steps.sequentially(field_count, others), expected)
 }
 
 type Stages = Int where 1 <= it <= 6
 type BatchSize = Int where 1 <= it <= 200
-
-pub fn expect_model(plan: Plan, all: [Step], lag: Duration? = none) {
-  expected = steps.bits(steps.by_copying(plan.field_count, all))
-  expect steps.bits(steps.on_conveyor(plan, all, lag)) == expected
-}
 
 test "every plan gives the slow model's bits" (
   seed: u32,
@@ -196,16 +144,12 @@ test "every plan gives the slow model's bits" (
   is_slow: Bool,
 ) {
   lag = if is_slow { some(1s) } else { none }
-  expect_model(
-    Plan { field_count, max_stages, batch_size },
-    steps.draw(seed, field_count, 300),
-    lag,
-  )
+  expect_model(Plan { field_count, max_stages, batch_size }, logs.draw(seed, field_count, 300), lag)
 }
 
 test "the order in which the threads run makes no difference to what's kept out" {
   strange: List<Step> = [limit(1.0), judge(2.0, 7.0), :flush, add(2.0, 5.8), add(2.0, 5.2), :flush]
-  all = (base() + [Step.snapshot] + strange + [add(2.0, 5.8), Step.snapshot]).map(
+  all = (line() + [Step.snapshot] + strange + [add(2.0, 5.8), Step.snapshot]).map(
     step => with_snow(step)
   )
   plan = Plan { field_count: 3, max_stages: each(2, 3), batch_size: each(1, 3) }
@@ -224,7 +168,7 @@ fn Answers.all(self) -> List<Answer> { @answers }
 
 fn pause_and_unplug(edit intake: Intake) {
   intake.set_limit(1.0)
-  for id, step in base() + [add(2.0, 9999.0), judge(2.0, 7.0), Step.flush] {
+  for id, step in line() + [add(2.0, 9999.0), judge(2.0, 7.0), Step.flush] {
     _ = steps.submit(edit intake, id, step)
   }
 
@@ -260,7 +204,7 @@ test "`next` gives an event for a reading that's kept out, and can be mixed with
   _ = with Conveyor = conveyor.new(Plan { field_count: 2, max_stages: 2 }) {
     conveyor.run(
       threads => cores.each(threads, conveyor.work),
-      (edit intake) => for id, step in base() + [limit(1.0), add(2.0, 9999.0), add(2.0, 1.0)] {
+      (edit intake) => for id, step in line() + [limit(1.0), add(2.0, 9999.0), add(2.0, 1.0)] {
         _ = steps.submit(edit intake, id, step)
       },
       (edit results) => {

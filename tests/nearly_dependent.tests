@@ -3,7 +3,7 @@
 
 import conveyor { Fit }
 import random
-import ./exact { Sample }
+import ./support/exact { Sample }
 
 fn every_order(fields: [Int]) -> List<List<Int>> {
   max_depth 5

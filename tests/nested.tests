@@ -6,7 +6,8 @@ import random
 import runtime
 import sim
 import tasks
-import ./steps { Step }
+import ./support/logs
+import ./support/steps { Step }
 
 const plan = Plan { field_count: 1, max_stages: 1 }
 
@@ -142,7 +143,7 @@ test "wherever a call is made, the run is refused or answers all that it accepte
   place: Place,
   is_answer: Bool,
 ) {
-  var rng = random.new(seed), all = steps.draw(seed, 1, 12)
+  var rng = random.new(seed), all = logs.draw(seed, 1, 12)
   all.insert(rng.below(all.size), :noise_limit(4.0))
   rng.shuffle(edit all)
 

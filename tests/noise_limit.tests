@@ -5,13 +5,14 @@ import cores
 import random
 import sim
 import tasks
-import ./awkward { Reading }
-import ./exact { is_close }
-import ./kept_out { add, expect_fit, expect_model, fit_of, kept_out, learned, limit, with_snow }
-import ./steps { Outcome, Step }
-
-// These give the coefficients 2 and 1, and a noise of 1.
-const base_readings = [(-1.0, 0.0), (1.0, 2.0), (-1.0, 2.0), (1.0, 4.0), (0.0, 2.0), (0.0, 2.0)]
+import ./support/awkward { Reading }
+import ./support/exact { is_close }
+import ./support/logs { add, base, base_readings, limit, times_noise, with_snow }
+import ./support/outcomes {
+  Outcome, expect_fit, expect_same, fit_of, kept_out, learned, limit_of, noise_of,
+}
+import ./support/slow_model { by_copying, expect_model }
+import ./support/steps { Step, on_many_plans }
 
 test "`Fit` returns the limit that it sets, or says why it can't" {
   var fit = Fit.new(2)
@@ -25,26 +26,15 @@ test "`Fit` returns the limit that it sets, or says why it can't" {
   expect fit.submit([1.0, 0.0], 6.0).is_learned
 }
 
-pub fn base() -> List<Step> { base_readings.map(((x, y)) => add(x, y)) }
-
-fn times_noise(multiple: F64) -> Step { :noise_limit(multiple) }
-
 // Checks that the conveyor gives the sequential bits and no other results, in a replay and from a
 // live sensor that flushes and pauses after each step.
-fn play(all: [Step], field_count: Size = 2) -> List<Outcome> {
-  _ = kept_out.play(all.flat_map(step => [step] + [Step.flush, :pause]), field_count)
-  kept_out.play(all, field_count)
+fn replayed_and_live(all: [Step], field_count: Size = 2) -> List<Outcome> {
+  _ = on_many_plans(all.flat_map(step => [step] + [Step.flush, :pause]), field_count)
+  on_many_plans(all, field_count)
 }
 
 // Returns the outcomes of the steps that follow the base.
-fn after_base(more: List<Step>) -> List<Outcome> { copy play(base() + more)[6..] }
-
-fn limit_of(outcome: Outcome) -> F64 {
-  :limit(told) = outcome else panic("{outcome} isn't a limit")
-  told
-}
-
-fn noise_of(outcome: Outcome) -> F64 { fit_of(outcome).noise() else panic("it has no noise") }
+fn after_base(more: List<Step>) -> List<Outcome> { copy replayed_and_live(base() + more)[6..] }
 
 test "the limit is a multiple of the noise, and stays until it's asked for again" {
   first: List<Step> = [times_noise(4.0), add(0.0, 7.0), add(0.0, 6.0), :snapshot]
@@ -86,7 +76,8 @@ test "a multiple that gives no valid limit leaves the old one standing" {
 
 test "it's refused until there's any noise" {
   ask = [times_noise(4.0)]
-  found = play(ask + base()[..2] + ask + base()[2..] + [add(0.0, 9999.0), Step.snapshot])
+  found =
+    replayed_and_live(ask + base()[..2] + ask + base()[2..] + [add(0.0, 9999.0), Step.snapshot])
   expect found[0] == :no_noise and found[3] == :no_noise
   expect found[4..9].all(outcome => outcome is :verdict(verdict) and verdict.is_learned)
   expect fit_of(found[9]).readings == 7
@@ -94,14 +85,14 @@ test "it's refused until there's any noise" {
 
 test "a noise of zero gives no valid limit" {
   zeros = [-1.0, 1.0, 0.0].map(x => add(x, 0.0))
-  found = play(zeros + [Step.snapshot, times_noise(4.0), add(0.0, 5.0)])
+  found = replayed_and_live(zeros + [Step.snapshot, times_noise(4.0), add(0.0, 5.0)])
   expect noise_of(found[3]) == 0.0 and found[4] == :bad_limit
   expect is_close(learned(found[5]).raw, 5.0)
 }
 
 test "a flagged coefficient doesn't stand in the way" {
   all = base() + [times_noise(4.0), add(0.0, 7.0), Step.snapshot]
-  found = play(all.map(step => with_snow(step)), 3)
+  found = replayed_and_live(all.map(step => with_snow(step)), 3)
   expect is_close(limit_of(found[6]), 4.0)
   expect kept_out(found[7]).scaled.to_fixed(3) == "4.629"
   expect fit_of(found[8]).coefficients[2] is none
@@ -109,7 +100,7 @@ test "a flagged coefficient doesn't stand in the way" {
 
 test "it's the product that has to be valid, and not the multiple" {
   quiet = base_readings.map(((x, y)) => add(x, y / 100.0))
-  found = play(quiet + [times_noise(1e101), times_noise(5e-324)])
+  found = replayed_and_live(quiet + [times_noise(1e101), times_noise(5e-324)])
   expect is_close(limit_of(found[6]), 1e99) and found[7] == :bad_limit
 }
 
@@ -122,7 +113,7 @@ fn draw(seed: u32, field_count: Size) -> List<Step> {
   var rng = random.new(~seed), all = List<Step>()
   period = 3 << rng.below(6)
   multiples = [0.5, 2.0, 4.0, 1e101, 0.0, -1.0, F64.nan()]
-  for step in steps.draw(seed, field_count, 150) {
+  for step in logs.draw(seed, field_count, 150) {
     while rng.below(period) == 0 { all.push(times_noise(multiples[rng.below(multiples.size)])) }
     all.push(step)
   }
@@ -140,8 +131,8 @@ test "the run goes on as if each limit had been typed in, and the refused calls 
   plan = Plan { field_count, max_stages, batch_size }
   all = draw(seed, field_count)
   found = steps.on_conveyor(plan, all, if is_slow { some(1s) } else { none })
-  expect steps.bits(found) == steps.bits(steps.by_copying(field_count, all))
-  expect steps.bits(found) == steps.bits(steps.sequentially(field_count, all))
+  expect_same(found, by_copying(field_count, all))
+  expect_same(found, steps.sequentially(field_count, all))
 
   var typed = List<Step>(), expected = List<Outcome>()
   for i, step in all {
@@ -154,7 +145,7 @@ test "the run goes on as if each limit had been typed in, and the refused calls 
     }
   }
 
-  expect steps.bits(steps.on_conveyor(plan, typed)) == steps.bits(expected)
+  expect_same(steps.on_conveyor(plan, typed), expected)
 }
 
 test "the order in which the threads run makes no difference to the limit" {
@@ -266,7 +257,7 @@ fn stuck_week() -> List<Step> { List.filled_by(1008, i => add(F64(i % 10), 2.5))
 test "a stuck gauge gives no valid limit, and the old one stands" {
   old_limit = each(none, some(0.005))
   all = stuck_week() + [limit(old_limit), times_noise(4.0), add(0.0, 2.51)]
-  found = kept_out.play(all)
+  found = on_many_plans(all)
   expect found[1009] == :bad_limit
   expect found[1010] is :verdict(verdict) and verdict.is_learned == (old_limit is none)
 }
@@ -274,7 +265,7 @@ test "a stuck gauge gives no valid limit, and the old one stands" {
 fn around_a_million(spread: F64) -> List<Outcome> {
   readings: List<Step> =
     [-spread, 0.0, spread].map(off => Step.add(Reading { fields: [1.0], measured: 1e6 + off }))
-  copy play(readings + [times_noise(4.0), Step.snapshot], 1)[3..]
+  copy replayed_and_live(readings + [times_noise(4.0), Step.snapshot], 1)[3..]
 }
 
 test "a noise counts as zero up to one part in 10^12 of the measurements, but not in a snapshot" {
@@ -305,8 +296,7 @@ test "a limit is only ever taken from a noise that's more than the measurements'
   }
 
   all.append([Step.snapshot, times_noise(4.0)])
-  found = steps.on_conveyor(Plan { field_count, max_stages }, all)
-  expect steps.bits(found) == steps.bits(steps.sequentially(field_count, all))
+  found = steps.on_plans([Plan { field_count, max_stages }], all)
 
   noise = noise_of(found[all.size - 2])
   is_real = noise > 1e-12 * (squares / 40.0).sqrt()

@@ -4,8 +4,8 @@ import conveyor { BadSubset, Conveyor, Event, Fit, Intake, Plan, Results }
 import cores
 import random
 import tasks
-import ./awkward
-import ./steps as playing
+import ./support/awkward
+import ./support/steps as playing
 
 // The submissions are numbered from 1, and that's their id.
 type Step =

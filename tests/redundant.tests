@@ -3,11 +3,11 @@
 import conveyor { Plan, Verdict }
 import math { tau }
 import random
-import ./awkward { Reading }
-import ./steps { Outcome, Step }
+import ./support/awkward { Reading }
+import ./support/logs { log_of, week, year }
+import ./support/outcomes { mean, scaled, verdicts_in }
+import ./support/steps { Step, on_two_plans }
 
-const week = 1008
-const year = 52_560
 const settlement = 36_000
 
 fn crack_width(edit rng: random.Rng, i: Int) -> F64 {
@@ -48,26 +48,9 @@ fn steps_for(log: [Reading], use: Use) -> List<Step> {
   all
 }
 
-pub fn verdicts_in(outcomes: [Outcome]) -> List<Verdict> {
-  outcomes.filter_map(outcome => if outcome is :verdict(verdict) { some(verdict) } else { none })
-}
-
-// Checks that one stage and two give the sequential answers.
 fn verdicts(log: [Reading], use: Use) -> List<Verdict> {
-  (field_count, all) = (log[0].fields.size, steps_for(log, use))
-  expected = steps.sequentially(field_count, all)
-  for max_stages in 1..=2 {
-    expect steps.on_conveyor(Plan { field_count, max_stages }, all) == expected
-  }
-
-  verdicts_in(expected)
+  verdicts_in(on_two_plans(steps_for(log, use), log[0].fields.size))
 }
-
-pub fn scaled(found: [Verdict]) -> List<F64> {
-  found.map(verdict => verdict.error?.scaled else panic("a reading wasn't predicted"))
-}
-
-pub fn mean(numbers: [F64]) -> F64 { numbers.sum() / F64(numbers.size) }
 
 test "a redundant field doesn't hide a settlement" {
   last_day = scaled(verdicts(gauge_log(13, 10_000.0), :learned).last_items(144))
@@ -87,7 +70,7 @@ test "nor does it leave judged readings unpredicted" {
   expect mean(scaled(found.last_items(144))).to_fixed(3) == "0.078"
 }
 
-test "beyond the README's limit it does hide one, unless the base is taken off first" {
+test "with terms over a million times its size it does hide one, unless the base is taken off first" {
   log = gauge_log(13, 1e10)
   hidden = verdicts(log, :learned)
   expect hidden.count(verdict => verdict.error is none) == 4
@@ -213,15 +196,8 @@ fn redundant_column(edit rng: random.Rng, columns: [List<F64>]) -> List<F64> {
   })
 }
 
-pub fn log_of(columns: [List<F64>], widths: [F64]) -> List<Reading> {
-  List.filled_by(widths.size, i => Reading {
-    fields: columns.map(column => column[i]),
-    measured: widths[i],
-  })
-}
-
 type FieldCount = Int where 2 <= it <= 10
-pub type Few = Int where 1 <= it <= 3
+type Few = Int where 1 <= it <= 3
 
 fn expect_no_change(seed: u32, field_count: Size, extra: Size, max_stages: Few, use: Use) {
   var rng = random.new(seed)
@@ -237,9 +213,7 @@ fn expect_no_change(seed: u32, field_count: Size, extra: Size, max_stages: Few, 
   widths = List.filled_by(count, i => rng.normal() + if i >= week + 100 { 6.0 } else { 0.0 })
   (without, with_extra) =
     (steps_for(log_of(real, widths), use), steps_for(log_of(all, widths), use))
-  found = steps.sequentially(all.size, with_extra)
-  expect steps.on_conveyor(Plan { field_count: all.size, max_stages }, with_extra) == found
-
+  found = steps.on_plans([Plan { field_count: all.size, max_stages }], with_extra)
   expected = verdicts_in(steps.sequentially(field_count, without))
 
   // Two extra fields near the base may stand in for the constant, and then their own rounding is

@@ -1,6 +1,6 @@
 import conveyor { Fit, Snapshot }
 import random
-import ./exact { Sample, Samples, is_close }
+import ./support/exact { Sample, Samples, is_close }
 
 type Field = Int where 0 <= it < 4
 

@@ -1,16 +1,13 @@
 // Logs whose first readings nearly depend on each other, as a trend and seasons do. That can put a
 // real field with a large offset in doubt, and it has to count once the doubt is over.
 
-import conveyor { Plan }
 import math { tau }
 import random
-import ./awkward { Reading }
-import ./kept_out { fit_of }
-import ./redundant { Few, log_of, mean, scaled, verdicts_in }
-import ./steps { Outcome, Step }
+import ./support/awkward { Reading }
+import ./support/logs { log_of, week, year }
+import ./support/outcomes { fit_of, mean, scaled, verdicts_in }
+import ./support/steps { Step, on_two_plans }
 
-const week = 1008
-const year = 52_560
 const northing = 5_400_000.0
 
 // A constant, the days so far, a yearly wave and a daily one.
@@ -28,16 +25,6 @@ fn survey_log(start_day: Int, base: F64) -> List<Reading> {
   })
 }
 
-// Checks that one stage and two give the sequential answers.
-fn play(field_count: Size, all: [Step]) -> List<Outcome> {
-  expected = steps.sequentially(field_count, all)
-  for max_stages in 1..=2 {
-    expect steps.on_conveyor(Plan { field_count, max_stages }, all) == expected
-  }
-
-  expected
-}
-
 fn learn(log: [Reading]) -> List<Step> { log.map(one => Step.add(one)) }
 
 fn learn_then_judge(log: [Reading], learned: Size) -> List<Step> {
@@ -46,7 +33,7 @@ fn learn_then_judge(log: [Reading], learned: Size) -> List<Step> {
 
 // The scaled errors from the second week on, which all have to be predicted.
 fn errors(log: [Reading], learned: Size = year) -> List<F64> {
-  scaled(verdicts_in(play(log[0].fields.size, learn_then_judge(log, learned)))[week..])
+  scaled(verdicts_in(on_two_plans(learn_then_judge(log, learned), log[0].fields.size))[week..])
 }
 
 fn spread(found: [F64]) -> F64 { mean(found.map(error => error * error)).sqrt() }
@@ -78,7 +65,7 @@ test "so a limit sets aside no good reading, and every one after the pier has mo
     }))
   }
 
-  found = verdicts_in(play(7, all))
+  found = verdicts_in(on_two_plans(all, 7))
   expect found[..36_000].count(verdict => not verdict.is_learned) == 0
   expect found[36_000..].count(verdict => not verdict.is_learned) == 16_560
 }
@@ -88,7 +75,7 @@ test "it counts for readings that are only judged" {
 }
 
 test "a snapshot gives an easting its coefficient" {
-  fit = fit_of(play(7, learn(survey_log(10, 500_000.0)) + [Step.snapshot])[year])
+  fit = fit_of(on_two_plans(learn(survey_log(10, 500_000.0)) + [Step.snapshot], 7)[year])
   expect fit.rank == 7 and fit.noise()?.to_fixed(4) == "0.0010"
   expect fit.coefficients[6]?.to_fixed(3) == "1.000"
 }
@@ -133,6 +120,8 @@ fn smooth_columns(edit rng: random.Rng, count: Size) -> List<List<F64>> {
 
   columns
 }
+
+type Few = Int where 1 <= it <= 3
 
 // Each field sways by 3 mm around 300 km to 300,000 km, and may be stuck at first. The measurement
 // follows them all, so leaving one out would put the errors off by some 3 mm.
@@ -184,7 +173,7 @@ test "a lasting difference counts if it's over one part in 10^13, and not if it'
 fn expect_no_change(columns: [List<F64>], redundant: List<F64>, widths: [F64]) {
   (without, with_extra) = (log_of(columns, widths), log_of(columns + [redundant], widths))
   expected = verdicts_in(steps.sequentially(columns.size, learn(without)))
-  found = verdicts_in(play(columns.size + 1, learn(with_extra)))
+  found = verdicts_in(on_two_plans(learn(with_extra), columns.size + 1))
   expect found.count(one => one.error is none) == expected.count(one => one.error is none)
   expect agree(scaled(found[week..]), scaled(expected[week..]))
 }
@@ -207,7 +196,7 @@ test "the sum of the yearly waves doesn't hide a settlement" {
   expect_no_change(columns, total, settling_widths(year))
 }
 
-// About one in 2,000 of these would be beyond the README's limit, which the next test shows.
+// About one in 2,000 of these would meet the shortcoming that the next test shows.
 test "nor does a combination of a trend and seasons change the errors" {
   var rng = random.new(each(0..1000)), columns = season_columns(rng.below(365), week + 10)
   rng.shuffle(edit columns[1..])
@@ -225,5 +214,5 @@ test "a field that magnifies a doubtful difference too far costs an unpredicted 
     Reading { fields: [1.0, second, second - (1.0 - 1.0 / gain)], measured: F64(i).cos() }
   })
 
-  expect verdicts_in(play(3, learn(log))).count(one => one.error is none) == count
+  expect verdicts_in(on_two_plans(learn(log), 3)).count(one => one.error is none) == count
 }

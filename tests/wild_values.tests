@@ -2,20 +2,18 @@
 
 import conveyor { Plan }
 import random
-import ./awkward { Reading }
-import ./exact { is_close }
-import ./kept_out {
-  add, expect_fit, fit_of, kept_out, learned, limit, play, unpredicted, with_snow,
-}
-import ./noise_limit { base }
-import ./steps { Step }
+import ./support/awkward { Reading }
+import ./support/exact { is_close }
+import ./support/logs { add, base, limit, with_snow }
+import ./support/outcomes { expect_fit, fit_of, kept_out, learned, unpredicted }
+import ./support/steps { Step, on_many_plans }
 
 const fill_value = 9.96921e36
 
 test "a reading with a huge field gets its errors, and is held to the limit" {
   wild = [1e12, fill_value, -1e100]
   ending: List<Step> = [:snapshot, add(1e12, 1e12 + 2.0)]
-  found = play(base() + [limit(1.0)] + wild.map(x => add(x, 2.0)) + ending)
+  found = on_many_plans(base() + [limit(1.0)] + wild.map(x => add(x, 2.0)) + ending)
   for i, x in wild {
     error = kept_out(found[7 + i])
     expect is_close(error.raw, -x) and is_close(error.scaled, (2.0).copysign(-x))
@@ -26,13 +24,13 @@ test "a reading with a huge field gets its errors, and is held to the limit" {
 }
 
 test "with no limit it gets the same errors, and is learned" {
-  error = learned(play(base() + [add(1e12, 2.0)])[6])
+  error = learned(on_many_plans(base() + [add(1e12, 2.0)])[6])
   expect is_close(error.raw, -1e12) and is_close(error.scaled, -2.0)
 }
 
 test "a field that has always been zero makes no difference, until it has a value" {
   all = (base() + [limit(1.0), add(fill_value, 2.0)]).map(step => with_snow(step))
-  found = play(all + [with_snow(add(0.0, 9999.0), 5.0)], 3)
+  found = on_many_plans(all + [with_snow(add(0.0, 9999.0), 5.0)], 3)
   expect is_close(kept_out(found[7]).scaled, -2.0)
   expect found[8] == unpredicted(true)
 }
@@ -65,8 +63,7 @@ test "however huge a field is, its reading gets the least-squares errors and is 
   wild.fields[field] *= (10.0).pow(rng.float() * (91.9 - unit.log10()))
   all.append([Step.add(wild), :snapshot])
 
-  found = steps.on_conveyor(Plan { field_count, max_stages }, all)
-  expect steps.bits(found) == steps.bits(steps.sequentially(field_count, all))
+  found = steps.on_plans([Plan { field_count, max_stages }], all)
   expect found[44].bits() == found[40].bits()
 
   var raw = 0.0

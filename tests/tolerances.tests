@@ -1,8 +1,8 @@
-// The limits that NOTES.md gives, each tried from just inside and just outside.
+// The tolerances that README.md and NOTES.md give, each tried from just inside and just outside.
 
 import conveyor { Fit, PredictionError, Snapshot }
 import random
-import ./exact { is_close }
+import ./support/exact { is_close }
 
 const units = [1.0, -1e-60, 1e60]
 
