@@ -1,45 +1,14 @@
-import conveyor { BadSubset, Conveyor, Event, Fit, Intake, Plan, Results, Stopped }
-import cores
+// Whole runs that keep nothing out: their bits, their pace and how they stop.
+
+import conveyor { BadSubset, Conveyor, Event, Intake, Plan, Results, Stopped }
 import random
 import tasks
-import ./support/awkward { Reading }
+import ./support/awkward
+import ./support/kinds { Kind, expect_sequential, steps_for }
+import ./support/steps { on_conveyor, threads }
 
-type Step = add | add_missing | add_short | snapshot | subset | flush | pause
-type Steps = List<Step> where it.size <= 60
+type Kinds = List<Kind> where it.size <= 90
 type Few = Int where 1 <= it <= 6
-
-fn threads(count: Int) { cores.each(count, conveyor.work) }
-
-fn with_gap(fields: [F64], at: Int) -> List<F64> {
-  var gapped = copy fields
-  gapped[at % fields.size] = F64.nan()
-  gapped
-}
-
-// Picks about half of the fields, last first.
-fn some_fields(field_count: Size, id: Int) -> List<Int> {
-  List
-    .filled_by(field_count, field => field)
-    .filter(field => ((id >> (field % 5)) & 1) == 1)
-    .reversed()
-}
-
-// Each step uses the reading at its own position, and has that as its id.
-fn submit(edit intake: Intake, steps: [Step], readings: [Reading]) {
-  for id, step in steps {
-    Reading { fields, measured } = readings[id]
-    match step {
-      :add => expect intake.add(id, fields, measured) == :accepted
-      :add_missing =>
-        expect intake.add(id, with_gap(fields, id), measured) == :refused(:missing_field)
-      :add_short => expect intake.add(id, fields[1..], measured) == :refused(:missing_field)
-      :snapshot => intake.snapshot(id)
-      :subset => intake.subset(id, some_fields(fields.size, id))
-      :flush => intake.flush()
-      :pause => _ = tasks.sleep(1s)
-    }
-  }
-}
 
 fn transcript(edit results: Results) -> List<Text> {
   var lines = List<Text>()
@@ -47,48 +16,14 @@ fn transcript(edit results: Results) -> List<Text> {
   lines
 }
 
-// This keeps the chain busy.
-fn slow_transcript(edit results: Results) -> List<Text> {
-  var lines = List<Text>()
-  while results.next() is some(event) {
-    lines.push(awkward.event_bits(event))
-    _ = tasks.sleep(1s)
-  }
-
-  lines
-}
-
-// The sequential calculation is never shown the readings that have missing fields.
-fn sequential_transcript(field_count: Size, steps: [Step], readings: [Reading]) -> List<Text> {
-  var fit = Fit.new(field_count), lines = List<Text>()
-  for id, step in steps {
-    Reading { fields, measured } = readings[id]
-    match step {
-      :add => lines.push("{id}: {awkward.error_bits(fit.add(fields, measured))}")
-      :snapshot => lines.push("{id}: {awkward.snapshot_bits(fit.snapshot())}")
-      :subset => {
-        snapshot = fit.subset(some_fields(field_count, id))
-        lines.push("{id}: {awkward.snapshot_bits(snapshot)}")
-      }
-      :add_missing | :add_short | :flush | :pause => {}
-    }
-  }
-
-  lines
-}
-
-fn expect_sequential(plan: Plan, steps: [Step], seed: u32) {
-  readings = awkward.readings(seed, plan.field_count, steps.size)
-  (_, lines) = with Conveyor = conveyor.new(plan) {
-    conveyor.run(threads, (edit intake) => submit(edit intake, steps, readings), transcript)
-  }
-
-  expect lines == sequential_transcript(plan.field_count, steps, readings)
+fn check_awkward_run(plan: Plan, kinds: [Kind], seed: u32, lag: Duration? = none) {
+  steps = steps_for(kinds, awkward.readings(seed, plan.field_count, kinds.size), pause: 1s)
+  expect_sequential(plan.field_count, kinds, steps, on_conveyor(plan, steps, lag))
 }
 
 // Mostly readings, with one of each other kind of step in every `period`.
-fn routine(size: Size, period: Int) -> List<Step> {
-  List<Step>.filled_by(size, i => match i % period {
+fn routine(size: Size, period: Int) -> List<Kind> {
+  List<Kind>.filled_by(size, i => match i % period {
     3 => :add_missing
     5 => :snapshot
     6 => :subset
@@ -106,51 +41,46 @@ fn add_ones(edit intake: Intake, count: Int) {
 const small = Plan { field_count: 2, max_stages: 2, batch_size: 4 }
 
 test "every plan gives the sequential bits" (
-  steps: Steps,
+  kinds: Kinds,
   seed: u32,
   field_count: Few,
   max_stages: Few,
   batch_size: Few,
 ) {
-  expect_sequential(Plan { field_count, max_stages, batch_size }, steps, seed)
+  check_awkward_run(Plan { field_count, max_stages, batch_size }, kinds, seed)
 }
 
 test "a long run gives the sequential bits at any batch size" {
-  steps = routine(700, 300)
-  expect_sequential(
+  kinds = routine(700, 300)
+  check_awkward_run(
     Plan { field_count: 21, max_stages: each(1, 4), batch_size: each(1, 7, 256, 1000) },
-    steps,
+    kinds,
     5,
   )
 }
 
 test "rows that start late give the sequential bits, after the batches have grown" (seed: u32) {
-  steps = routine(600, 150)
-  expect_sequential(Plan { field_count: 10, max_stages: 3 }, steps, seed)
+  kinds = routine(600, 150)
+  check_awkward_run(Plan { field_count: 10, max_stages: 3 }, kinds, seed)
 }
 
 test "bursts that are flushed into a busy chain give the sequential bits" (seed: u32) {
   var rng = random.new(seed)
-  steps = routine(500, 170).map(step => if rng.chance(0.2) { Step.flush } else { step })
+  kinds = routine(500, 170).map(kind => if rng.chance(0.2) { Kind.flush } else { kind })
   plan = Plan { field_count: each(7, 18), max_stages: 2, batch_size: 40 }
-  readings = awkward.readings(seed, plan.field_count, steps.size)
-  (_, lines) = with Conveyor = conveyor.new(plan) {
-    conveyor.run(threads, (edit intake) => submit(edit intake, steps, readings), slow_transcript)
-  }
-
-  expect lines == sequential_transcript(plan.field_count, steps, readings)
+  check_awkward_run(plan, kinds, seed, lag: 1s)
 }
 
 test "the order in which the threads run makes no difference" {
-  steps = routine(32, 8)
+  kinds = routine(32, 8)
   simulate(
     only: [],
-    () => expect_sequential(Plan { field_count: 4, max_stages: 3, batch_size: 2 }, steps, 9),
+    () => check_awkward_run(Plan { field_count: 4, max_stages: 3, batch_size: 2 }, kinds, 9),
   )
 }
 
 test "the order of the threads makes no difference to flushed readings either" {
-  steps = List<Step>.filled_by(40, i => match i % 13 {
+  kinds = List<Kind>.filled_by(40, i => match i % 13 {
     7 => :snapshot
     11 => :pause
     else => if i % 2 == 0 { :add } else { :flush }
@@ -158,7 +88,7 @@ test "the order of the threads makes no difference to flushed readings either" {
 
   simulate(
     only: [],
-    () => expect_sequential(Plan { field_count: 3, max_stages: 2, batch_size: 3 }, steps, 9),
+    () => check_awkward_run(Plan { field_count: 3, max_stages: 2, batch_size: 3 }, kinds, 9),
   )
 }
 

@@ -1,7 +1,6 @@
 // Readings that are only judged, or are set aside by a limit.
 
 import conveyor { Answer, BadLimit, Conveyor, Fit, Intake, Plan, Verdict }
-import cores
 import sim
 import tasks
 import ./support/awkward
@@ -11,7 +10,7 @@ import ./support/outcomes {
   Outcome, expect_fit, expect_same, fit_of, kept_out, learned, unpredicted,
 }
 import ./support/slow_model { by_copying, expect_model }
-import ./support/steps { Step, on_many_plans }
+import ./support/steps { Step, on_many_plans, threads }
 
 // These are exactly on a line, whose coefficients are 2 and 1.
 const line_readings = [(-1.0, 1.0), (1.0, 3.0), (-1.0, 1.0), (1.0, 3.0)]
@@ -187,7 +186,7 @@ test "what's kept out is answered after a flush, and when the feed fails" with H
     expect simulate(
       only: [],
       () => conveyor.run(
-        threads => cores.each(threads, conveyor.work),
+        threads,
         pause_and_unplug,
         (edit results) => while results.next_answer() is some(answer) { Heard.add(answer) },
       ),
@@ -203,7 +202,7 @@ test "what's kept out is answered after a flush, and when the feed fails" with H
 test "`next` gives an event for a reading that's kept out, and can be mixed with `next_answer`" {
   _ = with Conveyor = conveyor.new(Plan { field_count: 2, max_stages: 2 }) {
     conveyor.run(
-      threads => cores.each(threads, conveyor.work),
+      threads,
       (edit intake) => for id, step in line() + [limit(1.0), add(2.0, 9999.0), add(2.0, 1.0)] {
         _ = steps.submit(edit intake, id, step)
       },

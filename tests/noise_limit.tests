@@ -1,7 +1,6 @@
 // A limit that's set as a multiple of the noise.
 
 import conveyor { BadLimit, Conveyor, Fit, Intake, NoNoise, Plan, Results, Stopped }
-import cores
 import random
 import sim
 import tasks
@@ -12,7 +11,7 @@ import ./support/outcomes {
   Outcome, expect_fit, expect_same, fit_of, kept_out, learned, limit_of, noise_of,
 }
 import ./support/slow_model { by_copying, expect_model }
-import ./support/steps { Step, on_many_plans }
+import ./support/steps { Step, on_many_plans, threads }
 
 test "`Fit` returns the limit that it sets, or says why it can't" {
   var fit = Fit.new(2)
@@ -29,7 +28,7 @@ test "`Fit` returns the limit that it sets, or says why it can't" {
 // Checks that the conveyor gives the sequential bits and no other results, in a replay and from a
 // live sensor that flushes and pauses after each step.
 fn replayed_and_live(all: [Step], field_count: Size = 2) -> List<Outcome> {
-  _ = on_many_plans(all.flat_map(step => [step] + [Step.flush, :pause]), field_count)
+  _ = on_many_plans(all.flat_map(step => [step] + [Step.flush, :pause(1h)]), field_count)
   on_many_plans(all, field_count)
 }
 
@@ -166,8 +165,6 @@ type Flag { is_up: Bool = false }
 
 fn Flag.raise(edit self) { @is_up = true }
 fn Flag.is_raised(self) -> Bool { @is_up }
-
-fn threads(count: Int) { cores.each(count, conveyor.work) }
 
 fn submit_all(edit intake: Intake, all: [Step]) {
   for step in all { _ = steps.submit(edit intake, 0, step) }

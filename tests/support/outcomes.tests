@@ -1,6 +1,6 @@
 // What a step led to, and ways to compare and take apart a run's outcomes.
 
-import conveyor { PredictionError, Refusal, Snapshot, Verdict }
+import conveyor { BadSubset, PredictionError, Refusal, Snapshot, Verdict }
 import ./awkward
 import ./exact { is_close }
 
@@ -9,6 +9,7 @@ pub type Outcome =
   | verdict(Verdict)
   | snapshot(Snapshot)
   | refused(Refusal)
+  | bad_subset(BadSubset)
   | limit(F64)
   | bad_limit
   | no_noise
@@ -18,7 +19,7 @@ pub fn Outcome.bits(self) -> Text {
     :verdict(verdict) => "{awkward.error_bits(verdict.error)} {verdict.is_learned}"
     :snapshot(snapshot) => awkward.snapshot_bits(snapshot)
     :limit(limit) => "limit {limit.bits()}"
-    :nothing | :refused(_) | :bad_limit | :no_noise => "{self}"
+    :nothing | :refused(_) | :bad_subset(_) | :bad_limit | :no_noise => "{self}"
   }
 }
 

@@ -43,7 +43,7 @@ pub fn by_copying(field_count: Size, steps: [Step]) -> List<Outcome> {
       }
       :snapshot => :snapshot(fit.snapshot())
       :subset(fields) => :snapshot(fit.subset(fields))
-      :flush | :pause => :nothing
+      :flush | :pause(_) => :nothing
     })
   }
 

@@ -1,6 +1,8 @@
 // Takes `Fit` or a conveyor through a list of steps, and gives what each one led to.
 
-import conveyor { BadLimit, Conveyor, Fit, Intake, NoNoise, Plan, Refusal, Results, Stopped }
+import conveyor {
+  BadLimit, BadSubset, Conveyor, Fit, Intake, NoNoise, Plan, Refusal, Results, Stopped,
+}
 import cores
 import tasks
 import ./awkward { Reading }
@@ -14,7 +16,7 @@ pub type Step =
   | snapshot
   | subset(List<Int>)
   | flush
-  | pause
+  | pause(Duration)
 
 pub fn sequentially(field_count: Size, steps: [Step]) -> List<Outcome> {
   var fit = Fit.new(field_count)
@@ -31,8 +33,8 @@ fn take_step(edit fit: Fit, step: Step) -> Outcome {
     }
     :noise_limit(multiple) => outcome_of(() => fit.set_limit_from_noise(multiple))
     :snapshot => :snapshot(fit.snapshot())
-    :subset(fields) => :snapshot(fit.subset(fields))
-    :flush | :pause => :nothing
+    :subset(fields) => :snapshot(fit.subset(fields) catch why { return :bad_subset(why) })
+    :flush | :pause(_) => :nothing
   }
 }
 
@@ -46,11 +48,14 @@ fn outcome_of(set_limit: fn() -> F64 fails NoNoise | BadLimit | Stopped) -> Outc
   }
 }
 
+// The usual `start` for a run.
+pub fn threads(count: Int) { cores.each(count, conveyor.work) }
+
 // With a `lag` after each answer, the batches back up, and flushed ones are gathered.
 pub fn on_conveyor(plan: Plan, steps: [Step], lag: Duration? = none) -> List<Outcome> {
   (at_once, answers) = with Conveyor = conveyor.new(plan) {
     conveyor.run(
-      threads => cores.each(threads, conveyor.work),
+      threads,
       (edit intake) => List.filled_by(steps.size, id => submit(edit intake, id, steps[id])),
       (edit results) => collect(edit results, lag),
     )
@@ -87,13 +92,13 @@ pub fn submit(edit intake: Intake, id: Int, step: Step) -> Outcome? {
     }
     :noise_limit(multiple) => return outcome_of(() => intake.set_limit_from_noise(multiple))
     :snapshot => intake.snapshot(id)
-    :subset(fields) => intake.subset(id, fields)
+    :subset(fields) => intake.subset(id, fields) catch BadSubset(why) { return :bad_subset(why) }
     :flush => {
       intake.flush()
       return :nothing
     }
-    :pause => {
-      _ = tasks.sleep(1h)
+    :pause(time) => {
+      _ = tasks.sleep(time)
       return :nothing
     }
   }
