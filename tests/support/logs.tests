@@ -29,6 +29,14 @@ pub fn with_snow(step: Step, snow: F64 = 0.0) -> Step {
   }
 }
 
+// Readings with three fields, of which just the first three are unpredicted.
+pub fn parabola(count: Size) -> List<Reading> {
+  List.filled_by(count, i => Reading {
+    fields: [1.0, F64(i + 1), F64((i + 1) * (i + 1))],
+    measured: 2.0,
+  })
+}
+
 pub fn log_of(columns: [List<F64>], widths: [F64]) -> List<Reading> {
   List.filled_by(widths.size, i => Reading {
     fields: columns.map(column => column[i]),

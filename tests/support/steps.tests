@@ -1,7 +1,7 @@
 // Takes `Fit` or a conveyor through a list of steps, and gives what each one led to.
 
 import conveyor {
-  BadLimit, BadSubset, Conveyor, Fit, Intake, NoNoise, Plan, Refusal, Results, Stopped,
+  Answer, BadLimit, BadSubset, Conveyor, Fit, Intake, NoNoise, Plan, Refusal, Results, Stopped,
 }
 import cores
 import tasks
@@ -51,26 +51,41 @@ fn outcome_of(set_limit: fn() -> F64 fails NoNoise | BadLimit | Stopped) -> Outc
 // The usual `start` for a run.
 pub fn threads(count: Int) { cores.each(count, conveyor.work) }
 
-// With a `lag` after each answer, the batches back up, and flushed ones are gathered.
+// Each step's id is its position.
 pub fn on_conveyor(plan: Plan, steps: [Step], lag: Duration? = none) -> List<Outcome> {
   (at_once, answers) = with Conveyor = conveyor.new(plan) {
     conveyor.run(
       threads,
       (edit intake) => List.filled_by(steps.size, id => submit(edit intake, id, steps[id])),
-      (edit results) => collect(edit results, lag),
+      (edit results) => {
+        var read = List<Answer>()
+        read_each(edit results, lag, answer => read.push(answer))
+        read
+      },
     )
   }
 
-  // Every step that's due an answer gets one, in order.
+  merged(at_once, answers)
+}
+
+// Puts the answers among the outcomes that `submit` gave. Checks that every step that's due an
+// answer got one, in order.
+pub fn merged(at_once: [Outcome?], answers: [Answer]) -> List<Outcome> {
   var outcomes = List<Outcome>(), answered = 0
   for id, outcome in at_once {
     if outcome is some(known) {
       outcomes.push(known)
-    } else {
-      expect answers[answered].0 == id
-      outcomes.push(answers[answered].1)
-      answered += 1
+      continue
     }
+
+    (:reading(given, _) | :snapshot(given, _)) = answers[answered]
+    expect given == id
+    outcomes.push(match answers[answered] {
+      :reading(_, verdict) => :verdict(verdict)
+      :snapshot(_, fit) => :snapshot(fit)
+    })
+
+    answered += 1
   }
 
   expect answered == answers.size
@@ -106,19 +121,15 @@ pub fn submit(edit intake: Intake, id: Int, step: Step) -> Outcome? {
   none
 }
 
-fn collect(edit results: Results, lag: Duration?) -> List<(Int, Outcome)> {
-  var answers = List<(Int, Outcome)>()
+// With a `lag` after each answer, the batches back up, and flushed ones are gathered.
+pub fn read_each(edit results: Results, lag: Duration?, hear: fn(Answer)) {
   while results.next_answer() is some(answer) {
-    answers.push(match answer {
-      :reading(id, verdict) => (id, :verdict(verdict))
-      :snapshot(id, fit) => (id, :snapshot(fit))
-    })
-
-    if lag is some(time) { _ = tasks.sleep(time) }
+    hear(answer)
+    if lag is some(time) { expect tasks.sleep(time) is :woke }
   }
-
-  answers
 }
+
+pub const lags: List<Duration?> = [none, 1s]
 
 // Checks that each plan gives `Fit`'s bits, and returns the outcomes.
 pub fn on_plans(plans: [Plan], steps: [Step]) -> List<Outcome> {
