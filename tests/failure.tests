@@ -1,11 +1,14 @@
 // What comes out when the feed fails.
 
-import conveyor { BadSubset, Conveyor, Event, Fit, Intake, NoNoise, Plan, Results, Stopped }
-import cores
+import conveyor { Answer, BadSubset, Conveyor, Intake, NoNoise, Plan, Results, Stopped, Verdict }
 import random
 import sim
 import tasks
-import ./support/awkward
+import ./support/heard { Heard, Transcript, listen, tell }
+import ./support/kinds { Kind, expect_sequential, steps_for }
+import ./support/logs { parabola }
+import ./support/outcomes { fit_of, verdicts_in }
+import ./support/steps { Step, lags, threads }
 
 data Unplugged {}
 data Broken {}
@@ -13,49 +16,19 @@ data Broken {}
 fn unplug() { fail Unplugged {} }
 fn break_down() { fail Broken {} }
 
-fn fields(id: Int) -> List<F64> { [1.0, F64(id), F64(id * id)] }
-
-const measured = 2.0
-
-// What `collect` has read, which a run that fails can't return.
-shared port Heard = Transcript { add, end, all }
-
-type Transcript { lines: List<Text> = [] }
-
-fn Transcript.add(edit self, event: Event) { @lines.push(awkward.event_bits(event)) }
-fn Transcript.end(edit self) { @lines.push("end") }
-fn Transcript.all(self) -> List<Text> { @lines }
-
 with Heard = Transcript {}
 
-fn listen(edit results: Results, lag: Duration? = none) {
-  while results.next() is some(event) {
-    Heard.add(event)
-    if lag is some(time) { expect tasks.sleep(time) is :woke }
-  }
+fn steps_of(kinds: [Kind]) -> List<Step> { steps_for(kinds, parabola(kinds.size), pause: 1s) }
 
-  Heard.end()
+fn readings(count: Size) -> List<Kind> { List.filled(count, Kind.add) }
+
+// Checks that `collect` read the sequential answers to just these steps, and then came to its end.
+fn expect_heard(kinds: [Kind]) {
+  expect_sequential(3, kinds, steps_of(kinds), Heard.outcomes())
+  expect Heard.has_ended()
 }
 
-fn submit(edit intake: Intake, first: Int, last: Int) {
-  for id in first..=last { expect intake.add(id, fields(id), measured) == :accepted }
-}
-
-fn sequential(edit fit: Fit, first: Int, last: Int) -> List<Text> {
-  var lines = List<Text>()
-  for id in first..=last {
-    lines.push("{id}: {awkward.error_bits(fit.add(fields(id), measured))}")
-  }
-
-  lines
-}
-
-fn expect_heard_up_to(last: Int) {
-  var fit = Fit.new(3)
-  expect Heard.all() == sequential(edit fit, 1, last) + ["end"]
-}
-
-fn threads(count: Int) { cores.each(count, conveyor.work) }
+const first_answer = Answer.reading(0, Verdict { error: none, is_learned: true })
 
 // Each test is tried with one stage and with three.
 fn belts(batch_size: Int? = none) -> conveyor.Belts {
@@ -65,66 +38,63 @@ fn belts(batch_size: Int? = none) -> conveyor.Belts {
 }
 
 // Tries a run in many orders of the threads.
-fn play<E>(
-  limit: Duration = forever,
+fn run_in_any_order<E>(
+  deadline: Duration = forever,
   feed: concurrent fn(edit Intake) fails E,
   collect: concurrent fn(edit Results) fails E,
 ) fails E | Stopped {
   sim.set_max_delay(1ms)
-  _ = simulate(only: [], () => tasks.limit_waits(limit, () => conveyor.run(threads, feed, collect)))
+  _ = simulate(
+    only: [],
+    () => tasks.limit_waits(deadline, () => conveyor.run(threads, feed, collect)),
+  )
 }
 
-fn flush_and_unplug(edit intake: Intake, last: Int) {
-  submit(edit intake, 1, last)
+fn flush_and_unplug(edit intake: Intake, count: Size) {
+  tell(edit intake, steps_of(readings(count)))
   intake.flush()
   unplug()
 }
 
 test "a flushed reading comes out before the feed's failure" with Conveyor = belts() {
-  expect play((edit intake) => flush_and_unplug(edit intake, 1), listen) fails Unplugged {}
-  expect Heard.all() == ["1: unpredicted", "end"]
+  expect run_in_any_order(
+    (edit intake) => flush_and_unplug(edit intake, 1),
+    listen,
+  ) fails Unplugged {}
+  expect Heard.answers() == [first_answer] and Heard.has_ended()
 }
 
 test "a feed that fails before it submits anything gives no results" with Conveyor = belts() {
-  expect play((edit _) => unplug(), listen) fails Unplugged {}
-  expect Heard.all() == ["end"]
+  expect run_in_any_order((edit _) => unplug(), listen) fails Unplugged {}
+  expect_heard([])
 }
 
 test "a snapshot and an unflushed reading come out before the failure too" with Conveyor = belts() {
-  expect play((edit intake) => {
-    for id in 1..=5 {
-      submit(edit intake, id, id)
-      intake.flush()
-    }
-
-    intake.snapshot(6)
-    submit(edit intake, 7, 7)
-    expect intake.add(8, [1.0, F64.nan(), 64.0], measured) == :refused(:missing_field)
+  kinds = readings(5).flat_map(kind => [kind, :flush]) + [Kind.snapshot, :add, :add_missing]
+  expect run_in_any_order((edit intake) => {
+    tell(edit intake, steps_of(kinds))
     unplug()
   }, listen) fails Unplugged {}
 
-  var fit = Fit.new(3)
-  first_five = sequential(edit fit, 1, 5)
-  snapshot = fit.snapshot()
-  seventh = sequential(edit fit, 7, 7)
-  expect first_five[..3] == ["1: unpredicted", "2: unpredicted", "3: unpredicted"]
-  expect snapshot.readings == 5 and snapshot.rank == 3
-  expect Heard.all() == first_five + ["6: {awkward.snapshot_bits(snapshot)}"] + seventh + ["end"]
+  expect_heard(kinds)
+  found = Heard.outcomes()
+  expect verdicts_in(found)[..3].all(verdict => verdict.error is none)
+  expect fit_of(found[10]).readings == 5 and fit_of(found[10]).rank == 3
 }
 
 test "a bad subset that the feed passes on loses no earlier reading" with Conveyor = belts() {
-  expect play((edit intake) => {
-    submit(edit intake, 1, 4)
+  expect run_in_any_order((edit intake) => {
+    tell(edit intake, steps_of(readings(4)))
     intake.subset(5, [7])
   }, listen) fails BadSubset.unknown_field(7)
 
-  expect_heard_up_to(4)
+  expect_heard(readings(4))
 }
 
 test "the feed's own time limit doesn't cut the collector short" with Conveyor = belts() {
-  expect play(
+  expect run_in_any_order(
     (edit intake) => {
-      submit(edit intake, 1, 2)
+      tell(edit intake, steps_of(readings(2)))
       if tasks.limit_waits(1s, () => tasks.sleep(1h)) is not :woke { fail Stopped {} }
     },
     (edit results) => {
@@ -132,39 +102,39 @@ test "the feed's own time limit doesn't cut the collector short" with Conveyor =
       listen(edit results)
     },
   ) fails Stopped {}
-  expect_heard_up_to(2)
+  expect_heard(readings(2))
 }
 
 test "a slow collector gets all of a long run whose feed fails"
     with Conveyor = belts(batch_size: 2) {
-  expect play(
+  expect run_in_any_order(
     (edit intake) => {
-      submit(edit intake, 1, 1000)
+      tell(edit intake, steps_of(readings(1000)))
       unplug()
     },
     (edit results) => listen(edit results, 1ms),
   ) fails Unplugged {}
-  expect_heard_up_to(1000)
+  expect_heard(readings(1000))
 }
 
 test "the feed's failure is given though the collector then fails or returns early"
     with Conveyor = belts() {
   should_break = each(true, false)
-  expect play(
+  expect run_in_any_order(
     (edit intake) => flush_and_unplug(edit intake, 5),
     (edit results) => {
       expect tasks.sleep(1s) is :woke
-      if results.next() is some(event) { Heard.add(event) }
+      if results.next_answer() is some(answer) { Heard.add_answer(answer) }
       if should_break { break_down() }
     },
   ) fails Unplugged {}
-  expect Heard.all() == ["1: unpredicted"]
+  expect Heard.answers() == [first_answer]
 }
 
 test "the feed's failure is given though the run is then cut short" with Conveyor = belts() {
   start = Clock.monotonic()
-  expect play(
-    limit: 1s,
+  expect run_in_any_order(
+    deadline: 1s,
     (edit intake) => flush_and_unplug(edit intake, 5),
     (edit results) => {
       _ = tasks.sleep(1h)
@@ -175,53 +145,26 @@ test "the feed's failure is given though the run is then cut short" with Conveyo
 }
 
 test "a refused multiple that the feed passes on loses no earlier reading" with Conveyor = belts() {
-  expect play((edit intake) => {
-    submit(edit intake, 1, 3)
+  expect run_in_any_order((edit intake) => {
+    tell(edit intake, steps_of(readings(3)))
     _ = intake.set_limit_from_noise(4.0)
   }, listen) fails NoNoise {}
 
-  expect_heard_up_to(3)
+  expect_heard(readings(3))
 }
 
-type Step = add | add_missing | snapshot | subset | flush | pause
 type Few = Int where 1 <= it <= 5
 
 // Some runs are mostly readings, so that full batches back up too.
-fn draw_steps(seed: u32) -> List<Step> {
+fn draw_kinds(seed: u32) -> List<Kind> {
   var rng = random.new(seed)
   share = rng.float()
-  List<Step>.filled_by(rng.below(80), _ => if rng.chance(share) {
+  choices: List<Kind> = [:add, :add_missing, :snapshot, :subset, :flush, :pause]
+  List<Kind>.filled_by(rng.below(80), _ => if rng.chance(share) {
     :add
   } else {
-    Step.all[rng.below(Step.all.size)]
+    choices[rng.below(choices.size)]
   })
-}
-
-// The sequential calculation's answers to what the intake has taken.
-shared port Due = Transcript { add, all }
-
-fn take_steps(edit intake: Intake, steps: [Step]) {
-  var fit = Fit.new(3)
-  for id, step in steps {
-    match step {
-      :add => {
-        _ = intake.add(id, fields(id), measured)
-        error = fit.add(fields(id), measured)
-        Due.add(if error is some(found) { :predicted(id, found) } else { :unpredicted(id) })
-      }
-      :add_missing => _ = intake.add(id, [1.0, F64.nan(), 1.0], measured)
-      :snapshot => {
-        intake.snapshot(id)
-        Due.add(:snapshot(id, fit.snapshot()))
-      }
-      :subset => {
-        intake.subset(id, [2, 0])
-        Due.add(:snapshot(id, fit.subset([2, 0])))
-      }
-      :flush => intake.flush()
-      :pause => _ = tasks.sleep(1s)
-    }
-  }
 }
 
 // The feed's own time limit can stop it at any step, even while it waits for a batch.
@@ -233,24 +176,19 @@ test "all that was submitted is answered once and in order, wherever the feed fa
 ) {
   var plan = Plan { field_count: 3, max_stages }
   if batch_size is some(size) { plan.batch_size = size }
-  lag = each(lags)
-  with Conveyor = conveyor.new(plan), Due = Transcript {} {
-    expect play(
+  (kinds, lag) = (draw_kinds(seed), each(lags))
+  with Conveyor = conveyor.new(plan) {
+    expect run_in_any_order(
       (edit intake) => {
-        limit = patience.map(seconds => 1s * seconds) else forever
-        tasks.limit_waits(
-          limit,
-          () => take_steps(edit intake, draw_steps(seed)),
-        ) catch Stopped(_) {}
+        time = patience.map(seconds => 1s * seconds) else forever
+        tasks.limit_waits(time, () => tell(edit intake, steps_of(kinds))) catch Stopped(_) {}
         unplug()
       },
       (edit results) => listen(edit results, lag),
     ) fails Unplugged {}
-    expect Heard.all() == Due.all() + ["end"]
+    expect_heard(kinds[..Heard.step_count()])
   }
 }
-
-const lags: List<Duration?> = [none, 1s]
 
 type Mishap = feed_fails | collect_fails | cut_short | stages_give_up
 
@@ -272,7 +210,7 @@ fn run_with_mishaps(mishaps: [Mishap]) {
   _ = conveyor.run(
     count => start_late(count, mishaps),
     (edit intake) => {
-      _ = intake.add(1, fields(1), measured) catch Stopped(_) { :accepted }
+      tell(edit intake, steps_of(readings(1))) catch Stopped(_) {}
       _ = tasks.sleep(time_of(:feed_fails, mishaps))
       unplug()
     },
@@ -315,9 +253,9 @@ test "the first mishap is given, and only the feed's lets the run go on" with Co
 }
 
 test "a cut that only reaches the collector gives its own failure" with Conveyor = belts() {
-  expect play(
-    limit: 1s,
-    (edit intake) => submit(edit intake, 1, 5),
+  expect run_in_any_order(
+    deadline: 1s,
+    (edit intake) => tell(edit intake, steps_of(readings(5))),
     (edit _) => {
       if tasks.sleep(1h) is not :woke { break_down() }
     },

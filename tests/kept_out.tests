@@ -1,10 +1,11 @@
 // Readings that are only judged, or are set aside by a limit.
 
-import conveyor { Answer, BadLimit, Conveyor, Fit, Intake, Plan, Verdict }
+import conveyor { BadLimit, Conveyor, Fit, Intake, Plan, Verdict }
 import sim
 import tasks
 import ./support/awkward
 import ./support/exact { is_close }
+import ./support/heard { Heard, Transcript, listen, tell }
 import ./support/logs { add, judge, limit, with_snow }
 import ./support/outcomes {
   Outcome, expect_fit, expect_same, fit_of, kept_out, learned, unpredicted,
@@ -157,45 +158,33 @@ test "the order in which the threads run makes no difference to what's kept out"
 
 data Unplugged {}
 
-// The answers that `collect` has read so far.
-shared port Heard = Answers { add, all }
-
-type Answers { answers: List<Answer> = [] }
-
-fn Answers.add(edit self, take answer: Answer) { @answers.push(answer) }
-fn Answers.all(self) -> List<Answer> { @answers }
-
 fn pause_and_unplug(edit intake: Intake) {
   intake.set_limit(1.0)
-  for id, step in line() + [add(2.0, 9999.0), judge(2.0, 7.0), Step.flush] {
-    _ = steps.submit(edit intake, id, step)
-  }
-
+  tell(edit intake, line() + [add(2.0, 9999.0), judge(2.0, 7.0), Step.flush])
   _ = tasks.sleep(1h)
-  expect Heard.all().size == 6
+  expect Heard.answers().size == 6
   expect intake.judge(99, [1.0, F64.nan()], 7.0) == :refused(:missing_field)
   expect intake.add(6, [1.0, 2.0], 1.0) == :accepted
   expect intake.add(7, [1.0, 2.0], 5.2) == :accepted
   fail Unplugged {}
 }
 
-test "what's kept out is answered after a flush, and when the feed fails" with Heard = Answers {} {
+test "what's kept out is answered after a flush, and when the feed fails"
+    with Heard = Transcript {} {
   usual = Plan { field_count: 2, max_stages: each(1, 2) }
   with Conveyor = conveyor.new(Plan { ..usual, batch_size: each(1, 3, usual.batch_size) }) {
     sim.set_max_delay(1ms)
     expect simulate(
       only: [],
-      () => conveyor.run(
-        threads,
-        pause_and_unplug,
-        (edit results) => while results.next_answer() is some(answer) { Heard.add(answer) },
-      ),
+      () => conveyor.run(threads, pause_and_unplug, listen),
     ) fails Unplugged {}
   }
 
-  expect Heard.all().size == 8
+  expect Heard.answers().size == 8
   for i, is_learned in [true, true, true, true, false, false, false, true] {
-    expect Heard.all()[i] is :reading(id, verdict) and id == i and verdict.is_learned == is_learned
+    expect Heard.answers()[i] is :reading(id, verdict)
+      and id == i
+      and verdict.is_learned == is_learned
   }
 }
 
