@@ -2,6 +2,9 @@
 
 import conveyor { Fit, Verdict }
 import random { Rng }
+import ./support/logs { add, times_noise }
+import ./support/outcomes { Outcome, fit_of, limit_of, noise_of, shown }
+import ./support/steps { Step, on_two_plans }
 
 // The fields are a constant and a spare one. The true width is 2, and the noise is 0.01.
 fn gauge(edit rng: Rng, change: F64) -> F64 { 2.0 + change + 0.01 * rng.normal() }
@@ -68,4 +71,26 @@ test "a gauge that barely moved gives a limit that sets all else aside, until it
   fit.set_limit(none)
   for _ in 0..10_000 { _ = fit.add(usual, gauge(edit rng, 0.0)) }
   expect 0.035 < fit.set_limit_from_noise(4.0) < 0.04
+}
+
+// The second field is `offset` plus a sway of up to 5 mm, which the measurement follows. Returns
+// a snapshot and then a limit of four times the noise.
+fn after_swaying(offset: F64) -> List<Outcome> {
+  log = List.filled_by(1001, i => {
+    sway = F64(4 * i % 11 - 5) / 1000.0
+    add(offset + sway, 100.0 + sway + F64(5 * i % 7 - 3) / 2000.0)
+  })
+
+  copy on_two_plans(log + [Step.snapshot, times_noise(4.0)])[log.size..]
+}
+
+test "a large offset gets a field flagged, and widens the noise and the limit, until it's taken off" {
+  raised = after_swaying(5_400_000.0)
+  expect fit_of(raised[0]).rank == 1 and fit_of(raised[0]).coefficients == [none, none]
+  expect noise_of(raised[0]).to_fixed(4) == "0.0033" and limit_of(raised[1]).to_fixed(4) == "0.0133"
+
+  lowered = after_swaying(0.0)
+  expect fit_of(lowered[0]).rank == 2 and shown(fit_of(lowered[0])) == ["100.000", "1.000"]
+  expect noise_of(lowered[0]).to_fixed(4) == "0.0010"
+  expect limit_of(lowered[1]).to_fixed(4) == "0.0040"
 }

@@ -5,6 +5,7 @@ import random
 import tasks
 import ./support/awkward
 import ./support/kinds { Kind, expect_sequential, steps_for }
+import ./support/logs { base_readings }
 import ./support/steps { on_conveyor, threads }
 
 type Kinds = List<Kind> where it.size <= 90
@@ -190,6 +191,33 @@ test "a snapshot has just the readings before it, though later ones are already 
         expect results.next() is some(:snapshot(2, first)) and first.coefficients == [5.0, none]
         expect results.next() == Event.unpredicted(3)
         expect results.next() is some(:snapshot(4, second)) and second.coefficients == [5.0, 4.0]
+        expect results.next() is none
+      },
+    )
+  }
+}
+
+// The intake's own request for the noise comes after six readings, and uses that count as its id.
+test "ids come back as they were given, even if they repeat or match the intake's own" {
+  ids = [7, 7, -1, Int.max_value(), Int.min_value(), 0]
+  _ = with Conveyor = conveyor.new(Plan { field_count: 2, max_stages: each(1, 2) }) {
+    conveyor.run(
+      threads,
+      (edit intake) => {
+        for i, (x, y) in base_readings { expect intake.add(ids[i], [1.0, x], y) == :accepted }
+        intake.snapshot(6)
+        expect intake.set_limit_from_noise(4.0).to_fixed(3) == "4.000"
+        intake.snapshot(6)
+      },
+      (edit results) => {
+        for id in ids {
+          expect results.next_answer() is some(:reading(given, _)) and given == id
+        }
+
+        for _ in 0..2 {
+          expect results.next() is some(:snapshot(6, fit)) and fit.readings == 6
+        }
+
         expect results.next() is none
       },
     )

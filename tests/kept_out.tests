@@ -6,7 +6,7 @@ import tasks
 import ./support/awkward
 import ./support/exact { is_close }
 import ./support/heard { Heard, Transcript, listen, tell }
-import ./support/logs { add, judge, limit, with_snow }
+import ./support/logs { add, base, judge, limit, with_snow }
 import ./support/outcomes {
   Outcome, expect_fit, expect_same, fit_of, kept_out, learned, unpredicted,
 }
@@ -51,6 +51,15 @@ test "readings beyond the limit in either direction are set aside, and leave no 
   expect is_close(fit_of(found[9]).residual_squares, 0.64)
   expect_fit(found[10], 5, [2.64])
   expect_same(found[8..], after_line(ending))
+}
+
+test "a subset of no fields leaves all of the learned measurements unexplained, and no others" {
+  found = on_many_plans(base() + [limit(1.0), add(0.0, 9999.0), Step.subset([])])
+  expect kept_out(found[7]).scaled > 1.0
+
+  fit = fit_of(found[8])
+  expect fit.readings == 6 and fit.rank == 0 and fit.coefficients.is_empty()
+  expect fit.residual_squares.to_fixed(3) == "32.000" and fit.noise()?.to_fixed(3) == "2.309"
 }
 
 test "an error is against all that was learned before it, right up to the last" {

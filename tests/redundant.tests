@@ -4,8 +4,8 @@ import conveyor { Plan, Verdict }
 import math { tau }
 import random
 import ./support/awkward { Reading }
-import ./support/logs { log_of, week, year }
-import ./support/outcomes { mean, scaled, verdicts_in }
+import ./support/logs { add, base_readings, judge, log_of, week, with_snow, year }
+import ./support/outcomes { fit_of, learned, mean, scaled, shown, unpredicted, verdicts_in }
 import ./support/steps { Step, on_two_plans }
 
 const settlement = 36_000
@@ -82,6 +82,23 @@ test "with terms over a million times its size it does hide one, unless the base
   })
 
   expect mean(scaled(verdicts(lowered, :learned).last_items(144))) > 0.05
+}
+
+test "a reading that breaks a dependence only ends it by being learned" {
+  doubled = base_readings.map(((x, y)) => with_snow(add(x, y), 2.0 * x))
+  judged: List<Step> = [with_snow(judge(0.0, 5.0), 1.0), :snapshot]
+  added: List<Step> = [with_snow(add(0.0, 3.0)), with_snow(add(0.0, 5.0), 1.0), :snapshot]
+  found = on_two_plans(doubled + judged + added, 3)
+
+  expect found[6] == unpredicted(false)
+  before = fit_of(found[7])
+  expect before.readings == 6 and before.rank == 2 and shown(before) == ["2.000", "none", "none"]
+
+  error = learned(found[8])
+  expect error.raw.to_fixed(3) == "1.000" and error.scaled.to_fixed(3) == "0.926"
+  expect found[9] == unpredicted(true)
+  after = fit_of(found[10])
+  expect after.readings == 8 and after.rank == 3 and shown(after) == ["2.143", "-4.714", "2.857"]
 }
 
 fn is_alike(a: Verdict, b: Verdict, rounding: F64) -> Bool {

@@ -70,6 +70,11 @@ test "so a limit sets aside no good reading, and every one after the pier has mo
   expect found[36_000..].count(verdict => not verdict.is_learned) == 16_560
 }
 
+test "it costs just one unpredicted reading, like each of the other fields" {
+  found = verdicts_in(on_two_plans(learn(survey_log(each(20, 60, 140), northing)[..week]), 7))
+  for i, verdict in found { expect (verdict.error is none) == (i <= 6) }
+}
+
 test "it counts for readings that are only judged" {
   expect agree(errors(survey_log(10, northing), 8640), errors(survey_log(10, 0.0), 8640))
 }
@@ -101,6 +106,19 @@ test "a difference of two gauges beside the northing still changes nothing" {
   }
 
   expect agree(errors(found), errors(lowered))
+}
+
+// The last wave counts from the last reading that's unpredicted.
+test "a half-yearly wave can be in doubt for four days" {
+  log = List.filled_by(week, i => {
+    angle = tau * (40.0 + F64(i) / 144.0) / 365.0
+    waves = [angle.sin(), angle.cos(), (2.0 * angle).sin(), (2.0 * angle).cos()]
+    Reading { fields: [1.0, 1.8e9 + 600.0 * F64(i)].list() + waves, measured: F64(i).cos() }
+  })
+
+  found = verdicts_in(on_two_plans(learn(log), 6))
+  expect found.count(verdict => verdict.error is none) == 6
+  expect found.find_last_where(verdict => verdict.error is none) is some(last) and last / 144 == 4
 }
 
 // A constant, a clock, and waves of a year, a day and perhaps half a year, in any order.

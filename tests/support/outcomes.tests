@@ -54,6 +54,11 @@ pub fn fit_of(outcome: Outcome) -> Snapshot {
   fit
 }
 
+// A fit's coefficients, to three places.
+pub fn shown(fit: Snapshot) -> List<Text> {
+  fit.coefficients.map(found => found.map(c => c.to_fixed(3)) else "none")
+}
+
 pub fn noise_of(outcome: Outcome) -> F64 { fit_of(outcome).noise() else panic("it has no noise") }
 
 pub fn limit_of(outcome: Outcome) -> F64 {
