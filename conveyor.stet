@@ -12,7 +12,7 @@ pub module
 
 must only panic explicitly
 
-part belts, ends, links
+part belts, ends, links, parking, run_state, trays
 
 import tasks
 import ./src/batch { Batch }

@@ -33,12 +33,12 @@ fn Link.fold_trays(self, edit stage: Stage) -> Tray? fails Stopped uses tasks, C
       }
   }
 
-  claim before Conveyor.reply(_, id, token) {
+  claim before Conveyor.send_reply(_, reply) {
     @is_last
-      and (last Stage.show(_, shown) returned _ and identical(token, shown))
+      and (last Stage.show(_, shown) returned _ and identical(reply.token, shown))
       and last receive returned some(got)
       and got.request is some(asked)
-      and id == asked.id
+      and reply.id == asked.id
   }
 
   loop {
@@ -105,8 +105,8 @@ fn Link.screen_trays(self, take first: Tray, take rows: Stage) fails Stopped use
       }
   }
 
-  claim before Conveyor.reply(_, _, token) {
-    last Screen.show(_, shown) returned _ and identical(token, shown)
+  claim before Conveyor.send_reply(_, reply) {
+    last Screen.show(_, shown) returned _ and identical(reply.token, shown)
   }
 
   // What it passes on is what the results are to get of the tray that came last.
@@ -147,15 +147,19 @@ fn Link.screen_trays(self, take first: Tray, take rows: Stage) fails Stopped use
 // to the results, `feed` would have to wait for `collect`, which may be waiting for the limit.
 fn turn_back(edit request: Request?) uses tasks, Conveyor {
   claim if old request is some(own) and own.is_for_intake {
-    request is none and Conveyor.reply.calls.size == 1
+    request is none and Conveyor.send_reply.calls.size == 1
   } else {
-    identical(request, old request) and Conveyor.reply never called
+    identical(request, old request) and Conveyor.send_reply never called
   }
 
-  claim before Conveyor.reply(belt, id, token) {
-    belt == to_intake and old request is some(own) and identical((id, token), (own.id, own.token))
+  claim before Conveyor.send_reply(belt, reply) {
+    belt == to_intake
+      and old request is some(own)
+      and identical((reply.id, reply.token), (own.id, own.token))
   }
 
   if request is not some(Request { is_for_intake: true, .. }) { return }
-  if request.take() is some(own) { Conveyor.reply(to_intake, own.id, own.token) }
+  if request.take() is some(own) {
+    Conveyor.send_reply(to_intake, Reply { id: own.id, token: own.token })
+  }
 }
