@@ -153,7 +153,7 @@ pub fn work(thread: Int) fails Stopped uses tasks, Conveyor {
   if not Conveyor.reserve(to_stage(index)) { panic("start each thread only once") }
 
   bounds = plan.row_bounds()
-  var stage = Stage.new(plan.field_count, bounds[index], bounds[index + 1])
+  stage = Stage.new(plan.field_count, bounds[index], bounds[index + 1])
   is_last = thread == plan.stage_count()
   link = Link {
     inward: to_stage(index),
@@ -161,18 +161,7 @@ pub fn work(thread: Int) fails Stopped uses tasks, Conveyor {
     is_last,
   }
 
-  // Each thread gives up its rows before it passes on the first tray that has to be screened. So
-  // when that reaches the last thread, they're all there.
-  if take link.fold_trays(edit stage) is some(first) {
-    Conveyor.give_up(to_intake, Rows { stage })
-    if is_last {
-      rows = Stage.joined(Conveyor.take_given_up(to_intake).map(given => given.stage))
-      link.screen_trays(first, rows)
-    } else {
-      link.pass_trays(first)
-    }
-  }
-
+  link.carry_trays(stage)
   Conveyor.close(link.onward)
   Conveyor.count_finished_stage(to_intake)
 }

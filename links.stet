@@ -6,55 +6,70 @@ part of conveyor
 
 data Link { inward: Int, onward: Int, is_last: Bool }
 
-// Returns the first tray that has to be screened, as it came, or none if the belt closes first.
-fn Link.fold_trays(self, edit stage: Stage) -> Tray? fails Stopped uses tasks, Conveyor {
-  // Each tray that it passes on is folded once into the rows, which are then shown to its request.
-  claim before Stage.fold(_, readings) {
+type Role = folding(Stage) | screening(Screen) | passing
+
+// Works on each tray and passes it on, until the inward belt closes.
+fn Link.carry_trays(self, take stage: Stage) fails Stopped uses tasks, Conveyor {
+  // Each tray is folded once, as it came, and the rows are then shown to its request. A stage never
+  // folds a reading that might be kept out.
+  claim Screen.new.calls.size <= 1
+  claim before Role.fold(role, readings) {
     last receive returned some(got)
       and identical(readings, got.readings)
-      and not readings.has_rules()
+      and not (role is :folding(_) and readings.has_rules())
+      and not (role is :passing and @is_last)
+      and (role is not :screening(_) or @is_last)
   }
 
-  claim before Stage.show(_, token) {
-    Stage.fold.calls.size == receive.calls.size
+  claim before Role.show(_, token) {
+    Role.fold.calls.size == receive.calls.size
       and last receive returned some(got)
       and got.request is some(request)
       and identical(token, request.token)
   }
 
   claim before Conveyor.send(_, tray) {
-    Stage.fold.calls.size == receive.calls.size
-      and (last Stage.fold(_, folded) returned _ and identical(tray.readings, folded))
+    Role.fold.calls.size == receive.calls.size
+      and (last Role.fold(_, folded) returned _ and identical(tray.readings, folded))
       and if tray.request is some(request) {
-        (last Stage.show(_, shown) returned _ and identical(request.token, shown))
-          and last receive returned some(got)
-          and got.request is some(asked)
-          and request.token.readings == asked.token.readings
+        last Role.show(_, shown) returned _ and identical(request.token, shown)
       }
   }
 
   claim before Conveyor.send_reply(_, reply) {
     @is_last
-      and (last Stage.show(_, shown) returned _ and identical(reply.token, shown))
+      and (last Role.show(_, shown) returned _ and identical(reply.token, shown))
       and last receive returned some(got)
       and got.request is some(asked)
       and reply.id == asked.id
   }
 
-  loop {
-    invariant Conveyor.send.calls.size == receive.calls.size == Stage.fold.calls.size
+  // What it passes on is the tray that came last, or what the results are to get of that.
+  claim before Conveyor.send(belt, sent) {
+    belt == @onward
+      and Conveyor.send.calls.size + 1 == receive.calls.size
+      and last receive returned some(got)
+      and sent.is_for_same(if @is_last { got.for_results() } else { got })
+  }
 
-    var tray = try receive(@inward)
-    if tray.readings.has_rules() { return tray }
-    if not stage.can_fold(tray.readings) { panic("a run's belts share one plan") }
-    stage.fold(edit tray.readings)
+  var role = Role.folding(stage)
+  loop {
+    invariant Conveyor.send.calls.size == receive.calls.size == Role.fold.calls.size
+    invariant Screen.new.calls.size == if role is :screening(_) { 1 } else { 0 }
+    invariant role is :folding(_) or (role is :screening(_)) == @is_last
+
+    var tray = receive(@inward) else return
+    if tray.readings.has_rules() { role = @screening_role(role) }
+
+    if not role.can_fold(tray.readings) { panic("a run's belts share one plan") }
+    role.fold(edit tray.readings)
     if edit tray.request is some(request) {
       // A token that had overtaken a reading, or fallen behind one, would mix rows from two fits.
-      if not stage.is_ready_for(request.token) {
+      if not role.is_ready_for(request.token) {
         panic("a request keeps its place among the readings")
       }
 
-      stage.show(edit request.token)
+      role.show(edit request.token)
       if @is_last { turn_back(edit tray.request) }
     }
 
@@ -62,85 +77,22 @@ fn Link.fold_trays(self, edit stage: Stage) -> Tray? fails Stopped uses tasks, C
   }
 }
 
-// Passes on a tray, and all that follow it.
-fn Link.pass_trays(self, take first: Tray) fails Stopped uses tasks, Conveyor {
-  claim before Conveyor.send(_, sent) { is_latest(sent, old first) }
-
-  var tray = first
-  loop {
-    invariant Conveyor.send.calls.size == receive.calls.size and is_latest(tray, old first)
-
-    Conveyor.send(@onward, tray)
-    tray = receive(@inward) else return
-  }
-}
-
-// Whether a tray is the one that was last received, in a call that began with `first`.
-spec fn is_latest(tray: Tray, first: Tray) -> Bool {
-  if receive never called {
-    identical(tray, first)
+// Returns the role that a thread has once trays have to be screened. Each thread gives up its rows
+// before it passes on the first of those, so when that reaches the last thread, they're all there.
+fn Link.screening_role(self, take role: Role) -> Role uses Conveyor {
+  claim if old role is :folding(_) {
+    if @is_last { result is :screening(_) } else { result is :passing }
   } else {
-    last receive returned some(got) and identical(tray, got)
-  }
-}
-
-// Screens a tray, and all that follow it.
-fn Link.screen_trays(self, take first: Tray, take rows: Stage) fails Stopped uses tasks, Conveyor {
-  // Each is folded once into the one screen, which is then shown to its request.
-  claim Screen.new.calls.size <= 1
-  claim before Screen.fold(_, readings) {
-    if receive never called {
-      identical(readings, old first.readings)
-    } else {
-      last receive returned some(got) and identical(readings, got.readings)
-    }
+    identical(result, old role)
   }
 
-  claim before Screen.show(_, _) { Screen.fold.calls.size == receive.calls.size + 1 }
-  claim before Conveyor.send(_, sent) {
-    Screen.fold.calls.size == receive.calls.size + 1
-      and (last Screen.fold(_, folded) returned _ and identical(sent.readings, folded))
-      and if sent.request is some(request) {
-        last Screen.show(_, shown) returned _ and identical(request.token, shown)
-      }
-  }
+  if role is not :folding(_) { return role }
+  if take role is :folding(stage) { Conveyor.give_up(to_intake, Rows { stage }) }
+  if not @is_last { return :passing }
 
-  claim before Conveyor.send_reply(_, reply) {
-    last Screen.show(_, shown) returned _ and identical(reply.token, shown)
-  }
-
-  // What it passes on is what the results are to get of the tray that came last.
-  claim before Conveyor.send(belt, sent) {
-    belt == @onward
-      and Conveyor.send.calls.size == receive.calls.size
-      and if receive never called {
-        sent.is_for_same((old first).for_results())
-      } else {
-        last receive returned some(got) and sent.is_for_same(got.for_results())
-      }
-  }
-
+  rows = Stage.joined(Conveyor.take_given_up(to_intake).map(given => given.stage))
   if not rows.has_all_rows() { panic("every stage gives up its rows") }
-
-  var screen = Screen.new(rows), tray = first
-  loop {
-    invariant Conveyor.send.calls.size == receive.calls.size == Screen.fold.calls.size
-    invariant is_latest(tray, old first)
-
-    if not screen.can_fold(tray.readings) { panic("a run's belts share one plan") }
-    screen.fold(edit tray.readings)
-    if edit tray.request is some(request) {
-      if not screen.is_ready_for(request.token) {
-        panic("a request keeps its place among the readings")
-      }
-
-      screen.show(edit request.token)
-      turn_back(edit tray.request)
-    }
-
-    Conveyor.send(@onward, tray)
-    tray = receive(@inward) else return
-  }
+  :screening(Screen.new(rows))
 }
 
 // Takes a request off its tray if it's the intake's own, once it has seen every row. If it went on
@@ -161,5 +113,64 @@ fn turn_back(edit request: Request?) uses tasks, Conveyor {
   if request is not some(Request { is_for_intake: true, .. }) { return }
   if request.take() is some(own) {
     Conveyor.send_reply(to_intake, Reply { id: own.id, token: own.token })
+  }
+}
+
+// The rest only pass each call on to the stage or the screen, if the thread has one.
+
+fn Role.can_fold(self, readings: Batch) -> Bool {
+  match self {
+    :folding(stage) => stage.can_fold(readings)
+    :screening(screen) => screen.can_fold(readings)
+    :passing => true
+  }
+}
+
+fn Role.fold(edit self, edit readings: Batch) {
+  proved require @can_fold(readings)
+
+  claim before Screen.fold(_, given) { identical(given, old readings) }
+  claim before Stage.fold(_, given) { old self is :screening(_) or identical(given, old readings) }
+  claim match old self {
+    :folding(_) => self is :folding(_)
+      and Stage.fold.calls.size == 1
+      and (last Stage.fold(_, folded) returned _ and identical(readings, folded))
+    :screening(_) => self is :screening(_)
+      and Screen.fold.calls.size == 1
+      and (last Screen.fold(_, folded) returned _ and identical(readings, folded))
+    :passing => self is :passing and identical(readings, old readings)
+  }
+
+  match edit self {
+    :folding(stage) => stage.fold(edit readings)
+    :screening(screen) => screen.fold(edit readings)
+    :passing => {}
+  }
+}
+
+fn Role.is_ready_for(self, request: Token) -> Bool {
+  match self {
+    :folding(stage) => stage.is_ready_for(request)
+    :screening(screen) => screen.is_ready_for(request)
+    :passing => true
+  }
+}
+
+fn Role.show(self, edit request: Token) {
+  proved require @is_ready_for(request)
+
+  claim before Screen.show(_, given) { identical(given, old request) }
+  claim before Stage.show(_, given) { self is :screening(_) or identical(given, old request) }
+  claim match self {
+    :folding(_) => request.readings == old request.readings
+      and (last Stage.show(_, shown) returned _ and identical(request, shown))
+    :screening(_) => last Screen.show(_, shown) returned _ and identical(request, shown)
+    :passing => identical(request, old request)
+  }
+
+  match self {
+    :folding(stage) => stage.show(edit request)
+    :screening(screen) => screen.show(edit request)
+    :passing => {}
   }
 }
