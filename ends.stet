@@ -157,7 +157,7 @@ inline fn Intake.submit(
     @filling.restrict_last(if is_judged { :judge_only } else { @rule })
   }
 
-  if @filling.is_full() { @send(unload(edit @filling)) }
+  if @filling.is_full() { @send_now(unload(edit @filling)) }
   :accepted
 }
 
@@ -204,7 +204,7 @@ pub fn Intake.set_limit_from_noise(edit self, multiple: F64) -> F64
 
   // Requests that follow the same readings get the same reply, so they can share an id.
   id = @filling.count_after(@earlier)
-  @send_request(Request { id, token: Token.for_all(@plan.field_count, id), is_for_intake: true })
+  @wait_then_send(Request { id, token: Token.for_all(@plan.field_count, id), is_for_intake: true })
 
   limit = multiple * (solve.noise_for_limit(receive_reply(id)) else fail NoNoise {})
   @rule = Rule.for_limit(limit)
@@ -233,7 +233,7 @@ pub fn Intake.snapshot(edit self, id: Int) fails Stopped uses tasks, Conveyor {
   }
 
   token = Token.for_all(@plan.field_count, @filling.count_after(@earlier))
-  @send_request(Request { id, token })
+  @wait_then_send(Request { id, token })
 }
 
 // The same, for the fit that those readings would give if they had only these fields.
@@ -244,7 +244,7 @@ pub fn Intake.subset(edit self, id: Int, fields: [Int]) fails BadSubset | Stoppe
   claim before Conveyor.park(_, tray) { (old self).asks_on(tray, id, fields, is_for_intake: false) }
 
   token = @subset_token(fields)
-  @send_request(Request { id, token })
+  @wait_then_send(Request { id, token })
 }
 
 fn Intake.subset_token(edit self, fields: [Int]) -> Token fails BadSubset | Stopped uses tasks {
@@ -257,13 +257,14 @@ fn Intake.subset_token(edit self, fields: [Int]) -> Token fails BadSubset | Stop
   }
 }
 
-// The tray leaves at once, so that no later reading can get ahead of the request.
-fn Intake.send_request(edit self, take request: Request) fails Stopped uses tasks, Conveyor {
+// Waits for a tray if the intake has none, and then sends the request on it at once, so that no
+// later reading can get ahead.
+fn Intake.wait_then_send(edit self, take request: Request) fails Stopped uses tasks, Conveyor {
   claim if succeeds { @has_handed_over() } else { @is_still(old self) }
   claim @accepted() == (old self).accepted()
 
   if @filling.is_full() { @wait_for_tray() }
-  @send(unload(edit @filling, request))
+  @send_now(unload(edit @filling, request))
 }
 
 // Has the readings so far answered, with no further call and whatever is submitted next. Call it
@@ -276,23 +277,23 @@ pub fn Intake.flush(edit self) uses tasks, Conveyor {
   }
 
   if @filling.size == 0 { return }
-  @hand_over(unload(edit @filling))
+  @send_or_park(unload(edit @filling))
 
   // A canceled feed is stopped when it needs a tray, so it mustn't go on reusing the same one.
-  if not let_results_be_read() { send_parked() }
+  if not let_results_be_read() { send_parked_now() }
 }
 
 fn Intake.finish(edit self) uses tasks, Conveyor {
   // Nothing is left at the intake, or parked, when the first stage is told that it has had it all.
   claim before Conveyor.close(belt) {
     belt == to_stage(0)
-      and after Intake.flush(_) returned _ { send_parked returned _ }
+      and after Intake.flush(_) returned _ { send_parked_now returned _ }
       and Intake.flush returned _
   }
 
   insist_on_own_belts(@key)
   @flush()
-  send_parked()
+  send_parked_now()
   Conveyor.close(to_stage(0))
 }
 
@@ -300,20 +301,22 @@ inline fn unload(edit filling: Batch, take request: Request? = none) -> Tray {
   Tray { readings: replace(edit filling, Batch.placeholder()), request }
 }
 
-fn Intake.send(edit self, take tray: Tray) uses tasks, Conveyor {
+// Sends a tray at once, after any readings that were parked.
+fn Intake.send_now(edit self, take tray: Tray) uses tasks, Conveyor {
   proved require @filling.is_placeholder(), not tray.readings.is_placeholder()
 
-  @hand_over(tray)
-  send_parked()
+  @send_or_park(tray)
+  send_parked_now()
   _ = let_results_be_read()
 }
 
-inline fn Intake.hand_over(edit self, take tray: Tray) uses tasks, Conveyor {
+// Sends a tray, or parks it while the chain is busy.
+inline fn Intake.send_or_park(edit self, take tray: Tray) uses tasks, Conveyor {
   proved require @filling.is_placeholder(), not tray.readings.is_placeholder()
 
   // A tray that the belt gives up is sent, and one that it has only emptied is kept.
-  claim Conveyor.park.calls.size == 1 and send_down.calls.size == 1
-  claim before send_down(released) {
+  claim Conveyor.park.calls.size == 1 and send_if_released.calls.size == 1
+  claim before send_if_released(released) {
     last Conveyor.park returned given and identical(given, released)
   }
 
@@ -321,7 +324,7 @@ inline fn Intake.hand_over(edit self, take tray: Tray) uses tasks, Conveyor {
 
   insist_on_own_belts(@key)
   @earlier = tray.readings.count_after(@earlier)
-  send_down(Conveyor.park(to_intake, edit tray))
+  send_if_released(Conveyor.park(to_intake, edit tray))
   if not tray.readings.is_placeholder() { @load(tray.readings) }
 }
 
@@ -532,8 +535,8 @@ fn Results.return_tray(edit self) -> Request? uses tasks, Conveyor {
   claim @emptying.readings.is_placeholder() and @delivered == 0
   claim if is_held { identical(result, old @emptying.request) } else { result is none }
   claim Conveyor.take_back.calls.size == if is_held { 1 } else { 0 }
-  claim if is_held { send_down.calls.size == 1 }
-  claim before send_down(released) {
+  claim if is_held { send_if_released.calls.size == 1 }
+  claim before send_if_released(released) {
     last Conveyor.take_back returned given and identical(given, released)
   }
 
@@ -542,6 +545,6 @@ fn Results.return_tray(edit self) -> Request? uses tasks, Conveyor {
   var tray = replace(edit @emptying, Tray.placeholder())
   @delivered = 0
   request = tray.request.take()
-  send_down(Conveyor.take_back(to_intake, tray))
+  send_if_released(Conveyor.take_back(to_intake, tray))
   request
 }

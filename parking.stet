@@ -79,18 +79,19 @@ internal fn Belt.take_back(edit self, _belt: Int, take tray: Tray) -> Tray? uses
 
 // Both ends call this as soon as the belt gives them a tray to send, with no wait in between, so no
 // later tray can get ahead.
-fn send_down(take released: Tray?) uses tasks, Conveyor {
+fn send_if_released(take released: Tray?) uses tasks, Conveyor {
   claim Conveyor.send.calls.size == if old released is none { 0 } else { 1 }
   claim before Conveyor.send(belt, tray) { belt == to_stage(0) and identical(old released, tray) }
 
   if take released is some(tray) { Conveyor.send(to_stage(0), tray) }
 }
 
-fn send_parked() uses tasks, Conveyor {
-  claim send_down.calls.size == 1
-  claim before send_down(released) {
+// Sends any tray that's parked, even if the chain is busy.
+fn send_parked_now() uses tasks, Conveyor {
+  claim send_if_released.calls.size == 1
+  claim before send_if_released(released) {
     last Conveyor.unpark returned given and identical(given, released)
   }
 
-  send_down(Conveyor.unpark(to_intake))
+  send_if_released(Conveyor.unpark(to_intake))
 }
