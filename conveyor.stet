@@ -22,14 +22,7 @@ import ./src/screen { Screen }
 import ./src/sequential
 import ./src/solve
 import ./src/stage { Stage }
-import ./src/token
-import ./src/model
-
-pub type Form = token.Form
-
-pub type Token = token.Token
-
-pub type Stream = model.Stream
+import ./src/token { Token }
 
 pub type BadLimit = reading.BadLimit
 pub type BadSubset = token.BadSubset
