@@ -209,9 +209,9 @@ The proofs have these gaps in common.
 - **They allow any call that waits to fail with `Stopped`.** That it only does so when it's really cut short is only tested.
 - **The proofs of equal bits suppose that nothing overflows,** even while a strange reading is folded in on trial. That readings within ±1e100 can't overflow is only tested. So is the fact that a rotation by a cosine of 1 and a sine of 0 leaves a finite number alone.
 
-**The stages give `Fit`'s bits.** In a run that keeps nothing out, each prediction error and subset is bit for bit what `Fit` gives after the same readings, whatever the plan and however the readings are batched. That includes the vector code. A snapshot is covered as the subset of all the fields, and that `Fit.snapshot` gives that subset is only tested. The proof is in src/agreement.stet.
+**The stages give `Fit`'s bits.** In a run that keeps nothing out, each prediction error and subset is bit for bit what `Fit` gives after the same readings, whatever the plan and however the readings are batched. That includes the vector code. A snapshot is covered as the subset of all the fields, and that `Fit.snapshot` gives that subset is only tested. The proof is in src/proofs/stages_agree.stet.
 
-**Keeping readings out gives `Fit`'s bits too, and leaves no trace.** The same readings are kept out as by `Fit`, and every answer has the same bits, wherever the first judged or limited one comes. Each error depends only on its own reading and those learned before it. The proof is in src/screening.stet.
+**Keeping readings out gives `Fit`'s bits too, and leaves no trace.** The same readings are kept out as by `Fit`, and every answer has the same bits, wherever the first judged or limited one comes. Each error depends only on its own reading and those learned before it. The proof is in src/proofs/screen_agrees.stet.
 - A judged reading is never learned. A usual one is set aside exactly when it's predicted and its `scaled` error is beyond the limit.
 - A `Fit` that keeps a reading out is left exactly as it was.
 - A limit is accepted exactly when it's above 0 and at most 1e100, unless the call is cut short. A refused one leaves the old one standing, and only `set_limit` and `set_limit_from_noise` change the intake's.

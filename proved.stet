@@ -1,4 +1,4 @@
 // The rules that span many calls are proved in these modules, which the package itself doesn't use.
 
-import ./src/agreement
-import ./src/screening
+import ./src/proofs/screen_agrees
+import ./src/proofs/stages_agree

@@ -7,7 +7,7 @@ part proofs/rotations
 
 import cpu/simd512
 import ./columns { Lane, Lanes, lanes, load, store }
-import ./corner {
+import ./proofs/corner {
   Corner, kept_lanes, passed_lanes, started_row_rotates, started_row_takes, strip_rotates,
 }
 

@@ -8,7 +8,7 @@
 part proofs/screen
 
 import ./batch { Batch }
-import ./history { History, trial_is_right }
+import ./proofs/screen_model { History, trial_is_right }
 import ./stage { Stage, Trip, follows_either }
 import ./token { Form, Token }
 

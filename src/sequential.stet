@@ -2,8 +2,7 @@
 // the bits that the conveyor has to give, so it's kept plain, and has its own copy of the
 // rotations.
 
-import ./history
-import ./model { Stream, cosine_between, kept, passed_on, span_takes }
+import ./proofs/model { Stream, cosine_between, kept, passed_on, span_takes }
 import ./reading { BadLimit, NoNoise, PredictionError, Refusal, Rule, Verdict }
 import ./solve { Snapshot }
 import ./span { Span }
@@ -50,11 +49,11 @@ internal spec fn Fit.follows(self, stream: Stream, t: Int) -> Bool {
 
 // A fit doesn't depend on the readings that it hasn't had yet.
 internal proof fn follows_either(fit: Fit, a: Stream, b: Stream, t: Int) {
-  require fit.follows(a, t), history.begin_alike(a, b, t)
+  require fit.follows(a, t), model.begin_alike(a, b, t)
 
   claim fit.follows(b, t)
 
-  history.ignores_later(a, b, t)
+  model.ignores_later(a, b, t)
 }
 
 internal spec fn Fit.field_count(self) -> Int { @rows.size }

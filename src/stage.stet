@@ -9,9 +9,8 @@ part proofs/stage
 
 import ./batch { Batch }
 import ./columns { Lane, Lanes, Layout, lanes }
-import ./corner { Corner }
-import ./history
-import ./model { Stream, span_stays, span_takes }
+import ./proofs/corner { Corner }
+import ./proofs/model { Stream, span_stays, span_takes }
 import ./rotations { Pivot, Rotations, Work, is_after, is_before, max_block, max_rows, vector_at }
 import ./span { Span }
 import ./token { Token }

@@ -426,13 +426,11 @@ pub spec fn Stage.is_copy_of(self, other: Stage) -> Bool {
 
 // A stage's rows don't depend on the readings that it hasn't had yet.
 pub proof fn follows_either(stage: Stage, a: Stream, b: Stream, t: Int) {
-  require stage.follows(a, t),
-    history.begin_alike(a, b, t),
-    a.field_count == stage.layout.field_count
+  require stage.follows(a, t), model.begin_alike(a, b, t), a.field_count == stage.layout.field_count
 
   claim stage.follows(b, t)
 
-  history.ignores_later(a, b, t)
+  model.ignores_later(a, b, t)
 }
 
 spec fn Stage.has_rows(self, stream: Stream, t: Int) -> Bool {

@@ -1,15 +1,16 @@
-// What agreement.stet proves, for a run that keeps readings out.
+// Proves that the screen gives `Fit`'s bits, as stages_agree.stet does for a run that keeps no
+// readings out.
 
-import ./agreement { Load, add_to_fit, are_next_in, fill, new_stages, take_down }
-import ./batch { Batch }
-import ./history { History }
-import ./plan { Plan }
-import ./reading { Rule, Verdict }
-import ./screen { Screen, Visit }
-import ./sequential { Fit, follows_either }
-import ./solve { Snapshot }
-import ./stage { Stage }
-import ./token { Token }
+import ../batch { Batch }
+import ../plan { Plan }
+import ../reading { Rule, Verdict }
+import ../screen { Screen, Visit }
+import ../sequential { Fit, follows_either }
+import ../solve { Snapshot }
+import ../stage { Stage }
+import ../token { Token }
+import ./screen_model { History }
+import ./stages_agree { Load, add_to_fit, are_next_in, fill, new_stages, take_down }
 
 pub data Answers { verdicts: List<Verdict> = [], snapshots: List<Snapshot> = [] }
 

@@ -1,6 +1,6 @@
 // The model's numbers as the vector code sees them, a strip at a time.
 
-import ./columns { Lanes, lanes }
+import ../columns { Lanes, lanes }
 import ./model { Stream, always_rotates, cosine_between, kept, passed_on }
 
 // Where a piece of work begins in the model: its first reading, its first row, and the column

@@ -1,8 +1,8 @@
 // Every number that the calculation works out, as a formula in the readings, with no order of work.
 // `Fit` and the stages each prove that their numbers are these, and so that they agree.
 
-import ./reading { PredictionError }
-import ./span { Span }
+import ../reading { PredictionError }
+import ../span { Span }
 
 // A run's accepted readings, past and future. Each is its fields and then its measurement.
 pub spec data Stream { field_count: Int, readings: List<List<F64>> }
@@ -33,7 +33,7 @@ pub spec fn Stream.fields(self, t: Int) -> List<F64> {
 }
 
 // The span once it has been shown the first `t` readings, or none if that's beyond the code.
-internal spec fn Stream.span(self, t: Int) -> Span? {
+pub spec fn Stream.span(self, t: Int) -> Span? {
   opaque
 
   decreases t
@@ -54,7 +54,7 @@ fn next_span(before: Span, earlier: Int, fields: [F64]) -> Span? {
   before.with_sample(earlier, fields)
 }
 
-internal spec fn Stream.is_independent(self, t: Int, field: Int) -> Bool {
+pub spec fn Stream.is_independent(self, t: Int, field: Int) -> Bool {
   @span(t) is some(seen) and 0 <= field < seen.rows.size and seen.rows[field].is_independent
 }
 
@@ -207,11 +207,11 @@ pub proof fn stays_started(stream: Stream, t: Int, later: Int, row: Int) {
 }
 
 // Whether this is the span after a stream's first `t` readings.
-internal spec fn Stream.has_span(self, t: Int, seen: Span) -> Bool {
+pub spec fn Stream.has_span(self, t: Int, seen: Span) -> Bool {
   seen.rows.size == @field_count and identical(@span(t), some(seen))
 }
 
-internal spec fn Stream.has_next_span(self, t: Int, before: Span, fields: [F64]) -> Bool {
+pub spec fn Stream.has_next_span(self, t: Int, before: Span, fields: [F64]) -> Bool {
   0 <= t <= Int.max_value()
     and fields.size == before.rows.size
     and identical(
@@ -225,7 +225,7 @@ internal spec fn Stream.has_next_span(self, t: Int, before: Span, fields: [F64])
 }
 
 // The span's step for reading `t`, in terms of the fields that the code has.
-internal proof fn span_takes(stream: Stream, t: Int, before: Span, fields: [F64]) {
+pub proof fn span_takes(stream: Stream, t: Int, before: Span, fields: [F64]) {
   require 0 <= t <= Int.max_value(), stream.has_span(t, before), fields.size == stream.field_count
   require every column, field in fields { identical(stream.submitted(t, column), field) }
 
@@ -233,7 +233,7 @@ internal proof fn span_takes(stream: Stream, t: Int, before: Span, fields: [F64]
 }
 
 // Familiar readings leave the span as it is.
-internal proof fn span_stays(stream: Stream, from: Int, to: Int, seen: Span) {
+pub proof fn span_stays(stream: Stream, from: Int, to: Int, seen: Span) {
   require 0 <= from <= to <= Int.max_value(), stream.has_span(from, seen)
   require every t in from..to { seen.passes(t, stream.fields(t), stream.field_count) }
   decreases to
@@ -241,4 +241,89 @@ internal proof fn span_stays(stream: Stream, from: Int, to: Int, seen: Span) {
   claim every t in from..=to { stream.has_span(t, seen) }
 
   if to > from { span_stays(stream, from, to - 1, seen) }
+}
+
+// Whether two streams have the same first `t` readings.
+pub spec fn begin_alike(a: Stream, b: Stream, t: Int) -> Bool {
+  a.field_count == b.field_count
+    and 0 <= t <= min(a.readings.size, b.readings.size)
+    and every u in 0..t { identical(a.readings[u], b.readings[u]) }
+}
+
+// Whether they have the same row after those readings.
+pub spec fn have_same_row(a: Stream, b: Stream, t: Int, row: Int) -> Bool {
+  a.has_started(t, row) == b.has_started(t, row)
+    and identical(a.squares(t, row), b.squares(t, row))
+    and identical(a.lost(t, row), b.lost(t, row))
+    and identical(a.pivot(t, row), b.pivot(t, row))
+    and every column in 0..=a.field_count {
+      identical(a.entry(t, row, column), b.entry(t, row, column))
+    }
+}
+
+// Whether the same is left of their reading `t` when it reaches a row.
+spec fn have_same_left(a: Stream, b: Stream, t: Int, row: Int) -> Bool {
+  identical(a.cosines(t, row), b.cosines(t, row)) and every column in 0..=a.field_count {
+    identical(a.left(t, row, column), b.left(t, row, column))
+  }
+}
+
+// These four say that nothing in the model depends on later readings.
+
+proof fn span_ignores_later(a: Stream, b: Stream, t: Int) {
+  require begin_alike(a, b, t)
+  decreases t
+
+  claim identical(a.span(t), b.span(t))
+
+  if t > 0 {
+    span_ignores_later(a, b, t - 1)
+    prove every column in 0..a.field_count {
+      identical(a.submitted(t - 1, column), b.submitted(t - 1, column))
+    }
+  }
+}
+
+proof fn row_ignores_later(a: Stream, b: Stream, t: Int, row: Int) {
+  require begin_alike(a, b, t), 0 <= row < a.field_count
+  decreases (t + row, 0)
+
+  claim have_same_row(a, b, t, row)
+
+  if t > 0 {
+    row_ignores_later(a, b, t - 1, row)
+    left_ignores_later(a, b, t - 1, row)
+    span_ignores_later(a, b, t)
+  }
+}
+
+proof fn left_ignores_later(a: Stream, b: Stream, t: Int, row: Int) {
+  require begin_alike(a, b, t + 1), t >= 0, 0 <= row <= a.field_count
+  decreases (t + row, 1)
+
+  claim have_same_left(a, b, t, row)
+
+  if row > 0 {
+    left_ignores_later(a, b, t, row - 1)
+    row_ignores_later(a, b, t, row - 1)
+    row_ignores_later(a, b, t + 1, row - 1)
+  }
+}
+
+pub proof fn ignores_later(a: Stream, b: Stream, t: Int) {
+  require begin_alike(a, b, t), a.field_count >= 0
+  decreases t
+
+  claim every row in 0..a.field_count { have_same_row(a, b, t, row) } by {
+    row_ignores_later(a, b, t, row)
+  }
+
+  claim identical(a.span(t), b.span(t)) by { span_ignores_later(a, b, t) }
+  claim identical(a.residual_squares(t), b.residual_squares(t))
+  claim t == 0 or identical(a.error(t - 1), b.error(t - 1))
+
+  if t > 0 {
+    ignores_later(a, b, t - 1)
+    left_ignores_later(a, b, t - 1, a.field_count)
+  }
 }

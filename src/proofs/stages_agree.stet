@@ -1,14 +1,14 @@
-// Rules that span many calls. Each is a claim on a function that makes those calls, of the real
-// batches, stages and `Fit`, with no threads.
+// Proves that a chain of stages gives `Fit`'s bits. That spans many calls, so it's a claim on a
+// function that makes those calls, of the real batches, stages and `Fit`, with no threads.
 
-import ./batch { Batch }
+import ../batch { Batch }
+import ../plan { Plan }
+import ../reading { PredictionError }
+import ../sequential { Fit }
+import ../solve { Snapshot }
+import ../stage { Stage, Trip }
+import ../token { Token }
 import ./model { Stream }
-import ./plan { Plan }
-import ./reading { PredictionError }
-import ./sequential { Fit }
-import ./solve { Snapshot }
-import ./stage { Stage, Trip }
-import ./token { Token }
 
 // One trip down the chain: which batch makes it, its room, how many readings it takes, and the
 // fields of the request that follows them.

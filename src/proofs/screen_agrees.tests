@@ -1,4 +1,4 @@
-import ../tests/support/awkward
+import ../../tests/support/awkward
 
 // The claim on `compare` would be true of a version that always panicked, or answered nothing.
 test "the comparison that's proved does run, and keeps some readings out" (seed: u32) {
