@@ -54,7 +54,7 @@ pub fn compare(
 
     end = sent + load.count
     spec visit = Visit { past, first: sent }
-    fill_with_rules(edit batch, load.room, readings[sent..end], rules[sent..end])
+    fill(edit batch, load.room, readings[sent..end], rules[sent..end])
     prove if past.stays_finite() { visit.has_submitted(batch, 0) }
     screen.fold(edit batch)
     screen_verdicts = verdicts_of(batch)
@@ -74,24 +74,6 @@ pub fn compare(
   }
 
   found
-}
-
-fn fill_with_rules(edit batch: Batch, room: Size, readings: [List<F64>], rules: [Rule]) {
-  require rules.size == readings.size
-
-  claim batch.layout == old batch.layout and batch.size == readings.size
-  claim every t, numbers in readings {
-    batch.has_numbers(t, numbers) and identical(batch.rule(t), rules[t])
-  }
-
-  batch.reset(room)
-  for t, numbers in readings {
-    invariant batch.layout == old batch.layout and batch.size == t
-
-    last = numbers.size - 1
-    if batch.add(t, numbers[..last], numbers[last]) is some(why) { panic("{why}") }
-    if rules[t] is not :always { batch.restrict_last(rules[t]) }
-  }
 }
 
 // Asks each for a subset, after `sent` readings.

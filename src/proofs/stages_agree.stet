@@ -3,7 +3,7 @@
 
 import ../batch { Batch }
 import ../plan { Plan }
-import ../reading { PredictionError }
+import ../reading { PredictionError, Rule }
 import ../sequential { Fit }
 import ../solve { Snapshot }
 import ../stage { Stage, Trip }
@@ -78,8 +78,13 @@ pub fn new_stages(plan: Plan) -> List<Stage> {
   List.filled_by(plan.stage_count(), i => Stage.new(plan.field_count, bounds[i], bounds[i + 1]))
 }
 
-pub fn fill(edit batch: Batch, room: Size, readings: [List<F64>]) {
+// Fills a batch as the intake does. A reading that has no rule is always learned.
+pub fn fill(edit batch: Batch, room: Size, readings: [List<F64>], rules: [Rule] = []) {
   claim batch.layout == old batch.layout and batch.size == readings.size
+  claim every t, numbers in readings {
+    batch.has_numbers(t, numbers) and identical(batch.rule(t), rules.get(t) else :always)
+  }
+
   claim every trip: Trip {
     if trip.stream.field_count == batch.layout.field_count and are_next(readings, trip) {
       trip.has_submitted(batch, 0, batch.size)
@@ -92,6 +97,7 @@ pub fn fill(edit batch: Batch, room: Size, readings: [List<F64>]) {
 
     last = numbers.size - 1
     if batch.add(t, numbers[..last], numbers[last]) is some(why) { panic("{why}") }
+    if rules.get(t) is some(rule) and rule is not :always { batch.restrict_last(rule) }
   }
 }
 
