@@ -36,7 +36,7 @@ pub type Fit {
   rule: Rule = :always,  // For the readings that aren't only judged.
 }
   claim every i, row in @rows { row.entries.size == @rows.size - i }
-  claim @span.rows.size == @rows.size
+  claim @span.states.size == @rows.size
 
 // Whether this is the fit to a stream's first `t` readings.
 internal spec fn Fit.follows(self, stream: Stream, t: Int) -> Bool {

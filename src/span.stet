@@ -40,7 +40,7 @@ const most_inherited = 100.0
 pub data Term { field: Size = 0, weight: F64 = 0.0 }
 
 // What's known of one field.
-pub type Row {
+pub type FieldState {
   pub readonly is_independent: Bool = false,
 
   // Until then, it's the sum of the first `term_count` terms, give or take `margin`.
@@ -56,30 +56,28 @@ pub type Row {
   claim every term in @terms { term.field < @terms.size }
 
 pub type Span {
-  pub readonly rows: List<Row>,
-  sampled_at: Int = out_of_date,  // How many readings came before the last sample.
+  pub readonly states: List<FieldState>,
   samples: Int = 0,
-  rest: List<F64>,  // What the rows so far have left of a sample.
-} where rest.size == rows.size
-  claim every i, row in @rows { row.fits(i, @rows.size) }
+  sampled_at: Int = 0,           // How many readings came before the last sample.
+  are_terms_stale: Bool = true,  // They are at first, and when a field has just become independent.
+  rest: List<F64>,               // What the rows so far have left of a sample.
+} where rest.size == states.size
+  claim every i, state in @states { state.fits(i, @states.size) }
 
-// Stands for the last sample while the terms aren't known, so that the next reading is one too.
-const out_of_date = -1
-
-// Whether this could be the row for field `i`, which has room for a term of each earlier one.
-pub spec fn Row.fits(self, i: Int, field_count: Int) -> Bool {
+// Whether this could be the state of field `i`, which has room for a term of each earlier one.
+pub spec fn FieldState.fits(self, i: Int, field_count: Int) -> Bool {
   @entries.size == field_count and @terms.size == i
 }
 
-spec fn all_fit(rows: [Row]) -> Bool {
-  every i, row in rows { row.fits(i, rows.size) }
+spec fn all_fit(states: [FieldState]) -> Bool {
+  every i, state in states { state.fits(i, states.size) }
 }
 
 pub fn Span.new(field_count: Size) -> Span {
-  claim result.rows.size == field_count
+  claim result.states.size == field_count
 
   Span {
-    rows: List.filled_by(field_count, i => Row {
+    states: List.filled_by(field_count, i => FieldState {
       terms: List.filled(i, Term {}),
       entries: List.filled(field_count, 0.0),
     }),
@@ -89,17 +87,18 @@ pub fn Span.new(field_count: Size) -> Span {
 
 // Makes this span's numbers those of another, in the memory that it already has.
 pub fn Span.copy_from(edit self, other: Span) {
-  require other.rows.size == @rows.size
+  require other.states.size == @states.size
 
   claim identical(self, other)
 
-  for i, edit row in @rows { row.copy_from(other.rows[i]) }
+  for i, edit state in @states { state.copy_from(other.states[i]) }
   @rest.copy_from(other.rest)
-  (@sampled_at, @samples) = (other.sampled_at, other.samples)
+  (@samples, @sampled_at) = (other.samples, other.sampled_at)
+  @are_terms_stale = other.are_terms_stale
 }
 
 // Written out in the loop above, this wouldn't be proved in a user's release.
-fn Row.copy_from(edit self, other: Row) {
+fn FieldState.copy_from(edit self, other: FieldState) {
   proved require other.terms.size == @terms.size, other.entries.size == @entries.size
 
   claim identical(self, other)
@@ -111,7 +110,7 @@ fn Row.copy_from(edit self, other: Row) {
 }
 
 pub fn Span.is_independent(self, field: Int) -> Bool {
-  @rows.get(field) is some(row) and row.is_independent
+  @states.get(field) is some(state) and state.is_independent
 }
 
 // Whether what's left of an independent field is large enough to start its row of the matrix.
@@ -119,24 +118,26 @@ pub fn can_start(lead: F64) -> Bool { lead.abs() > least_lead }
 
 // Whether a reading that follows `earlier` others has to be a sample, whatever its fields. Samples
 // that were all from long ago would be too unsure of a new reading to notice a real difference.
-pub fn Span.is_due(self, earlier: Int) -> Bool { earlier - earlier / 5 > @sampled_at }
+pub fn Span.is_due(self, earlier: Int) -> Bool {
+  @are_terms_stale or earlier - earlier / 5 > @sampled_at
+}
 
 // Whether a reading needn't be a sample.
 pub fn Span.is_familiar(self, earlier: Int, fields: [F64]) -> Bool {
-  require fields.size == @rows.size
+  require fields.size == @states.size
 
-  claim result == @passes(earlier, fields, @rows.size)
+  claim result == @passes(earlier, fields, @states.size)
 
-  for i, row in @rows {
-    if row.is_independent { continue }
+  for i, state in @states {
+    if state.is_independent { continue }
     var departure = fields[i]
-    for k, term in row.terms[..row.term_count] {
-      invariant identical(departure, row.departure(fields, k))
+    for k, term in state.terms[..state.term_count] {
+      invariant identical(departure, state.departure(fields, k))
 
       departure -= term.weight * fields[term.field]
     }
 
-    if @is_due(earlier) or not (departure.abs() <= row.margin) { return false }
+    if @is_due(earlier) or not (departure.abs() <= state.margin) { return false }
   }
 
   true
@@ -144,21 +145,21 @@ pub fn Span.is_familiar(self, earlier: Int, fields: [F64]) -> Bool {
 
 // Whether a reading is familiar as far as the first `count` fields go.
 pub spec fn Span.passes(self, earlier: Int, fields: [F64], count: Int) -> Bool {
-  every i, row in @rows {
-    i >= count or row.is_independent or @passes_row(row, earlier, fields)
+  every i, state in @states {
+    i >= count or state.is_independent or @passes_field(state, earlier, fields)
   }
 }
 
-pub spec fn Span.passes_row(self, row: Row, earlier: Int, fields: [F64]) -> Bool {
-  earlier - earlier / 5 <= @sampled_at and row.is_met(fields)
+pub spec fn Span.passes_field(self, state: FieldState, earlier: Int, fields: [F64]) -> Bool {
+  not @are_terms_stale and earlier - earlier / 5 <= @sampled_at and state.is_met(fields)
 }
 
-pub spec fn Row.is_met(self, fields: [F64]) -> Bool {
+pub spec fn FieldState.is_met(self, fields: [F64]) -> Bool {
   @departure(fields, @term_count).abs() <= @margin
 }
 
 // What's left of a reading's field once the first `count` terms are taken from it.
-pub spec fn Row.departure(self, fields: [F64], count: Int) -> F64 {
+pub spec fn FieldState.departure(self, fields: [F64], count: Int) -> F64 {
   decreases count
 
   if not (0 < count <= @terms.size) { return fields.get(@terms.size) else 0.0 }
@@ -169,43 +170,44 @@ pub spec fn Row.departure(self, fields: [F64], count: Int) -> F64 {
 // Takes a reading as a sample. Either it makes one more field independent, or it brings the terms
 // of those that aren't up to date.
 pub fn Span.sample(edit self, earlier: Int, fields: [F64]) {
-  require fields.size == @rows.size
+  require fields.size == @states.size
 
   claim never allocates
-  claim @rows.size == old @rows.size
-  claim every i, row in old @rows {
-    if row.is_independent { @rows[i].is_independent }
+  claim @states.size == old @states.size
+  claim every i, state in old @states {
+    if state.is_independent { @states[i].is_independent }
   }
 
   @sampled_at = earlier
   @samples += 1
+  @are_terms_stale = false
   @rest.copy_from(fields)
   var cosines = 1.0
   var first: Size = 0  // The rows still to come have only zeros before this field.
-  for i in 0..@rows.size {
-    if not @rows[i].is_independent {
-      if @sampled_at == out_of_date { continue }
+  for i in 0..@states.size {
+    if not @states[i].is_independent {
+      if @are_terms_stale { continue }  // The next sample will look at this field.
       sample = Sample { fields, number: @samples, rest: @rest, cosines }
-      if is_rounding(edit @rows, i, sample) { continue }
-      make_independent(edit @rows, i)
-      @sampled_at = out_of_date
+      if is_rounding(edit @states, i, sample) { continue }
+      make_independent(edit @states, i)
+      @are_terms_stale = true
     }
 
-    cosines *= rotate(edit @rows[i].entries[first..], edit @rest[first..], i - first)
+    cosines *= rotate(edit @states[i].entries[first..], edit @rest[first..], i - first)
     if first == i { first += 1 }
   }
 
-  for i, edit row in @rows {
-    if not row.is_independent { _ = rotate(edit row.entries[i..], edit @rest[i..], 0) }
-    row.length = (row.length * row.length + fields[i] * fields[i]).sqrt()
+  for i, edit state in @states {
+    if not state.is_independent { _ = rotate(edit state.entries[i..], edit @rest[i..], 0) }
+    state.length = (state.length * state.length + fields[i] * fields[i]).sqrt()
   }
 }
 
 // What `sample` would leave.
 pub fn Span.with_sample(self, earlier: Int, fields: [F64]) -> Span {
-  require fields.size == @rows.size
+  require fields.size == @states.size
 
-  claim result.rows.size == @rows.size
+  claim result.states.size == @states.size
 
   var next = copy self
   next.sample(earlier, fields)
@@ -221,7 +223,7 @@ data Sample {
 } where rest.size == fields.size
 
 // A field's size in all the samples, including this one.
-fn Row.size_with(self, sample: Sample) -> F64 {
+fn FieldState.size_with(self, sample: Sample) -> F64 {
   proved require @terms.size < sample.fields.size
 
   @length + sample.cosines * sample.fields[@terms.size].abs()
@@ -229,17 +231,18 @@ fn Row.size_with(self, sample: Sample) -> F64 {
 
 // Whether field `i`'s difference from the earlier ones is still too small to tell from rounding. If
 // so, this has found its terms and its margin.
-fn is_rounding(edit rows: [Row], i: Size, sample: Sample) -> Bool {
-  proved require i < rows.size == sample.fields.size, all_fit(rows)
+fn is_rounding(edit states: [FieldState], i: Size, sample: Sample) -> Bool {
+  proved require i < states.size == sample.fields.size, all_fit(states)
 
-  claim all_fit(rows) and every j, row in rows { row.is_independent == old rows[j].is_independent }
+  claim all_fit(states)
+    and every j, state in states { state.is_independent == old states[j].is_independent }
 
   lead = sample.rest[i].abs()
-  widest = max(rounding_of_field * rows[i].size_with(sample), least_lead)
+  widest = max(rounding_of_field * states[i].size_with(sample), least_lead)
   if lead > most_inherited * widest { return false }
 
-  difference = overlap(rows, i, sample, i, i).sqrt()
-  size = rows[i].find_terms(rows[..i], sample, least_gain * difference)
+  difference = overlap(states, i, sample, i, i).sqrt()
+  size = states[i].find_terms(states[..i], sample, least_gain * difference)
   allowed = max(min(rounding_of_terms * size, widest), piled_rounding * size)
 
   // That's for all the samples, and this for one reading. If the terms overflowed, it's the widest.
@@ -248,24 +251,31 @@ fn is_rounding(edit rows: [Row], i: Size, sample: Sample) -> Bool {
 
   // The difference has to show in this reading too, since it would start the matrix's row.
   if lead > widest or (difference > allowed and lead > margin) {
-    margin += inherited_margin(rows, i, sample, allowed, most_inherited * margin) else return false
+    margin += inherited_margin(states, i, sample, allowed, most_inherited * margin)
+      else return false
   }
 
-  rows[i].margin = margin
-  _ = rows[i].find_terms(rows[..i], sample, difference)
+  states[i].margin = margin
+  _ = states[i].find_terms(states[..i], sample, difference)
   true
 }
 
 // Field `i`'s difference may just be a multiple of that of an earlier field that's still in doubt.
 // Then it follows from that one, and this returns the multiple of that one's margin.
-fn inherited_margin(rows: [Row], i: Size, sample: Sample, allowed: F64, most: F64) -> F64? {
-  proved require i < rows.size == sample.fields.size, all_fit(rows)
+fn inherited_margin(
+  states: [FieldState],
+  i: Size,
+  sample: Sample,
+  allowed: F64,
+  most: F64,
+) -> F64? {
+  proved require i < states.size == sample.fields.size, all_fit(states)
 
-  squares = overlap(rows, i, sample, i, i)
-  for j, other in rows[..i] {
+  squares = overlap(states, i, sample, i, i)
+  for j, other in states[..i] {
     if other.is_independent { continue }
-    shared = overlap(rows, i, sample, i, j)
-    weight = shared / overlap(rows, i, sample, j, j)
+    shared = overlap(states, i, sample, i, j)
+    weight = shared / overlap(states, i, sample, j, j)
     is_explained = squares - weight * shared <= min(allowed * allowed, squares / 100.0)
     if is_explained and weight.abs() * other.margin <= most { return weight.abs() * other.margin }
   }
@@ -276,12 +286,12 @@ fn inherited_margin(rows: [Row], i: Size, sample: Sample, allowed: F64, most: F6
 // Takes what the independent fields before `i` leave of fields `a` and `b` in each sample, and adds
 // up the products. That's in the rows of the dependent fields up to `i`, and of the others after
 // it.
-fn overlap(rows: [Row], i: Size, sample: Sample, a: Size, b: Size) -> F64 {
-  proved require a <= i, b <= i, i < rows.size == sample.fields.size, all_fit(rows)
+fn overlap(states: [FieldState], i: Size, sample: Sample, a: Size, b: Size) -> F64 {
+  proved require a <= i, b <= i, i < states.size == sample.fields.size, all_fit(states)
 
   var sum = sample.rest[a] * sample.rest[b]
-  for j, row in rows {
-    if row.is_independent == (j > i) { sum += row.entries[a] * row.entries[b] }
+  for j, state in states {
+    if state.is_independent == (j > i) { sum += state.entries[a] * state.entries[b] }
   }
 
   sum
@@ -289,7 +299,7 @@ fn overlap(rows: [Row], i: Size, sample: Sample, a: Size, b: Size) -> F64 {
 
 // Finds the combination of `earlier` fields that's closest to this one in the samples, leaving out
 // the terms that explain no more than `negligible`. Returns the sum of the terms' sizes.
-fn Row.find_terms(edit self, earlier: [Row], sample: Sample, negligible: F64) -> F64 {
+fn FieldState.find_terms(edit self, earlier: [FieldState], sample: Sample, negligible: F64) -> F64 {
   proved require @fits(earlier.size, sample.fields.size), earlier.size < sample.fields.size
   proved require every j, other in earlier { other.fits(j, sample.fields.size) }
 
@@ -315,25 +325,27 @@ fn Row.find_terms(edit self, earlier: [Row], sample: Sample, negligible: F64) ->
 
 // Moves field `i` to its place among the independent ones, by gathering into its row what the other
 // rows have of its difference. Going from the last to the first keeps each of those in shape.
-fn make_independent(edit rows: [Row], i: Size) {
-  proved require i < rows.size, all_fit(rows)
+fn make_independent(edit states: [FieldState], i: Size) {
+  proved require i < states.size, all_fit(states)
 
-  claim all_fit(rows)
-  claim every j, row in rows { row.is_independent == (j == i or old rows[j].is_independent) }
+  claim all_fit(states)
+  claim every j, state in states {
+    state.is_independent == (j == i or old states[j].is_independent)
+  }
 
   for j in reverse 0..i {
-    if not rows[j].is_independent {
-      _ = rotate(edit rows[i].entries, edit rows[..i][j].entries, i)
+    if not states[j].is_independent {
+      _ = rotate(edit states[i].entries, edit states[..i][j].entries, i)
     }
   }
 
-  for j in reverse i + 1..rows.size {
-    if rows[j].is_independent {
-      _ = rotate(edit rows[..j][i].entries, edit rows[j].entries, i)
+  for j in reverse i + 1..states.size {
+    if states[j].is_independent {
+      _ = rotate(edit states[..j][i].entries, edit states[j].entries, i)
     }
   }
 
-  rows[i].is_independent = true
+  states[i].is_independent = true
 }
 
 // Rotates `rest` into a row until it has nothing left at `at`, and returns the rotation's cosine.

@@ -61,5 +61,5 @@ test "a repeat among many fields has one term, and a dead sensor has none" {
     span.sample(t, fields + [3.0 * fields[7], 0.0])
   }
 
-  expect span.rows[40].term_count == 1 and span.rows[41].term_count == 0
+  expect span.states[40].term_count == 1 and span.states[41].term_count == 0
 }

@@ -40,7 +40,7 @@ pub type Stage {
   samples: Int = 0,             // How many readings have changed the span.
   sample: List<F64>,            // The fields of the one that's being taken.
 } where rotations.size == max_rows, first_row + pivots.size <= layout.field_count
-  claim @sample.size == @span.rows.size == if @first_row == 0 { @layout.field_count } else { 0 }
+  claim @sample.size == @span.states.size == if @first_row == 0 { @layout.field_count } else { 0 }
   claim are_bands_of(@bands, @layout, @first_row, @first_row + @pivots.size)
 
 // Makes a stage that owns the rows from `first_row` up to `end_row`.
@@ -204,7 +204,7 @@ fn Stage.count_dependent(edit self, edit readings: Batch) {
 
   var done: Size = 0
   loop {
-    invariant done <= readings.size and @sample.size == @span.rows.size == @layout.field_count
+    invariant done <= readings.size and @sample.size == @span.states.size == @layout.field_count
     invariant @samples > old @samples or (@samples == old @samples and identical(@span, old @span))
     invariant every field, count in readings.dependent_counts {
       if @span.is_independent(field) { count <= done } else { count == readings.size }
@@ -250,28 +250,28 @@ fn Stage.count_dependent(edit self, edit readings: Batch) {
 
 // Returns the first reading from `start` on that isn't familiar, or else the batch's size.
 fn find_sample(seen: Span, earlier: Int, readings: Batch, start: Size) -> Size {
-  proved require seen.rows.size == readings.layout.field_count, start <= readings.size
+  proved require seen.states.size == readings.layout.field_count, start <= readings.size
   proved require earlier + readings.size <= Int.max_value()
 
   claim start <= result <= readings.size
   claim every trip: Trip {
     if trip.is_before_span(readings, start, seen, earlier) {
       (every t in earlier + start..=earlier + result { trip.stream.has_span(t, seen) })
-        and (result == readings.size or not trip.passes(seen, result, seen.rows.size))
+        and (result == readings.size or not trip.passes(seen, result, seen.states.size))
     }
   }
 
   var end = readings.size
-  for i, row in seen.rows {
+  for i, state in seen.states {
     invariant every trip: Trip {
       if trip.is_before_span(readings, start, seen, earlier) {
         (every t in start..end { trip.passes(seen, t, i) })
-          and (end == readings.size or not trip.passes(seen, end, seen.rows.size))
+          and (end == readings.size or not trip.passes(seen, end, seen.states.size))
       }
     }
 
-    if not row.is_independent {
-      end = find_departure(seen, row, earlier, readings, start, end)
+    if not state.is_independent {
+      end = find_departure(seen, state, earlier, readings, start, end)
     }
   }
 
@@ -291,36 +291,36 @@ fn find_sample(seen: Span, earlier: Int, readings: Batch, start: Size) -> Size {
 // The same for one dependent field, among the readings before `end`.
 inline fn find_departure(
   seen: Span,
-  row: span.Row,
+  state: span.FieldState,
   earlier: Int,
   readings: Batch,
   start: Size,
   end: Size,
 ) -> Size {
-  proved require row.terms.size < readings.layout.field_count, start <= end <= readings.size
+  proved require state.terms.size < readings.layout.field_count, start <= end <= readings.size
   proved require earlier + readings.size <= Int.max_value()
 
   claim start <= result <= end
   claim every trip: Trip {
     if trip.is_before_span(readings, start, seen, earlier) {
-      (every t in start..result { trip.passes_row(seen, row, t) })
-        and (result == end or not trip.passes_row(seen, row, result))
+      (every t in start..result { trip.passes_field(seen, state, t) })
+        and (result == end or not trip.passes_field(seen, state, result))
     }
   }
 
   for t in start..end {
-    var departure = readings.field(t, row.terms.size)
-    for k, term in row.terms[..row.term_count] {
+    var departure = readings.field(t, state.terms.size)
+    for k, term in state.terms[..state.term_count] {
       invariant every trip: Trip {
         if trip.is_before_span(readings, start, seen, earlier) {
-          identical(departure, row.departure(trip.stream.fields(earlier + t), k))
+          identical(departure, state.departure(trip.stream.fields(earlier + t), k))
         }
       }
 
       departure -= term.weight * readings.field(t, term.field)
     }
 
-    if seen.is_due(earlier + t) or not (departure.abs() <= row.margin) { return t }
+    if seen.is_due(earlier + t) or not (departure.abs() <= state.margin) { return t }
   }
 
   end

@@ -41,7 +41,7 @@ pub spec fn Stream.span(self, t: Int) -> Span? {
   if not (0 <= @field_count <= 1 << 48 and t - 1 <= Int.max_value()) { return none }
   if t <= 0 { return first_span(@field_count) }
   (before, fields) = (try @span(t - 1), @fields(t - 1))
-  if before.rows.size != fields.size { return none }
+  if before.states.size != fields.size { return none }
   if before.passes(t - 1, fields, fields.size) { before } else { next_span(before, t - 1, fields) }
 }
 
@@ -49,13 +49,13 @@ pub spec fn Stream.span(self, t: Int) -> Span? {
 fn first_span(field_count: Size) -> Span? { Span.new(field_count) }
 
 fn next_span(before: Span, earlier: Int, fields: [F64]) -> Span? {
-  require fields.size == before.rows.size
+  require fields.size == before.states.size
 
   before.with_sample(earlier, fields)
 }
 
 pub spec fn Stream.is_independent(self, t: Int, field: Int) -> Bool {
-  @span(t) is some(seen) and 0 <= field < seen.rows.size and seen.rows[field].is_independent
+  @span(t) is some(seen) and 0 <= field < seen.states.size and seen.states[field].is_independent
 }
 
 // These describe a row once the first `t` readings have been folded in.
@@ -208,12 +208,12 @@ pub proof fn stays_started(stream: Stream, t: Int, later: Int, row: Int) {
 
 // Whether this is the span after a stream's first `t` readings.
 pub spec fn Stream.has_span(self, t: Int, seen: Span) -> Bool {
-  seen.rows.size == @field_count and identical(@span(t), some(seen))
+  seen.states.size == @field_count and identical(@span(t), some(seen))
 }
 
 pub spec fn Stream.has_next_span(self, t: Int, before: Span, fields: [F64]) -> Bool {
   0 <= t <= Int.max_value()
-    and fields.size == before.rows.size
+    and fields.size == before.states.size
     and identical(
       @span(t + 1),
       if before.passes(t, fields, fields.size) {

@@ -78,8 +78,8 @@ spec fn Trip.passes(self, seen: Span, t: Int, count: Int) -> Bool {
   seen.passes(@first + t, @stream.fields(@first + t), count)
 }
 
-spec fn Trip.passes_row(self, seen: Span, row: span.Row, t: Int) -> Bool {
-  seen.passes_row(row, @first + t, @stream.fields(@first + t))
+spec fn Trip.passes_field(self, seen: Span, state: span.FieldState, t: Int) -> Bool {
+  seen.passes_field(state, @first + t, @stream.fields(@first + t))
 }
 
 pub spec fn Trip.has_strips(
