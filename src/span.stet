@@ -9,6 +9,8 @@
 //
 // The first readings may leave a real field in doubt. So the triangle loses nothing of a sample,
 // even what's taken for rounding, and each sample decides afresh from all of them so far.
+//
+// The rule is in `Tolerance` and `Difference.is_beyond`, and `reassess` applies it to a field.
 
 // A difference is rounding if it's within both of these fractions, one of all the terms and one of
 // the field itself. Without the second, a real field could pass for a huge multiple of the tiny
@@ -187,9 +189,8 @@ pub fn Span.sample(edit self, earlier: Int, fields: [F64]) {
   for i in 0..@states.size {
     if not @states[i].is_independent {
       if @are_terms_stale { continue }  // The next sample will look at this field.
-      sample = Sample { fields, number: @samples, rest: @rest, cosines }
-      if is_rounding(edit @states, i, sample) { continue }
-      make_independent(edit @states, i)
+      reassess(edit @states, i, Sample { fields, number: @samples, rest: @rest, cosines })
+      if not @states[i].is_independent { continue }
       @are_terms_stale = true
     }
 
@@ -229,46 +230,69 @@ fn FieldState.size_with(self, sample: Sample) -> F64 {
   @length + sample.cosines * sample.fields[@terms.size].abs()
 }
 
-// Whether field `i`'s difference from the earlier ones is still too small to tell from rounding. If
-// so, this has found its terms and its margin.
-fn is_rounding(edit states: [FieldState], i: Size, sample: Sample) -> Bool {
+// How far a field is from the closest combination of the earlier ones.
+data Difference { in_latest: F64, in_all: F64 }  // In the latest sample, and in all together.
+
+// How large a field's difference can be, and still be rounding.
+data Tolerance {
+  in_all: F64,   // In all the samples together.
+  in_one: F64,   // That, shared out among them.
+  ceiling: F64,  // In any one reading, however large the terms are.
+}
+
+fn ceiling_for(field_size: F64) -> F64 { max(rounding_of_field * field_size, least_lead) }
+
+fn Tolerance.new(ceiling: F64, terms_size: F64, samples: Int) -> Tolerance {
+  in_all = max(min(rounding_of_terms * terms_size, ceiling), piled_rounding * terms_size)
+
+  // If the terms overflowed, the share is infinite or NaN, and this gives the ceiling.
+  share = in_all / F64(samples).sqrt()
+  Tolerance {
+    in_all,
+    in_one: if share < ceiling { max(share, least_lead) } else { ceiling },
+    ceiling,
+  }
+}
+
+// A difference in all the samples has to show in the latest too, since that reading would start the
+// matrix's row.
+fn Difference.is_beyond(self, tolerance: Tolerance) -> Bool {
+  @in_latest > tolerance.ceiling or (@in_all > tolerance.in_all and @in_latest > tolerance.in_one)
+}
+
+// Decides afresh about a field that has followed from the earlier ones so far. If its difference is
+// real, this makes it independent, and otherwise brings its terms and its margin up to date.
+fn reassess(edit states: [FieldState], i: Size, sample: Sample) {
   proved require i < states.size == sample.fields.size, all_fit(states)
 
   claim all_fit(states)
-    and every j, state in states { state.is_independent == old states[j].is_independent }
+  claim every j, state in states {
+    j == i or state.is_independent == old states[j].is_independent
+  }
 
-  lead = sample.rest[i].abs()
-  widest = max(rounding_of_field * states[i].size_with(sample), least_lead)
-  if lead > most_inherited * widest { return false }
+  // No margin could cover this much, even an inherited one, so the terms needn't be found.
+  (in_latest, ceiling) = (sample.rest[i].abs(), ceiling_for(states[i].size_with(sample)))
+  if in_latest > most_inherited * ceiling { return make_independent(edit states, i) }
 
-  difference = overlap(states, i, sample, i, i).sqrt()
-  size = states[i].find_terms(states[..i], sample, least_gain * difference)
-  allowed = max(min(rounding_of_terms * size, widest), piled_rounding * size)
+  // The terms are found twice. Only those that explain far more than the difference may widen the
+  // tolerance, but later readings are checked against all that explain more than it.
+  difference = Difference { in_latest, in_all: overlap(states, i, sample, i, i).sqrt() }
+  terms_size = states[i].find_terms(states[..i], sample, least_gain * difference.in_all)
+  tolerance = Tolerance.new(ceiling, terms_size, sample.number)
 
-  // That's for all the samples, and this for one reading. If the terms overflowed, it's the widest.
-  share = allowed / F64(sample.number).sqrt()
-  var margin = if share < widest { max(share, least_lead) } else { widest }
-
-  // The difference has to show in this reading too, since it would start the matrix's row.
-  if lead > widest or (difference > allowed and lead > margin) {
-    margin += inherited_margin(states, i, sample, allowed, most_inherited * margin)
-      else return false
+  var margin = tolerance.in_one
+  if difference.is_beyond(tolerance) {
+    margin += inherited_margin(states, i, sample, tolerance)
+      else return make_independent(edit states, i)
   }
 
   states[i].margin = margin
-  _ = states[i].find_terms(states[..i], sample, difference)
-  true
+  _ = states[i].find_terms(states[..i], sample, difference.in_all)
 }
 
 // Field `i`'s difference may just be a multiple of that of an earlier field that's still in doubt.
 // Then it follows from that one, and this returns the multiple of that one's margin.
-fn inherited_margin(
-  states: [FieldState],
-  i: Size,
-  sample: Sample,
-  allowed: F64,
-  most: F64,
-) -> F64? {
+fn inherited_margin(states: [FieldState], i: Size, sample: Sample, tolerance: Tolerance) -> F64? {
   proved require i < states.size == sample.fields.size, all_fit(states)
 
   squares = overlap(states, i, sample, i, i)
@@ -276,8 +300,10 @@ fn inherited_margin(
     if other.is_independent { continue }
     shared = overlap(states, i, sample, i, j)
     weight = shared / overlap(states, i, sample, j, j)
-    is_explained = squares - weight * shared <= min(allowed * allowed, squares / 100.0)
-    if is_explained and weight.abs() * other.margin <= most { return weight.abs() * other.margin }
+    unexplained = squares - weight * shared
+    is_explained = unexplained <= min(tolerance.in_all * tolerance.in_all, squares / 100.0)
+    inherited = weight.abs() * other.margin
+    if is_explained and inherited <= most_inherited * tolerance.in_one { return inherited }
   }
 
   none
