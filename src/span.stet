@@ -59,7 +59,7 @@ pub type FieldState {
 
 pub type Span {
   pub readonly states: List<FieldState>,
-  samples: Int = 0,
+  pub readonly samples: Int = 0,
   sampled_at: Int = 0,           // How many readings came before the last sample.
   are_terms_stale: Bool = true,  // They are at first, and when a field has just become independent.
   rest: List<F64>,               // What the rows so far have left of a sample.
@@ -175,7 +175,7 @@ pub fn Span.sample(edit self, earlier: Int, fields: [F64]) {
   require fields.size == @states.size
 
   claim never allocates
-  claim @states.size == old @states.size
+  claim @states.size == old @states.size and @samples == old @samples + 1
   claim every i, state in old @states {
     if state.is_independent { @states[i].is_independent }
   }

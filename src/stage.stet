@@ -10,9 +10,10 @@ part proofs/stage
 import ./batch { Batch }
 import ./columns { Lane, Lanes, Layout, lanes }
 import ./proofs/corner { Corner }
-import ./proofs/model { Stream, span_stays, span_takes }
+import ./proofs/model { Stream }
 import ./rotations { Pivot, Rotations, Work, is_after, is_before, max_block, max_rows, vector_at }
-import ./span { Span }
+import ./sampler { Sampler }
+import ./span
 import ./token { Token }
 
 // A few neighboring rows whose entries begin in the same strip.
@@ -36,11 +37,14 @@ pub type Stage {
   rotations: List<Rotations>,  // For each row of the band that's being worked on.
   pub readonly readings: Int = 0,
   residual_squares: F64 = 0.0,  // Only the last stage keeps this.
-  span: Span,                   // Only the first stage's has any fields.
-  samples: Int = 0,             // How many readings have changed the span.
-  sample: List<F64>,            // The fields of the one that's being taken.
+  sampler: Sampler?,
 } where rotations.size == max_rows, first_row + pivots.size <= layout.field_count
-  claim @sample.size == @span.states.size == if @first_row == 0 { @layout.field_count } else { 0 }
+  // Just the first stage has a sampler.
+  claim match @sampler {
+    some(sampler) => @first_row == 0 and sampler.field_count() == @layout.field_count
+    none => @first_row > 0
+  }
+
   claim are_bands_of(@bands, @layout, @first_row, @first_row + @pivots.size)
 
 // Makes a stage that owns the rows from `first_row` up to `end_row`.
@@ -69,15 +73,13 @@ pub fn Stage.new(field_count: Size, first_row: Size, end_row: Size) -> Stage {
     bands[bands.size - 1].rows += 1
   }
 
-  spanned = if first_row == 0 { field_count } else { 0 }
   Stage {
     layout,
     first_row,
     pivots: List.filled(end_row - first_row, Pivot {}),
     bands,
     rotations: List.filled(max_rows, Rotations.new()),
-    span: Span.new(spanned),
-    sample: List.filled(spanned, 0.0),
+    sampler: if first_row == 0 { some(Sampler.new(field_count)) } else { none },
   }
 }
 
@@ -142,12 +144,7 @@ pub fn Stage.copy_from(edit self, other: Stage) {
   @pivots.copy_from(other.pivots)
   for b, edit band in @bands { band.copy_from(other.bands[b]) }
   (@readings, @residual_squares) = (other.readings, other.residual_squares)
-
-  // The span is larger than the rows, and seldom changes.
-  if @samples != other.samples {
-    @span.copy_from(other.span)
-    @samples = other.samples
-  }
+  if edit @sampler is some(sampler) and other.sampler is some(theirs) { sampler.copy_from(theirs) }
 }
 
 // Written out in the loop above, this wouldn't be proved in a user's release.
@@ -182,148 +179,9 @@ pub fn Stage.fold(edit self, edit readings: Batch) {
   }
 
   count = readings.count_after(@readings)
-  if @first_row == 0 { @count_dependent(edit readings) }
+  if edit @sampler is some(sampler) { sampler.count_dependent(@readings, edit readings) }
   @fold_blocks(edit readings)
   @readings = count
-}
-
-// Shows a batch to the span, and tells the batch how long each field stays dependent.
-fn Stage.count_dependent(edit self, edit readings: Batch) {
-  proved require @can_fold(readings), @first_row == 0, @readings + readings.size <= Int.max_value()
-
-  claim @counts_samples_as(old self)
-  claim every trip: Trip {
-    if trip.is_before_span(old readings, 0, old @span, @readings) {
-      trip.has_spanned(readings, readings.size, @span)
-    }
-  }
-
-  for field, edit count in readings.dependent_counts {
-    count = if @span.is_independent(field) { 0 } else { readings.size }
-  }
-
-  var done: Size = 0
-  loop {
-    invariant done <= readings.size and @sample.size == @span.states.size == @layout.field_count
-    invariant @samples > old @samples or (@samples == old @samples and identical(@span, old @span))
-    invariant every field, count in readings.dependent_counts {
-      if @span.is_independent(field) { count <= done } else { count == readings.size }
-    }
-
-    invariant every trip: Trip {
-      if trip.is_before_span(old readings, 0, old @span, @readings) {
-        trip.has_spanned(readings, done, @span)
-      }
-    }
-
-    decreases readings.size - done
-
-    next = find_sample(@span, @readings, readings, done)
-    prove every trip: Trip {
-      if trip.is_before_span(old readings, 0, old @span, @readings) {
-        trip.has_spanned(readings, next, @span)
-      }
-    }
-
-    if next == readings.size { return }
-
-    for column, edit field in @sample { field = readings.field(next, column) }
-    spec before = @span
-    @span.sample(@readings + next, @sample)
-    prove every trip: Trip {
-      if trip.is_before_span(old readings, 0, old @span, @readings) {
-        trip.stream.has_span(@readings + next + 1, @span)
-      }
-    } by {
-      prove identical(trip.stream.fields(@readings + next), @sample)
-      span_takes(trip.stream, @readings + next, before, @sample)
-    }
-
-    @samples += 1
-    for field, edit count in readings.dependent_counts {
-      if count > next and @span.is_independent(field) { count = next }
-    }
-
-    done = next + 1
-  }
-}
-
-// Returns the first reading from `start` on that isn't familiar, or else the batch's size.
-fn find_sample(seen: Span, earlier: Int, readings: Batch, start: Size) -> Size {
-  proved require seen.states.size == readings.layout.field_count, start <= readings.size
-  proved require earlier + readings.size <= Int.max_value()
-
-  claim start <= result <= readings.size
-  claim every trip: Trip {
-    if trip.is_before_span(readings, start, seen, earlier) {
-      (every t in earlier + start..=earlier + result { trip.stream.has_span(t, seen) })
-        and (result == readings.size or not trip.passes(seen, result, seen.states.size))
-    }
-  }
-
-  var end = readings.size
-  for i, state in seen.states {
-    invariant every trip: Trip {
-      if trip.is_before_span(readings, start, seen, earlier) {
-        (every t in start..end { trip.passes(seen, t, i) })
-          and (end == readings.size or not trip.passes(seen, end, seen.states.size))
-      }
-    }
-
-    if not state.is_independent {
-      end = find_departure(seen, state, earlier, readings, start, end)
-    }
-  }
-
-  // All the readings before `end` were checked against the same span, since none of them changes
-  // it.
-  prove every trip: Trip {
-    if trip.is_before_span(readings, start, seen, earlier) {
-      every t in earlier + start..=earlier + end { trip.stream.has_span(t, seen) }
-    }
-  } by {
-    span_stays(trip.stream, earlier + start, earlier + end, seen)
-  }
-
-  end
-}
-
-// The same for one dependent field, among the readings before `end`.
-inline fn find_departure(
-  seen: Span,
-  state: span.FieldState,
-  earlier: Int,
-  readings: Batch,
-  start: Size,
-  end: Size,
-) -> Size {
-  proved require state.terms.size < readings.layout.field_count, start <= end <= readings.size
-  proved require earlier + readings.size <= Int.max_value()
-
-  claim start <= result <= end
-  claim every trip: Trip {
-    if trip.is_before_span(readings, start, seen, earlier) {
-      (every t in start..result { trip.passes_field(seen, state, t) })
-        and (result == end or not trip.passes_field(seen, state, result))
-    }
-  }
-
-  for t in start..end {
-    var departure = readings.field(t, state.terms.size)
-    for k, term in state.terms[..state.term_count] {
-      invariant every trip: Trip {
-        if trip.is_before_span(readings, start, seen, earlier) {
-          identical(departure, state.departure(trip.stream.fields(earlier + t), k))
-        }
-      }
-
-      departure -= term.weight * readings.field(t, term.field)
-    }
-
-    if seen.is_due(earlier + t) or not (departure.abs() <= state.margin) { return t }
-  }
-
-  end
 }
 
 fn Stage.fold_blocks(edit self, edit readings: Batch) {
@@ -579,7 +437,7 @@ inline fn fold_near(
     }
   }
 
-  skipped = skip_rounding(edit pivot, readings, row, start, end)
+  skipped = start_row(edit pivot, readings, row, start, end)
   at = strip * readings.stride() + start
   spec given = Work {
     pivot,
@@ -639,8 +497,9 @@ fn Band.ahead(self, i: Size, stride: Size) -> Int {
   turn.floor_div(2) * stride + max_block + turn.floor_mod(2) * max_block / 2
 }
 
-// Returns how many of the readings from `start` up to `end` come before the row has started.
-fn skip_rounding(edit pivot: Pivot, readings: Batch, row: Size, start: Size, end: Size) -> Size {
+// Starts a row if one of the readings from `start` up to `end` can. Returns how many of them come
+// before it has started.
+fn start_row(edit pivot: Pivot, readings: Batch, row: Size, start: Size, end: Size) -> Size {
   proved require start < end <= readings.size, row < readings.layout.field_count
 
   claim result <= end - start

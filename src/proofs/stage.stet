@@ -60,28 +60,6 @@ pub spec fn Trip.has_counts(self, readings: Batch, start: Int, end: Int) -> Bool
   }
 }
 
-// Whether a span and a batch are as the model has them, when reading `start` is next.
-spec fn Trip.is_before_span(self, readings: Batch, start: Int, seen: Span, earlier: Int) -> Bool {
-  @holds(readings)
-    and @first == earlier
-    and @has_submitted(readings, 0, readings.size)
-    and @stream.has_span(@first + start, seen)
-}
-
-// The same, once the span has been shown that many of the readings.
-spec fn Trip.has_spanned(self, readings: Batch, count: Int, seen: Span) -> Bool {
-  @stream.has_span(@first + count, seen) and @has_counts(readings, 0, count)
-}
-
-// Whether reading `t` is familiar to a span, as far as the first `count` fields go.
-spec fn Trip.passes(self, seen: Span, t: Int, count: Int) -> Bool {
-  seen.passes(@first + t, @stream.fields(@first + t), count)
-}
-
-spec fn Trip.passes_field(self, seen: Span, state: span.FieldState, t: Int) -> Bool {
-  seen.passes_field(state, @first + t, @stream.fields(@first + t))
-}
-
 pub spec fn Trip.has_strips(
   self,
   readings: Batch,
@@ -398,7 +376,9 @@ pub spec fn Stage.owns(self, field_count: Int, first_row: Int, end_row: Int) -> 
 
 // Whether a stage's rows are the model's after a stream's first `t` readings.
 pub spec fn Stage.follows(self, stream: Stream, t: Int) -> Bool {
-  @readings == t and @has_rows(stream, t) and (@first_row > 0 or stream.has_span(t, @span))
+  @readings == t
+    and @has_rows(stream, t)
+    and (@first_row > 0 or (@sampler is some(sampler) and stream.has_span(t, sampler.span)))
 }
 
 // Whether two stages can differ only in their numbers.
@@ -416,12 +396,13 @@ spec fn are_shaped_as(a: [Band], b: [Band]) -> Bool {
 
 // Whether their counts of samples can only be the same if their spans are.
 pub spec fn Stage.counts_samples_as(self, other: Stage) -> Bool {
-  @samples != other.samples or identical(@span, other.span)
+  @sampler is not some(own) or other.sampler is not some(theirs) or own.counts_samples_as(theirs)
 }
 
 // Whether they have the same numbers too.
 pub spec fn Stage.is_copy_of(self, other: Stage) -> Bool {
-  identical(self, Stage { ..other, rotations: @rotations, sample: @sample })
+  identical(self, Stage { ..other, rotations: @rotations, sampler: @sampler })
+    and identical(@sampler?.span, other.sampler?.span)
 }
 
 // A stage's rows don't depend on the readings that it hasn't had yet.
