@@ -39,12 +39,16 @@ fn main() {
   }
 }
 ```
-That logs that reading 2 has a missing field, and prints:
-```
+That prints:
+```text
 0: no prediction yet
 1: no prediction yet
 3: off by 0.06
 4: 2.490, -0.027
+```
+It also logs the reading that was refused:
+```log
+2: "the reading has a missing field"
 ```
 
 | Call | What it does |
@@ -77,8 +81,10 @@ A reading that's kept out gets the same errors as it would by being learned, and
 - **Judge it,** as when you compare this year with last. It's never learned.
 - **Set a limit,** in the measurement's units. From the next reading on, one whose `scaled` error is beyond it in either direction is set aside. One that's exactly at it is learned, and so is one that's unpredicted. A limit has to be above 0 and at most 1e100, or `set_limit` fails with `BadLimit` and the old one stands.
 
-With the `main` above:
 ```stet
+import cores
+import works/conveyor { Conveyor, Intake, Plan, Results }
+
 fn feed(edit intake: Intake) {
   intake.set_limit(0.1)
   for id, (celsius, width) in [(0.0, 2.5), (10.0, 2.2), (20.0, 9999.0), (20.0, 1.96)] {
@@ -100,9 +106,15 @@ fn collect(edit results: Results) {
     }
   }
 }
+
+fn main() {
+  _ = with Conveyor = conveyor.new(Plan { field_count: 2, max_stages: 2 }) {
+    conveyor.run(threads => cores.each(threads, conveyor.work), feed, collect)
+  }
+}
 ```
 That prints:
-```
+```text
 0: no prediction yet, learned
 1: no prediction yet, learned
 2: off by 9997.10, kept out
@@ -115,26 +127,28 @@ A `Fit` has the same `set_limit`. Its `submit(fields, measured)` and `judge(fiel
 ### Setting the limit from the noise
 `set_limit_from_noise(multiple)`, on an `Intake` or a `Fit`, multiplies the `noise()` that a snapshot of all the fields would give at that point. It sets that as the limit and returns it, and the run goes on exactly as if you had typed it in. The limit doesn't follow the noise afterward, so ask again to bring it up to date.
 
-With the `collect` and `main` above:
+This example uses a `Fit`, which needs no threads.
 ```stet
-fn feed(edit intake: Intake) {
-  for id, (celsius, width) in [(0.0, 2.5), (10.0, 2.2), (20.0, 1.96)] {
-    _ = intake.add(id, [1.0, celsius], width)
+import works/conveyor { Fit }
+
+fn main() {
+  var fit = Fit.new(2)
+  for (celsius, width) in [(0.0, 2.5), (10.0, 2.2), (20.0, 1.96)] {
+    _ = fit.add([1.0, celsius], width)
   }
 
-  limit = intake.set_limit_from_noise(4.0)
-  Log.line("the limit is {limit.to_fixed(3)}")
-  _ = intake.add(3, [1.0, 10.0], 2.4)
-  _ = intake.add(4, [1.0, 10.0], 2.25)
+  Console.print("the limit is {fit.set_limit_from_noise(4.0).to_fixed(3)}")
+  for width in [2.4, 2.25] {
+    verdict = fit.submit([1.0, 10.0], width)
+    Console.print("{width} is {if verdict.is_learned { "learned" } else { "kept out" }}")
+  }
 }
 ```
-That logs a limit of 0.098, and prints:
-```
-0: no prediction yet, learned
-1: no prediction yet, learned
-2: off by 0.06, learned
-3: off by 0.18, kept out
-4: off by 0.03, learned
+That prints:
+```text
+the limit is 0.098
+2.4 is kept out
+2.25 is learned
 ```
 - **It can be refused,** and then the old limit stands. It fails with `NoNoise` if no more readings have been learned than the fit's rank. It fails with `BadLimit`, which holds the product, if that isn't a valid limit, as when the noise is zero or the multiple is negative. Catch those if the feed should go on.
 - **A noise counts as zero if it's at most one part in 10^12** of the root mean square of the learned measurements. That's all that a stuck gauge leaves, so the call is refused, with a `BadLimit` of zero. A snapshot's `noise()` still gives the tiny number.
