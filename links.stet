@@ -10,15 +10,13 @@ type Role = folding(Stage) | screening(Screen) | passing
 
 // Works on each tray and passes it on, until the inward belt closes.
 fn Link.carry_trays(self, take stage: Stage) fails Stopped uses tasks, Conveyor {
-  // Each tray is folded once, as it came, and the rows are then shown to its request. A stage never
-  // folds a reading that might be kept out.
+  // Its role changes just once, at the first reading that might be kept out.
   claim Screen.new.calls.size <= 1
-  claim before Role.fold(role, readings) {
-    last receive returned some(got)
-      and identical(readings, got.readings)
-      and not (role is :folding(_) and readings.has_rules())
-      and not (role is :passing and @is_last)
-      and (role is not :screening(_) or @is_last)
+  claim before Role.fold(role, _) { @calls_for(role) }
+
+  // Each tray is folded once, as it came, and the rows are then shown to its request.
+  claim before Role.fold(_, readings) {
+    last receive returned some(got) and identical(readings, got.readings)
   }
 
   claim before Role.show(_, token) {
@@ -56,7 +54,7 @@ fn Link.carry_trays(self, take stage: Stage) fails Stopped uses tasks, Conveyor 
   loop {
     invariant Conveyor.send.calls.size == receive.calls.size == Role.fold.calls.size
     invariant Screen.new.calls.size == if role is :screening(_) { 1 } else { 0 }
-    invariant role is :folding(_) or (role is :screening(_)) == @is_last
+    invariant @calls_for(role)
 
     var tray = receive(@inward) else return
     if tray.readings.has_rules() { role = @screening_role(role) }
@@ -74,6 +72,17 @@ fn Link.carry_trays(self, take stage: Stage) fails Stopped uses tasks, Conveyor 
     }
 
     Conveyor.send(@onward, tray)
+  }
+}
+
+// Whether that's the role for this link, after the trays that it has received so far.
+spec fn Link.calls_for(self, role: Role) -> Bool {
+  if (every receive(_) returned got { got is some(tray) and not tray.readings.has_rules() }) {
+    role is :folding(_)
+  } else if @is_last {
+    role is :screening(_)
+  } else {
+    role is :passing
   }
 }
 
