@@ -64,7 +64,7 @@ pub fn is_usable(number: F64) -> Bool { number.abs() <= max_magnitude }
 // the product of their cosines. That product is 0 if the reading is the first of its kind, such as
 // the first with any traffic, and then the earlier ones predict nothing.
 pub fn prediction_error(remainder: F64, cosines: F64) -> PredictionError? {
-  // The error spreads `1 / cosines` times as wide as the noise, and the limit on that is 10^150.
+  // The error spreads `1 / cosines` times as wide as the noise, and that has to be under 10^150.
   claim (result is none) == (cosines <= 1e-150)
 
   if cosines <= least_cosines { return none }
