@@ -54,7 +54,7 @@ fn Link.carry_trays(self, take stage: Stage) fails Stopped uses tasks, Conveyor 
   loop {
     invariant Conveyor.send.calls.size == receive.calls.size == Role.fold.calls.size
     invariant Screen.new.calls.size == if role is :screening(_) { 1 } else { 0 }
-    invariant @calls_for(role)
+    invariant @calls_for(role)  // So a thread that has given up its rows never folds again.
 
     var tray = receive(@inward) else return
     if tray.readings.has_rules() { role = @screening_role(role) }
